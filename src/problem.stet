@@ -32,11 +32,11 @@ pub Problem is Shown {
       :is_the_root => "the root directory can't be made, moved or removed"
       :into_itself => "a directory can't be moved into itself"
       :no_space => "the volume is full"
-      :disk_too_small => "the disk is too small for one chunk"
+      :disk_too_small => "the disk is too small for the volume"
       :too_many_chunks => "the disk is too large for chunks this small"
       :not_formatted => "the disk holds no volume"
       :device_failed => "the device failed or lost power"
-      :damaged_flags => "the dirty flags are damaged"
+      :damaged_flags => "the root block or the dirty flags are damaged"
       :damaged_chunk(chunk) => "chunk {chunk} is damaged"
       :needs_mount => "a change was cut short, so the volume must be mounted again"
     }

@@ -1,0 +1,72 @@
+import ../device { SimulatedDisk }
+
+const tiny = Shape { records: 4, data_blocks: 4 }
+const sevens: Block = [7; block_size]
+
+// Chunk 5,001 leaves a stale flag in the table's second block.
+fn used_disk() -> SimulatedDisk {
+  var disk = SimulatedDisk(tiny.disk_blocks(layout.max_chunks))
+  with Device = edit disk {
+    var chunks = Chunks.format(tiny)
+    chunks.write(5001, 0, sevens)
+    chunks.commit()
+  }
+
+  disk
+}
+
+test "wherever the power fails, a chunk that changed is dirty, and no bystander is" {
+  var disk = used_disk()
+  written: List<Chunk> = [0, 1, 5000, layout.max_chunks - 1]
+  disk.cut_power_after(each(0..20))
+  with Device = edit disk {
+    var chunks = Chunks.open()
+    for chunk in written {
+      chunks.write(chunk, 2, sevens) catch :device_failed { break }
+    }
+  }
+
+  disk.crash(each(0..8))
+  with Device = edit disk {
+    chunks = Chunks.open()
+    expect chunks.dirty.all(chunk => written.has(chunk))
+    for chunk in written {
+      var block = sealed.blank
+      chunks.read(chunk, 2, edit block)
+      expect block == sealed.blank or chunks.dirty.has(chunk)
+    }
+  }
+}
+
+test "a commit clears every flag" with Device = used_disk() {
+  var chunks = Chunks.open()
+  chunks.mark_dirty([3, 9000])
+  expect Chunks.open().dirty.keys() == [3, 9000]
+  chunks.commit()
+  expect Chunks.open().dirty.is_empty() and Chunks.open().commits == 2
+}
+
+test "only the flag blocks that have a flag set are read" with Device = used_disk() {
+  var chunks = Chunks.open()
+  chunks.mark_dirty([3, 4, 9_000_000])
+  before = Device.blocks_read
+  _ = Chunks.open()
+  expect Device.blocks_read - before == 3
+}
+
+test "damaged flags are never taken for clean ones" with Device = used_disk() {
+  var chunks = Chunks.open()
+  chunks.mark_dirty([0])
+  (number, at) = each((0, summary_at), (1, 0))
+  var block = read_block(number)
+  block[at] = 0
+  Device.write(number, block)
+  expect Chunks.open() fails :damaged_flags
+}
+
+test "a disk holds no volume until the first commit" with Device = SimulatedDisk(100) {
+  expect Chunks.open() fails :not_formatted
+  var chunks = Chunks.format(tiny)
+  chunks.write(0, 0, sevens)
+  expect Chunks.open() fails :not_formatted
+}
