@@ -24,6 +24,11 @@ pub fn is_intact(block: [u8]) -> Bool {
   block == blank or block.load_le32(payload_size) == crc.crc32c(0, block[..payload_size])
 }
 
+// Returns whether a block from the disk is intact, and has the payload of `expected`.
+pub fn holds_the_same(stored: [u8], expected: Block) -> Bool {
+  is_intact(stored) and stored[..payload_size] == expected[..payload_size]
+}
+
 pub fn set_bit(edit bytes: [u8], bit: Size) { bytes[bit / 8] |= u8(1) << (bit % 8) }
 
 // Returns the positions of the bits that are set, in order.

@@ -24,7 +24,7 @@ pub unique type Store {
   pub readonly changed: Set<Chunk> = Set(),
 }
 
-type BlockWrite { chunk: Chunk, number: Size, block: Block }
+pub data BlockWrite { chunk: Chunk, number: Size, block: Block }
 
 pub fn Store.new(take opened: Chunks) -> Store { Store { chunks: opened } }
 

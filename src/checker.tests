@@ -1,0 +1,79 @@
+import ../device { Device, SimulatedDisk }
+import ./record { Name, Span, root }
+import ./store { Store }
+
+const tiny = Shape { records: 4, data_blocks: 4 }
+const name = Address { chunk: 0, slot: 1 }
+const head = Address { chunk: 2, slot: 0 }
+const tail = Address { chunk: 4, slot: 0 }
+
+fn one_block_span(edit volume: Store, chunk: Chunk, start: Size) -> Span {
+  Span { start, end: start + block_size, runs: [volume.change_map(chunk).take_run(1, 0)] }
+}
+
+// Makes one file, whose name, head and continuation are in three chunks.
+fn format_with_file() -> Store {
+  var volume = Store(Chunks.format(tiny))
+  _ = volume.add_head(0, :directory)
+  first = one_block_span(edit volume, 2, 0)
+  second = one_block_span(edit volume, 4, 512)
+  _ = volume.add_head(2, :file(first))
+  _ = volume.add_before(head, 0, :name(Name { directory: 0, text: "a" }))
+  _ = volume.add_after(head, 4, :file(second))
+  volume.sync()
+  volume
+}
+
+const with_file = Survey { chunks: 8, crossings: 2, free_records: 28, free_blocks: 30 }
+
+test "a crossing that a crash left half made is undone" {
+  var disk = SimulatedDisk(tiny.disk_blocks(8))
+  with Device = edit disk {
+    var volume = format_with_file()
+    third = one_block_span(edit volume, 6, 1024)
+    _ = volume.add_after(tail, 6, :file(third))
+    volume.chunks.mark_dirty([4, 6])
+    Device.cut_power_after(3)  // Both ends and the free map are written, but not flushed.
+    expect volume.sync() fails :device_failed
+  }
+
+  lost = layout.front_blocks(8) + each(4, 6) * tiny.chunk_blocks()
+  disk.crash_keeping(block => block != lost)
+  with Device = edit disk {
+    var opened = Chunks.open()
+    expected = Recovery { dirty_chunks: [4, 6], far_ends_read: 1, blocks_repaired: 2 }
+    expect recover(edit opened) == expected
+    expect Chunks.open().dirty.is_empty()
+    expect survey(Chunks.open()) == with_file
+  }
+}
+
+type Damage = one_way | dangling | no_directory | shared_block | no_name
+
+test "records that disagree are reported" with Device = SimulatedDisk(tiny.disk_blocks(8)) {
+  var volume = format_with_file()
+  match each(Damage.all) {
+    :one_way => volume.change(head).next = none
+    :dangling => volume.change(tail).next = Address { chunk: 7, slot: 3 }
+    :no_directory => volume.change(name).body = :name(Name { directory: 2, text: "a" })
+    :no_name => volume.remove(name)
+    :shared_block => {
+      span = Span { start: 1024, end: 1025, runs: [Run { first: 4, count: 1 }] }
+      _ = volume.add_after(tail, 4, :file(span))
+    }
+  }
+
+  volume.sync()
+  expect survey(volume.chunks) fails :damaged_chunk(_)
+  volume.chunks.mark_dirty([0, 2, 4])
+  expect recover(edit volume.chunks) fails :damaged_chunk(_)
+  expect Chunks.open().dirty.size == 3
+}
+
+test "a leaked block in a clean chunk is reported"
+    with Device = SimulatedDisk(tiny.disk_blocks(8)) {
+  var volume = format_with_file()
+  _ = volume.change_map(7).take_run(1, 0)
+  volume.sync()
+  expect survey(volume.chunks) fails :damaged_chunk(7)
+}
