@@ -1,0 +1,47 @@
+import ../device { Device, SimulatedDisk }
+import ./chunks { Chunks }
+
+const shape = Shape { records: 8, data_blocks: 64 }
+
+with Device = SimulatedDisk(shape.disk_blocks(100))
+
+fn store_with(free_blocks: fn(Int) -> Int) -> Store {
+  var store = Store(Chunks.format(shape))
+  for chunk in 0..100 {
+    _ = store.change_map(chunk).take_at(8, 64 - free_blocks(chunk))
+  }
+
+  store
+}
+
+fn one_block(_chunk: Chunk) -> Room { Room { blocks: 1 } }
+
+test "a preferred chunk is used until only its last eighth is left" {
+  var store = store_with(chunk => chunk % 60)
+  expect choose(edit store, [8, 69, 50], one_block) == 69
+  expect choose(edit store, [68], one_block) == 9
+}
+
+test "the search carries on from where it last found room" {
+  var store = store_with(chunk => if chunk < 70 { 0 } else { 64 })
+  expect choose(edit store, [], one_block) == 70
+  store.sync()
+
+  store = Store(Chunks.open())
+  before = Device.blocks_read
+  expect choose(edit store, [], one_block) == 70
+  expect Device.blocks_read - before == shape.map_blocks()
+}
+
+test "a crowded disk gives the emptiest chunk nearby, and a tie goes to the preferred one" {
+  var store = store_with(chunk => chunk % 5)
+  expect choose(edit store, [1], one_block) == 4
+  expect choose(edit store, [54], one_block) == 54
+}
+
+test "the last free block is found wherever it is" {
+  var store = store_with(chunk => Int(chunk == 49))
+  store.chunks.search_from = 50
+  expect choose(edit store, [], one_block) == 49
+  expect choose(edit store, [], _ => Room { blocks: 2 }) fails :no_space
+}
