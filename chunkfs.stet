@@ -3,6 +3,93 @@
 
 pub module
 
+import ./src/checker
+import ./src/chunks { Chunks }
+import ./src/layout
 import ./src/problem
+import ./src/record
+import ./src/tree { Tree }
+import ./device
 
 pub type Problem = problem.Problem
+pub type Shape = layout.Shape
+pub type RecordCount = layout.RecordCount
+pub type DataBlockCount = layout.DataBlockCount
+pub type Chunk = layout.Chunk
+pub type ChunkCount = layout.ChunkCount
+pub type Recovery = checker.Recovery
+pub type Survey = checker.Survey
+
+// The longest name that a file can have, in bytes.
+pub const max_name_size = record.max_name_size
+
+// A mounted file system. Make every call on it with the same Device, and mount that only once at a
+// time. After a crash, drop the Volume and mount again.
+pub unique type Volume {
+  tree: Tree,
+
+  // What the mount had to do.
+  pub readonly recovery: Recovery = Recovery {},
+
+  // Once this many chunks have unsynced changes, the next change syncs first. So a crash leaves
+  // fewer dirty chunks than this, besides those of the last call.
+  pub sync_after_chunks: Size = 16,
+
+  // A fault has left a change half made in memory, and it must never be committed or seen.
+  is_stopped: Bool = false,
+}
+
+// Erases the device, and makes an empty volume of as many chunks as fit.
+pub fn Volume.format(shape: Shape = Shape {}) -> Volume fails Problem uses device.Device {
+  var volume = Volume { tree: Tree(Chunks.format(shape)) }
+  volume.tree.make_root()
+  volume.sync()
+  volume
+}
+
+// Opens the device's volume, after recovering its dirty chunks if it has any.
+pub fn Volume.mount() -> Volume fails Problem uses device.Device {
+  var opened = Chunks.open()
+  recovery = checker.recover(edit opened)
+  Volume { tree: Tree(take opened), recovery }
+}
+
+// Makes every change so far safe from a crash, and leaves every chunk clean.
+pub fn Volume.sync(edit self) fails Problem uses device.Device {
+  @stop_on_fault((edit tree) => tree.store.sync())
+}
+
+// Syncs, and then checks every chunk, which takes time in proportion to the disk. A crash never
+// calls for this, but it finds damage in the clean chunks.
+pub fn Volume.check_all(edit self) -> Survey fails Problem uses device.Device {
+  @sync()
+  checker.survey(@tree.store.chunks)
+}
+
+// Makes an empty directory, in one that exists.
+pub fn Volume.make_directory(edit self, path: Str) fails Problem uses device.Device {
+  @change((edit tree) => tree.create(path, :directory))
+}
+
+// Returns the names in a directory, sorted by their bytes.
+pub fn Volume.list(edit self, path: Str) -> List<Text> fails Problem uses device.Device {
+  @running_tree().list(path)
+}
+
+fn Volume.running_tree(edit self) -> edit Tree fails Problem {
+  if @is_stopped { fail :needs_mount }
+  @tree
+}
+
+fn Volume.change(edit self, work: fn(edit Tree) fails Problem) {
+  if @tree.store.changed.size >= @sync_after_chunks { @sync() }
+  @stop_on_fault(work)
+}
+
+// Does some work, and stops the volume if a fault cuts it short.
+fn Volume.stop_on_fault(edit self, work: fn(edit Tree) fails Problem) {
+  work(edit @running_tree()) catch failure {
+    @is_stopped = failure.is_fault()
+    fail failure
+  }
+}

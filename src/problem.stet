@@ -29,7 +29,7 @@ pub Problem is Shown {
       :not_empty => "the directory isn't empty"
       :invalid_path => "a path must begin with /, and have no NUL and no name that's . or .."
       :name_too_long => "a name is longer than max_name_size"
-      :is_the_root => "the root directory can't be made, moved or removed"
+      :is_the_root => "the root directory can't be moved, replaced or removed"
       :into_itself => "a directory can't be moved into itself"
       :no_space => "the volume is full"
       :disk_too_small => "the disk is too small for the volume"
@@ -41,4 +41,9 @@ pub Problem is Shown {
       :needs_mount => "a change was cut short, so the volume must be mounted again"
     }
   }
+}
+
+// Returns whether the disk is at fault, and not the request.
+pub fn Problem.is_fault(self) -> Bool {
+  self is :device_failed | :damaged_flags | :damaged_chunk(_) | :needs_mount
 }

@@ -1,0 +1,21 @@
+// Paths, such as /orders/monday.
+
+import ./problem { Problem }
+import ./record { max_name_size }
+
+// Returns the names in a path. The root has none, and extra slashes are ignored.
+pub fn split(path: Str) -> List<Str> {
+  if not path.starts_with("/") or path.has(0) { fail Problem.invalid_path }
+  names = path.split('/').filter(name => not name.is_empty())
+
+  // Without these, a directory has just one path, and `rename` relies on that.
+  if names.any(name => name == "." or name == "..") { fail Problem.invalid_path }
+  if names.any(name => name.size > max_name_size) { fail Problem.name_too_long }
+  names
+}
+
+expect split("/").is_empty()
+expect split("//a/.b/") == ["a", ".b"]
+expect split(each("", "a/b", "/a/../b", "/.", "/a\0")) fails :invalid_path
+expect split("/" + "x".repeat(max_name_size)).size == 1
+expect split("/" + "x".repeat(max_name_size + 1)) fails :name_too_long
