@@ -3,13 +3,13 @@
 
 pub module
 
+import ./device { Device }
 import ./src/checker
 import ./src/chunks { Chunks }
 import ./src/layout
 import ./src/problem
-import ./src/record
+import ./src/record { Span }
 import ./src/tree { Tree }
-import ./device
 
 pub type Problem = problem.Problem
 pub type Shape = layout.Shape
@@ -17,6 +17,7 @@ pub type RecordCount = layout.RecordCount
 pub type DataBlockCount = layout.DataBlockCount
 pub type Chunk = layout.Chunk
 pub type ChunkCount = layout.ChunkCount
+pub type Info = tree.Info
 pub type Recovery = checker.Recovery
 pub type Survey = checker.Survey
 
@@ -40,7 +41,7 @@ pub unique type Volume {
 }
 
 // Erases the device, and makes an empty volume of as many chunks as fit.
-pub fn Volume.format(shape: Shape = Shape {}) -> Volume fails Problem uses device.Device {
+pub fn Volume.format(shape: Shape = Shape {}) -> Volume fails Problem uses Device {
   var volume = Volume { tree: Tree(Chunks.format(shape)) }
   volume.tree.make_root()
   volume.sync()
@@ -48,32 +49,70 @@ pub fn Volume.format(shape: Shape = Shape {}) -> Volume fails Problem uses devic
 }
 
 // Opens the device's volume, after recovering its dirty chunks if it has any.
-pub fn Volume.mount() -> Volume fails Problem uses device.Device {
+pub fn Volume.mount() -> Volume fails Problem uses Device {
   var opened = Chunks.open()
   recovery = checker.recover(edit opened)
   Volume { tree: Tree(take opened), recovery }
 }
 
 // Makes every change so far safe from a crash, and leaves every chunk clean.
-pub fn Volume.sync(edit self) fails Problem uses device.Device {
+pub fn Volume.sync(edit self) fails Problem uses Device {
   @stop_on_fault((edit tree) => tree.store.sync())
 }
 
 // Syncs, and then checks every chunk, which takes time in proportion to the disk. A crash never
 // calls for this, but it finds damage in the clean chunks.
-pub fn Volume.check_all(edit self) -> Survey fails Problem uses device.Device {
+pub fn Volume.check_all(edit self) -> Survey fails Problem uses Device {
   @sync()
   checker.survey(@tree.store.chunks)
 }
 
 // Makes an empty directory, in one that exists.
-pub fn Volume.make_directory(edit self, path: Str) fails Problem uses device.Device {
+pub fn Volume.make_directory(edit self, path: Str) fails Problem uses Device {
   @change((edit tree) => tree.create(path, :directory))
 }
 
 // Returns the names in a directory, sorted by their bytes.
-pub fn Volume.list(edit self, path: Str) -> List<Text> fails Problem uses device.Device {
+pub fn Volume.list(edit self, path: Str) -> List<Text> fails Problem uses Device {
   @running_tree().list(path)
+}
+
+// Makes an empty file, in a directory that exists.
+pub fn Volume.create(edit self, path: Str) fails Problem uses Device {
+  @change((edit tree) => tree.create(path, :file(Span {})))
+}
+
+// Returns a file's bytes from `offset` on, up to `limit` of them.
+pub fn Volume.read(edit self, path: Str, offset: Size = 0, limit: Size = Size.largest()) -> List<u8>
+    fails Problem uses Device {
+  @running_tree().read(path, offset, limit)
+}
+
+// Writes at an offset, and grows the file if it needs to. A gap is filled with zeros. Bytes that
+// the file already had are overwritten in place, so a crash may leave each block of those old or
+// new.
+pub fn Volume.write(edit self, path: Str, offset: Size, bytes: [u8]) fails Problem uses Device {
+  @change((edit tree) => tree.write(path, offset, bytes))
+}
+
+// Adds bytes to the end of a file. A crash keeps all of them or none.
+pub fn Volume.append(edit self, path: Str, bytes: [u8]) fails Problem uses Device {
+  @change((edit tree) => tree.write(path, none, bytes))
+}
+
+// Cuts a file short, or pads it with zeros.
+pub fn Volume.resize(edit self, path: Str, size: Size) fails Problem uses Device {
+  @change((edit tree) => tree.resize(path, size))
+}
+
+// Says whether a path is a directory or a file, and a file's size.
+pub fn Volume.info(edit self, path: Str) -> Info fails Problem uses Device {
+  @running_tree().info(path)
+}
+
+// Returns the chunks that a file or a directory runs through, in order.
+pub fn Volume.chunks_of(edit self, path: Str) -> List<Chunk> fails Problem uses Device {
+  @running_tree().chunks_of(path)
 }
 
 fn Volume.running_tree(edit self) -> edit Tree fails Problem {

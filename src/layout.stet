@@ -48,6 +48,8 @@ pub fn Layout.fit(shape: Shape, disk_blocks: Size) -> Layout {
   Layout { shape, chunk_count }
 }
 
+pub fn Layout.data_blocks(self) -> Size { @chunk_count * @shape.data_blocks }
+
 pub fn Layout.chunk_start(self, chunk: Chunk) -> Size {
   front_blocks(@chunk_count) + chunk * @shape.chunk_blocks()
 }
