@@ -105,6 +105,22 @@ pub fn Volume.resize(edit self, path: Str, size: Size) fails Problem uses Device
   @change((edit tree) => tree.resize(path, size))
 }
 
+// Gives a file another name, as a hard link does.
+pub fn Volume.link(edit self, existing: Str, path: Str) fails Problem uses Device {
+  @change((edit tree) => tree.link(existing, path))
+}
+
+// Moves a file or a directory in one step. It replaces a file, or an empty directory, that's at
+// `to`.
+pub fn Volume.rename(edit self, from: Str, to: Str) fails Problem uses Device {
+  @change((edit tree) => tree.rename(from, to))
+}
+
+// Removes an empty directory, or one of a file's names. A file goes with its last name.
+pub fn Volume.remove(edit self, path: Str) fails Problem uses Device {
+  @change((edit tree) => tree.remove(path))
+}
+
 // Says whether a path is a directory or a file, and a file's size.
 pub fn Volume.info(edit self, path: Str) -> Info fails Problem uses Device {
   @running_tree().info(path)

@@ -34,6 +34,10 @@ pub fn Directories.names(edit self, edit store: Store, directory: Address) -> Li
   @listing(edit store, directory).entries.keys()
 }
 
+pub fn Directories.is_empty(edit self, edit store: Store, directory: Address) -> Bool {
+  @listing(edit store, directory).entries.is_empty()
+}
+
 // Makes a file or a directory, in the same chunk as its name if there's room.
 pub fn Directories.create(
   edit self,
@@ -49,6 +53,51 @@ pub fn Directories.create(
   head = store.add_head(head_chunk, body)
   listing.add_name(edit store, name_chunk, name, head)
 }
+
+// Returns the chunk for a further name of a file. The file's own is best, even if the directory has
+// to continue there, since that one crossing serves all of that chunk's files. `vacated` are the
+// names that will be removed before this one is added.
+pub fn Directories.place_link(
+  edit self,
+  edit store: Store,
+  directory: Address,
+  head: Address,
+  vacated: [Address],
+) -> Chunk {
+  edit listing = @listing(edit store, directory)
+  if store.room(head.chunk).covers(listing.room_for_link(head.chunk, vacated)) { return head.chunk }
+  placement.choose(edit store, listing.preferred(), chunk => listing.room_for_link(chunk, vacated))
+}
+
+// Adds a name that isn't taken, in the chunk that `place_link` chose.
+pub fn Directories.link(
+  edit self,
+  edit store: Store,
+  directory: Address,
+  chunk: Chunk,
+  name: Str,
+  head: Address,
+) {
+  edit listing = @listing(edit store, directory)
+  listing.add_name(edit store, chunk, name, head)
+}
+
+// Removes a name, but not its file. A continuation goes with its last name.
+pub fn Directories.unlink(edit self, edit store: Store, directory: Address, name: Str) {
+  edit listing = @listing(edit store, directory)
+  entry = listing.entries.swap_remove(name) else fail Problem.not_found
+  store.remove(entry.name)
+
+  edit part = listing.parts[entry.name.chunk]
+  part.name_count -= 1
+  if part.name_count == 0 and part.at != directory {
+    store.remove(part.at)
+    listing.parts.swap_remove(entry.name.chunk)
+  }
+}
+
+// Drops the index of a directory that's being removed, since its address will be used again.
+pub fn Directories.forget(edit self, directory: Address) { @listings.swap_remove(directory) }
 
 fn Directories.listing(edit self, edit store: Store, directory: Address) -> edit Listing
     fails Problem {
@@ -91,9 +140,15 @@ fn Listing.records_for_name(self, chunk: Chunk) -> Int {
   if @parts.has(chunk) { 1 } else { 2 }
 }
 
+fn Listing.room_for_link(self, chunk: Chunk, vacated: [Address]) -> Room {
+  Room { records: @records_for_name(chunk) - vacated.count(at => at.chunk == chunk) }
+}
+
+fn Listing.preferred(self) -> [Chunk; 2] { [@head.chunk, @latest] }
+
 // Returns a chunk with room for a name and `extra` more records.
 fn Listing.place_name(self, edit store: Store, extra: Int) -> Chunk {
-  placement.choose(edit store, [@head.chunk, @latest], chunk => {
+  placement.choose(edit store, @preferred(), chunk => {
     Room { records: @records_for_name(chunk) + extra }
   })
 }

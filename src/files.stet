@@ -70,6 +70,9 @@ pub fn Files.resize(edit self, edit store: Store, head: Address, new_size: Size)
   }
 }
 
+// Drops the index of a file that's being removed, since its address will be used again.
+pub fn Files.forget(edit self, head: Address) { @index.swap_remove(head) }
+
 // Gives a file the blocks for a larger size, or else none. They hold whatever was left in them, so
 // the caller has to write all of the new bytes. This may sync, so it has to be a call's first
 // change.

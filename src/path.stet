@@ -14,6 +14,13 @@ pub fn split(path: Str) -> List<Str> {
   names
 }
 
+// Returns whether a path is that of a directory, or of anything below it.
+pub fn is_inside(path: Str, directory: Str) -> Bool {
+  outer = split(directory)
+  split(path).first_items(outer.size) == outer
+}
+
+expect is_inside("/a//b", "/a/") and not is_inside("/ab", "/a") and not is_inside("/", "/a")
 expect split("/").is_empty()
 expect split("//a/.b/") == ["a", ".b"]
 expect split(each("", "a/b", "/a/../b", "/.", "/a\0")) fails :invalid_path

@@ -98,11 +98,13 @@ pub fn Store.add_after(edit self, previous: Address, chunk: Chunk, take body: Bo
 
 // Frees a record and its blocks, and joins its neighbors to each other.
 pub fn Store.remove(edit self, at: Address) {
+  previous = @previous(at)
+  next = @next(at)
+  if previous is some(left) { @change(left).next = next }
+  if next is some(right) { @change(right).previous = previous }
+
   _ = @change(at)
   removed = @records.swap_remove(at) else panic("a changed record stays in memory")
-  if removed.previous is some(previous) { @change(previous).next = removed.next }
-  if removed.next is some(next) { @change(next).previous = removed.previous }
-
   edit map = @change_map(at.chunk)
   map.release_slot(at.slot)
   if removed.body is :file(span) {

@@ -4,7 +4,7 @@ import ./chunks { Chunks }
 import ./directories { Directories, Entry }
 import ./files { Files }
 import ./layout { Chunk }
-import ./path { split }
+import ./path { is_inside, split }
 import ./problem { Problem }
 import ./record { Address, Body, root }
 import ./store { Store }
@@ -59,13 +59,73 @@ pub fn Tree.info(edit self, path: Str) -> Info {
 }
 
 pub fn Tree.chunks_of(edit self, path: Str) -> List<Chunk> {
-  var found = List<Chunk>(), next: Address? = @resolve(split(path))
-  while next is some(at) {
-    if found.last() != at.chunk { found.push(at.chunk) }
-    next = @store.next(at)
+  head = @resolve(split(path))
+  var found = @parts(head).map(part => part.chunk)
+  found.dedup()
+  found
+}
+
+pub fn Tree.link(edit self, existing: Str, path: Str) {
+  head = @resolve(split(existing))
+  if @is_directory(head) { fail Problem.is_a_directory }
+  place = @place(path) catch :is_the_root { fail Problem.already_exists }
+  if @find(place) is not none { fail Problem.already_exists }
+
+  chunk = @directories.place_link(edit @store, place.directory, head, [])
+  @directories.link(edit @store, place.directory, chunk, place.name, head)
+}
+
+pub fn Tree.remove(edit self, path: Str) {
+  place = @place(path)
+  @remove_at(place)
+}
+
+pub fn Tree.rename(edit self, from: Str, to: Str) {
+  source = @place(from)
+  moved = @entry(source)
+  target = @place(to)
+  replaced = @find(target)
+  if replaced?.head == moved.head { return }
+  if is_inside(to, from) { fail Problem.into_itself }
+
+  var vacated: List<Address> = [moved.name]
+  if replaced is some(entry) {
+    @verify_same_kind(moved.head, entry.head)
+    vacated.push(entry.name)
   }
 
-  found
+  chunk = @directories.place_link(edit @store, target.directory, moved.head, vacated)
+
+  // This is the first change, and the last step that can be refused.
+  if replaced is not none { @remove_at(target) }
+  @directories.unlink(edit @store, source.directory, source.name)
+  @directories.link(edit @store, target.directory, chunk, target.name, moved.head)
+}
+
+fn Tree.verify_same_kind(edit self, moved: Address, replaced: Address) {
+  moves_directory = @is_directory(moved)
+  if moves_directory == @is_directory(replaced) { return }
+  fail if moves_directory { Problem.not_a_directory } else { Problem.is_a_directory }
+}
+
+// Removes a name, and with the last name the file itself.
+fn Tree.remove_at(edit self, place: Place) {
+  head = @entry(place).head
+  if @is_directory(head) and not @directories.is_empty(edit @store, head) { fail Problem.not_empty }
+
+  @directories.unlink(edit @store, place.directory, place.name)
+  if @store.previous(head) is not none { return }
+
+  parts = @parts(head)
+  for part in reverse parts { @store.remove(part) }
+  @directories.forget(head)
+  @files.forget(head)
+}
+
+fn Tree.parts(edit self, head: Address) -> List<Address> {
+  var parts: List<Address> = [head]
+  while @store.next(parts[parts.size - 1]) is some(next) { parts.push(next) }
+  parts
 }
 
 fn Tree.is_directory(edit self, head: Address) -> Bool { @store.get(head).body is :directory }
@@ -83,6 +143,8 @@ fn Tree.place(edit self, path: Str) -> Place {
   Place { directory: @resolve(names), name }
 }
 
-fn Tree.entry(edit self, place: Place) -> Entry {
-  @directories.find(edit @store, place.directory, place.name) else fail Problem.not_found
+fn Tree.find(edit self, place: Place) -> Entry? {
+  @directories.find(edit @store, place.directory, place.name)
 }
+
+fn Tree.entry(edit self, place: Place) -> Entry { @find(place) else fail Problem.not_found }
