@@ -99,8 +99,11 @@ pub fn Chunks.commit(edit self) {
   @commits += 1
 }
 
+// Returns whether a transfer is of whole blocks, all inside one of the disk's chunks.
 pub fn Chunks.holds(self, chunk: Chunk, first: Size, bytes: Size) -> Bool {
-  chunk < @layout.chunk_count and first + bytes / block_size <= @layout.shape.chunk_blocks()
+  bytes % block_size == 0
+    and chunk < @layout.chunk_count
+    and first + bytes / block_size <= @layout.shape.chunk_blocks()
 }
 
 fn read_block(number: Size) -> Block {

@@ -32,6 +32,8 @@ pub fn FreeMap.new(shape: Shape) -> FreeMap {
 
 // Returns none if the map is damaged.
 pub fn FreeMap.decode(shape: Shape, blocks: [u8]) -> FreeMap? {
+  require blocks.size == shape.map_blocks() * block_size
+
   var words = List<u64>()
   for block in blocks.chunks(block_size) {
     if not sealed.is_intact(block) { return none }

@@ -46,6 +46,8 @@ pub fn is_committed(block: [u8], commits: Size) -> Bool { block.load_le64(0) <= 
 
 // Returns the committed record in one of a chunk's slots, or none if the slot is free.
 pub fn decode(block: [u8], commits: Size, within: Layout, chunk: Chunk) -> Record? {
+  require block.size == block_size
+
   if not sealed.is_intact(block) { fail Problem.damaged_chunk(chunk) }
   at = if is_committed(block, commits) { new_at } else { old_at }
   if block[at] == free_tag { return none }
