@@ -33,6 +33,10 @@ pub fn Chunks.format(shape: Shape) -> Chunks {
 // Reads the root block and the flags.
 pub fn Chunks.open() -> Chunks {
   if Device.block_count() == 0 { fail Problem.not_formatted }
+
+  // If the last mount's final flush failed, a crash could still take back the flags that are read
+  // here.
+  Device.flush()
   root = read_block(0)
   if not root.starts_with(magic) { fail Problem.not_formatted }
   var chunks = decode_root(root) else fail Problem.damaged_flags

@@ -18,9 +18,9 @@ fn used_disk() -> SimulatedDisk {
 test "wherever the power fails, a chunk that changed is dirty, and no bystander is" {
   var disk = used_disk()
   written: List<Chunk> = [0, 1, 5000, layout.max_chunks - 1]
-  disk.cut_power_after(each(0..20))
   with Device = edit disk {
     var chunks = Chunks.open()
+    Device.cut_power_after(each(0..20))
     for chunk in written {
       chunks.write(chunk, 2, sevens) catch :device_failed { break }
     }

@@ -122,11 +122,14 @@ fn read_listing(edit store: Store, directory: Address) -> Listing {
 }
 
 fn Listing.read_part(edit self, edit store: Store, at: Address) {
+  if @parts.has(at.chunk) { fail Problem.damaged_chunk(at.chunk) }
+
   var part = Part { at }
   for slot in store.used_slots(at.chunk) {
     candidate = Address { chunk: at.chunk, slot }
     found = store.get(candidate)
     if found.body is :name(name) and name.directory == at.slot {
+      if @entries.has(name.text) { fail Problem.damaged_chunk(at.chunk) }
       @entries[name.text] = Entry { name: candidate, head: found.head }
       part.name_count += 1
     }

@@ -57,6 +57,10 @@ pub fn are_joined(left_at: Address, left: Record, right_at: Address, right: Reco
   }
 }
 
+pub fn Record.is_head(self, at: Address) -> Bool {
+  at == @head and (@body is :directory or (@body is :file(span) and span.start == 0))
+}
+
 // Returns whether a record has the neighbors that its kind needs.
 pub fn Record.is_attached(self, at: Address) -> Bool {
   match @body {

@@ -64,6 +64,12 @@ pub fn Store.write_data(edit self, chunk: Chunk, first: Size, blocks: [u8]) {
   @chunks.write(chunk, first, blocks)
 }
 
+// Checks the record that a name says is its file's head.
+pub fn Store.verify_head(edit self, at: Address) {
+  position = @records.position(at) else @load_record(at)
+  if not @records.value_at(position).is_head(at) { fail Problem.damaged_chunk(at.chunk) }
+}
+
 // Follows a chain one step. Checking each step means that even a damaged chain can't loop.
 pub fn Store.next(edit self, at: Address) -> Address? {
   next = try @get(at).next
@@ -157,12 +163,17 @@ fn Store.add_joined(edit self, chunk: Chunk, take added: Record) -> Address {
 
 fn Store.take_slot(edit self, chunk: Chunk) -> Address {
   at = Address { chunk, slot: @change_map(chunk).take_slot() }
-  if not @originals.has(at) { @originals[at] = none }
+  if not @originals.has(at) {
+    // A damaged free map mustn't cost another file its record.
+    if read_slot(@chunks, at) is not none { fail Problem.damaged_chunk(chunk) }
+    @originals[at] = none
+  }
+
   at
 }
 
 fn Store.verify_join(edit self, left_at: Address, right_at: Address) {
-  left = copy @get(left_at)
+  left = @get(left_at)
   if not are_joined(left_at, left, right_at, @get(right_at)) {
     fail Problem.damaged_chunk(right_at.chunk)
   }

@@ -144,7 +144,9 @@ fn Tree.place(edit self, path: Str) -> Place {
 }
 
 fn Tree.find(edit self, place: Place) -> Entry? {
-  @directories.find(edit @store, place.directory, place.name)
+  entry = try @directories.find(edit @store, place.directory, place.name)
+  @store.verify_head(entry.head)
+  entry
 }
 
 fn Tree.entry(edit self, place: Place) -> Entry { @find(place) else fail Problem.not_found }

@@ -1,0 +1,92 @@
+// Damage that no crash could cause, such as a rotted block.
+
+import chunkfs { Shape, Volume }
+import crc
+import random { Rng }
+import chunkfs/device { Device, SimulatedDisk }
+import ./model { Model, apply }
+import ./watched_disk { chunk_blocks, new_disk, read_block, records, slot_block }
+
+const shape = Shape { records, data_blocks: watched_disk.data_blocks }
+
+test "damage in one clean chunk leaves the others usable" with Device = new_disk() {
+  var volume = Volume.format(shape)
+  volume.create("/near")
+  volume.append("/near", "safe")
+  volume.create("/long")
+  volume.resize("/long", 8000)
+  volume.sync()
+  Device.write(slot_block(2, 0), [u8(0xee); 512])
+
+  volume = Volume.mount()
+  expect volume.read("/long") fails :damaged_chunk(2)
+  expect volume.check_all() fails :damaged_chunk(2)
+  volume.append("/near", "!")
+  expect volume.read("/near") == "safe!".bytes
+}
+
+// Changes a byte, and mends its block's checksum to hide that.
+fn forge(number: Size, at: Size, byte: u8) {
+  var block = [u8(0); 512]
+  Device.read(number, edit block)
+  block[at] = byte
+  block.store_le32(504, crc.crc32c(0, block[..504]))
+  Device.write(number, block)
+}
+
+// Forges or wipes a record or a free map.
+fn forge_at_random(edit rng: Rng) {
+  is_map = rng.chance(0.2)
+  number = slot_block(rng.below(3), if is_map { chunk_blocks - 1 } else { rng.below(records) })
+  byte = u8(rng.below(if rng.chance(0.7) { 8 } else { 256 }))
+  forge(number, rng.below(if is_map { 2 } else { 52 }), byte)
+  if rng.chance(0.1) { Device.write(number, [u8(0); 512]) }
+}
+
+test "a file that doesn't start at its first byte is damaged" with Device = new_disk() {
+  var volume = Volume.format(shape)
+  volume.create("/a")
+  volume.sync()
+  forge(slot_block(0, 1), 28, 2)  // The file now starts and ends at byte 512.
+  forge(slot_block(0, 1), 36, 2)
+
+  volume = Volume.mount()
+  expect volume.resize("/a", 0) fails :damaged_chunk(0)
+}
+
+test "a wiped free map doesn't get a record overwritten" with Device = new_disk() {
+  _ = Volume.format(shape)
+  Device.write(slot_block(0, chunk_blocks - 1), [u8(0); 512])
+
+  var volume = Volume.mount()
+  expect volume.create("/a") fails :damaged_chunk(0)
+}
+
+test "no call panics or hangs on a forged volume" (seed: Int) {
+  set_time_limit(120s)
+  var rng = random.new(seed), plain = Model(), disk = new_disk()
+  with Device = edit disk {
+    var volume = Volume.format(shape)
+    for _ in 0..80 {
+      call = plain.random_call(edit rng, 3000)
+      apply(edit volume, call) catch _ { continue }
+      plain.apply(call)
+    }
+
+    volume.sync()
+  }
+
+  for _ in 0..30 {
+    var forged = copy disk
+    with Device = edit forged {
+      forge_at_random(edit rng)
+      var volume = Volume.mount()
+      _ = volume.check_all() catch :damaged_chunk(_) {}
+      for _ in 0..30 {
+        apply(edit volume, plain.random_call(edit rng, 3000)) catch failure {
+          if failure.is_fault() { break }
+        }
+      }
+    }
+  }
+}
