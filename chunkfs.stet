@@ -24,6 +24,9 @@ pub type Survey = checker.Survey
 // The longest name that a file can have, in bytes.
 pub const max_name_size = record.max_name_size
 
+// No write gets around the dirty flags.
+claim never uses Device.write except [Chunks.write, Chunks.mark_dirty, Chunks.commit]
+
 // A mounted file system. Make every call on it with the same Device, and mount that only once at a
 // time. After a crash, drop the Volume and mount again.
 pub unique type Volume {

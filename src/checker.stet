@@ -1,6 +1,6 @@
 // Checks chunks: the dirty ones after a crash, or all of them on request.
 
-import ../device { block_size }
+import ../device { Device, block_size }
 import ./chunks { Chunks }
 import ./free_map { FreeMap, Room }
 import ./layout { Chunk, Shape }
@@ -29,6 +29,12 @@ type Findings { repairs: List<BlockWrite>, far_ends: Int, room: Room }
 // Returns each dirty chunk to how it was at the last commit, and then clears the flags. If that's
 // cut short, the flags are still set, and it can simply be run again.
 pub fn recover(edit disk: Chunks) -> Recovery {
+  // Only dirty chunks are written, and only they and their far ends are read.
+  claim before Chunks.write(_, chunk) { (old disk.dirty).has(chunk) }
+  claim before inspect(_, chunk) { (old disk.dirty).has(chunk) }
+  claim never uses Chunks.read except [inspect]
+  claim never uses Device except [Chunks.read, Chunks.write, Chunks.commit]
+
   dirty_chunks = disk.dirty.keys()
   var far_ends_read = 0, blocks_repaired = 0
   for chunk in dirty_chunks {
@@ -59,12 +65,24 @@ pub fn survey(disk: Chunks) -> Survey {
 
 // Verifies a chunk's committed records, and works out the writes that would undo all else in it.
 fn inspect(disk: Chunks, chunk: Chunk) -> Findings {
+  // A read outside this chunk is of one block, which a record of this chunk points to.
+  claim before Chunks.read(_, other, slot, into) {
+    other == chunk
+      or (into.size == block_size and any slots.decode(_, _, _, home) returned some(found) {
+        home == chunk and points_to(found, other, slot)
+      })
+  }
+
   shape = disk.layout.shape
   var blocks = List.filled(shape.records * block_size, u8(0))
   disk.read(chunk, 0, edit blocks)
 
   var records = List<Record?>(), repairs = List<BlockWrite>()
   for block in blocks.chunks(block_size) {
+    invariant every kept in records {
+      any slots.decode(_, _, _, home) returned found { home == chunk and found == kept }
+    }
+
     committed = slots.decode(block, disk.commits, disk.layout, chunk)
 
     // If the new version stayed, the next commit would make it count.
@@ -89,11 +107,20 @@ fn inspect(disk: Chunks, chunk: Chunk) -> Findings {
   Findings { repairs, far_ends, room: map.room }
 }
 
+spec fn points_to(from: Record, chunk: Chunk, slot: Int) -> Bool {
+  (from.previous is some(left) and left.chunk == chunk and left.slot == slot)
+    or (from.next is some(right) and right.chunk == chunk and right.slot == slot)
+}
+
 fn leaves(chunk: Chunk, pointer: Address?) -> Bool { pointer is some(to) and to.chunk != chunk }
 
 // Returns whether a record agrees with its neighbors, and a name with its directory. `records` are
 // those of its own chunk.
 fn is_sound(disk: Chunks, records: [Record?], at: Address, checked: Record) -> Bool {
+  claim before Chunks.read(_, chunk, slot, into) {
+    into.size == block_size and points_to(checked, chunk, slot)
+  }
+
   if not checked.is_attached(at) { return false }
   if checked.body is :name(name) and records[name.directory]?.body is not some(:directory) {
     return false

@@ -6,7 +6,9 @@
 // commits a set of changes and clears every flag.
 
 import ../device { Device, block_size }
-import ./layout { Chunk, ChunkCount, DataBlockCount, Layout, RecordCount, Shape, summary_at }
+import ./layout {
+  Chunk, ChunkCount, DataBlockCount, Layout, RecordCount, Shape, front_blocks, summary_at,
+}
 import ./problem { Problem }
 import ./sealed { Block, bits_per_block, payload_size }
 
@@ -60,6 +62,7 @@ pub fn Chunks.open() -> Chunks {
 // Reads blocks of a chunk. `first` counts from the chunk's start.
 pub fn Chunks.read(self, chunk: Chunk, first: Size, edit into: [u8]) {
   require @holds(chunk, first, into.size)
+  claim before Device.read(at, blocks) { @layout.is_inside(chunk, at, blocks.size / block_size) }
 
   Device.read(@layout.chunk_start(chunk) + first, edit into)
 }
@@ -68,18 +71,50 @@ pub fn Chunks.read(self, chunk: Chunk, first: Size, edit into: [u8]) {
 pub fn Chunks.write(edit self, chunk: Chunk, first: Size, bytes: [u8]) {
   require @holds(chunk, first, bytes.size)
 
+  // Apart from flags, only this chunk is written, and only once it has been marked.
+  claim before Device.write(at, blocks) {
+    at < front_blocks(old @layout.chunk_count)
+      or ((old @layout).is_inside(chunk, at, blocks.size / block_size)
+        and ((old @dirty).has(chunk)
+          or any Chunks.mark_dirty(_, marked) returned _ { marked.has(chunk) }))
+  }
+
   if not @dirty.has(chunk) { @mark_dirty([chunk]) }
   Device.write(@layout.chunk_start(chunk) + first, bytes)
 }
 
 // Marks several chunks dirty, for no more flushes than one would take.
 pub fn Chunks.mark_dirty(edit self, chunks: [Chunk]) {
+  require chunks.all(chunk => chunk < @layout.chunk_count)
+
+  // Each flag that was clear has been written and flushed.
+  claim if succeeds {
+    every chunk in chunks { (old @dirty).has(chunk) or has_written_flag(chunk) }
+  }
+
+  claim if succeeds {
+    after Device.write(_, _) returned _ { Device.flush returned _ }
+  }
+
+  claim before Device.write(at, _) { at < front_blocks(old @layout.chunk_count) }
+
+  // No other chunk comes to count as marked.
+  claim every chunk in @dirty { (old @dirty).has(chunk) or (succeeds and chunks.has(chunk)) }
+
   clean = chunks.filter(chunk => not @dirty.has(chunk))
   if clean.is_empty() { return }
 
   flagged = @dirty.keys() + clean
-  pages = Set.of(clean.map(flag_page))
-  for page in pages { Device.write(1 + page, encode_flags(flagged, page)) }
+  pages = Set.of(clean.map(flag_page)).keys()
+  prove every chunk in clean { flagged.has(chunk) and pages.has(flag_page(chunk)) }
+  for done, page in pages {
+    invariant every chunk in clean {
+      if pages[..done].has(flag_page(chunk)) { has_written_flag(chunk) }
+    }
+
+    Device.write(1 + page, encode_flags(flagged, page))
+  }
+
   Device.flush()
 
   // The summary comes second, or a crash could revive the stale flags of an earlier commit.
@@ -91,8 +126,18 @@ pub fn Chunks.mark_dirty(edit self, chunks: [Chunk]) {
   @dirty.extend(clean)
 }
 
+spec fn has_written_flag(chunk: Chunk) -> Bool {
+  any Device.write(at, block) returned _ {
+    at == 1 + chunk / bits_per_block and sealed.has_bit(block, chunk % bits_per_block)
+  }
+}
+
 // Makes all that has been written permanent, and marks every chunk clean.
 pub fn Chunks.commit(edit self) {
+  // Only the root block is written, and not before everything else is safe.
+  claim before Device.write(at, _) { at == 0 and Device.flush returned _ }
+  claim @dirty.is_empty()
+
   if @dirty.is_empty() { return }
 
   // This comes first, since the flags on the disk may be cleared even if a call below fails.
@@ -120,6 +165,10 @@ fn read_block(number: Size) -> Block {
 fn flag_page(chunk: Chunk) -> Size { chunk / bits_per_block }
 
 fn encode_flags(dirty: [Chunk], page: Size) -> Block {
+  claim every chunk in dirty {
+    if flag_page(chunk) == page { sealed.has_bit(result, chunk % bits_per_block) }
+  }
+
   var block = sealed.blank
   for chunk in dirty {
     if flag_page(chunk) == page { sealed.set_bit(edit block, chunk % bits_per_block) }

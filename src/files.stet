@@ -77,6 +77,14 @@ pub fn Files.forget(edit self, head: Address) { @index.swap_remove(head) }
 // the caller has to write all of the new bytes. This may sync, so it has to be a call's first
 // change.
 fn Files.grow(edit self, edit store: Store, head: Address, size: Size, new_size: Size) {
+  // A file only carries on in another chunk once its own was found to lack a block or a record.
+  claim before Store.add_after(_, last, chunk) {
+    chunk == last.chunk
+      or any Store.room(_, asked) returned room {
+        asked == last.chunk and (room.blocks <= 0 or room.records <= 0)
+      }
+  }
+
   if blocks_for(new_size) > store.chunks.layout.data_blocks() { fail Problem.no_space }
 
   loop {

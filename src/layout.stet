@@ -54,6 +54,10 @@ pub fn Layout.chunk_start(self, chunk: Chunk) -> Size {
   front_blocks(@chunk_count) + chunk * @shape.chunk_blocks()
 }
 
+pub spec fn Layout.is_inside(self, chunk: Chunk, first: Int, blocks: Int) -> Bool {
+  @chunk_start(chunk) <= first and first + blocks <= @chunk_start(chunk) + @shape.chunk_blocks()
+}
+
 pub proof fn chunks_never_overlap(layout: Layout, earlier: Chunk, later: Chunk) {
   require earlier < later
   claim layout.chunk_start(earlier) + layout.shape.chunk_blocks() <= layout.chunk_start(later)

@@ -29,7 +29,17 @@ pub fn holds_the_same(stored: [u8], expected: Block) -> Bool {
   is_intact(stored) and stored[..payload_size] == expected[..payload_size]
 }
 
-pub fn set_bit(edit bytes: [u8], bit: Size) { bytes[bit / 8] |= u8(1) << (bit % 8) }
+pub spec fn has_bit(bytes: [u8], bit: Int) -> Bool {
+  0 <= bit < bytes.size * 8 and ((bytes[bit / 8] >> (bit % 8)) & 1) == 1
+}
+
+pub fn set_bit(edit bytes: [u8], bit: Size) {
+  claim every other: Int {
+    has_bit(bytes, other) == (other == bit or has_bit(old bytes, other))
+  }
+
+  bytes[bit / 8] |= u8(1) << (bit % 8)
+}
 
 // Returns the positions of the bits that are set, in order.
 pub fn set_bits(bytes: [u8]) -> List<Size> {

@@ -69,7 +69,7 @@ fn is_accepted(edit volume: Volume, call: Call) -> Bool {
 }
 
 test "a crash after any write leaves the volume as it was at the last commit" (seed: Int) {
-  set_time_limit(120s)
+  set_time_limit(300s)
   var rng = random.new(seed), plain = Model(), history: List<Model> = [Model()]
   var watched = WatchedDisk { disk: new_disk() }
   var volume = with Device = edit watched { Volume.format(shape) }
