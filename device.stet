@@ -3,9 +3,9 @@
 pub module
 
 import random
-import ./src/problem
 
-pub type Problem = problem.Problem
+// How a device reports that it has lost power, or can't do what it was asked.
+pub data DeviceFailure {}
 
 pub const block_size = 512
 
@@ -17,18 +17,18 @@ pub port Device {
   block_count() readonly -> Size
 
   // Reads consecutive blocks.
-  read(first: Size, edit into: [u8]) fails Problem
+  read(first: Size, edit into: [u8]) fails DeviceFailure
     require into.size % block_size == 0
 
   // Writes consecutive blocks.
-  write(first: Size, bytes: [u8]) fails Problem
+  write(first: Size, bytes: [u8]) fails DeviceFailure
     require bytes.size % block_size == 0
 
   // Returns once every earlier write would survive a power failure.
-  flush() fails Problem
+  flush() fails DeviceFailure
 
   // Turns every block to zeros for good, as discarding a whole drive does.
-  erase() fails Problem
+  erase() fails DeviceFailure
 }
 
 // What a block held before a write that hasn't been flushed.
@@ -81,7 +81,7 @@ fn SimulatedDisk.take_step(edit self) {
     if left == 0 { @has_power = false } else { @steps_left = left - 1 }
   }
 
-  if not @has_power { fail Problem.device_failed }
+  if not @has_power { fail DeviceFailure {} }
 }
 
 pub SimulatedDisk is Device {
@@ -89,7 +89,7 @@ pub SimulatedDisk is Device {
 
   fn read(edit self, first: Size, edit into: [u8]) {
     count = into.size / block_size
-    if not @has_power or first + count > @size { fail Problem.device_failed }
+    if not @has_power or first + count > @size { fail DeviceFailure {} }
     for index in 0..count {
       edit target = into[index * block_size..(index + 1) * block_size]
       if @blocks.get(first + index) is some(block) {
@@ -104,7 +104,7 @@ pub SimulatedDisk is Device {
 
   fn write(edit self, first: Size, bytes: [u8]) {
     count = bytes.size / block_size
-    if first + count > @size { fail Problem.device_failed }
+    if first + count > @size { fail DeviceFailure {} }
     @take_step()
     var block = [u8(0); block_size]
     for index in 0..count {

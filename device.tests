@@ -40,17 +40,17 @@ test "once the power is cut, every call fails until the restart" {
   disk.cut_power_after(1)
   with Device = edit disk {
     Device.write(0, filled(1))
-    expect Device.flush() fails :device_failed
-    expect Device.write(1, filled(1)) fails :device_failed
+    expect Device.flush() fails DeviceFailure {}
+    expect Device.write(1, filled(1)) fails DeviceFailure {}
   }
 
-  expect contents(edit disk, 0) fails :device_failed
+  expect contents(edit disk, 0) fails DeviceFailure {}
   disk.crash_keeping(_ => false)
   expect contents(edit disk, 0) == filled(0)
 }
 
 test "blocks past the end are refused" with Device = SimulatedDisk(2) {
   var blocks = filled(0, 2)
-  expect Device.write(1, blocks) fails :device_failed
-  expect Device.read(1, edit blocks) fails :device_failed
+  expect Device.write(1, blocks) fails DeviceFailure {}
+  expect Device.read(1, edit blocks) fails DeviceFailure {}
 }

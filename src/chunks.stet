@@ -28,7 +28,7 @@ pub unique type Chunks {
 // Erases the disk. It holds no volume until the first commit.
 pub fn Chunks.format(shape: Shape) -> Chunks {
   fitted = Layout.fit(shape, Device.block_count())
-  Device.erase()
+  Device.erase() catch _ { fail Problem.device_failed }
   Chunks { layout: fitted }
 }
 
@@ -38,7 +38,7 @@ pub fn Chunks.open() -> Chunks {
 
   // If the last mount's final flush failed, a crash could still take back the flags that are read
   // here.
-  Device.flush()
+  flush_device()
   root = read_block(0)
   if not root.starts_with(magic) { fail Problem.not_formatted }
   var chunks = decode_root(root) else fail Problem.damaged_flags
@@ -64,7 +64,7 @@ pub fn Chunks.read(self, chunk: Chunk, first: Size, edit into: [u8]) {
   require @holds(chunk, first, into.size)
   claim before Device.read(at, blocks) { @layout.is_inside(chunk, at, blocks.size / block_size) }
 
-  Device.read(@layout.chunk_start(chunk) + first, edit into)
+  read_device(@layout.chunk_start(chunk) + first, edit into)
 }
 
 // Writes blocks of a chunk, after marking it dirty if it's clean.
@@ -80,7 +80,7 @@ pub fn Chunks.write(edit self, chunk: Chunk, first: Size, bytes: [u8]) {
   }
 
   if not @dirty.has(chunk) { @mark_dirty([chunk]) }
-  Device.write(@layout.chunk_start(chunk) + first, bytes)
+  write_device(@layout.chunk_start(chunk) + first, bytes)
 }
 
 // Marks several chunks dirty, for no more flushes than one would take.
@@ -112,15 +112,15 @@ pub fn Chunks.mark_dirty(edit self, chunks: [Chunk]) {
       if pages[..done].has(flag_page(chunk)) { has_written_flag(chunk) }
     }
 
-    Device.write(1 + page, encode_flags(flagged, page))
+    write_device(1 + page, encode_flags(flagged, page))
   }
 
-  Device.flush()
+  flush_device()
 
   // The summary comes second, or a crash could revive the stale flags of an earlier commit.
   if pages.any(page => not @dirty.any(chunk => flag_page(chunk) == page)) {
-    Device.write(0, @encode_root(@commits, flagged))
-    Device.flush()
+    write_device(0, @encode_root(@commits, flagged))
+    flush_device()
   }
 
   @dirty.extend(clean)
@@ -142,9 +142,9 @@ pub fn Chunks.commit(edit self) {
 
   // This comes first, since the flags on the disk may be cleared even if a call below fails.
   @dirty.clear()
-  Device.flush()
-  Device.write(0, @encode_root(@commits + 1, []))
-  Device.flush()
+  flush_device()
+  write_device(0, @encode_root(@commits + 1, []))
+  flush_device()
   @commits += 1
 }
 
@@ -155,9 +155,21 @@ pub fn Chunks.holds(self, chunk: Chunk, first: Size, bytes: Size) -> Bool {
     and first + bytes / block_size <= @layout.shape.chunk_blocks()
 }
 
+fn read_device(first: Size, edit into: [u8]) {
+  Device.read(first, edit into) catch _ { fail Problem.device_failed }
+}
+
+fn write_device(first: Size, bytes: [u8]) {
+  Device.write(first, bytes) catch _ { fail Problem.device_failed }
+}
+
+fn flush_device() {
+  Device.flush() catch _ { fail Problem.device_failed }
+}
+
 fn read_block(number: Size) -> Block {
   var block = sealed.blank
-  Device.read(number, edit block)
+  read_device(number, edit block)
   block
 }
 

@@ -79,7 +79,7 @@ pub WatchedDisk is Device {
 
   fn flush(edit self) {
     @flushes += 1
-    if @flushes == @failing_flush { fail device.Problem.device_failed }
+    if @flushes == @failing_flush { fail device.DeviceFailure {} }
     with Device = edit @disk { Device.flush() }
   }
 
