@@ -24,6 +24,9 @@ pub type Survey = checker.Survey
 // The longest name that a file can have, in bytes.
 pub const max_name_size = record.max_name_size
 
+// The most chunks that a volume can have.
+pub const max_chunks = layout.max_chunks
+
 // No write gets around the dirty flags.
 claim never uses Device.write except [Chunks.write, Chunks.mark_dirty, Chunks.commit]
 
