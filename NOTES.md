@@ -14,3 +14,16 @@
 5. A crash never loses what I synced, and never leaves a name or a file's size half changed.
 6. My file never shows another file's bytes, and no space is lost.
 7. A call that's refused changes nothing.
+
+## Other rules
+- A path begins with `/`. Extra slashes are ignored, and NUL, `.` and `..` are refused. Names are compared byte by byte.
+- The format limits a name to 226 bytes, and a volume to 15,224,832 chunks. What's left of a disk after its last whole chunk is unused.
+- A file takes two records, and each further name or continuation takes one. Running out of records or of blocks is `no_space`.
+- Removing, renaming within a directory and renaming over another name all work on a full volume.
+- Renaming one name of a file to another name of the same file does nothing, as in POSIX. A directory can't have a second name.
+- Files have no holes: a gap takes real blocks of zeros. They have no owners, permissions or times either.
+- Freed blocks aren't reused until a sync. So if there are any, a file that's about to leave its chunk syncs the earlier calls first.
+- Shrinking a file and growing it again before a sync overwrites the rest of its last block in place.
+- Dropping a Volume doesn't sync it.
+- If a device failure or damage cuts a change or a sync short, every later call fails with `needs_mount`. A sync that failed may still have been committed, as a whole.
+- Files' bytes have no checksums. A block of zeros counts as empty, so it can take `check_all` to notice a free map that was wiped to zeros.

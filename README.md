@@ -1,0 +1,73 @@
+# chunkfs
+A file system on a simulated disk, which recovers from a crash by checking only the chunks that were being changed. It has directories, files, hard links and renames.
+
+Add it with `stet add PATH_TO_THIS_FOLDER shop/chunkfs`, and then:
+
+```stet
+import shop/chunkfs { Volume }
+import shop/chunkfs/device { Device, SimulatedDisk, block_size }
+
+fn main() {
+  var disk = SimulatedDisk((1 << 40) / block_size)  // Only what's written of this TiB takes memory.
+  with Device = edit disk {
+    var volume = Volume.format()
+    volume.create("/sales")
+    volume.append("/sales", "one sled")
+    volume.sync()
+    volume.append("/sales", ", never synced")
+  }
+
+  disk.crash(seed: 1)
+  with Device = edit disk {
+    var volume = Volume.mount()
+    Console.print("checked chunks {volume.recovery.dirty_chunks}")  // checked chunks [0]
+    Console.print(volume.read("/sales").utf8_lossy())  // one sled
+  }
+}
+```
+
+demo/ cuts the power in the middle of a sync: `stet build demo/main.stet -o tmp/demo && tmp/demo`. bench/ builds the same way.
+
+| Call | What it does |
+|-|-|
+| `Volume.format(shape)` | Erases the disk and makes a volume. By default a chunk holds 64 MiB, in up to about 2,000 files |
+| `Volume.mount()` | Opens the volume, and recovers it if it needs that. `volume.recovery` says what was done |
+| `create`, `make_directory`, `link`, `rename`, `remove` | Change names |
+| `read`, `write`, `append`, `resize` | Read and change a file's bytes |
+| `list`, `info`, `chunks_of` | Give a directory's names, a file's size, and the chunks that either is in |
+| `sync()` | Makes everything so far safe, and every chunk clean |
+| `check_all()` | Checks the whole volume, which a crash never calls for |
+
+Calls fail with a `Problem`. A crash returns the volume to its last sync, except that bytes which were overwritten in place may be old or new. The volume also syncs by itself, between calls, once 16 chunks have changes (`sync_after_chunks`). A `SimulatedDisk` can lose power after any write (`cut_power_after`), and counts its reads and writes. NOTES.md has the finer rules.
+
+## How it works
+    disk:   root block | dirty flags | chunk 0 | chunk 1 | …
+    chunk:  records | data blocks | free map
+    file:   name <-> … <-> name <-> head <-> continuation <-> …
+
+- **Crossings.** A file's names and parts are one chain of records that point both ways, and two neighbors in different chunks make a crossing. Nothing else in a chunk depends on another chunk.
+- **Placement.** A new file goes with its directory, and a new link with its file. New files leave a chunk's last eighth free if they can, for those already there to grow into.
+- **Syncing.** A changed record keeps its old version beside the new one. One write of the root block then commits them all and clears the flags.
+- **Recovery.** The root block says which blocks of flags to read. In each dirty chunk, recovery rolls back the uncommitted records, checks each record against its neighbors, and rebuilds the free map.
+
+These times are from bench/, after a crash with three dirty chunks. `check_all` takes 11 s on the last volume.
+
+| Disk | Files | Blocks read | Recovery |
+|-|-:|-:|-:|
+| 1 GiB | 10,000 | 12,396 | about 5 ms |
+| 900 TiB | 10,000 | 12,396 | about 5 ms |
+| 1 TiB | 1,000,000 | 12,396 | about 5 ms |
+
+## What's proved
+- Nothing is written in a chunk until it has been marked dirty, and marking a clean chunk writes its flag and flushes it. That the flag then stays set until the commit, and that a mount finds it, is only tested.
+- A read or a write for one chunk stays inside it, and chunks don't overlap.
+- Given the list of dirty chunks, recovery repairs only those. In any other chunk it reads only single blocks that their records point to. Reading that list from the flags is only tested.
+- A growing file carries on in another chunk only after its own chunk's free map has reported no free block or no free record. That the map's counts are right is only tested.
+
+## What's only tested
+- Files and directories behave as a plain model does, a refused call changes nothing, and no space is lost.
+- After a crash at any write, even in recovery, the names, sizes and bytes are as promised above, and every crossing points both ways. The tests lose random sets of the unflushed blocks.
+- Recovery reads the same number of blocks whatever the size of the disk, or of a file that ends in a dirty chunk.
+- Placement keeps crossings rare, and a damaged record or free map causes no panic or hang.
+
+Checksums and two-way pointers are checked at run time, as records are read and followed. All of this assumes a device that writes each 512-byte block whole or not at all, and honors a flush.
