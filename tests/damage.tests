@@ -62,6 +62,20 @@ test "a wiped free map doesn't get a record overwritten" with Device = new_disk(
   expect volume.create("/a") fails :damaged_chunk(0)
 }
 
+test "a rotted free map is reported" with Device = new_disk() {
+  _ = Volume.format(shape)
+  Device.write(slot_block(0, chunk_blocks - 1), [u8(0xee); 512])
+
+  var volume = Volume.mount()
+  expect volume.create("/a") fails :damaged_chunk(0)
+}
+
+test "a volume with more chunks than its disk holds isn't mounted" with Device = new_disk() {
+  _ = Volume.format(shape)
+  forge(0, 16, watched_disk.chunk_count + 1)
+  expect Volume.mount() fails :disk_too_small
+}
+
 test "no call panics or hangs on a forged volume" (seed: Int) {
   set_time_limit(120s)
   var rng = random.new(seed), plain = Model(), disk = new_disk()

@@ -50,6 +50,24 @@ test "files that grow side by side fill their chunk without a continuation" {
   expect volume.check_all().free_records == 4 * 16 - 5
 }
 
+test "a file with too many runs for one record still stays in its chunk" {
+  var volume = Volume.format(Shape { records: 160, data_blocks: 80 })
+  for number in 0..60 {
+    volume.create("/{number}")
+    volume.append("/{number}", "x")
+  }
+
+  for number in 0..60 by 2 { volume.remove("/{number}") }
+  volume.create("/a")
+  before = volume.check_all()
+  volume.append("/a", noise(50 * block_size))
+  expect volume.check_all().free_records == before.free_records - 1
+
+  volume = Volume.mount()
+  expect before.chunks == 2 and volume.chunks_of("/a") == [0]
+  expect volume.read("/a") == noise(50 * block_size)
+}
+
 test "space that was freed since the last sync counts as room" {
   var volume = volume_with(["/a", "/b"])
   volume.resize("/a", chunk_bytes)
