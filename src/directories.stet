@@ -2,6 +2,7 @@
 
 import ./free_map { Room }
 import ./layout { Chunk }
+import ./name_finder { NameFinder }
 import ./placement
 import ./problem { Problem }
 import ./record { Address, Body, Name }
@@ -22,9 +23,9 @@ type Listing {
   latest: Chunk,
 }
 
-pub type Directories { listings: Map<Address, Listing> = Map() }
+pub type Directories { listings: Map<Address, Listing> = Map(), finder: NameFinder }
 
-pub fn Directories.new() -> Directories { Directories {} }
+pub fn Directories.new() -> Directories { Directories { finder: NameFinder() } }
 
 pub fn Directories.find(edit self, edit store: Store, directory: Address, name: Str) -> Entry? {
   @listing(edit store, directory).entries.get(name)
@@ -50,8 +51,10 @@ pub fn Directories.create(
   if listing.entries.has(name) { fail Problem.already_exists }
 
   (name_chunk, head_chunk) = listing.place_new_file(edit store)
+  is_directory = body is :directory
   head = store.add_head(head_chunk, body)
   listing.add_name(edit store, name_chunk, name, head)
+  if is_directory { @finder.note_new_directory(head) }
 }
 
 // Returns the chunk for a further name of a file. The file's own is best, even if the directory has
@@ -101,10 +104,10 @@ pub fn Directories.forget(edit self, directory: Address) { @listings.swap_remove
 
 fn Directories.listing(edit self, edit store: Store, directory: Address) -> edit Listing
     fails Problem {
-  @listings.get_or_insert_by(directory, () => read_listing(edit store, directory))
+  @listings.get_or_insert_by(directory, () => read_listing(edit store, edit @finder, directory))
 }
 
-fn read_listing(edit store: Store, directory: Address) -> Listing {
+fn read_listing(edit store: Store, edit finder: NameFinder, directory: Address) -> Listing {
   if store.get(directory).body is not :directory { fail Problem.not_a_directory }
 
   var listing = Listing {
@@ -114,26 +117,25 @@ fn read_listing(edit store: Store, directory: Address) -> Listing {
 
   var next: Address? = directory
   while next is some(at) {
-    listing.read_part(edit store, at)
+    listing.read_part(edit store, edit finder, at)
     next = store.next(at)
   }
 
   listing
 }
 
-fn Listing.read_part(edit self, edit store: Store, at: Address) {
+fn Listing.read_part(edit self, edit store: Store, edit finder: NameFinder, at: Address) {
   if @parts.has(at.chunk) { fail Problem.damaged_chunk(at.chunk) }
 
   var part = Part { at }
-  for slot in store.used_slots(at.chunk) {
-    candidate = Address { chunk: at.chunk, slot }
-    found = store.get(candidate)
+  finder.each_candidate(edit store, at, (edit same_store, candidate) => {
+    found = same_store.get(candidate)
     if found.body is :name(name) and name.directory == at.slot {
       if @entries.has(name.text) { fail Problem.damaged_chunk(at.chunk) }
       @entries[name.text] = Entry { name: candidate, head: found.head }
       part.name_count += 1
     }
-  }
+  })
 
   @parts[at.chunk] = part
 }

@@ -48,3 +48,16 @@ test "a volume that a fault has stopped refuses every call" {
   volume = Volume.mount()
   expect volume.recovery.dirty_chunks == [0] and volume.list("/").is_empty()
 }
+
+test "a new directory is empty, whatever had its slot when the chunk was searched" {
+  var volume = Volume.format(shape)
+  for path in ["/a", "/a/b", "/a/c"] { volume.make_directory(path) }
+  volume.sync()
+
+  volume = Volume.mount()
+  for path in ["/a/b", "/a/c", "/a"] { volume.remove(path) }
+  volume.create("/file")
+  if each(false, true) { volume.link("/file", "/shifts the slots") }
+  for path in ["/x", "/y", "/z"] { volume.make_directory(path) }
+  expect volume.list(each("/x", "/y", "/z")).is_empty()
+}
