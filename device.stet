@@ -3,13 +3,15 @@
 pub module
 
 import random
+import ./src/block_heap { BlockHeap, Handle }
+import ./src/positions { Positions }
 
 // How a device reports that it has lost power, or can't do what it was asked.
 pub data DeviceFailure {}
 
 pub const block_size = 512
 
-type Block = [u8; block_size]
+const blocks_per_page = 256
 
 // If the power fails, any of the blocks that were written since the last flush may be lost, in any
 // combination. But each block is written whole or not at all.
@@ -32,12 +34,16 @@ pub port Device {
 }
 
 // What a block held before a write that hasn't been flushed.
-type Overwritten { number: Int, contents: Frozen<Block>? }
+type Overwritten { number: Size, contents: Handle }
 
 // Only blocks that have been written take memory, and a copy of a disk shares them.
 pub type SimulatedDisk {
   size: Size,
-  blocks: Map<Int, Frozen<Block>> = Map(),
+  heap: BlockHeap = BlockHeap(),
+
+  // Each page of blocks that has been written in has a position, and there a handle for each block.
+  pages: Positions = Positions(),
+  handles: List<Handle> = [],
   unflushed: List<Overwritten> = [],
   steps_left: Size? = none,
   has_power: Bool = true,
@@ -62,13 +68,12 @@ pub fn SimulatedDisk.crash(edit self, seed: Int) {
 pub fn SimulatedDisk.crash_keeping(edit self, survives: fn(Int) -> Bool) {
   var settled = Set<Int>()
   while @unflushed.pop() is some(write) {
-    if settled.has(write.number) { continue }
-    if survives(write.number) {
+    if settled.has(write.number) or survives(write.number) {
       settled.add(write.number)
-    } else if write.contents is some(contents) {
-      @blocks[write.number] = contents
+      @heap.release(write.contents)
     } else {
-      @blocks.swap_remove(write.number)
+      at = @place_of(write.number)
+      @heap.release(replace(edit @handles[at], write.contents))
     }
   }
 
@@ -84,20 +89,39 @@ fn SimulatedDisk.take_step(edit self) {
   if not @has_power { fail DeviceFailure {} }
 }
 
+// Returns where a block is in `handles`, after adding its page if that's new.
+inline fn SimulatedDisk.place_of(edit self, number: Size) -> Size {
+  position = @pages.get(number / blocks_per_page) else @add_page(number / blocks_per_page)
+  position * blocks_per_page + number % blocks_per_page
+}
+
+fn SimulatedDisk.add_page(edit self, page: Size) -> Size {
+  @handles.grow_by(blocks_per_page, block_heap.zeros)
+  @pages.add(page)
+}
+
+// Cuts a transfer where its pages meet. `visit` gets a piece's first block, and its range of bytes.
+inline fn each_page(first: Size, bytes: Size, visit: fn(Size, Size, Size)) {
+  var done = 0
+  while done < bytes {
+    number = first + done / block_size
+    end = min(bytes, done + (blocks_per_page - number % blocks_per_page) * block_size)
+    visit(number, done, end)
+    done = end
+  }
+}
+
 pub SimulatedDisk is Device {
   fn block_count(self) -> Size { @size }
 
   fn read(edit self, first: Size, edit into: [u8]) {
     count = into.size / block_size
     if not @has_power or first + count > @size { fail DeviceFailure {} }
-    for index in 0..count {
-      edit target = into[index * block_size..(index + 1) * block_size]
-      if @blocks.get(first + index) is some(block) {
-        target.copy_from(block.value)
-      } else {
-        target.fill(0)
-      }
-    }
+    each_page(first, into.size, (number, from, to) => {
+      position = @pages.get(number / blocks_per_page) else return into[from..to].fill(0)
+      at = position * blocks_per_page + number % blocks_per_page
+      @heap.read(@handles[at..at + (to - from) / block_size], edit into[from..to])
+    })
 
     @blocks_read += count
   }
@@ -106,11 +130,18 @@ pub SimulatedDisk is Device {
     count = bytes.size / block_size
     if first + count > @size { fail DeviceFailure {} }
     @take_step()
-    var block = [u8(0); block_size]
-    for index in 0..count {
-      number = first + index
-      block.copy_from(bytes[index * block_size..(index + 1) * block_size])
-      @unflushed.push(Overwritten { number, contents: @blocks.put(number, Frozen.of(block)) })
+    if count == 1 {
+      at = @place_of(first)
+      contents = replace(edit @handles[at], @heap.add(bytes))
+      @unflushed.push(Overwritten { number: first, contents })
+    } else {
+      each_page(first, bytes.size, (number, from, to) => {
+        at = @place_of(number)
+        @heap.add_whole(bytes[from..to], (index, handle) => {
+          contents = replace(edit @handles[at + index], handle)
+          @unflushed.push(Overwritten { number: number + index, contents })
+        })
+      })
     }
 
     @blocks_written += count
@@ -118,12 +149,13 @@ pub SimulatedDisk is Device {
 
   fn flush(edit self) {
     @take_step()
+    for write in @unflushed { @heap.release(write.contents) }
     @unflushed.clear()
   }
 
   fn erase(edit self) {
     @take_step()
-    @blocks.clear()
+    (@heap, @pages, @handles) = (BlockHeap(), Positions(), [])
     @unflushed.clear()
   }
 }
