@@ -18,12 +18,18 @@ pub type FreeMap {
   used: List<u64>,
   committed: List<u64>,
 
+  // This has a bit for each block of the map, which is set if that may differ from `committed`.
+  touched: List<u64>,
+
   // What can be taken now, which leaves out the held blocks.
   pub readonly room: Room,
   pub readonly held_blocks: Int = 0,
 
   // Where the search for the next new run starts.
   cursor: Size,
+
+  // No slot before this one is free.
+  slot_cursor: Size = 0,
 }
 
 pub fn FreeMap.new(shape: Shape) -> FreeMap {
@@ -49,7 +55,8 @@ fn FreeMap.of_words(shape: Shape, take words: List<u64>) -> FreeMap {
     blocks: count_clear(words, Run { first: shape.records, count: shape.data_blocks }),
   }
 
-  FreeMap { shape, used: words, committed: words, room, cursor: shape.records }
+  touched = List.filled(shape.map_blocks().ceil_div(64), u64(0))
+  FreeMap { shape, used: words, committed: words, touched, room, cursor: shape.records }
 }
 
 pub fn FreeMap.encode_block(self, number: Size) -> Block {
@@ -61,30 +68,37 @@ pub fn FreeMap.encode_block(self, number: Size) -> Block {
 
 // Returns the blocks of the map that have changed since the last commit.
 pub fn FreeMap.changed_blocks(self) -> List<Size> {
-  List
-    .filled_by(@shape.map_blocks(), number => Size(number))
-    .filter(number => words_of_block(@used, number) != words_of_block(@committed, number))
+  var changed = List<Size>()
+  each_set_bit(@touched, number => {
+    if words_of_block(@used, number) != words_of_block(@committed, number) { changed.push(number) }
+  })
+
+  changed
 }
 
 pub fn FreeMap.note_commit(edit self) {
-  @committed.copy_from(@used)
+  each_set_bit(@touched, number => {
+    words_of_block(edit @committed, number).copy_from(words_of_block(@used, number))
+  })
+
+  @touched.fill(0)
   @room.blocks += replace(edit @held_blocks, 0)
 }
 
 pub fn FreeMap.used_slots(self) -> List<Slot> {
-  var slots = List<Slot>(), slot = 0
-  loop {
-    slot = first_set(slot, @shape.records, index => @used[index])
-    if slot == @shape.records { return slots }
-    slots.push(u16(slot))
-    slot += 1
-  }
+  var slots = List<Slot>()
+  each_set_bit(@used[..@shape.records.ceil_div(64)], bit => {
+    if bit < @shape.records { slots.push(u16(bit)) }
+  })
+
+  slots
 }
 
 pub fn FreeMap.take_slot(edit self) -> Slot {
   require @room.records > 0
 
-  slot = first_set(0, @shape.records, index => ~@used[index])
+  slot = first_set(@slot_cursor, @shape.records, index => ~@used[index])
+  @slot_cursor = slot + 1
   @mark_used(Run { first: slot, count: 1 })
   u16(slot)
 }
@@ -93,8 +107,10 @@ pub fn FreeMap.take_slot(edit self) -> Slot {
 pub fn FreeMap.release_slot(edit self, slot: Slot) {
   each_word(Run { first: slot, count: 1 }, (index, mask) => {
     @room.records += (@used[index] & mask).count_ones()
-    @used[index] &= ~mask
+    @change_word(index) &= ~mask
   })
+
+  @slot_cursor = min(@slot_cursor, slot)
 }
 
 // Takes up to `wanted` blocks from exactly `first` on, and returns how many it got.
@@ -121,13 +137,19 @@ pub fn FreeMap.release_run(edit self, run: Run) {
     released = @used[index] & mask
     @held_blocks += (released & @committed[index]).count_ones()
     @room.blocks += (released & ~@committed[index]).count_ones()
-    @used[index] &= ~mask
+    @change_word(index) &= ~mask
   })
 }
 
 fn FreeMap.mark_used(edit self, run: Run) {
-  each_word(run, (index, mask) => { @used[index] |= mask })
+  each_word(run, (index, mask) => { @change_word(index) |= mask })
   if run.first < @shape.records { @room.records -= run.count } else { @room.blocks -= run.count }
+}
+
+inline fn FreeMap.change_word(edit self, index: Size) -> edit u64 {
+  number = index / words_per_block
+  @touched[number / 64] |= u64(1) << (number % 64)
+  @used[index]
 }
 
 fn FreeMap.first_available(self, from: Size) -> Size {
@@ -140,7 +162,7 @@ fn FreeMap.available_from(self, first: Size, limit: Size) -> Size {
   first_set(first, end, index => @used[index] | @committed[index]) - first
 }
 
-fn words_of_block(words: [u64], number: Size) -> [u64] {
+fn words_of_block(words: [u64], number: Size) -> edit [u64] {
   words[number * words_per_block..(number + 1) * words_per_block]
 }
 
@@ -154,6 +176,16 @@ fn first_set(from: Size, end: Size, word_at: fn(Int) -> u64) -> Size {
   }
 
   end
+}
+
+fn each_set_bit(words: [u64], visit: fn(Size)) {
+  for index, word in words {
+    var rest = word
+    while rest != 0 {
+      visit(index * 64 + rest.trailing_zeros())
+      rest &= rest - 1
+    }
+  }
 }
 
 // Visits each word that a run has bits in, with a mask of those bits.
