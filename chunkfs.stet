@@ -8,7 +8,7 @@ import ./src/checker
 import ./src/chunks { Chunks }
 import ./src/layout
 import ./src/problem
-import ./src/record { Span }
+import ./src/record { Record }
 import ./src/tree { Tree }
 
 pub type Problem = problem.Problem
@@ -75,7 +75,7 @@ pub fn Volume.check_all(edit self) -> Survey fails Problem uses Device {
 
 // Makes an empty directory, in one that exists.
 pub fn Volume.make_directory(edit self, path: Str) fails Problem uses Device {
-  @change((edit tree) => tree.create(path, :directory))
+  @change((edit tree) => tree.create(path, Record.directory()))
 }
 
 // Returns the names in a directory, sorted by their bytes.
@@ -85,7 +85,7 @@ pub fn Volume.list(edit self, path: Str) -> List<Text> fails Problem uses Device
 
 // Makes an empty file, in a directory that exists.
 pub fn Volume.create(edit self, path: Str) fails Problem uses Device {
-  @change((edit tree) => tree.create(path, :file(Span {})))
+  @change((edit tree) => tree.create(path, Record.file(0, 0)))
 }
 
 // Returns a file's bytes from `offset` on, up to `limit` of them.

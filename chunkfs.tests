@@ -1,5 +1,6 @@
 import random
 import ./device { SimulatedDisk, block_size }
+import ./src/record_cache { RecordCache }
 import ./tests/model { Call, Model, apply, picture_of }
 
 const chunk_count = 6
@@ -48,6 +49,11 @@ fn compare_with_model(seed: Int, shape: Shape, may_run_out_of_records: Bool) {
       expect picture_of(edit volume) == plain.picture()
       expect volume.check_all().free_blocks == empty.free_blocks - plain.blocks_used()
       if rng.chance(0.5) { volume = Volume.mount() }
+
+      // This cache forgets whenever it loads a record that isn't near the last one.
+      if rng.chance(0.3) {
+        volume.tree.store.cache = RecordCache(shape.records, most_pages: 1)
+      }
     }
 
     expect picture_of(edit volume) == plain.picture()

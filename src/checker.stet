@@ -6,9 +6,9 @@ import ./free_map { FreeMap, Room }
 import ./layout { Chunk, Shape }
 import ./problem { Problem }
 import ./record { Address, Record, Run, are_joined }
-import ./sealed
+import ./sealed { Block }
 import ./slots
-import ./store { BlockWrite, read_map_blocks, read_slot }
+import ./store { read_map_blocks, read_slot }
 
 // What a mount did to recover from a crash.
 pub data Recovery {
@@ -23,6 +23,8 @@ pub data Recovery {
 
 // What a check of every chunk counted.
 pub data Survey { chunks: Int, crossings: Int = 0, free_records: Int = 0, free_blocks: Int = 0 }
+
+type BlockWrite { number: Size, block: Block }
 
 type Findings { repairs: List<BlockWrite>, far_ends: Int, room: Room }
 
@@ -68,7 +70,7 @@ fn inspect(disk: Chunks, chunk: Chunk) -> Findings {
   // A read outside this chunk is of one block, which a record of this chunk points to.
   claim before Chunks.read(_, other, slot, into) {
     other == chunk
-      or (into.size == block_size and any slots.decode(_, _, _, home) returned some(found) {
+      or (into.size == block_size and any slots.decode(_, _, _, home) returned found {
         home == chunk and points_to(found, other, slot)
       })
   }
@@ -77,7 +79,7 @@ fn inspect(disk: Chunks, chunk: Chunk) -> Findings {
   var blocks = List.filled(shape.records * block_size, u8(0))
   disk.read(chunk, 0, edit blocks)
 
-  var records = List<Record?>(), repairs = List<BlockWrite>()
+  var records = List<Record>(), repairs = List<BlockWrite>()
   for block in blocks.chunks(block_size) {
     invariant every kept in records {
       any slots.decode(_, _, _, home) returned found { home == chunk and found == kept }
@@ -87,19 +89,19 @@ fn inspect(disk: Chunks, chunk: Chunk) -> Findings {
 
     // If the new version stayed, the next commit would make it count.
     if not slots.is_committed(block, disk.commits) {
-      restored = slots.encode(disk.commits, none, committed)
-      repairs.push(BlockWrite { chunk, number: records.size, block: restored })
+      restored = slots.encode(disk.commits, Record.free(), committed)
+      repairs.push(BlockWrite { number: records.size, block: restored })
     }
 
     records.push(committed)
   }
 
   var far_ends = 0
-  for slot, contents in records {
-    checked = contents else continue
+  for slot, checked in records {
+    if checked.is_free() { continue }
     at = Address { chunk, slot: u16(slot) }
     if not is_sound(disk, records, at, checked) { fail Problem.damaged_chunk(chunk) }
-    far_ends += Int(leaves(chunk, checked.previous)) + Int(leaves(chunk, checked.next))
+    far_ends += Int(leaves(chunk, checked.previous())) + Int(leaves(chunk, checked.next()))
   }
 
   map = rebuild_map(shape, records) else fail Problem.damaged_chunk(chunk)
@@ -108,32 +110,30 @@ fn inspect(disk: Chunks, chunk: Chunk) -> Findings {
 }
 
 spec fn points_to(from: Record, chunk: Chunk, slot: Int) -> Bool {
-  (from.previous is some(left) and left.chunk == chunk and left.slot == slot)
-    or (from.next is some(right) and right.chunk == chunk and right.slot == slot)
+  (from.previous() is some(left) and left.chunk == chunk and left.slot == slot)
+    or (from.next() is some(right) and right.chunk == chunk and right.slot == slot)
 }
 
 fn leaves(chunk: Chunk, pointer: Address?) -> Bool { pointer is some(to) and to.chunk != chunk }
 
 // Returns whether a record agrees with its neighbors, and a name with its directory. `records` are
 // those of its own chunk.
-fn is_sound(disk: Chunks, records: [Record?], at: Address, checked: Record) -> Bool {
+fn is_sound(disk: Chunks, records: [Record], at: Address, checked: Record) -> Bool {
   claim before Chunks.read(_, chunk, slot, into) {
     into.size == block_size and points_to(checked, chunk, slot)
   }
 
   if not checked.is_attached(at) { return false }
-  if checked.body is :name(name) and records[name.directory]?.body is not some(:directory) {
-    return false
+  if checked.is_name() and not records[checked.directory_slot()].is_directory() { return false }
+
+  if checked.previous() is some(previous) {
+    left = neighbor(disk, at.chunk, records, previous)
+    if left.is_free() or not are_joined(previous, left, at, checked) { return false }
   }
 
-  if checked.previous is some(previous) {
-    left = neighbor(disk, at.chunk, records, previous) else return false
-    if not are_joined(previous, left, at, checked) { return false }
-  }
-
-  if checked.next is some(next) {
-    right = neighbor(disk, at.chunk, records, next) else return false
-    if not are_joined(at, checked, next, right) { return false }
+  if checked.next() is some(next) {
+    right = neighbor(disk, at.chunk, records, next)
+    if right.is_free() or not are_joined(at, checked, next, right) { return false }
   }
 
   true
@@ -141,18 +141,19 @@ fn is_sound(disk: Chunks, records: [Record?], at: Address, checked: Record) -> B
 
 // A far end may be in a dirty chunk that hasn't been repaired yet. That's harmless, since only its
 // committed version is read.
-fn neighbor(disk: Chunks, chunk: Chunk, records: [Record?], at: Address) -> Record? {
+fn neighbor(disk: Chunks, chunk: Chunk, records: [Record], at: Address) -> Record {
   if at.chunk == chunk { records[at.slot] } else { read_slot(disk, at) }
 }
 
 // Works out a chunk's free map from its records. Returns none if two of them claim one block.
-fn rebuild_map(shape: Shape, records: [Record?]) -> FreeMap? {
+fn rebuild_map(shape: Shape, records: [Record]) -> FreeMap? {
   var map = FreeMap(shape)
-  for slot, contents in records {
-    counted = contents else continue
+  for slot, counted in records {
+    if counted.is_free() { continue }
     _ = map.take_at(slot, 1)
-    :file(span) = counted.body else continue
-    for run in span.runs {
+    if not counted.is_file() { continue }
+    for index in 0..counted.run_count() {
+      run = counted.run(index)
       if map.take_at(run.first, run.count) < run.count { return none }
     }
   }
@@ -167,7 +168,7 @@ fn map_repairs(disk: Chunks, chunk: Chunk, rebuilt: FreeMap) -> List<BlockWrite>
   for index in 0..shape.map_blocks() {
     block = rebuilt.encode_block(index)
     if not sealed.holds_the_same(stored[index * block_size..(index + 1) * block_size], block) {
-      repairs.push(BlockWrite { chunk, number: shape.mapped_blocks() + index, block })
+      repairs.push(BlockWrite { number: shape.mapped_blocks() + index, block })
     }
   }
 

@@ -1,5 +1,6 @@
 import ../device { Device, SimulatedDisk }
-import ./record { Name, Span, root }
+import ./record { root }
+import ./sample_records { chained, file_with }
 import ./store { Store }
 
 const tiny = Shape { records: 4, data_blocks: 4 }
@@ -7,19 +8,19 @@ const name = Address { chunk: 0, slot: 1 }
 const head = Address { chunk: 2, slot: 0 }
 const tail = Address { chunk: 4, slot: 0 }
 
-fn one_block_span(edit volume: Store, chunk: Chunk, start: Size) -> Span {
-  Span { start, end: start + block_size, runs: [volume.change_map(chunk).take_run(1, 0)] }
+fn one_block_span(edit volume: Store, chunk: Chunk, start: Size) -> Record {
+  file_with(start, start + block_size, [volume.change_map(chunk).take_run(1, 0)])
 }
 
 // Makes one file, whose name, head and continuation are in three chunks.
 fn format_with_file() -> Store {
   var volume = Store(Chunks.format(tiny))
-  _ = volume.add_head(0, :directory)
+  _ = volume.add_head(0, Record.directory())
   first = one_block_span(edit volume, 2, 0)
   second = one_block_span(edit volume, 4, 512)
-  _ = volume.add_head(2, :file(first))
-  _ = volume.add_before(head, 0, :name(Name { directory: 0, text: "a" }))
-  _ = volume.add_after(head, 4, :file(second))
+  _ = volume.add_head(2, first)
+  _ = volume.add_before(head, 0, Record.name(0, "a"))
+  _ = volume.add_after(head, 4, second)
   volume.sync()
   volume
 }
@@ -31,7 +32,7 @@ test "a crossing that a crash left half made is undone" {
   with Device = edit disk {
     var volume = format_with_file()
     third = one_block_span(edit volume, 6, 1024)
-    _ = volume.add_after(tail, 6, :file(third))
+    _ = volume.add_after(tail, 6, third)
     volume.chunks.mark_dirty([4, 6])
     Device.cut_power_after(3)  // Both ends and the free map are written, but not flushed.
     expect volume.sync() fails :device_failed
@@ -53,13 +54,13 @@ type Damage = one_way | dangling | no_directory | shared_block | no_name
 test "records that disagree are reported" with Device = SimulatedDisk(tiny.disk_blocks(8)) {
   var volume = format_with_file()
   match each(Damage.all) {
-    :one_way => volume.change(head).next = none
-    :dangling => volume.change(tail).next = Address { chunk: 7, slot: 3 }
-    :no_directory => volume.change(name).body = :name(Name { directory: 2, text: "a" })
+    :one_way => volume.change(head).set_next(none)
+    :dangling => volume.change(tail).set_next(Address { chunk: 7, slot: 3 })
+    :no_directory => volume.change(name) = chained(Record.name(2, "a"), head, next: head)
     :no_name => volume.remove(name)
     :shared_block => {
-      span = Span { start: 1024, end: 1025, runs: [Run { first: 4, count: 1 }] }
-      _ = volume.add_after(tail, 4, :file(span))
+      span = file_with(1024, 1025, [Run { first: 4, count: 1 }])
+      _ = volume.add_after(tail, 4, span)
     }
   }
 

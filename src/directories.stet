@@ -5,7 +5,7 @@ import ./layout { Chunk }
 import ./name_finder { NameFinder }
 import ./placement
 import ./problem { Problem }
-import ./record { Address, Body, Name }
+import ./record { Address, Record }
 import ./store { Store }
 
 // Where a name's record is, and the head of the file that it names.
@@ -45,14 +45,14 @@ pub fn Directories.create(
   edit store: Store,
   directory: Address,
   name: Str,
-  take body: Body,
+  take first_part: Record,
 ) {
   edit listing = @listing(edit store, directory)
   if listing.entries.has(name) { fail Problem.already_exists }
 
   (name_chunk, head_chunk) = listing.place_new_file(edit store)
-  is_directory = body is :directory
-  head = store.add_head(head_chunk, body)
+  is_directory = first_part.is_directory()
+  head = store.add_head(head_chunk, first_part)
   listing.add_name(edit store, name_chunk, name, head)
   if is_directory { @finder.note_new_directory(head) }
 }
@@ -108,7 +108,7 @@ fn Directories.listing(edit self, edit store: Store, directory: Address) -> edit
 }
 
 fn read_listing(edit store: Store, edit finder: NameFinder, directory: Address) -> Listing {
-  if store.get(directory).body is not :directory { fail Problem.not_a_directory }
+  if not store.get(directory).is_directory() { fail Problem.not_a_directory }
 
   var listing = Listing {
     head: directory,
@@ -130,9 +130,10 @@ fn Listing.read_part(edit self, edit store: Store, edit finder: NameFinder, at: 
   var part = Part { at }
   finder.each_candidate(edit store, at, (edit same_store, candidate) => {
     found = same_store.get(candidate)
-    if found.body is :name(name) and name.directory == at.slot {
-      if @entries.has(name.text) { fail Problem.damaged_chunk(at.chunk) }
-      @entries[name.text] = Entry { name: candidate, head: found.head }
+    if found.is_name() and found.directory_slot() == at.slot {
+      text = found.text().utf8() else panic("a name is checked when it's read")
+      if @entries.has(text) { fail Problem.damaged_chunk(at.chunk) }
+      @entries[text] = Entry { name: candidate, head: found.head() }
       part.name_count += 1
     }
   })
@@ -175,9 +176,11 @@ fn Listing.place_apart(self, edit store: Store) -> (Chunk, Chunk) {
 }
 
 fn Listing.add_name(edit self, edit store: Store, chunk: Chunk, text: Str, head: Address) {
-  edit part =
-    @parts.get_or_insert_by(chunk, () => Part { at: store.add_after(@head, chunk, :directory) })
-  name = store.add_before(head, chunk, :name(Name { directory: part.at.slot, text }))
+  edit part = @parts.get_or_insert_by(chunk, () => Part {
+    at: store.add_after(@head, chunk, Record.directory()),
+  })
+
+  name = store.add_before(head, chunk, Record.name(part.at.slot, text))
   part.name_count += 1
   @entries[text] = Entry { name, head }
   @latest = chunk

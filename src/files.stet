@@ -2,11 +2,11 @@
 
 import ../device { block_size }
 import ./blocks
-import ./free_map { Room }
+import ./free_map { FreeMap, Room }
 import ./layout { Chunk }
 import ./placement
 import ./problem { Problem }
-import ./record { Address, Run, Span, blocks_for, max_runs }
+import ./record { Address, Record, Run, blocks_for, max_runs }
 import ./store { Store }
 
 const zeros = [u8(0); 1 << 16]
@@ -16,9 +16,8 @@ const room_to_continue = Room { records: 1, blocks: 1 }
 
 type Continuation { at: Address, start: Size }
 
-// Bytes that are consecutive in both a file and a chunk. They begin at `offset` in the file, and at
-// `position` in the chunk.
-type Stretch { offset: Size, size: Size, chunk: Chunk, position: Size }
+// Bytes that are consecutive in both a file and a chunk. They begin at `position` in the chunk.
+type Stretch { size: Size, chunk: Chunk, position: Size }
 
 // This indexes the files that have continuations, so that each chain is only walked once.
 pub type Files { index: Map<Address, List<Continuation>> = Map() }
@@ -28,7 +27,7 @@ pub fn Files.new() -> Files { Files {} }
 // Only the last part knows a file's size, so that appending dirties only that part's chunk.
 pub fn Files.size(edit self, edit store: Store, head: Address) -> Size {
   last = @last_part(edit store, head)
-  span_at(edit store, last).end
+  part_at(edit store, last).end()
 }
 
 // Returns up to `limit` bytes, and fewer only where the file ends.
@@ -42,10 +41,11 @@ pub fn Files.read(
   end = min(offset + limit, @size(edit store, head))
   if end <= offset { return [] }
 
-  var bytes = List.filled(end - offset, u8(0))
-  for stretch in @stretches(edit store, head, offset, end) {
-    at = stretch.offset - offset
-    blocks.read(store, stretch.chunk, stretch.position, edit bytes[at..at + stretch.size])
+  var bytes = List.filled(end - offset, u8(0)), done = 0
+  while done < bytes.size {
+    Stretch { size, chunk, position } = @stretch(edit store, head, offset + done, end)
+    blocks.read(store, chunk, position, edit bytes[done..done + size])
+    done += size
   }
 
   bytes
@@ -78,7 +78,7 @@ pub fn Files.forget(edit self, head: Address) { @index.swap_remove(head) }
 // change.
 fn Files.grow(edit self, edit store: Store, head: Address, size: Size, new_size: Size) {
   // A file only carries on in another chunk once its own was found to lack a block or a record.
-  claim before Store.add_after(_, last, chunk) {
+  tested claim before Store.add_after(_, last, chunk) {
     chunk == last.chunk
       or any Store.room(_, asked) returned room {
         asked == last.chunk and (room.blocks <= 0 or room.records <= 0)
@@ -89,7 +89,8 @@ fn Files.grow(edit self, edit store: Store, head: Address, size: Size, new_size:
 
   loop {
     last = @last_part(edit store, head)
-    reached = extend_part(edit store, last, new_size)
+    reached =
+      store.change_part(last, (edit part, edit map) => extend(edit part, edit map, new_size))
     if reached == new_size { return }
 
     // Held blocks count as room, so they're freed before the file leaves its chunk.
@@ -104,7 +105,7 @@ fn Files.grow(edit self, edit store: Store, head: Address, size: Size, new_size:
       fail Problem.no_space
     }
 
-    at = store.add_after(last, chunk, :file(Span { start: reached, end: reached }))
+    at = store.add_after(last, chunk, Record.file(reached, reached))
     @index.get_or_insert(head, []).push(Continuation { at, start: reached })
   }
 }
@@ -116,53 +117,49 @@ fn chunk_to_continue_in(edit store: Store, current: Chunk) -> Chunk {
 }
 
 // Moves a part's end toward `goal`, until its chunk or its record is full. Returns the new end.
-fn extend_part(edit store: Store, at: Address, goal: Size) -> Size {
-  var span = span_at(edit store, at)
-  var owned = blocks_for(span.end - span.start)
-  wanted = blocks_for(goal - span.start)
-  edit map = store.change_map(at.chunk)
-  if edit span.runs.last() is some(run) {
-    added = map.take_at(run.end(), wanted - owned)
-    run.count += added
+fn extend(edit part: Record, edit map: FreeMap, goal: Size) -> Size {
+  var owned = blocks_for(part.end() - part.start())
+  wanted = blocks_for(goal - part.start())
+  if owned < wanted and part.run_count() > 0 {
+    last = part.run(part.run_count() - 1)
+    added = map.take_at(last.end(), wanted - owned)
+    part.set_run(part.run_count() - 1, Run { ..last, count: last.count + added })
     owned += added
   }
 
-  while owned < wanted and map.room.blocks > 0 and span.runs.size < max_runs {
-    run = map.take_run(wanted - owned, headroom: blocks_for(span.end))
-    span.runs.push(run)
+  while owned < wanted and map.room.blocks > 0 and part.run_count() < max_runs {
+    run = map.take_run(wanted - owned, headroom: blocks_for(part.end()))
+    part.push_run(run)
     owned += run.count
   }
 
-  end = min(goal, span.start + owned * block_size)
-  span.end = end
-  store.change(at).body = :file(span)
-  end
+  part.set_end(min(goal, part.start() + owned * block_size))
+  part.end()
 }
 
 fn Files.shrink(edit self, edit store: Store, head: Address, new_size: Size) {
   var last = @last_part(edit store, head)
-  while last != head and span_at(edit store, last).start >= new_size {
+  while last != head and part_at(edit store, last).start() >= new_size {
     store.remove(last)
     _ = @index[head].pop()
     last = @last_part(edit store, head)
   }
 
   if last == head { @index.swap_remove(head) }
-  shorten_part(edit store, last, new_size)
+  store.change_part(last, (edit part, edit map) => shorten(edit part, edit map, new_size))
 }
 
-fn shorten_part(edit store: Store, at: Address, end: Size) {
-  span = span_at(edit store, at)
-  var runs = List<Run>(), to_keep = blocks_for(end - span.start)
-  edit map = store.change_map(at.chunk)
-  for run in span.runs {
-    kept = min(run.count, to_keep)
-    if kept > 0 { runs.push(Run { first: run.first, count: kept }) }
-    map.release_run(Run { first: run.first + kept, count: run.count - kept })
-    to_keep -= kept
+fn shorten(edit part: Record, edit map: FreeMap, end: Size) {
+  var to_release = blocks_for(part.end() - part.start()) - blocks_for(end - part.start())
+  while to_release > 0 {
+    last = part.run(part.run_count() - 1)
+    kept = Run { ..last, count: max(last.count - to_release, 0) }
+    map.release_run(Run { first: kept.end(), count: last.count - kept.count })
+    if kept.count > 0 { part.set_run(part.run_count() - 1, kept) } else { part.pop_run() }
+    to_release -= last.count - kept.count
   }
 
-  store.change(at).body = :file(Span { start: span.start, end, runs })
+  part.set_end(end)
 }
 
 // Fills the gap, if there's one, between a file's old end and `end`.
@@ -181,39 +178,31 @@ fn Files.overwrite(
   bytes: [u8],
   old_end: Size,
 ) {
-  for stretch in @stretches(edit store, head, offset, offset + bytes.size) {
-    part = bytes[stretch.offset - offset..][..stretch.size]
-    blocks.write(edit store, stretch.chunk, stretch.position, part, old_end - stretch.offset)
+  var done = 0
+  while done < bytes.size {
+    from = offset + done
+    Stretch { size, chunk, position } = @stretch(edit store, head, from, offset + bytes.size)
+    blocks.write(edit store, chunk, position, bytes[done..done + size], old_end - from)
+    done += size
   }
 }
 
-// Finds where a range of a file's bytes is on the disk.
-fn Files.stretches(
-  edit self,
-  edit store: Store,
-  head: Address,
-  from: Size,
-  to: Size,
-) -> List<Stretch> {
-  var found = List<Stretch>(), offset = from
-  while offset < to {
-    at = @part_holding(edit store, head, offset)
-    span = span_at(edit store, at)
-    var run_start = span.start
-    for run in span.runs {
-      run_end = run_start + run.count * block_size
-      size = min(run_end, to) - offset
-      if size > 0 {
-        position = run.first * block_size + offset - run_start
-        found.push(Stretch { offset, size, chunk: at.chunk, position })
-        offset += size
-      }
-
-      run_start = run_end
+// Finds the first stretch of a range of a file's bytes.
+fn Files.stretch(edit self, edit store: Store, head: Address, from: Size, to: Size) -> Stretch {
+  at = @part_holding(edit store, head, from)
+  part = part_at(edit store, at)
+  var skipped = from - part.start()
+  for index in 0..part.run_count() {
+    run = part.run(index)
+    if skipped < run.count * block_size {
+      size = min(run.count * block_size - skipped, to - from)
+      return Stretch { size, chunk: at.chunk, position: run.first * block_size + skipped }
     }
+
+    skipped -= run.count * block_size
   }
 
-  found
+  panic("a part's runs hold all of its bytes")
 }
 
 fn Files.last_part(edit self, edit store: Store, head: Address) -> Address {
@@ -221,14 +210,12 @@ fn Files.last_part(edit self, edit store: Store, head: Address) -> Address {
 }
 
 // Returns the last part that starts at or before an offset.
-fn Files.part_holding(edit self, edit store: Store, head: Address, offset: Size) -> Address {
-  if not @index.has(head) {
-    found = read_continuations(edit store, head)
-    if found.is_empty() { return head }
-    @index[head] = found
-  }
+inline fn Files.part_holding(edit self, edit store: Store, head: Address, offset: Size) -> Address {
+  if store.get(head).next() is none { head } else { @search_parts(edit store, head, offset) }
+}
 
-  continuations = @index[head]
+fn Files.search_parts(edit self, edit store: Store, head: Address, offset: Size) -> Address {
+  continuations = @index.get_or_insert_by(head, () => read_continuations(edit store, head))
   earlier = continuations.partition_point(continuation => continuation.start <= offset)
   if earlier == 0 { head } else { continuations[earlier - 1].at }
 }
@@ -236,14 +223,15 @@ fn Files.part_holding(edit self, edit store: Store, head: Address, offset: Size)
 fn read_continuations(edit store: Store, head: Address) -> List<Continuation> {
   var continuations = List<Continuation>(), last = head
   while store.next(last) is some(at) {
-    continuations.push(Continuation { at, start: span_at(edit store, at).start })
+    continuations.push(Continuation { at, start: part_at(edit store, at).start() })
     last = at
   }
 
   continuations
 }
 
-fn span_at(edit store: Store, at: Address) -> Span {
-  :file(span) = store.get(at).body else fail Problem.is_a_directory
-  span
+inline fn part_at(edit store: Store, at: Address) -> edit Record fails Problem {
+  edit part = store.get(at)
+  if not part.is_file() { fail Problem.is_a_directory }
+  part
 }

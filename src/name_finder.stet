@@ -43,13 +43,12 @@ pub fn NameFinder.note_new_directory(edit self, head: Address) {
 
 fn search(edit store: Store, chunk: Chunk) -> Rings {
   var rings = List.filled_by(store.chunks.layout.shape.records, slot => u16(slot))
-  slots = store.used_slots(chunk)
-  for slot in reverse slots {
-    if store.get(Address { chunk, slot }).body is :name(name) {
-      rings[slot] = rings[name.directory]
-      rings[name.directory] = slot
+  store.each_record(chunk, (slot, found) => {
+    if found.is_name() {
+      rings[slot] = rings[found.directory_slot()]
+      rings[found.directory_slot()] = slot
     }
-  }
+  })
 
   rings
 }

@@ -1,210 +1,295 @@
 // The records and free maps of a mounted volume. They're read as they're needed, changed in memory,
 // and written together by `sync`.
 
+import hint
 import ../device { block_size }
 import ./chunks { Chunks }
 import ./free_map { FreeMap, Room }
 import ./layout { Chunk }
+import ./positions { Positions }
 import ./problem { Problem }
-import ./record { Address, Body, Record, Slot, are_joined }
-import ./sealed { Block }
+import ./record { Address, Record, Slot, are_joined }
+import ./record_cache { RecordCache }
+import ./sealed
 import ./slots
 
-// Past these sizes, the caches forget what hasn't changed.
-const cached_records = 1 << 18
+// Past this many, the maps that haven't changed are forgotten.
 const cached_maps = 1 << 10
+
+// How many slots are read at once, when a whole chunk's are.
+const slots_per_read = 32
+
+type CachedMap { chunk: Chunk, map: FreeMap }
 
 pub unique type Store {
   pub chunks: Chunks,
-  records: Map<Address, Record> = Map(),
-  maps: Map<Chunk, FreeMap> = Map(),
-
-  // What each changed slot held at the last commit.
-  originals: Map<Address, Record?> = Map(),
+  pub cache: RecordCache,
+  maps: List<CachedMap> = [],
+  map_positions: Positions = Positions(),
   pub readonly changed: Set<Chunk> = Set(),
+
+  // This is one of `changed`. Most changes are in the same chunk as the one before.
+  last_changed: Chunk? = none,
 }
 
-pub data BlockWrite { chunk: Chunk, number: Size, block: Block }
-
-pub fn Store.new(take opened: Chunks) -> Store { Store { chunks: opened } }
-
-// Returns a record that something refers to, so its chunk is damaged if it isn't there.
-pub fn Store.get(edit self, at: Address) -> Record {
-  position = @records.position(at) else @load_record(at)
-  @records.value_at(position)
+pub fn Store.new(take opened: Chunks) -> Store {
+  Store { cache: RecordCache(opened.layout.shape.records), chunks: opened }
 }
 
-pub fn Store.change(edit self, at: Address) -> edit Record fails Problem {
-  position = @records.position(at) else @load_record(at)
-  if not @originals.has(at) {
-    @originals[at] = @records.value_at(position)
-    @changed.add(at.chunk)
-  }
-
-  @records.value_at(position)
+// Returns a record that something refers to, so its chunk is damaged if it isn't there. This
+// only lends it to be read: an edit that isn't made through `change` would never be synced.
+pub inline fn Store.get(edit self, at: Address) -> edit Record fails Problem {
+  position = @position(at)
+  @cache.records[position]
 }
 
-pub fn Store.change_map(edit self, chunk: Chunk) -> edit FreeMap fails Problem {
-  @changed.add(chunk)
+pub inline fn Store.change(edit self, at: Address) -> edit Record fails Problem {
+  position = @position(at)
+  @note_changed(at.chunk)
+  @cache.change(at, position)
+}
+
+pub inline fn Store.change_map(edit self, chunk: Chunk) -> edit FreeMap fails Problem {
+  @note_changed(chunk)
   @map(chunk)
+}
+
+// Lets a file's part and its chunk's free map be changed together.
+pub inline fn Store.change_part<R: Plain>(
+  edit self,
+  at: Address,
+  work: fn(edit Record, edit FreeMap) -> R,
+) -> R {
+  position = @position(at)
+  @note_changed(at.chunk)
+  map_position = @map_position(at.chunk)
+  work(edit @cache.change(at, position), edit @maps[map_position].map)
 }
 
 pub fn Store.room(edit self, chunk: Chunk) -> Room { @map(chunk).room }
 
-pub fn Store.used_slots(edit self, chunk: Chunk) -> List<Slot> { @map(chunk).used_slots() }
+// Visits each of a chunk's records, in order.
+pub inline fn Store.each_record(edit self, chunk: Chunk, visit: fn(Slot, Record)) {
+  used = @used_slots(chunk)
+  records = @chunks.layout.shape.records
+  var blocks = [u8(0); slots_per_read * block_size], first = 0, end = 0
+  for slot in used {
+    at = Address { chunk, slot }
+    position = @cache.make_place(at)
+    if @cache.records[position].is_free() {
+      if slot >= end {
+        (first, end) = (slot, min(Int(slot) + slots_per_read, records))
+        @chunks.read(chunk, first, edit blocks[..(end - first) * block_size])
+      }
+
+      @keep_loaded(at, position, blocks[(slot - first) * block_size..][..block_size])
+    }
+
+    visit(slot, @cache.records[position])
+  }
+}
 
 // Returns whether a sync would free any blocks.
 pub fn Store.has_held_blocks(self) -> Bool {
-  @changed.any(chunk => @maps.get(chunk) is some(map) and map.held_blocks > 0)
+  @changed.any(chunk => @map_positions.get(chunk) is some(at) and @maps[at].map.held_blocks > 0)
 }
 
 // A file's data isn't cached, and goes straight to the disk.
 pub fn Store.write_data(edit self, chunk: Chunk, first: Size, blocks: [u8]) {
-  @changed.add(chunk)
+  @note_changed(chunk)
   @chunks.write(chunk, first, blocks)
 }
 
-// Checks the record that a name says is its file's head.
-pub fn Store.verify_head(edit self, at: Address) {
-  position = @records.position(at) else @load_record(at)
-  if not @records.value_at(position).is_head(at) { fail Problem.damaged_chunk(at.chunk) }
-}
-
 // Follows a chain one step. Checking each step means that even a damaged chain can't loop.
-pub fn Store.next(edit self, at: Address) -> Address? {
-  next = try @get(at).next
+pub inline fn Store.next(edit self, at: Address) -> Address? {
+  next = try @get(at).next()
   @verify_join(at, next)
   next
 }
 
-pub fn Store.previous(edit self, at: Address) -> Address? {
-  previous = try @get(at).previous
+pub inline fn Store.previous(edit self, at: Address) -> Address? {
+  previous = try @get(at).previous()
   @verify_join(previous, at)
   previous
 }
 
 // Starts a chain, in a chunk that has a free slot.
-pub fn Store.add_head(edit self, chunk: Chunk, take body: Body) -> Address {
-  head = @take_slot(chunk)
-  @records[head] = Record { head, body }
+pub fn Store.add_head(edit self, chunk: Chunk, take added: Record) -> Address {
+  (head, position) = @take_slot(chunk)
+  edit kept = @cache.change(head, position)
+  kept = added
+  kept.set_chain(head, none, none)
   head
 }
 
-pub fn Store.add_before(edit self, next: Address, chunk: Chunk, take body: Body) -> Address {
-  head = @get(next).head
+pub fn Store.add_before(edit self, next: Address, chunk: Chunk, take added: Record) -> Address {
+  head = @get(next).head()
   previous = @previous(next)
-  @add_joined(chunk, Record { head, previous, next, body })
+  @add_joined(chunk, added, head, previous, next)
 }
 
-pub fn Store.add_after(edit self, previous: Address, chunk: Chunk, take body: Body) -> Address {
-  head = @get(previous).head
+pub fn Store.add_after(edit self, previous: Address, chunk: Chunk, take added: Record) -> Address {
+  head = @get(previous).head()
   next = @next(previous)
-  @add_joined(chunk, Record { head, previous, next, body })
+  @add_joined(chunk, added, head, previous, next)
 }
 
 // Frees a record and its blocks, and joins its neighbors to each other.
 pub fn Store.remove(edit self, at: Address) {
   previous = @previous(at)
   next = @next(at)
-  if previous is some(left) { @change(left).next = next }
-  if next is some(right) { @change(right).previous = previous }
+  if previous is some(left) { @change(left).set_next(next) }
+  if next is some(right) { @change(right).set_previous(previous) }
 
-  _ = @change(at)
-  removed = @records.swap_remove(at) else panic("a changed record stays in memory")
-  edit map = @change_map(at.chunk)
-  map.release_slot(at.slot)
-  if removed.body is :file(span) {
-    for run in span.runs { map.release_run(run) }
-  }
+  @change_part(at, (edit removed, edit map) => {
+    map.release_slot(at.slot)
+    if removed.is_file() {
+      for index in 0..removed.run_count() { map.release_run(removed.run(index)) }
+    }
+
+    removed = Record.free()
+  })
 }
 
 // Commits every change at once. A chunk whose changes were all undone isn't touched.
 pub fn Store.sync(edit self) {
-  writes = @pending_writes()
-  @chunks.mark_dirty(Set.of(writes.map(write => write.chunk)).keys())
-  for write in writes { @chunks.write(write.chunk, write.number, write.block) }
-  @chunks.commit()
-
+  @cache.drop_undone_changes()
+  var written = @cache.changes.map(change => change.at.chunk), map_blocks = List<(Chunk, Size)>()
   for chunk in @changed {
-    if edit @maps.get(chunk) is some(map) { map.note_commit() }
-  }
-
-  @originals = Map()
-  @changed.clear()
-}
-
-fn Store.pending_writes(self) -> List<BlockWrite> {
-  var writes = List<BlockWrite>()
-  for at, before in @originals {
-    after: Record? = @records.get(at)
-    if after == before { continue }
-    block = slots.encode(@chunks.commits + 1, before, after)
-    writes.push(BlockWrite { chunk: at.chunk, number: at.slot, block })
-  }
-
-  map_start = @chunks.layout.shape.mapped_blocks()
-  for chunk in @changed {
-    map = @maps.get(chunk) else continue
-    for number in map.changed_blocks() {
-      writes.push(BlockWrite { chunk, number: map_start + number, block: map.encode_block(number) })
+    position = @map_positions.get(chunk) else continue
+    for number in @maps[position].map.changed_blocks() {
+      written.push(chunk)
+      map_blocks.push((chunk, number))
     }
   }
 
-  writes
-}
-
-fn Store.add_joined(edit self, chunk: Chunk, take added: Record) -> Address {
-  at = @take_slot(chunk)
-  if added.previous is some(previous) { @change(previous).next = at }
-  if added.next is some(next) { @change(next).previous = at }
-  @records[at] = added
-  at
-}
-
-fn Store.take_slot(edit self, chunk: Chunk) -> Address {
-  at = Address { chunk, slot: @change_map(chunk).take_slot() }
-  if not @originals.has(at) {
-    // A damaged free map mustn't cost another file its record.
-    if read_slot(@chunks, at) is not none { fail Problem.damaged_chunk(chunk) }
-    @originals[at] = none
+  written.dedup()
+  @chunks.mark_dirty(written)
+  for change in @cache.changes {
+    block = slots.encode(@chunks.commits + 1, change.before, @cache.records[change.position])
+    @chunks.write(change.at.chunk, change.at.slot, block)
   }
 
+  for (chunk, number) in map_blocks {
+    block = @map(chunk).encode_block(number)
+    @chunks.write(chunk, @chunks.layout.shape.mapped_blocks() + number, block)
+  }
+
+  @chunks.commit()
+
+  for chunk in @changed {
+    if @map_positions.get(chunk) is some(position) { @maps[position].map.note_commit() }
+  }
+
+  @cache.note_commit()
+  @changed.clear()
+  @last_changed = none
+}
+
+inline fn Store.note_changed(edit self, chunk: Chunk) {
+  if @last_changed == chunk { return }
+
+  @changed.add(chunk)
+  @last_changed = chunk
+}
+
+inline fn Store.add_joined(
+  edit self,
+  chunk: Chunk,
+  take added: Record,
+  head: Address,
+  previous: Address?,
+  next: Address?,
+) -> Address {
+  (at, position) = @take_slot(chunk)
+  edit kept = @cache.change(at, position)
+  kept = added
+  kept.set_chain(head, previous, next)
+  if previous is some(left) { @change(left).set_next(at) }
+  if next is some(right) { @change(right).set_previous(at) }
   at
+}
+
+// Returns a free slot, and its position in the cache.
+fn Store.take_slot(edit self, chunk: Chunk) -> (Address, Size) {
+  at = Address { chunk, slot: @change_map(chunk).take_slot() }
+  position = @cache.make_place(at)
+
+  // A damaged free map mustn't cost another file its record.
+  if not @cache.is_changed(position) and not read_slot(@chunks, at).is_free() {
+    fail Problem.damaged_chunk(chunk)
+  }
+
+  (at, position)
 }
 
 fn Store.verify_join(edit self, left_at: Address, right_at: Address) {
-  left = @get(left_at)
-  if not are_joined(left_at, left, right_at, @get(right_at)) {
-    fail Problem.damaged_chunk(right_at.chunk)
-  }
-}
-
-// Returns the record's position in the cache.
-fn Store.load_record(edit self, at: Address) -> Int {
-  if @originals.has(at) { fail Problem.damaged_chunk(at.chunk) }  // It has been removed.
-  loaded = read_slot(@chunks, at) else fail Problem.damaged_chunk(at.chunk)
-  if @records.size > @originals.size + cached_records {
-    @records.retain((cached, _) => @originals.has(cached))
+  left = @position(left_at)
+  are_neighbors = if @cache.find(right_at) is some(right) {
+    are_joined(left_at, @cache.records[left], right_at, @cache.records[right])
+  } else {
+    // Loading one may make the cache forget the other.
+    kept = copy @cache.records[left]
+    are_joined(left_at, kept, right_at, @get(right_at))
   }
 
-  @records.position_or_insert(at, loaded)
+  if not are_neighbors { fail Problem.damaged_chunk(right_at.chunk) }
 }
 
-fn Store.map(edit self, chunk: Chunk) -> edit FreeMap fails Problem {
-  position = @maps.position(chunk) else @load_map(chunk)
-  @maps.value_at(position)
+// Returns a record's position in the cache, which is good until another record is loaded.
+inline fn Store.position(edit self, at: Address) -> Size { @cache.find(at) else @load_record(at) }
+
+fn Store.load_record(edit self, at: Address) -> Size {
+  hint.no_inline()
+  var block = sealed.blank
+  @chunks.read(at.chunk, at.slot, edit block)
+  position = @cache.make_place(at)
+  @keep_loaded(at, position, block)
+  position
 }
 
-// Returns the map's position in the cache.
-fn Store.load_map(edit self, chunk: Chunk) -> Int {
-  loaded = FreeMap.decode(@chunks.layout.shape, read_map_blocks(@chunks, chunk))
+inline fn Store.keep_loaded(edit self, at: Address, position: Size, block: [u8]) {
+  loaded = slots.decode(block, @chunks.commits, @chunks.layout, at.chunk)
+  has_been_removed = @cache.is_changed(position)
+  if loaded.is_free() or has_been_removed { fail Problem.damaged_chunk(at.chunk) }
+  @cache.records[position] = loaded
+}
+
+// Searching a chunk is no reason to keep its map.
+fn Store.used_slots(self, chunk: Chunk) -> List<Slot> {
+  position = @map_positions.get(chunk) else return read_map(@chunks, chunk).used_slots()
+  @maps[position].map.used_slots()
+}
+
+inline fn Store.map(edit self, chunk: Chunk) -> edit FreeMap fails Problem {
+  position = @map_position(chunk)
+  @maps[position].map
+}
+
+inline fn Store.map_position(edit self, chunk: Chunk) -> Size {
+  @map_positions.get(chunk) else @load_map(chunk)
+}
+
+fn Store.load_map(edit self, chunk: Chunk) -> Size {
+  hint.no_inline()
+  map = read_map(@chunks, chunk)
+  if @maps.size > @changed.size + cached_maps {
+    @maps.retain(cached => @changed.has(cached.chunk))
+    @map_positions = Positions()
+    for cached in @maps { _ = @map_positions.add(cached.chunk) }
+  }
+
+  @maps.push(CachedMap { chunk, map })
+  @map_positions.add(chunk)
+}
+
+fn read_map(disk: Chunks, chunk: Chunk) -> FreeMap {
+  FreeMap.decode(disk.layout.shape, read_map_blocks(disk, chunk))
     else fail Problem.damaged_chunk(chunk)
-  if @maps.size > @changed.size + cached_maps { @maps.retain((cached, _) => @changed.has(cached)) }
-  @maps.position_or_insert(chunk, loaded)
 }
 
 // Reads the committed record in a slot, straight from the disk.
-pub fn read_slot(disk: Chunks, at: Address) -> Record? {
+pub fn read_slot(disk: Chunks, at: Address) -> Record {
   var block = sealed.blank
   disk.read(at.chunk, at.slot, edit block)
   slots.decode(block, disk.commits, disk.layout, at.chunk)

@@ -9,9 +9,9 @@ with Device = SimulatedDisk(tiny.disk_blocks(2 * cached_maps))
 // Makes a root directory that continues in chunk 5, and then in chunk 9.
 fn store_with_chain() -> Store {
   var store = Store(Chunks.format(tiny))
-  head = store.add_head(0, :directory)
-  last = store.add_after(head, 9, :directory)
-  _ = store.add_before(last, 5, :directory)
+  head = store.add_head(0, Record.directory())
+  last = store.add_after(head, 9, Record.directory())
+  _ = store.add_before(last, 5, Record.directory())
   store.sync()
   store
 }
@@ -43,7 +43,7 @@ test "removing a record joins its neighbors, and nothing is written until the sy
 test "a change that's undone writes nothing" {
   var store = store_with_chain()
   written = Device.blocks_written
-  added = store.add_after(end, 3, :directory)
+  added = store.add_after(end, 3, Record.directory())
   store.remove(added)
   store.sync()
   expect Device.blocks_written == written

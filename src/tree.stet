@@ -6,7 +6,7 @@ import ./files { Files }
 import ./layout { Chunk }
 import ./path { is_inside, split }
 import ./problem { Problem }
-import ./record { Address, Body, root }
+import ./record { Address, Record, root }
 import ./store { Store }
 
 pub unique type Tree { pub store: Store, directories: Directories, files: Files }
@@ -22,11 +22,11 @@ pub fn Tree.new(take opened: Chunks) -> Tree {
 }
 
 // Makes the root directory, which is the first record on a disk that has just been erased.
-pub fn Tree.make_root(edit self) { _ = @store.add_head(root.chunk, :directory) }
+pub fn Tree.make_root(edit self) { _ = @store.add_head(root.chunk, Record.directory()) }
 
-pub fn Tree.create(edit self, path: Str, take body: Body) {
+pub fn Tree.create(edit self, path: Str, take first_part: Record) {
   Place { directory, name } = @place(path) catch :is_the_root { fail Problem.already_exists }
-  @directories.create(edit @store, directory, name, body)
+  @directories.create(edit @store, directory, name, first_part)
 }
 
 pub fn Tree.list(edit self, path: Str) -> List<Text> {
@@ -128,7 +128,7 @@ fn Tree.parts(edit self, head: Address) -> List<Address> {
   parts
 }
 
-fn Tree.is_directory(edit self, head: Address) -> Bool { @store.get(head).body is :directory }
+fn Tree.is_directory(edit self, head: Address) -> Bool { @store.get(head).is_directory() }
 
 // Returns the head that these names lead to.
 fn Tree.resolve(edit self, names: [Str]) -> Address {
@@ -145,7 +145,7 @@ fn Tree.place(edit self, path: Str) -> Place {
 
 fn Tree.find(edit self, place: Place) -> Entry? {
   entry = try @directories.find(edit @store, place.directory, place.name)
-  @store.verify_head(entry.head)
+  if not @store.get(entry.head).is_head(entry.head) { fail Problem.damaged_chunk(entry.head.chunk) }
   entry
 }
 

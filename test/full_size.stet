@@ -4,7 +4,7 @@
 import chunkfs { Shape, Volume }
 import chunkfs/device { Device, SimulatedDisk }
 
-const files = 150_000
+const files = 600_000
 const large_size = 150 << 20
 
 fn confirm(holds: Bool, what: Str) {
