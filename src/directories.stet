@@ -1,42 +1,60 @@
 // The names in directories. A directory has one part in each chunk that holds any of its names.
 
+import hint
+import ./cells { Cells, Key, Search, Value }
 import ./free_map { Room }
 import ./layout { Chunk }
 import ./name_finder { NameFinder }
+import ./name_index { Name, NameIndex }
 import ./placement
+import ./positions { Positions }
 import ./problem { Problem }
-import ./record { Address, Record }
+import ./record { Address, Record, Slot }
 import ./store { Store }
 
 // Where a name's record is, and the head of the file that it names.
 pub data Entry { name: Address, head: Address }
 
-type Part { at: Address, name_count: Int = 0 }
+type Part { slot: Slot, name_count: Int }
 
 // A directory's index, which is built when the directory is first used.
 type Listing {
   head: Address,
-  entries: Map<Text, Entry> = Map(),
-  parts: Map<Chunk, Part> = Map(),
+  names: NameIndex = NameIndex(),
+
+  // Its parts, by their chunks.
+  parts: Cells = Cells(),
 
   // The chunk that the newest name went to.
   latest: Chunk,
 }
 
-pub type Directories { listings: Map<Address, Listing> = Map(), finder: NameFinder }
+// `positions` says where in `listings` a directory's is, by the address of its head.
+pub type Directories {
+  listings: List<Listing?> = [],
+  positions: Positions = Positions(),
+  finder: NameFinder = NameFinder(),
+}
 
-pub fn Directories.new() -> Directories { Directories { finder: NameFinder() } }
+pub fn Directories.new() -> Directories { Directories {} }
 
-pub fn Directories.find(edit self, edit store: Store, directory: Address, name: Str) -> Entry? {
-  @listing(edit store, directory).entries.get(name)
+pub inline fn Directories.find(
+  edit self,
+  edit store: Store,
+  directory: Address,
+  name: Name,
+) -> Entry? {
+  at = try @listing(edit store, directory).names.find(edit store, name)
+  Entry { name: at, head: store.get(at).head() }
 }
 
 pub fn Directories.names(edit self, edit store: Store, directory: Address) -> List<Text> {
-  @listing(edit store, directory).entries.keys()
+  addresses = @listing(edit store, directory).names.addresses()
+  addresses.map(at => store.get(at).text().utf8() else panic("a name is checked when it's read"))
 }
 
 pub fn Directories.is_empty(edit self, edit store: Store, directory: Address) -> Bool {
-  @listing(edit store, directory).entries.is_empty()
+  @listing(edit store, directory).names.is_empty()
 }
 
 // Makes a file or a directory, in the same chunk as its name if there's room.
@@ -44,11 +62,11 @@ pub fn Directories.create(
   edit self,
   edit store: Store,
   directory: Address,
-  name: Str,
+  name: Name,
   take first_part: Record,
 ) {
   edit listing = @listing(edit store, directory)
-  if listing.entries.has(name) { fail Problem.already_exists }
+  if listing.names.find(edit store, name) is not none { fail Problem.already_exists }
 
   (name_chunk, head_chunk) = listing.place_new_file(edit store)
   is_directory = first_part.is_directory()
@@ -78,33 +96,59 @@ pub fn Directories.link(
   edit store: Store,
   directory: Address,
   chunk: Chunk,
-  name: Str,
+  name: Name,
   head: Address,
 ) {
   edit listing = @listing(edit store, directory)
   listing.add_name(edit store, chunk, name, head)
 }
 
-// Removes a name, but not its file. A continuation goes with its last name.
-pub fn Directories.unlink(edit self, edit store: Store, directory: Address, name: Str) {
+// Removes a name that `find` found, but not its file. A continuation goes with its last name.
+pub fn Directories.unlink(
+  edit self,
+  edit store: Store,
+  directory: Address,
+  name: Name,
+  at: Address,
+) {
   edit listing = @listing(edit store, directory)
-  entry = listing.entries.swap_remove(name) else fail Problem.not_found
-  store.remove(entry.name)
+  listing.names.remove(name, at)
+  store.remove(at)
 
-  edit part = listing.parts[entry.name.chunk]
-  part.name_count -= 1
-  if part.name_count == 0 and part.at != directory {
-    store.remove(part.at)
-    listing.parts.swap_remove(entry.name.chunk)
+  search = listing.search_parts(at.chunk)
+  Part { slot, name_count } = part_of(search.value else panic("a name's chunk has a part"))
+  part = Address { chunk: at.chunk, slot }
+  if name_count == 1 and part != directory {
+    store.remove(part)
+    listing.parts.remove(search.at)
+  } else {
+    listing.parts.set_value(search.at, Part { slot, name_count: name_count - 1 }.value())
   }
 }
 
 // Drops the index of a directory that's being removed, since its address will be used again.
-pub fn Directories.forget(edit self, directory: Address) { @listings.swap_remove(directory) }
+pub fn Directories.forget(edit self, directory: Address) {
+  if @positions.get(number_of(directory)) is some(position) { @listings[position] = none }
+}
 
-fn Directories.listing(edit self, edit store: Store, directory: Address) -> edit Listing
+inline fn Directories.listing(edit self, edit store: Store, directory: Address) -> edit Listing
     fails Problem {
-  @listings.get_or_insert_by(directory, () => read_listing(edit store, edit @finder, directory))
+  position = match @positions.get(number_of(directory)) {
+    some(known) if @listings[known] is not none => known
+    else => @load_listing(edit store, directory)
+  }
+
+  edit listing = @listings[position] else panic("the listing has been loaded")
+  listing
+}
+
+// Returns the listing's position.
+fn Directories.load_listing(edit self, edit store: Store, directory: Address) -> Size {
+  hint.no_inline()
+  listing = read_listing(edit store, edit @finder, directory)
+  position = @positions.get(number_of(directory)) else @positions.add(number_of(directory))
+  if position == @listings.size { @listings.push(listing) } else { @listings[position] = listing }
+  position
 }
 
 fn read_listing(edit store: Store, edit finder: NameFinder, directory: Address) -> Listing {
@@ -117,6 +161,11 @@ fn read_listing(edit store: Store, edit finder: NameFinder, directory: Address) 
 
   var next: Address? = directory
   while next is some(at) {
+    if store.get(at).next() is some(later) {
+      store.cache.prefetch(later)
+      finder.prefetch(later)
+    }
+
     listing.read_part(edit store, edit finder, at)
     next = store.next(at)
   }
@@ -125,25 +174,31 @@ fn read_listing(edit store: Store, edit finder: NameFinder, directory: Address) 
 }
 
 fn Listing.read_part(edit self, edit store: Store, edit finder: NameFinder, at: Address) {
-  if @parts.has(at.chunk) { fail Problem.damaged_chunk(at.chunk) }
+  if @reaches(at.chunk) { fail Problem.damaged_chunk(at.chunk) }
 
-  var part = Part { at }
+  var name_count = 0
   finder.each_candidate(edit store, at, (edit same_store, candidate) => {
-    found = same_store.get(candidate)
+    found = copy same_store.get(candidate)
     if found.is_name() and found.directory_slot() == at.slot {
-      text = found.text().utf8() else panic("a name is checked when it's read")
-      if @entries.has(text) { fail Problem.damaged_chunk(at.chunk) }
-      @entries[text] = Entry { name: candidate, head: found.head() }
-      part.name_count += 1
+      name = Name(found.text())
+      if @names.find(edit same_store, name) is not none { fail Problem.damaged_chunk(at.chunk) }
+      @names.add(name, candidate)
+      name_count += 1
     }
   })
 
-  @parts[at.chunk] = part
+  @parts.add(key_of(at.chunk), Part { slot: at.slot, name_count }.value())
 }
+
+inline fn Listing.search_parts(self, chunk: Chunk) -> Search {
+  @parts.search(key_of(chunk), _ => true)
+}
+
+inline fn Listing.reaches(self, chunk: Chunk) -> Bool { @search_parts(chunk).value is not none }
 
 // A name takes a second record in a chunk that its directory doesn't reach yet.
 fn Listing.records_for_name(self, chunk: Chunk) -> Int {
-  if @parts.has(chunk) { 1 } else { 2 }
+  if @reaches(chunk) { 1 } else { 2 }
 }
 
 fn Listing.room_for_link(self, chunk: Chunk, vacated: [Address]) -> Room {
@@ -175,13 +230,32 @@ fn Listing.place_apart(self, edit store: Store) -> (Chunk, Chunk) {
   (name_chunk, head_chunk)
 }
 
-fn Listing.add_name(edit self, edit store: Store, chunk: Chunk, text: Str, head: Address) {
-  edit part = @parts.get_or_insert_by(chunk, () => Part {
-    at: store.add_after(@head, chunk, Record.directory()),
-  })
+fn Listing.add_name(edit self, edit store: Store, chunk: Chunk, name: Name, head: Address) {
+  search = @search_parts(chunk)
+  var part = if search.value is some(value) {
+    part_of(value)
+  } else {
+    Part { slot: store.add_after(@head, chunk, Record.directory()).slot, name_count: 0 }
+  }
 
-  name = store.add_before(head, chunk, Record.name(part.at.slot, text))
+  @names.add(name, store.add_before(head, chunk, Record.name(part.slot, name.text)))
   part.name_count += 1
-  @entries[text] = Entry { name, head }
+  if search.value is none {
+    @parts.add(key_of(chunk), part.value())
+  } else {
+    @parts.set_value(search.at, part.value())
+  }
+
   @latest = chunk
 }
+
+// Multiplying by an odd number spreads the keys, and no two chunks get the same one.
+inline fn key_of(chunk: Chunk) -> Key { chunk * 0x9e_3779 % (1 << 24) }
+
+inline fn Part.value(self) -> Value { ((@name_count + 1) << 16) + @slot }
+
+inline fn part_of(value: Value) -> Part {
+  Part { slot: u16(value & 0xffff), name_count: (value >> 16) - 1 }
+}
+
+inline fn number_of(at: Address) -> Size { (at.chunk << 16) + at.slot }

@@ -5,6 +5,7 @@
 // can't change until it has been indexed.
 
 import ./layout { Chunk }
+import ./positions { Positions }
 import ./problem { Problem }
 import ./record { Address, Slot }
 import ./store { Store }
@@ -15,20 +16,19 @@ const remembered_slots = 1 << 24
 // Each slot leads to another, in a ring from a directory's part through its names and back.
 type Rings = List<Slot>
 
-pub type NameFinder { searched: Map<Chunk, Rings> = Map() }
+pub type NameFinder { searched: List<Rings> = [], positions: Positions = Positions() }
 
 pub fn NameFinder.new() -> NameFinder { NameFinder {} }
 
 // Visits each name of a part. On a damaged volume, it may visit other directories' names too.
-pub fn NameFinder.each_candidate(
+pub inline fn NameFinder.each_candidate(
   edit self,
   edit store: Store,
   part: Address,
   visit: fn(edit Store, Address) fails Problem,
 ) {
-  if @searched.size * store.chunks.layout.shape.records > remembered_slots { @searched.clear() }
-
-  rings = @searched.get_or_insert_by(part.chunk, () => search(edit store, part.chunk))
+  position = @positions.get(part.chunk) else @search(edit store, part.chunk)
+  rings = @searched[position]
   var slot = rings[part.slot]
   while slot != part.slot {
     visit(edit store, Address { chunk: part.chunk, slot })
@@ -36,12 +36,19 @@ pub fn NameFinder.each_candidate(
   }
 }
 
-// A new directory may have the slot of something that was there when its chunk was searched.
-pub fn NameFinder.note_new_directory(edit self, head: Address) {
-  if edit @searched.get(head.chunk) is some(rings) { rings[head.slot] = head.slot }
+pub inline fn NameFinder.prefetch(self, part: Address) {
+  if @positions.get(part.chunk) is some(position) { @searched[position].prefetch(part.slot) }
 }
 
-fn search(edit store: Store, chunk: Chunk) -> Rings {
+// A new directory may have the slot of something that was there when its chunk was searched.
+pub fn NameFinder.note_new_directory(edit self, head: Address) {
+  if @positions.get(head.chunk) is some(position) { @searched[position][head.slot] = head.slot }
+}
+
+// Returns the position of the chunk's rings.
+fn NameFinder.search(edit self, edit store: Store, chunk: Chunk) -> Size {
+  if @searched.size * store.chunks.layout.shape.records > remembered_slots { self = NameFinder() }
+
   var rings = List.filled_by(store.chunks.layout.shape.records, slot => u16(slot))
   store.each_record(chunk, (slot, found) => {
     if found.is_name() {
@@ -50,5 +57,6 @@ fn search(edit store: Store, chunk: Chunk) -> Rings {
     }
   })
 
-  rings
+  @searched.push(rings)
+  @positions.add(chunk)
 }

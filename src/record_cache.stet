@@ -45,6 +45,14 @@ pub inline fn RecordCache.find(self, at: Address) -> Size? {
   if @records[position].is_free() { none } else { position }
 }
 
+// Starts to fetch a record from memory, along with the next, which is often needed with it.
+pub inline fn RecordCache.prefetch(self, at: Address) {
+  number = @number_of(at)
+  page = @pages.get(number / slots_per_page) else return
+  @records.prefetch(page * slots_per_page + number % slots_per_page)
+  @records.prefetch(page * slots_per_page + number % slots_per_page + 1)
+}
+
 // Returns the position for a slot's record. This may change every other position.
 pub inline fn RecordCache.make_place(edit self, at: Address) -> Size {
   number = @number_of(at)

@@ -4,6 +4,7 @@ import ./chunks { Chunks }
 import ./directories { Directories, Entry }
 import ./files { Files }
 import ./layout { Chunk }
+import ./name_index { Name }
 import ./path { is_inside, split }
 import ./problem { Problem }
 import ./record { Address, Record, root }
@@ -15,7 +16,7 @@ pub unique type Tree { pub store: Store, directories: Directories, files: Files 
 pub type Info = file(Size) | directory
 
 // A name in a directory, which may or may not be taken.
-type Place { directory: Address, name: Str }
+type Place { directory: Address, name: Name }
 
 pub fn Tree.new(take opened: Chunks) -> Tree {
   Tree { store: Store(take opened), directories: Directories(), files: Files() }
@@ -98,7 +99,7 @@ pub fn Tree.rename(edit self, from: Str, to: Str) {
 
   // This is the first change, and the last step that can be refused.
   if replaced is not none { @remove_at(target) }
-  @directories.unlink(edit @store, source.directory, source.name)
+  @directories.unlink(edit @store, source.directory, source.name, moved.name)
   @directories.link(edit @store, target.directory, chunk, target.name, moved.head)
 }
 
@@ -110,10 +111,10 @@ fn Tree.verify_same_kind(edit self, moved: Address, replaced: Address) {
 
 // Removes a name, and with the last name the file itself.
 fn Tree.remove_at(edit self, place: Place) {
-  head = @entry(place).head
+  Entry { name, head } = @entry(place)
   if @is_directory(head) and not @directories.is_empty(edit @store, head) { fail Problem.not_empty }
 
-  @directories.unlink(edit @store, place.directory, place.name)
+  @directories.unlink(edit @store, place.directory, place.name, name)
   if @store.previous(head) is not none { return }
 
   parts = @parts(head)
@@ -133,14 +134,17 @@ fn Tree.is_directory(edit self, head: Address) -> Bool { @store.get(head).is_dir
 // Returns the head that these names lead to.
 fn Tree.resolve(edit self, names: [Str]) -> Address {
   var head = root
-  for name in names { head = @entry(Place { directory: head, name }).head }
+  for name in names {
+    head = @entry(Place { directory: head, name: Name(name) }).head
+  }
+
   head
 }
 
 fn Tree.place(edit self, path: Str) -> Place {
   var names = split(path)
   name = names.pop() else fail Problem.is_the_root
-  Place { directory: @resolve(names), name }
+  Place { directory: @resolve(names), name: Name(name) }
 }
 
 fn Tree.find(edit self, place: Place) -> Entry? {
