@@ -120,7 +120,14 @@ pub SimulatedDisk is Device {
     each_page(first, into.size, (number, from, to) => {
       position = @pages.get(number / blocks_per_page) else return into[from..to].fill(0)
       at = position * blocks_per_page + number % blocks_per_page
-      @heap.read(@handles[at..at + (to - from) / block_size], edit into[from..to])
+      end = at + (to - from) / block_size
+
+      // The block after these is often read next.
+      if end - at > 1 {
+        for handle in @handles[at..].first_items(min(end - at + 1, 64)) { @heap.prefetch(handle) }
+      }
+
+      @heap.read(@handles[at..end], edit into[from..to])
     })
 
     @blocks_read += count

@@ -6,7 +6,7 @@ import masks
 import ../device { block_size }
 
 const words_per_block = block_size / 8
-const slab_size = 1 << 20
+const slab_size = 1 << 22
 
 // Where a block is, counted in bytes, times 16, plus how many words it takes. One that takes
 // `words_per_block` is whole, and has no mask.
@@ -72,6 +72,15 @@ pub fn BlockHeap.release(edit self, handle: Handle) {
 
   @released.grow_to(words_of(handle) + 1, [])
   @released[words_of(handle)].push(handle)
+}
+
+// Starts to fetch a block from memory, or at least the ends of a large one.
+pub inline fn BlockHeap.prefetch(self, handle: Handle) {
+  if handle == zeros { return }
+
+  bytes = @bytes_from(handle)
+  bytes.prefetch(0)
+  bytes.prefetch(words_of(handle) * 8 - 1)
 }
 
 // Copies out a block for each handle.

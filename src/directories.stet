@@ -127,13 +127,15 @@ pub fn Directories.unlink(
 }
 
 // Drops the index of a directory that's being removed, since its address will be used again.
-pub fn Directories.forget(edit self, directory: Address) {
-  if @positions.get(number_of(directory)) is some(position) { @listings[position] = none }
+pub fn Directories.forget(edit self, store: Store, directory: Address) {
+  if @positions.get(store.cache.number_of(directory)) is some(position) {
+    @listings[position] = none
+  }
 }
 
 inline fn Directories.listing(edit self, edit store: Store, directory: Address) -> edit Listing
     fails Problem {
-  position = match @positions.get(number_of(directory)) {
+  position = match @positions.get(store.cache.number_of(directory)) {
     some(known) if @listings[known] is not none => known
     else => @load_listing(edit store, directory)
   }
@@ -146,7 +148,8 @@ inline fn Directories.listing(edit self, edit store: Store, directory: Address) 
 fn Directories.load_listing(edit self, edit store: Store, directory: Address) -> Size {
   hint.no_inline()
   listing = read_listing(edit store, edit @finder, directory)
-  position = @positions.get(number_of(directory)) else @positions.add(number_of(directory))
+  position = @positions.get(store.cache.number_of(directory))
+    else @positions.add(store.cache.number_of(directory))
   if position == @listings.size { @listings.push(listing) } else { @listings[position] = listing }
   position
 }
@@ -257,5 +260,3 @@ inline fn Part.value(self) -> Value { ((@name_count + 1) << 16) + @slot }
 inline fn part_of(value: Value) -> Part {
   Part { slot: u16(value & 0xffff), name_count: (value >> 16) - 1 }
 }
-
-inline fn number_of(at: Address) -> Size { (at.chunk << 16) + at.slot }

@@ -1,40 +1,42 @@
-// A hash table that gives each number a position, counting from 0. It's for the numbers of pages
-// and chunks, which are looked up so often that a Map's calls would be a large part of the time.
+// Gives each number a position, counting from 0. It's for the numbers of pages and chunks, which
+// are looked up all the time, and are mostly low because a volume fills from its start.
 
-type Cell { key: Int = -1, position: Size = 0 }
+import hint
 
-// A key is in the first free cell from its home on. Fewer than half of the cells are used.
-pub type Positions { cells: List<Cell>, pub readonly size: Size = 0 }
+// The table of low keys may have this many entries, and `spread` more for each key.
+const least_low_keys = 1 << 16
+const spread = 64
 
-pub fn Positions.new() -> Positions { Positions { cells: List.filled(8, Cell {}) } }
+pub type Positions {
+  // This has a key's position plus one, or else 0.
+  low: List<u32> = [],
+  high: Map<Size, Size> = Map(),
+  pub readonly size: Size = 0,
+}
+
+pub fn Positions.new() -> Positions { Positions {} }
 
 pub inline fn Positions.get(self, key: Size) -> Size? {
-  cell = @cells[@find(key)]
-  if cell.key == key { cell.position } else { none }
+  if key < @low.size and @low[key] != 0 { return @low[key] - 1 }
+  if @high.is_empty() { none } else { @get_high(key) }
 }
 
 // Gives the next position to a key that has none.
 pub fn Positions.add(edit self, key: Size) -> Size {
-  if 2 * (@size + 1) >= @cells.size {
-    for cell in replace(edit @cells, List.filled(2 * @cells.size, Cell {})) {
-      if cell.key >= 0 { @cells[@find(cell.key)] = cell }
-    }
+  if key < least_low_keys + spread * @size and u32.of(@size + 1) is some(entry) {
+    @low.grow_to(key + 1, 0)
+    @low[key] = entry
+  } else {
+    @high[key] = @size
   }
 
-  @cells[@find(key)] = Cell { key, position: @size }
   @size += 1
   @size - 1
 }
 
-// Returns the cell that has a key, or else the free one where it would go.
-inline fn Positions.find(self, key: Size) -> Size {
-  mixed = u64(key) *% 0x9e37_79b9_7f4a_7c15
-  var at = Size(((mixed ^ (mixed >> 32)) *% 0xd6e8_feb8_6659_fd93).mul_high(u64(@cells.size)))
-  while @cells[at].key != key and @cells[at].key >= 0 {
-    at = if at + 1 == @cells.size { 0 } else { at + 1 }
-  }
-
-  at
+fn Positions.get_high(self, key: Size) -> Size? {
+  hint.no_inline()
+  @high.get(key)
 }
 
 test "positions agree with a Map's" (keys: List<Size>) {

@@ -122,6 +122,8 @@ fn RecordCache.forget_unchanged(edit self) {
 }
 
 // Counts the slots of the whole volume.
-inline fn RecordCache.number_of(self, at: Address) -> Size { at.chunk * @slots_per_chunk + at.slot }
+pub inline fn RecordCache.number_of(self, at: Address) -> Size {
+  at.chunk * @slots_per_chunk + at.slot
+}
 
 inline fn bit_of(position: Size) -> u64 { u64(1) << (position % slots_per_page) }

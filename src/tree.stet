@@ -119,7 +119,7 @@ fn Tree.remove_at(edit self, place: Place) {
 
   parts = @parts(head)
   for part in reverse parts { @store.remove(part) }
-  @directories.forget(head)
+  @directories.forget(@store, head)
   @files.forget(head)
 }
 
