@@ -27,45 +27,98 @@ type Listing {
 
   // The chunk that the newest name went to.
   latest: Chunk,
+
+  // This is only a guess at the part after the head, which changes when another part is added.
+  newest_part: Address,
+
+  // What `by_path` knows the directory by, if it does.
+  path: List<u8> = [],
 }
+
+// A directory that has been opened. It's good until that directory is removed.
+pub type Directory = Size
 
 // `positions` says where in `listings` a directory's is, by the address of its head.
 pub type Directories {
   listings: List<Listing?> = [],
   positions: Positions = Positions(),
   finder: NameFinder = NameFinder(),
+
+  // Directories by the hashes of their paths, so that most calls needn't walk down from the root.
+  by_path: Cells = Cells(),
 }
 
 pub fn Directories.new() -> Directories { Directories {} }
 
+// Indexes a directory, unless that has been done.
+pub inline fn Directories.open(edit self, edit store: Store, head: Address) -> Directory {
+  if @positions.get(store.cache.number_of(head)) is some(known) and @listings[known] is not none {
+    return known
+  }
+
+  @load_listing(edit store, head)
+}
+
+// Returns the directory that a path was last noted to lead to. `name` is about to be looked up in
+// it.
+pub inline fn Directories.open_by_path(edit self, path: [u8], name: Name) -> Directory? {
+  search = @by_path.search(Name(path).key, value => {
+    @listings.prefetch(value - 1)
+    listing = @listing(value - 1)
+    listing.names.prefetch(name)
+    listing.path == path
+  })
+
+  if search.passed > name_index.longest_search { @forget_paths() }
+  (try search.value) - 1
+}
+
+// Notes a path that `open_by_path` didn't know. No directory may be noted with two spellings.
+pub fn Directories.note_path(edit self, directory: Directory, path: [u8]) {
+  @listing(directory).path = path
+  @by_path.add(Name(path).key, directory + 1)
+}
+
+// This has to be called whenever a directory loses its name.
+pub fn Directories.forget_paths(edit self) { @by_path = Cells() }
+
+// Starts to fetch from memory all that a new name in a chunk will change.
+pub inline fn Directories.prefetch(self, store: Store, directory: Directory, chunk: Chunk) {
+  listing = @listing(directory)
+  listing.parts.prefetch(key_of(chunk))
+  store.cache.prefetch(listing.head)
+  store.cache.prefetch(listing.newest_part)
+}
+
 pub inline fn Directories.find(
   edit self,
   edit store: Store,
-  directory: Address,
+  directory: Directory,
   name: Name,
 ) -> Entry? {
-  at = try @listing(edit store, directory).names.find(edit store, name)
+  at = try @listing(directory).names.find(edit store, name)
   Entry { name: at, head: store.get(at).head() }
 }
 
-pub fn Directories.names(edit self, edit store: Store, directory: Address) -> List<Text> {
-  addresses = @listing(edit store, directory).names.addresses()
+pub fn Directories.names(self, edit store: Store, directory: Directory) -> List<Text> {
+  addresses = @listing(directory).names.addresses()
+  for at in addresses.first_items(256) { store.cache.prefetch(at) }
   addresses.map(at => store.get(at).text().utf8() else panic("a name is checked when it's read"))
 }
 
-pub fn Directories.is_empty(edit self, edit store: Store, directory: Address) -> Bool {
-  @listing(edit store, directory).names.is_empty()
+pub fn Directories.is_empty(self, directory: Directory) -> Bool {
+  @listing(directory).names.is_empty()
 }
 
 // Makes a file or a directory, in the same chunk as its name if there's room.
 pub fn Directories.create(
   edit self,
   edit store: Store,
-  directory: Address,
+  directory: Directory,
   name: Name,
   take first_part: Record,
 ) {
-  edit listing = @listing(edit store, directory)
+  edit listing = @listing(directory)
   if listing.names.find(edit store, name) is not none { fail Problem.already_exists }
 
   (name_chunk, head_chunk) = listing.place_new_file(edit store)
@@ -79,13 +132,13 @@ pub fn Directories.create(
 // to continue there, since that one crossing serves all of that chunk's files. `vacated` are the
 // names that will be removed before this one is added.
 pub fn Directories.place_link(
-  edit self,
+  self,
   edit store: Store,
-  directory: Address,
+  directory: Directory,
   head: Address,
   vacated: [Address],
 ) -> Chunk {
-  edit listing = @listing(edit store, directory)
+  listing = @listing(directory)
   if store.room(head.chunk).covers(listing.room_for_link(head.chunk, vacated)) { return head.chunk }
   placement.choose(edit store, listing.preferred(), chunk => listing.room_for_link(chunk, vacated))
 }
@@ -94,12 +147,12 @@ pub fn Directories.place_link(
 pub fn Directories.link(
   edit self,
   edit store: Store,
-  directory: Address,
+  directory: Directory,
   chunk: Chunk,
   name: Name,
   head: Address,
 ) {
-  edit listing = @listing(edit store, directory)
+  edit listing = @listing(directory)
   listing.add_name(edit store, chunk, name, head)
 }
 
@@ -107,18 +160,18 @@ pub fn Directories.link(
 pub fn Directories.unlink(
   edit self,
   edit store: Store,
-  directory: Address,
+  directory: Directory,
   name: Name,
   at: Address,
 ) {
-  edit listing = @listing(edit store, directory)
+  edit listing = @listing(directory)
   listing.names.remove(name, at)
   store.remove(at)
 
   search = listing.search_parts(at.chunk)
   Part { slot, name_count } = part_of(search.value else panic("a name's chunk has a part"))
   part = Address { chunk: at.chunk, slot }
-  if name_count == 1 and part != directory {
+  if name_count == 1 and part != listing.head {
     store.remove(part)
     listing.parts.remove(search.at)
   } else {
@@ -133,19 +186,12 @@ pub fn Directories.forget(edit self, store: Store, directory: Address) {
   }
 }
 
-inline fn Directories.listing(edit self, edit store: Store, directory: Address) -> edit Listing
-    fails Problem {
-  position = match @positions.get(store.cache.number_of(directory)) {
-    some(known) if @listings[known] is not none => known
-    else => @load_listing(edit store, directory)
-  }
-
-  edit listing = @listings[position] else panic("the listing has been loaded")
+inline fn Directories.listing(self, directory: Directory) -> edit Listing {
+  edit listing = @listings[directory] else panic("a directory isn't used once it has been removed")
   listing
 }
 
-// Returns the listing's position.
-fn Directories.load_listing(edit self, edit store: Store, directory: Address) -> Size {
+fn Directories.load_listing(edit self, edit store: Store, directory: Address) -> Directory {
   hint.no_inline()
   listing = read_listing(edit store, edit @finder, directory)
   position = @positions.get(store.cache.number_of(directory))
@@ -157,11 +203,8 @@ fn Directories.load_listing(edit self, edit store: Store, directory: Address) ->
 fn read_listing(edit store: Store, edit finder: NameFinder, directory: Address) -> Listing {
   if not store.get(directory).is_directory() { fail Problem.not_a_directory }
 
-  var listing = Listing {
-    head: directory,
-    latest: store.next(directory)?.chunk else directory.chunk,
-  }
-
+  newest_part = store.next(directory) else directory
+  var listing = Listing { head: directory, latest: newest_part.chunk, newest_part }
   var next: Address? = directory
   while next is some(at) {
     if store.get(at).next() is some(later) {
@@ -238,7 +281,8 @@ fn Listing.add_name(edit self, edit store: Store, chunk: Chunk, name: Name, head
   var part = if search.value is some(value) {
     part_of(value)
   } else {
-    Part { slot: store.add_after(@head, chunk, Record.directory()).slot, name_count: 0 }
+    @newest_part = store.add_after(@head, chunk, Record.directory())
+    Part { slot: @newest_part.slot, name_count: 0 }
   }
 
   @names.add(name, store.add_before(head, chunk, Record.name(part.slot, name.text)))

@@ -7,7 +7,7 @@ import ./record { Address }
 import ./store { Store }
 
 // Chance almost never makes a search pass this many cells, but names can be chosen to.
-const longest_search = 512
+pub const longest_search = 512
 
 // Once its names have collided too often, a directory is indexed by a Map.
 pub type NameIndex { hashed: Cells = Cells(), by_text: Box<Map<List<u8>, Address>>? = none }
@@ -30,7 +30,11 @@ pub inline fn Name.new(text: [u8]) -> Name {
 pub inline fn NameIndex.find(edit self, edit store: Store, name: Name) -> Address? {
   if @by_text is some(map) { return map.value.get(name.text) }
 
-  search = @hashed.search(name.key, value => store.get(address_of(value)).text() == name.text)
+  search = @hashed.search(name.key, value => {
+    store.cache.prefetch(address_of(value))
+    store.get(address_of(value)).text() == name.text
+  })
+
   if search.passed > longest_search { @stop_hashing(edit store) }
   address_of(try search.value)
 }

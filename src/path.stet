@@ -14,6 +14,19 @@ pub fn split(path: Str) -> List<Str> {
   names
 }
 
+// Returns where a path's last name starts, if it ends in a valid one. The rest isn't checked.
+pub inline fn last_name_at(path: [u8]) -> Size? {
+  var at = path.size
+  while at > 0 and path[at - 1] != '/' {
+    if path[at - 1] == 0 { return none }
+    at -= 1
+  }
+
+  name = path[at..]
+  if not 1 <= name.size <= max_name_size { return none }
+  if name.size <= 2 and name[0] == '.' and name[name.size - 1] == '.' { none } else { at }
+}
+
 // Returns whether a path is that of a directory, or of anything below it.
 pub fn is_inside(path: Str, directory: Str) -> Bool {
   outer = split(directory)
@@ -26,3 +39,7 @@ expect split("//a/.b/") == ["a", ".b"]
 expect split(each("", "a/b", "/a/../b", "/.", "/a\0")) fails :invalid_path
 expect split("/" + "x".repeat(max_name_size)).size == 1
 expect split("/" + "x".repeat(max_name_size + 1)) fails :name_too_long
+expect last_name_at("/a/.b") == 3 and last_name_at("/...") == 1
+
+expect last_name_at(each("", "/a/", "/.", "/..", "/a\0", "/" + "x".repeat(max_name_size + 1)))
+  is none

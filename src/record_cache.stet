@@ -45,12 +45,13 @@ pub inline fn RecordCache.find(self, at: Address) -> Size? {
   if @records[position].is_free() { none } else { position }
 }
 
-// Starts to fetch a record from memory, along with the next, which is often needed with it.
+// Starts to fetch a record from memory, along with those beside it. A name usually comes right
+// after its head, or after its directory's part.
 pub inline fn RecordCache.prefetch(self, at: Address) {
   number = @number_of(at)
   page = @pages.get(number / slots_per_page) else return
-  @records.prefetch(page * slots_per_page + number % slots_per_page)
-  @records.prefetch(page * slots_per_page + number % slots_per_page + 1)
+  position = page * slots_per_page + number % slots_per_page
+  for nearby in -1..=1 { @records.prefetch(position + nearby) }
 }
 
 // Returns the position for a slot's record. This may change every other position.

@@ -1,11 +1,12 @@
 // The tree of files and directories, by path. A call that's refused leaves it as it was.
 
+import hint
 import ./chunks { Chunks }
-import ./directories { Directories, Entry }
+import ./directories { Directories, Directory, Entry }
 import ./files { Files }
 import ./layout { Chunk }
 import ./name_index { Name }
-import ./path { is_inside, split }
+import ./path { is_inside, last_name_at, split }
 import ./problem { Problem }
 import ./record { Address, Record, root }
 import ./store { Store }
@@ -16,7 +17,7 @@ pub unique type Tree { pub store: Store, directories: Directories, files: Files 
 pub type Info = file(Size) | directory
 
 // A name in a directory, which may or may not be taken.
-type Place { directory: Address, name: Name }
+type Place { directory: Directory, name: Name }
 
 pub fn Tree.new(take opened: Chunks) -> Tree {
   Tree { store: Store(take opened), directories: Directories(), files: Files() }
@@ -31,45 +32,47 @@ pub fn Tree.create(edit self, path: Str, take first_part: Record) {
 }
 
 pub fn Tree.list(edit self, path: Str) -> List<Text> {
-  directory = @resolve(split(path))
+  head = @resolve(path)
+  directory = @directories.open(edit @store, head)
   var names = @directories.names(edit @store, directory)
   names.sort()
   names
 }
 
 pub fn Tree.read(edit self, path: Str, offset: Size, limit: Size) -> List<u8> {
-  head = @resolve(split(path))
+  head = @resolve(path)
   @files.read(edit @store, head, offset, limit)
 }
 
 // With no offset, this writes at the end.
 pub fn Tree.write(edit self, path: Str, offset: Size?, bytes: [u8]) {
-  head = @resolve(split(path))
+  head = @resolve(path)
   start = offset else @files.size(edit @store, head)
   @files.write(edit @store, head, start, bytes)
 }
 
 pub fn Tree.resize(edit self, path: Str, size: Size) {
-  head = @resolve(split(path))
+  head = @resolve(path)
   @files.resize(edit @store, head, size)
 }
 
 pub fn Tree.info(edit self, path: Str) -> Info {
-  head = @resolve(split(path))
+  head = @resolve(path)
   if @is_directory(head) { :directory } else { :file(@files.size(edit @store, head)) }
 }
 
 pub fn Tree.chunks_of(edit self, path: Str) -> List<Chunk> {
-  head = @resolve(split(path))
+  head = @resolve(path)
   var found = @parts(head).map(part => part.chunk)
   found.dedup()
   found
 }
 
 pub fn Tree.link(edit self, existing: Str, path: Str) {
-  head = @resolve(split(existing))
+  head = @resolve(existing)
   if @is_directory(head) { fail Problem.is_a_directory }
   place = @place(path) catch :is_the_root { fail Problem.already_exists }
+  @directories.prefetch(@store, place.directory, head.chunk)
   if @find(place) is not none { fail Problem.already_exists }
 
   chunk = @directories.place_link(edit @store, place.directory, head, [])
@@ -87,18 +90,22 @@ pub fn Tree.rename(edit self, from: Str, to: Str) {
   target = @place(to)
   replaced = @find(target)
   if replaced?.head == moved.head { return }
-  if is_inside(to, from) { fail Problem.into_itself }
 
-  var vacated: List<Address> = [moved.name]
+  moves_directory = @is_directory(moved.head)
+  if moves_directory and is_inside(to, from) { fail Problem.into_itself }
+
+  var vacated = [moved.name; 2], vacated_count = 1
   if replaced is some(entry) {
     @verify_same_kind(moved.head, entry.head)
-    vacated.push(entry.name)
+    (vacated[1], vacated_count) = (entry.name, 2)
   }
 
-  chunk = @directories.place_link(edit @store, target.directory, moved.head, vacated)
+  chunk =
+    @directories.place_link(edit @store, target.directory, moved.head, vacated[..vacated_count])
 
   // This is the first change, and the last step that can be refused.
   if replaced is not none { @remove_at(target) }
+  if moves_directory { @directories.forget_paths() }
   @directories.unlink(edit @store, source.directory, source.name, moved.name)
   @directories.link(edit @store, target.directory, chunk, target.name, moved.head)
 }
@@ -112,7 +119,11 @@ fn Tree.verify_same_kind(edit self, moved: Address, replaced: Address) {
 // Removes a name, and with the last name the file itself.
 fn Tree.remove_at(edit self, place: Place) {
   Entry { name, head } = @entry(place)
-  if @is_directory(head) and not @directories.is_empty(edit @store, head) { fail Problem.not_empty }
+  if @is_directory(head) {
+    directory = @directories.open(edit @store, head)
+    if not @directories.is_empty(directory) { fail Problem.not_empty }
+    @directories.forget_paths()
+  }
 
   @directories.unlink(edit @store, place.directory, place.name, name)
   if @store.previous(head) is not none { return }
@@ -131,20 +142,40 @@ fn Tree.parts(edit self, head: Address) -> List<Address> {
 
 fn Tree.is_directory(edit self, head: Address) -> Bool { @store.get(head).is_directory() }
 
-// Returns the head that these names lead to.
-fn Tree.resolve(edit self, names: [Str]) -> Address {
-  var head = root
-  for name in names {
-    head = @entry(Place { directory: head, name: Name(name) }).head
-  }
-
-  head
+// Returns the head that a path leads to.
+fn Tree.resolve(edit self, path: Str) -> Address {
+  place = @place(path) catch :is_the_root { return root }
+  @entry(place).head
 }
 
-fn Tree.place(edit self, path: Str) -> Place {
+inline fn Tree.place(edit self, path: Str) -> Place {
+  from path
+
+  at = last_name_at(path) else return @walk_to(path)
+  name = Name(path.bytes[at..])
+  directory = @directories.open_by_path(path.bytes[..at], name) else return @walk_to(path)
+  Place { directory, name }
+}
+
+// Checks all of a path, and follows it from the root.
+fn Tree.walk_to(edit self, path: Str) -> Place {
+  from path
+
+  hint.no_inline()
   var names = split(path)
-  name = names.pop() else fail Problem.is_the_root
-  Place { directory: @resolve(names), name: Name(name) }
+  last = names.pop() else fail Problem.is_the_root
+  var directory = @directories.open(edit @store, root)
+  for name in names {
+    head = @entry(Place { directory, name: Name(name) }).head
+    directory = @directories.open(edit @store, head)
+  }
+
+  has_extra_slash = path.ends_with("/") or path.contains("//")
+  if not has_extra_slash {
+    @directories.note_path(directory, path.bytes[..path.size - last.size])
+  }
+
+  Place { directory, name: Name(last) }
 }
 
 fn Tree.find(edit self, place: Place) -> Entry? {

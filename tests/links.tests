@@ -85,3 +85,16 @@ test "what would break the tree is refused" {
   expect volume.rename("/e", "/") fails :is_the_root
   expect volume.list("/") == ["a", "d", "e"] and volume.list("/d") == ["b"]
 }
+
+test "a path that was used no longer leads anywhere once a directory on it has gone" {
+  var volume = volume_with(["/d/", "/d/e/", "/d/e/a", "/f/", "/g/"])
+  expect volume.info(each("/f/a", "/g/a")) fails :not_found
+  volume.rename("/d", "/f")
+  expect volume.read("/d/e/a") fails :not_found
+  expect volume.read("/f/e/a") == "/d/e/a".bytes
+
+  expect volume.info("/g/a") fails :not_found
+  volume.remove("/g")
+  volume.make_directory("/h")
+  expect volume.create("/g/a") fails :not_found
+}
