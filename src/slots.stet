@@ -15,13 +15,20 @@ const new_at = 8
 const old_at = new_at + record_size
 
 // Returns a slot that holds `before` until the given commit, and `after` from then on.
-pub inline fn encode(commit: Size, before: Record, after: Record) -> Block {
-  var block = [u8(0); block_size]
+pub fn encode(commit: Size, before: Record, after: Record) -> Block {
+  var block = sealed.blank
+  lay_out(commit, before, after, edit block)
+  sealed.seal(edit block)
+  block
+}
+
+// Fills in a blank block as `encode` does, apart from its checksum.
+pub inline fn lay_out(commit: Size, before: Record, after: Record, edit block: [u8]) {
+  require block.size == block_size
+
   block.store_le64(0, u64(commit))
   after.encode(edit block[new_at..])
   before.encode(edit block[old_at..])
-  sealed.seal(edit block)
-  block
 }
 
 pub fn is_committed(block: [u8], commits: Size) -> Bool { block.load_le64(0) <= commits }

@@ -16,8 +16,8 @@ import ./slots
 // Past this many, the maps that haven't changed are forgotten.
 const cached_maps = 1 << 10
 
-// How many slots are read at once, when a whole chunk's are.
-const slots_per_read = 32
+// How many slots are read or encoded together.
+const slots_per_batch = 16
 
 type CachedMap { chunk: Chunk, map: FreeMap }
 
@@ -72,13 +72,13 @@ pub fn Store.room(edit self, chunk: Chunk) -> Room { @map(chunk).room }
 pub inline fn Store.each_record(edit self, chunk: Chunk, visit: fn(Slot, Record)) {
   used = @used_slots(chunk)
   records = @chunks.layout.shape.records
-  var blocks = [u8(0); slots_per_read * block_size], first = 0, end = 0
+  var blocks = [u8(0); slots_per_batch * block_size], first = 0, end = 0
   for slot in used {
     at = Address { chunk, slot }
     position = @cache.make_place(at)
     if @cache.records[position].is_free() {
       if slot >= end {
-        (first, end) = (slot, min(Int(slot) + slots_per_read, records))
+        (first, end) = (slot, min(Int(slot) + slots_per_batch, records))
         @chunks.read(chunk, first, edit blocks[..(end - first) * block_size])
       }
 
@@ -165,11 +165,7 @@ pub fn Store.sync(edit self) {
 
   written.dedup()
   @chunks.mark_dirty(written)
-  for change in @cache.changes {
-    block = slots.encode(@chunks.commits + 1, change.before, @cache.records[change.position])
-    @chunks.write(change.at.chunk, change.at.slot, block)
-  }
-
+  @write_changed_records()
   for (chunk, number) in map_blocks {
     block = @map(chunk).encode_block(number)
     @chunks.write(chunk, @chunks.layout.shape.mapped_blocks() + number, block)
@@ -184,6 +180,25 @@ pub fn Store.sync(edit self) {
   @cache.note_commit()
   @changed.clear()
   @last_changed = none
+}
+
+// Each step is done for a batch of slots, since the processor stalls if it reads a whole block just
+// after writing its fields.
+fn Store.write_changed_records(edit self) {
+  var blocks = [u8(0); slots_per_batch * block_size]
+  for first in 0..@cache.changes.size by slots_per_batch {
+    batch = @cache.changes[first..].first_items(slots_per_batch)
+    if first > 0 { blocks[..batch.size * block_size].fill(0) }
+    for index, change in batch {
+      after = @cache.records[change.position]
+      slots.lay_out(@chunks.commits + 1, change.before, after, edit blocks.chunk(index, block_size))
+    }
+
+    for index in 0..batch.size { sealed.seal(edit blocks.chunk(index, block_size)) }
+    for index, change in batch {
+      @chunks.write(change.at.chunk, change.at.slot, blocks.chunk(index, block_size))
+    }
+  }
 }
 
 inline fn Store.note_changed(edit self, chunk: Chunk) {
