@@ -6,7 +6,7 @@ import masks
 import ../device { block_size }
 
 const words_per_block = block_size / 8
-const slab_size = 1 << 22
+const slab_size = 1 << 20
 
 // Where a block is, counted in bytes, times 16, plus how many words it takes. One that takes
 // `words_per_block` is whole, and has no mask.
