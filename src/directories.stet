@@ -103,7 +103,9 @@ pub inline fn Directories.find(
 pub fn Directories.names(self, edit store: Store, directory: Directory) -> List<Text> {
   addresses = @listing(directory).names.addresses()
   for at in addresses.first_items(256) { store.cache.prefetch(at) }
-  addresses.map(at => store.get(at).text().utf8() else panic("a name is checked when it's read"))
+  addresses.map(
+    at => store.get_name(at).text().utf8() else panic("a name is checked when it's read")
+  )
 }
 
 pub fn Directories.is_empty(self, directory: Directory) -> Bool {

@@ -32,7 +32,7 @@ pub inline fn NameIndex.find(edit self, edit store: Store, name: Name) -> Addres
 
   search = @hashed.search(name.key, value => {
     store.cache.prefetch(address_of(value))
-    store.get(address_of(value)).text() == name.text
+    store.get_name(address_of(value)).text() == name.text
   })
 
   if search.passed > longest_search { @stop_hashing(edit store) }
@@ -71,7 +71,7 @@ pub fn NameIndex.addresses(self) -> List<Address> {
 fn NameIndex.stop_hashing(edit self, edit store: Store) {
   hint.no_inline()
   var map = Map<List<u8>, Address>()
-  for at in @addresses() { map[store.get(at).text()] = at }
+  for at in @addresses() { map[store.get_name(at).text()] = at }
   self = NameIndex { by_text: Box.of(map) }
 }
 

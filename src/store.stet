@@ -43,6 +43,13 @@ pub inline fn Store.get(edit self, at: Address) -> edit Record fails Problem {
   @cache.records[position]
 }
 
+// Returns a record that an index says is a name. It may have been read again since it was indexed.
+pub inline fn Store.get_name(edit self, at: Address) -> edit Record fails Problem {
+  edit name = @get(at)
+  if not name.is_name() { fail Problem.damaged_chunk(at.chunk) }
+  name
+}
+
 pub inline fn Store.change(edit self, at: Address) -> edit Record fails Problem {
   position = @position(at)
   @note_changed(at.chunk)
@@ -231,9 +238,9 @@ fn Store.take_slot(edit self, chunk: Chunk) -> (Address, Size) {
   position = @cache.make_place(at)
 
   // A damaged free map mustn't cost another file its record.
-  if not @cache.is_changed(position) and not read_slot(@chunks, at).is_free() {
-    fail Problem.damaged_chunk(chunk)
-  }
+  is_free = @cache.records[position].is_free()
+    and (@cache.is_changed(position) or read_slot(@chunks, at).is_free())
+  if not is_free { fail Problem.damaged_chunk(chunk) }
 
   (at, position)
 }

@@ -35,7 +35,7 @@ fn forge(number: Size, at: Size, byte: u8) {
 }
 
 // Forges or wipes a record or a free map.
-fn forge_at_random(edit rng: Rng) {
+pub fn forge_at_random(edit rng: Rng) {
   is_map = rng.chance(0.2)
   number = slot_block(rng.below(3), if is_map { chunk_blocks - 1 } else { rng.below(records) })
   byte = u8(rng.below(if rng.chance(0.7) { 8 } else { 256 }))
@@ -60,6 +60,18 @@ test "a wiped free map doesn't get a record overwritten" with Device = new_disk(
 
   var volume = Volume.mount()
   expect volume.create("/a") fails :damaged_chunk(0)
+}
+
+test "a wrong free map doesn't get a record overwritten just after that has changed"
+    with Device = new_disk() {
+  var volume = Volume.format(shape)
+  volume.create("/a")
+  volume.sync()
+  forge(slot_block(0, chunk_blocks - 1), 0, 0b101)  // The file's head now looks free.
+
+  volume = Volume.mount()
+  volume.append("/a", "x")
+  expect volume.create("/b") fails :damaged_chunk(0)
 }
 
 test "a rotted free map is reported" with Device = new_disk() {

@@ -5,9 +5,11 @@ import chunkfs { Problem, Shape, Volume }
 import crc
 import random { Rng }
 import chunkfs/device { Device, SimulatedDisk }
+import ./damage { forge_at_random }
 import ./model { Call, Model, apply }
 import ./plain/disk as plain_disk
 import ./plain/volume as plain_volume
+import ./watched_disk
 
 // A write has its first block, its size and a checksum.
 type Step = write(Size, Size, u32) | flush
@@ -207,6 +209,26 @@ test "random calls and crashes have the same answers and writes" (seed: Int) {
   }
 
   pair.check_all()
+}
+
+test "a forged volume reads the same" (seed: Int) {
+  set_time_limit(120s)
+  shape = Shape { records: watched_disk.records, data_blocks: watched_disk.data_blocks }
+  var rng = random.new(seed), guide = Model()
+  var pair = Pair(shape, shape.disk_blocks(watched_disk.chunk_count))
+  for _ in 0..60 {
+    call = guide.random_call(edit rng, 3000)
+    if pair.call(call) { guide.apply(call) }
+  }
+
+  expect pair.call(:sync)
+  for _ in 0..5 {
+    var same_rng = copy rng
+    with Device = edit pair.fast_disk { forge_at_random(edit rng) }
+    with Device = edit pair.plain_disk { forge_at_random(edit same_rng) }
+    pair.crash_and_mount(0)
+    for path, _ in guide.nodes { pair.look_at("/{path}") }
+  }
 }
 
 test "a shop's day has the same answers and writes" {
