@@ -75,7 +75,8 @@ pub inline fn Directories.open_by_path(edit self, path: [u8], name: Name) -> Dir
 
 // Notes a path that `open_by_path` didn't know. No directory may be noted with two spellings.
 pub fn Directories.note_path(edit self, directory: Directory, path: [u8]) {
-  @listing(directory).path = path
+  @listing(directory).path.clear()
+  @listing(directory).path.extend(path)
   @by_path.add(Name(path).key, directory + 1)
 }
 
@@ -168,6 +169,7 @@ pub fn Directories.unlink(
 ) {
   edit listing = @listing(directory)
   listing.names.remove(name, at)
+  store.cache.indexed_names -= 1
   store.remove(at)
 
   search = listing.search_parts(at.chunk)
@@ -235,6 +237,7 @@ fn Listing.read_part(edit self, edit store: Store, edit finder: NameFinder, at: 
     }
   })
 
+  store.cache.indexed_names += name_count
   @parts.add(key_of(at.chunk), Part { slot: at.slot, name_count }.value())
 }
 
@@ -288,6 +291,7 @@ fn Listing.add_name(edit self, edit store: Store, chunk: Chunk, name: Name, head
   }
 
   @names.add(name, store.add_before(head, chunk, Record.name(part.slot, name.text)))
+  store.cache.indexed_names += 1
   part.name_count += 1
   if search.value is none {
     @parts.add(key_of(chunk), part.value())

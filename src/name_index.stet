@@ -63,9 +63,16 @@ pub fn NameIndex.is_empty(self) -> Bool {
   if @by_text is some(map) { map.value.is_empty() } else { @hashed.size == 0 }
 }
 
-// Returns where the names' records are, in no order.
+// Returns where the names' records are. They're sorted, since those are faster to read in order.
 pub fn NameIndex.addresses(self) -> List<Address> {
-  if @by_text is some(map) { map.value.values() } else { @hashed.values().map(address_of) }
+  var values = if @by_text is some(map) {
+    map.value.map((_, at) => value_of(at))
+  } else {
+    @hashed.values()
+  }
+
+  values.sort_by_int(value => value)
+  values.map(address_of)
 }
 
 fn NameIndex.stop_hashing(edit self, edit store: Store) {

@@ -11,6 +11,10 @@ const slots_per_page = 64
 // Once it has gained this many pages, the cache forgets the records that haven't changed.
 const default_pages = 1 << 14
 
+// It may gain this many more records for each name that's indexed, since an index needs its names'
+// records and their heads.
+const records_per_name = 3
+
 pub data Change { at: Address, position: Size, before: Record }
 
 pub type RecordCache {
@@ -20,6 +24,7 @@ pub type RecordCache {
 
   // How many pages were left when the cache last forgot.
   kept_pages: Size = 0,
+  pub indexed_names: Int = 0,
 
   // A record that hasn't been loaded is free here.
   pub records: List<Record> = [],
@@ -93,7 +98,8 @@ fn RecordCache.add_change(edit self, at: Address, position: Size) {
 
 fn RecordCache.make_page(edit self, key: Size) -> Size {
   hint.no_inline()
-  if @pages.size >= @kept_pages + @most_pages { @forget_unchanged() }
+  for_names = @indexed_names * records_per_name / slots_per_page
+  if @pages.size >= @kept_pages + @most_pages + for_names { @forget_unchanged() }
   @add_page(key)
 }
 

@@ -92,7 +92,9 @@ pub fn Tree.rename(edit self, from: Str, to: Str) {
   if replaced?.head == moved.head { return }
 
   moves_directory = @is_directory(moved.head)
-  if moves_directory and is_inside(to, from) { fail Problem.into_itself }
+  if moves_directory and source.directory != target.directory and is_inside(to, from) {
+    fail Problem.into_itself
+  }
 
   var vacated = [moved.name; 2], vacated_count = 1
   if replaced is some(entry) {

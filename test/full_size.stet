@@ -13,9 +13,11 @@ fn confirm(holds: Bool, what: Str) {
 
 fn fill_and_start_a_change() {
   var volume = Volume.format()
+  for name in ["orders", "samples"] { volume.make_directory("/{name}") }
   for number in 0..files {
-    volume.create("/{number}")
-    volume.append("/{number}", "order {number}")
+    volume.create("/orders/{number}")
+    volume.append("/orders/{number}", "order {number}")
+    if number % 1000 == 0 { volume.link("/orders/{number}", "/samples/{number}") }
   }
 
   volume.create("/large")
@@ -36,10 +38,12 @@ fn main() {
   confirm(disk.blocks_read - read_before == one_chunk, "one chunk and one far end were read")
 
   with Device = edit disk {
-    // This change has to stay in the cache while the reads overflow it.
+    // This change has to stay in the cache while it overflows, as it does because a few names
+    // are looked for in every chunk.
     volume.rename("/large", "/moved")
+    confirm(volume.list("/samples").size == files / 1000, "the samples survived")
     for number in 0..files {
-      confirm(volume.read("/{number}") == "order {number}".bytes, "file {number} survived")
+      confirm(volume.read("/orders/{number}") == "order {number}".bytes, "file {number} survived")
     }
 
     volume.sync()
