@@ -78,7 +78,7 @@ pub fn Files.forget(edit self, head: Address) { @index.swap_remove(head) }
 // change.
 fn Files.grow(edit self, edit store: Store, head: Address, size: Size, new_size: Size) {
   // A file only carries on in another chunk once its own was found to lack a block or a record.
-  tested claim before Store.add_after(_, last, chunk) {
+  claim before Store.add_after(_, last, chunk) {
     chunk == last.chunk
       or any Store.room(_, asked) returned room {
         asked == last.chunk and (room.blocks <= 0 or room.records <= 0)

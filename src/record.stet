@@ -256,12 +256,8 @@ inline fn Record.bytes(self) -> edit [u8] {
 
 // Chunks are numbered from 1 here, so that zeros mean no address.
 inline fn Record.address(self, at: Size) -> Address? {
-  number = Int(@front().load_le32(at))
-  if number == 0 {
-    none
-  } else {
-    Address { chunk: number - 1, slot: @front().load_le16(at + 4) }
-  }
+  chunk = try Chunk.of(Int(@front().load_le32(at)) - 1)
+  Address { chunk, slot: @front().load_le16(at + 4) }
 }
 
 inline fn Record.set_address(edit self, at: Size, address: Address?) {
