@@ -1,6 +1,5 @@
 // The names in directories. A directory has one part in each chunk that holds any of its names.
 
-import hint
 import ./cells { Cells, Key, Search, Value }
 import ./free_map { Room }
 import ./layout { Chunk }
@@ -196,7 +195,6 @@ inline fn Directories.listing(self, directory: Directory) -> edit Listing {
 }
 
 fn Directories.load_listing(edit self, edit store: Store, directory: Address) -> Directory {
-  hint.no_inline()
   listing = read_listing(edit store, edit @finder, directory)
   position = @positions.get(store.cache.number_of(directory))
     else @positions.add(store.cache.number_of(directory))

@@ -1,7 +1,6 @@
 // Finds the record of a name in one directory. Only a hash of each name is kept here, since the
 // text is in the record.
 
-import hint
 import ./cells { Cells, Key, Value }
 import ./record { Address }
 import ./store { Store }
@@ -76,7 +75,6 @@ pub fn NameIndex.addresses(self) -> List<Address> {
 }
 
 fn NameIndex.stop_hashing(edit self, edit store: Store) {
-  hint.no_inline()
   var map = Map<List<u8>, Address>()
   for at in @addresses() { map[store.get_name(at).text()] = at }
   self = NameIndex { by_text: Box.of(map) }

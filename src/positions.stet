@@ -1,8 +1,6 @@
 // Gives each number a position, counting from 0. It's for the numbers of pages and chunks, which
 // are looked up all the time, and are mostly low because a volume fills from its start.
 
-import hint
-
 // The table of low keys may have this many entries, and `spread` more for each key.
 const least_low_keys = 1 << 16
 const spread = 64
@@ -34,10 +32,7 @@ pub fn Positions.add(edit self, key: Size) -> Size {
   @size - 1
 }
 
-fn Positions.get_high(self, key: Size) -> Size? {
-  hint.no_inline()
-  @high.get(key)
-}
+fn Positions.get_high(self, key: Size) -> Size? { @high.get(key) }
 
 test "positions agree with a Map's" (keys: List<Size>) {
   var positions = Positions(), plain = Map<Size, Size>()

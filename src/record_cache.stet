@@ -1,6 +1,5 @@
 // The records that are in memory, and what each changed one was at the last commit.
 
-import hint
 import ./layout { RecordCount }
 import ./positions { Positions }
 import ./record { Address, Record }
@@ -97,7 +96,6 @@ fn RecordCache.add_change(edit self, at: Address, position: Size) {
 }
 
 fn RecordCache.make_page(edit self, key: Size) -> Size {
-  hint.no_inline()
   for_names = @indexed_names * records_per_name / slots_per_page
   if @pages.size >= @kept_pages + @most_pages + for_names { @forget_unchanged() }
   @add_page(key)

@@ -1,7 +1,6 @@
 // The records and free maps of a mounted volume. They're read as they're needed, changed in memory,
 // and written together by `sync`.
 
-import hint
 import ../device { block_size }
 import ./chunks { Chunks }
 import ./free_map { FreeMap, Room }
@@ -262,7 +261,6 @@ fn Store.verify_join(edit self, left_at: Address, right_at: Address) {
 inline fn Store.position(edit self, at: Address) -> Size { @cache.find(at) else @load_record(at) }
 
 fn Store.load_record(edit self, at: Address) -> Size {
-  hint.no_inline()
   var block = sealed.blank
   @chunks.read(at.chunk, at.slot, edit block)
   position = @cache.make_place(at)
@@ -293,7 +291,6 @@ inline fn Store.map_position(edit self, chunk: Chunk) -> Size {
 }
 
 fn Store.load_map(edit self, chunk: Chunk) -> Size {
-  hint.no_inline()
   map = read_map(@chunks, chunk)
   if @maps.size > @changed.size + cached_maps {
     @maps.retain(cached => @changed.has(cached.chunk))

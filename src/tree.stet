@@ -1,6 +1,5 @@
 // The tree of files and directories, by path. A call that's refused leaves it as it was.
 
-import hint
 import ./chunks { Chunks }
 import ./directories { Directories, Directory, Entry }
 import ./files { Files }
@@ -163,7 +162,6 @@ inline fn Tree.place(edit self, path: Str) -> Place {
 fn Tree.walk_to(edit self, path: Str) -> Place {
   from path
 
-  hint.no_inline()
   var names = split(path)
   last = names.pop() else fail Problem.is_the_root
   var directory = @directories.open(edit @store, root)
