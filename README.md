@@ -26,7 +26,7 @@ fn main() {
 }
 ```
 
-demo/ cuts the power in the middle of a sync: `stet build demo/main.stet -o tmp/demo && tmp/demo`. bench/ builds the same way.
+demo/ cuts the power in the middle of a sync: `stet build demo/main.stet -o tmp/demo && tmp/demo`. bench/main.stet and bench/peak_day.stet build the same way.
 
 | Call | What it does |
 |-|-|
@@ -49,23 +49,28 @@ Calls fail with a `Problem`. A crash returns the volume to its last sync, except
 - **Placement.** A new file goes with its directory, and a new link with its file. New files leave a chunk's last eighth free if they can, for those already there to grow into.
 - **Syncing.** A changed record keeps its old version beside the new one. One write of the root block then commits them all and clears the flags.
 - **Recovery.** The root block says which blocks of flags to read. In each dirty chunk, recovery rolls back the uncommitted records, checks each record against its neighbors, and rebuilds the free map.
+- **Lookups.** The first use of a directory after a mount searches the chunks that it reaches, once for all directories. Its names then stay in memory, at about 110 bytes for each file.
 
-These times are from bench/, after a crash with three dirty chunks. `check_all` takes 11 s on the last volume.
+## Speed
+bench/peak_day.stet is a shop's peak day on a 16 TiB disk: 100,000 orders, 200 pictures and five power cuts. It takes about 1 s and 475 MiB, of which 410 MiB is the files' bytes on the simulated disk. package.counts is its profile, which makes it 3% faster. After a large change, take that again with `stet build bench/peak_day.stet -o tmp/day --profile --for-package -- tmp/day`.
+
+These times are from bench/main.stet, after a crash with three dirty chunks. `check_all` takes about 6 s on the last volume.
 
 | Disk | Files | Blocks read | Recovery |
 |-|-:|-:|-:|
-| 1 GiB | 10,000 | 12,396 | about 5 ms |
-| 900 TiB | 10,000 | 12,396 | about 5 ms |
-| 1 TiB | 1,000,000 | 12,396 | about 5 ms |
+| 1 GiB | 10,000 | 12,396 | about 3 ms |
+| 900 TiB | 10,000 | 12,396 | about 3 ms |
+| 1 TiB | 1,000,000 | 12,396 | about 3 ms |
 
 ## What's proved
 - Nothing is written in a chunk until it has been marked dirty, and marking a clean chunk writes its flag and flushes it. That the flag then stays set until the commit, and that a mount finds it, is only tested.
 - A read or a write for one chunk stays inside it, and chunks don't overlap.
-- Given the list of dirty chunks, recovery repairs only those. In any other chunk it reads only single blocks that their records point to. Reading that list from the flags is only tested.
+- Given the list of dirty chunks, recovery repairs only those. In any other chunk it reads only single blocks that their records point to. Reading that list from the flags, and the pointers from a record's bytes, is only tested.
 - A growing file carries on in another chunk only after its own chunk's free map has reported no free block or no free record. That the map's counts are right is only tested.
 
 ## What's only tested
 - Files and directories behave as a plain model does, a refused call changes nothing, and no space is lost.
+- The package gives the same answers, and makes the same writes in the same order, as the plain version in tests/plain/, which is the code from before it was tuned. So each opens the other's disks.
 - After a crash at any write, even in recovery, the names, sizes and bytes are as promised above, and every crossing points both ways. The tests lose random sets of the unflushed blocks.
 - Recovery reads the same number of blocks whatever the size of the disk, or of a file that ends in a dirty chunk.
 - Placement keeps crossings rare, and a damaged record or free map causes no panic or hang.
