@@ -26,4 +26,5 @@
 - Shrinking a file and growing it again before a sync overwrites the rest of its last block in place.
 - Dropping a Volume doesn't sync it.
 - If a device failure or damage cuts a change or a sync short, every later call fails with `needs_mount`. A sync that failed may still have been committed, as a whole.
-- Files' bytes have no checksums. A block of zeros counts as empty, so it can take `check_all` to notice a free map that was wiped to zeros.
+- A free map with a block of zeros is checked against its chunk's records before it's used, and is `damaged_chunk` if they disagree. So the first use of a chunk reads all of its records, and its first sync writes its whole map.
+- Files' bytes have no checksums. A chunk whose records and map were all wiped to zeros looks unused, and only the records that point into it show the damage.

@@ -49,6 +49,7 @@ Calls fail with a `Problem`. A crash returns the volume to its last sync, except
 - **Placement.** A new file goes with its directory, and a new link with its file. New files leave a chunk's last eighth free if they can, for those already there to grow into.
 - **Syncing.** A changed record keeps its old version beside the new one. One write of the root block then commits them all and clears the flags.
 - **Recovery.** The root block says which blocks of flags to read. In each dirty chunk, recovery rolls back the uncommitted records, checks each record against its neighbors, and rebuilds the free map.
+- **Free maps.** Formatting visits no chunk, so an unused chunk's map is zeros, and so is a wiped one. A map with any block of zeros is checked against the chunk's records.
 - **Lookups.** The first use of a directory after a mount searches the chunks that it reaches, once for all directories. Its names then stay in memory, at about 110 bytes for each file.
 
 ## Speed

@@ -3,9 +3,9 @@
 import ../device { Device, block_size }
 import ./chunks { Chunks }
 import ./free_map { FreeMap, Room }
-import ./layout { Chunk, Shape }
+import ./layout { Chunk }
 import ./problem { Problem }
-import ./record { Address, Record, Run, are_joined }
+import ./record { Address, Record, are_joined }
 import ./sealed { Block }
 import ./slots
 import ./store { read_map_blocks, read_slot }
@@ -104,7 +104,7 @@ fn inspect(disk: Chunks, chunk: Chunk) -> Findings {
     far_ends += Int(leaves(chunk, checked.previous())) + Int(leaves(chunk, checked.next()))
   }
 
-  map = rebuild_map(shape, records) else fail Problem.damaged_chunk(chunk)
+  map = FreeMap.of_records(shape, records) else fail Problem.damaged_chunk(chunk)
   repairs.append(map_repairs(disk, chunk, map))
   Findings { repairs, far_ends, room: map.room }
 }
@@ -143,22 +143,6 @@ fn is_sound(disk: Chunks, records: [Record], at: Address, checked: Record) -> Bo
 // committed version is read.
 fn neighbor(disk: Chunks, chunk: Chunk, records: [Record], at: Address) -> Record {
   if at.chunk == chunk { records[at.slot] } else { read_slot(disk, at) }
-}
-
-// Works out a chunk's free map from its records. Returns none if two of them claim one block.
-fn rebuild_map(shape: Shape, records: [Record]) -> FreeMap? {
-  var map = FreeMap(shape)
-  for slot, counted in records {
-    if counted.is_free() { continue }
-    _ = map.take_at(slot, 1)
-    if not counted.is_file() { continue }
-    for index in 0..counted.run_count() {
-      run = counted.run(index)
-      if map.take_at(run.first, run.count) < run.count { return none }
-    }
-  }
-
-  map
 }
 
 fn map_repairs(disk: Chunks, chunk: Chunk, rebuilt: FreeMap) -> List<BlockWrite> {

@@ -1,5 +1,6 @@
 import ../device { Device, SimulatedDisk }
-import ./record { root }
+import ./layout { Shape }
+import ./record { Run, root }
 import ./sample_records { chained, file_with }
 import ./store { Store }
 

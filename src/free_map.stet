@@ -2,7 +2,7 @@
 
 import ../device { block_size }
 import ./layout { Shape }
-import ./record { Run, Slot }
+import ./record { Record, Run, Slot }
 import ./sealed { Block, payload_size }
 
 const words_per_block = payload_size / 8
@@ -49,6 +49,23 @@ pub fn FreeMap.decode(shape: Shape, blocks: [u8]) -> FreeMap? {
   FreeMap.of_words(shape, words)
 }
 
+// Works out a chunk's free map from the record in each slot. Returns none if two of them claim one
+// block.
+pub fn FreeMap.of_records(shape: Shape, records: [Record]) -> FreeMap? {
+  var map = FreeMap(shape)
+  for slot, counted in records {
+    if counted.is_free() { continue }
+    _ = map.take_at(slot, 1)
+    if not counted.is_file() { continue }
+    for index in 0..counted.run_count() {
+      run = counted.run(index)
+      if map.take_at(run.first, run.count) < run.count { return none }
+    }
+  }
+
+  map
+}
+
 fn FreeMap.of_words(shape: Shape, take words: List<u64>) -> FreeMap {
   room = Room {
     records: count_clear(words, Run { first: 0, count: shape.records }),
@@ -58,6 +75,8 @@ fn FreeMap.of_words(shape: Shape, take words: List<u64>) -> FreeMap {
   touched = List.filled(shape.map_blocks().ceil_div(64), u64(0))
   FreeMap { shape, used: words, committed: words, touched, room, cursor: shape.records }
 }
+
+pub fn FreeMap.has_same_bits(self, other: FreeMap) -> Bool { @used == other.used }
 
 pub fn FreeMap.encode_block(self, number: Size) -> Block {
   var block = sealed.blank

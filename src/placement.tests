@@ -23,7 +23,7 @@ test "a preferred chunk is used until only its last eighth is left" {
 }
 
 test "the search carries on from where it last found room" {
-  var store = store_with(chunk => if chunk < 70 { 0 } else { 64 })
+  var store = store_with(chunk => if chunk < 70 { 0 } else { 63 })
   expect choose(edit store, [], one_block) == 70
   store.sync()
 

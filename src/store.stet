@@ -4,7 +4,7 @@
 import ../device { block_size }
 import ./chunks { Chunks }
 import ./free_map { FreeMap, Room }
-import ./layout { Chunk }
+import ./layout { Chunk, Shape }
 import ./positions { Positions }
 import ./problem { Problem }
 import ./record { Address, Record, Slot, are_joined }
@@ -18,7 +18,8 @@ const cached_maps = 1 << 10
 // How many slots are read or encoded together.
 const slots_per_batch = 16
 
-type CachedMap { chunk: Chunk, map: FreeMap }
+// `has_blanks` says that some of the map's blocks are all zeros on the disk.
+type CachedMap { chunk: Chunk, map: FreeMap, has_blanks: Bool }
 
 pub unique type Store {
   pub chunks: Chunks,
@@ -163,7 +164,7 @@ pub fn Store.sync(edit self) {
   var written = @cache.changes.map(change => change.at.chunk), map_blocks = List<(Chunk, Size)>()
   for chunk in @changed {
     position = @map_positions.get(chunk) else continue
-    for number in @maps[position].map.changed_blocks() {
+    for number in @maps[position].blocks_to_write(@chunks.layout.shape) {
       written.push(chunk)
       map_blocks.push((chunk, number))
     }
@@ -186,6 +187,15 @@ pub fn Store.sync(edit self) {
   @cache.note_commit()
   @changed.clear()
   @last_changed = none
+}
+
+// A map with blanks is written whole when it first changes, so that it needn't be checked again.
+fn CachedMap.blocks_to_write(edit self, shape: Shape) -> List<Size> {
+  changed = @map.changed_blocks()
+  if changed.is_empty() or not @has_blanks { return changed }
+
+  @has_blanks = false
+  List.filled_by(shape.map_blocks(), number => Size(number))
 }
 
 // Each step is done for a batch of slots, since the processor stalls if it reads a whole block just
@@ -277,7 +287,7 @@ inline fn Store.keep_loaded(edit self, at: Address, position: Size, block: [u8])
 
 // Searching a chunk is no reason to keep its map.
 fn Store.used_slots(self, chunk: Chunk) -> List<Slot> {
-  position = @map_positions.get(chunk) else return read_map(@chunks, chunk).used_slots()
+  position = @map_positions.get(chunk) else return read_map(@chunks, chunk).map.used_slots()
   @maps[position].map.used_slots()
 }
 
@@ -291,20 +301,38 @@ inline fn Store.map_position(edit self, chunk: Chunk) -> Size {
 }
 
 fn Store.load_map(edit self, chunk: Chunk) -> Size {
-  map = read_map(@chunks, chunk)
+  loaded = read_map(@chunks, chunk)
   if @maps.size > @changed.size + cached_maps {
     @maps.retain(cached => @changed.has(cached.chunk))
     @map_positions = Positions()
     for cached in @maps { _ = @map_positions.add(cached.chunk) }
   }
 
-  @maps.push(CachedMap { chunk, map })
+  @maps.push(loaded)
   @map_positions.add(chunk)
 }
 
-fn read_map(disk: Chunks, chunk: Chunk) -> FreeMap {
-  FreeMap.decode(disk.layout.shape, read_map_blocks(disk, chunk))
-    else fail Problem.damaged_chunk(chunk)
+// A blank block may never have been written, or may have been wiped. Only the records can tell.
+fn read_map(disk: Chunks, chunk: Chunk) -> CachedMap {
+  blocks = read_map_blocks(disk, chunk)
+  map = FreeMap.decode(disk.layout.shape, blocks) else fail Problem.damaged_chunk(chunk)
+  has_blanks = blocks.chunks(block_size).any(block => block == sealed.blank)
+  if has_blanks and not agrees_with_records(disk, chunk, map) { fail Problem.damaged_chunk(chunk) }
+  CachedMap { chunk, map, has_blanks }
+}
+
+fn agrees_with_records(disk: Chunks, chunk: Chunk, map: FreeMap) -> Bool {
+  shape = disk.layout.shape
+  var records = List<Record>(), blocks = [u8(0); slots_per_batch * block_size]
+  for first in 0..shape.records by slots_per_batch {
+    edit batch = blocks[..min(slots_per_batch, shape.records - first) * block_size]
+    disk.read(chunk, first, edit batch)
+    for block in batch.chunks(block_size) {
+      records.push(slots.decode(block, disk.commits, disk.layout, chunk))
+    }
+  }
+
+  FreeMap.of_records(shape, records) is some(rebuilt) and rebuilt.has_same_bits(map)
 }
 
 // Reads the committed record in a slot, straight from the disk.

@@ -119,7 +119,7 @@ fn neighbor(disk: Chunks, chunk: Chunk, records: [Record?], at: Address) -> Reco
 }
 
 // Works out a chunk's free map from its records. Returns none if two of them claim one block.
-fn rebuild_map(shape: Shape, records: [Record?]) -> FreeMap? {
+pub fn rebuild_map(shape: Shape, records: [Record?]) -> FreeMap? {
   var map = FreeMap(shape)
   for slot, contents in records {
     counted = contents else continue
@@ -133,7 +133,7 @@ fn rebuild_map(shape: Shape, records: [Record?]) -> FreeMap? {
   map
 }
 
-fn map_repairs(disk: Chunks, chunk: Chunk, rebuilt: FreeMap) -> List<BlockWrite> {
+pub fn map_repairs(disk: Chunks, chunk: Chunk, rebuilt: FreeMap) -> List<BlockWrite> {
   shape = disk.layout.shape
   stored = read_map_blocks(disk, chunk)
   var repairs = List<BlockWrite>()

@@ -2,6 +2,7 @@
 // and written together by `sync`.
 
 import chunkfs/device { block_size }
+import ./checker
 import ./chunks { Chunks }
 import ./free_map { FreeMap, Room }
 import /src/layout { Chunk }
@@ -18,6 +19,9 @@ pub unique type Store {
   pub chunks: Chunks,
   records: Map<Address, Record> = Map(),
   maps: Map<Chunk, FreeMap> = Map(),
+
+  // The chunks whose maps have a block of zeros on the disk. Such a map is written whole.
+  with_blanks: Set<Chunk> = Set(),
 
   // What each changed slot held at the last commit.
   originals: Map<Address, Record?> = Map(),
@@ -133,7 +137,7 @@ pub fn Store.sync(edit self) {
   @changed.clear()
 }
 
-fn Store.pending_writes(self) -> List<BlockWrite> {
+fn Store.pending_writes(edit self) -> List<BlockWrite> {
   var writes = List<BlockWrite>()
   for at, before in @originals {
     after: Record? = @records.get(at)
@@ -145,7 +149,13 @@ fn Store.pending_writes(self) -> List<BlockWrite> {
   map_start = @chunks.layout.shape.mapped_blocks()
   for chunk in @changed {
     map = @maps.get(chunk) else continue
-    for number in map.changed_blocks() {
+    var numbers = map.changed_blocks()
+    if not numbers.is_empty() and @with_blanks.has(chunk) {
+      @with_blanks.swap_remove(chunk)
+      numbers = List.filled_by(@chunks.layout.shape.map_blocks(), number => Size(number))
+    }
+
+    for number in numbers {
       writes.push(BlockWrite { chunk, number: map_start + number, block: map.encode_block(number) })
     }
   }
@@ -197,8 +207,20 @@ fn Store.map(edit self, chunk: Chunk) -> edit FreeMap fails Problem {
 
 // Returns the map's position in the cache.
 fn Store.load_map(edit self, chunk: Chunk) -> Int {
-  loaded = FreeMap.decode(@chunks.layout.shape, read_map_blocks(@chunks, chunk))
-    else fail Problem.damaged_chunk(chunk)
+  shape = @chunks.layout.shape
+  blocks = read_map_blocks(@chunks, chunk)
+  loaded = FreeMap.decode(shape, blocks) else fail Problem.damaged_chunk(chunk)
+  if blocks.chunks(block_size).any(block => block == sealed.blank) {
+    records =
+      List.filled_by(shape.records, slot => read_slot(@chunks, Address { chunk, slot: u16(slot) }))
+    rebuilt = checker.rebuild_map(shape, records) else fail Problem.damaged_chunk(chunk)
+    if not checker.map_repairs(@chunks, chunk, rebuilt).is_empty() {
+      fail Problem.damaged_chunk(chunk)
+    }
+
+    @with_blanks.add(chunk)
+  }
+
   if @maps.size > @changed.size + cached_maps { @maps.retain((cached, _) => @changed.has(cached)) }
   @maps.position_or_insert(chunk, loaded)
 }
