@@ -1,5 +1,7 @@
 import random
 import ./device { SimulatedDisk, block_size }
+import ./src/directories { Directories }
+import ./src/name_finder { NameFinder }
 import ./src/record_cache { RecordCache }
 import ./tests/model { Call, Model, apply, picture_of }
 
@@ -53,6 +55,11 @@ fn compare_with_model(seed: Int, shape: Shape, may_run_out_of_records: Bool) {
       // This cache forgets whenever it loads a record that isn't near the last one.
       if rng.chance(0.3) {
         volume.tree.store.cache = RecordCache(shape.records, most_pages: 1)
+      }
+
+      // And this forgets each chunk that it searched when it searches another.
+      if rng.chance(0.3) {
+        volume.tree.directories = Directories(NameFinder(most_slots: 0))
       }
     }
 

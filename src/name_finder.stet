@@ -10,15 +10,19 @@ import ./problem { Problem }
 import ./record { Address, Slot }
 import ./store { Store }
 
-// Once the searched chunks have this many slots, they're all forgotten.
-const remembered_slots = 1 << 24
+const default_slots = 1 << 24
 
 // Each slot leads to another, in a ring from a directory's part through its names and back.
 type Rings = List<Slot>
 
-pub type NameFinder { searched: List<Rings> = [], positions: Positions = Positions() }
+pub type NameFinder {
+  // Once the searched chunks have more slots than this, they're all forgotten.
+  most_slots: Size,
+  pub readonly searched: List<Rings> = [],
+  positions: Positions = Positions(),
+}
 
-pub fn NameFinder.new() -> NameFinder { NameFinder {} }
+pub fn NameFinder.new(most_slots: Size = default_slots) -> NameFinder { NameFinder { most_slots } }
 
 // Visits each name of a part. On a damaged volume, it may visit other directories' names too.
 pub inline fn NameFinder.each_candidate(
@@ -47,7 +51,9 @@ pub fn NameFinder.note_new_directory(edit self, head: Address) {
 
 // Returns the position of the chunk's rings.
 fn NameFinder.search(edit self, edit store: Store, chunk: Chunk) -> Size {
-  if @searched.size * store.chunks.layout.shape.records > remembered_slots { self = NameFinder() }
+  if @searched.size * store.chunks.layout.shape.records > @most_slots {
+    self = NameFinder(@most_slots)
+  }
 
   var rings = List.filled_by(store.chunks.layout.shape.records, slot => u16(slot))
   store.each_record(chunk, (slot, found) => {

@@ -10,7 +10,7 @@ import ./problem { Problem }
 import ./record { Address, Record, root }
 import ./store { Store }
 
-pub unique type Tree { pub store: Store, directories: Directories, files: Files }
+pub unique type Tree { pub store: Store, pub directories: Directories, files: Files }
 
 // A file comes with its size in bytes.
 pub type Info = file(Size) | directory
