@@ -6,6 +6,7 @@ pub module
 import ./device { Device }
 import ./src/checker
 import ./src/chunks { Chunks }
+import ./src/disk { Disk }
 import ./src/layout
 import ./src/problem
 import ./src/record { Record }
@@ -28,7 +29,9 @@ pub const max_name_size = record.max_name_size
 pub const max_chunks = layout.max_chunks
 
 // No write gets around the dirty flags.
-claim never uses Device.write except [Chunks.write, Chunks.mark_dirty, Chunks.commit]
+claim never uses Device.write except [Disk.write]
+claim never uses Disk.write except [Chunks.write, Chunks.mark_dirty, Chunks.commit]
+claim never uses Device.erase except [Volume.format]
 
 // A mounted file system. Make every call on it with the same Device, and mount that only once at a
 // time. After a crash, drop the Volume and mount again.

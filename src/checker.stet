@@ -37,9 +37,18 @@ pub fn recover(edit disk: Chunks) -> Recovery {
   claim never uses Chunks.read except [inspect]
   claim never uses Device except [Chunks.read, Chunks.write, Chunks.commit]
 
+  // No flag is cleared until every dirty chunk has been checked.
+  claim before Chunks.commit(_) {
+    every chunk in old disk.dirty { inspect(chunk: chunk) returned _ }
+  }
+
+  claim if succeeds { disk.dirty.is_empty() }
+
   dirty_chunks = disk.dirty.keys()
   var far_ends_read = 0, blocks_repaired = 0
-  for chunk in dirty_chunks {
+  for done, chunk in dirty_chunks {
+    invariant every checked in dirty_chunks[..done] { inspect(chunk: checked) returned _ }
+
     findings = inspect(disk, chunk)
     for repair in findings.repairs { disk.write(chunk, repair.number, repair.block) }
     far_ends_read += findings.far_ends

@@ -1,16 +1,17 @@
-// The chunks of a disk, and their dirty flags. No other module calls the device, and this one never
-// writes in a chunk until its flag is safely on the disk.
+// The chunks of a disk, and their dirty flags. Every call on the device comes from here, and
+// nothing is written in a chunk until its flag is safely on the disk.
 //
 // A block of the flag table only counts while its bit is set in the root block's summary. So
 // finding the dirty chunks never reads the rest of the table, and one write of the root block both
 // commits a set of changes and clears every flag.
 
 import ../device { Device, block_size }
+import ./disk { Disk }
 import ./layout {
   Chunk, ChunkCount, DataBlockCount, Layout, RecordCount, Shape, front_blocks, summary_at,
 }
 import ./problem { Problem }
-import ./sealed { Block, bits_per_block, payload_size }
+import ./sealed { Block, bits_per_block, has_bit, payload_size }
 
 const magic = "chunkfs1"
 
@@ -23,7 +24,50 @@ pub unique type Chunks {
 
   // Where placement last found room. It's saved so that a new mount needn't search from the start.
   pub search_from: Chunk = 0,
+  disk: Disk = Disk(),
 }
+  // A dirty chunk's flag would outlast any crash, even after a call that failed partway.
+  claim every chunk in @dirty { chunk < @layout.chunk_count and is_marked(@disk, chunk) }
+
+  // Only a commit makes a chunk clean.
+  claim every method except [commit] {
+    every chunk in old @dirty { @dirty.has(chunk) }
+  }
+
+// Where a chunk's two bits are. It's flagged if the root block's and its own are both set.
+spec fn summary_bit(chunk: Chunk) -> Int { summary_at * 8 + chunk / bits_per_block }
+
+spec fn flag_block(chunk: Chunk) -> Int { 1 + chunk / bits_per_block }
+
+spec fn flag_bit(chunk: Chunk) -> Int { chunk % bits_per_block }
+
+// Every crash would leave the chunk flagged.
+spec fn is_marked(on: Disk, chunk: Chunk) -> Bool {
+  on.durable(0, summary_bit(chunk)) == true
+    and on.durable(flag_block(chunk), flag_bit(chunk)) == true
+}
+
+// No crash would leave the chunk flagged.
+spec fn is_clear(on: Disk, chunk: Chunk) -> Bool {
+  on.durable(0, summary_bit(chunk)) == false
+    or on.durable(flag_block(chunk), flag_bit(chunk)) == false
+}
+
+// The chunk is flagged on a disk that begins with these blocks.
+spec fn is_flagged(blocks: [Block], chunk: Chunk) -> Bool {
+  blocks.get(0) is some(root)
+    and has_bit(root, summary_bit(chunk))
+    and blocks.get(flag_block(chunk)) is some(flags)
+    and has_bit(flags, flag_bit(chunk))
+}
+
+// Each read so far gave what `blocks` has there.
+spec fn device_holds(blocks: [Block]) -> Bool {
+  every Device.read(at, into) returned _ { blocks.get(at) is some(block) and block == into }
+}
+
+// What the root block holds, apart from its summary.
+type Root { layout: Layout, commits: Size, search_from: Chunk }
 
 // Erases the disk. It holds no volume until the first commit.
 pub fn Chunks.format(shape: Shape) -> Chunks {
@@ -34,29 +78,82 @@ pub fn Chunks.format(shape: Shape) -> Chunks {
 
 // Reads the root block and the flags.
 pub fn Chunks.open() -> Chunks {
+  // It finds exactly the chunks that are flagged.
+  claim never uses Device.write
+  claim every blocks: List<Block> {
+    if succeeds and device_holds(blocks) {
+      every chunk: Chunk { result.dirty.has(chunk) == is_flagged(blocks, chunk) }
+    }
+  }
+
+  claim if succeeds {
+    every chunk: Chunk { result.dirty.has(chunk) or is_clear(result.disk, chunk) }
+  }
+
   if Device.block_count() == 0 { fail Problem.not_formatted }
 
   // If the last mount's final flush failed, a crash could still take back the flags that are read
   // here.
-  flush_device()
-  root = read_block(0)
+  var opened = Disk()
+  opened.flush()
+  root = opened.read_block(0)
   if not root.starts_with(magic) { fail Problem.not_formatted }
-  var chunks = decode_root(root) else fail Problem.damaged_flags
-  if chunks.commits == 0 { fail Problem.not_formatted }
+  Root { layout: found, commits, search_from } = decode_root(root) else fail Problem.damaged_flags
+  if commits == 0 { fail Problem.not_formatted }
+  if found.shape.disk_blocks(found.chunk_count) > Device.block_count() {
+    fail Problem.disk_too_small
+  }
 
-  Layout { shape, chunk_count } = chunks.layout
-  if shape.disk_blocks(chunk_count) > Device.block_count() { fail Problem.disk_too_small }
-  for page in sealed.set_bits(root[summary_at..payload_size]) {
-    flags = read_block(1 + page)
-    if flags == sealed.blank or not sealed.is_intact(flags) { fail Problem.damaged_flags }
-    for bit in sealed.set_bits(flags[..payload_size]) {
-      chunk = page * bits_per_block + bit
-      if chunk >= chunk_count { fail Problem.damaged_flags }
-      chunks.dirty.add(chunk)
+  var dirty = Set<Chunk>()
+  pages = sealed.set_bits(root[summary_at..payload_size])
+  for done, page in pages {
+    invariant opened.is_flushed()
+    invariant every bit: Int { opened.durable(0, bit) == has_bit(root, bit) }
+    invariant every chunk in dirty { chunk < found.chunk_count and is_marked(opened, chunk) }
+    invariant every chunk: Chunk {
+      if pages[..done].has(flag_page(chunk)) {
+        dirty.has(chunk) or is_clear(opened, chunk)
+      } else {
+        not dirty.has(chunk)
+      }
+    }
+
+    invariant every blocks: List<Block> {
+      if device_holds(blocks) {
+        blocks.get(0) == root and every chunk: Chunk {
+          dirty.has(chunk) == (pages[..done].has(flag_page(chunk)) and is_flagged(blocks, chunk))
+        }
+      }
+    }
+
+    flags = opened.read_block(1 + page)
+    add_flagged(edit dirty, flags, page, found.chunk_count)
+  }
+
+  Chunks { layout: found, commits, dirty, search_from, disk: opened }
+}
+
+// Adds the chunks that are flagged in one block of the table.
+fn add_flagged(edit dirty: Set<Chunk>, flags: Block, page: Size, chunk_count: ChunkCount) {
+  claim if succeeds {
+    every chunk: Chunk {
+      is_new = flag_page(chunk) == page and has_bit(flags, flag_bit(chunk))
+      dirty.has(chunk) == (is_new or (old dirty).has(chunk)) and if is_new { chunk < chunk_count }
     }
   }
 
-  chunks
+  if flags == sealed.blank or not sealed.is_intact(flags) { fail Problem.damaged_flags }
+  bits = sealed.set_bits(flags[..payload_size])
+  for done, bit in bits {
+    invariant every chunk: Chunk {
+      is_new = flag_page(chunk) == page and bits[..done].has(flag_bit(chunk))
+      dirty.has(chunk) == (is_new or (old dirty).has(chunk)) and if is_new { chunk < chunk_count }
+    }
+
+    chunk = page * bits_per_block + bit
+    if chunk >= chunk_count { fail Problem.damaged_flags }
+    dirty.add(chunk)
+  }
 }
 
 // Reads blocks of a chunk. `first` counts from the chunk's start.
@@ -64,42 +161,46 @@ pub fn Chunks.read(self, chunk: Chunk, first: Size, edit into: [u8]) {
   require @holds(chunk, first, into.size)
   claim before Device.read(at, blocks) { @layout.is_inside(chunk, at, blocks.size / block_size) }
 
-  read_device(@layout.chunk_start(chunk) + first, edit into)
+  disk.read(@layout.chunk_start(chunk) + first, edit into)
 }
 
 // Writes blocks of a chunk, after marking it dirty if it's clean.
 pub fn Chunks.write(edit self, chunk: Chunk, first: Size, bytes: [u8]) {
   require @holds(chunk, first, bytes.size)
 
-  // Apart from flags, only this chunk is written, and only once it has been marked.
-  claim before Device.write(at, blocks) {
-    at < front_blocks(old @layout.chunk_count)
-      or ((old @layout).is_inside(chunk, at, blocks.size / block_size)
-        and ((old @dirty).has(chunk)
-          or any Chunks.mark_dirty(_, marked) returned _ { marked.has(chunk) }))
+  // Apart from flags, only this chunk is written, and only once no crash could lose its flag.
+  claim before Disk.write(on, at, blocks) {
+    at + blocks.size / block_size <= front_blocks(old @layout.chunk_count)
+      or ((old @layout).is_inside(chunk, at, blocks.size / block_size) and is_marked(on, chunk))
+  }
+
+  claim if succeeds { @dirty.has(chunk) }
+
+  // No other chunk gets flagged, wherever the power fails.
+  claim every other in 0..@layout.chunk_count {
+    if other != chunk and is_clear(old @disk, other) { is_clear(@disk, other) }
   }
 
   if not @dirty.has(chunk) { @mark_dirty([chunk]) }
-  write_device(@layout.chunk_start(chunk) + first, bytes)
+  @disk.write(@layout.chunk_start(chunk) + first, bytes)
 }
 
 // Marks several chunks dirty, for no more flushes than one would take.
 pub fn Chunks.mark_dirty(edit self, chunks: [Chunk]) {
   require chunks.all(chunk => chunk < @layout.chunk_count)
 
-  // Each flag that was clear has been written and flushed.
-  claim if succeeds {
-    every chunk in chunks { (old @dirty).has(chunk) or has_written_flag(chunk) }
+  claim every chunk: Chunk {
+    @dirty.has(chunk) == ((old @dirty).has(chunk) or (succeeds and chunks.has(chunk)))
   }
 
-  claim if succeeds {
-    after Device.write(_, _) returned _ { Device.flush returned _ }
+  claim before Disk.write(_, at, blocks) {
+    at + blocks.size / block_size <= front_blocks(old @layout.chunk_count)
   }
 
-  claim before Device.write(at, _) { at < front_blocks(old @layout.chunk_count) }
-
-  // No other chunk comes to count as marked.
-  claim every chunk in @dirty { (old @dirty).has(chunk) or (succeeds and chunks.has(chunk)) }
+  // No other chunk gets flagged, wherever the power fails.
+  claim every other: Chunk {
+    if not chunks.has(other) and is_clear(old @disk, other) { is_clear(@disk, other) }
+  }
 
   clean = chunks.filter(chunk => not @dirty.has(chunk))
   if clean.is_empty() { return }
@@ -107,44 +208,72 @@ pub fn Chunks.mark_dirty(edit self, chunks: [Chunk]) {
   flagged = @dirty.keys() + clean
   pages = Set.of(clean.map(flag_page)).keys()
   prove every chunk in clean { flagged.has(chunk) and pages.has(flag_page(chunk)) }
-  for done, page in pages {
-    invariant every chunk in clean {
-      if pages[..done].has(flag_page(chunk)) { has_written_flag(chunk) }
-    }
-
-    write_device(1 + page, encode_flags(flagged, page))
+  prove every page in pages { 1 + page < front_blocks(@layout.chunk_count) }
+  prove every chunk: Chunk {
+    flagged.has(chunk) == (@dirty.has(chunk) or chunks.has(chunk))
   }
 
-  flush_device()
+  for done, page in pages {
+    invariant every bit: Int { @disk.durable(0, bit) == (old @disk).durable(0, bit) }
+    invariant every chunk in @dirty { is_marked(@disk, chunk) }
+    invariant every chunk: Chunk {
+      if not flagged.has(chunk) and is_clear(old @disk, chunk) { is_clear(@disk, chunk) }
+    }
+
+    invariant every chunk: Chunk {
+      if pages[..done].has(flag_page(chunk)) {
+        @disk.current(flag_block(chunk), flag_bit(chunk)) == flagged.has(chunk)
+      }
+    }
+
+    @disk.write(1 + page, encode_flags(flagged, page))
+  }
+
+  @disk.flush()
 
   // The summary comes second, or a crash could revive the stale flags of an earlier commit.
   if pages.any(page => not @dirty.any(chunk => flag_page(chunk) == page)) {
-    write_device(0, @encode_root(@commits, flagged))
-    flush_device()
+    @disk.write(0, encode_root(@root(), flagged))
+    @disk.flush()
+    prove every chunk in flagged { @disk.durable(0, summary_bit(chunk)) == true }
+  } else {
+    prove every page in pages {
+      any chunk in @dirty { flag_page(chunk) == page }
+    }
+
+    prove every page in pages { @disk.durable(0, summary_at * 8 + page) == true }
   }
 
+  prove every chunk in clean { is_marked(@disk, chunk) }
+  prove every chunk in @dirty { is_marked(@disk, chunk) }
   @dirty.extend(clean)
-}
-
-spec fn has_written_flag(chunk: Chunk) -> Bool {
-  any Device.write(at, block) returned _ {
-    at == 1 + chunk / bits_per_block and sealed.has_bit(block, chunk % bits_per_block)
-  }
 }
 
 // Makes all that has been written permanent, and marks every chunk clean.
 pub fn Chunks.commit(edit self) {
   // Only the root block is written, and not before everything else is safe.
-  claim before Device.write(at, _) { at == 0 and Device.flush returned _ }
-  claim @dirty.is_empty()
+  claim before Disk.write(on, at, blocks) {
+    at == 0 and blocks.size == block_size and on.is_flushed()
+  }
+
+  claim if succeeds { @dirty.is_empty() }
+  claim if not Disk.write called { @dirty == old @dirty }
+
+  // No flag is left, and no other is set on the way.
+  claim every chunk: Chunk {
+    if is_clear(old @disk, chunk) or (succeeds and not (old @dirty).is_empty()) {
+      is_clear(@disk, chunk)
+    }
+  }
 
   if @dirty.is_empty() { return }
 
-  // This comes first, since the flags on the disk may be cleared even if a call below fails.
+  @disk.flush()
+
+  // This comes before the write, since that may clear the flags on the disk even if it fails.
   @dirty.clear()
-  flush_device()
-  write_device(0, @encode_root(@commits + 1, []))
-  flush_device()
+  @disk.write(0, encode_root(Root { ..@root(), commits: @commits + 1 }, []))
+  @disk.flush()
   @commits += 1
 }
 
@@ -155,34 +284,25 @@ pub fn Chunks.holds(self, chunk: Chunk, first: Size, bytes: Size) -> Bool {
     and first + bytes / block_size <= @layout.shape.chunk_blocks()
 }
 
-fn read_device(first: Size, edit into: [u8]) {
-  Device.read(first, edit into) catch _ { fail Problem.device_failed }
-}
-
-fn write_device(first: Size, bytes: [u8]) {
-  Device.write(first, bytes) catch _ { fail Problem.device_failed }
-}
-
-fn flush_device() {
-  Device.flush() catch _ { fail Problem.device_failed }
-}
-
-fn read_block(number: Size) -> Block {
-  var block = sealed.blank
-  read_device(number, edit block)
-  block
+fn Chunks.root(self) -> Root {
+  Root { layout: @layout, commits: @commits, search_from: @search_from }
 }
 
 // Returns which block of the flag table has a chunk's flag.
 fn flag_page(chunk: Chunk) -> Size { chunk / bits_per_block }
 
 fn encode_flags(dirty: [Chunk], page: Size) -> Block {
-  claim every chunk in dirty {
-    if flag_page(chunk) == page { sealed.has_bit(result, chunk % bits_per_block) }
+  claim sealed.is_intact(result)
+  claim every chunk: Chunk {
+    if flag_page(chunk) == page { has_bit(result, flag_bit(chunk)) == dirty.has(chunk) }
   }
 
   var block = sealed.blank
-  for chunk in dirty {
+  for done, chunk in dirty {
+    invariant every other: Chunk {
+      if flag_page(other) == page { has_bit(block, flag_bit(other)) == dirty[..done].has(other) }
+    }
+
     if flag_page(chunk) == page { sealed.set_bit(edit block, chunk % bits_per_block) }
   }
 
@@ -190,15 +310,27 @@ fn encode_flags(dirty: [Chunk], page: Size) -> Block {
   block
 }
 
-fn Chunks.encode_root(self, commits: Size, dirty: [Chunk]) -> Block {
+fn encode_root(root: Root, dirty: [Chunk]) -> Block {
+  claim result.starts_with(magic) and decode_root(result) == root
+  claim every chunk: Chunk {
+    has_bit(result, summary_bit(chunk)) == dirty.any(other => flag_page(other) == flag_page(chunk))
+  }
+
   var block = sealed.blank
   block[..8].copy_from(magic)
-  block.store_le32(8, u32(@layout.shape.records))
-  block.store_le32(12, u32(@layout.shape.data_blocks))
-  block.store_le32(16, u32(@layout.chunk_count))
-  block.store_le32(20, u32(@search_from))
-  block.store_le64(24, u64(commits))
-  for chunk in dirty {
+  block.store_le32(8, u32(root.layout.shape.records))
+  block.store_le32(12, u32(root.layout.shape.data_blocks))
+  block.store_le32(16, u32(root.layout.chunk_count))
+  block.store_le32(20, u32(root.search_from))
+  block.store_le64(24, u64(root.commits))
+  spec fields = block
+  for done, chunk in dirty {
+    invariant every at in 0..summary_at { block[at] == fields[at] }
+    invariant every asked: Chunk {
+      has_bit(block, summary_bit(asked))
+        == dirty[..done].any(other => flag_page(other) == flag_page(asked))
+    }
+
     sealed.set_bit(edit block, summary_at * 8 + flag_page(chunk))
   }
 
@@ -206,12 +338,12 @@ fn Chunks.encode_root(self, commits: Size, dirty: [Chunk]) -> Block {
   block
 }
 
-fn decode_root(block: Block) -> Chunks? {
+fn decode_root(block: Block) -> Root? {
   if not sealed.is_intact(block) { return none }
   records = try RecordCount.of(block.load_le32(8))
   data_blocks = try DataBlockCount.of(block.load_le32(12))
   chunk_count = try ChunkCount.of(block.load_le32(16))
-  Chunks {
+  Root {
     layout: Layout { shape: Shape { records, data_blocks }, chunk_count },
     search_from: try Chunk.of(block.load_le32(20)),
     commits: try Size.of(block.load_le64(24)),

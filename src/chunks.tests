@@ -58,7 +58,8 @@ test "damaged flags are never taken for clean ones" with Device = used_disk() {
   var chunks = Chunks.open()
   chunks.mark_dirty([0])
   (number, at) = each((0, summary_at), (1, 0))
-  var block = read_block(number)
+  var block = sealed.blank
+  Device.read(number, edit block)
   block[at] = 0
   Device.write(number, block)
   expect Chunks.open() fails :damaged_flags

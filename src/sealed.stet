@@ -43,10 +43,37 @@ pub fn set_bit(edit bytes: [u8], bit: Size) {
 
 // Returns the positions of the bits that are set, in order.
 pub fn set_bits(bytes: [u8]) -> List<Size> {
+  claim every bit: Size { result.has(bit) == has_bit(bytes, bit) }
+  claim every later in 0..result.size {
+    every earlier in 0..later { result[earlier] < result[later] }
+  }
+
   var bits = List<Size>()
   for at, byte in bytes {
+    invariant every bit: Size { bits.has(bit) == (bit < at * 8 and has_bit(bytes, bit)) }
+    invariant every later in 0..bits.size {
+      every earlier in 0..later { bits[earlier] < bits[later] }
+    }
+
     var rest = byte
+    spec var passed = 0
     while rest != 0 {
+      invariant 0 <= passed <= 8 and rest == (u32(byte) >> passed) << passed
+      invariant every bit: Size {
+        bits.has(bit) == (bit < at * 8 + passed and has_bit(bytes, bit))
+      }
+
+      invariant every later in 0..bits.size {
+        every earlier in 0..later { bits[earlier] < bits[later] }
+      }
+
+      spec lowest = rest.trailing_zeros()
+      prove passed <= lowest < 8 and every k in 0..8 {
+        if passed <= k <= lowest { (((byte >> k) & 1) == 1) == (k == lowest) }
+      } by bits
+
+      prove (rest & (rest - 1)) == (u32(byte) >> (lowest + 1)) << (lowest + 1) by bits
+      spec passed = lowest + 1
       bits.push(at * 8 + rest.trailing_zeros())
       rest &= rest - 1
     }
