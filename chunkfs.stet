@@ -10,6 +10,7 @@ import ./src/disk { Disk }
 import ./src/layout
 import ./src/problem
 import ./src/record { Record }
+import ./src/store { read_map_blocks, read_record_blocks, read_slot }
 import ./src/tree { Tree }
 
 pub type Problem = problem.Problem
@@ -59,9 +60,33 @@ pub fn Volume.format(shape: Shape = Shape {}) -> Volume fails Problem uses Devic
 
 // Opens the device's volume, after recovering its dirty chunks if it has any.
 pub fn Volume.mount() -> Volume fails Problem uses Device {
+  // What it reads depends on the dirty chunks and their crossings, and not on the disk's size.
+  claim if succeeds {
+    shape = result.tree.store.chunks.layout.shape
+    dirty = result.recovery.dirty_chunks.size
+    far_ends = result.recovery.far_ends_read
+    blocks_read(shape) <= 1 + dirty * (1 + shape.records + shape.map_blocks()) + far_ends
+      and far_ends <= dirty * 2 * shape.records
+  }
+
+  claim never uses Device.read except [
+    Disk.read_block,
+    read_slot,
+    read_record_blocks,
+    read_map_blocks,
+  ]
+
   var opened = Chunks.open()
   recovery = checker.recover(edit opened)
   Volume { tree: Tree(take opened), recovery }
+}
+
+// Each of these four claims that it makes one read, of this many blocks.
+spec fn blocks_read(shape: Shape) -> Int {
+  Disk.read_block.calls.size
+    + read_slot.calls.size
+    + read_record_blocks.calls.size * shape.records
+    + read_map_blocks.calls.size * shape.map_blocks()
 }
 
 // Makes every change so far safe from a crash, and leaves every chunk clean.

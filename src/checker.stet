@@ -8,7 +8,7 @@ import ./problem { Problem }
 import ./record { Address, Record, are_joined }
 import ./sealed { Block }
 import ./slots
-import ./store { read_map_blocks, read_slot }
+import ./store { read_map_blocks, read_record_blocks, read_slot }
 
 // What a mount did to recover from a crash.
 pub data Recovery {
@@ -44,10 +44,22 @@ pub fn recover(edit disk: Chunks) -> Recovery {
 
   claim if succeeds { disk.dirty.is_empty() }
 
+  // Even if it fails, it reads a chunk's records and map once, and at most two far ends a record.
+  spec count = old disk.dirty.size
+  spec most_far_ends = 2 * old disk.layout.shape.records
+  claim read_record_blocks.calls.size <= count and read_map_blocks.calls.size <= count
+  claim read_slot.calls.size <= count * most_far_ends
+  claim if succeeds {
+    read_slot.calls.size == result.far_ends_read and result.dirty_chunks == (old disk.dirty).keys()
+  }
+
   dirty_chunks = disk.dirty.keys()
   var far_ends_read = 0, blocks_repaired = 0
   for done, chunk in dirty_chunks {
     invariant every checked in dirty_chunks[..done] { inspect(chunk: checked) returned _ }
+    invariant disk.layout == old disk.layout
+    invariant read_record_blocks.calls.size <= done and read_map_blocks.calls.size <= done
+    invariant read_slot.calls.size == far_ends_read and far_ends_read <= done * most_far_ends
 
     findings = inspect(disk, chunk)
     for repair in findings.repairs { disk.write(chunk, repair.number, repair.block) }
@@ -84,10 +96,12 @@ fn inspect(disk: Chunks, chunk: Chunk) -> Findings {
       })
   }
 
-  shape = disk.layout.shape
-  var blocks = List.filled(shape.records * block_size, u8(0))
-  disk.read(chunk, 0, edit blocks)
+  claim read_record_blocks.calls.size <= 1 and read_map_blocks.calls.size <= 1
+  claim read_slot.calls.size <= 2 * disk.layout.shape.records
+  claim if succeeds { read_slot.calls.size == result.far_ends }
 
+  shape = disk.layout.shape
+  blocks = read_record_blocks(disk, chunk)
   var records = List<Record>(), repairs = List<BlockWrite>()
   for block in blocks.chunks(block_size) {
     invariant every kept in records {
@@ -106,7 +120,10 @@ fn inspect(disk: Chunks, chunk: Chunk) -> Findings {
   }
 
   var far_ends = 0
+  prove records.size == shape.records
   for slot, checked in records {
+    invariant read_slot.calls.size == far_ends and far_ends <= 2 * slot
+
     if checked.is_free() { continue }
     at = Address { chunk, slot: u16(slot) }
     if not is_sound(disk, records, at, checked) { fail Problem.damaged_chunk(chunk) }
@@ -131,6 +148,10 @@ fn is_sound(disk: Chunks, records: [Record], at: Address, checked: Record) -> Bo
   claim before Chunks.read(_, chunk, slot, into) {
     into.size == block_size and points_to(checked, chunk, slot)
   }
+
+  spec far_ends = Int(leaves(at.chunk, checked.previous())) + Int(leaves(at.chunk, checked.next()))
+  claim read_slot.calls.size <= far_ends
+  claim if succeeds and result { read_slot.calls.size == far_ends }
 
   if not checked.is_attached(at) { return false }
   if checked.is_name() and not records[checked.directory_slot()].is_directory() { return false }

@@ -90,6 +90,16 @@ pub fn Chunks.open() -> Chunks {
     every chunk: Chunk { result.dirty.has(chunk) or is_clear(result.disk, chunk) }
   }
 
+  // It reads the root block, and no more blocks of flags than there are dirty chunks.
+  claim if succeeds { Disk.read_block.calls.size <= 1 + result.dirty.size }
+  claim never uses Device.read except [Disk.read_block]
+  claim before Device.read(at, into) {
+    into.size == block_size
+      and (at == 0 or any decode_root(_) returned root {
+        root is some(found) and at < front_blocks(found.layout.chunk_count)
+      })
+  }
+
   if Device.block_count() == 0 { fail Problem.not_formatted }
 
   // If the last mount's final flush failed, a crash could still take back the flags that are read
@@ -107,7 +117,7 @@ pub fn Chunks.open() -> Chunks {
   var dirty = Set<Chunk>()
   pages = sealed.set_bits(root[summary_at..payload_size])
   for done, page in pages {
-    invariant opened.is_flushed()
+    invariant opened.is_flushed() and Disk.read_block.calls.size <= 1 + dirty.size
     invariant every bit: Int { opened.durable(0, bit) == has_bit(root, bit) }
     invariant every chunk in dirty { chunk < found.chunk_count and is_marked(opened, chunk) }
     invariant every chunk: Chunk {
@@ -126,6 +136,7 @@ pub fn Chunks.open() -> Chunks {
       }
     }
 
+    if 1 + page >= front_blocks(found.chunk_count) { fail Problem.damaged_flags }
     flags = opened.read_block(1 + page)
     add_flagged(edit dirty, flags, page, found.chunk_count)
   }
@@ -142,9 +153,17 @@ fn add_flagged(edit dirty: Set<Chunk>, flags: Block, page: Size, chunk_count: Ch
     }
   }
 
-  if flags == sealed.blank or not sealed.is_intact(flags) { fail Problem.damaged_flags }
+  claim if succeeds and (every chunk in old dirty { flag_page(chunk) != page }) {
+    dirty.size > old dirty.size
+  }
+
   bits = sealed.set_bits(flags[..payload_size])
+  if bits.is_empty() or not sealed.is_intact(flags) { fail Problem.damaged_flags }
   for done, bit in bits {
+    invariant if every chunk in old dirty { flag_page(chunk) != page } {
+      dirty.size >= old dirty.size + min(done, 1)
+    }
+
     invariant every chunk: Chunk {
       is_new = flag_page(chunk) == page and bits[..done].has(flag_bit(chunk))
       dirty.has(chunk) == (is_new or (old dirty).has(chunk)) and if is_new { chunk < chunk_count }
@@ -160,6 +179,8 @@ fn add_flagged(edit dirty: Set<Chunk>, flags: Block, page: Size, chunk_count: Ch
 pub fn Chunks.read(self, chunk: Chunk, first: Size, edit into: [u8]) {
   require @holds(chunk, first, into.size)
   claim before Device.read(at, blocks) { @layout.is_inside(chunk, at, blocks.size / block_size) }
+  claim Device.read.calls.size == 1
+  claim before Device.read(_, blocks) { blocks.size == old into.size }
 
   disk.read(@layout.chunk_start(chunk) + first, edit into)
 }

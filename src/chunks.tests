@@ -65,6 +65,23 @@ test "damaged flags are never taken for clean ones" with Device = used_disk() {
   expect Chunks.open() fails :damaged_flags
 }
 
+type Forgery = no_flag | past_last_chunk | past_table
+
+test "flags that no sync could have written are damaged"
+    with Device = SimulatedDisk(tiny.disk_blocks(9)) {
+  var chunks = Chunks.format(tiny)
+  chunks.write(0, 0, sevens)
+  chunks.commit()
+  chunks.mark_dirty([0])
+  match each(Forgery.all) {
+    :no_flag => Device.write(1, encode_flags([], 0))
+    :past_last_chunk => Device.write(1, encode_flags([9], 0))
+    :past_table => Device.write(0, encode_root(chunks.root(), [layout.max_chunks - 1]))
+  }
+
+  expect Chunks.open() fails :damaged_flags
+}
+
 test "a disk holds no volume until the first commit" with Device = SimulatedDisk(100) {
   expect Chunks.open() fails :not_formatted
   var chunks = Chunks.format(tiny)

@@ -77,6 +77,7 @@ pub spec fn either(was: Bool?, written: Bool?) -> Bool? {
 // Reads a block, and adds what it held to the history.
 pub fn Disk.read_block(edit self, number: Size) -> Block {
   claim Device.read.calls.size == 1
+  claim before Device.read(at, into) { at == number and into.size == block_size }
   claim every Device.read(at, into) returned _ { at == number and succeeds and into == result }
   claim if succeeds {
     any Device.read(at, into) returned _ { at == number and into == result }

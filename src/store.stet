@@ -1,7 +1,7 @@
 // The records and free maps of a mounted volume. They're read as they're needed, changed in memory,
 // and written together by `sync`.
 
-import ../device { block_size }
+import ../device { Device, block_size }
 import ./chunks { Chunks }
 import ./free_map { FreeMap, Room }
 import ./layout { Chunk, Shape }
@@ -337,12 +337,27 @@ fn agrees_with_records(disk: Chunks, chunk: Chunk, map: FreeMap) -> Bool {
 
 // Reads the committed record in a slot, straight from the disk.
 pub fn read_slot(disk: Chunks, at: Address) -> Record {
+  claim Device.read.calls.size == 1
+  claim before Device.read(_, into) { into.size == block_size }
+
   var block = sealed.blank
   disk.read(at.chunk, at.slot, edit block)
   slots.decode(block, disk.commits, disk.layout, at.chunk)
 }
 
+pub fn read_record_blocks(disk: Chunks, chunk: Chunk) -> List<u8> {
+  claim Device.read.calls.size == 1
+  claim before Device.read(_, into) { into.size == disk.layout.shape.records * block_size }
+
+  var blocks = List.filled(disk.layout.shape.records * block_size, u8(0))
+  disk.read(chunk, 0, edit blocks)
+  blocks
+}
+
 pub fn read_map_blocks(disk: Chunks, chunk: Chunk) -> List<u8> {
+  claim Device.read.calls.size == 1
+  claim before Device.read(_, into) { into.size == disk.layout.shape.map_blocks() * block_size }
+
   shape = disk.layout.shape
   var blocks = List.filled(shape.map_blocks() * block_size, u8(0))
   disk.read(chunk, shape.mapped_blocks(), edit blocks)

@@ -48,8 +48,9 @@ pub fn Chunks.open() -> Chunks {
   if shape.disk_blocks(chunk_count) > Device.block_count() { fail Problem.disk_too_small }
   for page in sealed.set_bits(root[summary_at..payload_size]) {
     flags = read_block(1 + page)
-    if flags == sealed.blank or not sealed.is_intact(flags) { fail Problem.damaged_flags }
-    for bit in sealed.set_bits(flags[..payload_size]) {
+    bits = sealed.set_bits(flags[..payload_size])
+    if bits.is_empty() or not sealed.is_intact(flags) { fail Problem.damaged_flags }
+    for bit in bits {
       chunk = page * bits_per_block + bit
       if chunk >= chunk_count { fail Problem.damaged_flags }
       chunks.dirty.add(chunk)
