@@ -1,0 +1,128 @@
+// A device that fails one call, and then works again without losing power.
+
+import chunkfs { Shape, Volume }
+import random { Rng }
+import chunkfs/device { Device, DeviceFailure, SimulatedDisk }
+import ./model { Call, Model, Picture, apply, picture_of }
+
+const shape = Shape { records: 8, data_blocks: 6 }
+
+// The call with the number `failing` fails. If that's a write, it may land all the same.
+type FlakyDisk { disk: SimulatedDisk, failing: Int, write_lands: Bool = false, calls: Int = 0 }
+
+fn FlakyDisk.count_call(edit self) {
+  @calls += 1
+  if @calls == @failing { fail DeviceFailure {} }
+}
+
+FlakyDisk is Device {
+  fn block_count(self) -> Size { shape.disk_blocks(6) }
+
+  fn read(edit self, first: Size, edit into: [u8]) {
+    into.fill(0xee)
+    @count_call()
+    with Device = edit @disk { Device.read(first, edit into) }
+  }
+
+  fn write(edit self, first: Size, bytes: [u8]) {
+    if not @write_lands { @count_call() }
+    with Device = edit @disk { Device.write(first, bytes) }
+    if @write_lands { @count_call() }
+  }
+
+  fn flush(edit self) {
+    @count_call()
+    with Device = edit @disk { Device.flush() }
+  }
+
+  fn erase(edit self) { @count_call() }
+}
+
+// Returns a synced disk, and the model of what's on it.
+fn used_disk(edit rng: Rng) -> (SimulatedDisk, Model) {
+  var disk = SimulatedDisk(shape.disk_blocks(6)), plain = Model()
+  with Device = edit disk {
+    var volume = Volume.format(shape)
+    for _ in 0..40 {
+      call = plain.random_call(edit rng, 2000)
+      apply(edit volume, call) catch _ { continue }
+      plain.apply(call)
+    }
+
+    volume.sync()
+  }
+
+  (disk, plain)
+}
+
+fn sizes(picture: Picture) -> Map<Text, Int?> {
+  Map.of_pairs(picture.map((path, bytes) => (path, bytes?.size)))
+}
+
+// Makes calls until the device fails. Returns each state since the last sync that was asked for.
+fn change_until_fault(edit flaky: FlakyDisk, take plain: Model, edit rng: Rng) -> List<Model> {
+  var states: List<Model> = [plain]
+  var volume = with Device = edit flaky {
+    Volume.mount() catch :device_failed { return states }
+  }
+
+  loop {
+    call = plain.random_call(edit rng, 2000)
+    with Device = edit flaky { apply(edit volume, call) } catch failure {
+      expect (failure == :device_failed) == (flaky.calls >= flaky.failing)
+      if failure.is_fault() { break } else { continue }
+    }
+
+    expect flaky.calls < flaky.failing
+    plain.apply(call)
+    if call is :sync { states.clear() }
+    states.push(plain)
+  }
+
+  with Device = edit flaky {
+    for _ in 0..5 {
+      expect apply(edit volume, plain.random_call(edit rng, 2000)) fails :needs_mount
+    }
+
+    expect volume.list("/") fails :needs_mount and volume.check_all() fails :needs_mount
+  }
+
+  expect flaky.calls == flaky.failing
+  states
+}
+
+test "a failure in a change is reported, stops the volume, and loses nothing synced" (seed: Int) {
+  set_time_limit(120s)
+  var rng = random.new(seed)
+  (disk, plain) = used_disk(edit rng)
+  for failing in 1..80 {
+    var flaky = FlakyDisk { disk, failing, write_lands: rng.chance(0.5) }
+    states = change_until_fault(edit flaky, plain, edit rng)
+    if rng.chance(0.5) { flaky.disk.crash(rng.below(1000)) }
+    with Device = edit flaky {
+      var volume = Volume.mount()
+      _ = volume.check_all()
+      found = sizes(picture_of(edit volume))
+      expect states.any(state => sizes(state.picture()) == found)
+    }
+  }
+}
+
+test "a lookup that a failed read cut short can be made again" (seed: Int) {
+  set_time_limit(120s)
+  var rng = random.new(seed)
+  (disk, plain) = used_disk(edit rng)
+  for failing in 3..40 {
+    with Device = FlakyDisk { disk, failing } {
+      var volume = Volume.mount()
+      found = picture_of(edit volume) catch :device_failed { picture_of(edit volume) }
+      expect found == plain.picture()
+    }
+  }
+}
+
+test "a format fails if its device does" {
+  with Device = FlakyDisk { disk: SimulatedDisk(shape.disk_blocks(6)), failing: each(1..=12) } {
+    expect Volume.format(shape) fails :device_failed
+  }
+}
