@@ -1,9 +1,10 @@
 // A chunk's free map, which has a bit for each of its slots and data blocks.
 
 import ../device { block_size }
+import ./bit_row { clear_bits, count_clear, counts_follow_run, first_clear, first_set, is_set }
 import ./layout { Shape }
 import ./record { Record, Run, Slot }
-import ./sealed { Block, payload_size }
+import ./sealed { Block, bits_per_block, payload_size }
 
 const words_per_block = payload_size / 8
 
@@ -14,7 +15,7 @@ pub fn Room.covers(self, need: Room) -> Bool { @records >= need.records and @blo
 // A data block that's released is *held* until the next commit. A crash before then would bring its
 // file back, so no other file may write in it yet.
 pub type FreeMap {
-  shape: Shape,
+  pub readonly shape: Shape,
   used: List<u64>,
   committed: List<u64>,
 
@@ -31,6 +32,25 @@ pub type FreeMap {
   // No slot before this one is free.
   slot_cursor: Size = 0,
 }
+  claim @used.size == @shape.map_blocks() * words_per_block and @committed.size == @used.size
+
+  // The counts are those of the bits.
+  claim @room.records == clear_bits(@used, @used, 0, @shape.records)
+  claim @room.blocks == clear_bits(@used, @committed, @shape.records, @shape.mapped_blocks())
+  claim @room.blocks + @held_blocks
+    == clear_bits(@used, @used, @shape.records, @shape.mapped_blocks())
+
+  // The shortcuts skip nothing.
+  claim @shape.records <= @cursor <= @shape.mapped_blocks()
+  claim @slot_cursor <= @shape.records and every slot in 0..@slot_cursor { is_set(@used, slot) }
+  claim every index in 0..@used.size {
+    is_set(@touched, index / words_per_block) or @used[index] == @committed[index]
+  }
+
+// These take a slot or a data block, by its place in the chunk.
+pub spec fn FreeMap.is_used(self, block: Int) -> Bool { is_set(@used, block) }
+
+pub spec fn FreeMap.was_used(self, block: Int) -> Bool { is_set(@committed, block) }
 
 pub fn FreeMap.new(shape: Shape) -> FreeMap {
   FreeMap.of_words(shape, List.filled(shape.map_blocks() * words_per_block, u64(0)))
@@ -67,9 +87,11 @@ pub fn FreeMap.of_records(shape: Shape, records: [Record]) -> FreeMap? {
 }
 
 fn FreeMap.of_words(shape: Shape, take words: List<u64>) -> FreeMap {
+  require words.size == shape.map_blocks() * words_per_block
+
   room = Room {
-    records: count_clear(words, Run { first: 0, count: shape.records }),
-    blocks: count_clear(words, Run { first: shape.records, count: shape.data_blocks }),
+    records: count_clear(words, words, 0, shape.records),
+    blocks: count_clear(words, words, shape.records, shape.mapped_blocks()),
   }
 
   touched = List.filled(shape.map_blocks().ceil_div(64), u64(0))
@@ -87,53 +109,80 @@ pub fn FreeMap.encode_block(self, number: Size) -> Block {
 
 // Returns the blocks of the map that have changed since the last commit.
 pub fn FreeMap.changed_blocks(self) -> List<Size> {
-  var changed = List<Size>()
-  each_set_bit(@touched, number => {
-    if words_of_block(@used, number) != words_of_block(@committed, number) { changed.push(number) }
-  })
+  claim every index in 0..@used.size {
+    @used[index] == @committed[index] or result.has(index / words_per_block)
+  }
 
+  var changed = bit_row.set_bits(@touched, @shape.map_blocks())
+  changed.retain(number => words_of_block(@used, number) != words_of_block(@committed, number))
   changed
 }
 
 pub fn FreeMap.note_commit(edit self) {
-  each_set_bit(@touched, number => {
-    words_of_block(edit @committed, number).copy_from(words_of_block(@used, number))
-  })
+  claim @used == old @used and @committed == @used and @held_blocks == 0
 
+  count = @shape.map_blocks()
+  var number = first_set(@touched, @touched, 0, count)
+  while number < count {
+    invariant @committed.size == @used.size
+    invariant every index in 0..@used.size {
+      (index / words_per_block >= number and is_set(@touched, index / words_per_block))
+        or @used[index] == @committed[index]
+    }
+
+    words_of_block(edit @committed, number).copy_from(words_of_block(@used, number))
+    number = first_set(@touched, @touched, number + 1, count)
+  }
+
+  prove @committed == @used
   @touched.fill(0)
   @room.blocks += replace(edit @held_blocks, 0)
 }
 
 pub fn FreeMap.used_slots(self) -> List<Slot> {
-  var slots = List<Slot>()
-  each_set_bit(@used[..@shape.records.ceil_div(64)], bit => {
-    if bit < @shape.records { slots.push(u16(bit)) }
-  })
+  claim every slot: Slot {
+    result.has(slot) == (slot < @shape.records and @is_used(slot))
+  }
 
-  slots
+  bit_row.set_bits(@used, @shape.records).map(slot => u16(slot))
 }
 
 pub fn FreeMap.take_slot(edit self) -> Slot {
   require @room.records > 0
+  claim result < @shape.records and not (old self).is_used(result)
+  claim every block: Int {
+    @is_used(block) == (block == result or (old self).is_used(block))
+  }
 
-  slot = first_set(@slot_cursor, @shape.records, index => ~@used[index])
-  @slot_cursor = slot + 1
+  slot = first_clear(@used, @used, @slot_cursor, @shape.records)
   @mark_used(Run { first: slot, count: 1 })
+  @slot_cursor = slot + 1
   u16(slot)
 }
 
 // A slot keeps its old version until the commit, so it can be used again at once.
 pub fn FreeMap.release_slot(edit self, slot: Slot) {
-  each_word(Run { first: slot, count: 1 }, (index, mask) => {
-    @room.records += (@used[index] & mask).count_ones()
-    @change_word(index) &= ~mask
-  })
+  require slot < @shape.records
+  claim every block: Int {
+    @is_used(block) == (block != slot and (old self).is_used(block))
+  }
 
+  run = Run { first: slot, count: 1 }
+  @room.records += 1 - count_clear(@used, @used, run.first, run.end())
+  change_run(edit @used, edit @touched, run, false)
   @slot_cursor = min(@slot_cursor, slot)
+  proof counts_follow_run(old @used, @used, @committed, run, 0, @shape.records)
+  proof counts_follow_run(old @used, @used, @committed, run, @shape.records, @shape.mapped_blocks())
 }
 
 // Takes up to `wanted` blocks from exactly `first` on, and returns how many it got.
 pub fn FreeMap.take_at(edit self, first: Size, wanted: Size) -> Size {
+  require @shape.records <= first <= @shape.mapped_blocks() or first + wanted <= @shape.records
+  claim result <= wanted and @has_taken(old self, Run { first, count: result })
+  claim result == wanted
+    or first + result == @shape.mapped_blocks()
+    or not (old self).is_free(first + result)
+
   count = @available_from(first, wanted)
   @mark_used(Run { first, count })
   count
@@ -143,82 +192,94 @@ pub fn FreeMap.take_at(edit self, first: Size, wanted: Size) -> Size {
 // that files which grow side by side don't take turns block by block.
 pub fn FreeMap.take_run(edit self, wanted: Size, headroom: Size) -> Run {
   require @room.blocks > 0 and wanted > 0
+  claim result.first >= @shape.records
+    and 1 <= result.count <= wanted
+    and @has_taken(old self, result)
 
-  var first = @first_available(@cursor)
-  if first == @shape.mapped_blocks() { first = @first_available(@shape.records) }
+  end = @shape.mapped_blocks()
+  var first = first_clear(@used, @committed, @cursor, end)
+  if first == end { first = first_clear(@used, @committed, @shape.records, end) }
   run = Run { first, count: @take_at(first, wanted) }
   @cursor = run.end() + @available_from(run.end(), 2 * headroom) / 2
   run
 }
 
+// No file has the block now, or would get it back after a crash.
+spec fn FreeMap.is_free(self, block: Int) -> Bool { not @is_used(block) and not @was_used(block) }
+
+// The run was all free and inside the chunk. It's now used, and no other bit has changed.
+spec fn FreeMap.has_taken(self, before: FreeMap, run: Run) -> Bool {
+  run.first + run.count <= @shape.mapped_blocks()
+    and @committed == before.committed
+    and every block: Int {
+      if run.first <= block < run.first + run.count {
+        before.is_free(block) and @is_used(block)
+      } else {
+        @is_used(block) == before.is_used(block)
+      }
+    }
+}
+
 pub fn FreeMap.release_run(edit self, run: Run) {
-  each_word(run, (index, mask) => {
-    released = @used[index] & mask
-    @held_blocks += (released & @committed[index]).count_ones()
-    @room.blocks += (released & ~@committed[index]).count_ones()
-    @change_word(index) &= ~mask
-  })
+  require @shape.records <= run.first and run.end() <= @shape.mapped_blocks()
+  claim @committed == old @committed
+  claim every block: Int {
+    @is_used(block) == ((old self).is_used(block) and not run.first <= block < run.end())
+  }
+
+  released = run.count - count_clear(@used, @used, run.first, run.end())
+  free_before = count_clear(@used, @committed, run.first, run.end())
+  change_run(edit @used, edit @touched, run, false)
+  freed = count_clear(@used, @committed, run.first, run.end()) - free_before
+  @room.blocks += freed
+  @held_blocks += released - freed
+  proof counts_follow_run(old @used, @used, @committed, run, 0, @shape.records)
+  proof counts_follow_run(old @used, @used, @committed, run, @shape.records, @shape.mapped_blocks())
 }
 
 fn FreeMap.mark_used(edit self, run: Run) {
-  each_word(run, (index, mask) => { @change_word(index) |= mask })
+  proved require run.first + run.count
+    <= if run.first < @shape.records { @shape.records } else { @shape.mapped_blocks() }
+  proved require every block in run.first..run.first + run.count {
+    not @is_used(block) and (block < @shape.records or not @was_used(block))
+  }
+
+  claim every block: Int {
+    @is_used(block) == ((old self).is_used(block) or run.first <= block < run.first + run.count)
+  }
+
+  change_run(edit @used, edit @touched, run, true)
   if run.first < @shape.records { @room.records -= run.count } else { @room.blocks -= run.count }
-}
-
-inline fn FreeMap.change_word(edit self, index: Size) -> edit u64 {
-  number = index / words_per_block
-  @touched[number / 64] |= u64(1) << (number % 64)
-  @used[index]
-}
-
-fn FreeMap.first_available(self, from: Size) -> Size {
-  first_set(from, @shape.mapped_blocks(), index => ~(@used[index] | @committed[index]))
+  proof counts_follow_run(old @used, @used, @committed, run, 0, @shape.records)
+  proof counts_follow_run(old @used, @used, @committed, run, @shape.records, @shape.mapped_blocks())
 }
 
 // Counts the consecutive blocks that could be taken from `first` on, up to a limit.
 fn FreeMap.available_from(self, first: Size, limit: Size) -> Size {
-  end = min(first + limit, @shape.mapped_blocks())
-  first_set(first, end, index => @used[index] | @committed[index]) - first
+  first_set(@used, @committed, first, min(first + limit, @shape.mapped_blocks())) - first
+}
+
+// Sets or clears a run's bits, and notes the blocks of the map that have them.
+inline fn change_run(edit used: List<u64>, edit touched: List<u64>, run: Run, is_used: Bool) {
+  claim used.size == old used.size
+  claim every bit: Int {
+    is_set(used, bit)
+      == if run.first <= bit < run.first + run.count { is_used } else { is_set(old used, bit) }
+  }
+
+  claim every number: Int {
+    if is_set(old touched, number) { is_set(touched, number) }
+  }
+
+  claim every index in 0..used.size {
+    is_set(touched, index / words_per_block) or used[index] == (old used)[index]
+  }
+
+  if run.count == 0 { return }
+  bit_row.fill(edit used, run.first, run.end(), is_used)
+  bit_row.fill(edit touched, run.first / bits_per_block, run.end().ceil_div(bits_per_block), true)
 }
 
 fn words_of_block(words: [u64], number: Size) -> edit [u64] {
   words[number * words_per_block..(number + 1) * words_per_block]
-}
-
-// Returns the first bit in from..end that's set, or else `end`.
-fn first_set(from: Size, end: Size, word_at: fn(Int) -> u64) -> Size {
-  var bit: Int = from
-  while bit < end {
-    rest = word_at(bit / 64) >> (bit % 64)
-    if rest != 0 { return min(bit + rest.trailing_zeros(), end) }
-    bit += 64 - bit % 64
-  }
-
-  end
-}
-
-fn each_set_bit(words: [u64], visit: fn(Size)) {
-  for index, word in words {
-    var rest = word
-    while rest != 0 {
-      visit(index * 64 + rest.trailing_zeros())
-      rest &= rest - 1
-    }
-  }
-}
-
-// Visits each word that a run has bits in, with a mask of those bits.
-fn each_word(run: Run, visit: fn(Int, u64)) {
-  var bit: Int = run.first
-  while bit < run.end() {
-    width = min(64 - bit % 64, run.end() - bit)
-    visit(bit / 64, (~u64(0) >> (64 - width)) << (bit % 64))
-    bit += width
-  }
-}
-
-fn count_clear(words: [u64], run: Run) -> Int {
-  var count = 0
-  each_word(run, (index, mask) => { count += (~words[index] & mask).count_ones() })
-  count
 }
