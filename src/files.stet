@@ -77,12 +77,15 @@ pub fn Files.forget(edit self, head: Address) { @index.swap_remove(head) }
 // the caller has to write all of the new bytes. This may sync, so it has to be a call's first
 // change.
 fn Files.grow(edit self, edit store: Store, head: Address, size: Size, new_size: Size) {
-  // A file only carries on in another chunk once its own was found to lack a block or a record.
-  claim before Store.add_after(_, last, chunk) {
-    chunk == last.chunk
-      or any Store.room(_, asked) returned room {
-        asked == last.chunk and (room.blocks <= 0 or room.records <= 0)
-      }
+  // A file only carries on in another chunk if, at that moment, its own has no unused block, or
+  // else has no slot for the runs that its full record can't list.
+  claim before Store.add_after(now, left, chunk) {
+    chunk == left.chunk
+      or (now.loaded_map(left.chunk) is some(map)
+        and (map.has_every_block_used()
+          or (map.has_every_slot_used()
+            and last extend(part, _, _) returned _
+            and part.run_count() >= max_runs)))
   }
 
   if blocks_for(new_size) > store.chunks.layout.data_blocks() { fail Problem.no_space }
@@ -105,6 +108,7 @@ fn Files.grow(edit self, edit store: Store, head: Address, size: Size, new_size:
       fail Problem.no_space
     }
 
+    proof if store.loaded_map(last.chunk) is some(map) { free_map.counts_of_zero(map) }
     at = store.add_after(last, chunk, Record.file(reached, reached))
     @index.get_or_insert(head, []).push(Continuation { at, start: reached })
   }
@@ -112,14 +116,22 @@ fn Files.grow(edit self, edit store: Store, head: Address, size: Size, new_size:
 
 // A growing file stays in its current chunk while that chunk has room.
 fn chunk_to_continue_in(edit store: Store, current: Chunk) -> Chunk {
+  claim store.keeps_changed_maps(old store)
+  claim if succeeds and result != current and store.changed.has(current) {
+    store.loaded_map(current) is some(map) and (map.room.records <= 0 or map.room.blocks <= 0)
+  }
+
   if store.room(current).covers(room_to_continue) { return current }
   placement.choose(edit store, [], _ => room_to_continue)
 }
 
 // Moves a part's end toward `goal`, until its chunk or its record is full. Returns the new end.
 fn extend(edit part: Record, edit map: FreeMap, goal: Size) -> Size {
-  var owned = blocks_for(part.end() - part.start())
-  wanted = blocks_for(goal - part.start())
+  claim result == goal or map.room.blocks <= 0 or part.run_count() >= max_runs
+
+  start = part.start()
+  var owned = blocks_for(part.end() - start)
+  wanted = blocks_for(goal - start)
   if owned < wanted and part.run_count() > 0 {
     last = part.run(part.run_count() - 1)
     added = map.take_at(last.end(), wanted - owned)
@@ -133,7 +145,7 @@ fn extend(edit part: Record, edit map: FreeMap, goal: Size) -> Size {
     owned += run.count
   }
 
-  part.set_end(min(goal, part.start() + owned * block_size))
+  part.set_end(min(goal, start + owned * block_size))
   part.end()
 }
 

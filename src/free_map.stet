@@ -52,6 +52,21 @@ pub spec fn FreeMap.is_used(self, block: Int) -> Bool { is_set(@used, block) }
 
 pub spec fn FreeMap.was_used(self, block: Int) -> Bool { is_set(@committed, block) }
 
+pub spec fn FreeMap.has_every_block_used(self) -> Bool {
+  every block in @shape.records..@shape.mapped_blocks() { @is_used(block) }
+}
+
+pub spec fn FreeMap.has_every_slot_used(self) -> Bool {
+  every slot in 0..@shape.records { @is_used(slot) }
+}
+
+// A map only reports that it has no room if it has none.
+pub proof fn counts_of_zero(map: FreeMap) {
+  claim map.room.records >= 0 and map.room.blocks >= 0
+  claim (map.room.records == 0) == map.has_every_slot_used()
+  claim if map.room.blocks == 0 and map.held_blocks <= 0 { map.has_every_block_used() }
+}
+
 pub fn FreeMap.new(shape: Shape) -> FreeMap {
   FreeMap.of_words(shape, List.filled(shape.map_blocks() * words_per_block, u64(0)))
 }

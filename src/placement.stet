@@ -17,10 +17,14 @@ pub fn is_roomy(room: Room, shape: Shape) -> Bool {
 // Returns a chunk that has what's needed. That's the first preferred one that's roomy, or the next
 // roomy one on the disk, or else the one with the most free blocks of those that it looked at.
 pub fn choose(edit store: Store, preferred: [Chunk], need_in: fn(Chunk) -> Room) -> Chunk {
+  claim store.keeps_changed_maps(old store)
+
   shape = store.chunks.layout.shape
   chunk_count = store.chunks.layout.chunk_count
   var best: Chunk? = none, most_blocks = -1, looks_left = patience
   for step in 0..preferred.size + chunk_count {
+    invariant store.keeps_changed_maps(old store)
+
     is_preferred = step < preferred.size
     chunk: Chunk = if is_preferred {
       preferred[step]

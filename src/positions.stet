@@ -12,7 +12,11 @@ pub type Positions {
   pub readonly size: Size = 0,
 }
 
-pub fn Positions.new() -> Positions { Positions {} }
+pub fn Positions.new() -> Positions {
+  claim result.size == 0 and every key: Size { result.get(key) is none }
+
+  Positions {}
+}
 
 pub inline fn Positions.get(self, key: Size) -> Size? {
   if key < @low.size and @low[key] != 0 { return @low[key] - 1 }
@@ -21,6 +25,10 @@ pub inline fn Positions.get(self, key: Size) -> Size? {
 
 // Gives the next position to a key that has none.
 pub fn Positions.add(edit self, key: Size) -> Size {
+  claim result == old @size and @size == result + 1
+  claim if (old self).get(key) is none { @get(key) == result }
+  claim every other: Size { other == key or @get(other) == (old self).get(other) }
+
   if key < least_low_keys + spread * @size and u32.of(@size + 1) is some(entry) {
     @low.grow_to(key + 1, 0)
     @low[key] = entry

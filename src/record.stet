@@ -124,7 +124,11 @@ pub inline fn Record.start(self) -> Size { Size(@front().load_le64(start_at)) }
 
 pub inline fn Record.end(self) -> Size { Size(@front().load_le64(end_at)) }
 
-pub inline fn Record.set_end(edit self, end: Size) { @front().store_le64(end_at, u64(end)) }
+pub inline fn Record.set_end(edit self, end: Size) {
+  claim @end() == end and @run_count() == (old self).run_count()
+
+  @front().store_le64(end_at, u64(end))
+}
 
 pub inline fn Record.run_count(self) -> Size { @front()[run_count_at] }
 

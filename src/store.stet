@@ -28,8 +28,31 @@ pub unique type Store {
   map_positions: Positions = Positions(),
   pub readonly changed: Set<Chunk> = Set(),
 
-  // This is one of `changed`. Most changes are in the same chunk as the one before.
+  // Most changes are in the same chunk as the one before.
   last_changed: Chunk? = none,
+}
+  claim if @last_changed is some(chunk) { @changed.has(chunk) }
+  claim is_indexed(@maps, @map_positions)
+
+// Each map is found by its own chunk, and by no other.
+spec fn is_indexed(maps: [CachedMap], positions: Positions) -> Bool {
+  positions.size == maps.size
+    and (every at, cached in maps { positions.get(cached.chunk) == at })
+    and every key: Size {
+      if positions.get(key) is some(at) { at < maps.size and maps[at].chunk == key }
+    }
+}
+
+// A chunk's free map as it is now, if that's in memory.
+pub spec fn Store.loaded_map(self, chunk: Chunk) -> FreeMap? {
+  (try @maps.get(try @map_positions.get(chunk))).map
+}
+
+// No map that has changes has been forgotten or altered.
+pub spec fn Store.keeps_changed_maps(self, before: Store) -> Bool {
+  identical(@changed, before.changed) and every chunk in @changed {
+    before.loaded_map(chunk) is none or identical(@loaded_map(chunk), before.loaded_map(chunk))
+  }
 }
 
 pub fn Store.new(take opened: Chunks) -> Store {
@@ -73,7 +96,12 @@ pub inline fn Store.change_part<R: Plain>(
   work(edit @cache.change(at, position), edit @maps[map_position].map)
 }
 
-pub fn Store.room(edit self, chunk: Chunk) -> Room { @map(chunk).room }
+pub fn Store.room(edit self, chunk: Chunk) -> Room {
+  claim if succeeds { @loaded_map(chunk) is some(map) and result == map.room }
+  claim @keeps_changed_maps(old self)
+
+  @map(chunk).room
+}
 
 // Visits each of a chunk's records, in order.
 pub inline fn Store.each_record(edit self, chunk: Chunk, visit: fn(Slot, Record)) {
@@ -98,6 +126,10 @@ pub inline fn Store.each_record(edit self, chunk: Chunk, visit: fn(Slot, Record)
 
 // Returns whether a sync would free any blocks.
 pub fn Store.has_held_blocks(self) -> Bool {
+  claim result or every chunk in @changed {
+    if @loaded_map(chunk) is some(map) { map.held_blocks <= 0 }
+  }
+
   @changed.any(chunk => @map_positions.get(chunk) is some(at) and @maps[at].map.held_blocks > 0)
 }
 
@@ -301,19 +333,47 @@ inline fn Store.map_position(edit self, chunk: Chunk) -> Size {
 }
 
 fn Store.load_map(edit self, chunk: Chunk) -> Size {
-  loaded = read_map(@chunks, chunk)
-  if @maps.size > @changed.size + cached_maps {
-    @maps.retain(cached => @changed.has(cached.chunk))
-    @map_positions = Positions()
-    for cached in @maps { _ = @map_positions.add(cached.chunk) }
-  }
+  proved require @map_positions.get(chunk) is none
+  claim if succeeds { @map_positions.get(chunk) == result }
+  claim @keeps_changed_maps(old self)
 
+  loaded = read_map(@chunks, chunk)
+  if @maps.size > @changed.size + cached_maps { @forget_unchanged_maps() }
   @maps.push(loaded)
   @map_positions.add(chunk)
 }
 
+fn Store.forget_unchanged_maps(edit self) {
+  claim @keeps_changed_maps(old self)
+  claim every key: Size {
+    if (old @map_positions).get(key) is none { @map_positions.get(key) is none }
+  }
+
+  @map_positions = Positions()
+  all = @maps.take()
+  spec listed = all
+  for done, cached in take all {
+    invariant is_indexed(@maps, @map_positions)
+    invariant every key: Size {
+      if (old @map_positions).get(key) is some(was)
+          and was < done
+          and @changed.has(listed[was].chunk) {
+        @map_positions.get(key) is some(now) and identical(@maps[now], listed[was])
+      } else {
+        @map_positions.get(key) is none
+      }
+    }
+
+    if not @changed.has(cached.chunk) { continue }
+    _ = @map_positions.add(cached.chunk)
+    @maps.push(cached)
+  }
+}
+
 // A blank block may never have been written, or may have been wiped. Only the records can tell.
 fn read_map(disk: Chunks, chunk: Chunk) -> CachedMap {
+  claim if succeeds { result.chunk == chunk }
+
   blocks = read_map_blocks(disk, chunk)
   map = FreeMap.decode(disk.layout.shape, blocks) else fail Problem.damaged_chunk(chunk)
   has_blanks = blocks.chunks(block_size).any(block => block == sealed.blank)
