@@ -33,6 +33,7 @@ pub const record_size = 248
 const head_at = 1
 const previous_at = 7
 const next_at = 13
+const body_at = 19
 
 const free_tag = 0
 const name_tag = 1
@@ -56,6 +57,34 @@ const short_size = 47
 // A record is kept as the bytes that it has on the disk. Most are short, and zeros from there on.
 pub type Record = short([u8; short_size]) | long(Box<[u8; record_size]>)
 
+// The byte that a record has at a place on the disk.
+pub spec fn Record.byte(self, at: Int) -> u8 {
+  match self {
+    :short(bytes) => bytes.get(at) else 0
+    :long(bytes) => bytes.value.get(at) else 0
+  }
+}
+
+// No byte outside from..end has changed.
+spec fn Record.differs_only_in(self, before: Record, from: Int, end: Int) -> Bool {
+  every at in 0..record_size { from <= at < end or @byte(at) == before.byte(at) }
+}
+
+// The two agree in each byte that's in use.
+pub spec fn Record.matches(self, other: Record) -> Bool {
+  every at in 0..size_of(@front()) { @byte(at) == other.byte(at) }
+}
+
+// The bytes that the record uses are these ones.
+pub spec fn Record.is_stored_as(self, bytes: [u8]) -> Bool {
+  bytes.size == record_size
+    and if bytes[0] == free_tag {
+      @is_free()
+    } else {
+      size_of(bytes) <= record_size and every at in 0..size_of(bytes) { @byte(at) == bytes[at] }
+    }
+}
+
 // What a slot holds if it has no record.
 pub inline fn Record.free() -> Record { :short([0; short_size]) }
 
@@ -64,6 +93,8 @@ pub inline fn Record.directory() -> Record { Record.with_tag(directory_tag, shor
 // An entry in a directory. `directory` is the part of that directory that's in the name's own
 // chunk.
 pub inline fn Record.name(directory: Slot, text: [u8]) -> Record {
+  claim result.is_name() and result.directory_slot() == directory and result.text() == text
+
   var name = Record.with_tag(name_tag, text_at + text.size)
   name.front().store_le16(directory_at, directory)
   name.front()[text_size_at] = u8(text.size)
@@ -73,6 +104,11 @@ pub inline fn Record.name(directory: Slot, text: [u8]) -> Record {
 
 // A part of a file, which has the file's bytes from `start` up to `end`. It has no runs yet.
 pub inline fn Record.file(start: Size, end: Size) -> Record {
+  claim result.is_file()
+    and result.start() == start
+    and result.end() == end
+    and result.run_count() == 0
+
   var file = Record.with_tag(file_tag, short_size)
   file.front().store_le64(start_at, u64(start))
   file.set_end(end)
@@ -103,12 +139,21 @@ pub inline fn Record.previous(self) -> Address? { @address(previous_at) }
 pub inline fn Record.next(self) -> Address? { @address(next_at) }
 
 pub inline fn Record.set_previous(edit self, previous: Address?) {
+  claim @previous() == previous and @differs_only_in(old self, previous_at, next_at)
+
   @set_address(previous_at, previous)
 }
 
-pub inline fn Record.set_next(edit self, next: Address?) { @set_address(next_at, next) }
+pub inline fn Record.set_next(edit self, next: Address?) {
+  claim @next() == next and @differs_only_in(old self, next_at, body_at)
+
+  @set_address(next_at, next)
+}
 
 pub inline fn Record.set_chain(edit self, head: Address, previous: Address?, next: Address?) {
+  claim @address(head_at) == head and @previous() == previous and @next() == next
+  claim @differs_only_in(old self, head_at, body_at)
+
   @set_address(head_at, head)
   @set_previous(previous)
   @set_next(next)
@@ -126,6 +171,7 @@ pub inline fn Record.end(self) -> Size { Size(@front().load_le64(end_at)) }
 
 pub inline fn Record.set_end(edit self, end: Size) {
   claim @end() == end and @run_count() == (old self).run_count()
+  claim @differs_only_in(old self, end_at, run_count_at)
 
   @front().store_le64(end_at, u64(end))
 }
@@ -135,11 +181,20 @@ pub inline fn Record.run_count(self) -> Size { @front()[run_count_at] }
 pub inline fn Record.run(self, index: Size) -> Run { run_in(@bytes(), index) }
 
 pub inline fn Record.set_run(edit self, index: Size, run: Run) {
+  claim @run(index) == run
+    and @differs_only_in(old self, runs_at + index * 8, runs_at + index * 8 + 8)
+
   @bytes().store_le32(runs_at + index * 8, u32(run.first))
   @bytes().store_le32(runs_at + index * 8 + 4, u32(run.count))
 }
 
 pub fn Record.push_run(edit self, run: Run) {
+  spec added = (old self).run_count()
+  claim @run_count() == added + 1 and @run(added) == run
+  claim every at in 0..runs_at + added * 8 {
+    at == run_count_at or @byte(at) == (old self).byte(at)
+  }
+
   count = @run_count()
   if runs_at + (count + 1) * 8 > @bytes().size {
     var bytes = [u8(0); record_size]
@@ -152,18 +207,31 @@ pub fn Record.push_run(edit self, run: Run) {
 }
 
 pub fn Record.pop_run(edit self) {
+  claim @run_count() == (old self).run_count() - 1
+  claim every at in 0..runs_at + @run_count() * 8 {
+    at == run_count_at or @byte(at) == (old self).byte(at)
+  }
+
   @set_run(@run_count() - 1, Run { first: 0, count: 0 })
   @front()[run_count_at] -= 1
 }
 
 // A long record may have become short enough to be the same as a short one.
 pub inline fn Record.is_same_as(self, other: Record) -> Bool {
+  claim result == @matches(other)
+
   @front()[0] == other.front()[0]
     and @bytes()[..size_of(@front())] == other.bytes()[..size_of(other.front())]
 }
 
 // `into` has to be zeros.
 pub inline fn Record.encode(self, edit into: [u8]) {
+  claim if into.size >= record_size and (every at in 0..record_size { (old into)[at] == 0 }) {
+    every at in 0..record_size { into[at] == @byte(at) }
+  }
+
+  claim every at in record_size..into.size { into[at] == (old into)[at] }
+
   match self {
     :short(bytes) => into[..short_size].copy_from(bytes)
     :long(bytes) => into[..record_size].copy_from(bytes.value)
@@ -173,6 +241,7 @@ pub inline fn Record.encode(self, edit into: [u8]) {
 // Returns none if the bytes are no record, or point outside their chunk or their disk.
 pub inline fn Record.decode(bytes: [u8], within: Layout) -> Record? {
   require bytes.size == record_size
+  claim if result is some(found) { found.is_stored_as(bytes) and found.stays_inside(within) }
 
   if bytes[0] == free_tag { return Record.free() }
   if not is_valid(bytes, within) { return none }
@@ -181,6 +250,17 @@ pub inline fn Record.decode(bytes: [u8], within: Layout) -> Record? {
   decoded.front().copy_from(bytes[..short_size])
   if edit decoded is :long(long) { long.value.copy_from(bytes) }
   decoded
+}
+
+// Its pointers lead to slots that the disk has.
+pub spec fn Record.stays_inside(self, within: Layout) -> Bool {
+  is_slot(@previous(), within) and is_slot(@next(), within) and is_slot(@address(head_at), within)
+}
+
+spec fn is_slot(pointer: Address?, within: Layout) -> Bool {
+  if pointer is some(to) {
+    to.chunk < within.chunk_count and to.slot < within.shape.records
+  }
 }
 
 inline fn is_valid(bytes: [u8], within: Layout) -> Bool {
@@ -240,7 +320,7 @@ inline fn size_of(bytes: [u8]) -> Size {
   match bytes[0] {
     record.name_tag => text_at + Int(bytes[text_size_at])
     record.file_tag => runs_at + Int(bytes[run_count_at]) * 8
-    else => next_at + 6
+    else => body_at
   }
 }
 
@@ -265,6 +345,8 @@ inline fn Record.address(self, at: Size) -> Address? {
 }
 
 inline fn Record.set_address(edit self, at: Size, address: Address?) {
+  claim @address(at) == address and @differs_only_in(old self, at, at + 6)
+
   @front().store_le32(at, if address is some(to) { u32(to.chunk + 1) } else { 0 })
   @front().store_le16(at + 4, address?.slot else 0)
 }
@@ -297,3 +379,21 @@ pub fn Record.is_attached(self, at: Address) -> Bool {
 
 // Returns how many blocks it takes to hold this many bytes.
 pub fn blocks_for(bytes: Size) -> Size { bytes.ceil_div(block_size) }
+
+// A record's fields are all in the bytes that it uses.
+pub proof fn matching_records_read_the_same(a: Record, b: Record, index: Size) {
+  require a.matches(b)
+  claim a.front()[0] == b.front()[0] and a.address(head_at) == b.address(head_at)
+  claim a.previous() == b.previous() and a.next() == b.next()
+  claim if a.is_name() { a.directory_slot() == b.directory_slot() }
+  claim if a.is_name() and a.text() returns left and b.text() returns right { left == right }
+  claim if a.is_file() { a.run_count() == b.run_count() }
+  claim if a.is_file() and a.start() returns left and b.start() returns right { left == right }
+  claim if a.is_file() and a.end() returns left and b.end() returns right { left == right }
+  claim if a.is_file()
+      and index < a.run_count()
+      and a.run(index) returns left
+      and b.run(index) returns right {
+    left == right
+  }
+}

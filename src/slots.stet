@@ -14,8 +14,17 @@ import ./sealed { Block }
 const new_at = 8
 const old_at = new_at + record_size
 
+spec fn holds(block: [u8], commit: Size, before: Record, after: Record) -> Bool {
+  block.size == block_size
+    and block.load_le64(0) == commit
+    and (every at in 0..record_size { block[new_at + at] == after.byte(at) })
+    and (every at in 0..record_size { block[old_at + at] == before.byte(at) })
+}
+
 // Returns a slot that holds `before` until the given commit, and `after` from then on.
 pub fn encode(commit: Size, before: Record, after: Record) -> Block {
+  claim holds(result, commit, before, after) and sealed.is_intact(result)
+
   var block = sealed.blank
   lay_out(commit, before, after, edit block)
   sealed.seal(edit block)
@@ -25,6 +34,7 @@ pub fn encode(commit: Size, before: Record, after: Record) -> Block {
 // Fills in a blank block as `encode` does, apart from its checksum.
 pub inline fn lay_out(commit: Size, before: Record, after: Record, edit block: [u8]) {
   require block.size == block_size
+  claim if old block == sealed.blank { holds(block, commit, before, after) }
 
   block.store_le64(0, u64(commit))
   after.encode(edit block[new_at..])
@@ -40,4 +50,19 @@ pub fn decode(block: [u8], commits: Size, within: Layout, chunk: Chunk) -> Recor
   if not sealed.is_intact(block) { fail Problem.damaged_chunk(chunk) }
   at = if is_committed(block, commits) { new_at } else { old_at }
   Record.decode(block[at..at + record_size], within) else fail Problem.damaged_chunk(chunk)
+}
+
+// If a slot reads back at all, it's as the old record until its commit, and then as the new one.
+pub proof fn changes_at_its_commit(
+  commit: Size,
+  before: Record,
+  after: Record,
+  commits: Size,
+  within: Layout,
+  chunk: Chunk,
+) {
+  spec expected = if commit <= commits { after } else { before }
+  claim if decode(encode(commit, before, after), commits, within, chunk) returns found {
+    found.is_free() == expected.is_free() and (found.is_free() or found.matches(expected))
+  }
 }
