@@ -170,7 +170,7 @@ pub fn Directories.unlink(
 ) {
   edit listing = @listing(directory)
   listing.names.remove(name, at)
-  store.cache.indexed_names -= 1
+  store.cache.count_names(-1)
   store.remove(at)
 
   search = listing.search_parts(at.chunk)
@@ -237,7 +237,7 @@ fn Listing.read_part(edit self, edit store: Store, edit finder: NameFinder, at: 
     }
   })
 
-  store.cache.indexed_names += name_count
+  store.cache.count_names(name_count)
   @parts.add(key_of(at.chunk), Part { slot: at.slot, name_count }.value())
 }
 
@@ -291,7 +291,7 @@ fn Listing.add_name(edit self, edit store: Store, chunk: Chunk, name: Name, head
   }
 
   @names.add(name, store.add_before(head, chunk, Record.name(part.slot, name.text)))
-  store.cache.indexed_names += 1
+  store.cache.count_names(1)
   part.name_count += 1
   if search.value is none {
     @parts.add(key_of(chunk), part.value())

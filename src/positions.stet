@@ -11,6 +11,13 @@ pub type Positions {
   high: Map<Size, Size> = Map(),
   pub readonly size: Size = 0,
 }
+  // No two keys share a position.
+  claim every key: Size {
+    if @get(key) is some(position) { position < @size }
+  }
+  claim every a: Size {
+    every b: Size { a == b or @get(a) is none or @get(a) != @get(b) }
+  }
 
 pub fn Positions.new() -> Positions {
   claim result.size == 0 and every key: Size { result.get(key) is none }

@@ -72,7 +72,13 @@ spec fn Record.differs_only_in(self, before: Record, from: Int, end: Int) -> Boo
 
 // The two agree in each byte that's in use.
 pub spec fn Record.matches(self, other: Record) -> Bool {
-  every at in 0..size_of(@front()) { @byte(at) == other.byte(at) }
+  used = match @byte(0) {
+    record.name_tag => text_at + @byte(text_size_at)
+    record.file_tag => runs_at + @byte(run_count_at) * 8
+    else => body_at
+  }
+
+  every at in 0..used { @byte(at) == other.byte(at) }
 }
 
 // The bytes that the record uses are these ones.

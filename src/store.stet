@@ -63,7 +63,7 @@ pub fn Store.new(take opened: Chunks) -> Store {
 // only lends it to be read: an edit that isn't made through `change` would never be synced.
 pub inline fn Store.get(edit self, at: Address) -> edit Record fails Problem {
   position = @position(at)
-  @cache.records[position]
+  @cache.record(position)
 }
 
 // Returns a record that an index says is a name. It may have been read again since it was indexed.
@@ -76,7 +76,8 @@ pub inline fn Store.get_name(edit self, at: Address) -> edit Record fails Proble
 pub inline fn Store.change(edit self, at: Address) -> edit Record fails Problem {
   position = @position(at)
   @note_changed(at.chunk)
-  @cache.change(at, position)
+  @cache.note_change(at, position)
+  @cache.record(position)
 }
 
 pub inline fn Store.change_map(edit self, chunk: Chunk) -> edit FreeMap fails Problem {
@@ -93,7 +94,8 @@ pub inline fn Store.change_part<R: Plain>(
   position = @position(at)
   @note_changed(at.chunk)
   map_position = @map_position(at.chunk)
-  work(edit @cache.change(at, position), edit @maps[map_position].map)
+  @cache.note_change(at, position)
+  work(edit @cache.record(position), edit @maps[map_position].map)
 }
 
 pub fn Store.room(edit self, chunk: Chunk) -> Room {
@@ -155,7 +157,7 @@ pub inline fn Store.previous(edit self, at: Address) -> Address? {
 // Starts a chain, in a chunk that has a free slot.
 pub fn Store.add_head(edit self, chunk: Chunk, take added: Record) -> Address {
   (head, position) = @take_slot(chunk)
-  edit kept = @cache.change(head, position)
+  edit kept = @cache.record(position)
   kept = added
   kept.set_chain(head, none, none)
   head
@@ -265,7 +267,7 @@ inline fn Store.add_joined(
   next: Address?,
 ) -> Address {
   (at, position) = @take_slot(chunk)
-  edit kept = @cache.change(at, position)
+  edit kept = @cache.record(position)
   kept = added
   kept.set_chain(head, previous, next)
   if previous is some(left) { @change(left).set_next(at) }
@@ -273,7 +275,7 @@ inline fn Store.add_joined(
   at
 }
 
-// Returns a free slot, and its position in the cache.
+// Returns a free slot, and its position in the cache, where it has been noted as changed.
 fn Store.take_slot(edit self, chunk: Chunk) -> (Address, Size) {
   at = Address { chunk, slot: @change_map(chunk).take_slot() }
   position = @cache.make_place(at)
@@ -283,6 +285,7 @@ fn Store.take_slot(edit self, chunk: Chunk) -> (Address, Size) {
     and (@cache.is_changed(position) or read_slot(@chunks, at).is_free())
   if not is_free { fail Problem.damaged_chunk(chunk) }
 
+  @cache.note_change(at, position)
   (at, position)
 }
 
@@ -300,9 +303,17 @@ fn Store.verify_join(edit self, left_at: Address, right_at: Address) {
 }
 
 // Returns a record's position in the cache, which is good until another record is loaded.
-inline fn Store.position(edit self, at: Address) -> Size { @cache.find(at) else @load_record(at) }
+inline fn Store.position(edit self, at: Address) -> Size {
+  claim if succeeds { @cache.position_of(@cache.number_of(at)) == result }
+
+  @cache.find(at) else @load_record(at)
+}
 
 fn Store.load_record(edit self, at: Address) -> Size {
+  // Loading one record never loses another's change.
+  claim @cache.keeps_changes(old @cache)
+  claim if succeeds { @cache.position_of(@cache.number_of(at)) == result }
+
   var block = sealed.blank
   @chunks.read(at.chunk, at.slot, edit block)
   position = @cache.make_place(at)
@@ -311,10 +322,15 @@ fn Store.load_record(edit self, at: Address) -> Size {
 }
 
 inline fn Store.keep_loaded(edit self, at: Address, position: Size, block: [u8]) {
+  claim @cache.keeps_changes(old @cache)
+  claim every number: Size {
+    @cache.position_of(number) == (old @cache).position_of(number)
+  }
+
   loaded = slots.decode(block, @chunks.commits, @chunks.layout, at.chunk)
   has_been_removed = @cache.is_changed(position)
   if loaded.is_free() or has_been_removed { fail Problem.damaged_chunk(at.chunk) }
-  @cache.records[position] = loaded
+  @cache.record(position) = loaded
 }
 
 // Searching a chunk is no reason to keep its map.
