@@ -6,6 +6,7 @@ pub module
 import ./device { Device }
 import ./src/checker
 import ./src/chunks { Chunks }
+import ./src/directories { Directories }
 import ./src/disk { Disk }
 import ./src/layout
 import ./src/problem
@@ -33,6 +34,9 @@ pub const max_chunks = layout.max_chunks
 claim never uses Device.write except [Disk.write]
 claim never uses Disk.write except [Chunks.write, Chunks.mark_dirty, Chunks.commit]
 claim never uses Device.erase except [Volume.format]
+
+// These two are the ones that claim to keep the cache of paths fresh.
+claim never uses Directories.unlink except [Tree.rename, Tree.remove_at]
 
 // A mounted file system. Make every call on it with the same Device, and mount that only once at a
 // time. After a crash, drop the Volume and mount again.

@@ -1,6 +1,5 @@
 import random
 import ./device { SimulatedDisk, block_size }
-import ./src/directories { Directories }
 import ./src/name_finder { NameFinder }
 import ./src/record_cache { RecordCache }
 import ./tests/model { Call, Model, apply, picture_of }

@@ -63,6 +63,13 @@ pub inline fn Directories.open(edit self, edit store: Store, head: Address) -> D
 // Returns the directory that a path was last noted to lead to. `name` is about to be looked up in
 // it.
 pub inline fn Directories.open_by_path(edit self, path: [u8], name: Name) -> Directory? {
+  // Another path with the same hash is never taken for this one.
+  claim if result is some(directory) {
+    @listings.get(directory) is some(some(found))
+      and found.path == path
+      and not (old self).knows_no_path()
+  }
+
   search = @by_path.search(Name(path).key, value => {
     @listings.prefetch(value - 1)
     listing = @listing(value - 1)
@@ -83,6 +90,8 @@ pub fn Directories.note_path(edit self, directory: Directory, path: [u8]) {
 
 // This has to be called whenever a directory loses its name.
 pub fn Directories.forget_paths(edit self) { @by_path = Cells() }
+
+pub spec fn Directories.knows_no_path(self) -> Bool { @by_path.size == 0 }
 
 // Starts to fetch from memory all that a new name in a chunk will change.
 pub inline fn Directories.prefetch(self, store: Store, directory: Directory, chunk: Chunk) {
@@ -305,8 +314,17 @@ fn Listing.add_name(edit self, edit store: Store, chunk: Chunk, name: Name, head
 // Multiplying by an odd number spreads the keys, and no two chunks get the same one.
 inline fn key_of(chunk: Chunk) -> Key { chunk * 0x9e_3779 % (1 << 24) }
 
-inline fn Part.value(self) -> Value { ((@name_count + 1) << 16) + @slot }
+inline fn Part.value(self) -> Value {
+  claim part_of(result) == self
+
+  ((@name_count + 1) << 16) + @slot
+}
 
 inline fn part_of(value: Value) -> Part {
   Part { slot: u16(value & 0xffff), name_count: (value >> 16) - 1 }
+}
+
+// `search_parts` trusts a key alone.
+pub proof fn chunks_have_their_own_keys(a: Chunk, b: Chunk) {
+  claim a == b or key_of(a) != key_of(b)
 }

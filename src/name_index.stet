@@ -27,15 +27,22 @@ pub inline fn Name.new(text: [u8]) -> Name {
 }
 
 pub inline fn NameIndex.find(edit self, edit store: Store, name: Name) -> Address? {
+  // Another name with the same hash is never taken for this one.
+  claim if succeeds and old @by_text is none and result is some(at) {
+    has_text(_, at, name.text) returned true
+  }
+
   if @by_text is some(map) { return map.value.get(name.text) }
 
-  search = @hashed.search(name.key, value => {
-    store.cache.prefetch(address_of(value))
-    store.get_name(address_of(value)).text() == name.text
-  })
+  search = @hashed.search(name.key, value => has_text(edit store, address_of(value), name.text))
 
   if search.passed > longest_search { @stop_hashing(edit store) }
   address_of(try search.value)
+}
+
+inline fn has_text(edit store: Store, at: Address, text: [u8]) -> Bool {
+  store.cache.prefetch(at)
+  store.get_name(at).text() == text
 }
 
 pub inline fn NameIndex.prefetch(self, name: Name) { @hashed.prefetch(name.key) }
@@ -84,7 +91,11 @@ inline fn mix(word: u64) -> u64 {
   ((word *% 0x9e37_79b9_7f4a_7c15) ^ word.mul_high(0x9e37_79b9_7f4a_7c15)) *% 0xd6e8_feb8_6659_fd93
 }
 
-inline fn value_of(at: Address) -> Value { ((at.chunk + 1) << 16) + at.slot }
+inline fn value_of(at: Address) -> Value {
+  claim address_of(result) == at
+
+  ((at.chunk + 1) << 16) + at.slot
+}
 
 inline fn address_of(value: Value) -> Address {
   Address { chunk: (value >> 16) - 1, slot: u16(value & 0xffff) }

@@ -84,6 +84,10 @@ pub fn Tree.remove(edit self, path: Str) {
 }
 
 pub fn Tree.rename(edit self, from: Str, to: Str) {
+  claim before Directories.unlink(directories, _, _, _, at) {
+    leaves_no_stale_path(directories, at)
+  }
+
   source = @place(from)
   moved = @entry(source)
   target = @place(to)
@@ -119,6 +123,10 @@ fn Tree.verify_same_kind(edit self, moved: Address, replaced: Address) {
 
 // Removes a name, and with the last name the file itself.
 fn Tree.remove_at(edit self, place: Place) {
+  claim before Directories.unlink(directories, _, _, _, at) {
+    leaves_no_stale_path(directories, at)
+  }
+
   Entry { name, head } = @entry(place)
   if @is_directory(head) {
     directory = @directories.open(edit @store, head)
@@ -133,6 +141,14 @@ fn Tree.remove_at(edit self, place: Place) {
   for part in reverse parts { @store.remove(part) }
   @directories.forget(@store, head)
   @files.forget(head)
+}
+
+// The name that's about to go is a file's, or else the cache of paths is empty.
+spec fn leaves_no_stale_path(directories: Directories, name: Address) -> Bool {
+  directories.knows_no_path()
+    or any Tree.entry(_, _) returned found {
+      found.name == name and Tree.is_directory(head: found.head) returned false
+    }
 }
 
 fn Tree.parts(edit self, head: Address) -> List<Address> {
