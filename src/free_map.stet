@@ -87,18 +87,37 @@ pub fn FreeMap.decode(shape: Shape, blocks: [u8]) -> FreeMap? {
 // Works out a chunk's free map from the record in each slot. Returns none if two of them claim one
 // block.
 pub fn FreeMap.of_records(shape: Shape, records: [Record]) -> FreeMap? {
+  // No block that a file lists is left free for another.
+  claim if result is some(map) {
+    every counted in records { map.covers_runs(counted, record.max_runs) }
+  }
+
   var map = FreeMap(shape)
   for slot, counted in records {
+    invariant every earlier in records[..slot] { map.covers_runs(earlier, record.max_runs) }
+
     if counted.is_free() { continue }
     _ = map.take_at(slot, 1)
     if not counted.is_file() { continue }
     for index in 0..counted.run_count() {
+      invariant every earlier in records[..slot] { map.covers_runs(earlier, record.max_runs) }
+      invariant map.covers_runs(counted, index)
+
       run = counted.run(index)
       if map.take_at(run.first, run.count) < run.count { return none }
     }
   }
 
   map
+}
+
+// If the record is a file's, each block of its first `count` runs is used.
+pub spec fn FreeMap.covers_runs(self, listed: Record, count: Int) -> Bool {
+  not listed.is_file() or every index in 0..min(count, listed.run_count()) {
+    if listed.run(index) returns run {
+      every block in run.first..run.first + run.count { @is_used(block) }
+    }
+  }
 }
 
 fn FreeMap.of_words(shape: Shape, take words: List<u64>) -> FreeMap {

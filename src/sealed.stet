@@ -24,6 +24,17 @@ pub fn is_intact(block: [u8]) -> Bool {
   block == blank or block.load_le32(payload_size) == crc.crc32c(0, block[..payload_size])
 }
 
+pub fn has_blank(blocks: [u8]) -> Bool {
+  claim result
+    == any at in 0..blocks.size / block_size { blocks[at * block_size..][..block_size] == blank }
+
+  for at in 0..blocks.size / block_size {
+    if blocks[at * block_size..][..block_size] == blank { return true }
+  }
+
+  false
+}
+
 // Returns whether a block from the disk is intact, and has the payload of `expected`.
 pub fn holds_the_same(stored: [u8], expected: Block) -> Bool {
   is_intact(stored) and stored[..payload_size] == expected[..payload_size]

@@ -390,14 +390,28 @@ fn Store.forget_unchanged_maps(edit self) {
 fn read_map(disk: Chunks, chunk: Chunk) -> CachedMap {
   claim if succeeds { result.chunk == chunk }
 
+  // A map with a block of zeros is only used once the records have borne it out.
+  claim if succeeds {
+    (any read_map_blocks(_, _) returned blocks { not sealed.has_blank(blocks) })
+      or is_rebuilt(result.map)
+  }
+
   blocks = read_map_blocks(disk, chunk)
   map = FreeMap.decode(disk.layout.shape, blocks) else fail Problem.damaged_chunk(chunk)
-  has_blanks = blocks.chunks(block_size).any(block => block == sealed.blank)
+  has_blanks = sealed.has_blank(blocks)
   if has_blanks and not agrees_with_records(disk, chunk, map) { fail Problem.damaged_chunk(chunk) }
   CachedMap { chunk, map, has_blanks }
 }
 
+spec fn is_rebuilt(map: FreeMap) -> Bool {
+  any FreeMap.of_records(_, _) returned found {
+    found is some(rebuilt) and every block: Int { map.is_used(block) == rebuilt.is_used(block) }
+  }
+}
+
 fn agrees_with_records(disk: Chunks, chunk: Chunk, map: FreeMap) -> Bool {
+  claim if succeeds and result { is_rebuilt(map) }
+
   shape = disk.layout.shape
   var records = List<Record>(), blocks = [u8(0); slots_per_batch * block_size]
   for first in 0..shape.records by slots_per_batch {
