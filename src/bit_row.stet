@@ -24,8 +24,6 @@ pub fn count_clear(a: [u64], b: [u64], from: Size, end: Size) -> Int {
 
   var count = 0, bit: Int = from
   while bit < end {
-    invariant from <= bit <= max(from, end) and count == clear_bits(a, b, from, bit)
-
     width = min(64 - bit % 64, end - bit)
     count += (~(a[bit / 64] | b[bit / 64]) & mask(bit % 64, width)).count_ones()
     proof word_counts(a, b, bit, width)
@@ -49,13 +47,6 @@ pub inline fn fill(edit words: [u64], from: Size, end: Size, value: Bool) {
   var bit: Int = from
   while bit < end {
     invariant from <= bit <= max(from, end)
-    invariant every index in 0..words.size {
-      from / 64 <= index and index * 64 < end or words[index] == (old words)[index]
-    }
-
-    invariant every other: Int {
-      is_set(words, other) == if from <= other < bit { value } else { is_set(old words, other) }
-    }
 
     width = min(64 - bit % 64, end - bit)
     words[bit / 64] = filled(words[bit / 64], bit % 64, width, value)
@@ -75,7 +66,6 @@ pub fn first_set(a: [u64], b: [u64], from: Size, end: Size) -> Size {
       and every passed in from..bit { not is_set(a, passed) and not is_set(b, passed) }
 
     (x, y) = (a[bit / 64], b[bit / 64])
-    prove every k in 0..64 { has_bit(x | y, k) == (has_bit(x, k) or has_bit(y, k)) }
     found = first_in_word(x | y, bit % 64)
     if found < 64 { return min(bit - bit % 64 + found, end) }
     bit += 64 - bit % 64
@@ -95,7 +85,6 @@ pub fn first_clear(a: [u64], b: [u64], from: Size, end: Size) -> Size {
     invariant from <= bit and every passed in from..bit { is_set(a, passed) or is_set(b, passed) }
 
     (x, y) = (a[bit / 64], b[bit / 64])
-    prove every k in 0..64 { has_bit(~(x | y), k) == not (has_bit(x, k) or has_bit(y, k)) }
     found = first_in_word(~(x | y), bit % 64)
     if found < 64 { return min(bit - bit % 64 + found, end) }
     bit += 64 - bit % 64
@@ -185,11 +174,6 @@ pub proof fn counts_follow_run(
         == clear_bits(was, other, from, end) - clear_bits(was, other, first, last)
   }
 
-  if last <= from or end <= first {
-    same_counts(now, now, was, was, from, end)
-    same_counts(now, other, was, other, from, end)
-  }
-
   if from <= first and last <= end {
     same_around(now, now, was, was, from, first, last, end)
     same_around(now, other, was, other, from, first, last, end)
@@ -214,7 +198,10 @@ proof fn same_around(
   claim clear_bits(a, b, from, end) - clear_bits(a, b, first, last)
     == clear_bits(c, d, from, end) - clear_bits(c, d, first, last)
 
+  // The bits before the run count the same.
   same_counts(a, b, c, d, from, first)
+
+  // So do those after it.
   same_counts(a, b, c, d, last, end)
   counts_add_up(a, b, from, first, end)
   counts_add_up(a, b, first, last, end)

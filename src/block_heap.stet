@@ -166,7 +166,6 @@ inline fn pack(block: [u8], mask: u64, edit into: [u8]) {
   require block.size == block_size and into.size == 8 + mask.count_ones() * 8
   claim into.load_le64(0) == mask and has_words(into, block, mask, words_per_block)
 
-  proof counts_ones(mask, 64)
   into.store_le64(0, mask)
   if is_prefix(mask) {
     proof prefix_has_no_gaps(mask)
@@ -250,37 +249,13 @@ proof fn takes_lowest(rest: u64, mask: u64, passed: Int) {
     if passed <= index < lowest { not has_bit(mask, index) }
   } by bits
 
-  prove every index in passed..=lowest { bits_below(mask, index) == bits_below(mask, passed) }
-  prove every index in 0..lowest { bits_below(mask, index + 1) <= bits_below(mask, lowest) } by {
-    never_falls(mask, index + 1, lowest)
-  }
-}
-
-proof fn never_falls(mask: u64, earlier: Int, later: Int) {
-  require earlier <= later
-  claim bits_below(mask, earlier) <= bits_below(mask, later)
-}
-
-proof fn counts_ones(mask: u64, count: Int) {
-  require 1 <= count <= 64
-  decreases count
-  claim (mask <<% (64 - count)).count_ones() == bits_below(mask, count)
-
-  prove (mask <<% (64 - count)).count_ones()
-      == Int(has_bit(mask, count - 1))
-        + if count == 1 { 0 } else { (mask <<% (65 - count)).count_ones() } by {
-    cases count
-  }
-
-  if count > 1 { counts_ones(mask, count - 1) }
+  prove every index in 0..lowest { bits_below(mask, index + 1) <= bits_below(mask, lowest) }
 }
 
 proof fn prefix_has_no_gaps(mask: u64) {
   require is_prefix(mask)
   claim every index in 0..64 { has_bit(mask, index) == (index < mask.count_ones()) }
   claim every index in 0..=mask.count_ones() { bits_below(mask, index) == index }
-
-  prove every index in 0..64 { has_bit(mask, index) == (index < mask.count_ones()) } by bits
 }
 
 // Returns whether all of a block's zeros are at its end, as in the last block of a file.

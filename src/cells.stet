@@ -119,16 +119,10 @@ pub fn Cells.remove(edit self, at: Size) {
 
   size = @cells.size
   spec free = @cells.find(0) else 0
-  spec removed = @cells[at]
-  prove free < size and @cells[free] == 0
   var gap = at, next = after(at, size)
   while @cells[next] != 0 {
     invariant @cells.size == size and gap < size and next < size and gap != next
     invariant @cells[gap] != 0 and @cells[free] == 0 and is_searchable(@cells)
-    invariant every cell: u64 {
-      @cells.count_of(cell) - Int(cell == @cells[gap])
-        == (old @cells).count_of(cell) - Int(cell == removed)
-    }
 
     // The entries that stayed where they were don't need the gap.
     invariant every stayed in 0..size {
@@ -166,7 +160,6 @@ fn Cells.grow(edit self) {
 
   var grown = List.filled(max(2 * @cells.size, 4), u64(0))
   for done, cell in @cells {
-    invariant grown.size == max(2 * @cells.size, 4) and is_searchable(grown)
     invariant grown.size - grown.count_of(0) == done - @cells[..done].count_of(0)
     invariant every other: u64 {
       other == 0 or grown.count_of(other) == @cells[..done].count_of(other)
@@ -190,7 +183,6 @@ inline fn put(edit cells: [u64], cell: u64) {
 
   var at = home_of(key_of(cell), cells.size)
   while cells[at] != 0 {
-    invariant at < cells.size
     invariant every before in 0..cells.size {
       if is_on_the_way(cells.size, key_of(cell), at, before) { cells[before] != 0 }
     }

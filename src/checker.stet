@@ -56,8 +56,6 @@ pub fn recover(edit disk: Chunks) -> Recovery {
   dirty_chunks = disk.dirty.keys()
   var far_ends_read = 0, blocks_repaired = 0
   for done, chunk in dirty_chunks {
-    invariant every checked in dirty_chunks[..done] { inspect(chunk: checked) returned _ }
-    invariant disk.layout == old disk.layout
     invariant read_record_blocks.calls.size <= done and read_map_blocks.calls.size <= done
     invariant read_slot.calls.size == far_ends_read and far_ends_read <= done * most_far_ends
 

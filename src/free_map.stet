@@ -94,8 +94,6 @@ pub fn FreeMap.of_records(shape: Shape, records: [Record]) -> FreeMap? {
 
   var map = FreeMap(shape)
   for slot, counted in records {
-    invariant every earlier in records[..slot] { map.covers_runs(earlier, record.max_runs) }
-
     if counted.is_free() { continue }
     _ = map.take_at(slot, 1)
     if not counted.is_file() { continue }
@@ -159,6 +157,8 @@ pub fn FreeMap.note_commit(edit self) {
   var number = first_set(@touched, @touched, 0, count)
   while number < count {
     invariant @committed.size == @used.size
+
+    // Only the touched blocks that are still to come can differ.
     invariant every index in 0..@used.size {
       (index / words_per_block >= number and is_set(@touched, index / words_per_block))
         or @used[index] == @committed[index]
@@ -168,7 +168,6 @@ pub fn FreeMap.note_commit(edit self) {
     number = first_set(@touched, @touched, number + 1, count)
   }
 
-  prove @committed == @used
   @touched.fill(0)
   @room.blocks += replace(edit @held_blocks, 0)
 }
@@ -267,7 +266,6 @@ pub fn FreeMap.release_run(edit self, run: Run) {
   freed = count_clear(@used, @committed, run.first, run.end()) - free_before
   @room.blocks += freed
   @held_blocks += released - freed
-  proof counts_follow_run(old @used, @used, @committed, run, 0, @shape.records)
   proof counts_follow_run(old @used, @used, @committed, run, @shape.records, @shape.mapped_blocks())
 }
 

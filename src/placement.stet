@@ -23,8 +23,6 @@ pub fn choose(edit store: Store, preferred: [Chunk], need_in: fn(Chunk) -> Room)
   chunk_count = store.chunks.layout.chunk_count
   var best: Chunk? = none, most_blocks = -1, looks_left = patience
   for step in 0..preferred.size + chunk_count {
-    invariant store.keeps_changed_maps(old store)
-
     is_preferred = step < preferred.size
     chunk: Chunk = if is_preferred {
       preferred[step]

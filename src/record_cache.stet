@@ -143,7 +143,6 @@ pub fn RecordCache.drop_undone_changes(edit self) {
   claim @changes == (old @changes).filter(change => not is_undone(change, @records))
 
   for done, change in @changes {
-    invariant @changed_slots.size == @pages.size
     invariant every position: Size {
       if is_set(@changed_slots, position) { is_set(old @changed_slots, position) }
     }
@@ -157,13 +156,7 @@ pub fn RecordCache.drop_undone_changes(edit self) {
     }
   }
 
-  spec listed = @changes
   @changes.retain(change => is_changed_in(@changed_slots, change.position))
-  proof filter_same(
-    listed,
-    change => is_changed_in(@changed_slots, change.position),
-    change => not is_undone(change, @records),
-  )
 }
 
 spec fn is_undone(change: Change, records: [Record]) -> Bool {

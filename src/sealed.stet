@@ -61,11 +61,6 @@ pub fn set_bits(bytes: [u8]) -> List<Size> {
 
   var bits = List<Size>()
   for at, byte in bytes {
-    invariant every bit: Size { bits.has(bit) == (bit < at * 8 and has_bit(bytes, bit)) }
-    invariant every later in 0..bits.size {
-      every earlier in 0..later { bits[earlier] < bits[later] }
-    }
-
     var rest = byte
     spec var passed = 0
     while rest != 0 {
@@ -83,7 +78,6 @@ pub fn set_bits(bytes: [u8]) -> List<Size> {
         if passed <= k <= lowest { (((byte >> k) & 1) == 1) == (k == lowest) }
       } by bits
 
-      prove (rest & (rest - 1)) == (u32(byte) >> (lowest + 1)) << (lowest + 1) by bits
       spec passed = lowest + 1
       bits.push(at * 8 + rest.trailing_zeros())
       rest &= rest - 1
