@@ -64,16 +64,42 @@ These times are from bench/main.stet, after a crash with three dirty chunks. `ch
 | 1 TiB | 1,000,000 | 12,396 | about 3 ms |
 
 ## What's proved
-- Nothing is written in a chunk until it has been marked dirty, and marking a clean chunk writes its flag and flushes it. That the flag then stays set until the commit, and that a mount finds it, is only tested.
+The proofs about crashes assume a device that writes each 512-byte block whole or not at all, and honors a flush. src/disk.stet states that. A proof says nothing about a call that panics, and none of these says that a call succeeds.
+
+**Dirty flags**
+- Apart from a format's erase, nothing is written in a chunk until no crash could lose its flag. That covers both the flag and the root block's bit that makes it count.
+- The flag stays that safe until a commit writes the root block, wherever a call fails. The commit first flushes all that was written, and leaves no flag set.
+- Marking or writing one chunk never flags another, even by reviving an old flag.
+- A mount that succeeds has found exactly the flagged chunks.
 - A read or a write for one chunk stays inside it, and chunks don't overlap.
-- Given the list of dirty chunks, recovery repairs only those. In any other chunk it reads only single blocks that their records point to. Reading that list from the flags, and the pointers from a record's bytes, is only tested.
-- A growing file carries on in another chunk only after its own chunk's free map has reported no free block or no free record. That the map's counts are right is only tested.
+
+**Recovery**
+- It checks every dirty chunk before it clears the flags, and repairs no other. In any other chunk it reads only single blocks that the dirty chunks' records point to. That its repairs are the right ones is only tested.
+- A mount that succeeds reads at most the root block, and for each dirty chunk one block of flags, its records, its map and its far ends. There are at most two far ends for each record, and the disk's size plays no part. Time itself is only measured.
+- A slot that reads back at all is its old record until its commit, and its new one from then on. That a sync gives each slot the right commit and records is only tested.
+
+**Room**
+- A growing file carries on in another chunk only if, at that moment, its own has no unused block, or has no free record while the file's own is full of runs. Blocks freed since the last sync count as unused. Finding the file's last part is only tested.
+- A free map's counts are those of its bits. It never gives out a slot that it has as used, or a data block that's used or was at the last commit. That its bits go on matching the files, and reach the disk, is only tested.
+- A map with a block of zeros is used only if it has the same bits as one rebuilt from the chunk's records. That's checked each time such a map is read. The rebuilt map is proved to mark every block that those records list.
+
+**The tuned parts**
+
+| Part | Proved | Only tested |
+|-|-|-|
+| Packed records | A pointer, name, size or run reads back as it was set, and setting it leaves the other fields alone. A decoded record points only to slots that the disk has | That a valid record is never refused |
+| Hash table | Adding, removing and growing lose no entry and make up none, and a search offers every entry with its key until one is accepted | That a directory's table has exactly its names, and the Map that takes over when they collide |
+| Names and paths | A match by hash is confirmed by comparing the text. The cache of paths is empty whenever a directory is about to lose its name | That a path is noted for the right directory, and the search of a chunk for its names |
+| Cache of records | Each noted change is listed once, and keeps its old and new records when the cache forgets. A sync drops only those that were undone | That every edit is noted first |
+| Cache of maps | Each chunk finds its own map, and loading one never loses another's changes | |
+| Simulated disk | A block reads back as it was when it has just been stored, packed or whole | That later writes leave it alone, and what a crash keeps |
 
 ## What's only tested
-- Files and directories behave as a plain model does, a refused call changes nothing, and no space is lost.
-- The package gives the same answers, and makes the same writes in the same order, as the plain version in tests/plain/, which is the code from before it was tuned. So each opens the other's disks.
+- Files and directories behave as a plain model does, a refused call changes nothing, and no space is lost. That includes caches that are made to forget all the time, and names and paths that collide.
+- The package gives the same answers, and makes the same writes in the same order, as the plain version in tests/plain/, which is the untuned code. So each opens the other's disks.
 - After a crash at any write, even in recovery, the names, sizes and bytes are as promised above, and every crossing points both ways. The tests lose random sets of the unflushed blocks.
-- Recovery reads the same number of blocks whatever the size of the disk, or of a file that ends in a dirty chunk.
-- Placement keeps crossings rare, and a damaged record or free map causes no panic or hang.
+- If one read, write or flush fails during a change, the call reports it and the volume stops until it's mounted again.
+- Wiping any one record or block of a map in a clean chunk is either reported or harmless, and a forged one causes no panic or hang.
+- Placement keeps crossings rare.
 
-Checksums and two-way pointers are checked at run time, as records are read and followed. All of this assumes a device that writes each 512-byte block whole or not at all, and honors a flush.
+Checksums and two-way pointers are checked at run time, as records are read and followed.
