@@ -86,6 +86,22 @@ test "a gap reads as zeros, whatever was there before" {
   expect volume.read("/a") == concat(["xx", List.filled(69_998, u8(0)), "y\0\0\0\0"])
 }
 
+test "a crash after a file is cut short and grown again doesn't mix the two versions" {
+  var volume = volume_with(["/a"])
+  volume.append("/a", "total: 100 sleds")
+  volume.sync()
+  volume.resize("/a", 7)
+  match each(0..3) {
+    0 => volume.append("/a", "99")
+    1 => volume.resize("/a", 16)
+    else => volume.write("/a", 9, "x")
+  }
+
+  Device.crash_keeping(_ => true)
+  volume = Volume.mount()
+  expect volume.read("/a").utf8_lossy() is "total: 100 sleds" | "total: "
+}
+
 test "writing nothing past the end doesn't grow a file" {
   var volume = volume_with(["/a"])
   volume.write("/a", 99, "")
