@@ -41,8 +41,15 @@ fn crash_and_recover(edit disk: SimulatedDisk, edit rng: Rng) -> Picture {
   }
 }
 
-// `history` begins with what was committed. A byte may differ from that only if the same file has
-// had that byte in that place since.
+// Returns each value that a byte of a file has had, from the commit until it was first cut off.
+fn values_in_place(history: [Model], id: Int, at: Size) -> List<u8> {
+  var values = List<u8>()
+  for state in history { values.push(state.contents[id].get(at) else break) }
+  values
+}
+
+// `history` begins with what was committed. A byte may differ from that only if it has been
+// overwritten since.
 fn expect_committed(found: Picture, history: [Model]) {
   committed = history[0]
   expect Set.of(found.keys()) == Set.of(committed.nodes.keys())
@@ -53,9 +60,7 @@ fn expect_committed(found: Picture, history: [Model]) {
     if bytes == committed.contents[id] { continue }
 
     expect bytes.size == committed.contents[id].size
-    for at, byte in bytes {
-      expect history.any(state => state.contents[id].get(at) == byte)
-    }
+    for at, byte in bytes { expect values_in_place(history, id, at).has(byte) }
   }
 }
 
@@ -68,18 +73,17 @@ fn is_accepted(edit volume: Volume, call: Call) -> Bool {
   true
 }
 
-test "a crash after any write leaves the volume as it was at the last commit" (seed: Int) {
-  set_time_limit(300s)
+fn crash_after_each_write(seed: Int, calls: Size, next_call: fn(Model, edit Rng) -> Call) {
   var rng = random.new(seed), plain = Model(), history: List<Model> = [Model()]
   var watched = WatchedDisk { disk: new_disk() }
   var volume = with Device = edit watched { Volume.format(shape) }
   volume.sync_after_chunks = 2 + rng.below(8)
   watched.moments.clear()
 
-  for _ in 0..120 {
+  for _ in 0..calls {
     commits_before = commits(edit watched.disk)
     before = copy plain
-    call = plain.random_call(edit rng, 4000)
+    call = next_call(plain, edit rng)
     with Device = edit watched {
       if is_accepted(edit volume, call) { plain.apply(call) }
     }
@@ -99,6 +103,19 @@ test "a crash after any write leaves the volume as it was at the last commit" (s
     var idle = copy watched.disk
     expect_committed(crash_and_recover(edit idle, edit rng), history)
   }
+}
+
+test "a crash after any write leaves the volume as it was at the last commit" (seed: Int) {
+  set_time_limit(300s)
+  crash_after_each_write(seed, 120, (plain, edit rng) => plain.random_call(edit rng, 4000))
+}
+
+test "a crash only changes the synced bytes that were overwritten" (seed: Int) {
+  set_time_limit(300s)
+  crash_after_each_write(seed, 40, (plain, edit rng) => {
+    path = "/{rng.below(2)}"
+    if plain.nodes.has(path) { model.random_edit(edit rng, path, 4000) } else { :create(path) }
+  })
 }
 
 test "a crash while formatting leaves no volume, or an empty one" (seed: Int) {

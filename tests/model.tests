@@ -151,6 +151,16 @@ pub fn Model.random_call(self, edit rng: Rng, largest: Size) -> Call {
   }
 }
 
+// Returns a sync, or a call that changes the bytes of a file.
+pub fn random_edit(edit rng: Rng, path: Str, largest: Size) -> Call {
+  match rng.below(6) {
+    0 => :write(path, random_size(edit rng, largest), rng.bytes(rng.below(700)))
+    1 | 2 => :append(path, rng.bytes(rng.below(700)))
+    3 | 4 => :resize(path, random_size(edit rng, largest))
+    else => :sync
+  }
+}
+
 // Half of these sizes are at the edge of a block, or one byte past it.
 fn random_size(edit rng: Rng, largest: Size) -> Size {
   size = rng.below(largest)
