@@ -23,7 +23,7 @@
 - Renaming one name of a file to another name of the same file does nothing, as in POSIX. A directory can't have a second name.
 - Files have no holes: a gap takes real blocks of zeros. They have no owners, permissions or times either.
 - Freed blocks aren't reused until a sync. So if there are any, a file that's about to leave its chunk syncs the earlier calls first.
-- Shrinking a file and growing it again before a sync overwrites the rest of its last block in place.
+- If synced bytes were cut off in the middle of a block, a file that grows again syncs the earlier calls first.
 - Dropping a Volume doesn't sync it.
 - If a device failure or damage cuts a change or a sync short, every later call fails with `needs_mount`. A sync that failed may still have been committed, as a whole.
 - A free map with a block of zeros is checked against its chunk's records before it's used, and is `damaged_chunk` if they disagree. So the first use of a chunk reads all of its records, and its first sync writes its whole map.

@@ -38,7 +38,7 @@ demo/ cuts the power in the middle of a sync: `stet build demo/main.stet -o tmp/
 | `sync()` | Makes everything so far safe, and every chunk clean |
 | `check_all()` | Checks the whole volume, which a crash never calls for |
 
-Calls fail with a `Problem`. A crash returns the volume to its last sync, except that bytes which were overwritten in place may be old or new. The volume also syncs by itself, between calls, once 16 chunks have changes (`sync_after_chunks`). A `SimulatedDisk` can lose power after any write (`cut_power_after`), and counts its reads and writes. NOTES.md has the finer rules.
+Calls fail with a `Problem`. A crash returns the volume to its last sync, except that bytes which were overwritten in place may be old or new. The volume also syncs by itself, between calls: once 16 chunks have changes (`sync_after_chunks`), and when a growing file needs space that was freed since the last sync. A `SimulatedDisk` can lose power after any write (`cut_power_after`), and counts its reads and writes. NOTES.md has the finer rules.
 
 ## How it works
     disk:   root block | dirty flags | chunk 0 | chunk 1 | …

@@ -30,6 +30,9 @@ pub unique type Store {
 
   // Most changes are in the same chunk as the one before.
   last_changed: Chunk? = none,
+
+  // The parts that end in a block whose later bytes a crash would bring back.
+  cut_parts: Set<Address> = Set(),
 }
   claim if @last_changed is some(chunk) { @changed.has(chunk) }
   claim is_indexed(@maps, @map_positions)
@@ -135,6 +138,21 @@ pub fn Store.has_held_blocks(self) -> Bool {
   @changed.any(chunk => @map_positions.get(chunk) is some(at) and @maps[at].map.held_blocks > 0)
 }
 
+// Notes that a file's part has been cut short.
+pub fn Store.note_cut(edit self, at: Address) {
+  end = @get(at).end()
+  if end % block_size == 0 {
+    @cut_parts.swap_remove(at)
+    return
+  }
+
+  committed = read_slot(@chunks, at)
+  if committed.is_file() and committed.end() > end { @cut_parts.add(at) }
+}
+
+// Returns whether the rest of a part's last block has to be left alone until a sync.
+pub fn Store.has_held_bytes(self, at: Address) -> Bool { @cut_parts.has(at) }
+
 // A file's data isn't cached, and goes straight to the disk.
 pub fn Store.write_data(edit self, chunk: Chunk, first: Size, blocks: [u8]) {
   @note_changed(chunk)
@@ -219,6 +237,7 @@ pub fn Store.sync(edit self) {
   }
 
   @cache.note_commit()
+  @cut_parts.clear()
   @changed.clear()
   @last_changed = none
 }

@@ -102,6 +102,19 @@ test "a crash after a file is cut short and grown again doesn't mix the two vers
   expect volume.read("/a").utf8_lossy() is "total: 100 sleds" | "total: "
 }
 
+test "growing a file only syncs a cut that left synced bytes in its last block" {
+  var volume = volume_with(["/a"])
+  volume.append("/a", noise(700))
+  volume.sync()
+  volume.append("/a", noise(100))
+  (cut_to, size_after_crash) = each((699, 699), (700, 700), (750, 700), (block_size, 700))
+  volume.resize("/a", cut_to)
+  volume.append("/a", "x")
+  Device.crash_keeping(_ => true)
+  volume = Volume.mount()
+  expect volume.read("/a") == noise(700)[..size_after_crash]
+}
+
 test "writing nothing past the end doesn't grow a file" {
   var volume = volume_with(["/a"])
   volume.write("/a", 99, "")

@@ -63,7 +63,12 @@ pub fn Files.write(edit self, edit store: Store, head: Address, offset: Size, by
 
 pub fn Files.resize(edit self, edit store: Store, head: Address, new_size: Size) {
   size = @size(edit store, head)
-  if new_size < size { @shrink(edit store, head, new_size) }
+  if new_size < size {
+    @shrink(edit store, head, new_size)
+    last = @last_part(edit store, head)
+    store.note_cut(last)
+  }
+
   if new_size > size {
     @grow(edit store, head, size, new_size)
     @write_zeros(edit store, head, size, new_size)
@@ -78,6 +83,10 @@ pub fn Files.forget(edit self, head: Address) { @index.swap_remove(head) }
 // change.
 fn Files.grow(edit self, edit store: Store, head: Address, size: Size, new_size: Size) {
   if blocks_for(new_size) > store.chunks.layout.data_blocks() { fail Problem.no_space }
+
+  // The new bytes would go where synced ones were cut off, so the cut is committed first.
+  end_part = @last_part(edit store, head)
+  if store.has_held_bytes(end_part) { store.sync() }
 
   loop {
     last = @last_part(edit store, head)

@@ -26,6 +26,9 @@ pub unique type Store {
   // What each changed slot held at the last commit.
   originals: Map<Address, Record?> = Map(),
   pub readonly changed: Set<Chunk> = Set(),
+
+  // The parts that end in a block whose later bytes a crash would bring back.
+  cut_parts: Set<Address> = Set(),
 }
 
 pub data BlockWrite { chunk: Chunk, number: Size, block: Block }
@@ -61,6 +64,17 @@ pub fn Store.used_slots(edit self, chunk: Chunk) -> List<Slot> { @map(chunk).use
 pub fn Store.has_held_blocks(self) -> Bool {
   @changed.any(chunk => @maps.get(chunk) is some(map) and map.held_blocks > 0)
 }
+
+// Notes that a file's part has been cut short.
+pub fn Store.note_cut(edit self, at: Address) {
+  @cut_parts.swap_remove(at)
+  :file(now) = @get(at).body else return
+  if now.end % block_size == 0 { return }
+  if read_slot(@chunks, at)?.body is some(:file(was)) and was.end > now.end { @cut_parts.add(at) }
+}
+
+// Returns whether the rest of a part's last block has to be left alone until a sync.
+pub fn Store.has_held_bytes(self, at: Address) -> Bool { @cut_parts.has(at) }
 
 // A file's data isn't cached, and goes straight to the disk.
 pub fn Store.write_data(edit self, chunk: Chunk, first: Size, blocks: [u8]) {
@@ -134,6 +148,7 @@ pub fn Store.sync(edit self) {
   }
 
   @originals = Map()
+  @cut_parts.clear()
   @changed.clear()
 }
 
