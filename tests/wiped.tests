@@ -68,6 +68,29 @@ test "recovery rebuilds a wiped map in a dirty chunk" {
   expect volume.read("/full") == "f".repeat(block_size).bytes and volume.read("/other") == "x".bytes
 }
 
+test "a link into a wiped chunk doesn't lead to a file that's made there later" {
+  small = Shape { records: 8, data_blocks: 4 }
+  with Device = SimulatedDisk(small.disk_blocks(3)) {
+    var volume = Volume.format(small)
+    for path in ["/p", "/q"] { volume.make_directory(path) }
+    for path in ["/f", "/p/a"] { volume.create(path) }
+    for number in 0..5 { volume.link("/p/a", "/p/{number}") }
+    volume.link("/p/a", "/far")  // The file's chunk is full, so this name is in another.
+    volume.sync()
+    expect volume.chunks_of("/far") == [1]
+    wipe(front_blocks + small.chunk_blocks(), small.chunk_blocks())
+
+    volume = Volume.mount()
+    for number in 0..4 {
+      volume.create("/q/{number}")
+      volume.append("/q/{number}", "secret")
+    }
+
+    expect volume.read("/far") fails :damaged_chunk(1)
+    expect volume.write("/far", 0, "x") fails :damaged_chunk(1)
+  }
+}
+
 // Makes random calls until one reports damage. Until then, the volume has to agree with the model.
 fn carry_on(take plain: Model, seed: Int) fails Problem {
   var rng = random.new(seed), volume = Volume.mount()
