@@ -1,7 +1,7 @@
 // Blocks that have been wiped to zeros, which is also what a block holds until it's first written.
 
 import chunkfs { Problem, Shape, Volume }
-import random
+import random { Rng }
 import chunkfs/device { Device, SimulatedDisk, block_size }
 import ./model { Model, apply, picture_of }
 
@@ -128,6 +128,80 @@ test "wiping any one record or free map is either reported or harmless" (seed: I
       with Device = edit wiped {
         wipe(front_blocks + chunk * small.chunk_blocks() + block)
         carry_on(plain, seed) catch :damaged_chunk(_) {}
+      }
+    }
+  }
+}
+
+// Adds new files and directories to a directory, until there's no room or it meets damage.
+fn fill_with_strangers(directory: Str) fails Problem {
+  var volume = Volume.mount()
+  for number in 0..Size.largest() {
+    path = "{directory}/stranger {number}"
+    if number % 3 == 0 {
+      volume.make_directory(path)
+    } else {
+      volume.create(path)
+      volume.append(path, path)
+    }
+
+    volume.sync()
+  }
+}
+
+// Returns a synced disk where many names aren't in their files' chunks, and the model of it.
+fn disk_with_far_names(small: Shape, edit rng: Rng) -> (SimulatedDisk, Model) {
+  var disk = SimulatedDisk(small.disk_blocks(8)), plain = Model()
+  with Device = edit disk {
+    var volume = Volume.format(small)
+    for step in 0..60 {
+      call = if step < 40 {
+        plain.random_call(edit rng, 600)
+      } else {
+        known = rng.choice(plain.nodes.keys()) else ""
+        if step % 2 == 0 { :link(known, "/far {step}") } else { :rename(known, "/far {step}") }
+      }
+
+      apply(edit volume, call) catch _ { continue }
+      plain.apply(call)
+    }
+
+    volume.sync()
+  }
+
+  (disk, plain)
+}
+
+// Expects a path to lead to a directory, or to a file's bytes, as it does in the model.
+fn expect_unchanged(edit volume: Volume, plain: Model, path: Str) fails Problem {
+  info = volume.info("{path}/")
+  if plain.nodes[path] is :file(id) {
+    expect info == :file(plain.contents[id].size)
+    bytes = volume.read(path)
+    expect bytes == plain.contents[id]
+  } else {
+    expect info == :directory
+  }
+}
+
+test "a path leads where it did or reports damage, once a wiped chunk is used again" (seed: Int) {
+  set_time_limit(120s)
+  var rng = random.new(seed)
+  small = Shape { records: 4 + rng.below(5), data_blocks: 8 }
+  (disk, plain) = disk_with_far_names(small, edit rng)
+  for chunk in 1..8 {
+    var wiped = copy disk
+    with Device = edit wiped {
+      wipe(front_blocks + chunk * small.chunk_blocks(), small.chunk_blocks())
+      for path, node in plain.nodes {
+        if node == :directory {
+          fill_with_strangers(path) catch :damaged_chunk(_) | :no_space {}
+        }
+      }
+
+      var volume = Volume.mount()
+      for path, _ in plain.nodes {
+        expect_unchanged(edit volume, plain, path) catch :damaged_chunk(_) {}
       }
     }
   }
