@@ -159,7 +159,8 @@ pub fn Store.write_data(edit self, chunk: Chunk, first: Size, blocks: [u8]) {
   @chunks.write(chunk, first, blocks)
 }
 
-// Follows a chain one step. Checking each step means that even a damaged chain can't loop.
+// Follows a chain one step. Checking each step means that even a damaged chain can only loop back
+// to where the walk began, and never to a head.
 pub inline fn Store.next(edit self, at: Address) -> Address? {
   next = try @get(at).next()
   @verify_join(at, next)

@@ -10,7 +10,15 @@ import ./problem { Problem }
 import ./record { Address, Record, root }
 import ./store { Store }
 
-pub unique type Tree { pub store: Store, pub directories: Directories, files: Files }
+pub unique type Tree {
+  pub store: Store,
+  pub directories: Directories,
+  files: Files,
+
+  // The names that `verify_far_name` has followed, so that a chain is only walked once. Any name
+  // that later takes one of these slots is new, and so is sound too.
+  verified_names: Set<Address> = Set(),
+}
 
 // A file comes with its size in bytes.
 pub type Info = file(Size) | directory
@@ -197,7 +205,21 @@ fn Tree.walk_to(edit self, path: Str) -> Place {
 fn Tree.find(edit self, place: Place) -> Entry? {
   entry = try @directories.find(edit @store, place.directory, place.name)
   if not @store.get(entry.head).is_head(entry.head) { fail Problem.damaged_chunk(entry.head.chunk) }
+  if entry.name.chunk != entry.head.chunk { @verify_far_name(entry) }
   entry
+}
+
+// A head doesn't point back to each of its names, and its chunk may have been wiped and used again.
+// So a name that's elsewhere has to lead into that chunk by pointers that go both ways.
+fn Tree.verify_far_name(edit self, entry: Entry) {
+  var at = entry.name, passed = List<Address>()
+  while at.chunk != entry.head.chunk and not @verified_names.has(at) {
+    passed.push(at)
+    at = @store.next(at) else fail Problem.damaged_chunk(at.chunk)
+    if at == entry.name { fail Problem.damaged_chunk(at.chunk) }
+  }
+
+  @verified_names.extend(passed)
 }
 
 fn Tree.entry(edit self, place: Place) -> Entry { @find(place) else fail Problem.not_found }

@@ -54,6 +54,20 @@ test "a file that doesn't start at its first byte is damaged" with Device = new_
   expect volume.resize("/a", 0) fails :damaged_chunk(0)
 }
 
+test "a name that's its own neighbor is damaged" with Device = new_disk() {
+  var volume = Volume.format(shape)
+  volume.create("/a")
+  for number in 0..6 { volume.link("/a", "/{number}") }  // The last is in chunk 1, at slot 1.
+  volume.sync()
+  for pointer in [15, 21] {
+    forge(slot_block(1, 1), pointer, 2)
+    forge(slot_block(1, 1), pointer + 4, 1)
+  }
+
+  volume = Volume.mount()
+  expect volume.info("/5") fails :damaged_chunk(1)
+}
+
 test "a wiped free map doesn't get a record overwritten" with Device = new_disk() {
   _ = Volume.format(shape)
   Device.write(slot_block(0, chunk_blocks - 1), [u8(0); 512])

@@ -146,6 +146,14 @@ fn Tree.place(edit self, path: Str) -> Place {
 fn Tree.find(edit self, place: Place) -> Entry? {
   entry = try @directories.find(edit @store, place.directory, place.name)
   @store.verify_head(entry.head)
+
+  // A name has to lead into its head's chunk by pointers that go both ways.
+  var at = entry.name
+  while at.chunk != entry.head.chunk {
+    at = @store.next(at) else fail Problem.damaged_chunk(at.chunk)
+    if at == entry.name { fail Problem.damaged_chunk(at.chunk) }
+  }
+
   entry
 }
 
