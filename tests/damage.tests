@@ -96,6 +96,15 @@ test "a rotted free map is reported" with Device = new_disk() {
   expect volume.create("/a") fails :damaged_chunk(0)
 }
 
+test "a volume with a damaged root block isn't taken for an empty disk" with Device = new_disk() {
+  _ = Volume.format(shape)
+  var root = [u8(0); 512]
+  Device.read(0, edit root)
+  if each(false, true) { root.fill(0) } else { root[2] ^= 1 }
+  Device.write(0, root)
+  expect Volume.mount() fails :damaged_flags
+}
+
 test "a volume with more chunks than its disk holds isn't mounted" with Device = new_disk() {
   _ = Volume.format(shape)
   forge(0, 16, watched_disk.chunk_count + 1)
