@@ -105,6 +105,43 @@ test "a volume with a damaged root block isn't taken for an empty disk" with Dev
   expect Volume.mount() fails :damaged_flags
 }
 
+test "damage to any one block never makes a volume look unformatted" (seed: Int) {
+  set_time_limit(120s)
+  var rng = random.new(seed), disk = new_disk()
+  with Device = edit disk {
+    var volume = Volume.format(shape)
+    volume.create("/a")
+    volume.resize("/a", rng.below(5000))
+    if rng.chance(0.5) { volume.sync() }
+  }
+
+  for number in 0..slot_block(2, 0) {
+    var damaged = copy disk, block = read_block(edit disk, number)
+    match rng.below(3) {
+      0 => block.fill(0)
+      1 => block = rng.bytes(512)
+      else => block[rng.below(1 << rng.below(10))] ^= u8(1) << rng.below(8)
+    }
+
+    with Device = edit damaged {
+      Device.write(number, block)
+      _ = Volume.mount() catch failure { expect failure is :damaged_flags | :damaged_chunk(_) }
+    }
+  }
+}
+
+test "a disk that never held a volume is unformatted, whatever is on it" (seed: Int) {
+  var rng = random.new(seed)
+  blocks = rng.below(5)
+  with Device = SimulatedDisk(blocks) {
+    for number in 0..blocks {
+      if rng.chance(0.5) { Device.write(number, rng.bytes(512)) }
+    }
+
+    expect Volume.mount() fails :not_formatted
+  }
+}
+
 test "a volume with more chunks than its disk holds isn't mounted" with Device = new_disk() {
   _ = Volume.format(shape)
   forge(0, 16, watched_disk.chunk_count + 1)
