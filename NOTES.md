@@ -27,5 +27,6 @@
 - Dropping a Volume doesn't sync it.
 - If a device failure or damage cuts a change or a sync short, every later call fails with `needs_mount`. A sync that failed may still have been committed, as a whole.
 - A free map with a block of zeros is checked against its chunk's records before it's used, and is `damaged_chunk` if they disagree. So the first use of a chunk reads all of its records, and its first sync writes its whole map.
+- A volume whose root block is rotted or wiped is `damaged_flags`. It only looks `not_formatted` if its second block is lost too.
 - Files' bytes have no checksums. A chunk whose records and map were all wiped to zeros looks unused, and only the records that point into it show the damage, even once it's used again.
 - A name that isn't in its file's chunk is checked against the names between them when it's first used. Damage to one of those makes it `damaged_chunk` too.

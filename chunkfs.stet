@@ -32,7 +32,7 @@ pub const max_chunks = layout.max_chunks
 
 // No write gets around the dirty flags.
 claim never uses Device.write except [Disk.write]
-claim never uses Disk.write except [Chunks.write, Chunks.mark_dirty, Chunks.commit]
+claim never uses Disk.write except [Chunks.format, Chunks.write, Chunks.mark_dirty, Chunks.commit]
 claim never uses Device.erase except [Volume.format]
 
 // These two are the ones that claim to keep the cache of paths fresh.

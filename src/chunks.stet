@@ -71,9 +71,16 @@ type Root { layout: Layout, commits: Size, search_from: Chunk }
 
 // Erases the disk. It holds no volume until the first commit.
 pub fn Chunks.format(shape: Shape) -> Chunks {
+  claim before Disk.write(_, at, blocks) { at == 0 and blocks.size == block_size }
+
   fitted = Layout.fit(shape, Device.block_count())
   Device.erase() catch _ { fail Problem.device_failed }
-  Chunks { layout: fitted }
+
+  // The root block comes before any flag, so that flags without one can only mean damage.
+  var erased = Disk()
+  erased.write(0, encode_root(Root { layout: fitted, commits: 0, search_from: 0 }, []))
+  erased.flush()
+  Chunks { layout: fitted, disk: erased }
 }
 
 // Reads the root block and the flags.
@@ -95,7 +102,7 @@ pub fn Chunks.open() -> Chunks {
   claim never uses Device.read except [Disk.read_block]
   claim before Device.read(at, into) {
     into.size == block_size
-      and (at == 0 or any decode_root(_) returned root {
+      and (at <= 1 or any decode_root(_) returned root {
         root is some(found) and at < front_blocks(found.layout.chunk_count)
       })
   }
@@ -107,7 +114,10 @@ pub fn Chunks.open() -> Chunks {
   var opened = Disk()
   opened.flush()
   root = opened.read_block(0)
-  if not root.starts_with(magic) { fail Problem.not_formatted }
+  if not root.starts_with(magic) {
+    fail if has_flag_table(edit opened) { Problem.damaged_flags } else { Problem.not_formatted }
+  }
+
   Root { layout: found, commits, search_from } = decode_root(root) else fail Problem.damaged_flags
   if commits == 0 { fail Problem.not_formatted }
   if found.shape.disk_blocks(found.chunk_count) > Device.block_count() {
@@ -142,6 +152,13 @@ pub fn Chunks.open() -> Chunks {
   }
 
   Chunks { layout: found, commits, dirty, search_from, disk: opened }
+}
+
+// Every volume has written the table's first block, since its root directory is in chunk 0.
+fn has_flag_table(edit on: Disk) -> Bool {
+  if Device.block_count() < 2 { return false }
+  flags = on.read_block(1)
+  flags != sealed.blank and sealed.is_intact(flags)
 }
 
 // Adds the chunks that are flagged in one block of the table.

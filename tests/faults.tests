@@ -122,7 +122,7 @@ test "a lookup that a failed read cut short can be made again" (seed: Int) {
 }
 
 test "a format fails if its device does" {
-  with Device = FlakyDisk { disk: SimulatedDisk(shape.disk_blocks(6)), failing: each(1..=12) } {
+  with Device = FlakyDisk { disk: SimulatedDisk(shape.disk_blocks(6)), failing: each(1..=14) } {
     expect Volume.format(shape) fails :device_failed
   }
 }

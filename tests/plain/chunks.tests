@@ -29,7 +29,12 @@ pub unique type Chunks {
 pub fn Chunks.format(shape: Shape) -> Chunks {
   fitted = Layout.fit(shape, Device.block_count())
   Device.erase() catch _ { fail Problem.device_failed }
-  Chunks { layout: fitted }
+  chunks = Chunks { layout: fitted }
+
+  // The root block comes before any flag, so that flags without one can only mean damage.
+  write_device(0, chunks.encode_root(0, []))
+  flush_device()
+  chunks
 }
 
 // Reads the root block and the flags.
@@ -40,7 +45,12 @@ pub fn Chunks.open() -> Chunks {
   // here.
   flush_device()
   root = read_block(0)
-  if not root.starts_with(magic) { fail Problem.not_formatted }
+  if not root.starts_with(magic) {
+    flags = if Device.block_count() < 2 { sealed.blank } else { read_block(1) }
+    if flags != sealed.blank and sealed.is_intact(flags) { fail Problem.damaged_flags }
+    fail Problem.not_formatted
+  }
+
   var chunks = decode_root(root) else fail Problem.damaged_flags
   if chunks.commits == 0 { fail Problem.not_formatted }
 
