@@ -1,6 +1,6 @@
-// Grows a file through many chunks in one call, which has to take time in proportion to them.
+// Times each kind of work that can reach many chunks, which has to take time in proportion to them.
 
-import chunkfs { Shape, Volume }
+import chunkfs { Problem, Shape, Volume }
 import chunkfs/device { Device, SimulatedDisk, block_size }
 
 const shape = Shape { records: 4, data_blocks: 1 }
@@ -11,23 +11,70 @@ const few = 8000
 const many = 16 * few
 const most_slowdown = 80
 
-fn time_growth(chunks: Size) -> Duration {
-  with Device = SimulatedDisk(shape.disk_blocks(chunks)) {
-    var volume = Volume.format(shape)
-    volume.create("/a")
-    start = Clock.monotonic()
-    volume.resize("/a", chunks * block_size)
-    Clock.monotonic() - start
-  }
+type Times = Map<Text, Duration>
+
+fn time(edit times: Times, label: Str, work: fn() fails Problem) {
+  start = Clock.monotonic()
+  work()
+  times[label] = Clock.monotonic() - start
+}
+
+fn time_one_file(edit times: Times, chunks: Size) {
+  bytes = List.filled(chunks * block_size, u8(7))
+  var volume = Volume.format(shape)
+  volume.create("/a")
+  time(edit times, "growing", () => volume.resize("/a", bytes.size))
+  time(edit times, "syncing", () => volume.sync())
+  time(edit times, "overwriting", () => volume.write("/a", 0, bytes))
+  time(edit times, "recovering", () => { volume = Volume.mount() })
+  time(edit times, "reading", () => { _ = volume.read("/a") })
+  time(edit times, "shrinking", () => volume.resize("/a", 1))
+  time(edit times, "reusing the space", () => volume.append("/a", bytes[1..]))
+  time(edit times, "removing", () => volume.remove("/a"))
+}
+
+fn time_many_calls(edit times: Times, chunks: Size) {
+  var volume = Volume.format(shape)
+  volume.sync_after_chunks = Size.largest()
+  volume.create("/a")
+  time(edit times, "appending with no sync", () => {
+    for _ in 0..chunks { volume.append("/a", [u8(7); block_size]) }
+  })
+
+  time(edit times, "creating with no sync", () => {
+    for number in 1..chunks { volume.create("/{number}") }
+  })
+
+  time(edit times, "small syncs after a large one", () => {
+    for _ in 0..chunks {
+      volume.write("/a", 0, "x")
+      volume.sync()
+    }
+  })
+}
+
+fn time_all(chunks: Size) -> Times {
+  var times = Times()
+  with Device = SimulatedDisk(shape.disk_blocks(chunks)) { time_one_file(edit times, chunks) }
+  with Device = SimulatedDisk(shape.disk_blocks(2 * chunks)) { time_many_calls(edit times, chunks) }
+  times
 }
 
 fn main() {
-  // A busy machine may hold up any one run.
+  // A busy machine may hold up any one run, so each kind of work only has to pass once.
+  var passed = Set<Text>()
   for _ in 0..3 {
-    (short, long) = (time_growth(few), time_growth(many))
-    if long <= short * most_slowdown { return }
-    Log.line("{few} chunks took {short}, and {many} took {long}")
+    (short, long) = (time_all(few), time_all(many))
+    for label, taken in long {
+      if taken <= short[label] * most_slowdown {
+        passed.add(label)
+      } else {
+        Log.line("{label}: {few} chunks took {short[label]}, and {many} took {taken}")
+      }
+    }
+
+    if passed.size == long.size { return }
   }
 
-  panic("expected the time to be in proportion to the chunks")
+  panic("expected each time to be in proportion to the chunks")
 }
