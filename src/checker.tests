@@ -10,7 +10,7 @@ const head = Address { chunk: 2, slot: 0 }
 const tail = Address { chunk: 4, slot: 0 }
 
 fn one_block_span(edit volume: Store, chunk: Chunk, start: Size) -> Record {
-  file_with(start, start + block_size, [volume.change_map(chunk).take_run(1, 0)])
+  file_with(start, start + block_size, [volume.change_map(chunk, (edit map) => map.take_run(1, 0))])
 }
 
 // Makes one file, whose name, head and continuation are in three chunks.
@@ -75,7 +75,7 @@ test "records that disagree are reported" with Device = SimulatedDisk(tiny.disk_
 test "a leaked block in a clean chunk is reported"
     with Device = SimulatedDisk(tiny.disk_blocks(8)) {
   var volume = format_with_file()
-  _ = volume.change_map(7).take_run(1, 0)
+  _ = volume.change_map(7, (edit map) => map.take_run(1, 0))
   volume.sync()
   expect survey(volume.chunks) fails :damaged_chunk(7)
 }

@@ -7,6 +7,7 @@
 
 import ../device { Device, block_size }
 import ./disk { Disk }
+import ./flag_table { FlagTable, flag_bit, flag_page }
 import ./layout {
   Chunk, ChunkCount, DataBlockCount, Layout, RecordCount, Shape, front_blocks, summary_at,
 }
@@ -21,6 +22,7 @@ pub unique type Chunks {
   // How many sets of changes have been committed.
   pub readonly commits: Size = 0,
   pub readonly dirty: Set<Chunk> = Set(),
+  table: FlagTable = FlagTable.of(Set()),
 
   // Where placement last found room. It's saved so that a new mount needn't search from the start.
   pub search_from: Chunk = 0,
@@ -28,6 +30,7 @@ pub unique type Chunks {
 }
   // A dirty chunk's flag would outlast any crash, even after a call that failed partway.
   claim every chunk in @dirty { chunk < @layout.chunk_count and is_marked(@disk, chunk) }
+  claim @table.matches(@dirty)
 
   // Only a commit makes a chunk clean.
   claim every method except [commit] {
@@ -38,8 +41,6 @@ pub unique type Chunks {
 spec fn summary_bit(chunk: Chunk) -> Int { summary_at * 8 + chunk / bits_per_block }
 
 spec fn flag_block(chunk: Chunk) -> Int { 1 + chunk / bits_per_block }
-
-spec fn flag_bit(chunk: Chunk) -> Int { chunk % bits_per_block }
 
 // Every crash would leave the chunk flagged.
 spec fn is_marked(on: Disk, chunk: Chunk) -> Bool {
@@ -151,7 +152,8 @@ pub fn Chunks.open() -> Chunks {
     add_flagged(edit dirty, flags, page, found.chunk_count)
   }
 
-  Chunks { layout: found, commits, dirty, search_from, disk: opened }
+  table = FlagTable.of(dirty)
+  Chunks { layout: found, commits, dirty, table, search_from, disk: opened }
 }
 
 // Every volume has written the table's first block, since its root directory is in chunk 0.
@@ -243,7 +245,7 @@ pub fn Chunks.mark_dirty(edit self, chunks: [Chunk]) {
   clean = chunks.filter(chunk => not @dirty.has(chunk))
   if clean.is_empty() { return }
 
-  flagged = @dirty.keys() + clean
+  spec flagged = @dirty.keys() + clean
   pages = Set.of(clean.map(flag_page)).keys()
   prove every chunk in clean { flagged.has(chunk) and pages.has(flag_page(chunk)) }
   prove every page in pages { 1 + page < front_blocks(@layout.chunk_count) }
@@ -264,14 +266,14 @@ pub fn Chunks.mark_dirty(edit self, chunks: [Chunk]) {
       }
     }
 
-    @disk.write(1 + page, encode_flags(flagged, page))
+    @disk.write(1 + page, @table.encode(page, clean))
   }
 
   @disk.flush()
 
   // The summary comes second, or a crash could revive the stale flags of an earlier commit.
-  if pages.any(page => not @dirty.any(chunk => flag_page(chunk) == page)) {
-    @disk.write(0, encode_root(@root(), flagged))
+  if pages.any(page => not @table.has_page(page)) {
+    @disk.write(0, encode_root(@root(), @dirty.keys() + clean))
     @disk.flush()
     prove every chunk in flagged { @disk.durable(0, summary_bit(chunk)) == true }
   } else {
@@ -285,6 +287,7 @@ pub fn Chunks.mark_dirty(edit self, chunks: [Chunk]) {
   prove every chunk in clean { is_marked(@disk, chunk) }
   prove every chunk in @dirty { is_marked(@disk, chunk) }
   @dirty.extend(clean)
+  @table.extend(clean)
 }
 
 // Makes all that has been written permanent, and marks every chunk clean.
@@ -310,6 +313,7 @@ pub fn Chunks.commit(edit self) {
 
   // This comes before the write, since that may clear the flags on the disk even if it fails.
   @dirty.clear()
+  @table = FlagTable.of(@dirty)
   @disk.write(0, encode_root(Root { ..@root(), commits: @commits + 1 }, []))
   @disk.flush()
   @commits += 1
@@ -324,28 +328,6 @@ pub fn Chunks.holds(self, chunk: Chunk, first: Size, bytes: Size) -> Bool {
 
 fn Chunks.root(self) -> Root {
   Root { layout: @layout, commits: @commits, search_from: @search_from }
-}
-
-// Returns which block of the flag table has a chunk's flag.
-fn flag_page(chunk: Chunk) -> Size { chunk / bits_per_block }
-
-fn encode_flags(dirty: [Chunk], page: Size) -> Block {
-  claim sealed.is_intact(result)
-  claim every chunk: Chunk {
-    if flag_page(chunk) == page { has_bit(result, flag_bit(chunk)) == dirty.has(chunk) }
-  }
-
-  var block = sealed.blank
-  for done, chunk in dirty {
-    invariant every other: Chunk {
-      if flag_page(other) == page { has_bit(block, flag_bit(other)) == dirty[..done].has(other) }
-    }
-
-    if flag_page(chunk) == page { sealed.set_bit(edit block, chunk % bits_per_block) }
-  }
-
-  sealed.seal(edit block)
-  block
 }
 
 fn encode_root(root: Root, dirty: [Chunk]) -> Block {

@@ -74,8 +74,8 @@ test "flags that no sync could have written are damaged"
   chunks.commit()
   chunks.mark_dirty([0])
   match each(Forgery.all) {
-    :no_flag => Device.write(1, encode_flags([], 0))
-    :past_last_chunk => Device.write(1, encode_flags([9], 0))
+    :no_flag => Device.write(1, FlagTable.of(Set()).encode(0, []))
+    :past_last_chunk => Device.write(1, FlagTable.of(Set()).encode(0, [9]))
     :past_table => Device.write(0, encode_root(chunks.root(), [layout.max_chunks - 1]))
   }
 

@@ -106,7 +106,7 @@ fn Files.grow(edit self, edit store: Store, head: Address, size: Size, new_size:
     if reached == new_size { return }
 
     // Held blocks count as room, so they're freed before the file leaves its chunk.
-    if not store.room(last.chunk).covers(room_to_continue) and store.has_held_blocks() {
+    if not store.room(last.chunk).covers(room_to_continue) and store.has_held_blocks {
       @shrink(edit store, head, size)
       store.sync()
       continue

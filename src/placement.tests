@@ -8,7 +8,7 @@ with Device = SimulatedDisk(shape.disk_blocks(100))
 fn store_with(free_blocks: fn(Int) -> Int) -> Store {
   var store = Store(Chunks.format(shape))
   for chunk in 0..100 {
-    _ = store.change_map(chunk).take_at(8, 64 - free_blocks(chunk))
+    _ = store.change_map(chunk, (edit map) => map.take_at(8, 64 - free_blocks(chunk)))
   }
 
   store

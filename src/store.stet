@@ -31,11 +31,17 @@ pub unique type Store {
   // Most changes are in the same chunk as the one before.
   last_changed: Chunk? = none,
 
+  // Whether a sync would free any blocks.
+  pub readonly has_held_blocks: Bool = false,
+
   // The parts that end in a block whose later bytes a crash would bring back.
   cut_parts: Set<Address> = Set(),
 }
   claim if @last_changed is some(chunk) { @changed.has(chunk) }
   claim is_indexed(@maps, @map_positions)
+  claim every cached in @maps {
+    cached.map.held_blocks <= 0 or (@has_held_blocks and @changed.has(cached.chunk))
+  }
 
 // Each map is found by its own chunk, and by no other.
 spec fn is_indexed(maps: [CachedMap], positions: Positions) -> Bool {
@@ -83,9 +89,16 @@ pub inline fn Store.change(edit self, at: Address) -> edit Record fails Problem 
   @cache.record(position)
 }
 
-pub inline fn Store.change_map(edit self, chunk: Chunk) -> edit FreeMap fails Problem {
+pub inline fn Store.change_map<R: Plain>(
+  edit self,
+  chunk: Chunk,
+  work: fn(edit FreeMap) -> R,
+) -> R {
   @note_changed(chunk)
-  @map(chunk)
+  position = @map_position(chunk)
+  answer = work(edit @maps[position].map)
+  if @maps[position].map.held_blocks > 0 { @has_held_blocks = true }
+  answer
 }
 
 // Lets a file's part and its chunk's free map be changed together.
@@ -98,7 +111,9 @@ pub inline fn Store.change_part<R: Plain>(
   @note_changed(at.chunk)
   map_position = @map_position(at.chunk)
   @cache.note_change(at, position)
-  work(edit @cache.record(position), edit @maps[map_position].map)
+  answer = work(edit @cache.record(position), edit @maps[map_position].map)
+  if @maps[map_position].map.held_blocks > 0 { @has_held_blocks = true }
+  answer
 }
 
 pub fn Store.room(edit self, chunk: Chunk) -> Room {
@@ -127,15 +142,6 @@ pub inline fn Store.each_record(edit self, chunk: Chunk, visit: fn(Slot, Record)
 
     visit(slot, @cache.records[position])
   }
-}
-
-// Returns whether a sync would free any blocks.
-pub fn Store.has_held_blocks(self) -> Bool {
-  claim result or every chunk in @changed {
-    if @loaded_map(chunk) is some(map) { map.held_blocks <= 0 }
-  }
-
-  @changed.any(chunk => @map_positions.get(chunk) is some(at) and @maps[at].map.held_blocks > 0)
 }
 
 // Notes that a file's part has been cut short.
@@ -234,10 +240,13 @@ pub fn Store.sync(edit self) {
   @chunks.commit()
 
   for chunk in @changed {
+    invariant every cached in @maps { cached.map.held_blocks <= 0 or _rest.has(cached.chunk) }
+
     if @map_positions.get(chunk) is some(position) { @maps[position].map.note_commit() }
   }
 
   @cache.note_commit()
+  @has_held_blocks = false
   @cut_parts.clear()
   @changed.clear()
   @last_changed = none
@@ -297,7 +306,7 @@ inline fn Store.add_joined(
 
 // Returns a free slot, and its position in the cache, where it has been noted as changed.
 fn Store.take_slot(edit self, chunk: Chunk) -> (Address, Size) {
-  at = Address { chunk, slot: @change_map(chunk).take_slot() }
+  at = Address { chunk, slot: @change_map(chunk, (edit map) => map.take_slot()) }
   position = @cache.make_place(at)
 
   // A damaged free map mustn't cost another file its record.
