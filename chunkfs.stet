@@ -8,10 +8,11 @@ import ./src/checker
 import ./src/chunks { Chunks }
 import ./src/directories { Directories }
 import ./src/disk { Disk }
+import ./src/free_map { FreeMap }
 import ./src/layout
 import ./src/problem
 import ./src/record { Record }
-import ./src/store { read_map_blocks, read_record_blocks, read_slot }
+import ./src/store { Store, read_map_blocks, read_record_blocks, read_slot }
 import ./src/tree { Tree }
 
 pub type Problem = problem.Problem
@@ -34,6 +35,9 @@ pub const max_chunks = layout.max_chunks
 claim never uses Device.write except [Disk.write]
 claim never uses Disk.write except [Chunks.format, Chunks.write, Chunks.mark_dirty, Chunks.commit]
 claim never uses Device.erase except [Volume.format]
+
+// Only a sync lets freed blocks be used again.
+claim never uses FreeMap.note_commit except [Store.sync]
 
 // These two are the ones that claim to keep the cache of paths fresh.
 claim never uses Directories.unlink except [Tree.rename, Tree.remove_at]

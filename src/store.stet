@@ -219,6 +219,9 @@ pub fn Store.remove(edit self, at: Address) {
 
 // Commits every change at once. A chunk whose changes were all undone isn't touched.
 pub fn Store.sync(edit self) {
+  // Freed blocks stay held until no crash could bring their files back.
+  claim before FreeMap.note_commit(_) { Chunks.commit returned _ }
+
   @cache.drop_undone_changes()
   var written = @cache.changes.map(change => change.at.chunk), map_blocks = List<(Chunk, Size)>()
   for chunk in @changed {
