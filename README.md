@@ -38,7 +38,7 @@ demo/ cuts the power in the middle of a sync: `stet build demo/main.stet -o tmp/
 | `sync()` | Makes everything so far safe, and every chunk clean |
 | `check_all()` | Checks the whole volume, which a crash never calls for |
 
-Calls fail with a `Problem`. A crash returns the volume to its last sync, except that bytes which were overwritten in place may be old or new. The volume also syncs by itself, between calls: once 16 chunks have changes (`sync_after_chunks`), and when a growing file needs space that was freed since the last sync. A `SimulatedDisk` can lose power after any write (`cut_power_after`), and counts its reads and writes. NOTES.md has the finer rules.
+Calls fail with a `Problem`. A crash returns the volume to its last sync, except that bytes which were overwritten in place may be old or new. The volume also syncs by itself, between calls: once 16 chunks have changes (`sync_after_chunks`), and when a growing file could use space that was freed since the last sync. A `SimulatedDisk` can lose power after any write (`cut_power_after`), and counts its reads and writes. NOTES.md has the finer rules.
 
 ## How it works
     disk:   root block | dirty flags | chunk 0 | chunk 1 | …
@@ -71,17 +71,17 @@ The proofs about crashes assume a device that writes each 512-byte block whole o
 - The flag stays that safe until a commit writes the root block, wherever a call fails. The commit first flushes all that was written, and leaves no flag set.
 - Marking or writing one chunk never flags another, even by reviving an old flag.
 - A mount that succeeds has found exactly the flagged chunks.
-- A read or a write for one chunk stays inside it, and chunks don't overlap.
+- Chunks don't overlap. That a read or a write stays inside its chunk is checked on every call.
 
 **Recovery**
 - It checks every dirty chunk before it clears the flags, and repairs no other. In any other chunk it reads only single blocks that the dirty chunks' records point to. That its repairs are the right ones is only tested.
 - A mount that succeeds reads at most the root block, and for each dirty chunk one block of flags, its records, its map and its far ends. There are at most two far ends for each record, and the disk's size plays no part. Time itself is only measured.
-- A slot that reads back at all is its old record until its commit, and its new one from then on. That a sync gives each slot the right commit and records is only tested.
+- A slot that reads back at all is its old record until its commit, and its new one from then on. That a sync gives each slot the right commit and records, and gives the root block that commit, is only tested.
 
 **Room**
 - A growing file carries on in another chunk only if, at that moment, its own has no unused block, or has no free record while the file's own is full of runs. Blocks freed since the last sync count as unused. Finding the file's last part is only tested.
 - A free map's counts are those of its bits. It never gives out a slot that it has as used, or a data block that's used or was at the last commit. That its bits go on matching the files, and reach the disk, is only tested.
-- A map with a block of zeros is used only if it has the same bits as one rebuilt from the chunk's records. That's checked each time such a map is read. The rebuilt map is proved to mark every block that those records list.
+- A map with a block of zeros is used only if it has the same bits as one rebuilt from the chunk's records. That's checked each time such a map is read. The rebuilt map is proved to mark every block of the records that it's given. That those are all of the chunk's records is only tested.
 
 **The tuned parts**
 
@@ -91,8 +91,8 @@ The proofs about crashes assume a device that writes each 512-byte block whole o
 | Hash table | Adding, removing and growing lose no entry and make up none, and a search offers every entry with its key until one is accepted | That a directory's table has exactly its names, and the Map that takes over when they collide |
 | Names and paths | A match by hash is confirmed by comparing the text. The cache of paths is empty whenever a directory is about to lose its name | That a path is noted for the right directory, and the search of a chunk for its names |
 | Cache of records | Each noted change is listed once, and keeps its old and new records when the cache forgets. A sync drops only those that were undone | That every edit is noted first |
-| Cache of maps | Each chunk finds its own map, and loading one never loses another's changes | |
-| Simulated disk | A block reads back as it was when it has just been stored, packed or whole | That later writes leave it alone, and what a crash keeps |
+| Cache of maps | Each chunk finds its own map, and loading one never loses another's changes | That every edit is noted first |
+| Simulated disk | Packing and unpacking a block doesn't change it | That a read finds the block that was written there, that later writes leave it alone, and what a crash keeps |
 
 ## What's only tested
 - Files and directories behave as a plain model does, a refused call changes nothing, and no space is lost. That includes caches that are made to forget all the time, and names and paths that collide.
@@ -100,6 +100,8 @@ The proofs about crashes assume a device that writes each 512-byte block whole o
 - After a crash at any write, even in recovery, the names, sizes and bytes are as promised above, and every crossing points both ways. The tests lose random sets of the unflushed blocks.
 - If one read, write or flush fails during a change, the call reports it and the volume stops until it's mounted again.
 - Wiping any one record or block of a map in a clean chunk is either reported or harmless, and a forged one causes no panic or hang.
+- Once a wiped chunk is used again, an old path gives what it did or reports damage. No damage to one block makes a volume look unformatted.
+- A call's time is in proportion to the chunks that it reaches.
 - Placement keeps crossings rare.
 
 Checksums and two-way pointers are checked at run time, as records are read and followed.
