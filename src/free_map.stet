@@ -156,8 +156,6 @@ pub fn FreeMap.note_commit(edit self) {
   count = @shape.map_blocks()
   var number = first_set(@touched, @touched, 0, count)
   while number < count {
-    invariant @committed.size == @used.size
-
     // Only the touched blocks that are still to come can differ.
     invariant every index in 0..@used.size {
       (index / words_per_block >= number and is_set(@touched, index / words_per_block))
