@@ -271,11 +271,18 @@ pub fn Chunks.mark_dirty(edit self, chunks: [Chunk]) {
 
   @disk.flush()
 
+  // Each chunk's own bit is now safe, and only the root block's may be missing.
+  prove every chunk in @dirty { is_marked(@disk, chunk) }
+  prove every chunk in clean { @disk.durable(flag_block(chunk), flag_bit(chunk)) == true }
+
   // The summary comes second, or a crash could revive the stale flags of an earlier commit.
   if pages.any(page => not @table.has_page(page)) {
     @disk.write(0, encode_root(@root(), @dirty.keys() + clean))
     @disk.flush()
     prove every chunk in flagged { @disk.durable(0, summary_bit(chunk)) == true }
+
+    // Writing the root block left the table alone.
+    prove every chunk in @dirty { @disk.durable(flag_block(chunk), flag_bit(chunk)) == true }
   } else {
     prove every page in pages {
       any chunk in @dirty { flag_page(chunk) == page }
