@@ -1,12 +1,7 @@
 # Notes
 
 ## Open questions
-- **Where does a chunk's dirty flag live?** If it sat inside the chunk, reading the flags would take longer on a larger disk, which SPEC.md rules out. So each chunk's flag is a bit in a table at the front of the disk, and the first block says which blocks of that table have a flag set.
-- **What should recovery do with a half-made change?** SPEC.md doesn't say. It undoes it, so that the volume is as it was at the last sync.
-- **What is "room" for a growing file?** A free block, and somewhere to list it. A file whose record is full of scattered runs needs a second record, so it leaves a chunk that has free blocks but no free record. New files can't use those blocks either: 5,000 files that grow side by side on four chunks meet `no_space` with a sixth of the blocks free.
 - **Should damage that no crash can cause be repaired?** SPEC.md only speaks of crashes. A rotted or wiped block is reported and not repaired, except that recovery rebuilds a dirty chunk's free map. If recovery meets other damage, the mount fails, and goes on failing. So one rotted slot, even an unused one, and then a crash put the whole volume out of reach. The alternative is to mount anyway, and refuse only that chunk.
-- **Should recovery notice a file whose records were all wiped?** If a file's name and head are both wiped in a dirty chunk, it looks like a file that was never committed, and is dropped with no warning. Telling them apart would take another flush in every sync, or a change of format.
-- **Should the volume keep a count of its free blocks?** Each chunk is self-contained, so it doesn't. A write that's too large for the free space, but not for the disk, visits every chunk before it's refused.
 
 ## Rules that must always hold
 1. A chunk is marked dirty on disk before anything in it changes.
@@ -18,6 +13,12 @@
 7. A call that's refused changes nothing.
 
 ## Other rules
+- Each chunk's dirty flag is a bit in a table at the front of the disk, and the first block says which blocks of that table have a flag set.
+- Recovery undoes everything since the last sync.
+- "Room" for a growing file is a free block, and somewhere to list it. A file whose record is full of scattered runs needs a second record, so it leaves a chunk that has free blocks but no free record.
+- A file whose records were all wiped in a dirty chunk may be dropped with no warning.
+- A volume can run out of records while it has free blocks.
+- The volume keeps no count of its free blocks, so a write that's too large may visit every chunk before it's refused.
 - A path begins with `/`. Extra slashes are ignored, and NUL, `.` and `..` are refused. Names are compared byte by byte.
 - The format limits a name to 226 bytes, and a volume to 15,224,832 chunks. What's left of a disk after its last whole chunk is unused.
 - A file takes two records, and each further name or continuation takes one. Running out of records or of blocks is `no_space`.

@@ -40,6 +40,11 @@ demo/ cuts the power in the middle of a sync: `stet build demo/main.stet -o tmp/
 
 Calls fail with a `Problem`. A crash returns the volume to its last sync, except that bytes which were overwritten in place may be old or new. The volume also syncs by itself, between calls: once 16 chunks have changes (`sync_after_chunks`), and when a growing file could use space that was freed since the last sync. A `SimulatedDisk` can lose power after any write (`cut_power_after`), and counts its reads and writes. NOTES.md has the finer rules.
 
+## Limits
+- **A file whose records were all wiped in a dirty chunk may be dropped with no warning,** since it looks like one that was never synced. Sync often, or lower `sync_after_chunks`, so that few chunks are dirty. After a crash, compare the files that matter with a list or a backup that's kept elsewhere.
+- **A volume can run out of records while it has free blocks.** A file takes two records, and more if it's scattered: 5,000 files that grow side by side on four chunks meet `no_space` with a sixth of the blocks free. `check_all` counts both. Remove files or links to free some, `resize` a file to its full size before you fill it, or format with more `records` in the `Shape`.
+- **A write that's too large may visit every chunk before it's refused,** since the volume keeps no count of its free blocks. If a large disk is nearly full, take `free_blocks` from `check_all` at a quiet time, keep your own count from there, and don't try a write that won't fit.
+
 ## How it works
     disk:   root block | dirty flags | chunk 0 | chunk 1 | …
     chunk:  records | data blocks | free map
