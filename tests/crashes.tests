@@ -8,7 +8,7 @@ const shape = Shape { records: watched_disk.records, data_blocks: watched_disk.d
 
 // Mounts a disk, and expects that to read only the flags, the dirty chunks and their far ends.
 // Returns the moments at which the power could have failed again.
-fn recover_watching_reads(edit disk: SimulatedDisk) -> List<SimulatedDisk> {
+pub fn recover_watching_reads(edit disk: SimulatedDisk) -> List<SimulatedDisk> {
   chunks = List.filled_by(watched_disk.chunk_count, chunk => chunk)
   dirty = chunks.filter(chunk => is_flagged(edit disk, chunk))
   var watched = WatchedDisk { disk }

@@ -125,7 +125,9 @@ test "damage to any one block never makes a volume look unformatted" (seed: Int)
 
     with Device = edit damaged {
       Device.write(number, block)
-      _ = Volume.mount() catch failure { expect failure is :damaged_flags | :damaged_chunk(_) }
+      _ = Volume.mount() catch failure {
+        expect failure == :damaged_flags and number < watched_disk.front_blocks
+      }
     }
   }
 }

@@ -134,7 +134,7 @@ test "wiping any one record or free map is either reported or harmless" (seed: I
 }
 
 // Adds new files and directories to a directory, until there's no room or it meets damage.
-fn fill_with_strangers(directory: Str) fails Problem {
+pub fn fill_with_strangers(directory: Str) fails Problem {
   var volume = Volume.mount()
   for number in 0..Size.largest() {
     path = "{directory}/stranger {number}"

@@ -1,0 +1,222 @@
+// Random damage together with a crash at a random write. The volume is held to what was synced, and
+// to a twin that has the same damage and no crash.
+
+import chunkfs { Shape, Volume }
+import random { Rng }
+import chunkfs/device { Device, SimulatedDisk }
+import ./crashes { recover_watching_reads }
+import ./damage { forge_at_random }
+import ./model { Model, apply }
+import ./watched_disk {
+  WatchedDisk, chunk_blocks, chunk_count, chunk_of, commits, is_flagged, new_disk, read_block,
+  records, slot_block,
+}
+import ./wiped { fill_with_strangers }
+
+const shape = Shape { records, data_blocks: watched_disk.data_blocks }
+
+// A synced disk, its model, and each moment from then until the next commit.
+type Story { synced: SimulatedDisk, plain: Model, moments: List<SimulatedDisk> }
+
+fn random_story(edit rng: Rng) -> Story {
+  var plain = Model(), watched = WatchedDisk { disk: new_disk() }
+  var volume = with Device = edit watched.disk { Volume.format(shape) }
+  with Device = edit watched.disk {
+    for _ in 0..20 + rng.below(80) {
+      call = plain.random_call(edit rng, 3000)
+      apply(edit volume, call) catch _ { continue }
+      plain.apply(call)
+    }
+
+    volume.sync()
+  }
+
+  var synced = copy watched.disk
+  with Device = edit watched {
+    for _ in 0..8 {
+      // A crash may keep what's overwritten in place.
+      call = plain.random_call(edit rng, 3000)
+      if call is :write(_, _, _) | :sync { continue }
+      apply(edit volume, call) catch failure { expect not failure.is_fault() }
+    }
+
+    volume.sync()
+  }
+
+  var moments: List<SimulatedDisk> = [synced]
+  for edit moment in watched.moments {
+    if commits(edit moment) == commits(edit synced) { moments.push(moment) }
+  }
+
+  Story { synced, plain, moments }
+}
+
+// Most of these crashes are late in the sync, when records and maps are being written.
+fn Story.random_crash(self, edit rng: Rng) -> SimulatedDisk {
+  var disk = copy @moments[@moments.size - 1 - rng.below(1 + rng.below(@moments.size))]
+  disk.crash(rng.below(1 << 30))
+  disk
+}
+
+fn write_block(edit disk: SimulatedDisk, number: Size, block: [u8]) {
+  with Device = edit disk {
+    Device.write(number, block)
+    Device.flush()
+  }
+}
+
+fn spoil(edit disk: SimulatedDisk, number: Size, is_wiped: Bool) {
+  var block = read_block(edit disk, number)
+  if is_wiped { block.fill(0) } else { block[100] ^= 1 }
+  write_block(edit disk, number, block)
+}
+
+// The power often fails during the recovery too.
+fn recover(edit disk: SimulatedDisk, edit rng: Rng) {
+  loop {
+    moments = recover_watching_reads(edit disk)
+    if rng.chance(0.5) { return }
+    disk = rng.choice(moments) else return
+    disk.crash(rng.below(1 << 30))
+  }
+}
+
+type Answer = right | missing | damaged
+
+// Looks at each path of the model. Its bytes are never wrong, and no name has come back.
+fn answers(take disk: SimulatedDisk, plain: Model) -> List<Answer> {
+  with Device = edit disk {
+    var volume = Volume.mount()
+    plain.nodes.keys().map(path => answer(edit volume, plain, path) catch failure {
+      expect failure is :damaged_chunk(_) | :not_found
+      if failure == :not_found { Answer.missing } else { Answer.damaged }
+    })
+  }
+}
+
+fn answer(edit volume: Volume, plain: Model, path: Str) -> Answer {
+  if plain.nodes[path] is :file(id) {
+    bytes = volume.read(path)
+    expect bytes == plain.contents[id]
+    return :right
+  }
+
+  names = volume.list("{path}/").filter(name => not name.starts_with("stranger"))
+  expect names.all(name => plain.nodes.has("{path}/{name}"))
+  count = plain.nodes.count((other, _) => other != "" and other.cut_last('/').0 == path)
+  if names.size == count { :right } else { :missing }
+}
+
+// Gives out all the space that it can to new files, and then crashes.
+fn use_up(edit disk: SimulatedDisk, plain: Model) {
+  with Device = edit disk {
+    for path, node in plain.nodes {
+      if node != :directory { continue }
+      fill_with_strangers(path) catch :damaged_chunk(_) | :no_space | :not_found {}
+      var volume = Volume.mount()
+      loop {
+        volume.append("{path}/stranger 1", [u8('s'); 512]) catch _ { break }
+        volume.sync()
+      }
+    }
+  }
+
+  disk.crash(0)
+}
+
+fn is_mapped(edit disk: SimulatedDisk, chunk: Int, slot: Int) -> Bool {
+  ((read_block(edit disk, slot_block(chunk, chunk_blocks - 1))[0] >> slot) & 1) == 1
+}
+
+// Returns whether a record is in use, and has no neighbor in its own chunk.
+fn is_alone(edit synced: SimulatedDisk, chunk: Int, slot: Int) -> Bool {
+  block = read_block(edit synced, slot_block(chunk, slot))
+  block[8] != 0 and [15, 21].all(at => block.load_le32(at) != chunk + 1)
+}
+
+// It's usually a dirty one.
+fn random_chunk(edit disk: SimulatedDisk, edit rng: Rng) -> Int {
+  dirty = List.filled_by(chunk_count, chunk => chunk).filter(chunk => is_flagged(edit disk, chunk))
+  if rng.chance(0.2) { rng.below(chunk_count) } else { rng.choice(dirty) else 0 }
+}
+
+test "a crash costs nothing that a rotted or wiped slot hadn't" (seed: Int) {
+  set_time_limit(300s)
+  var rng = random.new(seed), story = random_story(edit rng)
+  for _ in 0..12 {
+    var disk = story.random_crash(edit rng), twin = copy story.synced
+    (chunk, slot, is_wiped) =
+      (random_chunk(edit disk, edit rng), rng.below(records), rng.chance(0.4))
+    number = slot_block(chunk, slot)
+    was_used = is_mapped(edit twin, chunk, slot)
+    newly_counts = not is_wiped and not was_used and is_mapped(edit disk, chunk, slot)
+    may_be_dropped = is_wiped and is_flagged(edit disk, chunk) and is_alone(edit twin, chunk, slot)
+    spoil(edit disk, number, is_wiped)
+    spoil(edit twin, number, is_wiped)
+
+    spoiled = read_block(edit disk, number)
+    recover(edit disk, edit rng)
+    expect read_block(edit disk, number) == spoiled
+    if was_used or not is_wiped {
+      with Device = edit disk {
+        var volume = Volume.mount()
+        expect volume.check_all() fails :damaged_chunk(_)
+      }
+    }
+
+    expected = answers(twin, story.plain)
+    for index, found in answers(disk, story.plain) {
+      expect found == expected[index]
+        or (newly_counts and found == :damaged)
+        or (may_be_dropped and expected[index] == :damaged)
+    }
+
+    // Whatever is written afterward, the slot only has to be put back for every file to read.
+    use_up(edit disk, story.plain)
+    _ = answers(disk, story.plain)
+    if newly_counts or may_be_dropped or (is_wiped and not was_used) { continue }
+    write_block(edit disk, number, read_block(edit story.synced, number))
+    expect answers(disk, story.plain).all(found => found == :right)
+  }
+}
+
+test "with many rotted blocks, a path gives what was synced or reports damage" (seed: Int) {
+  set_time_limit(300s)
+  var rng = random.new(seed), story = random_story(edit rng)
+  for _ in 0..12 {
+    var disk = story.random_crash(edit rng)
+    for _ in 0..2 + rng.below(5) {
+      is_map = rng.chance(0.3)
+      place = if is_map { chunk_blocks - 1 } else { rng.below(records) }
+      spoil(
+        edit disk,
+        slot_block(random_chunk(edit disk, edit rng), place),
+        is_map and rng.chance(0.5),
+      )
+    }
+
+    recover(edit disk, edit rng)
+    _ = answers(disk, story.plain)
+    use_up(edit disk, story.plain)
+    _ = answers(disk, story.plain)
+  }
+}
+
+test "a forged volume mounts after a crash, and keeps no unsynced record" (seed: Int) {
+  set_time_limit(300s)
+  var rng = random.new(seed), story = random_story(edit rng)
+  for _ in 0..30 {
+    var disk = story.random_crash(edit rng)
+    synced_commits = commits(edit disk)
+    with Device = edit disk {
+      for _ in 0..1 + rng.below(4) { forge_at_random(edit rng) }
+    }
+
+    dirty = with Device = edit disk { Volume.mount().recovery.dirty_chunks }
+    for chunk in dirty {
+      for slot in 0..records {
+        expect read_block(edit disk, slot_block(chunk, slot)).load_le64(0) <= synced_commits
+      }
+    }
+  }
+}
