@@ -1,7 +1,9 @@
 # Notes
 
 ## Open questions
-- **Should damage that no crash can cause be repaired?** SPEC.md only speaks of crashes. A rotted or wiped block is reported and not repaired, except that recovery rebuilds a dirty chunk's free map. If recovery meets other damage, the mount fails, and goes on failing. So one rotted slot, even an unused one, and then a crash put the whole volume out of reach. The alternative is to mount anyway, and refuse only that chunk.
+- **What if a slot that a crash caught mid-sync can't be read, and later can again?** Recovery leaves a bad slot alone, so it can't undo that one. If the slot is mended by hand, it shows its unsynced version. Ruling that out would take overwriting the bad slot, or a change of format.
+- **Should a bad slot's chunk be closed to new names?** With or without a crash, a call that's given a rotted unused slot fails as damaged, and doesn't try another. And a name that's put in a chunk with a bad slot in use makes its directory fail from the next mount on. Placement takes a chunk whose blocks recovery has held back only as a last resort.
+- **Does a wiped slot count as one that can't be read?** It isn't taken to, since an unused slot is zeros too, and a crash can leave the map saying that it's in use. It counts as in use if a record in its own chunk points to it, or if one in another dirty chunk does and the map says so or is bad. Trusting the other chunk alone could lock up the files that were made in a wiped chunk since.
 
 ## Rules that must always hold
 1. A chunk is marked dirty on disk before anything in it changes.
@@ -9,13 +11,18 @@
 3. A growing file stays in its current chunk while that chunk has room.
 4. Every crossing points both ways, even after a crash.
 5. A crash never loses what I synced, and never leaves a name or a file's size half changed.
-6. My file never shows another file's bytes, and no space is lost.
+6. My file never shows another file's bytes, and no space is lost, except what recovery holds back in a damaged chunk.
 7. A call that's refused changes nothing.
+8. Damage inside a chunk never stops the volume from mounting.
+9. Even in a damaged chunk, what a crash undid never comes back.
 
 ## Other rules
 - Each chunk's dirty flag is a bit in a table at the front of the disk, and the first block says which blocks of that table have a flag set.
 - Recovery undoes everything since the last sync.
 - "Room" for a growing file is a free block, and somewhere to list it. A file whose record is full of scattered runs needs a second record, so it leaves a chunk that has free blocks but no free record.
+- Damage that no crash can cause is reported, and no bad record is repaired or thrown away. Recovery only rebuilds a dirty chunk's free map. A call that would work with the same damage and no crash works after one too, with README.md's two exceptions.
+- If a dirty chunk has a bad slot in use, a pointer to a slot with no record, or records that disagree, recovery holds back all of its free blocks. If such a chunk has no record left and its map is blank or bad, as when a slot rots in a chunk that was never used, its slots are held back too.
+- Blocks that were held back stay so until their chunk is recovered again without that damage, and until then `check_all` reports the chunk.
 - A file whose records were all wiped in a dirty chunk may be dropped with no warning.
 - A volume can run out of records while it has free blocks.
 - The volume keeps no count of its free blocks, so a write that's too large may visit every chunk before it's refused.

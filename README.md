@@ -40,6 +40,13 @@ demo/ cuts the power in the middle of a sync: `stet build demo/main.stet -o tmp/
 
 Calls fail with a `Problem`. A crash returns the volume to its last sync, except that bytes which were overwritten in place may be old or new. The volume also syncs by itself, between calls: once 16 chunks have changes (`sync_after_chunks`), and when a growing file could use space that was freed since the last sync. A `SimulatedDisk` can lose power after any write (`cut_power_after`), and counts its reads and writes. NOTES.md has the finer rules.
 
+## Damage
+Damage inside a chunk never fails a mount. Only a damaged root block, damaged flags and a failing device do. Recovery undoes the unsynced changes in a damaged chunk as in any other, but it repairs no bad record and throws nothing away because of one. A call that needs a bad record fails with `damaged_chunk`, and `check_all` goes on reporting it.
+
+A call that would work with the same damage and no crash works after a crash too, on what was synced. There are two exceptions:
+- **A slot that can't be read counts as in use** if its chunk's free map says so or is bad itself, or if a record that recovery checks points to it. Otherwise it counts as unused. A bad slot in use could be anyone's name, so each directory that has names in that chunk fails as damaged.
+- **Space that recovery can't be sure is free isn't given out.** A bad record could list any block of its chunk, so that chunk's free blocks no longer count as room, and new files and growth go elsewhere.
+
 ## Limits
 - **A file whose records were all wiped in a dirty chunk may be dropped with no warning,** since it looks like one that was never synced. Sync often, or lower `sync_after_chunks`, so that few chunks are dirty. After a crash, compare the files that matter with a list or a backup that's kept elsewhere.
 - **A volume can run out of records while it has free blocks.** A file takes two records, and more if it's scattered: 5,000 files that grow side by side on four chunks meet `no_space` with a sixth of the blocks free. `check_all` counts both. Remove files or links to free some, `resize` a file to its full size before you fill it, or format with more `records` in the `Shape`.
@@ -53,7 +60,7 @@ Calls fail with a `Problem`. A crash returns the volume to its last sync, except
 - **Crossings.** A file's names and parts are one chain of records that point both ways, and two neighbors in different chunks make a crossing. Nothing else in a chunk depends on another chunk.
 - **Placement.** A new file goes with its directory, and a new link with its file. New files leave a chunk's last eighth free if they can, for those already there to grow into.
 - **Syncing.** A changed record keeps its old version beside the new one. One write of the root block then commits them all and clears the flags.
-- **Recovery.** The root block says which blocks of flags to read. In each dirty chunk, recovery rolls back the uncommitted records, checks each record against its neighbors, and rebuilds the free map.
+- **Recovery.** The root block says which blocks of flags to read. In each dirty chunk, recovery rolls back the uncommitted records, checks each record against its neighbors, and rebuilds the free map. It reads them all before it writes any, since one may show that another's bad slot is in use.
 - **Free maps.** Formatting visits no chunk, so an unused chunk's map is zeros, and so is a wiped one. A map with any block of zeros is checked against the chunk's records.
 - **Lookups.** The first use of a directory after a mount searches the chunks that it reaches, once for all directories. Its names then stay in memory, at about 110 bytes for each file.
 

@@ -2,10 +2,11 @@
 
 import ../device { Device, block_size }
 import ./chunks { Chunks }
-import ./free_map { FreeMap, Room }
+import ./evidence { Evidence, SlotState, when_pointed_at }
+import ./free_map { FreeMap }
 import ./layout { Chunk }
 import ./problem { Problem }
-import ./record { Address, Record, are_joined }
+import ./record { Address, Record, Slot, are_joined, root }
 import ./sealed { Block }
 import ./slots
 import ./store { read_map_blocks, read_record_blocks, read_slot }
@@ -26,10 +27,23 @@ pub data Survey { chunks: Int, crossings: Int = 0, free_records: Int = 0, free_b
 
 type BlockWrite { number: Size, block: Block }
 
-type Findings { repairs: List<BlockWrite>, far_ends: Int, room: Room }
+// A slot in this chunk can't be read, or has no record where one is pointed to. Or else a record
+// doesn't fit its neighbors.
+type Flaw = unreadable(Chunk) | missing(Chunk) | disagreement
+
+type Findings {
+  rollbacks: List<BlockWrite>,
+  flaws: List<Flaw>,
+  evidence: Evidence,
+  far_ends: Int,
+
+  // What its records point to in the other dirty chunks.
+  dirty_targets: List<Address>,
+}
 
 // Returns each dirty chunk to how it was at the last commit, and then clears the flags. If that's
-// cut short, the flags are still set, and it can simply be run again.
+// cut short, the flags are still set, and it can simply be run again. A bad record is left as it
+// is.
 pub fn recover(edit disk: Chunks) -> Recovery {
   // Only dirty chunks are written, and only they and their far ends are read.
   claim before Chunks.write(_, chunk) { (old disk.dirty).has(chunk) }
@@ -54,15 +68,34 @@ pub fn recover(edit disk: Chunks) -> Recovery {
   }
 
   dirty_chunks = disk.dirty.keys()
-  var far_ends_read = 0, blocks_repaired = 0
+  var inspected = List<Findings>(), far_ends_read = 0
+
+  // Every volume has a root, even if no record points to it.
+  var pointed_at = Map<Chunk, List<Slot>>.of_pairs([(root.chunk, [root.slot])])
   for done, chunk in dirty_chunks {
     invariant read_record_blocks.calls.size <= done and read_map_blocks.calls.size <= done
     invariant read_slot.calls.size == far_ends_read and far_ends_read <= done * most_far_ends
 
     findings = inspect(disk, chunk)
-    for repair in findings.repairs { disk.write(chunk, repair.number, repair.block) }
+    for at in findings.dirty_targets { pointed_at.get_or_insert(at.chunk, []).push(at.slot) }
     far_ends_read += findings.far_ends
-    blocks_repaired += findings.repairs.size
+    inspected.push(findings)
+  }
+
+  // No map is written until now, since a later chunk may show that a bad slot is in use.
+  var blocks_repaired = 0
+  for index, chunk in dirty_chunks {
+    edit findings = inspected[index]
+    edit evidence = findings.evidence
+    for slot in pointed_at.get(chunk) else [] {
+      evidence.states[slot] = when_pointed_at(evidence.states[slot])
+    }
+
+    is_damaged = evidence.shows_damage()
+    var repairs = findings.rollbacks.take()
+    repairs.append(map_repairs(evidence, evidence.safe_map(), is_damaged))
+    for repair in repairs { disk.write(chunk, repair.number, repair.block) }
+    blocks_repaired += repairs.size
   }
 
   disk.commit()
@@ -74,17 +107,23 @@ pub fn survey(disk: Chunks) -> Survey {
   var totals = Survey { chunks: disk.layout.chunk_count }, far_ends = 0
   for chunk in 0..disk.layout.chunk_count {
     findings = inspect(disk, chunk)
-    if not findings.repairs.is_empty() { fail Problem.damaged_chunk(chunk) }
+    if findings.flaws.first() is some(:unreadable(damaged)) { fail Problem.damaged_chunk(damaged) }
+    map = findings.evidence.rebuilt else fail Problem.damaged_chunk(chunk)
+    is_sound = findings.flaws.is_empty()
+      and findings.rollbacks.is_empty()
+      and map_repairs(findings.evidence, map, false).is_empty()
+    if not is_sound { fail Problem.damaged_chunk(chunk) }
+
     far_ends += findings.far_ends
-    totals.free_records += findings.room.records
-    totals.free_blocks += findings.room.blocks
+    totals.free_records += map.room.records
+    totals.free_blocks += map.room.blocks
   }
 
   // Each crossing was seen from both of its ends.
   Survey { ..totals, crossings: far_ends / 2 }
 }
 
-// Verifies a chunk's committed records, and works out the writes that would undo all else in it.
+// Checks a chunk's committed records, and works out the writes that would undo its other ones.
 fn inspect(disk: Chunks, chunk: Chunk) -> Findings {
   // A read outside this chunk is of one block, which a record of this chunk points to.
   claim before Chunks.read(_, other, slot, into) {
@@ -100,37 +139,69 @@ fn inspect(disk: Chunks, chunk: Chunk) -> Findings {
 
   shape = disk.layout.shape
   blocks = read_record_blocks(disk, chunk)
-  var records = List<Record>(), repairs = List<BlockWrite>()
+  var records = List<Record>(), rollbacks = List<BlockWrite>(), flaws = List<Flaw>()
+  var states = List.filled(shape.records, SlotState.unused)
   for block in blocks.chunks(block_size) {
     invariant every kept in records {
-      any slots.decode(_, _, _, home) returned found { home == chunk and found == kept }
+      kept.is_free()
+        or any slots.decode(_, _, _, home) returned found { home == chunk and found == kept }
     }
 
-    committed = slots.decode(block, disk.commits, disk.layout, chunk)
+    slot = records.size
+    committed = slots.decode(block, disk.commits, disk.layout, chunk) catch _ {
+      flaws.push(:unreadable(chunk))
+      states[slot] = :unreadable
+      Record.free()
+    }
 
     // If the new version stayed, the next commit would make it count.
-    if not slots.is_committed(block, disk.commits) {
-      restored = slots.encode(disk.commits, Record.free(), committed)
-      repairs.push(BlockWrite { number: records.size, block: restored })
+    if not slots.is_committed(block, disk.commits) and sealed.is_intact(block) {
+      rollbacks.push(BlockWrite { number: slot, block: slots.roll_back(block, disk.commits) })
     }
 
+    if not committed.is_free() { states[slot] = :filled }
     records.push(committed)
   }
 
-  var far_ends = 0
+  var far_ends = 0, dirty_targets = List<Address>()
   prove records.size == shape.records
   for slot, checked in records {
     invariant read_slot.calls.size == far_ends and far_ends <= 2 * slot
 
     if checked.is_free() { continue }
-    at = Address { chunk, slot: u16(slot) }
-    if not is_sound(disk, records, at, checked) { fail Problem.damaged_chunk(chunk) }
+    check_record(disk, records, Address { chunk, slot: u16(slot) }, checked, edit flaws)
     far_ends += Int(leaves(chunk, checked.previous())) + Int(leaves(chunk, checked.next()))
+    for pointer in pointers_of(checked, chunk) {
+      target = pointer else continue
+      if target.chunk == chunk {
+        edit state = states[target.slot]
+        is_wiped = state is not :filled and blocks.chunk(target.slot, block_size) == sealed.blank
+        state = if is_wiped { :lost } else { when_pointed_at(state) }
+      } else if disk.dirty.has(target.chunk) {
+        dirty_targets.push(target)
+      }
+    }
   }
 
-  map = FreeMap.of_records(shape, records) else fail Problem.damaged_chunk(chunk)
-  repairs.append(map_repairs(disk, chunk, map))
-  Findings { repairs, far_ends, room: map.room }
+  evidence = Evidence {
+    shape,
+    states,
+    rebuilt: FreeMap.of_records(shape, records),
+    stored: read_map_blocks(disk, chunk),
+    do_records_agree: not flaws.has(:disagreement),
+  }
+
+  Findings { rollbacks, flaws, evidence, far_ends, dirty_targets }
+}
+
+fn pointers_of(from: Record, chunk: Chunk) -> [Address?; 4] {
+  directory: Address? = if from.is_name() {
+    Address { chunk, slot: from.directory_slot() }
+  } else {
+    none
+  }
+
+  [from.previous(), from.next(), from.head(), directory]
 }
 
 spec fn points_to(from: Record, chunk: Chunk, slot: Int) -> Bool {
@@ -140,47 +211,70 @@ spec fn points_to(from: Record, chunk: Chunk, slot: Int) -> Bool {
 
 fn leaves(chunk: Chunk, pointer: Address?) -> Bool { pointer is some(to) and to.chunk != chunk }
 
-// Returns whether a record agrees with its neighbors, and a name with its directory. `records` are
+// Checks that a record agrees with its neighbors, and a name with its directory. `records` are
 // those of its own chunk.
-fn is_sound(disk: Chunks, records: [Record], at: Address, checked: Record) -> Bool {
+fn check_record(
+  disk: Chunks,
+  records: [Record],
+  at: Address,
+  checked: Record,
+  edit flaws: List<Flaw>,
+) {
   claim before Chunks.read(_, chunk, slot, into) {
     into.size == block_size and points_to(checked, chunk, slot)
   }
 
   spec far_ends = Int(leaves(at.chunk, checked.previous())) + Int(leaves(at.chunk, checked.next()))
   claim read_slot.calls.size <= far_ends
-  claim if succeeds and result { read_slot.calls.size == far_ends }
+  claim if succeeds { read_slot.calls.size == far_ends }
 
-  if not checked.is_attached(at) { return false }
-  if checked.is_name() and not records[checked.directory_slot()].is_directory() { return false }
+  has_directory = not checked.is_name() or records[checked.directory_slot()].is_directory()
+  if not has_directory or not checked.is_attached(at) { flaws.push(:disagreement) }
 
-  if checked.previous() is some(previous) {
-    left = neighbor(disk, at.chunk, records, previous)
-    if left.is_free() or not are_joined(previous, left, at, checked) { return false }
+  if checked.previous() is some(previous)
+      and neighbor(disk, at.chunk, records, previous, edit flaws) is some(left)
+      and not are_joined(previous, left, at, checked) {
+    flaws.push(:disagreement)
   }
 
-  if checked.next() is some(next) {
-    right = neighbor(disk, at.chunk, records, next)
-    if right.is_free() or not are_joined(at, checked, next, right) { return false }
+  if checked.next() is some(next)
+      and neighbor(disk, at.chunk, records, next, edit flaws) is some(right)
+      and not are_joined(at, checked, next, right) {
+    flaws.push(:disagreement)
+  }
+}
+
+// Returns the record that another points to, or else notes a flaw. A far end may be in a dirty
+// chunk that hasn't been repaired yet. That's harmless, since only its committed version is read.
+fn neighbor(
+  disk: Chunks,
+  chunk: Chunk,
+  records: [Record],
+  at: Address,
+  edit flaws: List<Flaw>,
+) -> Record? {
+  found = if at.chunk == chunk {
+    records[at.slot]
+  } else {
+    read_slot(disk, at) catch :damaged_chunk(_) {
+      flaws.push(:unreadable(at.chunk))
+      return none
+    }
   }
 
-  true
+  if not found.is_free() { return found }
+  flaws.push(:missing(at.chunk))
+  none
 }
 
-// A far end may be in a dirty chunk that hasn't been repaired yet. That's harmless, since only its
-// committed version is read.
-fn neighbor(disk: Chunks, chunk: Chunk, records: [Record], at: Address) -> Record {
-  if at.chunk == chunk { records[at.slot] } else { read_slot(disk, at) }
-}
-
-fn map_repairs(disk: Chunks, chunk: Chunk, rebuilt: FreeMap) -> List<BlockWrite> {
-  shape = disk.layout.shape
-  stored = read_map_blocks(disk, chunk)
+// Returns the writes that would put a map on the disk. A damaged chunk's is left with no blank
+// block, since its records couldn't bear that out when it's next read.
+fn map_repairs(evidence: Evidence, map: FreeMap, is_damaged: Bool) -> List<BlockWrite> {
   var repairs = List<BlockWrite>()
-  for index in 0..shape.map_blocks() {
-    block = rebuilt.encode_block(index)
-    if not sealed.holds_the_same(stored[index * block_size..(index + 1) * block_size], block) {
-      repairs.push(BlockWrite { number: shape.mapped_blocks() + index, block })
+  for index in 0..evidence.shape.map_blocks() {
+    (stored, block) = (evidence.stored_block(index), map.encode_block(index))
+    if not sealed.holds_the_same(stored, block) or (is_damaged and stored == sealed.blank) {
+      repairs.push(BlockWrite { number: evidence.shape.mapped_blocks() + index, block })
     }
   }
 

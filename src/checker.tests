@@ -68,8 +68,9 @@ test "records that disagree are reported" with Device = SimulatedDisk(tiny.disk_
   volume.sync()
   expect survey(volume.chunks) fails :damaged_chunk(_)
   volume.chunks.mark_dirty([0, 2, 4])
-  expect recover(edit volume.chunks) fails :damaged_chunk(_)
-  expect Chunks.open().dirty.size == 3
+  _ = recover(edit volume.chunks)
+  expect Chunks.open().dirty.is_empty()
+  expect survey(Chunks.open()) fails :damaged_chunk(_)
 }
 
 test "a leaked block in a clean chunk is reported"

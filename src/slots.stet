@@ -43,6 +43,17 @@ pub inline fn lay_out(commit: Size, before: Record, after: Record, edit block: [
 
 pub fn is_committed(block: [u8], commits: Size) -> Bool { block.load_le64(0) <= commits }
 
+// Returns a slot with only its old version, as that was written, even if it's no valid record.
+pub fn roll_back(block: [u8], commits: Size) -> Block {
+  require block.size == block_size
+
+  var restored = sealed.blank
+  restored.store_le64(0, u64(commits))
+  restored[new_at..old_at].copy_from(block[old_at..][..record_size])
+  sealed.seal(edit restored)
+  restored
+}
+
 // Returns the committed record in one of a chunk's slots, which may be free.
 pub fn decode(block: [u8], commits: Size, within: Layout, chunk: Chunk) -> Record {
   require block.size == block_size
