@@ -22,6 +22,7 @@
 - "Room" for a growing file is a free block, and somewhere to list it. A file whose record is full of scattered runs needs a second record, so it leaves a chunk that has free blocks but no free record.
 - Damage that no crash can cause is reported, and no bad record is repaired or thrown away. Recovery only rebuilds a dirty chunk's free map. A call that would work with the same damage and no crash works after one too, with README.md's two exceptions.
 - If a dirty chunk has a bad slot in use, a pointer to a slot with no record, or records that disagree, recovery holds back all of its free blocks. If such a chunk has no record left and its map is blank or bad, as when a slot rots in a chunk that was never used, its slots are held back too.
+- A mount's report has a chunk whose map was rotted or wiped, though it rebuilds that. A far end that's unreadable or has no record counts against its own chunk, and one that doesn't point back counts against the dirty chunk.
 - Blocks that were held back stay so until their chunk is recovered again without that damage, and until then `check_all` reports the chunk.
 - A file whose records were all wiped in a dirty chunk may be dropped with no warning.
 - A volume can run out of records while it has free blocks.

@@ -41,7 +41,7 @@ demo/ cuts the power in the middle of a sync: `stet build demo/main.stet -o tmp/
 Calls fail with a `Problem`. A crash returns the volume to its last sync, except that bytes which were overwritten in place may be old or new. The volume also syncs by itself, between calls: once 16 chunks have changes (`sync_after_chunks`), and when a growing file could use space that was freed since the last sync. A `SimulatedDisk` can lose power after any write (`cut_power_after`), and counts its reads and writes. NOTES.md has the finer rules.
 
 ## Damage
-Damage inside a chunk never fails a mount. Only a damaged root block, damaged flags and a failing device do. Recovery undoes the unsynced changes in a damaged chunk as in any other, but it repairs no bad record and throws nothing away because of one. A call that needs a bad record fails with `damaged_chunk`, and `check_all` goes on reporting it.
+Damage inside a chunk never fails a mount. Only a damaged root block, damaged flags and a failing device do. `volume.recovery.damaged_chunks` lists the chunks where the mount met damage, which it only looks for in the dirty chunks and at their far ends. Recovery undoes the unsynced changes in a damaged chunk as in any other, but it repairs no bad record and throws nothing away because of one. A call that needs a bad record fails with `damaged_chunk`, and `check_all` goes on reporting it.
 
 A call that would work with the same damage and no crash works after a crash too, on what was synced. There are two exceptions:
 - **A slot that can't be read counts as in use** if its chunk's free map says so or is bad itself, or if a record that recovery checks points to it. Otherwise it counts as unused. A bad slot in use could be anyone's name, so each directory that has names in that chunk fails as damaged.

@@ -15,6 +15,9 @@ import ./store { read_map_blocks, read_record_blocks, read_slot }
 pub data Recovery {
   dirty_chunks: List<Chunk> = [],
 
+  // Where it met damage, in order. It only looks in the dirty chunks and at their far ends.
+  damaged_chunks: List<Chunk> = [],
+
   // How many pointers led out of the dirty chunks. Each costs one block's read.
   far_ends_read: Int = 0,
 
@@ -83,7 +86,7 @@ pub fn recover(edit disk: Chunks) -> Recovery {
   }
 
   // No map is written until now, since a later chunk may show that a bad slot is in use.
-  var blocks_repaired = 0
+  var blocks_repaired = 0, damaged = Set<Chunk>()
   for index, chunk in dirty_chunks {
     edit findings = inspected[index]
     edit evidence = findings.evidence
@@ -92,6 +95,11 @@ pub fn recover(edit disk: Chunks) -> Recovery {
     }
 
     is_damaged = evidence.shows_damage()
+    if is_damaged { damaged.add(chunk) }
+    for flaw in findings.flaws {
+      if flaw is :unreadable(home) | :missing(home) { damaged.add(home) }
+    }
+
     var repairs = findings.rollbacks.take()
     repairs.append(map_repairs(evidence, evidence.safe_map(), is_damaged))
     for repair in repairs { disk.write(chunk, repair.number, repair.block) }
@@ -99,7 +107,7 @@ pub fn recover(edit disk: Chunks) -> Recovery {
   }
 
   disk.commit()
-  Recovery { dirty_chunks, far_ends_read, blocks_repaired }
+  Recovery { dirty_chunks, damaged_chunks: damaged.keys().sorted(), far_ends_read, blocks_repaired }
 }
 
 // Checks every chunk of a clean volume, none of which should need a repair.

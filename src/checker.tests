@@ -50,11 +50,18 @@ test "a crossing that a crash left half made is undone" {
   }
 }
 
-type Damage = one_way | dangling | no_directory | shared_block | no_name
+table Damage   | reported: [Chunk] {
+  one_way      | [4]
+  dangling     | [7]
+  no_directory | [0]
+  shared_block | [4]
+  no_name      | [2]
+}
 
 test "records that disagree are reported" with Device = SimulatedDisk(tiny.disk_blocks(8)) {
   var volume = format_with_file()
-  match each(Damage.all) {
+  damage = each(Damage.all)
+  match damage {
     :one_way => volume.change(head).set_next(none)
     :dangling => volume.change(tail).set_next(Address { chunk: 7, slot: 3 })
     :no_directory => volume.change(name) = chained(Record.name(2, "a"), head, next: head)
@@ -68,7 +75,7 @@ test "records that disagree are reported" with Device = SimulatedDisk(tiny.disk_
   volume.sync()
   expect survey(volume.chunks) fails :damaged_chunk(_)
   volume.chunks.mark_dirty([0, 2, 4])
-  _ = recover(edit volume.chunks)
+  expect recover(edit volume.chunks).damaged_chunks == damage.reported
   expect Chunks.open().dirty.is_empty()
   expect survey(Chunks.open()) fails :damaged_chunk(_)
 }

@@ -7,12 +7,17 @@ import ./watched_disk { WatchedDisk, chunk_of, commits, front_blocks, is_flagged
 const shape = Shape { records: watched_disk.records, data_blocks: watched_disk.data_blocks }
 
 // Mounts a disk, and expects that to read only the flags, the dirty chunks and their far ends.
-// Returns the moments at which the power could have failed again.
-pub fn recover_watching_reads(edit disk: SimulatedDisk) -> List<SimulatedDisk> {
+// It may report damage only in `damaged`. Returns the moments at which the power could have failed
+// again.
+pub fn recover_watching_reads(
+  edit disk: SimulatedDisk,
+  damaged: [Int] = [],
+) -> List<SimulatedDisk> {
   chunks = List.filled_by(watched_disk.chunk_count, chunk => chunk)
   dirty = chunks.filter(chunk => is_flagged(edit disk, chunk))
   var watched = WatchedDisk { disk }
-  with Device = edit watched { _ = Volume.mount() }
+  recovery = with Device = edit watched { Volume.mount().recovery }
+  expect recovery.damaged_chunks.all(chunk => damaged.has(chunk))
   disk = watched.disk
 
   far_ends = dirty.flat_map(chunk => watched_disk.neighbor_blocks(edit disk, chunk))

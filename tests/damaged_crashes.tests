@@ -72,9 +72,9 @@ fn spoil(edit disk: SimulatedDisk, number: Size, is_wiped: Bool) {
 }
 
 // The power often fails during the recovery too.
-fn recover(edit disk: SimulatedDisk, edit rng: Rng) {
+fn recover(edit disk: SimulatedDisk, damaged: [Int], edit rng: Rng) {
   loop {
-    moments = recover_watching_reads(edit disk)
+    moments = recover_watching_reads(edit disk, damaged)
     if rng.chance(0.5) { return }
     disk = rng.choice(moments) else return
     disk.crash(rng.below(1 << 30))
@@ -155,7 +155,7 @@ test "a crash costs nothing that a rotted or wiped slot hadn't" (seed: Int) {
     spoil(edit twin, number, is_wiped)
 
     spoiled = read_block(edit disk, number)
-    recover(edit disk, edit rng)
+    recover(edit disk, [chunk], edit rng)
     expect read_block(edit disk, number) == spoiled
     if was_used or not is_wiped {
       with Device = edit disk {
@@ -185,17 +185,14 @@ test "with many rotted blocks, a path gives what was synced or reports damage" (
   var rng = random.new(seed), story = random_story(edit rng)
   for _ in 0..12 {
     var disk = story.random_crash(edit rng)
-    for _ in 0..2 + rng.below(5) {
+    damaged = List.filled_by(2 + rng.below(5), _ => random_chunk(edit disk, edit rng))
+    for chunk in damaged {
       is_map = rng.chance(0.3)
       place = if is_map { chunk_blocks - 1 } else { rng.below(records) }
-      spoil(
-        edit disk,
-        slot_block(random_chunk(edit disk, edit rng), place),
-        is_map and rng.chance(0.5),
-      )
+      spoil(edit disk, slot_block(chunk, place), is_map and rng.chance(0.5))
     }
 
-    recover(edit disk, edit rng)
+    recover(edit disk, damaged, edit rng)
     _ = answers(disk, story.plain)
     use_up(edit disk, story.plain)
     _ = answers(disk, story.plain)

@@ -64,6 +64,7 @@ test "recovery rebuilds a wiped map in a dirty chunk" {
   wipe(map_start)
 
   volume = Volume.mount()
+  expect volume.recovery.damaged_chunks == [0]
   volume.append("/other", "x")
   expect volume.read("/full") == "f".repeat(block_size).bytes and volume.read("/other") == "x".bytes
 }

@@ -13,6 +13,7 @@ import ./store { BlockWrite, read_map_blocks, read_slot }
 // What a mount did to recover from a crash.
 pub data Recovery {
   dirty_chunks: List<Chunk> = [],
+  damaged_chunks: List<Chunk> = [],
 
   // How many pointers led out of the dirty chunks. Each costs one block's read.
   far_ends_read: Int = 0,
