@@ -231,6 +231,47 @@ test "a forged volume reads the same" (seed: Int) {
   }
 }
 
+// Rots, wipes or forges a record or a free map.
+fn damage_at_random(edit rng: Rng) {
+  if rng.chance(0.4) { return forge_at_random(edit rng) }
+
+  place = if rng.chance(0.2) {
+    watched_disk.chunk_blocks - 1
+  } else {
+    rng.below(watched_disk.records)
+  }
+
+  block = if rng.chance(0.5) { rng.bytes(512) } else { List.filled(512, u8(0)) }
+  Device.write(watched_disk.slot_block(rng.below(5), place), block)
+}
+
+test "a damaged volume is recovered with the same report and writes" (seed: Int) {
+  set_time_limit(120s)
+  shape = Shape { records: watched_disk.records, data_blocks: watched_disk.data_blocks }
+  var rng = random.new(seed), guide = Model()
+  var pair = Pair(shape, shape.disk_blocks(watched_disk.chunk_count))
+  before_sync = rng.below(60)
+  for step in 0..before_sync + 10 {
+    call = if step == before_sync { Call.sync } else { guide.random_call(edit rng, 3000) }
+    if pair.call(call) { guide.apply(call) }
+  }
+
+  steps = rng.below(20)
+  pair.fast_disk.disk.cut_power_after(steps)
+  pair.plain_disk.disk.cut_power_after(steps)
+  _ = pair.call(:sync)
+  pair.fast_disk.disk.crash(seed)
+  pair.plain_disk.disk.crash(seed)
+  for _ in 0..1 + rng.below(6) {
+    var same_rng = copy rng
+    with Device = edit pair.fast_disk { damage_at_random(edit rng) }
+    with Device = edit pair.plain_disk { damage_at_random(edit same_rng) }
+  }
+
+  pair.crash_and_mount(0)
+  for path, _ in guide.nodes { pair.look_at("/{path}") }
+}
+
 test "a shop's day has the same answers and writes" {
   set_time_limit(120s)
   (shape, orders) = each((Shape {}, 2000), (Shape { records: 200, data_blocks: 4200 }, 1000))

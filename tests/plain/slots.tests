@@ -44,6 +44,14 @@ pub fn encode(commit: Size, before: Record?, after: Record?) -> Block {
 
 pub fn is_committed(block: [u8], commits: Size) -> Bool { block.load_le64(0) <= commits }
 
+// Returns a slot with only its old version, even if that's no valid record.
+pub fn roll_back(block: [u8], commits: Size) -> Block {
+  var restored = encode(commits, none, none)
+  for at in 0..version_size { restored[new_at + at] = block[old_at + at] }
+  sealed.seal(edit restored)
+  restored
+}
+
 // Returns the committed record in one of a chunk's slots, or none if the slot is free.
 pub fn decode(block: [u8], commits: Size, within: Layout, chunk: Chunk) -> Record? {
   require block.size == block_size
