@@ -31,7 +31,7 @@ demo/ cuts the power in the middle of a sync: `stet build demo/main.stet -o tmp/
 | Call | What it does |
 |-|-|
 | `Volume.format(shape)` | Erases the disk and makes a volume. By default a chunk holds 64 MiB, in up to about 2,000 files |
-| `Volume.mount()` | Opens the volume, and recovers it if it needs that. `volume.recovery` says what was done |
+| `Volume.mount()` | Opens the volume, and recovers it if it needs that. `volume.recovery` says what was done, and can be printed |
 | `create`, `make_directory`, `link`, `rename`, `remove` | Change names |
 | `read`, `write`, `append`, `resize` | Read and change a file's bytes |
 | `list`, `info`, `chunks_of` | Give a directory's names, a file's size, and the chunks that either is in |

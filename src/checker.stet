@@ -25,6 +25,14 @@ pub data Recovery {
   blocks_repaired: Int = 0,
 }
 
+// Once the package is installed, a record that holds lists doesn't print without this.
+pub Recovery is Shown {
+  fn text(self) -> Text {
+    "Recovery \{ dirty_chunks: {@dirty_chunks}, damaged_chunks: {@damaged_chunks}, "
+      + "far_ends_read: {@far_ends_read}, blocks_repaired: {@blocks_repaired} }"
+  }
+}
+
 // What a check of every chunk counted.
 pub data Survey { chunks: Int, crossings: Int = 0, free_records: Int = 0, free_blocks: Int = 0 }
 
