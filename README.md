@@ -86,9 +86,12 @@ The proofs about crashes assume a device that writes each 512-byte block whole o
 - Chunks don't overlap. That a read or a write stays inside its chunk is checked on every call.
 
 **Recovery**
+- A mount never fails with `damaged_chunk`. Once it has read the flags, only the device can make it fail.
 - It checks every dirty chunk before it clears the flags, and repairs no other. In any other chunk it reads only single blocks that the dirty chunks' records point to. That its repairs are the right ones is only tested.
 - A mount that succeeds reads at most the root block, and for each dirty chunk one block of flags, its records, its map and its far ends. There are at most two far ends for each record, and the disk's size plays no part. Time itself is only measured.
 - A slot that reads back at all is its old record until its commit, and its new one from then on. That a sync gives each slot the right commit and records, and gives the root block that commit, is only tested.
+- A slot that's rolled back is its old record, whatever is committed later. That recovery rolls back every slot that it should is only tested.
+- The map that recovery works out for a chunk is that of its readable records, or else has no free data block. If it found a slot to have lost its record, or to be unreadable while the stored map has it in use, that map keeps the slot and has no free data block. Finding those slots, and writing the map, are only tested.
 
 **Room**
 - A growing file carries on in another chunk only if, at that moment, its own has no unused block, or has no free record while the file's own is full of runs. Blocks freed since the last sync count as unused. Finding the file's last part is only tested.
@@ -110,6 +113,7 @@ The proofs about crashes assume a device that writes each 512-byte block whole o
 - Files and directories behave as a plain model does, a refused call changes nothing, and no space is lost. That includes caches that are made to forget all the time, and names and paths that collide.
 - The package gives the same answers, and makes the same writes in the same order, as the plain version in tests/plain/, which is the untuned code. So each opens the other's disks.
 - After a crash at any write, even in recovery, the names, sizes and bytes are as promised above, and every crossing points both ways. The tests lose random sets of the unflushed blocks.
+- With a rotted or wiped slot and a crash at any write, even in recovery, each path answers as it does with no crash, apart from the two exceptions and the limit above. The slot is left as it was, and if it's put back as it was synced, its file reads, however much has been written since. The report names only damaged chunks.
 - If one read, write or flush fails during a change, the call reports it and the volume stops until it's mounted again.
 - Wiping any one record or block of a map in a clean chunk is either reported or harmless, and a forged one causes no panic or hang.
 - Once a wiped chunk is used again, an old path gives what it did or reports damage. No damage to one block makes a volume look unformatted.

@@ -68,6 +68,9 @@ pub fn Volume.format(shape: Shape = Shape {}) -> Volume fails Problem uses Devic
 
 // Opens the device's volume, after recovering its dirty chunks if it has any.
 pub fn Volume.mount() -> Volume fails Problem uses Device {
+  // Damage inside a chunk never stops a mount.
+  claim succeeds or fails :device_failed | :damaged_flags | :not_formatted | :disk_too_small
+
   // What it reads depends on the dirty chunks and their crossings, and not on the disk's size.
   claim if succeeds {
     shape = result.tree.store.chunks.layout.shape

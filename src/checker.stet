@@ -69,6 +69,9 @@ pub fn recover(edit disk: Chunks) -> Recovery {
 
   claim if succeeds { disk.dirty.is_empty() }
 
+  // No damage stops it.
+  claim succeeds or fails :device_failed
+
   // Even if it fails, it reads a chunk's records and map once, and at most two far ends a record.
   spec count = old disk.dirty.size
   spec most_far_ends = 2 * old disk.layout.shape.records
@@ -152,6 +155,7 @@ fn inspect(disk: Chunks, chunk: Chunk) -> Findings {
   claim read_record_blocks.calls.size <= 1 and read_map_blocks.calls.size <= 1
   claim read_slot.calls.size <= 2 * disk.layout.shape.records
   claim if succeeds { read_slot.calls.size == result.far_ends }
+  claim succeeds or fails :device_failed
 
   shape = disk.layout.shape
   blocks = read_record_blocks(disk, chunk)
@@ -243,6 +247,7 @@ fn check_record(
   spec far_ends = Int(leaves(at.chunk, checked.previous())) + Int(leaves(at.chunk, checked.next()))
   claim read_slot.calls.size <= far_ends
   claim if succeeds { read_slot.calls.size == far_ends }
+  claim succeeds or fails :device_failed
 
   has_directory = not checked.is_name() or records[checked.directory_slot()].is_directory()
   if not has_directory or not checked.is_attached(at) { flaws.push(:disagreement) }

@@ -86,6 +86,8 @@ pub fn Chunks.format(shape: Shape) -> Chunks {
 
 // Reads the root block and the flags.
 pub fn Chunks.open() -> Chunks {
+  claim succeeds or fails :device_failed | :damaged_flags | :not_formatted | :disk_too_small
+
   // It finds exactly the chunks that are flagged.
   claim never uses Device.write
   claim every blocks: List<Block> {
@@ -215,6 +217,7 @@ pub fn Chunks.write(edit self, chunk: Chunk, first: Size, bytes: [u8]) {
   }
 
   claim if succeeds { @dirty.has(chunk) }
+  claim succeeds or fails :device_failed
 
   // No other chunk gets flagged, wherever the power fails.
   claim every other in 0..@layout.chunk_count {
@@ -228,6 +231,7 @@ pub fn Chunks.write(edit self, chunk: Chunk, first: Size, bytes: [u8]) {
 // Marks several chunks dirty, for no more flushes than one would take.
 pub fn Chunks.mark_dirty(edit self, chunks: [Chunk]) {
   require chunks.all(chunk => chunk < @layout.chunk_count)
+  claim succeeds or fails :device_failed
 
   claim every chunk: Chunk {
     @dirty.has(chunk) == ((old @dirty).has(chunk) or (succeeds and chunks.has(chunk)))
@@ -305,6 +309,7 @@ pub fn Chunks.commit(edit self) {
   }
 
   claim if succeeds { @dirty.is_empty() }
+  claim succeeds or fails :device_failed
   claim if not Disk.write called { @dirty == old @dirty }
 
   // No flag is left, and no other is set on the way.

@@ -83,6 +83,7 @@ pub fn Disk.read_block(edit self, number: Size) -> Block {
     any Device.read(at, into) returned _ { at == number and into == result }
   }
 
+  claim succeeds or fails :device_failed
   claim @is_flushed() == (old self).is_flushed()
   claim every block: Int {
     every bit: Int {
@@ -109,6 +110,7 @@ pub fn Disk.write(edit self, first: Size, bytes: [u8]) {
   claim Device.write.calls.size == 1
   claim before Device.write(at, written) { at == first and written == bytes }
   claim succeeds == (Device.write returned _)
+  claim succeeds or fails :device_failed
   claim every block: Int {
     every bit: Int {
       written = bit_in(first, bytes, block, bit)
@@ -128,6 +130,7 @@ pub fn Disk.write(edit self, first: Size, bytes: [u8]) {
 
 pub fn Disk.flush(edit self) {
   claim succeeds == (Device.flush returned _)
+  claim succeeds or fails :device_failed
   claim if succeeds { @is_flushed() }
   claim every block: Int {
     every bit: Int {

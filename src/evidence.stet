@@ -31,7 +31,7 @@ pub data Evidence {
 
   // Whether each record agrees with those of its neighbors that are there.
   do_records_agree: Bool,
-}
+} where states.size == shape.records
 
 // What a slot is, once a record has been found to point to it.
 pub table when_pointed_at(state: SlotState) -> SlotState {
@@ -43,6 +43,21 @@ pub table when_pointed_at(state: SlotState) -> SlotState {
 // Returns the map to leave on the disk. If a record is gone or may be wrong, any block may be its
 // file's, so none is free.
 pub fn Evidence.safe_map(self) -> FreeMap {
+  // Either the map is just that of the records, or it has no block for another file to take.
+  claim identical(@rebuilt, result) or result.has_every_block_used()
+
+  // Nothing that a missing record had is given out.
+  claim every slot, state in @states {
+    if state is :lost { result.is_used(slot) and result.has_every_block_used() }
+  }
+
+  // Nor is it if the record is only unreadable, and the stored map has its slot in use.
+  claim every slot, state in @states {
+    if state is :unreadable and @is_on_stored_map(slot) {
+      result.is_used(slot) and result.has_every_block_used()
+    }
+  }
+
   mapped = @mapped_slots()
   is_sure = @do_records_agree and not @has_doubtful_slot(mapped)
   if is_sure and @rebuilt is some(map) { return map }
@@ -50,14 +65,9 @@ pub fn Evidence.safe_map(self) -> FreeMap {
   // The chunk may never have been used. Even so, a name that's put beside a bad slot in use could
   // never be looked up, so none of it is given out.
   is_unknown = not mapped.has(false) and not @states.has(:filled) and not @states.has(:lost)
-
-  var map = FreeMap(@shape)
-  _ = map.take_at(@shape.records, @shape.data_blocks)
-  for slot, state in @states {
-    if is_unknown or is_in_use(state, mapped[slot]) { _ = map.take_at(slot, 1) }
-  }
-
-  map
+  in_use =
+    List.filled_by(@states.size, slot => is_unknown or is_in_use(@states[slot], mapped[slot]))
+  FreeMap.with_no_free_block(@shape, in_use)
 }
 
 pub fn Evidence.shows_damage(self) -> Bool {
@@ -69,6 +79,10 @@ pub fn Evidence.shows_damage(self) -> Bool {
 
 pub fn Evidence.stored_block(self, number: Size) -> [u8] { @stored.chunk(number, block_size) }
 
+spec fn Evidence.is_on_stored_map(self, slot: Int) -> Bool {
+  sealed.has_bit(@stored, slot / bits_per_block * block_size * 8 + slot % bits_per_block)
+}
+
 table is_in_use(state: SlotState, is_mapped: Bool) -> Bool {
   :filled or :lost         | _    => true
   :unreadable or :disputed | true => true
@@ -77,6 +91,10 @@ table is_in_use(state: SlotState, is_mapped: Bool) -> Bool {
 
 // Returns whether a slot may have had a record that's now gone.
 fn Evidence.has_doubtful_slot(self, mapped: [Bool]) -> Bool {
+  claim every slot, state in @states {
+    if state is :lost or (state is :unreadable and mapped.get(slot) == true) { result }
+  }
+
   for slot, state in @states {
     if state is :disputed | :lost or (state is :unreadable and mapped[slot]) { return true }
   }
@@ -87,18 +105,16 @@ fn Evidence.has_doubtful_slot(self, mapped: [Bool]) -> Bool {
 // Says for each slot whether the stored map has it in use, or can't be trusted about it. A blank
 // block can't, since it may have been wiped.
 fn Evidence.mapped_slots(self) -> List<Bool> {
-  var mapped = List.filled(@shape.records, true)
-  if @is_map_bad() { return mapped }
+  claim result.size == @shape.records
+  claim every slot, is_mapped in result { is_mapped or not @is_on_stored_map(slot) }
 
-  for first in 0..mapped.size by bits_per_block {
-    block = @stored_block(first / bits_per_block)
-    if block == sealed.blank { continue }
-    for bit in 0..min(bits_per_block, mapped.size - first) {
-      mapped[first + bit] = ((block[bit / 8] >> (bit % 8)) & 1) == 1
-    }
-  }
+  if @is_map_bad() { return List.filled(@shape.records, true) }
 
-  mapped
+  is_blank = List.filled_by(@shape.map_blocks(), number => @stored_block(number) == sealed.blank)
+  List.filled_by(@shape.records, slot => {
+    (number, bit) = (slot / bits_per_block, slot % bits_per_block)
+    is_blank[number] or ((@stored[number * block_size + bit / 8] >> (bit % 8)) & 1) == 1
+  })
 }
 
 // Returns whether a block of the stored map is rotted, or is blank where the records need a bit.

@@ -71,6 +71,29 @@ pub fn FreeMap.new(shape: Shape) -> FreeMap {
   FreeMap.of_words(shape, List.filled(shape.map_blocks() * words_per_block, u64(0)))
 }
 
+// Returns a map whose data blocks are all used, and whose slots are as given.
+pub fn FreeMap.with_no_free_block(shape: Shape, is_slot_used: [Bool]) -> FreeMap {
+  require is_slot_used.size == shape.records
+  claim result.has_every_block_used()
+  claim every slot, is_used in is_slot_used {
+    if is_used { result.is_used(slot) }
+  }
+
+  var words = List.filled(shape.map_blocks() * words_per_block, u64(0))
+  bit_row.fill(edit words, shape.records, shape.mapped_blocks(), true)
+  for slot, is_used in is_slot_used {
+    invariant words.size == shape.map_blocks() * words_per_block
+    invariant every block in shape.records..shape.mapped_blocks() { is_set(words, block) }
+    invariant every earlier in 0..slot {
+      if is_slot_used[earlier] { is_set(words, earlier) }
+    }
+
+    bit_row.fill(edit words, slot, slot + 1, is_used)
+  }
+
+  FreeMap.of_words(shape, words)
+}
+
 // Returns none if the map is damaged.
 pub fn FreeMap.decode(shape: Shape, blocks: [u8]) -> FreeMap? {
   require blocks.size == shape.map_blocks() * block_size

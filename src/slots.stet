@@ -46,6 +46,8 @@ pub fn is_committed(block: [u8], commits: Size) -> Bool { block.load_le64(0) <= 
 // Returns a slot with only its old version, as that was written, even if it's no valid record.
 pub fn roll_back(block: [u8], commits: Size) -> Block {
   require block.size == block_size
+  claim result.load_le64(0) == commits and sealed.is_intact(result)
+  claim every at in 0..record_size { result[new_at + at] == block[old_at + at] }
 
   var restored = sealed.blank
   restored.store_le64(0, u64(commits))
@@ -75,5 +77,26 @@ pub proof fn changes_at_its_commit(
   spec expected = if commit <= commits { after } else { before }
   claim if decode(encode(commit, before, after), commits, within, chunk) returns found {
     found.is_free() == expected.is_free() and (found.is_free() or found.matches(expected))
+  }
+}
+
+// If a slot that was rolled back reads at all, it's as its old record, whatever is committed later.
+pub proof fn stays_rolled_back(
+  commit: Size,
+  before: Record,
+  after: Record,
+  commits: Size,
+  later: Size,
+  within: Layout,
+  chunk: Chunk,
+) {
+  require commits <= later
+  claim if decode(
+    roll_back(encode(commit, before, after), commits),
+    later,
+    within,
+    chunk,
+  ) returns found {
+    found.is_free() == before.is_free() and (found.is_free() or found.matches(before))
   }
 }
