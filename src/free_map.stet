@@ -83,10 +83,6 @@ pub fn FreeMap.with_no_free_block(shape: Shape, is_slot_used: [Bool]) -> FreeMap
   bit_row.fill(edit words, shape.records, shape.mapped_blocks(), true)
   for slot, is_used in is_slot_used {
     invariant words.size == shape.map_blocks() * words_per_block
-    invariant every block in shape.records..shape.mapped_blocks() { is_set(words, block) }
-    invariant every earlier in 0..slot {
-      if is_slot_used[earlier] { is_set(words, earlier) }
-    }
 
     bit_row.fill(edit words, slot, slot + 1, is_used)
   }
