@@ -91,7 +91,7 @@ The proofs about crashes assume a device that writes each 512-byte block whole o
 - A mount that succeeds reads at most the root block, and for each dirty chunk one block of flags, its records, its map and its far ends. There are at most two far ends for each record, and the disk's size plays no part. Time itself is only measured.
 - A slot that reads back at all is its old record until its commit, and its new one from then on. That a sync gives each slot the right commit and records, and gives the root block that commit, is only tested.
 - A slot that's rolled back is its old record, whatever is committed later. That recovery rolls back every slot that it should is only tested.
-- The map that recovery works out for a chunk is that of its readable records, or else has no free data block. If it found a slot to have lost its record, or to be unreadable while the stored map has it in use, that map keeps the slot and has no free data block. Finding those slots, and writing the map, are only tested.
+- If recovery has found that a slot lost its record, or can't be read while the stored map has it in use, the map that it works out keeps that slot and has no free data block. It holds nothing back in a chunk that it found sound, or whose bad slots it found unused. Those findings, and writing the map, are only tested.
 
 **Room**
 - A growing file carries on in another chunk only if, at that moment, its own has no unused block, or has no free record while the file's own is full of runs. Blocks freed since the last sync count as unused. Finding the file's last part is only tested.

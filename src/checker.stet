@@ -3,7 +3,7 @@
 import ../device { Device, block_size }
 import ./chunks { Chunks }
 import ./evidence { Evidence, SlotState, when_pointed_at }
-import ./free_map { FreeMap }
+import ./free_map { FreeMap, Room }
 import ./layout { Chunk }
 import ./problem { Problem }
 import ./record { Address, Record, Slot, are_joined, root }
@@ -38,12 +38,17 @@ pub data Survey { chunks: Int, crossings: Int = 0, free_records: Int = 0, free_b
 
 type BlockWrite { number: Size, block: Block }
 
-// A slot in this chunk can't be read, or has no record where one is pointed to. Or else a record
-// doesn't fit its neighbors.
+// The first two give the chunk of a slot that can't be read, or that's pointed to and has no
+// record. The last is a record that doesn't fit its neighbors, or that lists another's block.
 type Flaw = unreadable(Chunk) | missing(Chunk) | disagreement
 
 type Findings {
   rollbacks: List<BlockWrite>,
+
+  // These two are for the map of the records that can be read.
+  map_repairs: List<BlockWrite>,
+  room: Room,
+
   flaws: List<Flaw>,
   evidence: Evidence,
   far_ends: Int,
@@ -105,14 +110,12 @@ pub fn recover(edit disk: Chunks) -> Recovery {
       evidence.states[slot] = when_pointed_at(evidence.states[slot])
     }
 
-    is_damaged = evidence.shows_damage()
-    if is_damaged { damaged.add(chunk) }
+    if evidence.shows_damage() { damaged.add(chunk) }
     for flaw in findings.flaws {
       if flaw is :unreadable(home) | :missing(home) { damaged.add(home) }
     }
 
-    var repairs = findings.rollbacks.take()
-    repairs.append(map_repairs(evidence, evidence.safe_map(), is_damaged))
+    repairs = findings.repairs()
     for repair in repairs { disk.write(chunk, repair.number, repair.block) }
     blocks_repaired += repairs.size
   }
@@ -121,21 +124,25 @@ pub fn recover(edit disk: Chunks) -> Recovery {
   Recovery { dirty_chunks, damaged_chunks: damaged.keys().sorted(), far_ends_read, blocks_repaired }
 }
 
+fn Findings.repairs(self) -> List<BlockWrite> {
+  held_back = @evidence.held_back_map() else return @rollbacks + @map_repairs
+  @rollbacks + map_writes(held_back, (_, _) => true)
+}
+
 // Checks every chunk of a clean volume, none of which should need a repair.
 pub fn survey(disk: Chunks) -> Survey {
   var totals = Survey { chunks: disk.layout.chunk_count }, far_ends = 0
   for chunk in 0..disk.layout.chunk_count {
     findings = inspect(disk, chunk)
     if findings.flaws.first() is some(:unreadable(damaged)) { fail Problem.damaged_chunk(damaged) }
-    map = findings.evidence.rebuilt else fail Problem.damaged_chunk(chunk)
     is_sound = findings.flaws.is_empty()
       and findings.rollbacks.is_empty()
-      and map_repairs(findings.evidence, map, false).is_empty()
+      and findings.map_repairs.is_empty()
     if not is_sound { fail Problem.damaged_chunk(chunk) }
 
     far_ends += findings.far_ends
-    totals.free_records += map.room.records
-    totals.free_blocks += map.room.blocks
+    totals.free_records += findings.room.records
+    totals.free_blocks += findings.room.blocks
   }
 
   // Each crossing was seen from both of its ends.
@@ -194,6 +201,8 @@ fn inspect(disk: Chunks, chunk: Chunk) -> Findings {
     for pointer in pointers_of(checked, chunk) {
       target = pointer else continue
       if target.chunk == chunk {
+        // Only this chunk's own records show that zeros were a record. Another's may be left over
+        // from before the whole chunk was wiped and used again.
         edit state = states[target.slot]
         is_wiped = state is not :filled and blocks.chunk(target.slot, block_size) == sealed.blank
         state = if is_wiped { :lost } else { when_pointed_at(state) }
@@ -203,15 +212,13 @@ fn inspect(disk: Chunks, chunk: Chunk) -> Findings {
     }
   }
 
-  evidence = Evidence {
-    shape,
-    states,
-    rebuilt: FreeMap.of_records(shape, records),
-    stored: read_map_blocks(disk, chunk),
-    do_records_agree: not flaws.has(:disagreement),
-  }
-
-  Findings { rollbacks, flaws, evidence, far_ends, dirty_targets }
+  rebuilt = FreeMap.of_records(shape, records)
+  if rebuilt is none { flaws.push(:disagreement) }
+  stored = read_map_blocks(disk, chunk)
+  evidence = Evidence(shape, states, stored, rebuilt, not flaws.has(:disagreement))
+  map_repairs = rebuilt.map(map => repairs_for(stored, map, evidence.shows_damage())) else []
+  room = rebuilt?.room else Room {}
+  Findings { rollbacks, map_repairs, room, flaws, evidence, far_ends, dirty_targets }
 }
 
 fn pointers_of(from: Record, chunk: Chunk) -> [Address?; 4] {
@@ -288,16 +295,23 @@ fn neighbor(
   none
 }
 
-// Returns the writes that would put a map on the disk. A damaged chunk's is left with no blank
-// block, since its records couldn't bear that out when it's next read.
-fn map_repairs(evidence: Evidence, map: FreeMap, is_damaged: Bool) -> List<BlockWrite> {
-  var repairs = List<BlockWrite>()
-  for index in 0..evidence.shape.map_blocks() {
-    (stored, block) = (evidence.stored_block(index), map.encode_block(index))
-    if not sealed.holds_the_same(stored, block) or (is_damaged and stored == sealed.blank) {
-      repairs.push(BlockWrite { number: evidence.shape.mapped_blocks() + index, block })
+// Returns the writes that would turn the stored map into the rebuilt one. A damaged chunk's is left
+// with no blank block, since its records couldn't bear that out when it's next read.
+fn repairs_for(stored: [u8], rebuilt: FreeMap, is_damaged: Bool) -> List<BlockWrite> {
+  map_writes(rebuilt, (index, block) => {
+    was = stored.chunk(index, block_size)
+    not sealed.holds_the_same(was, block) or (is_damaged and was == sealed.blank)
+  })
+}
+
+fn map_writes(map: FreeMap, is_needed: fn(Size, Block) -> Bool) -> List<BlockWrite> {
+  var writes = List<BlockWrite>()
+  for index in 0..map.shape.map_blocks() {
+    block = map.encode_block(index)
+    if is_needed(index, block) {
+      writes.push(BlockWrite { number: map.shape.mapped_blocks() + index, block })
     }
   }
 
-  repairs
+  writes
 }

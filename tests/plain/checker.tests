@@ -229,7 +229,9 @@ fn Scan.map_writes(
   var writes = List<BlockWrite>()
   for index, was in stored {
     block = map.encode_block(index)
-    if not sealed.holds_the_same(was, block) or (is_damaged and was == sealed.blank) {
+    if not is_sure
+        or not sealed.holds_the_same(was, block)
+        or (is_damaged and was == sealed.blank) {
       writes.push(BlockWrite { chunk: @chunk, number: shape.mapped_blocks() + index, block })
     }
   }
