@@ -248,3 +248,24 @@ test "damaged chunks are reported in order and once each, and only where recover
   recovery = Volume.mount().recovery
   expect recovery.dirty_chunks == [2] and recovery.damaged_chunks == [1, 2, 3]
 }
+
+test "in a full-size chunk, a rotted slot counts as in use only if the map has it"
+    with Device = SimulatedDisk(Shape {}.disk_blocks(2)) {
+  var volume = Volume.format()
+  for number in 0..2040 { volume.create("/{number}") }
+  for number in 0..1000 { volume.link("/0", "/link {number}") }
+  volume.remove("/link 500")  // It had slot 4085, whose bit is in the map's second block.
+  volume.sync()
+  volume.append("/0", "lost")
+  slot = each(4084, 4085)
+  flip(0, slot)
+
+  volume = Volume.mount()
+  expect volume.recovery.damaged_chunks == [0]
+  if slot == 4085 {
+    volume.append("/0", "x")
+    expect volume.read("/0") == "x".bytes and volume.chunks_of("/0") == [0]
+  } else {
+    expect volume.read("/0") fails :damaged_chunk(0)
+  }
+}

@@ -69,6 +69,44 @@ test "recovery rebuilds a wiped map in a dirty chunk" {
   expect volume.read("/full") == "f".repeat(block_size).bytes and volume.read("/other") == "x".bytes
 }
 
+test "a rotted unused slot doesn't spoil a map that an earlier version left with blank blocks" {
+  format_with_files(1)
+  wipe(map_start + 1, 2)
+  var volume = Volume.mount()
+  volume.append("/other", "lost")
+  Device.write(front_blocks + 15, [u8(0xee); block_size])
+
+  volume = Volume.mount()
+  volume.append("/other", "x")
+  expect volume.list("/") == ["full", "other"] and volume.chunks_of("/other") == [0]
+}
+
+test "a crash doesn't lock up the files in a wiped chunk that's used again" {
+  small = Shape { records: 8, data_blocks: 4 }
+  with Device = SimulatedDisk(small.disk_blocks(2)) {
+    var volume = Volume.format(small)
+    for path in ["/a", "/b", "/c"] { volume.create(path) }
+    volume.resize("/a", 4 * block_size)
+    for path in ["/b", "/c"] { volume.append(path, "x") }  // They go on in slots 0 and 1.
+    volume.sync()
+    wipe(front_blocks + small.chunk_blocks(), small.chunk_blocks())
+
+    volume = Volume.mount()
+    volume.append("/a", "y")
+    volume.sync()
+    for offset in [0, 4 * block_size] { volume.write("/a", offset, "z") }
+
+    // /c still points to slot 1, which is blank.
+    volume = Volume.mount()
+    expect volume.recovery.dirty_chunks == [0, 1]
+    volume.create("/d")
+    volume.sync()
+    volume = Volume.mount()
+    expect volume.list("/") == ["a", "b", "c", "d"] and volume.chunks_of("/d") == [1]
+    expect volume.read("/c") fails :damaged_chunk(1)
+  }
+}
+
 test "a link into a wiped chunk doesn't lead to a file that's made there later" {
   small = Shape { records: 8, data_blocks: 4 }
   with Device = SimulatedDisk(small.disk_blocks(3)) {
