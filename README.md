@@ -44,8 +44,10 @@ Calls fail with a `Problem`. A crash returns the volume to its last sync, except
 Damage inside a chunk never fails a mount. Only a damaged root block, damaged flags and a failing device do. `volume.recovery.damaged_chunks` lists the chunks where the mount met damage, which it only looks for in the dirty chunks and at their far ends. Recovery undoes the unsynced changes in a damaged chunk as in any other, but it repairs no bad record and throws nothing away because of one. A call that needs a bad record fails with `damaged_chunk`, and `check_all` goes on reporting it.
 
 A call that would work with the same damage and no crash works after a crash too, on what was synced. There are two exceptions:
-- **A slot that can't be read counts as in use** if its chunk's free map says so or is bad itself, or if a record that recovery checks points to it. Otherwise it counts as unused. A bad slot in use could be anyone's name, so each directory that has names in that chunk fails as damaged.
+- **A slot that can't be read counts as in use** if its chunk's free map says so or is bad itself, or if a record that recovery checks points to it. Otherwise it counts as unused. A bad slot in use could be anyone's name, so each directory that reaches that chunk fails as damaged.
 - **Space that recovery can't be sure is free isn't given out.** A bad record could list any block of its chunk, so that chunk's free blocks no longer count as room, and new files and growth go elsewhere.
+
+If you mend a slot by hand, put back what was synced. Recovery can't roll back a slot that it can't read, so one that a crash caught in the middle of a sync still has its unsynced version.
 
 ## Limits
 - **A file whose records were all wiped in a dirty chunk may be dropped with no warning,** since it looks like one that was never synced. Sync often, or lower `sync_after_chunks`, so that few chunks are dirty. After a crash, compare the files that matter with a list or a backup that's kept elsewhere.
