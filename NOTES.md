@@ -3,7 +3,7 @@
 ## Open questions
 - **What if a slot that a crash caught mid-sync can't be read, and later can again?** Recovery leaves a bad slot alone, so it can't undo that one. If the slot is mended by hand, it shows its unsynced version. Ruling that out would take overwriting the bad slot, or a change of format.
 - **Should a bad slot's chunk be closed to new names?** With or without a crash, a call that's given a rotted unused slot fails as damaged, and doesn't try another. And a name that's put in a chunk with a bad slot in use makes its directory fail from the next mount on. Placement takes a chunk whose blocks recovery has held back only as a last resort.
-- **Does a wiped slot count as one that can't be read?** It isn't taken to, since an unused slot is zeros too, and a crash can leave the map saying that it's in use. It counts as in use if a record in its own chunk points to it, or if one in another dirty chunk does and the map says so or is bad. Trusting the other chunk alone could lock up the files that were made in a wiped chunk since.
+- **Does a wiped slot count as one that can't be read?** It isn't taken to, since an unused slot is zeros too, and a crash can leave the map saying that it's in use. It counts as in use if a record in its own chunk points to it, or if one in another dirty chunk does and the map says so or is bad. So a wiped name whose neighbors are all in other chunks may be dropped. Trusting those alone could lock up the files that were made in a wiped chunk since.
 
 ## Rules that must always hold
 1. A chunk is marked dirty on disk before anything in it changes.
