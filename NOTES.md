@@ -1,9 +1,9 @@
 # Notes
 
 ## Open questions
-- **What if a slot that a crash caught mid-sync can't be read, and later can again?** Recovery leaves a bad slot alone, so it can't undo that one. If the slot is mended by hand, it shows its unsynced version. Ruling that out would take overwriting the bad slot, or a change of format.
-- **Should a bad slot's chunk be closed to new names?** With or without a crash, a call that's given a rotted unused slot fails as damaged, and doesn't try another. And a name that's put in a chunk with a bad slot in use makes its directory fail from the next mount on. Placement takes a chunk whose blocks recovery has held back only as a last resort.
-- **Does a wiped slot count as one that can't be read?** It isn't taken to, since an unused slot is zeros too, and a crash can leave the map saying that it's in use. It counts as in use if a record in its own chunk points to it, or if one in another dirty chunk does and the map says so or is bad. So a wiped name whose neighbors are all in other chunks may be dropped. Trusting those alone could lock up the files that were made in a wiped chunk since.
+- **Should a file whose lost first part held no bytes be kept whole?** That's a file which was made in a chunk with no free block. Its name leads to a lost record, so it becomes an empty file and counts as cut, and all of its bytes go in /lost+found.
+- **May a repair read all of a never-used chunk that its new records need?** It does, though such a chunk is meant to cost one block. It may be one whose map was wiped, and writing in it unread could lose a file.
+- **What if a wiped chunk is used again, and a new file there then loses a name?** A name from before the wipe that leads to the same slot can look just like one of the new file's own, and is then given to it. The same goes for a directory's parts. Telling them apart would take a change of format.
 
 ## Rules that must always hold
 1. A chunk is marked dirty on disk before anything in it changes.
@@ -15,15 +15,21 @@
 7. A call that's refused changes nothing.
 8. Damage inside a chunk never stops the volume from mounting.
 9. Even in a damaged chunk, what a crash undid never comes back.
+10. A repair loses only what the lost records held. Every other name and byte is still there, at its old path or under /lost+found.
+11. No repaired file shows bytes that weren't its own, or a change that a crash undid.
+12. If the power fails during a repair, all of it happened or none, and repairing again leaves the same files.
 
 ## Other rules
 - Each chunk's dirty flag is a bit in a table at the front of the disk, and the first block says which blocks of that table have a flag set.
 - Recovery undoes everything since the last sync.
 - "Room" for a growing file is a free block, and somewhere to list it. A file whose record is full of scattered runs needs a second record, so it leaves a chunk that has free blocks but no free record.
-- Damage that no crash can cause is reported, and no bad record is repaired or thrown away. Recovery only rebuilds a dirty chunk's free map. A call that would work with the same damage and no crash works after one too, with README.md's two exceptions.
+- Damage that no crash can cause is reported, and only a repair mends a bad record or throws it away. Recovery only rebuilds a dirty chunk's free map. A call that would work with the same damage and no crash works after one too, with README.md's two exceptions.
 - If a dirty chunk has a bad slot in use, a pointer to a slot with no record, or records that disagree, recovery holds back all of its free blocks. If such a chunk has no record left and its map is blank or bad, as when a slot rots in a chunk that was never used, its slots are held back too.
 - A mount's report has a chunk whose map was rotted or wiped, though it rebuilds that. A far end that's unreadable or has no record counts against its own chunk, and one that doesn't point back counts against the dirty chunk.
-- Blocks that were held back stay so until their chunk is recovered again without that damage, and until then `check_all` reports the chunk.
+- Blocks that were held back stay so until their chunk is repaired, or recovered again without that damage, and until then `check_all` reports the chunk.
+- Recovery leaves a bad slot alone, so it can't undo one that a crash caught mid-sync. If that slot can later be read again, it shows its unsynced version. A repair clears it for good.
+- A bad slot's chunk isn't closed to new names. Until a repair, a call that's given a rotted unused slot fails as damaged, and doesn't try another, and a name that's put in a chunk with a bad slot in use makes its directory fail from the next mount on. Placement takes a chunk whose blocks are held back only as a last resort.
+- To recovery, a wiped slot isn't one that can't be read. It counts as in use if a record in its own chunk points to it, or if one in another dirty chunk does and the map says so or is bad. So a wiped name whose neighbors are all in other chunks may be dropped.
 - A file whose records were all wiped in a dirty chunk may be dropped with no warning.
 - A volume can run out of records while it has free blocks.
 - The volume keeps no count of its free blocks, so a write that's too large may visit every chunk before it's refused.
@@ -41,3 +47,9 @@
 - A volume whose root block is rotted or wiped is `damaged_flags`. It only looks `not_formatted` if its second block is lost too.
 - Files' bytes have no checksums. A chunk whose records and map were all wiped to zeros looks unused, and only the records that point into it show the damage, even once it's used again.
 - A name that isn't in its file's chunk is checked against the names between them when it's first used. Damage to one of those makes it `damaged_chunk` too.
+- To a repair, a chunk looks unused if the first block of its map is zeros. Chunk 0 is always in use.
+- A repair that names a chunk which the volume doesn't have is `no_such_chunk`, and doesn't sync. One whose "+"s would make a name too long is `name_too_long`.
+- A repair counts a pointer that isn't answered against the chunk that it leads into. A chunk whose map is wrong, as when blocks are held back, counts as damaged too.
+- The names that led to one lost file become names of one empty file. A stretch in /lost+found doesn't count as cut, but a file's beginning that's put there can.
+- A directory that lost its first part and its name is named in /lost+found for that part's slot, or for its first surviving part if another record has that slot.
+- A directory's continuation goes with its last name, in a repair too.
