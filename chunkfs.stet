@@ -33,7 +33,15 @@ pub const max_chunks = layout.max_chunks
 
 // No write gets around the dirty flags.
 claim never uses Device.write except [Disk.write]
-claim never uses Disk.write except [Chunks.format, Chunks.write, Chunks.mark_dirty, Chunks.commit]
+
+claim never uses Disk.write except [
+  Chunks.format,
+  Chunks.write,
+  Chunks.mark_dirty,
+  Chunks.commit,
+  Chunks.commit_keeping_flags,
+]
+
 claim never uses Device.erase except [Volume.format]
 
 // Only a sync lets freed blocks be used again.

@@ -331,6 +331,21 @@ pub fn Chunks.commit(edit self) {
   @commits += 1
 }
 
+// Makes all that has been written permanent, but leaves the dirty chunks to be recovered.
+pub fn Chunks.commit_keeping_flags(edit self) {
+  // Only the root block is written, and not before everything else is safe.
+  claim before Disk.write(on, at, blocks) {
+    at == 0 and blocks.size == block_size and on.is_flushed()
+  }
+
+  claim succeeds or fails :device_failed
+
+  @disk.flush()
+  @disk.write(0, encode_root(Root { ..@root(), commits: @commits + 1 }, @dirty.keys()))
+  @disk.flush()
+  @commits += 1
+}
+
 // Returns whether a transfer is of whole blocks, all inside one of the disk's chunks.
 pub fn Chunks.holds(self, chunk: Chunk, first: Size, bytes: Size) -> Bool {
   bytes % block_size == 0

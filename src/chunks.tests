@@ -46,6 +46,14 @@ test "a commit clears every flag" with Device = used_disk() {
   expect Chunks.open().dirty.is_empty() and Chunks.open().commits == 2
 }
 
+test "a commit can keep the flags" with Device = used_disk() {
+  var chunks = Chunks.open()
+  chunks.mark_dirty([3, 9000])
+  chunks.commit_keeping_flags()
+  Device.crash_keeping(_ => false)
+  expect Chunks.open().dirty.keys() == [3, 9000] and Chunks.open().commits == 2
+}
+
 test "only the flag blocks that have a flag set are read" with Device = used_disk() {
   var chunks = Chunks.open()
   chunks.mark_dirty([3, 4, 9_000_000])

@@ -39,6 +39,7 @@ const free_tag = 0
 const name_tag = 1
 const directory_tag = 2
 const file_tag = 3
+const invalid_tag = 0xff
 
 // A name's body has its directory (2 bytes), its size (1) and its text.
 const directory_at = 19
@@ -93,6 +94,9 @@ pub spec fn Record.is_stored_as(self, bytes: [u8]) -> Bool {
 
 // What a slot holds if it has no record.
 pub inline fn Record.free() -> Record { :short([0; short_size]) }
+
+// A slot with this in it can't be read. It's the old version of a bad slot that's being repaired.
+pub fn Record.invalid() -> Record { Record.with_tag(invalid_tag, short_size) }
 
 pub inline fn Record.directory() -> Record { Record.with_tag(directory_tag, short_size) }
 

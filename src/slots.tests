@@ -33,6 +33,13 @@ test "a blank slot is free, and so is one whose record isn't committed yet" {
   expect decode(block, 1, largest, 0).is_free()
 }
 
+test "a bad slot that's being repaired stays bad until its commit, and if it's rolled back" {
+  block = encode(2, Record.invalid(), chained(Record.directory(), root))
+  expect decode(block, 1, largest, 9) fails :damaged_chunk(9)
+  expect decode(roll_back(block, 1), 2, largest, 9) fails :damaged_chunk(9)
+  expect decode(block, 2, largest, 9).is_directory()
+}
+
 test "any flipped bit is noticed" {
   block = encode(1, Record.free(), chained(longest_name(), root))
   for bit in 0..(payload_size + 4) * 8 {
