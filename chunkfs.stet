@@ -12,6 +12,7 @@ import ./src/free_map { FreeMap }
 import ./src/layout
 import ./src/problem
 import ./src/record { Record }
+import ./src/repair/plan { Plan }
 import ./src/store { Store, read_map_blocks, read_record_blocks, read_slot }
 import ./src/tree { Tree }
 
@@ -24,6 +25,8 @@ pub type ChunkCount = layout.ChunkCount
 pub type Info = tree.Info
 pub type Recovery = checker.Recovery
 pub type Survey = checker.Survey
+pub type Repair = plan.Repair
+pub type Cut = plan.Cut
 
 // The longest name that a file can have, in bytes.
 pub const max_name_size = record.max_name_size
@@ -120,6 +123,28 @@ pub fn Volume.check_all(edit self) -> Survey fails Problem uses Device {
   checker.survey(@tree.store.chunks)
 }
 
+// Syncs, and then mends all damage in the suspect chunks, in those that are in use, and in any that
+// their records point into. A crash leaves all of that done, or none of it.
+pub fn Volume.repair(edit self, take suspects: List<Int> = []) -> Repair fails Problem uses Device {
+  named = @sync_for_repair(suspects)
+  var report = Repair {}
+  @stop_on_fault((edit tree) => {
+    planned = Plan(tree.store.chunks, named)
+    planned.carry_out(edit tree.store.chunks)
+    tree.forget_all()
+    report = planned.report
+  })
+
+  report
+}
+
+// Syncs, and then gives the report or the refusal that `repair` would, but writes nothing more.
+pub fn Volume.preview_repair(edit self, take suspects: List<Int> = []) -> Repair fails Problem
+    uses Device {
+  named = @sync_for_repair(suspects)
+  Plan(@tree.store.chunks, named).report
+}
+
 // Makes an empty directory, in one that exists.
 pub fn Volume.make_directory(edit self, path: Str) fails Problem uses Device {
   @change((edit tree) => tree.create(path, Record.directory()))
@@ -187,6 +212,15 @@ pub fn Volume.chunks_of(edit self, path: Str) -> List<Chunk> fails Problem uses 
 fn Volume.running_tree(edit self) -> edit Tree fails Problem {
   if @is_stopped { fail :needs_mount }
   @tree
+}
+
+// Returns the suspects as chunks. They're checked first, so that a refusal changes nothing.
+fn Volume.sync_for_repair(edit self, suspects: [Int]) -> List<Chunk> {
+  count = @running_tree().store.chunks.layout.chunk_count
+  if not suspects.all(chunk => 0 <= chunk < count) { fail Problem.no_such_chunk }
+
+  @sync()
+  suspects.map(chunk => Chunk(chunk))
 }
 
 fn Volume.change(edit self, work: fn(edit Tree) fails Problem) {

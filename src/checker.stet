@@ -221,7 +221,7 @@ fn inspect(disk: Chunks, chunk: Chunk) -> Findings {
   Findings { rollbacks, map_repairs, room, flaws, evidence, far_ends, dirty_targets }
 }
 
-fn pointers_of(from: Record, chunk: Chunk) -> [Address?; 4] {
+pub fn pointers_of(from: Record, chunk: Chunk) -> [Address?; 4] {
   directory: Address? = if from.is_name() {
     Address { chunk, slot: from.directory_slot() }
   } else {
@@ -297,7 +297,7 @@ fn neighbor(
 
 // Returns the writes that would turn the stored map into the rebuilt one. A damaged chunk's is left
 // with no blank block, since its records couldn't bear that out when it's next read.
-fn repairs_for(stored: [u8], rebuilt: FreeMap, is_damaged: Bool) -> List<BlockWrite> {
+pub fn repairs_for(stored: [u8], rebuilt: FreeMap, is_damaged: Bool) -> List<BlockWrite> {
   map_writes(rebuilt, (index, block) => {
     was = stored.chunk(index, block_size)
     not sealed.holds_the_same(was, block) or (is_damaged and was == sealed.blank)

@@ -18,6 +18,7 @@ pub type Problem =
   | damaged_flags
   | damaged_chunk(Int)
   | needs_mount
+  | no_such_chunk
 
 pub Problem is Shown {
   fn text(self) -> LogLine {
@@ -39,6 +40,7 @@ pub Problem is Shown {
       :damaged_flags => "the root block or the dirty flags are damaged"
       :damaged_chunk(chunk) => "chunk {chunk} is damaged"
       :needs_mount => "a change was cut short, so the volume must be mounted again"
+      :no_such_chunk => "the volume has no such chunk"
     }
   }
 }

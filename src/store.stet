@@ -68,6 +68,14 @@ pub fn Store.new(take opened: Chunks) -> Store {
   Store { cache: RecordCache(opened.layout.shape.records), chunks: opened }
 }
 
+// Forgets the records and maps that it has read.
+pub fn Store.forget_all(edit self) {
+  require @changed.is_empty()
+
+  @cache = RecordCache(@chunks.layout.shape.records)
+  (@maps, @map_positions) = ([], Positions())
+}
+
 // Returns a record that something refers to, so its chunk is damaged if it isn't there. This
 // only lends it to be read: an edit that isn't made through `change` would never be synced.
 pub inline fn Store.get(edit self, at: Address) -> edit Record fails Problem {

@@ -33,6 +33,12 @@ pub fn Tree.new(take opened: Chunks) -> Tree {
 // Makes the root directory, which is the first record on a disk that has just been erased.
 pub fn Tree.make_root(edit self) { _ = @store.add_head(root.chunk, Record.directory()) }
 
+// Forgets all that it has read, since a repair has changed the disk. It has to be synced.
+pub fn Tree.forget_all(edit self) {
+  @store.forget_all()
+  (@directories, @files, @verified_names) = (Directories(), Files(), Set())
+}
+
 pub fn Tree.create(edit self, path: Str, take first_part: Record) {
   Place { directory, name } = @place(path) catch :is_the_root { fail Problem.already_exists }
   @directories.create(edit @store, directory, name, first_part)

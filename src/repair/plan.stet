@@ -1,0 +1,58 @@
+// A repair is worked out in memory, and then written as one commit. A preview stops in between.
+
+import ../checker
+import ../chunks { Chunks }
+import ../layout { Chunk }
+import ../record { Address, Record }
+import ../slots
+import ../store { read_slot }
+import ./draft { Draft }
+import ./scan { Scan }
+
+// A path of a file that lost a part, and the size that the file has now.
+pub data Cut { path: Text, size: Size }
+
+// What a repair did, or would do. Each list is sorted.
+pub data Repair {
+  damaged_chunks: List<Chunk> = [],
+  cut: List<Cut> = [],
+
+  // The paths that were put in /lost+found.
+  found: List<Text> = [],
+}
+
+// Once the package is installed, a record that holds lists doesn't print without this.
+pub Repair is Shown {
+  fn text(self) -> Text {
+    sizes = @cut.map(file => (file.path, file.size))
+    "Repair \{ damaged_chunks: {@damaged_chunks}, cut: {sizes}, found: {@found} }"
+  }
+}
+
+pub type Plan { pub readonly report: Repair = Repair {}, changes: Map<Address, Record> = Map() }
+
+// Works out the repair of a volume that's synced.
+pub fn Plan.new(disk: Chunks, suspects: [Chunk]) -> Plan { mend(Scan(disk, suspects)) }
+
+// The records are committed first, and then recovery rebuilds the maps, as it would after a crash.
+// A map that was written any sooner could outlast a crash, and hide a slot that's still bad.
+pub fn Plan.carry_out(self, edit disk: Chunks) {
+  if @report.damaged_chunks.is_empty() { return }
+
+  disk.mark_dirty(Set.of(@report.damaged_chunks + @changes.map((at, _) => at.chunk)).keys())
+  for at, after in @changes {
+    before = read_slot(disk, at) catch :damaged_chunk(_) { Record.invalid() }
+    disk.write(at.chunk, at.slot, slots.encode(disk.commits + 1, before, after))
+  }
+
+  disk.commit_keeping_flags()
+  _ = checker.recover(edit disk)
+}
+
+fn mend(found: Scan) -> Plan {
+  mended = Draft(found)
+  Plan {
+    report: Repair { damaged_chunks: mended.damaged.keys().sorted() },
+    changes: mended.changes,
+  }
+}

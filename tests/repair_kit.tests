@@ -1,0 +1,91 @@
+// What the tests of a repair share: a shop's volume, ways to damage it, and a checked repair.
+
+import chunkfs { ChunkCount, Repair, Shape, Volume }
+import chunkfs/device { Device, SimulatedDisk, block_size }
+
+pub const shape = Shape { records: 16, data_blocks: 100 }
+pub const map_place = shape.mapped_blocks()
+
+pub fn new_disk(chunks: ChunkCount) -> SimulatedDisk { SimulatedDisk(shape.disk_blocks(chunks)) }
+
+// The root block and the flags take less than a chunk, and the chunks fill the rest of the disk.
+pub fn block_of(chunk: Size, place: Size) -> Size {
+  Device.block_count() % shape.chunk_blocks() + chunk * shape.chunk_blocks() + place
+}
+
+pub fn read_blocks(first: Size, count: Size) -> List<u8> {
+  var blocks = List.filled(count * block_size, u8(0))
+  Device.read(first, edit blocks)
+  blocks
+}
+
+pub fn whole_disk() -> List<u8> { read_blocks(0, Device.block_count()) }
+
+pub fn flip(chunk: Size, place: Size) {
+  var block = read_blocks(block_of(chunk, place), 1)
+  block[100] ^= 1
+  Device.write(block_of(chunk, place), block)
+  Device.flush()
+}
+
+pub fn wipe(chunk: Size, place: Size, count: Size = 1) {
+  Device.write(block_of(chunk, place), List.filled(count * block_size, u8(0)))
+  Device.flush()
+}
+
+pub fn wipe_chunk(chunk: Size) { wipe(chunk, 0, shape.chunk_blocks()) }
+
+pub fn blocks_of(letter: Str, count: Size) -> List<u8> {
+  letter.repeat(count * block_size).into_bytes()
+}
+
+// Orders 18 to 24 are in chunk 3, where slots 0 to 2 have order 18, a part of /orders and "18".
+pub fn open_shop() -> Volume {
+  var volume = Volume.format(shape)
+  for path in ["/orders", "/logs"] { volume.make_directory(path) }
+  volume.create("/logs/day")
+  for number in 0..40 {
+    volume.create("/orders/{number}")
+    volume.append("/orders/{number}", "order {number}")
+  }
+
+  volume.sync()
+  volume
+}
+
+// Expects a directory to have just these of the shop's orders.
+pub fn expect_orders(edit volume: Volume, directory: Str, is_there: fn(Int) -> Bool) {
+  names = List.filled_by(40, number => number).filter(is_there).map(number => "{number}")
+  expect volume.list(directory) == names.sorted()
+  for name in names {
+    expect volume.read("{directory}/{name}") == "order {name}".bytes
+  }
+}
+
+// Passes reads on to the device around it, and allows nothing else.
+type ReadOnly {}
+
+ReadOnly is Device {
+  fn block_count(self) -> Size { Device.block_count() }
+
+  fn read(self, first: Size, edit into: [u8]) { Device.read(first, edit into) }
+
+  fn write(self, _first: Size, _bytes: [u8]) { panic("expected no write") }
+
+  fn flush(self) { panic("expected no flush") }
+
+  fn erase(self) { panic("expected no erase") }
+}
+
+// Repairs a synced volume. A preview has to agree, and nothing may be left for a second repair.
+pub fn checked_repair(edit volume: Volume, suspects: [Int] = []) -> Repair {
+  previewed = with Device = ReadOnly {} { volume.preview_repair(suspects) }
+  expect volume.repair(suspects) == previewed
+  with Device = ReadOnly {} {
+    _ = volume.check_all()
+    expect volume.repair(suspects) == Repair {}
+  }
+
+  expect Volume.mount().recovery.dirty_chunks.is_empty()
+  previewed
+}
