@@ -1,8 +1,10 @@
 // Repairs of slots and maps that are rotted or wiped.
 
-import chunkfs { Repair, Volume }
+import chunkfs { Cut, Repair, Volume }
 import chunkfs/device { Device }
-import ./repair_kit { checked_repair, expect_orders, flip, map_place, new_disk, open_shop, wipe }
+import ./repair_kit {
+  checked_repair, expect_orders, flip, map_place, new_disk, open_shop, wipe, wipe_chunk,
+}
 
 with Device = new_disk(20)
 
@@ -55,4 +57,69 @@ test "what recovery held back is free again" {
 
   expect volume.repair(volume.recovery.damaged_chunks) == Repair { damaged_chunks: [3] }
   expect volume.check_all().free_blocks == 1960
+}
+
+test "a lost root and a lost part of a directory cost nothing" {
+  _ = open_shop()
+  is_wiped = each(false, true)
+  for (chunk, slot) in [(0, 0), (3, 1)] {
+    if is_wiped { wipe(chunk, slot) } else { flip(chunk, slot) }
+  }
+
+  var volume = Volume.mount()
+  expect checked_repair(edit volume) == Repair { damaged_chunks: [0, 3] }
+  expect_orders(edit volume, "/orders", _ => true)
+  expect volume.list("/") == ["logs", "orders"]
+  expect volume.check_all().free_records == 227 and volume.check_all().free_blocks == 1960
+}
+
+test "a name that leads to a lost record becomes an empty file" {
+  _ = open_shop()
+  flip(3, 0)
+
+  var volume = Volume.mount()
+  expect checked_repair(edit volume)
+    == Repair { damaged_chunks: [3], cut: [Cut { path: "/orders/18", size: 0 }] }
+  expect volume.info("/orders/18") == :file(0) and volume.list("/") == ["logs", "orders"]
+  expect volume.check_all().free_blocks == 1961
+  volume.remove("/orders/18")
+  expect_orders(edit volume, "/orders", number => number != 18)
+}
+
+test "a wiped chunk loses only its own files" {
+  _ = open_shop()
+  wipe_chunk(3)
+  flip(19, 0)
+
+  var volume = Volume.mount()
+  expect volume.repair([20]) fails :no_such_chunk
+  expect checked_repair(edit volume, [19]) == Repair { damaged_chunks: [3, 19] }
+  expect_orders(edit volume, "/orders", number => not 18 <= number <= 24)
+  expect volume.check_all().free_blocks == 1967
+}
+
+test "a volume that was damaged while it was mounted forgets what it had read" {
+  var volume = open_shop()
+  wipe_chunk(3)
+
+  expect checked_repair(edit volume) == Repair { damaged_chunks: [3] }
+  expect_orders(edit volume, "/orders", number => not 18 <= number <= 24)
+  volume.resize("/logs/day", 1967 * 512)
+  expect volume.check_all().free_blocks == 0
+}
+
+fn use_every_record() {
+  var volume = Volume.format(repair_kit.shape)
+  for number in 0..=6 { volume.create("/{number}") }
+  volume.link("/0", "/x")
+  expect volume.check_all().free_records == 0
+}
+
+test "a file that lost one name keeps its other, even on a full volume" with Device = new_disk(1) {
+  use_every_record()
+  flip(0, 15)
+
+  var volume = Volume.mount()
+  expect checked_repair(edit volume) == Repair { damaged_chunks: [0] }
+  expect volume.list("/") == ["0", "1", "2", "3", "4", "5", "6"]
 }

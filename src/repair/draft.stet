@@ -22,3 +22,13 @@ pub fn Draft.new(found: Scan) -> Draft {
 
   draft
 }
+
+pub fn Draft.has(self, at: Address) -> Bool {
+  if @changes.get(at) is some(changed) { not changed.is_free() } else { @scan.records.has(at) }
+}
+
+pub fn Draft.get(self, at: Address) -> read Record { @changes.get(at) else @scan.records[at] }
+
+pub fn Draft.put(edit self, at: Address, take added: Record) { @changes[at] = added }
+
+pub fn Draft.remove(edit self, at: Address) { @put(at, Record.free()) }

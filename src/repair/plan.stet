@@ -6,7 +6,7 @@ import ../layout { Chunk }
 import ../record { Address, Record }
 import ../slots
 import ../store { read_slot }
-import ./draft { Draft }
+import ./forest { Forest }
 import ./scan { Scan }
 
 // A path of a file that lost a part, and the size that the file has now.
@@ -49,10 +49,27 @@ pub fn Plan.carry_out(self, edit disk: Chunks) {
   _ = checker.recover(edit disk)
 }
 
-fn mend(found: Scan) -> Plan {
-  mended = Draft(found)
-  Plan {
-    report: Repair { damaged_chunks: mended.damaged.keys().sorted() },
-    changes: mended.changes,
+fn mend(scanned: Scan) -> Plan {
+  var mended = Forest(scanned)
+  if mended.draft.damaged.is_empty() { return Plan {} }
+
+  mended.drop_empty_parts()
+  mended.restore_file_heads()
+  mended.relink()
+
+  report = Repair { damaged_chunks: mended.draft.damaged.keys().sorted(), cut: cuts(mended) }
+  Plan { report, changes: mended.draft.changes }
+}
+
+fn cuts(mended: Forest) -> List<Cut> {
+  var all = List<Cut>()
+  for file in mended.chains {
+    if not file.is_cut { continue }
+
+    size = mended.draft.get(file.parts[file.parts.size - 1]).end()
+    for name in file.names { all.push(Cut { path: mended.path(name), size }) }
   }
+
+  all.sort_by(file => file.path[..])
+  all
 }

@@ -1,0 +1,68 @@
+// A file's chain of records, and the pieces that lost records have broken it into.
+
+import ../record { Address, are_joined }
+import ./scan { Scan }
+
+pub data Chain {
+  // Where its records say that the head is. A piece may not have it.
+  head: Address,
+  names: List<Address> = [],
+  parts: List<Address> = [],
+  is_directory: Bool = false,
+  is_cut: Bool = false,
+
+  // The lost records that its two ends point to.
+  lost_before: Address? = none,
+  lost_after: Address? = none,
+}
+
+pub fn Chain.has_head(self) -> Bool { @parts.first() == @head }
+
+pub fn Chain.gaps(self) -> List<Address> { [@lost_before, @lost_after].filter_map(gap => gap) }
+
+// Returns the unbroken pieces. Their order doesn't depend on how the chunks came to be read.
+pub fn pieces(found: Scan) -> List<Chain> {
+  var addresses = found.records.keys(), seen = Set<Address>(), all = List<Chain>()
+  addresses.sort_by_int(at => at.chunk * found.layout.shape.records + at.slot)
+  for at in addresses {
+    if seen.has(at) { continue }
+
+    piece = piece_from(found, start_of_piece(found, at))
+    seen.extend(piece.names)
+    seen.extend(piece.parts)
+    all.push(piece)
+  }
+
+  all
+}
+
+// Records that make a ring start at the one that was given.
+fn start_of_piece(found: Scan, member: Address) -> Address {
+  var at = member
+  while found.records[at].previous() is some(previous) and is_join(found, previous, at) {
+    at = previous
+    if at == member { break }
+  }
+
+  at
+}
+
+fn piece_from(found: Scan, start: Address) -> Chain {
+  first = found.records[start]
+  var piece = Chain { head: first.head(), lost_before: first.previous() }, at = start
+  loop {
+    member = found.records[at]
+    if member.is_name() { piece.names.push(at) } else { piece.parts.push(at) }
+    (piece.is_directory, piece.lost_after) = (member.is_directory(), member.next())
+
+    next = member.next() else return piece
+    if next == start or not is_join(found, at, next) { return piece }
+    at = next
+  }
+}
+
+fn is_join(found: Scan, left_at: Address, right_at: Address) -> Bool {
+  found.records.get(left_at) is some(left)
+    and found.records.get(right_at) is some(right)
+    and are_joined(left_at, left, right_at, right)
+}

@@ -1,0 +1,183 @@
+// Puts the pieces of chains together again, as whole files and directories.
+
+import ../record { Address, Record, root }
+import ./chain { Chain }
+import ./draft { Draft }
+import ./scan { Scan }
+
+// A file or a directory, by its position in `chains`.
+pub type Node = Size
+
+pub data Forest {
+  draft: Draft,
+  chains: List<Chain> = [],
+
+  // The directory that each part of one belongs to.
+  owners: Map<Address, Node> = Map(),
+
+  // The chains whose heads are lost, by where those were.
+  headless: Map<Address, Node> = Map(),
+}
+
+pub fn Forest.new(found: Scan) -> Forest {
+  var forest = Forest { draft: Draft(found) }
+  bordering = forest.gather(chain.pieces(found))
+  forest.restore_parts(bordering)
+  forest.restore_directory_heads()
+  forest
+}
+
+// Returns the directory that a name is in.
+pub fn Forest.parent(self, name: Address) -> Node { @owners[part_of(name, @draft.get(name))] }
+
+pub fn Forest.text(self, name: Address) -> Text {
+  @draft.get(name).text().utf8() else panic("a name is checked when it's read")
+}
+
+pub fn Forest.path(self, name: Address) -> Text {
+  var texts = List<Text>(), next: Address? = name
+  while next is some(at) {
+    texts.push("/{@text(at)}")
+    next = @chains[@parent(at)].names.first()
+  }
+
+  texts.reversed().join("")
+}
+
+// A directory's continuation goes with its last name.
+pub fn Forest.drop_empty_parts(edit self) {
+  needed = Set.of(@parts_with_names())
+  for edit directory in @chains {
+    if not directory.is_directory { continue }
+    for part in directory.parts.split_off(1) {
+      if needed.has(part) { directory.parts.push(part) } else { @draft.remove(part) }
+    }
+  }
+}
+
+// Names that lead to nothing become an empty file.
+pub fn Forest.restore_file_heads(edit self) {
+  for head, node in @headless {
+    edit file = @chains[node]
+    if file.is_directory { continue }
+
+    @draft.put(head, Record.file(0, 0))
+    (file.parts, file.is_cut) = ([head], true)
+  }
+}
+
+// Points each record to its head and its neighbors. Until now, only the chains have said those.
+pub fn Forest.relink(edit self) {
+  for whole in @chains {
+    members = whole.names + whole.parts
+    for index, at in members {
+      var linked = copy @draft.get(at)
+      linked.set_chain(whole.parts[0], members.get(index - 1), members.get(index + 1))
+      if not linked.is_same_as(@draft.get(at)) { @draft.put(at, linked) }
+    }
+  }
+}
+
+// Gives each piece to its file or directory. Returns the directory that points to each lost part.
+fn Forest.gather(edit self, take pieces: List<Chain>) -> Map<Address, Node> {
+  var broken = Map<Address, Node>(), bordering = Map<Address, Node>()
+  pieces.sort_by_int(piece => Int(not piece.has_head()))
+  for piece in take pieces {
+    (head, gaps, is_directory) = (piece.head, piece.gaps(), piece.is_directory)
+    node = if piece.has_head() {
+      if not gaps.is_empty() { broken[head] = @chains.size }
+      is_cut = not is_directory and piece.lost_after is not none
+      @add(Chain { ..piece, is_cut })
+    } else if is_directory or piece.parts.is_empty() {
+      @rejoin(piece, broken.get(head))
+    } else {
+      @add_stretch(piece)
+    }
+
+    for gap in gaps {
+      @draft.damaged.add(gap.chunk)
+      if is_directory { bordering[gap] = node }
+    }
+
+    if not @draft.scan.records.has(head) { @draft.damaged.add(head.chunk) }
+  }
+
+  bordering
+}
+
+pub fn Forest.add(edit self, take added: Chain) -> Node {
+  @chains.push(added)
+  @chains.size - 1
+}
+
+// Adds some names, or some parts of a directory, to the chain that has their head if there's one.
+fn Forest.rejoin(edit self, piece: Chain, with_head: Node?) -> Node {
+  node = with_head else @headless_at(piece.head)
+  edit whole = @chains[node]
+  whole.names.extend(piece.names)
+  whole.parts.extend(piece.parts)
+  if piece.is_directory { whole.is_directory = true }
+  node
+}
+
+// Makes a file of its own from parts that come after a lost one.
+fn Forest.add_stretch(edit self, take piece: Chain) -> Node {
+  skipped = @draft.get(piece.parts[0]).start()
+  for at in piece.parts {
+    part = @draft.get(at)
+    var moved = Record.file(part.start() - skipped, part.end() - skipped)
+    for index in 0..part.run_count() { moved.push_run(part.run(index)) }
+    @draft.put(at, moved)
+  }
+
+  @add(piece)
+}
+
+fn Forest.headless_at(edit self, head: Address) -> Node {
+  if @headless.get(head) is some(known) { return known }
+
+  node = @add(Chain { head })
+  @headless[head] = node
+  @draft.damaged.add(head.chunk)
+  node
+}
+
+// Makes each lost part of a directory again in its own slot, if a name needs it. One that no
+// directory points to is taken to be a head.
+fn Forest.restore_parts(edit self, bordering: Map<Address, Node>) {
+  for part in [root] + @parts_with_names() {
+    if @draft.has(part) { continue }
+
+    node = if part != root and bordering.get(part) is some(owner) {
+      owner
+    } else {
+      @headless_at(part)
+    }
+
+    edit directory = @chains[node]
+    directory.is_directory = true
+    directory.parts.insert(if part == directory.head { 0 } else { directory.parts.size }, part)
+    @draft.put(part, Record.directory())
+    @draft.damaged.add(part.chunk)
+  }
+}
+
+fn Forest.restore_directory_heads(edit self) {
+  for node, edit directory in @chains {
+    if not directory.is_directory { continue }
+    if not @draft.has(directory.head) {
+      @draft.put(directory.head, Record.directory())
+      directory.parts.insert(0, directory.head)
+    }
+
+    for part in directory.parts { @owners[part] = node }
+  }
+}
+
+fn Forest.parts_with_names(self) -> List<Address> {
+  @chains.flat_map(whole => whole.names.map(name => part_of(name, @draft.get(name))))
+}
+
+fn part_of(at: Address, name: Record) -> Address {
+  Address { chunk: at.chunk, slot: name.directory_slot() }
+}
