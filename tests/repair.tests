@@ -3,7 +3,8 @@
 import chunkfs { Cut, Repair, Volume }
 import chunkfs/device { Device }
 import ./repair_kit {
-  checked_repair, expect_orders, flip, map_place, new_disk, open_shop, wipe, wipe_chunk,
+  checked_repair, expect_orders, flip, map_place, new_disk, open_shop, use_every_record, wipe,
+  wipe_chunk,
 }
 
 with Device = new_disk(20)
@@ -106,13 +107,6 @@ test "a volume that was damaged while it was mounted forgets what it had read" {
   expect_orders(edit volume, "/orders", number => not 18 <= number <= 24)
   volume.resize("/logs/day", 1967 * 512)
   expect volume.check_all().free_blocks == 0
-}
-
-fn use_every_record() {
-  var volume = Volume.format(repair_kit.shape)
-  for number in 0..=6 { volume.create("/{number}") }
-  volume.link("/0", "/x")
-  expect volume.check_all().free_records == 0
 }
 
 test "a file that lost one name keeps its other, even on a full volume" with Device = new_disk(1) {

@@ -53,6 +53,24 @@ pub fn open_shop() -> Volume {
   volume
 }
 
+// On one chunk, the names "0" to "6" are then in slots 2, 4 and so on, and "x" is in 15.
+pub fn use_every_record() {
+  var volume = Volume.format(shape)
+  for number in 0..=6 { volume.create("/{number}") }
+  volume.link("/0", "/x")
+  expect volume.check_all().free_records == 0
+}
+
+// Slots 1 to 4 of chunk 0 then have /keep, its name, /keep/a and its name.
+pub fn keep_one_sled() -> Volume {
+  var volume = Volume.format(shape)
+  volume.make_directory("/keep")
+  volume.create("/keep/a")
+  volume.append("/keep/a", "one sled")
+  volume.sync()
+  volume
+}
+
 // Expects a directory to have just these of the shop's orders.
 pub fn expect_orders(edit volume: Volume, directory: Str, is_there: fn(Int) -> Bool) {
   names = List.filled_by(40, number => number).filter(is_there).map(number => "{number}")

@@ -7,6 +7,7 @@ import ../record { Address, Record }
 import ../slots
 import ../store { read_slot }
 import ./forest { Forest }
+import ./lost_found
 import ./scan { Scan }
 
 // A path of a file that lost a part, and the size that the file has now.
@@ -32,7 +33,17 @@ pub Repair is Shown {
 pub type Plan { pub readonly report: Repair = Repair {}, changes: Map<Address, Record> = Map() }
 
 // Works out the repair of a volume that's synced.
-pub fn Plan.new(disk: Chunks, suspects: [Chunk]) -> Plan { mend(Scan(disk, suspects)) }
+pub fn Plan.new(disk: Chunks, suspects: [Chunk]) -> Plan {
+  var scanned = Scan(disk, suspects)
+  loop {
+    planned = mend(scanned)
+
+    // New records may need a chunk that looks unused. If its map was wiped, it isn't.
+    unread = planned.changes.map((at, _) => at.chunk).filter(chunk => not scanned.has_read(chunk))
+    if unread.is_empty() { return planned }
+    scanned.include(disk, unread)
+  }
+}
 
 // The records are committed first, and then recovery rebuilds the maps, as it would after a crash.
 // A map that was written any sooner could outlast a crash, and hide a slot that's still bad.
@@ -55,9 +66,15 @@ fn mend(scanned: Scan) -> Plan {
 
   mended.drop_empty_parts()
   mended.restore_file_heads()
+  adopted = lost_found.adopt_orphans(edit mended)
   mended.relink()
 
-  report = Repair { damaged_chunks: mended.draft.damaged.keys().sorted(), cut: cuts(mended) }
+  report = Repair {
+    damaged_chunks: mended.draft.damaged.keys().sorted(),
+    cut: cuts(mended),
+    found: adopted.map(name => mended.path(name)).sorted(),
+  }
+
   Plan { report, changes: mended.draft.changes }
 }
 

@@ -34,6 +34,9 @@ pub fn Scan.new(disk: Chunks, suspects: [Chunk]) -> Scan {
 
 pub fn Scan.has_read(self, chunk: Chunk) -> Bool { @counts.has(chunk) }
 
+// Returns the chunks that have been read, sorted.
+pub fn Scan.chunks(self) -> List<Chunk> { @counts.keys().sorted() }
+
 // Reads some chunks, and all that their records lead into.
 pub fn Scan.include(edit self, disk: Chunks, take waiting: List<Chunk>) {
   while waiting.pop() is some(chunk) {
