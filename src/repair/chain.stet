@@ -11,7 +11,7 @@ pub data Chain {
   is_directory: Bool = false,
   is_cut: Bool = false,
 
-  // The lost records that its two ends point to.
+  // Where its two ends point, if that's to a lost record or to one that doesn't answer.
   lost_before: Address? = none,
   lost_after: Address? = none,
 }
@@ -19,6 +19,16 @@ pub data Chain {
 pub fn Chain.has_head(self) -> Bool { @parts.first() == @head }
 
 pub fn Chain.gaps(self) -> List<Address> { [@lost_before, @lost_after].filter_map(gap => gap) }
+
+// Returns whether a piece that names this chain's head came off it. If not, the piece is from an
+// earlier file, whose head was wiped from the same slot.
+pub fn Chain.has_lost(self, piece: Chain, found: Scan) -> Bool {
+  // A directory has only one name, so if that survived, it's still joined.
+  if piece.is_directory != @is_directory { return false }
+
+  gap = (if @is_directory { @lost_after } else { @lost_before }) else return false
+  not piece.gaps().any(at => at != gap and at.chunk == @head.chunk and found.records.has(at))
+}
 
 // Returns the unbroken pieces. Their order doesn't depend on how the chunks came to be read.
 pub fn pieces(found: Scan) -> List<Chain> {

@@ -1,8 +1,9 @@
 // Puts the pieces of chains together again, as whole files and directories.
 
+import ../layout { Chunk }
 import ../record { Address, Record, root }
 import ./chain { Chain }
-import ./draft { Draft }
+import ./draft { Draft, RoomSearch }
 import ./scan { Scan }
 
 // A file or a directory, by its position in `chains`.
@@ -24,6 +25,7 @@ pub fn Forest.new(found: Scan) -> Forest {
   bordering = forest.gather(chain.pieces(found))
   forest.restore_parts(bordering)
   forest.restore_directory_heads()
+  forest.assign_parts()
   forest
 }
 
@@ -57,12 +59,14 @@ pub fn Forest.drop_empty_parts(edit self) {
 
 // Names that lead to nothing become an empty file.
 pub fn Forest.restore_file_heads(edit self) {
+  var search = RoomSearch(@draft)
   for head, node in @headless {
     edit file = @chains[node]
-    if file.is_directory { continue }
+    if file.is_directory or file.names.is_empty() { continue }
 
-    @draft.put(head, Record.file(0, 0))
-    (file.parts, file.is_cut) = ([head], true)
+    chunk = search.choose(@draft, head.chunk, _ => 1)
+    file.parts.push(@draft.add(chunk, Record.file(0, 0)))
+    file.is_cut = true
   }
 }
 
@@ -78,9 +82,9 @@ pub fn Forest.relink(edit self) {
   }
 }
 
-// Gives each piece to its file or directory. Returns the directory that points to each lost part.
-fn Forest.gather(edit self, take pieces: List<Chain>) -> Map<Address, Node> {
-  var broken = Map<Address, Node>(), bordering = Map<Address, Node>()
+// Gives each piece to its file or directory. Returns the directories that point to each gap.
+fn Forest.gather(edit self, take pieces: List<Chain>) -> Map<Address, Set<Node>> {
+  var broken = Map<Address, Node>(), bordering = Map<Address, Set<Node>>()
   pieces.sort_by_int(piece => Int(not piece.has_head()))
   for piece in take pieces {
     (head, gaps, is_directory) = (piece.head, piece.gaps(), piece.is_directory)
@@ -96,7 +100,7 @@ fn Forest.gather(edit self, take pieces: List<Chain>) -> Map<Address, Node> {
 
     for gap in gaps {
       @draft.damaged.add(gap.chunk)
-      if is_directory { bordering[gap] = node }
+      if is_directory { bordering.get_or_insert(gap, Set()).add(node) }
     }
 
     if not @draft.scan.records.has(head) { @draft.damaged.add(head.chunk) }
@@ -110,9 +114,14 @@ pub fn Forest.add(edit self, take added: Chain) -> Node {
   @chains.size - 1
 }
 
-// Adds some names, or some parts of a directory, to the chain that has their head if there's one.
+// Adds some names, or some parts of a directory, to the chain that they came off.
 fn Forest.rejoin(edit self, piece: Chain, with_head: Node?) -> Node {
-  node = with_head else @headless_at(piece.head)
+  node = if with_head is some(owner) and @chains[owner].has_lost(piece, @draft.scan) {
+    owner
+  } else {
+    @headless_at(piece.head)
+  }
+
   edit whole = @chains[node]
   whole.names.extend(piece.names)
   whole.parts.extend(piece.parts)
@@ -142,13 +151,13 @@ fn Forest.headless_at(edit self, head: Address) -> Node {
   node
 }
 
-// Makes each lost part of a directory again in its own slot, if a name needs it. One that no
-// directory points to is taken to be a head.
-fn Forest.restore_parts(edit self, bordering: Map<Address, Node>) {
+// Makes each lost part of a directory again in its own slot, if a name needs it. It's taken to
+// be a head, unless exactly one directory points to it.
+fn Forest.restore_parts(edit self, bordering: Map<Address, Set<Node>>) {
   for part in [root] + @parts_with_names() {
     if @draft.has(part) { continue }
 
-    node = if part != root and bordering.get(part) is some(owner) {
+    node = if part != root and bordering.get(part)?.keys() is some([owner]) {
       owner
     } else {
       @headless_at(part)
@@ -162,15 +171,33 @@ fn Forest.restore_parts(edit self, bordering: Map<Address, Node>) {
   }
 }
 
+// If another record has the slot of a directory's head, its first surviving part serves.
 fn Forest.restore_directory_heads(edit self) {
-  for node, edit directory in @chains {
-    if not directory.is_directory { continue }
-    if not @draft.has(directory.head) {
-      @draft.put(directory.head, Record.directory())
-      directory.parts.insert(0, directory.head)
-    }
+  for head, node in @headless {
+    if not @chains[node].is_directory or @draft.has(head) { continue }
 
-    for part in directory.parts { @owners[part] = node }
+    @draft.put(head, Record.directory())
+    @chains[node].parts.insert(0, head)
+  }
+}
+
+// Fills in `owners`. A directory has one part in a chunk, so any other becomes a directory itself.
+fn Forest.assign_parts(edit self) {
+  for node in 0..@chains.size {
+    if not @chains[node].is_directory { continue }
+
+    var reached = Set<Chunk>()
+    for part in @chains[node].parts.take() {
+      var owner: Node = node
+      if reached.has(part.chunk) {
+        owner = @add(Chain { head: part, is_directory: true })
+        @draft.damaged.add(part.chunk)
+      }
+
+      reached.add(part.chunk)
+      @chains[owner].parts.push(part)
+      @owners[part] = owner
+    }
   }
 }
 

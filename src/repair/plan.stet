@@ -8,6 +8,7 @@ import ../slots
 import ../store { read_slot }
 import ./forest { Forest }
 import ./lost_found
+import ./names
 import ./scan { Scan }
 
 // A path of a file that lost a part, and the size that the file has now.
@@ -62,6 +63,7 @@ pub fn Plan.carry_out(self, edit disk: Chunks) {
 
 fn mend(scanned: Scan) -> Plan {
   var mended = Forest(scanned)
+  names.drop_contradictions(edit mended)
   if mended.draft.damaged.is_empty() { return Plan {} }
 
   mended.drop_empty_parts()

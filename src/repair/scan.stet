@@ -5,7 +5,7 @@ import ../checker
 import ../chunks { Chunks }
 import ../free_map { FreeMap }
 import ../layout { Chunk, Layout }
-import ../record { Address, Record, root }
+import ../record { Address, Record, Run, Slot, root }
 import ../sealed
 import ../slots
 import ../store { read_map_blocks, read_record_blocks }
@@ -73,9 +73,52 @@ fn Scan.read_chunk(edit self, disk: Chunks, chunk: Chunk) -> List<Record> {
     found.push(committed else Record.free())
   }
 
+  for slot in misfits(chunk, found) + sharing_blocks(found) {
+    found[slot] = Record.free()
+    @bad_slots.push(Address { chunk, slot })
+  }
+
   stored = read_map_blocks(disk, chunk)
   is_map_right = FreeMap.of_records(disk.layout.shape, found) is some(rebuilt)
     and checker.repairs_for(stored, rebuilt, is_damaged: false).is_empty()
   if not is_map_right { @bad_maps.push(chunk) }
+  found
+}
+
+// Returns the slots whose records couldn't be there in any volume.
+fn misfits(chunk: Chunk, records: [Record]) -> List<Slot> {
+  var found = List<Slot>()
+  for slot, checked in records {
+    at = Address { chunk, slot: u16(slot) }
+    if not checked.is_free() and not fits(at, checked, records) { found.push(at.slot) }
+  }
+
+  found
+}
+
+fn fits(at: Address, checked: Record, records: [Record]) -> Bool {
+  if not checked.is_attached(at) or (at == root and not checked.is_directory()) { return false }
+  if not checked.is_name() { return true }
+
+  directory = records[checked.directory_slot()]
+  checked.head() != root and (directory.is_directory() or directory.is_free())
+}
+
+// Returns the slots of the parts that list a block which is listed twice. Nothing shows whose bytes
+// it has, so neither part is believed.
+fn sharing_blocks(records: [Record]) -> List<Slot> {
+  var runs = List<(Run, Slot)>(), found = List<Slot>()
+  for slot, part in records {
+    if not part.is_file() { continue }
+    for index in 0..part.run_count() { runs.push((part.run(index), u16(slot))) }
+  }
+
+  runs.sort_by_int(((run, _)) => run.first)
+  var reached = 0, furthest: Slot = 0
+  for (run, slot) in runs {
+    if run.first < reached { found.extend([furthest, slot]) }
+    if run.end() > reached { (reached, furthest) = (run.end(), slot) }
+  }
+
   found
 }
