@@ -16,9 +16,9 @@ import ./wiped { fill_with_strangers }
 const shape = Shape { records, data_blocks: watched_disk.data_blocks }
 
 // A synced disk, its model, and each moment from then until the next commit.
-type Story { synced: SimulatedDisk, plain: Model, moments: List<SimulatedDisk> }
+pub data Story { synced: SimulatedDisk, plain: Model, moments: List<SimulatedDisk> }
 
-fn random_story(edit rng: Rng) -> Story {
+pub fn random_story(edit rng: Rng) -> Story {
   var plain = Model(), watched = WatchedDisk { disk: new_disk() }
   var volume = with Device = edit watched.disk { Volume.format(shape) }
   with Device = edit watched.disk {
@@ -52,7 +52,7 @@ fn random_story(edit rng: Rng) -> Story {
 }
 
 // Most of these crashes are late in the sync, when records and maps are being written.
-fn Story.random_crash(self, edit rng: Rng) -> SimulatedDisk {
+pub fn Story.random_crash(self, edit rng: Rng) -> SimulatedDisk {
   var disk = copy @moments[@moments.size - 1 - rng.below(1 + rng.below(@moments.size))]
   disk.crash(rng.below(1 << 30))
   disk
@@ -65,7 +65,7 @@ fn write_block(edit disk: SimulatedDisk, number: Size, block: [u8]) {
   }
 }
 
-fn spoil(edit disk: SimulatedDisk, number: Size, is_wiped: Bool) {
+pub fn spoil(edit disk: SimulatedDisk, number: Size, is_wiped: Bool) {
   var block = read_block(edit disk, number)
   if is_wiped { block.fill(0) } else { block[100] ^= 1 }
   write_block(edit disk, number, block)

@@ -1,0 +1,182 @@
+// What a repair should leave, worked out from the disk as it was before the damage. So it knows
+// each whole chain, where a repair has to piece them together. It reads the format by hand.
+
+import chunkfs { Cut }
+import chunkfs/device { SimulatedDisk }
+import ./model { Picture }
+import ./watched_disk { chunk_count, read_block, records, slot_block }
+
+// A chunk and a slot.
+pub type Place = (Int, Int)
+
+const root: Place = (0, 0)
+
+type Body = name(Place, Text) | directory | file(List<u8>)
+type Stored { head: Place, previous: Place?, next: Place?, body: Body }
+
+// A file has bytes, and a directory has none.
+type Survivor { names: List<Place> = [], bytes: List<u8>? = none, is_cut: Bool = false }
+
+pub data Expected {
+  picture: Picture = Picture(),
+  cut: List<Cut> = [],
+  found: List<Text> = [],
+  blocks_used: Int = 0,
+}
+
+pub type Wreck { stored: Map<Place, Stored>, pub lost: Set<Place> = Set() }
+
+pub fn Wreck.new(take sound: SimulatedDisk) -> Wreck {
+  var stored = Map<Place, Stored>()
+  for chunk in 0..chunk_count {
+    for slot in 0..records {
+      block = read_block(edit sound, slot_block(chunk, slot))
+      body: Body = match block[8] {
+        0 => continue
+        1 => :name((chunk, block.load_le16(27)), block[30..][..block[29]].utf8_lossy())
+        2 => :directory
+        else => :file(bytes_of(edit sound, chunk, block))
+      }
+
+      head = pointer(block, 9) else panic("a sound record has a head")
+      stored[(chunk, slot)] = Stored {
+        head,
+        previous: pointer(block, 15),
+        next: pointer(block, 21),
+        body,
+      }
+    }
+  }
+
+  Wreck { stored }
+}
+
+fn pointer(block: [u8], at: Size) -> Place? {
+  if block.load_le32(at) == 0 {
+    none
+  } else {
+    (Int(block.load_le32(at)) - 1, block.load_le16(at + 4))
+  }
+}
+
+fn bytes_of(edit disk: SimulatedDisk, chunk: Int, part: [u8]) -> List<u8> {
+  var bytes = List<u8>()
+  for run in part[44..][..Int(part[43]) * 8].chunks(8) {
+    for index in 0..Int(run.load_le32(4)) {
+      bytes.extend(read_block(edit disk, slot_block(chunk, run.load_le32(0) + index)))
+    }
+  }
+
+  bytes[..Int(part.load_le64(35) - part.load_le64(27))]
+}
+
+// Counts the records that were free before the damage, less one in each chunk.
+pub fn Wreck.spare_records(self) -> Int {
+  List
+    .filled_by(chunk_count, chunk => max(records - 1 - @stored.count((at, _) => at.0 == chunk), 0))
+    .sum()
+}
+
+// Returns whether a chunk's wiped slots or wiped map can be told from unused ones.
+pub fn Wreck.shows_wipe(self, chunk: Int, is_map_wiped: Bool) -> Bool {
+  @stored.any((at, _) => {
+    at.0 == chunk and if @lost.has(at) { not is_map_wiped or @is_missed(at) } else { is_map_wiped }
+  })
+}
+
+// Every volume has a root, so that's missed even if no record points to it.
+fn Wreck.is_missed(self, target: Place) -> Bool {
+  target == root or @stored.any((at, from) => {
+    not @lost.has(at) and (from.head == target or from.previous == target or from.next == target)
+  })
+}
+
+pub fn Wreck.expected(self) -> Expected {
+  var survivors = Map<Place, Survivor>(), all = Expected {}
+  for at, first in @stored {
+    if at != first.head { continue }
+    if first.body == :directory {
+      @save_directory(at, edit survivors)
+    } else {
+      @save_file(at, edit survivors)
+    }
+  }
+
+  for at, survivor in survivors {
+    paths = @paths(at, survivors)
+    size = survivor.bytes?.size else 0
+    for path in paths { all.picture[path] = survivor.bytes }
+    if survivor.is_cut { all.cut.extend(paths.map(path => Cut { path, size })) }
+    if survivor.names.is_empty() and at != root { all.found.extend(paths) }
+    all.blocks_used += size.ceil_div(512)
+  }
+
+  if not all.found.is_empty() { all.picture["/lost+found"] = none }
+  all.cut.sort_by(file => file.path[..])
+  all.found.sort()
+  all
+}
+
+fn Wreck.save_file(self, head: Place, edit survivors: Map<Place, Survivor>) {
+  (names, parts) = (@names_of(head), @parts_of(head))
+  if not names.is_empty() or not @lost.has(head) {
+    survivors[head] = Survivor { names, bytes: List<u8>(), is_cut: parts.any(at => @lost.has(at)) }
+  }
+
+  for stretch in parts.split_where(at => @lost.has(at)) {
+    first = stretch.first() else continue
+    survivors.get_or_insert(first, Survivor {}).bytes = stretch.flat_map(at => {
+      if @stored[at].body is :file(bytes) { bytes } else { panic("a file's parts have bytes") }
+    })
+  }
+}
+
+fn Wreck.save_directory(self, head: Place, edit survivors: Map<Place, Survivor>) {
+  var is_known = head == root
+  for part in @parts_of(head) {
+    has_names = @stored.any(
+      (at, entry) => not @lost.has(at) and entry.body is :name(home, _) and home == part
+    )
+    if @lost.has(part) and not has_names { continue }
+    if @directory_of(part) == head { is_known = true } else { survivors[part] = Survivor {} }
+  }
+
+  names = @names_of(head)
+  if is_known {
+    survivors[head] = Survivor { names }
+  } else if not names.is_empty() {
+    survivors[head] = Survivor { names, bytes: List<u8>(), is_cut: true }
+  }
+}
+
+// A lost part stays in its directory if a part beside it survived.
+fn Wreck.directory_of(self, part: Place) -> Place {
+  witnesses: [Place?; 3] = [part, @stored[part].previous, @stored[part].next]
+  if witnesses.any(witness => witness is some(at) and not @lost.has(at)) {
+    @stored[part].head
+  } else {
+    part
+  }
+}
+
+fn Wreck.names_of(self, head: Place) -> List<Place> {
+  @stored
+    .filter((at, entry) => entry.head == head and entry.body is :name(_, _) and not @lost.has(at))
+    .keys()
+}
+
+fn Wreck.parts_of(self, head: Place) -> List<Place> {
+  var parts: List<Place> = [head]
+  while @stored[parts[parts.size - 1]].next is some(next) { parts.push(next) }
+  parts
+}
+
+fn Wreck.paths(self, at: Place, survivors: Map<Place, Survivor>) -> List<Text> {
+  if at == root { return [""] }
+  if survivors[at].names.is_empty() { return ["/lost+found/{at.0}.{at.1}"] }
+
+  survivors[at].names.map(name => {
+    :name(part, text) = @stored[name].body else panic("only names are listed")
+    "{@paths(@directory_of(part), survivors)[0]}/{text}"
+  })
+}
