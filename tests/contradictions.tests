@@ -86,3 +86,10 @@ test "a directory whose name is inside itself, or in a file, is found" {
   expect checked_repair(edit volume) == Repair { damaged_chunks: [0], found: ["/lost+found/0.1"] }
   expect volume.read("/lost+found/0.1/a") == "one sled".bytes
 }
+
+test "a file whose name no path could spell is found" {
+  var volume = keep_one_sled()
+  forge(4, text_at, each(u8(0), '/', '.'))
+
+  expect checked_repair(edit volume) == Repair { damaged_chunks: [0], found: ["/lost+found/0.3"] }
+}

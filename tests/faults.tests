@@ -126,3 +126,31 @@ test "a format fails if its device does" {
     expect Volume.format(shape) fails :device_failed
   }
 }
+
+test "a failure in a repair is never taken for damage, and stops the volume" {
+  var rng = random.new(1)
+  (disk, plain) = used_disk(edit rng)
+  for failing in 1..Size.largest() {
+    var flaky = FlakyDisk { disk, failing, write_lands: rng.chance(0.5) }
+    var volume = with Device = edit flaky.disk {
+      Device.write(2, [u8(0xee); 512])  // This is the root directory's slot.
+      Volume.mount()
+    }
+
+    is_repaired = with Device = edit flaky {
+      volume.repair().damaged_chunks == [0]
+    } catch :device_failed {
+      false
+    }
+
+    expect is_repaired == (flaky.calls < failing)
+    if is_repaired { return }
+
+    with Device = edit flaky.disk {
+      expect volume.list("/") fails :needs_mount and volume.repair() fails :needs_mount
+      volume = Volume.mount()
+      _ = volume.repair()
+      expect picture_of(edit volume) == plain.picture()
+    }
+  }
+}

@@ -3,13 +3,15 @@
 import chunkfs { Repair, Shape, Volume }
 import random { Rng }
 import chunkfs/device { Device, SimulatedDisk }
+import ./damage { forge_at_random }
 import ./damaged_crashes { random_story, spoil }
-import ./model { Model, apply, picture_of }
+import ./model { Model, Picture, apply, picture_of }
 import ./repair_kit { checked_repair }
 import ./repair_model { Wreck }
 import ./watched_disk {
   chunk_blocks, chunk_count, data_blocks, new_disk, read_block, records, slot_block,
 }
+import ./wiped { fill_with_strangers }
 
 const shape = Shape { records, data_blocks }
 const map_place = chunk_blocks - 1
@@ -108,4 +110,78 @@ test "after a crash in a sync, a repair saves just what it would have of the syn
     wreck.lost = Set.of(spoil_at_random(edit disk, edit rng).keys())
     with Device = edit disk { _ = repair_like_the_model(wreck, wreck.lost.map(at => at.0)) }
   }
+}
+
+// Copies a slot from another place, or from the same place on another volume.
+fn misplace(edit disk: SimulatedDisk, edit other: SimulatedDisk, edit rng: Rng) {
+  (from, to) =
+    (slot_block(rng.below(3), rng.below(records)), slot_block(rng.below(3), rng.below(records)))
+  block = if rng.chance(0.5) { read_block(edit disk, from) } else { read_block(edit other, to) }
+  with Device = edit disk { Device.write(to, block) }
+}
+
+test "a repair makes any forged volume sound" (seed: Int) {
+  set_time_limit(300s)
+  var rng = random.new(seed), other = tangled_disk(edit rng).0
+  (sound, _) = tangled_disk(edit rng)
+  for _ in 0..20 {
+    var disk = copy sound
+    for _ in 0..rng.below(1 << rng.below(5)) { misplace(edit disk, edit other, edit rng) }
+    with Device = edit disk {
+      for _ in 0..rng.below(1 << rng.below(6)) { forge_at_random(edit rng) }
+      var volume = Volume.mount()
+      report = checked_repair(edit volume, [0, 1, 2]) catch :no_space { continue }
+      for file in report.cut { expect volume.info(file.path) == :file(file.size) }
+      for path in report.found { _ = volume.info(path) }
+      expect_no_lost_space(edit volume)
+    }
+  }
+}
+
+// Adds new files wherever it still can. Returns their paths.
+fn add_strangers(plain: Model) -> List<Text> {
+  var added = List<Text>()
+  for path, node in plain.nodes {
+    if node != :directory { continue }
+
+    fill_with_strangers(path, most: 5) catch :damaged_chunk(_) | :no_space {}
+    var volume = Volume.mount()
+    names = volume.list("{path}/") catch :damaged_chunk(_) { continue }
+    added.extend(names.filter(name => name.starts_with("stranger")).map(name => "{path}/{name}"))
+  }
+
+  added
+}
+
+test "using a wiped chunk again costs neither the old files nor the new ones a byte" (seed: Int) {
+  set_time_limit(300s)
+  var rng = random.new(seed)
+  (sound, plain) = tangled_disk(edit rng)
+  var wreck = Wreck(sound)
+  for chunk in 1..8 {
+    wreck.lost = Set.of(List.filled_by(records, slot => (chunk, slot)))
+    with Device = copy sound {
+      Device.write(slot_block(chunk, 0), List.filled(chunk_blocks * 512, u8(0)))
+      strangers = add_strangers(plain)
+      var volume = Volume.mount()
+      _ = checked_repair(edit volume) catch :no_space { continue }
+
+      var found = picture_of(edit volume)
+      for path in strangers {
+        expect found.swap_remove(path) is some(bytes) and (bytes is none or bytes == path.bytes)
+      }
+
+      expect unnumbered(found) == unnumbered(wreck.expected().picture)
+    }
+  }
+}
+
+// Leaves out the names of the entries of /lost+found, since a stranger may have a directory's slot.
+fn unnumbered(picture: Picture) -> List<(Text, Bool, List<u8>)> {
+  picture
+    .map((path, bytes) => {
+      names = path.split('/').filter(name => not name.has('.'))
+      (names.join("/"), bytes is none, copy (bytes else []))
+    })
+    .sorted()
 }

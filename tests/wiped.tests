@@ -173,9 +173,9 @@ test "wiping any one record or free map is either reported or harmless" (seed: I
 }
 
 // Adds new files and directories to a directory, until there's no room or it meets damage.
-pub fn fill_with_strangers(directory: Str) fails Problem {
+pub fn fill_with_strangers(directory: Str, most: Size = Size.largest()) fails Problem {
   var volume = Volume.mount()
-  for number in 0..Size.largest() {
+  for number in 0..most {
     path = "{directory}/stranger {number}"
     if number % 3 == 0 {
       volume.make_directory(path)

@@ -31,7 +31,11 @@ pub Repair is Shown {
   }
 }
 
-pub type Plan { pub readonly report: Repair = Repair {}, changes: Map<Address, Record> = Map() }
+pub type Plan {
+  pub readonly report: Repair = Repair {},
+  changes: Map<Address, Record> = Map(),
+  wiped_slots: Set<Address> = Set(),
+}
 
 // Works out the repair of a volume that's synced.
 pub fn Plan.new(disk: Chunks, suspects: [Chunk]) -> Plan {
@@ -53,12 +57,18 @@ pub fn Plan.carry_out(self, edit disk: Chunks) {
 
   disk.mark_dirty(Set.of(@report.damaged_chunks + @changes.map((at, _) => at.chunk)).keys())
   for at, after in @changes {
-    before = read_slot(disk, at) catch :damaged_chunk(_) { Record.invalid() }
+    before = @old_version(disk, at)
     disk.write(at.chunk, at.slot, slots.encode(disk.commits + 1, before, after))
   }
 
   disk.commit_keeping_flags()
   _ = checker.recover(edit disk)
+}
+
+// A bad slot stays bad until the commit.
+fn Plan.old_version(self, disk: Chunks, at: Address) -> Record {
+  if @wiped_slots.has(at) { return Record.invalid() }
+  read_slot(disk, at) catch :damaged_chunk(_) { Record.invalid() }
 }
 
 fn mend(scanned: Scan) -> Plan {
@@ -77,7 +87,7 @@ fn mend(scanned: Scan) -> Plan {
     found: adopted.map(name => mended.path(name)).sorted(),
   }
 
-  Plan { report, changes: mended.draft.changes }
+  Plan { report, changes: mended.draft.changes, wiped_slots: scanned.wiped_slots }
 }
 
 fn cuts(mended: Forest) -> List<Cut> {

@@ -5,6 +5,7 @@ import ../checker
 import ../chunks { Chunks }
 import ../free_map { FreeMap }
 import ../layout { Chunk, Layout }
+import ../path
 import ../record { Address, Record, Run, Slot, root }
 import ../sealed
 import ../slots
@@ -20,6 +21,10 @@ pub data Scan {
   // These have to be written again, even if nothing points to them.
   bad_slots: List<Address> = [],
   bad_maps: List<Chunk> = [],
+
+  // The slots that are zeros, though a record in their own chunk points to them. Recovery takes
+  // those for bad slots in use, and has to go on doing so if a repair is cut short.
+  wiped_slots: Set<Address> = Set(),
 }
 
 pub fn Scan.new(disk: Chunks, suspects: [Chunk]) -> Scan {
@@ -73,6 +78,17 @@ fn Scan.read_chunk(edit self, disk: Chunks, chunk: Chunk) -> List<Record> {
     found.push(committed else Record.free())
   }
 
+  for kept in found {
+    if kept.is_free() { continue }
+    for pointer in checker.pointers_of(kept, chunk) {
+      if pointer is some(at)
+          and at.chunk == chunk
+          and blocks.chunk(at.slot, block_size) == sealed.blank {
+        @wiped_slots.add(at)
+      }
+    }
+  }
+
   for slot in misfits(chunk, found) + sharing_blocks(found) {
     found[slot] = Record.free()
     @bad_slots.push(Address { chunk, slot })
@@ -101,7 +117,8 @@ fn fits(at: Address, checked: Record, records: [Record]) -> Bool {
   if not checked.is_name() { return true }
 
   directory = records[checked.directory_slot()]
-  checked.head() != root and (directory.is_directory() or directory.is_free())
+  is_spelled_right = path.last_name_at(checked.text()) == 0
+  is_spelled_right and checked.head() != root and (directory.is_directory() or directory.is_free())
 }
 
 // Returns the slots of the parts that list a block which is listed twice. Nothing shows whose bytes
