@@ -112,6 +112,31 @@ test "after a crash in a sync, a repair saves just what it would have of the syn
   }
 }
 
+test "a volume that's nearly out of records is repaired if it has enough" (seed: Int) {
+  set_time_limit(300s)
+  var rng = random.new(seed), sound = tangled_disk(edit rng).0
+  with Device = edit sound {
+    var volume = Volume.mount(), count = 0
+    loop {
+      volume.create("/filler {count}") catch :no_space { break }
+      count += 1
+    }
+
+    for number in 0..count {
+      if rng.chance(0.1) { volume.remove("/filler {number}") }
+    }
+
+    volume.sync()
+  }
+
+  var wreck = Wreck(sound)
+  for _ in 0..5 {
+    var disk = copy sound
+    wreck.lost = Set.of(spoil_at_random(edit disk, edit rng).keys())
+    with Device = edit disk { _ = repair_like_the_model(wreck, wreck.lost.map(at => at.0)) }
+  }
+}
+
 // Copies a slot from another place, or from the same place on another volume.
 fn misplace(edit disk: SimulatedDisk, edit other: SimulatedDisk, edit rng: Rng) {
   (from, to) =

@@ -97,7 +97,13 @@ ReadOnly is Device {
 
 // Repairs a synced volume. A preview has to agree, and nothing may be left for a second repair.
 pub fn checked_repair(edit volume: Volume, suspects: [Int] = []) -> Repair {
-  previewed = with Device = ReadOnly {} { volume.preview_repair(suspects) }
+  previewed = with Device = ReadOnly {} {
+    volume.preview_repair(suspects) catch :no_space {
+      expect volume.repair(suspects) fails :no_space
+      fail chunkfs.Problem.no_space
+    }
+  }
+
   expect volume.repair(suspects) == previewed
   with Device = ReadOnly {} {
     _ = volume.check_all()

@@ -70,11 +70,12 @@ fn bytes_of(edit disk: SimulatedDisk, chunk: Int, part: [u8]) -> List<u8> {
   bytes[..Int(part.load_le64(35) - part.load_le64(27))]
 }
 
-// Counts the records that were free before the damage, less one in each chunk.
+// Counts the slots that were free or had a lost name, less one in each chunk.
 pub fn Wreck.spare_records(self) -> Int {
+  needed = @stored.filter((at, entry) => not (@lost.has(at) and entry.body is :name(_, _)))
   List
-    .filled_by(chunk_count, chunk => max(records - 1 - @stored.count((at, _) => at.0 == chunk), 0))
-    .sum()
+    .filled_by(chunk_count, chunk => needed.count((at, _) => at.0 == chunk))
+    .sum(count => max(records - 1 - count, 0))
 }
 
 // Returns whether a chunk's wiped slots or wiped map can be told from unused ones.
