@@ -141,6 +141,8 @@ pub fn Volume.repair(edit self, take suspects: List<Int> = []) -> Repair fails P
 // Syncs, and then gives the report or the refusal that `repair` would, but writes nothing more.
 pub fn Volume.preview_repair(edit self, take suspects: List<Int> = []) -> Repair fails Problem
     uses Device {
+  claim never uses Device.write except [Volume.sync]
+
   named = @sync_for_repair(suspects)
   Plan(@tree.store.chunks, named).report
 }

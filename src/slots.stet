@@ -100,3 +100,22 @@ pub proof fn stays_rolled_back(
     found.is_free() == before.is_free() and (found.is_free() or found.matches(before))
   }
 }
+
+// A bad slot that a repair has written still can't be read before the commit, or once rolled back.
+pub proof fn stays_bad(
+  commit: Size,
+  after: Record,
+  commits: Size,
+  later: Size,
+  within: Layout,
+  chunk: Chunk,
+) {
+  require commits < commit and commits <= later
+  claim decode(encode(commit, Record.invalid(), after), commits, within, chunk) fails _
+  claim decode(
+    roll_back(encode(commit, Record.invalid(), after), commits),
+    later,
+    within,
+    chunk,
+  ) fails _
+}

@@ -52,6 +52,7 @@ pub fn Draft.put(edit self, at: Address, take added: Record) {
 // Puts a record in a chunk's first free slot.
 pub fn Draft.add(edit self, chunk: Chunk, take added: Record) -> Address {
   require @free_records(chunk) > 0
+  claim not (old self).has(result)
 
   var at = Address { chunk, slot: @slot_cursors.get(chunk) else 0 }
   while @has(at) { at.slot += 1 }

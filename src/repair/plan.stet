@@ -1,5 +1,6 @@
 // A repair is worked out in memory, and then written as one commit. A preview stops in between.
 
+import ../../device { Device, block_size }
 import ../checker
 import ../chunks { Chunks }
 import ../layout { Chunk }
@@ -39,6 +40,13 @@ pub type Plan {
 
 // Works out the repair of a volume that's synced.
 pub fn Plan.new(disk: Chunks, suspects: [Chunk]) -> Plan {
+  // It writes nothing, and reads no file's bytes.
+  claim never uses Device except [Chunks.read]
+  claim before Chunks.read(_, _, first, into) {
+    shape = disk.layout.shape
+    first + into.size / block_size <= shape.records or first >= shape.mapped_blocks()
+  }
+
   var scanned = Scan(disk, suspects)
   loop {
     planned = mend(scanned)
@@ -53,6 +61,17 @@ pub fn Plan.new(disk: Chunks, suspects: [Chunk]) -> Plan {
 // The records are committed first, and then recovery rebuilds the maps, as it would after a crash.
 // A map that was written any sooner could outlast a crash, and hide a slot that's still bad.
 pub fn Plan.carry_out(self, edit disk: Chunks) {
+  require @changes.all((at, _) => at.slot < disk.layout.shape.records)
+  claim if @report.damaged_chunks.is_empty() { Device.write never called }
+
+  // Until that commit, it only writes slots, and their new versions wait for it.
+  claim before Chunks.write(_, _, first, bytes) {
+    Chunks.commit_keeping_flags returned _
+      or (first < old disk.layout.shape.records
+        and bytes.size == block_size
+        and not slots.is_committed(bytes, old disk.commits))
+  }
+
   if @report.damaged_chunks.is_empty() { return }
 
   disk.mark_dirty(Set.of(@report.damaged_chunks + @changes.map((at, _) => at.chunk)).keys())
