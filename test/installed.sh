@@ -26,6 +26,11 @@ fn main() {
     volume.append("/a", "lost")
     Device.write(2 + 15, [u8(1); block_size])  // This is the last slot of chunk 0.
     Console.print("{Volume.mount().recovery}")
+
+    Device.write(2 + 1, [u8(1); block_size])  // This is the head of /a.
+    volume = Volume.mount()
+    Console.print("{volume.preview_repair().cut}")
+    Console.print("{volume.repair(volume.recovery.damaged_chunks)}")
   }
 }
 END
@@ -36,4 +41,6 @@ Survey { chunks: 4, crossings: 0, free_records: 61, free_blocks: 400 }
 file(0) ["a"] [0]
 Shape { records: 16, data_blocks: 100 } chunk 1 is damaged
 Recovery { dirty_chunks: [0], damaged_chunks: [0], far_ends_read: 0, blocks_repaired: 0 }
+[/a to 0 bytes]
+Repair { damaged_chunks: [0], cut: [/a to 0 bytes], found: [] }
 END

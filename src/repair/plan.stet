@@ -24,11 +24,14 @@ pub data Repair {
   found: List<Text> = [],
 }
 
-// Once the package is installed, a record that holds lists doesn't print without this.
+// Once the package is installed, neither record prints without these.
+pub Cut is Shown {
+  fn text(self) -> Text { "{@path} to {@size} bytes" }
+}
+
 pub Repair is Shown {
   fn text(self) -> Text {
-    sizes = @cut.map(file => (file.path, file.size))
-    "Repair \{ damaged_chunks: {@damaged_chunks}, cut: {sizes}, found: {@found} }"
+    "Repair \{ damaged_chunks: {@damaged_chunks}, cut: {@cut}, found: {@found} }"
   }
 }
 
