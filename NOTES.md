@@ -53,3 +53,4 @@
 - The names that led to one lost file become names of one empty file. A stretch in /lost+found doesn't count as cut, but a file's beginning that's put there can.
 - A directory that lost its first part and its name is named in /lost+found for that part's slot, or for its first surviving part if another record has that slot.
 - A directory's continuation goes with its last name, in a repair too.
+- A repair takes a forged record as lost if no volume could have it, such as a name that no path could spell. A directory's second part in one chunk goes in /lost+found as a directory.

@@ -37,22 +37,48 @@ demo/ cuts the power in the middle of a sync: `stet build demo/main.stet -o tmp/
 | `list`, `info`, `chunks_of` | Give a directory's names, a file's size, and the chunks that either is in |
 | `sync()` | Makes everything so far safe, and every chunk clean |
 | `check_all()` | Checks the whole volume, which a crash never calls for |
+| `repair(suspects)`, `preview_repair(suspects)` | Mend a damaged volume, or only say what that would do |
 
 Calls fail with a `Problem`. A crash returns the volume to its last sync, except that bytes which were overwritten in place may be old or new. The volume also syncs by itself, between calls: once 16 chunks have changes (`sync_after_chunks`), and when a growing file could use space that was freed since the last sync. A `SimulatedDisk` can lose power after any write (`cut_power_after`), and counts its reads and writes. NOTES.md has the finer rules.
 
 ## Damage
-Damage inside a chunk never fails a mount. Only a damaged root block, damaged flags and a failing device do. `volume.recovery.damaged_chunks` lists the chunks where the mount met damage, which it only looks for in the dirty chunks and at their far ends. Recovery undoes the unsynced changes in a damaged chunk as in any other, but it repairs no bad record and throws nothing away because of one. A call that needs a bad record fails with `damaged_chunk`, and `check_all` goes on reporting it.
+Damage inside a chunk never fails a mount. Only a damaged root block, damaged flags and a failing device do. `volume.recovery.damaged_chunks` lists the chunks where the mount met damage, which it only looks for in the dirty chunks and at their far ends. Recovery undoes the unsynced changes in a damaged chunk as in any other, but it repairs no bad record and throws nothing away because of one. A call that needs a bad record fails with `damaged_chunk`, and `check_all` goes on reporting it until you run a repair.
 
 A call that would work with the same damage and no crash works after a crash too, on what was synced. There are two exceptions:
 - **A slot that can't be read counts as in use** if its chunk's free map says so or is bad itself, or if a record that recovery checks points to it. Otherwise it counts as unused. A bad slot in use could be anyone's name, so each directory that reaches that chunk fails as damaged.
 - **Space that recovery can't be sure is free isn't given out.** A bad record could list any block of its chunk, so that chunk's free blocks no longer count as room, and new files and growth go elsewhere.
 
-If you mend a slot by hand, put back what was synced. Recovery can't roll back a slot that it can't read, so one that a crash caught in the middle of a sync still has its unsynced version.
+A repair ends both. Use that, and don't mend a slot by hand: recovery can't roll back a slot that it can't read, so a mended one may show a change that was never synced.
+
+## Repair
+```stet
+var volume = Volume.mount()
+Console.print("{volume.repair(volume.recovery.damaged_chunks)}")
+// Repair { damaged_chunks: [1], cut: [/big to 51200 bytes], found: ["/lost+found/2.0"] }
+```
+
+`repair` syncs, and then mends all damage in the chunks that you name, in those that are in use, and in any that their records point into. The volume can be used at once, and a crash leaves all of the repair or none. `preview_repair` gives the same report or refusal, and writes nothing after its sync. If damage has already cut a change short, mount again first.
+
+You needn't name any chunk. But one that looks unused costs a single read and isn't checked, so if `check_all` still reports a chunk, repair again and name it.
+
+The report has three sorted lists: `damaged_chunks`, each `path` of a file that was `cut` with its new `size`, and the paths that were `found`, which are in /lost+found. A record is lost if its slot can't be read, or is wiped though a record points to it.
+
+| What was lost | What a repair does |
+|-|-|
+| A name | Its file or directory keeps its other names. With none left, it goes in /lost+found |
+| A part of a directory | The directory keeps every readable name. If no record shows whose part it was, its names go in /lost+found as one directory |
+| A part of a file | The file is cut there, and each later unbroken stretch becomes a file in /lost+found |
+| The record that a name leads to | The name becomes an empty file, unless something shows that it was a directory |
+
+Bad slots and maps are cleared, and all other space that no record holds is free again. /lost+found is an ordinary directory, and an entry is named for the chunk and slot where it begins. A "+" is added to either name until it will do.
+
+**Where readable records contradict each other, what's contradicted counts as lost.** So a pointer that isn't answered leads to a lost record, as when a wiped chunk was used again, and the new record in that slot is left alone. Two parts that list one block are both lost. So are two equal names in a directory, two names of one directory, and a name that puts a directory inside itself.
 
 ## Limits
 - **A file whose records were all wiped in a dirty chunk may be dropped with no warning,** since it looks like one that was never synced. Sync often, or lower `sync_after_chunks`, so that few chunks are dirty. After a crash, compare the files that matter with a list or a backup that's kept elsewhere.
 - **A volume can run out of records while it has free blocks.** A file takes two records, and more if it's scattered: 5,000 files that grow side by side on four chunks meet `no_space` with a sixth of the blocks free. `check_all` counts both. Remove files or links to free some, `resize` a file to its full size before you fill it, or format with more `records` in the `Shape`.
 - **A write that's too large may visit every chunk before it's refused,** since the volume keeps no count of its free blocks. If a large disk is nearly full, take `free_blocks` from `check_all` at a quiet time, keep your own count from there, and don't try a write that won't fit.
+- **A repair needs free records for its new names,** though no free blocks. Each entry of /lost+found takes one, making that directory takes two, and it takes one more in each further chunk that it reaches. An empty file takes one too, if another record now has the lost one's slot. The slots of lost names count as free. With too few, the repair fails with `no_space` and changes nothing, so remove some files or links that still work, and try again.
 
 ## How it works
     disk:   root block | dirty flags | chunk 0 | chunk 1 | …
@@ -63,6 +89,7 @@ If you mend a slot by hand, put back what was synced. Recovery can't roll back a
 - **Placement.** A new file goes with its directory, and a new link with its file. New files leave a chunk's last eighth free if they can, for those already there to grow into.
 - **Syncing.** A changed record keeps its old version beside the new one. One write of the root block then commits them all and clears the flags.
 - **Recovery.** The root block says which blocks of flags to read. In each dirty chunk, recovery rolls back the uncommitted records, checks each record against its neighbors, and rebuilds the free map. It reads them all before it writes any, since one may show that another's bad slot is in use.
+- **Repair.** It's worked out in memory from the readable records, in src/repair/. They're written as one commit that leaves their chunks flagged, and recovery then rebuilds the maps. Until that commit, a bad slot's old version is one that can't be read.
 - **Free maps.** Formatting visits no chunk, so an unused chunk's map is zeros, and so is a wiped one. A map with any block of zeros is checked against the chunk's records.
 - **Lookups.** The first use of a directory after a mount searches the chunks that it reaches, once for all directories. Its names then stay in memory, at about 110 bytes for each file.
 
@@ -77,12 +104,14 @@ These times are from bench/main.stet, after a crash with three dirty chunks. `ch
 | 900 TiB | 10,000 | 12,396 | about 3 ms |
 | 1 TiB | 1,000,000 | 12,396 | about 3 ms |
 
+A repair holds every record in memory. It takes about 0.1 s and 100 MiB for 100,000 files, and 2 s and 750 MiB for a million, counting the simulated disk. The unused chunks of the largest volume add 0.3 s.
+
 ## What's proved
 The proofs about crashes assume a device that writes each 512-byte block whole or not at all, and honors a flush. src/disk.stet states that. A proof says nothing about a call that panics, and none of these says that a call succeeds.
 
 **Dirty flags**
 - Apart from a format's erase, nothing is written in a chunk until no crash could lose its flag. That covers both the flag and the root block's bit that makes it count.
-- The flag stays that safe until a commit writes the root block, wherever a call fails. The commit first flushes all that was written, and leaves no flag set.
+- The flag stays that safe until a commit writes the root block, wherever a call fails. The commit first flushes all that was written, and leaves no flag set, except that the commit of a repair's records keeps them all.
 - Marking or writing one chunk never flags another, even by reviving an old flag.
 - A mount that succeeds has found exactly the flagged chunks.
 - Chunks don't overlap. That a read or a write stays inside its chunk is checked on every call.
@@ -94,6 +123,10 @@ The proofs about crashes assume a device that writes each 512-byte block whole o
 - A slot that reads back at all is its old record until its commit, and its new one from then on. That a sync gives each slot the right commit and records, and gives the root block that commit, is only tested.
 - A slot that's rolled back is its old record, whatever is committed later. That recovery rolls back every slot that it should is only tested.
 - If recovery has found that a slot lost its record, or can't be read while the stored map has it in use, the map that it works out keeps that slot and has no free data block. It holds nothing back in a chunk that it found sound, or whose bad slots it found unused. Those findings, and writing the map, are only tested.
+
+**Repair**
+- Working out a repair writes nothing, and reads no data block. A preview writes nothing but its sync, and a repair whose report has no damaged chunk writes nothing when it's carried out.
+- Before its commit, a repair writes nothing in a chunk but single slots whose new versions don't count yet. A slot whose old version is marked as bad can't be read until then, or once it's rolled back. That each slot is given the right old version is only tested, and so is what a repair saves.
 
 **Room**
 - A growing file carries on in another chunk only if, at that moment, its own has no unused block, or has no free record while the file's own is full of runs. Blocks freed since the last sync count as unused. Finding the file's last part is only tested.
@@ -113,13 +146,15 @@ The proofs about crashes assume a device that writes each 512-byte block whole o
 
 ## What's only tested
 - Files and directories behave as a plain model does, a refused call changes nothing, and no space is lost. That includes caches that are made to forget all the time, and names and paths that collide.
-- The package gives the same answers, and makes the same writes in the same order, as the plain version in tests/plain/, which is the untuned code. So each opens the other's disks.
+- The package gives the same answers, and makes the same writes in the same order, as the plain version in tests/plain/, which is the untuned code. So each opens the other's disks. A repair isn't tuned, and has no plain version.
 - After a crash at any write, even in recovery, the names, sizes and bytes are as promised above, and every crossing points both ways. The tests lose random sets of the unflushed blocks.
 - With a rotted or wiped slot and a crash at any write, even in recovery, each path answers as it does with no crash, apart from the two exceptions and the limit above. The slot is left as it was, and if it's put back as it was synced, its file reads, however much has been written since. The report names only damaged chunks.
 - If one read, write or flush fails during a change, the call reports it and the volume stops until it's mounted again.
 - Wiping any one record or block of a map in a clean chunk is either reported or harmless, and a forged one causes no panic or hang.
 - Once a wiped chunk is used again, an old path gives what it did or reports damage. No damage to one block makes a volume look unformatted.
-- A call's time is in proportion to the chunks that it reaches.
+- After random slots, maps and chunks are rotted or wiped, with or without a crash, a repair leaves just the paths, bytes and free space that a model of its rules does, and reports them. The paths and bytes are the same if a wiped chunk was used again. It reads no file's bytes, and makes a forged volume pass `check_all`.
+- After a crash at any write of a repair, all of it is there, or else each path answers as after any other crash in those chunks. Repairing again leaves the same files.
+- A call's time is in proportion to the chunks that it reaches. A repair's is only measured.
 - Placement keeps crossings rare.
 
 Checksums and two-way pointers are checked at run time, as records are read and followed.
