@@ -1,9 +1,7 @@
 # Notes
 
 ## Open questions
-- **Should a file whose lost first part held no bytes be kept whole?** That's a file which was made in a chunk with no free block. Its name leads to a lost record, so it becomes an empty file and counts as cut, and all of its bytes go in /lost+found.
-- **May a repair read all of a never-used chunk that its new records need?** It does, though such a chunk is meant to cost one block. It may be one whose map was wiped, and writing in it unread could lose a file.
-- **What if a wiped chunk is used again, and a new file there then loses a name?** A name from before the wipe that leads to the same slot can look just like one of the new file's own, and is then given to it. The same goes for a directory's parts. Telling them apart would take a change of format.
+None.
 
 ## Rules that must always hold
 1. A chunk is marked dirty on disk before anything in it changes.
@@ -16,8 +14,10 @@
 8. Damage inside a chunk never stops the volume from mounting.
 9. Even in a damaged chunk, what a crash undid never comes back.
 10. A repair loses only what the lost records held. Every other name and byte is still there, at its old path or under /lost+found.
-11. No repaired file shows bytes that weren't its own, or a change that a crash undid.
+11. No repaired file shows bytes that weren't its own, or a change that a crash undid. One limit bends this: if a wiped chunk is used again and a new file there then loses a name, a name from before the wipe that leads to the same slot may be given to that file. The same goes for a directory's parts.
 12. If the power fails during a repair, all of it happened or none, and repairing again leaves the same files.
+13. Once the sync after a shred has returned, the file's bytes are gone from the disk for good.
+14. A shred never touches another file's bytes, even one that's given the same blocks next.
 
 ## Other rules
 - Each chunk's dirty flag is a bit in a table at the front of the disk, and the first block says which blocks of that table have a flag set.
@@ -36,7 +36,7 @@
 - A path begins with `/`. Extra slashes are ignored, and NUL, `.` and `..` are refused. Names are compared byte by byte.
 - The format limits a name to 226 bytes, and a volume to 15,224,832 chunks. What's left of a disk after its last whole chunk is unused.
 - A file takes two records, and each further name or continuation takes one. Running out of records or of blocks is `no_space`.
-- Removing, renaming within a directory and renaming over another name all work on a full volume.
+- Removing, shredding, renaming within a directory and renaming over another name all work on a full volume.
 - Renaming one name of a file to another name of the same file does nothing, as in POSIX. A directory can't have a second name.
 - Files have no holes: a gap takes real blocks of zeros. They have no owners, permissions or times either.
 - Freed blocks aren't reused until a sync. So if there are any, a file that's about to leave its chunk syncs the earlier calls first.
@@ -48,9 +48,14 @@
 - Files' bytes have no checksums. A chunk whose records and map were all wiped to zeros looks unused, and only the records that point into it show the damage, even once it's used again.
 - A name that isn't in its file's chunk is checked against the names between them when it's first used. Damage to one of those makes it `damaged_chunk` too.
 - To a repair, a chunk looks unused if the first block of its map is zeros. Chunk 0 is always in use.
+- If a repair's new records need a chunk that looks unused, it reads that chunk's records and map first, since the map may have been wiped.
+- A file whose lost first part held no bytes still becomes an empty file and counts as cut, and all of its bytes go in /lost+found.
 - A repair that names a chunk which the volume doesn't have is `no_such_chunk`, and doesn't sync. One whose "+"s would make a name too long is `name_too_long`.
 - A repair counts a pointer that isn't answered against the chunk that it leads into. A chunk whose map is wrong, as when blocks are held back, counts as damaged too.
 - The names that led to one lost file become names of one empty file. A stretch in /lost+found doesn't count as cut, but a file's beginning that's put there can.
 - A directory that lost its first part and its name is named in /lost+found for that part's slot, or for its first surviving part if another record has that slot.
 - A directory's continuation goes with its last name, in a repair too.
 - A repair takes a forged record as lost if no volume could have it, such as a name that no path could spell. A directory's second part in one chunk goes in /lost+found as a directory.
+- A shred of a file that has another name is `has_other_name`. A shred of any directory, even a full one or the root, is `is_a_directory`.
+- A crash leaves a shredded file either whole, as it was synced, or gone. If it's gone, the mount finishes the wipe, and doesn't count that in `blocks_repaired`.
+- A shred may also wipe blocks that the file let go of since the last sync.
