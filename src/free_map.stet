@@ -286,6 +286,28 @@ pub fn FreeMap.release_run(edit self, run: Run) {
   proof counts_follow_run(old @used, @used, @committed, run, @shape.records, @shape.mapped_blocks())
 }
 
+// Returns those of a part's blocks that no file has now.
+pub fn FreeMap.unused_runs(self, part: Record) -> List<Run> { clear_runs(@used, @used, part) }
+
+// Returns those of a part's blocks that no file has now, or would get back after a crash.
+pub fn FreeMap.free_runs(self, part: Record) -> List<Run> { clear_runs(@used, @committed, part) }
+
+// Returns those of a part's blocks that are clear in both rows.
+fn clear_runs(a: [u64], b: [u64], part: Record) -> List<Run> {
+  var found = List<Run>()
+  for index in 0..part.run_count() {
+    run = part.run(index)
+    var first = first_clear(a, b, run.first, run.end())
+    while first < run.end() {
+      end = first_set(a, b, first, run.end())
+      found.push(Run { first, count: end - first })
+      first = first_clear(a, b, end, run.end())
+    }
+  }
+
+  found
+}
+
 fn FreeMap.mark_used(edit self, run: Run) {
   proved require run.first + run.count
     <= if run.first < @shape.records { @shape.records } else { @shape.mapped_blocks() }

@@ -19,6 +19,7 @@ pub type Problem =
   | damaged_chunk(Int)
   | needs_mount
   | no_such_chunk
+  | has_other_name
 
 pub Problem is Shown {
   fn text(self) -> LogLine {
@@ -41,6 +42,7 @@ pub Problem is Shown {
       :damaged_chunk(chunk) => "chunk {chunk} is damaged"
       :needs_mount => "a change was cut short, so the volume must be mounted again"
       :no_such_chunk => "the volume has no such chunk"
+      :has_other_name => "the file has another name, so it can't be shredded"
     }
   }
 }

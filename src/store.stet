@@ -7,10 +7,11 @@ import ./free_map { FreeMap, Room }
 import ./layout { Chunk, Shape }
 import ./positions { Positions }
 import ./problem { Problem }
-import ./record { Address, Record, Slot, are_joined }
+import ./record { Address, Record, Slot, are_joined, blocks_for }
 import ./record_cache { RecordCache }
 import ./sealed
 import ./slots
+import ./wipe { wipe }
 
 // Past this many, the maps that haven't changed are forgotten.
 const cached_maps = 1 << 10
@@ -36,6 +37,9 @@ pub unique type Store {
 
   // The parts that end in a block whose later bytes a crash would bring back.
   cut_parts: Set<Address> = Set(),
+
+  // The slots whose committed parts have been shredded. The next sync wipes their blocks.
+  shredded: Set<Address> = Set(),
 }
   claim if @last_changed is some(chunk) { @changed.has(chunk) }
   claim is_indexed(@maps, @map_positions)
@@ -225,6 +229,15 @@ pub fn Store.remove(edit self, at: Address) {
   })
 }
 
+// Wipes the blocks of a part that has just been removed. Those that it gained since the last commit
+// could go to another file at any time, so they're wiped now. The rest are held, and have to wait
+// until no crash could bring the part back.
+pub fn Store.wipe_removed(edit self, at: Address, part: Record) {
+  unsynced = @map(at.chunk).free_runs(part)
+  wipe(edit @chunks, at.chunk, unsynced)
+  if unsynced.sum(run => run.count) < blocks_for(part.end() - part.start()) { @shredded.add(at) }
+}
+
 // Commits every change at once. A chunk whose changes were all undone isn't touched.
 pub fn Store.sync(edit self) {
   // Freed blocks stay held until no crash could bring their files back.
@@ -248,6 +261,11 @@ pub fn Store.sync(edit self) {
     @chunks.write(chunk, @chunks.layout.shape.mapped_blocks() + number, block)
   }
 
+  if not @shredded.is_empty() {
+    @chunks.commit_keeping_flags()
+    @wipe_shredded()
+  }
+
   @chunks.commit()
 
   for chunk in @changed {
@@ -261,6 +279,15 @@ pub fn Store.sync(edit self) {
   @cut_parts.clear()
   @changed.clear()
   @last_changed = none
+}
+
+fn Store.wipe_shredded(edit self) {
+  for change in @cache.changes.filter(change => @shredded.has(change.at)) {
+    held = @map(change.at.chunk).unused_runs(change.before)
+    wipe(edit @chunks, change.at.chunk, held)
+  }
+
+  @shredded.clear()
 }
 
 // A map with blanks is written whole when it first changes, so that it needn't be checked again.

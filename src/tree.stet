@@ -97,6 +97,17 @@ pub fn Tree.remove(edit self, path: Str) {
   @remove_at(place)
 }
 
+pub fn Tree.shred(edit self, path: Str) {
+  place = @place(path) catch :is_the_root { fail Problem.is_a_directory }
+  Entry { name, head } = @entry(place)
+  if @is_directory(head) { fail Problem.is_a_directory }
+  if @store.previous(name) is not none or @store.next(name) != head { fail Problem.has_other_name }
+
+  parts = @parts(head).map(at => (at, copy @store.get(at)))
+  @remove_at(place)
+  for (at, part) in parts { @store.wipe_removed(at, part) }
+}
+
 pub fn Tree.rename(edit self, from: Str, to: Str) {
   claim before Directories.unlink(directories, _, _, _, at) {
     leaves_no_stale_path(directories, at)

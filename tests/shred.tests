@@ -1,0 +1,200 @@
+import chunkfs { Problem, Volume }
+import chunkfs/device { Device, block_size }
+import ./repair_kit {
+  block_of, blocks_of, expect_orders, keep_one_sled, new_disk, open_shop, read_blocks, shape,
+  use_every_record, whole_disk,
+}
+
+pub fn blocks_holding(text: Str) -> Int {
+  whole_disk().chunks(block_size).list().count(block => block.contains(text))
+}
+
+// Counts the data blocks that aren't all zeros.
+pub fn blocks_with_bytes() -> Int {
+  var count = 0
+  for chunk in 0..Device.block_count() / shape.chunk_blocks() {
+    blocks = read_blocks(block_of(chunk, shape.records), shape.data_blocks)
+    count += blocks.chunks(block_size).list().count(block => block.any(byte => byte != 0))
+  }
+
+  count
+}
+
+pub fn add_file(edit volume: Volume, path: Str, bytes: [u8]) {
+  volume.create(path)
+  volume.append(path, bytes)
+}
+
+fn free_space(edit volume: Volume) -> (Int, Int) {
+  survey = volume.check_all()
+  (survey.free_records, survey.free_blocks)
+}
+
+// Passes calls on to the device around it, but allows no read of a data block.
+type NoDataReads {}
+
+NoDataReads is Device {
+  fn block_count(self) -> Size { Device.block_count() }
+
+  fn read(self, first: Size, edit into: [u8]) {
+    for number in max(first, block_of(0, 0))..first + into.size / block_size {
+      place = (number - block_of(0, 0)) % shape.chunk_blocks()
+      expect not shape.records <= place < shape.mapped_blocks()
+    }
+
+    Device.read(first, edit into)
+  }
+
+  fn write(self, first: Size, bytes: [u8]) { Device.write(first, bytes) }
+
+  fn flush(self) { Device.flush() }
+
+  fn erase(self) { panic("expected no erase") }
+}
+
+test "a shredded order is gone from the disk, and the others stay" with Device = new_disk(20) {
+  var volume = open_shop()
+  volume.shred("/orders/18")
+  volume.sync()
+  Device.crash_keeping(_ => false)
+  expect blocks_holding("order 18") == 0
+
+  expect_orders(edit volume, "/orders", number => number != 18)
+  expect Volume.mount().recovery.dirty_chunks.is_empty()
+  expect free_space(edit volume) == (229, 1961)
+}
+
+test "every order can be shredded in a row" with Device = new_disk(20) {
+  var volume = open_shop()
+  for number in 0..40 { volume.shred("/orders/{number}") }
+  volume.sync()
+  expect blocks_holding("order ") == 0
+  expect free_space(edit volume) == (313, 2000)
+}
+
+test "removing, resizing and renaming over a file wipe nothing" with Device = new_disk(20) {
+  var volume = open_shop()
+  if each(false, true) { volume.shred("/orders/19") }
+  match each(0..3) {
+    0 => volume.remove("/orders/18")
+    1 => volume.resize("/orders/18", 0)
+    else => volume.rename("/orders/20", "/orders/18")
+  }
+
+  volume.sync()
+  expect blocks_holding("order 18") == 1
+  _ = volume.check_all()
+}
+
+test "a file is wiped in each of its chunks, and none of it is read" with Device = new_disk(4) {
+  var volume = Volume.format(shape)
+  add_file(edit volume, "/big", blocks_of("A", 250))
+  volume.sync()
+  with Device = NoDataReads {} {
+    if each(false, true) { volume = Volume.mount() }
+    volume.shred("/big")
+    volume.sync()
+  }
+
+  expect blocks_with_bytes() == 0 and volume.check_all().free_blocks == 400
+}
+
+test "the rest of a file's last block is wiped too" with Device = new_disk(4) {
+  var volume = Volume.format(shape)
+  add_file(edit volume, "/card", "S".repeat(1000))
+  volume.sync()
+  volume.resize("/card", 520)
+  if each(true, false) { volume.sync() }
+  expect blocks_with_bytes() == 2
+
+  volume.shred("/card")
+  volume.sync()
+  expect blocks_with_bytes() == 0
+  _ = volume.check_all()
+}
+
+test "a file with another name, a directory and a bad path are refused" with Device = new_disk(4) {
+  var volume = keep_one_sled()
+  volume.link("/keep/a", "/b")
+  volume.sync()
+  before = whole_disk()
+  for path in ["/keep/a", "/b"] { expect volume.shred(path) fails :has_other_name }
+  for path in ["/keep", "/", "//"] { expect volume.shred(path) fails :is_a_directory }
+  expect volume.shred("/none") fails :not_found
+  expect volume.shred("/b/c") fails :not_a_directory
+  for path in ["", "b", "/keep/.."] { expect volume.shred(path) fails :invalid_path }
+  expect volume.shred("/" + "x".repeat(227)) fails :name_too_long
+  volume.sync()
+  expect whole_disk() == before
+
+  volume.remove("/b")
+  volume.shred("/keep/a")
+  volume.sync()
+  expect blocks_holding("one sled") == 0
+  expect volume.shred("/keep") fails :is_a_directory
+  _ = volume.check_all()
+}
+
+test "a file that's given the shredded blocks keeps its bytes" with Device = new_disk(1) {
+  var volume = Volume.format(shape)
+  add_file(edit volume, "/old", blocks_of("A", 100))
+  if each(true, false) { volume.sync() }
+  volume.shred("/old")
+  add_file(edit volume, "/new", blocks_of("B", 60))
+  volume.sync()
+
+  volume = Volume.mount()
+  expect volume.read("/new") == blocks_of("B", 60)
+  expect blocks_with_bytes() == 60 and volume.check_all().free_blocks == 40
+}
+
+test "files that were never synced can be shredded" with Device = new_disk(4) {
+  var volume = Volume.format(shape)
+  add_file(edit volume, "/t", "card 4111")
+  volume.create("/e")
+  for path in ["/t", "/e"] { volume.shred(path) }
+  volume.sync()
+  Device.crash_keeping(_ => false)
+  expect blocks_holding("card 4111") == 0
+  expect free_space(edit volume) == (63, 400)
+}
+
+test "a shred in a removed file's slot doesn't wipe that file" with Device = new_disk(1) {
+  var volume = keep_one_sled()
+  volume.remove("/keep/a")
+  add_file(edit volume, "/keep/a", "card 4111")
+  volume.shred("/keep/a")
+  volume.sync()
+  expect blocks_holding("card 4111") == 0 and blocks_holding("one sled") == 1
+}
+
+test "a shred works with no free record and no free block" with Device = new_disk(1) {
+  use_every_record()
+  var volume = Volume.mount()
+  volume.append("/1", blocks_of("A", 100))
+  expect free_space(edit volume) == (0, 0)
+
+  volume.shred("/1")
+  volume.create("/again")
+  expect free_space(edit volume) == (0, 100) and blocks_with_bytes() == 0
+}
+
+// Gets rid of each order, and returns those before which the volume synced by itself.
+fn orders_that_synced(get_rid: fn(edit Volume, Str) fails Problem) -> List<Int> {
+  var volume = open_shop(), synced = List<Int>()
+  volume.sync_after_chunks = 4
+  for number in 0..40 {
+    root_block = read_blocks(0, 1)
+    get_rid(edit volume, "/orders/{number}")
+    if read_blocks(0, 1) != root_block { synced.push(number) }
+  }
+
+  synced
+}
+
+test "a shred syncs only when a remove would, and those syncs wipe" with Device = new_disk(20) {
+  synced = orders_that_synced((edit volume, path) => volume.remove(path))
+  expect synced.size > 1
+  expect orders_that_synced((edit volume, path) => volume.shred(path)) == synced
+  expect blocks_holding("order ") == 40 - synced[synced.size - 1]
+}
