@@ -6,10 +6,11 @@ import ./evidence { Evidence, SlotState, when_pointed_at }
 import ./free_map { FreeMap, Room }
 import ./layout { Chunk }
 import ./problem { Problem }
-import ./record { Address, Record, Slot, are_joined, root }
+import ./record { Address, Record, Run, Slot, are_joined, root }
 import ./sealed { Block }
 import ./slots
 import ./store { read_map_blocks, read_record_blocks, read_slot }
+import ./wipe { wipe }
 
 // What a mount did to recover from a crash.
 pub data Recovery {
@@ -45,9 +46,10 @@ type Flaw = unreadable(Chunk) | missing(Chunk) | disagreement
 type Findings {
   rollbacks: List<BlockWrite>,
 
-  // These two are for the map of the records that can be read.
+  // These three are for the map of the records that can be read.
   map_repairs: List<BlockWrite>,
   room: Room,
+  to_wipe: List<Run>,
 
   flaws: List<Flaw>,
   evidence: Evidence,
@@ -57,9 +59,9 @@ type Findings {
   dirty_targets: List<Address>,
 }
 
-// Returns each dirty chunk to how it was at the last commit, and then clears the flags. If that's
-// cut short, the flags are still set, and it can simply be run again. A bad record is left as it
-// is.
+// Returns each dirty chunk to how it was at the last commit, wipes what that commit shredded, and
+// then clears the flags. If that's cut short, the flags are still set, and it can simply be run
+// again. A bad record is left as it is.
 pub fn recover(edit disk: Chunks) -> Recovery {
   // Only dirty chunks are written, and only they and their far ends are read.
   claim before Chunks.write(_, chunk) { (old disk.dirty).has(chunk) }
@@ -118,6 +120,7 @@ pub fn recover(edit disk: Chunks) -> Recovery {
     repairs = findings.repairs()
     for repair in repairs { disk.write(chunk, repair.number, repair.block) }
     blocks_repaired += repairs.size
+    wipe(edit disk, chunk, findings.to_wipe)
   }
 
   disk.commit()
@@ -167,7 +170,7 @@ fn inspect(disk: Chunks, chunk: Chunk) -> Findings {
   shape = disk.layout.shape
   blocks = read_record_blocks(disk, chunk)
   var records = List<Record>(), rollbacks = List<BlockWrite>(), flaws = List<Flaw>()
-  var states = List.filled(shape.records, SlotState.unused)
+  var states = List.filled(shape.records, SlotState.unused), shredded = List<Record>()
   for block in blocks.chunks(block_size) {
     invariant every kept in records {
       kept.is_free()
@@ -186,6 +189,7 @@ fn inspect(disk: Chunks, chunk: Chunk) -> Findings {
       rollbacks.push(BlockWrite { number: slot, block: slots.roll_back(block, disk.commits) })
     }
 
+    if slots.shredded_part(block, disk.commits, disk.layout) is some(part) { shredded.push(part) }
     if not committed.is_free() { states[slot] = :filled }
     records.push(committed)
   }
@@ -218,7 +222,8 @@ fn inspect(disk: Chunks, chunk: Chunk) -> Findings {
   evidence = Evidence(shape, states, stored, rebuilt, not flaws.has(:disagreement))
   map_repairs = rebuilt.map(map => repairs_for(stored, map, evidence.shows_damage())) else []
   room = rebuilt?.room else Room {}
-  Findings { rollbacks, map_repairs, room, flaws, evidence, far_ends, dirty_targets }
+  to_wipe = rebuilt.map(map => shredded.flat_map(part => map.unused_runs(part))) else []
+  Findings { rollbacks, map_repairs, room, to_wipe, flaws, evidence, far_ends, dirty_targets }
 }
 
 pub fn pointers_of(from: Record, chunk: Chunk) -> [Address?; 4] {

@@ -256,9 +256,11 @@ pub inline fn Record.decode(bytes: [u8], within: Layout) -> Record? {
   if bytes[0] == free_tag { return Record.free() }
   if not is_valid(bytes, within) { return none }
 
-  var decoded = Record.with_tag(bytes[0], size_of(bytes))
+  // The bytes that it doesn't use may have a slot's mark, which mustn't be written again with it.
+  size = size_of(bytes)
+  var decoded = Record.with_tag(bytes[0], size)
   decoded.front().copy_from(bytes[..short_size])
-  if edit decoded is :long(long) { long.value.copy_from(bytes) }
+  if edit decoded is :long(long) { long.value[..size].copy_from(bytes[..size]) }
   decoded
 }
 

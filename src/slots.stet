@@ -4,6 +4,8 @@
 //
 // The new version only counts once the root block has reached that commit. So the slots that a sync
 // writes, in however many chunks, all change together.
+//
+// If the old version is a part of a file that was shredded, its last byte is a mark that says so.
 
 import ../device { block_size }
 import ./layout { Chunk, Layout }
@@ -13,6 +15,9 @@ import ./sealed { Block }
 
 const new_at = 8
 const old_at = new_at + record_size
+
+// No file's record reaches this byte.
+const mark_at = old_at + record_size - 1
 
 spec fn holds(block: [u8], commit: Size, before: Record, after: Record) -> Bool {
   block.size == block_size
@@ -39,6 +44,22 @@ pub inline fn lay_out(commit: Size, before: Record, after: Record, edit block: [
   block.store_le64(0, u64(commit))
   after.encode(edit block[new_at..])
   before.encode(edit block[old_at..])
+}
+
+// Marks the old version of a slot that isn't sealed yet.
+pub fn mark_shredded(edit block: [u8]) { block[mark_at] = 1 }
+
+// Returns the part that the latest commit shredded in a slot, if any. A wipe ends with a commit of
+// its own, so the blocks of any earlier part may be another file's by now.
+pub fn shredded_part(block: [u8], commits: Size, within: Layout) -> Record? {
+  require block.size == block_size
+
+  if block[mark_at] == 0 or block.load_le64(0) != commits or not sealed.is_intact(block) {
+    return none
+  }
+
+  part = try Record.decode(block[old_at..][..record_size], within)
+  if part.is_file() { part } else { none }
 }
 
 pub fn is_committed(block: [u8], commits: Size) -> Bool { block.load_le64(0) <= commits }

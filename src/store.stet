@@ -261,6 +261,7 @@ pub fn Store.sync(edit self) {
     @chunks.write(chunk, @chunks.layout.shape.mapped_blocks() + number, block)
   }
 
+  // The flags stay set during the wipe, so that recovery finishes one that's cut short.
   if not @shredded.is_empty() {
     @chunks.commit_keeping_flags()
     @wipe_shredded()
@@ -309,6 +310,12 @@ fn Store.write_changed_records(edit self) {
     for index, change in batch {
       after = @cache.records[change.position]
       slots.lay_out(@chunks.commits + 1, change.before, after, edit blocks.chunk(index, block_size))
+    }
+
+    if not @shredded.is_empty() {
+      for index, change in batch {
+        if @shredded.has(change.at) { slots.mark_shredded(edit blocks.chunk(index, block_size)) }
+      }
     }
 
     for index in 0..batch.size { sealed.seal(edit blocks.chunk(index, block_size)) }

@@ -1,0 +1,163 @@
+// A crash leaves a shredded file as it was synced, or else gone and wiped.
+
+import chunkfs { Volume }
+import crc
+import random
+import chunkfs/device { Device, SimulatedDisk }
+import ./repair_kit { block_of, blocks_of, flip, keep_one_sled, new_disk, read_blocks, shape }
+import ./shred { add_file, blocks_holding, blocks_with_bytes }
+
+// This is where a slot has the mark of a shred.
+const mark_at = 503
+
+test "a crash in a shred, and in its recovery, leaves the file whole or wiped" (seed: Int) {
+  set_time_limit(120s)
+  var rng = random.new(seed), synced = new_disk(2), outcomes = Set<(Bool, Bool)>()
+  with Device = edit synced {
+    var volume = keep_one_sled()
+    add_file(edit volume, "/card", blocks_of("S", 120))
+    volume.sync()
+  }
+
+  for steps in 0..Size.largest() {
+    var disk = copy synced
+    disk.cut_power_after(steps)
+    has_synced = with Device = edit disk {
+      var volume = Volume.mount()
+      volume.append("/card", blocks_of("U", 2))
+      volume.shred("/card")
+      volume.create("/next")  // This takes the shredded file's slots.
+      volume.sync()
+      true
+    } catch :device_failed {
+      false
+    }
+
+    disk.crash(rng.below(1 << 30))
+    if has_synced {
+      with Device = edit disk { expect blocks_with_bytes() == 1 }
+    }
+
+    disk.cut_power_after(rng.below(8))
+    with Device = edit disk { _ = Volume.mount() } catch :device_failed {}
+    disk.crash(rng.below(1 << 30))
+    with Device = edit disk {
+      var volume = Volume.mount()
+      Device.crash_keeping(_ => false)
+      is_gone = volume.list("/") == ["keep", "next"]
+      expect if is_gone {
+        blocks_with_bytes() == 1
+      } else {
+        volume.read("/card") == blocks_of("S", 120)
+      }
+
+      expect volume.read("/keep/a") == "one sled".bytes
+      expect volume.check_all().free_blocks == if is_gone { 199 } else { 79 }
+      outcomes.add((has_synced, is_gone))
+    }
+
+    if has_synced { break }
+  }
+
+  expect outcomes == Set.of([(false, false), (false, true), (true, true)])
+}
+
+// Syncs a shred of /keep/a, but loses power just after the commit that removes it.
+fn cut_off_before_wipe() -> SimulatedDisk {
+  for steps in 0..Size.largest() {
+    var disk = new_disk(1)
+    with Device = edit disk {
+      var volume = keep_one_sled()
+      commits = read_blocks(0, 1).load_le64(24)
+      volume.shred("/keep/a")
+      Device.cut_power_after(steps)
+      expect volume.sync() fails :device_failed
+      Device.crash_keeping(_ => true)
+      if read_blocks(0, 1).load_le64(24) == commits { continue }
+      expect blocks_holding("one sled") == 1
+    }
+
+    return disk
+  }
+
+  panic("a sync commits")
+}
+
+test "a wipe is finished in a chunk that's damaged too" with Device = cut_off_before_wipe() {
+  flip(0, each(1, 4, 9, repair_kit.map_place))
+  expect Volume.mount().recovery.damaged_chunks == [0]
+  expect blocks_holding("one sled") == 0
+}
+
+test "a wipe whose own slot has rotted is lost, and the damage is reported"
+    with Device = cut_off_before_wipe() {
+  flip(0, 3)
+  expect Volume.mount().recovery.damaged_chunks == [0]
+  expect blocks_holding("one sled") == 1
+}
+
+test "a later crash doesn't wipe the blocks again" with Device = new_disk(1) {
+  var volume = Volume.format(shape)
+  volume.create("/new")
+  add_file(edit volume, "/old", blocks_of("A", 100))
+  volume.sync()
+  volume.shred("/old")
+  volume.append("/new", blocks_of("B", 100))
+  volume.sync()
+  volume.write("/new", 0, "B")
+
+  // Even with its record unreadable, the new file's bytes are left alone.
+  flip(0, 1)
+  expect Volume.mount().recovery.dirty_chunks == [0]
+  flip(0, 1)
+  volume = Volume.mount()
+  expect volume.read("/new") == blocks_of("B", 100)
+}
+
+test "a shred that a crash undid leaves no mark for a later remove" with Device = new_disk(1) {
+  var volume = Volume.format(shape)
+  add_file(edit volume, "/a", "one sled")
+  add_file(edit volume, "/b", "in between")
+  volume.append("/a", blocks_of("A", 1))  // With two runs, it's a long record.
+  volume.sync()
+  volume.shred("/a")
+  Device.cut_power_after(7)
+  expect volume.sync() fails :device_failed
+  Device.crash_keeping(_ => true)
+  expect read_blocks(block_of(0, 1), 1)[mark_at] == 1
+
+  volume = Volume.mount()
+  volume.remove("/a")
+  volume.sync()
+  volume.write("/b", 0, "I")
+  expect Volume.mount().recovery.dirty_chunks == [0]
+  expect blocks_holding("one sled") == 1
+}
+
+test "the last byte of a long name isn't taken for a mark" with Device = new_disk(1) {
+  var volume = keep_one_sled()
+  path = "/" + "\u{1}".repeat(chunkfs.max_name_size)
+  volume.link("/keep/a", path)
+  volume.sync()
+  volume.remove(path)
+  volume.sync()
+  expect read_blocks(block_of(0, 5), 1)[mark_at] == 1
+
+  volume.write("/keep/a", 0, "O")
+  volume = Volume.mount()
+  expect volume.recovery.dirty_chunks == [0] and volume.read("/keep/a") == "One sled".bytes
+}
+
+test "a forged mark doesn't get a file's bytes wiped" with Device = new_disk(1) {
+  var volume = keep_one_sled()
+  volume.append("/keep/a", "!")
+  volume.sync()
+  volume.write("/keep/a", 0, "O")
+
+  var slot = read_blocks(block_of(0, 3), 1)
+  slot[mark_at] = 1
+  slot.store_le32(504, crc.crc32c(0, slot[..504]))
+  Device.write(block_of(0, 3), slot)
+  volume = Volume.mount()
+  expect volume.recovery.dirty_chunks == [0] and volume.read("/keep/a") == "One sled!".bytes
+}
