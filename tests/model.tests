@@ -12,6 +12,7 @@ pub type Call =
   | link(Text, Text)
   | rename(Text, Text)
   | remove(Text)
+  | shred(Text)
   | sync
 
 pub type Node = directory | file(Int)
@@ -42,6 +43,11 @@ pub fn Model.apply(edit self, call: Call) {
     :link(existing, path) => @add(path, :file(@file_at(existing)))
     :rename(from, to) => @rename(from, to)
     :remove(path) => @remove(path)
+    :shred(path) => {
+      id = @file_at(path)
+      if @nodes.count((_, node) => node == :file(id)) > 1 { fail Problem.has_other_name }
+      @remove(path)
+    }
     :sync => {}
   }
 }
@@ -100,6 +106,7 @@ pub fn apply(edit volume: Volume, call: Call) {
     :link(existing, path) => volume.link(existing, path)
     :rename(from, to) => volume.rename(from, to)
     :remove(path) => volume.remove(path)
+    :shred(path) => volume.shred(path)
     :sync => volume.sync()
   }
 }
@@ -138,7 +145,7 @@ pub fn Model.random_call(self, edit rng: Rng, largest: Size) -> Call {
   directories = @nodes.filter((_, node) => node == :directory).keys()
   other = if rng.chance(0.9) { "{rng.choice(directories) else ""}/{rng.below(9)}" } else { fresh }
   size = random_size(edit rng, largest)
-  match rng.below(20) {
+  match rng.below(21) {
     0..=2 => :create(other)
     3 => :make_directory(other)
     4 | 5 => :write(path, random_size(edit rng, largest), rng.bytes(size))
@@ -147,6 +154,7 @@ pub fn Model.random_call(self, edit rng: Rng, largest: Size) -> Call {
     12 => :link(path, other)
     13..=15 => :rename(path, other)
     16..=18 => :remove(path)
+    19 => :shred(path)
     else => :sync
   }
 }

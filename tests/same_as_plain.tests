@@ -76,6 +76,7 @@ fn apply_plain(edit volume: plain_volume.Volume, call: Call) {
     :link(existing, path) => volume.link(existing, path)
     :rename(from, to) => volume.rename(from, to)
     :remove(path) => volume.remove(path)
+    :shred(path) => volume.shred(path)
     :sync => volume.sync()
   }
 }
@@ -168,6 +169,7 @@ fn respell_call(call: Call, spellings: [Text]) -> Call {
     :link(existing, path) => :link(respell(existing, spellings), respell(path, spellings))
     :rename(from, to) => :rename(respell(from, spellings), respell(to, spellings))
     :remove(path) => :remove(respell(path, spellings))
+    :shred(path) => :shred(respell(path, spellings))
     :sync => :sync
   }
 }
@@ -303,6 +305,8 @@ test "a shop's day has the same answers and writes" {
   for order in 1..=orders by 3 { expect pair.call(:remove("/orders/{order}")) }
   expect pair.call(:sync)
   pair.look_at("/orders")
+
+  expect pair.call(:shred("/picture 250")) and pair.call(:shred("/log 0")) and pair.call(:sync)
 }
 
 test "a file of many scattered runs has the same answers and writes" (seed: Int) {
@@ -327,5 +331,6 @@ test "a file of many scattered runs has the same answers and writes" (seed: Int)
     if rng.chance(0.1) { pair.crash_and_mount(rng.below(1000)) }
   }
 
+  expect pair.call(:shred("/a"))
   pair.check_all()
 }

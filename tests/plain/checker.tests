@@ -8,7 +8,7 @@ import /src/problem { Problem }
 import ./record { Address, Record, are_joined, root }
 import ./sealed { bits_per_block }
 import ./slots
-import ./store { BlockWrite, read_map_blocks, read_slot }
+import ./store { BlockWrite, read_map_blocks, read_slot, wipe }
 
 // What a mount did to recover from a crash.
 pub data Recovery {
@@ -55,6 +55,12 @@ pub fn recover(edit disk: Chunks) -> Recovery {
     repairs = found.rollbacks(disk) + found.map_writes(disk.layout.shape, targets, edit damaged)
     for repair in repairs { disk.write(found.chunk, repair.number, repair.block) }
     blocks_repaired += repairs.size
+
+    map = rebuild_map(disk.layout.shape, found.records) else continue
+    for block in found.blocks.chunks(block_size) {
+      span = slots.shredded_span(block, disk.commits, disk.layout) else continue
+      wipe(edit disk, found.chunk, span, number => not map.is_used(number))
+    }
   }
 
   disk.commit()

@@ -119,6 +119,14 @@ pub fn Chunks.commit(edit self) {
   @commits += 1
 }
 
+// Makes all that has been written permanent, and leaves the flags set.
+pub fn Chunks.commit_keeping_flags(edit self) {
+  flush_device()
+  write_device(0, @encode_root(@commits + 1, @dirty.keys()))
+  flush_device()
+  @commits += 1
+}
+
 // Returns whether a transfer is of whole blocks, all inside one of the disk's chunks.
 pub fn Chunks.holds(self, chunk: Chunk, first: Size, bytes: Size) -> Bool {
   bytes % block_size == 0

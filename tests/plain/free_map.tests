@@ -81,6 +81,12 @@ pub fn FreeMap.used_slots(self) -> List<Slot> {
   }
 }
 
+pub fn FreeMap.is_used(self, block: Size) -> Bool { ((@used[block / 64] >> (block % 64)) & 1) == 1 }
+
+pub fn FreeMap.was_used(self, block: Size) -> Bool {
+  ((@committed[block / 64] >> (block % 64)) & 1) == 1
+}
+
 pub fn FreeMap.take_slot(edit self) -> Slot {
   require @room.records > 0
 

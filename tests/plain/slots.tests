@@ -33,13 +33,21 @@ const text_at = 3
 const runs_at = 17
 
 // Returns a slot that holds `before` until the given commit, and `after` from then on.
-pub fn encode(commit: Size, before: Record?, after: Record?) -> Block {
+pub fn encode(commit: Size, before: Record?, after: Record?, is_shredded: Bool = false) -> Block {
   var block = sealed.blank
   block.store_le64(0, u64(commit))
   if after is some(version) { encode_record(version, edit block[new_at..old_at]) }
   if before is some(version) { encode_record(version, edit block[old_at..payload_size]) }
+  if is_shredded { block[payload_size - 1] = 1 }
   sealed.seal(edit block)
   block
+}
+
+// Returns the span that the latest commit shredded in a slot, if any.
+pub fn shredded_span(block: [u8], commits: Size, within: Layout) -> Span? {
+  if not sealed.is_intact(block) or block.load_le64(0) != commits { return none }
+  :file(span) = (try decode_record(block[old_at..payload_size], within)).body else return none
+  if block[payload_size - 1] == 0 { none } else { span }
 }
 
 pub fn is_committed(block: [u8], commits: Size) -> Bool { block.load_le64(0) <= commits }

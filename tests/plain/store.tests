@@ -7,7 +7,7 @@ import ./chunks { Chunks }
 import ./free_map { FreeMap, Room }
 import /src/layout { Chunk }
 import /src/problem { Problem }
-import ./record { Address, Body, Record, Slot, are_joined }
+import ./record { Address, Body, Record, Slot, Span, are_joined }
 import ./sealed { Block }
 import ./slots
 
@@ -29,6 +29,9 @@ pub unique type Store {
 
   // The parts that end in a block whose later bytes a crash would bring back.
   cut_parts: Set<Address> = Set(),
+
+  // The slots of the shredded parts that a crash would bring back.
+  shredded: Set<Address> = Set(),
 }
 
 pub data BlockWrite { chunk: Chunk, number: Size, block: Block }
@@ -136,11 +139,45 @@ pub fn Store.remove(edit self, at: Address) {
   }
 }
 
+// Wipes the blocks of a removed part that aren't held, and leaves the others for the sync.
+pub fn Store.shred_span(edit self, at: Address, span: Span) {
+  map = copy @map(at.chunk)
+  wipe(edit @chunks, at.chunk, span, block => not map.is_used(block) and not map.was_used(block))
+  for run in span.runs {
+    for block in run.first..run.end() {
+      if map.was_used(block) { @shredded.add(at) }
+    }
+  }
+}
+
+// Writes zeros in some of a span's blocks. Those that follow each other go together, up to 128.
+pub fn wipe(edit disk: Chunks, chunk: Chunk, span: Span, is_wiped: fn(Size) -> Bool) {
+  for run in span.runs {
+    var first = run.first
+    while first < run.end() {
+      var count = 0
+      while count < 128 and first + count < run.end() and is_wiped(first + count) { count += 1 }
+      if count > 0 {
+        disk.write(chunk, first, List.filled(count * block_size, u8(0)))
+      }
+
+      first += max(count, 1)
+    }
+  }
+}
+
 // Commits every change at once. A chunk whose changes were all undone isn't touched.
 pub fn Store.sync(edit self) {
   writes = @pending_writes()
   @chunks.mark_dirty(Set.of(writes.map(write => write.chunk)).keys())
   for write in writes { @chunks.write(write.chunk, write.number, write.block) }
+  if not @shredded.is_empty() { @chunks.commit_keeping_flags() }
+  for at, before in @originals {
+    if @shredded.has(at) and before?.body is some(:file(span)) {
+      wipe(edit @chunks, at.chunk, span, block => not @maps[at.chunk].is_used(block))
+    }
+  }
+
   @chunks.commit()
 
   for chunk in @changed {
@@ -149,6 +186,7 @@ pub fn Store.sync(edit self) {
 
   @originals = Map()
   @cut_parts.clear()
+  @shredded.clear()
   @changed.clear()
 }
 
@@ -157,7 +195,7 @@ fn Store.pending_writes(edit self) -> List<BlockWrite> {
   for at, before in @originals {
     after: Record? = @records.get(at)
     if after == before { continue }
-    block = slots.encode(@chunks.commits + 1, before, after)
+    block = slots.encode(@chunks.commits + 1, before, after, @shredded.has(at))
     writes.push(BlockWrite { chunk: at.chunk, number: at.slot, block })
   }
 

@@ -80,6 +80,22 @@ pub fn Tree.remove(edit self, path: Str) {
   @remove_at(place)
 }
 
+pub fn Tree.shred(edit self, path: Str) {
+  head = @resolve(split(path))
+  if @is_directory(head) { fail Problem.is_a_directory }
+  place = @place(path)
+  name = @entry(place).name
+  is_only_name = @store.previous(name) is none and @store.next(name) == head
+  if not is_only_name { fail Problem.has_other_name }
+
+  parts = @parts(head)
+  bodies = parts.map(at => @store.get(at).body)
+  @remove_at(place)
+  for index, body in bodies {
+    if body is :file(span) { @store.shred_span(parts[index], span) }
+  }
+}
+
 pub fn Tree.rename(edit self, from: Str, to: Str) {
   source = @place(from)
   moved = @entry(source)

@@ -106,6 +106,11 @@ pub fn Volume.remove(edit self, path: Str) fails Problem uses Device {
   @change((edit tree) => tree.remove(path))
 }
 
+// Removes a file that has no other name, and wipes its blocks by the next sync.
+pub fn Volume.shred(edit self, path: Str) fails Problem uses Device {
+  @change((edit tree) => tree.shred(path))
+}
+
 // Says whether a path is a directory or a file, and a file's size.
 pub fn Volume.info(edit self, path: Str) -> Info fails Problem uses Device {
   @running_tree().info(path)
