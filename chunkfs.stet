@@ -15,6 +15,7 @@ import ./src/record { Record }
 import ./src/repair/plan { Plan }
 import ./src/store { Store, read_map_blocks, read_record_blocks, read_slot }
 import ./src/tree { Tree }
+import ./src/wipe { wipe }
 
 pub type Problem = problem.Problem
 pub type Shape = layout.Shape
@@ -49,6 +50,10 @@ claim never uses Device.erase except [Volume.format]
 
 // Only a sync lets freed blocks be used again.
 claim never uses FreeMap.note_commit except [Store.sync]
+
+// Only a shred has blocks wiped, either at once, or by the sync or the recovery that follows.
+claim never uses wipe except [Store.wipe_removed, Store.wipe_unused, checker.recover]
+claim never uses Store.wipe_removed except [Tree.shred]
 
 // These two are the ones that claim to keep the cache of paths fresh.
 claim never uses Directories.unlink except [Tree.rename, Tree.remove_at]

@@ -1,6 +1,6 @@
 // A row of bits, kept in 64-bit words.
 
-import ./record { Run }
+import ./record { Run, has_block }
 
 pub spec fn is_set(words: [u64], bit: Int) -> Bool {
   0 <= bit < words.size * 64 and has_bit(words[bit / 64], bit % 64)
@@ -107,6 +107,36 @@ pub fn set_bits(words: [u64], end: Size) -> List<Size> {
   }
 
   bits
+}
+
+// Returns those bits of the runs that are clear in both rows.
+pub fn clear_among(a: [u64], b: [u64], runs: [Run]) -> List<Run> {
+  claim every bit: Int {
+    has_block(result, bit) == (has_block(runs, bit) and not is_set(a, bit) and not is_set(b, bit))
+  }
+
+  var found = List<Run>()
+  for done, run in runs {
+    invariant every bit: Int {
+      has_block(found, bit)
+        == (has_block(runs[..done], bit) and not is_set(a, bit) and not is_set(b, bit))
+    }
+
+    var from = run.first
+    while from < run.end() {
+      invariant run.first <= from <= run.first + run.count
+      invariant every bit: Int {
+        is_passed = has_block(runs[..done], bit) or run.first <= bit < from
+        has_block(found, bit) == (is_passed and not is_set(a, bit) and not is_set(b, bit))
+      }
+
+      first = first_clear(a, b, from, run.end())
+      from = first_set(a, b, first, run.end())
+      if first < from { found.push(Run { first, count: from - first }) }
+    }
+  }
+
+  found
 }
 
 // Returns a word's first bit from `from` on that's set, or else 64 or more.

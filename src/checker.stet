@@ -6,7 +6,7 @@ import ./evidence { Evidence, SlotState, when_pointed_at }
 import ./free_map { FreeMap, Room }
 import ./layout { Chunk }
 import ./problem { Problem }
-import ./record { Address, Record, Run, Slot, are_joined, root }
+import ./record { Address, Record, Run, Slot, are_joined, has_block, root }
 import ./sealed { Block }
 import ./slots
 import ./store { read_map_blocks, read_record_blocks, read_slot }
@@ -165,12 +165,22 @@ fn inspect(disk: Chunks, chunk: Chunk) -> Findings {
   claim read_record_blocks.calls.size <= 1 and read_map_blocks.calls.size <= 1
   claim read_slot.calls.size <= 2 * disk.layout.shape.records
   claim if succeeds { read_slot.calls.size == result.far_ends }
+
+  // No block is to be wiped that the rebuilt map has in use.
+  claim if succeeds and not result.to_wipe.is_empty() {
+    any FreeMap.of_records(_, _) returned found {
+      found is some(map) and every block: Int {
+        if has_block(result.to_wipe, block) { not map.is_used(block) }
+      }
+    }
+  }
+
   claim succeeds or fails :device_failed
 
   shape = disk.layout.shape
   blocks = read_record_blocks(disk, chunk)
   var records = List<Record>(), rollbacks = List<BlockWrite>(), flaws = List<Flaw>()
-  var states = List.filled(shape.records, SlotState.unused), shredded = List<Record>()
+  var states = List.filled(shape.records, SlotState.unused), shredded = List<Run>()
   for block in blocks.chunks(block_size) {
     invariant every kept in records {
       kept.is_free()
@@ -189,7 +199,10 @@ fn inspect(disk: Chunks, chunk: Chunk) -> Findings {
       rollbacks.push(BlockWrite { number: slot, block: slots.roll_back(block, disk.commits) })
     }
 
-    if slots.shredded_part(block, disk.commits, disk.layout) is some(part) { shredded.push(part) }
+    if slots.shredded_part(block, disk.commits, disk.layout) is some(part) {
+      shredded.append(part.runs())
+    }
+
     if not committed.is_free() { states[slot] = :filled }
     records.push(committed)
   }
@@ -222,7 +235,7 @@ fn inspect(disk: Chunks, chunk: Chunk) -> Findings {
   evidence = Evidence(shape, states, stored, rebuilt, not flaws.has(:disagreement))
   map_repairs = rebuilt.map(map => repairs_for(stored, map, evidence.shows_damage())) else []
   room = rebuilt?.room else Room {}
-  to_wipe = rebuilt.map(map => shredded.flat_map(part => map.unused_runs(part))) else []
+  to_wipe = rebuilt.map(map => map.unused_among(shredded)) else []
   Findings { rollbacks, map_repairs, room, to_wipe, flaws, evidence, far_ends, dirty_targets }
 }
 

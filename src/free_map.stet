@@ -1,9 +1,11 @@
 // A chunk's free map, which has a bit for each of its slots and data blocks.
 
 import ../device { block_size }
-import ./bit_row { clear_bits, count_clear, counts_follow_run, first_clear, first_set, is_set }
+import ./bit_row {
+  clear_among, clear_bits, count_clear, counts_follow_run, first_clear, first_set, is_set,
+}
 import ./layout { Shape }
-import ./record { Record, Run, Slot }
+import ./record { Record, Run, Slot, has_block }
 import ./sealed { Block, bits_per_block, payload_size }
 
 const words_per_block = payload_size / 8
@@ -286,26 +288,22 @@ pub fn FreeMap.release_run(edit self, run: Run) {
   proof counts_follow_run(old @used, @used, @committed, run, @shape.records, @shape.mapped_blocks())
 }
 
-// Returns those of a part's blocks that no file has now.
-pub fn FreeMap.unused_runs(self, part: Record) -> List<Run> { clear_runs(@used, @used, part) }
-
-// Returns those of a part's blocks that no file has now, or would get back after a crash.
-pub fn FreeMap.free_runs(self, part: Record) -> List<Run> { clear_runs(@used, @committed, part) }
-
-// Returns those of a part's blocks that are clear in both rows.
-fn clear_runs(a: [u64], b: [u64], part: Record) -> List<Run> {
-  var found = List<Run>()
-  for index in 0..part.run_count() {
-    run = part.run(index)
-    var first = first_clear(a, b, run.first, run.end())
-    while first < run.end() {
-      end = first_set(a, b, first, run.end())
-      found.push(Run { first, count: end - first })
-      first = first_clear(a, b, end, run.end())
-    }
+// Returns those of the blocks that no file has now.
+pub fn FreeMap.unused_among(self, runs: [Run]) -> List<Run> {
+  claim every block: Int {
+    has_block(result, block) == (has_block(runs, block) and not @is_used(block))
   }
 
-  found
+  clear_among(@used, @used, runs)
+}
+
+// Returns those of the blocks that no file has now, or would get back after a crash.
+pub fn FreeMap.free_among(self, runs: [Run]) -> List<Run> {
+  claim every block: Int {
+    has_block(result, block) == (has_block(runs, block) and @is_free(block))
+  }
+
+  clear_among(@used, @committed, runs)
 }
 
 fn FreeMap.mark_used(edit self, run: Run) {

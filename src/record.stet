@@ -28,6 +28,10 @@ pub data Run { first: Size, count: Size }
 
 pub fn Run.end(self) -> Size { @first + @count }
 
+pub spec fn has_block(runs: [Run], block: Int) -> Bool {
+  any run in runs { run.first <= block < run.first + run.count }
+}
+
 // A record has a tag, three addresses of six bytes, and a body.
 pub const record_size = 248
 const head_at = 1
@@ -189,6 +193,8 @@ pub inline fn Record.set_end(edit self, end: Size) {
 pub inline fn Record.run_count(self) -> Size { @front()[run_count_at] }
 
 pub inline fn Record.run(self, index: Size) -> Run { run_in(@bytes(), index) }
+
+pub fn Record.runs(self) -> List<Run> { List.filled_by(@run_count(), index => @run(index)) }
 
 pub inline fn Record.set_run(edit self, index: Size, run: Run) {
   claim @run(index) == run

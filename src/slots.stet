@@ -53,6 +53,7 @@ pub fn mark_shredded(edit block: [u8]) { block[mark_at] = 1 }
 // its own, so the blocks of any earlier part may be another file's by now.
 pub fn shredded_part(block: [u8], commits: Size, within: Layout) -> Record? {
   require block.size == block_size
+  claim if result is not none { block.load_le64(0) == commits }
 
   if block[mark_at] == 0 or block.load_le64(0) != commits or not sealed.is_intact(block) {
     return none

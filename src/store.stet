@@ -7,7 +7,7 @@ import ./free_map { FreeMap, Room }
 import ./layout { Chunk, Shape }
 import ./positions { Positions }
 import ./problem { Problem }
-import ./record { Address, Record, Slot, are_joined, blocks_for }
+import ./record { Address, Record, Run, Slot, are_joined, has_block }
 import ./record_cache { RecordCache }
 import ./sealed
 import ./slots
@@ -232,16 +232,33 @@ pub fn Store.remove(edit self, at: Address) {
 // Wipes the blocks of a part that has just been removed. Those that it gained since the last commit
 // could go to another file at any time, so they're wiped now. The rest are held, and have to wait
 // until no crash could bring the part back.
-pub fn Store.wipe_removed(edit self, at: Address, part: Record) {
-  unsynced = @map(at.chunk).free_runs(part)
+pub fn Store.wipe_removed(edit self, at: Address, runs: [Run]) {
+  // It writes in no block that a file has, or would get back after a crash.
+  claim before wipe(_, chunk, wiped) {
+    chunk == at.chunk
+      and if (old self).loaded_map(chunk) is some(map) {
+        every block: Int {
+          if has_block(wiped, block) { not map.is_used(block) and not map.was_used(block) }
+        }
+      }
+  }
+
+  unsynced = @map(at.chunk).free_among(runs)
   wipe(edit @chunks, at.chunk, unsynced)
-  if unsynced.sum(run => run.count) < blocks_for(part.end() - part.start()) { @shredded.add(at) }
+  if unsynced.sum(run => run.count) < runs.sum(run => run.count) { @shredded.add(at) }
 }
 
 // Commits every change at once. A chunk whose changes were all undone isn't touched.
 pub fn Store.sync(edit self) {
   // Freed blocks stay held until no crash could bring their files back.
   claim before FreeMap.note_commit(_) { Chunks.commit returned _ }
+
+  // Nor are they wiped until then, and the wipe is over before they're freed.
+  claim before wipe(_, _, _) {
+    Chunks.commit_keeping_flags returned _ and Chunks.commit never called
+  }
+
+  claim if succeeds { Chunks.commit returned _ }
 
   @cache.drop_undone_changes()
   var written = @cache.changes.map(change => change.at.chunk), map_blocks = List<(Chunk, Size)>()
@@ -284,11 +301,25 @@ pub fn Store.sync(edit self) {
 
 fn Store.wipe_shredded(edit self) {
   for change in @cache.changes.filter(change => @shredded.has(change.at)) {
-    held = @map(change.at.chunk).unused_runs(change.before)
-    wipe(edit @chunks, change.at.chunk, held)
+    @wipe_unused(change.at.chunk, change.before.runs())
   }
 
   @shredded.clear()
+}
+
+fn Store.wipe_unused(edit self, chunk: Chunk, runs: [Run]) {
+  // It wipes just those of the blocks that no file has.
+  claim before wipe(_, home, wiped) {
+    home == chunk
+      and if (old self).loaded_map(chunk) is some(map) {
+        every block: Int {
+          has_block(wiped, block) == (has_block(runs, block) and not map.is_used(block))
+        }
+      }
+  }
+
+  unused = @map(chunk).unused_among(runs)
+  wipe(edit @chunks, chunk, unused)
 }
 
 // A map with blanks is written whole when it first changes, so that it needn't be checked again.

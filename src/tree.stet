@@ -98,14 +98,16 @@ pub fn Tree.remove(edit self, path: Str) {
 }
 
 pub fn Tree.shred(edit self, path: Str) {
+  claim never uses Store.sync
+
   place = @place(path) catch :is_the_root { fail Problem.is_a_directory }
   Entry { name, head } = @entry(place)
   if @is_directory(head) { fail Problem.is_a_directory }
   if @store.previous(name) is not none or @store.next(name) != head { fail Problem.has_other_name }
 
-  parts = @parts(head).map(at => (at, copy @store.get(at)))
+  parts = @parts(head).map(at => (at, @store.get(at).runs()))
   @remove_at(place)
-  for (at, part) in parts { @store.wipe_removed(at, part) }
+  for (at, runs) in parts { @store.wipe_removed(at, runs) }
 }
 
 pub fn Tree.rename(edit self, from: Str, to: Str) {
