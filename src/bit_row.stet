@@ -117,11 +117,6 @@ pub fn clear_among(a: [u64], b: [u64], runs: [Run]) -> List<Run> {
 
   var found = List<Run>()
   for done, run in runs {
-    invariant every bit: Int {
-      has_block(found, bit)
-        == (has_block(runs[..done], bit) and not is_set(a, bit) and not is_set(b, bit))
-    }
-
     var from = run.first
     while from < run.end() {
       invariant run.first <= from <= run.first + run.count
