@@ -1,8 +1,8 @@
 // Crashes a volume of the largest size, with full-size chunks and more records than the cache
-// holds.
+// holds. Then it shreds the files.
 
 import chunkfs { Shape, Volume }
-import chunkfs/device { Device, SimulatedDisk }
+import chunkfs/device { Device, SimulatedDisk, block_size }
 
 const files = 600_000
 const large_size = 150 << 20
@@ -24,6 +24,33 @@ fn fill_and_start_a_change() {
   volume.write("/large", large_size - 3, "end")
   volume.sync()
   volume.append("/large", "lost")
+}
+
+// Counts the data blocks that aren't all zeros in some chunks.
+fn blocks_with_bytes(chunks: [chunkfs.Chunk]) -> Int {
+  shape = Shape {}
+  var blocks = List.filled(shape.data_blocks * block_size, u8(0)), count = 0
+  for chunk in chunks {
+    start = Device.block_count() - (chunkfs.max_chunks - chunk) * shape.chunk_blocks()
+    Device.read(start + shape.records, edit blocks)
+    for block in blocks.chunks(block_size) { count += Int(block != [u8(0); block_size]) }
+  }
+
+  count
+}
+
+fn shred_every_file(edit volume: Volume) {
+  // These chunks have the large file, and the first and the last of the orders.
+  chunks = ["/moved", "/orders/0", "/orders/{files - 1}"].flat_map(path => volume.chunks_of(path))
+  confirm(blocks_with_bytes(chunks) > 2000, "the files' bytes are on the disk")
+
+  start = Clock.monotonic()
+  for name in volume.list("/samples") { volume.remove("/samples/{name}") }
+  for number in 0..files { volume.shred("/orders/{number}") }
+  volume.shred("/moved")
+  volume.sync()
+  Log.line("shredding took {Clock.monotonic() - start}")
+  confirm(blocks_with_bytes(chunks) == 0, "the files were wiped")
 }
 
 fn main() {
@@ -50,5 +77,6 @@ fn main() {
     volume = Volume.mount()
     confirm(volume.read("/moved", large_size - 3) == "end".bytes, "the large file ends as synced")
     confirm(volume.chunks_of("/moved").size == 3, "the large file takes three chunks")
+    shred_every_file(edit volume)
   }
 }

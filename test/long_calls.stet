@@ -31,6 +31,12 @@ fn time_one_file(edit times: Times, chunks: Size) {
   time(edit times, "shrinking", () => volume.resize("/a", 1))
   time(edit times, "reusing the space", () => volume.append("/a", bytes[1..]))
   time(edit times, "removing", () => volume.remove("/a"))
+
+  volume.create("/b")
+  volume.append("/b", bytes)
+  volume.sync()
+  time(edit times, "shredding", () => volume.shred("/b"))
+  time(edit times, "wiping", () => volume.sync())
 }
 
 fn time_many_calls(edit times: Times, chunks: Size) {
@@ -48,6 +54,19 @@ fn time_many_calls(edit times: Times, chunks: Size) {
   time(edit times, "small syncs after a large one", () => {
     for _ in 0..chunks {
       volume.write("/a", 0, "x")
+      volume.sync()
+    }
+  })
+
+  for number in 1..chunks { volume.append("/{number}", "x") }
+  volume.sync()
+  time(edit times, "shredding with no sync", () => {
+    for number in 1..chunks / 2 { volume.shred("/{number}") }
+  })
+
+  time(edit times, "small wipes after a large one", () => {
+    for number in chunks / 2..chunks {
+      volume.shred("/{number}")
       volume.sync()
     }
   })
