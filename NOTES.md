@@ -1,7 +1,7 @@
 # Notes
 
 ## Open questions
-None.
+- **Should a shred check that no other record lists the file's blocks?** It doesn't, just as a write doesn't. Only a record or a map that's wrong with a good checksum can make two files share a block, and a shred of one would then wipe it for both, against rule 14. `check_all` finds that. Checking would read every record of each chunk that the file is in.
 
 ## Rules that must always hold
 1. A chunk is marked dirty on disk before anything in it changes.

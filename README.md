@@ -33,6 +33,7 @@ demo/ cuts the power in the middle of a sync: `stet build demo/main.stet -o tmp/
 | `Volume.format(shape)` | Erases the disk and makes a volume. By default a chunk holds 64 MiB, in up to about 2,000 files |
 | `Volume.mount()` | Opens the volume, and recovers it if it needs that. `volume.recovery` says what was done, and can be printed |
 | `create`, `make_directory`, `link`, `rename`, `remove` | Change names |
+| `shred(path)` | Removes a file, and wipes its blocks by the next sync |
 | `read`, `write`, `append`, `resize` | Read and change a file's bytes |
 | `list`, `info`, `chunks_of` | Give a directory's names, a file's size, and the chunks that either is in |
 | `sync()` | Makes everything so far safe, and every chunk clean |
@@ -40,6 +41,18 @@ demo/ cuts the power in the middle of a sync: `stet build demo/main.stet -o tmp/
 | `repair(suspects)`, `preview_repair(suspects)` | Mend a damaged volume, or only say what that would do |
 
 Calls fail with a `Problem`. A crash returns the volume to its last sync, except that bytes which were overwritten in place may be old or new. The volume also syncs by itself, between calls: once 16 chunks have changes (`sync_after_chunks`), and when a growing file could use space that was freed since the last sync. A `SimulatedDisk` can lose power after any write (`cut_power_after`), and counts its reads and writes. NOTES.md has the finer rules.
+
+## Shredding
+```stet
+volume.shred("/orders/18")
+volume.sync()  // The order's bytes are now gone from the disk.
+```
+
+`remove`, `resize` and `rename` leave a file's old bytes in the free blocks. `shred` removes a file as `remove` does, and by the time the next sync returns, whether you called it or the volume did, each of the file's data blocks is all zeros, unless a new file has been given it since. It syncs no more often than `remove`, reads no file's bytes, and works on a full volume. A file that has another name is refused with `has_other_name`, and any directory with `is_a_directory`.
+
+**Only the blocks that the file has when it's shredded are covered. Its name, and blocks that it let go of earlier, may stay on the disk.** So shred a file before you cut it short or rename another over it.
+
+If the power fails before that sync returns, the next mount leaves one of two things. Either the shred is undone and the file is as it was last synced, so shred it again, or the file is gone and wiped. A crash that undoes an append, or a file that was never synced, makes it let go of those blocks too.
 
 ## Damage
 Damage inside a chunk never fails a mount. Only a damaged root block, damaged flags and a failing device do. `volume.recovery.damaged_chunks` lists the chunks where the mount met damage, which it only looks for in the dirty chunks and at their far ends. Recovery undoes the unsynced changes in a damaged chunk as in any other, but it repairs no bad record and throws nothing away because of one. A call that needs a bad record fails with `damaged_chunk`, and `check_all` goes on reporting it until you run a repair.
@@ -76,6 +89,8 @@ Bad slots and maps are cleared, and all other space that no record holds is free
 
 ## Limits
 - **A file whose records were all wiped in a dirty chunk may be dropped with no warning,** since it looks like one that was never synced. Sync often, or lower `sync_after_chunks`, so that few chunks are dirty. After a crash, compare the files that matter with a list or a backup that's kept elsewhere.
+- **A repair may give an old name to a new file.** If a wiped chunk is used again, and a new file there then loses a name, a name from before the wipe that leads to the same slot can look just like one of that file's own. It then shows that file's bytes, and a write or a shred through it reaches them. The same goes for a directory's parts. Repair a wiped chunk before you write more, or else check the paths that led into it against a backup.
+- **A shred goes by the file's own records.** If the power fails in the middle of a wipe, and one of those slots is then damaged too, its blocks may keep their bytes, and the same goes for a chunk with two records that list one block. The mount reports such a chunk, unless the slot was wiped to zeros. If `check_all` reports a chunk, repair it before you shred there, since a forged record could list another file's block.
 - **A volume can run out of records while it has free blocks.** A file takes two records, and more if it's scattered: 5,000 files that grow side by side on four chunks meet `no_space` with a sixth of the blocks free. `check_all` counts both. Remove files or links to free some, `resize` a file to its full size before you fill it, or format with more `records` in the `Shape`.
 - **A write that's too large may visit every chunk before it's refused,** since the volume keeps no count of its free blocks. If a large disk is nearly full, take `free_blocks` from `check_all` at a quiet time, keep your own count from there, and don't try a write that won't fit.
 - **A repair needs free records for its new names,** though no free blocks. Each entry of /lost+found takes one, making that directory takes two, and it takes one more in each further chunk that it reaches. An empty file takes one too, if another record now has the lost one's slot. The slots of lost names count as free. With too few, the repair fails with `no_space` and changes nothing, so remove some files or links that still work, and try again.
@@ -90,6 +105,7 @@ Bad slots and maps are cleared, and all other space that no record holds is free
 - **Syncing.** A changed record keeps its old version beside the new one. One write of the root block then commits them all and clears the flags.
 - **Recovery.** The root block says which blocks of flags to read. In each dirty chunk, recovery rolls back the uncommitted records, checks each record against its neighbors, and rebuilds the free map. It reads them all before it writes any, since one may show that another's bad slot is in use.
 - **Repair.** It's worked out in memory from the readable records, in src/repair/. They're written as one commit that leaves their chunks flagged, and recovery then rebuilds the maps. Until that commit, a bad slot's old version is one that can't be read.
+- **Shredding.** Blocks that the file gained since the last sync are wiped at once. The others wait for the sync, since a crash could bring the file back. That commits the removal with the flags still set and the file's slots marked, wipes the blocks, and then commits again to free them. Recovery wipes the blocks of each slot that the latest commit marked.
 - **Free maps.** Formatting visits no chunk, so an unused chunk's map is zeros, and so is a wiped one. A map with any block of zeros is checked against the chunk's records.
 - **Lookups.** The first use of a directory after a mount searches the chunks that it reaches, once for all directories. Its names then stay in memory, at about 110 bytes for each file.
 
@@ -106,12 +122,14 @@ These times are from bench/main.stet, after a crash with three dirty chunks. `ch
 
 A repair holds every record in memory. It takes about 0.1 s and 100 MiB for 100,000 files, and 2 s and 750 MiB for a million, counting the simulated disk. The unused chunks of the largest volume add 0.3 s.
 
+Shredding 600,000 small files and one of 150 MiB takes about 0.5 s. A sync that follows shreds of synced bytes makes one more write of the root block and two more flushes, however many there were.
+
 ## What's proved
 The proofs about crashes assume a device that writes each 512-byte block whole or not at all, and honors a flush. src/disk.stet states that. A proof says nothing about a call that panics, and none of these says that a call succeeds.
 
 **Dirty flags**
 - Apart from a format's erase, nothing is written in a chunk until no crash could lose its flag. That covers both the flag and the root block's bit that makes it count.
-- The flag stays that safe until a commit writes the root block, wherever a call fails. The commit first flushes all that was written, and leaves no flag set, except that the commit of a repair's records keeps them all.
+- The flag stays that safe until a commit writes the root block, wherever a call fails. The commit first flushes all that was written, and leaves no flag set, except that the commit of a repair's records, and the one before a wipe, keep them all.
 - Marking or writing one chunk never flags another, even by reviving an old flag.
 - A mount that succeeds has found exactly the flagged chunks.
 - Chunks don't overlap. That a read or a write stays inside its chunk is checked on every call.
@@ -127,6 +145,11 @@ The proofs about crashes assume a device that writes each 512-byte block whole o
 **Repair**
 - Working out a repair writes nothing, and reads no data block. A preview writes nothing but its sync, and a repair whose report has no damaged chunk writes nothing when it's carried out.
 - Before its commit, a repair writes nothing in a chunk but single slots whose new versions don't count yet. A slot whose old version is marked as bad can't be read until then, or once it's rolled back. That each slot is given the right old version is only tested, and so is what a repair saves.
+
+**Shredding**
+- A shred starts no sync beyond the one that any change may begin with. No call but a shred, a sync or a recovery wipes anything.
+- A wipe writes zeros in each block that it's given and in no other, and reads nothing. That it's given all of a shredded file's blocks, and only those, is only tested.
+- A shred itself wipes no block that its chunk's map in memory has in use, or had at the last commit. A sync wipes none that the map has in use, and only after its first commit and before its last. Recovery finds no block to wipe that the map which it rebuilds has in use. That the maps match the files is only tested.
 
 **Room**
 - A growing file carries on in another chunk only if, at that moment, its own has no unused block, or has no free record while the file's own is full of runs. Blocks freed since the last sync count as unused. Finding the file's last part is only tested.
@@ -154,6 +177,7 @@ The proofs about crashes assume a device that writes each 512-byte block whole o
 - Once a wiped chunk is used again, an old path gives what it did or reports damage. No damage to one block makes a volume look unformatted.
 - After random slots, maps and chunks are rotted or wiped, with or without a crash, a repair leaves just the paths, bytes and free space that a model of its rules does, and reports them. The paths and bytes are the same if a wiped chunk was used again. It reads no file's bytes, and makes a forged volume pass `check_all`.
 - After a crash at any write of a repair, all of it is there, or else each path answers as after any other crash in those chunks. Repairing again leaves the same files.
+- Once a shred is committed, none of the file's blocks keeps its bytes, even after a crash at any write of the sync or of recovery. Until then a crash leaves the file as it was synced. No other file's bytes change, and a remove wipes nothing.
 - A call's time is in proportion to the chunks that it reaches. A repair's is only measured.
 - Placement keeps crossings rare.
 
