@@ -52,8 +52,8 @@ claim never uses Device.erase except [Volume.format]
 claim never uses FreeMap.note_commit except [Store.sync]
 
 // Only a shred has blocks wiped, either at once, or by the sync or the recovery that follows.
-claim never uses wipe except [Store.wipe_removed, Store.wipe_unused, checker.recover]
-claim never uses Store.wipe_removed except [Tree.shred]
+claim never uses wipe except [Store.wipe_removed, Store.sync, checker.recover]
+claim never uses Store.wipe_removed except [Volume.shred]
 
 // These two are the ones that claim to keep the cache of paths fresh.
 claim never uses Directories.unlink except [Tree.rename, Tree.remove_at]
@@ -209,6 +209,8 @@ pub fn Volume.remove(edit self, path: Str) fails Problem uses Device {
 // Removes a file that has no other name, and wipes the blocks that it has. They're zeros by the
 // time the next sync returns, unless another file has been given them.
 pub fn Volume.shred(edit self, path: Str) fails Problem uses Device {
+  claim never uses Store.sync except [Volume.change]
+
   @change((edit tree) => tree.shred(path))
 }
 
