@@ -127,9 +127,16 @@ Shredding 600,000 small files and one of 150 MiB takes about 0.5 s. A sync that 
 ## What's proved
 The proofs about crashes assume a device that writes each 512-byte block whole or not at all, and honors a flush. src/disk.stet states that. A proof says nothing about a call that panics, and none of these says that a call succeeds.
 
+Below, a *slot* is the block that holds one record, and a *far end* is the record on the other side of a crossing. A *commit* is the write of the root block that makes a sync or a repair count.
+
+Two things that several of these rules rest on are only tested:
+- A read or a write in a chunk reaches the very block that was asked for. The proofs only say which blocks are asked for.
+- The commit before a wipe, and the commit of a repair, are safely on the disk before the next write. The proofs only put the steps in order.
+
 **Dirty flags**
 - Apart from a format's erase, nothing is written in a chunk until no crash could lose its flag. That covers both the flag and the root block's bit that makes it count.
-- The flag stays that safe until a commit writes the root block, wherever a call fails. The commit first flushes all that was written, and leaves no flag set, except that the commit of a repair's records, and the one before a wipe, keep them all.
+- The flag stays that safe until a commit, wherever a call fails.
+- A commit first flushes all that was written, and then clears every flag. The commit before a wipe, and the commit of a repair, keep the flags instead.
 - Marking or writing one chunk never flags another, even by reviving an old flag.
 - A mount that succeeds has found exactly the flagged chunks.
 - Chunks don't overlap. That a read or a write stays inside its chunk is checked on every call.
@@ -138,18 +145,19 @@ The proofs about crashes assume a device that writes each 512-byte block whole o
 - A mount never fails with `damaged_chunk`. Once it has read the flags, only the device can make it fail.
 - It checks every dirty chunk before it clears the flags, and repairs no other. In any other chunk it reads only single blocks that the dirty chunks' records point to. That its repairs are the right ones is only tested.
 - A mount that succeeds reads at most the root block, and for each dirty chunk one block of flags, its records, its map and its far ends. There are at most two far ends for each record, and the disk's size plays no part. Time itself is only measured.
-- A slot that reads back at all is its old record until its commit, and its new one from then on. That a sync gives each slot the right commit and records, and gives the root block that commit, is only tested.
+- A slot that reads back at all is its old record until its commit, and its new one from then on. That a sync writes the right records and commit numbers, and that a shred's mark leaves a slot's records alone, is only tested.
 - A slot that's rolled back is its old record, whatever is committed later. That recovery rolls back every slot that it should is only tested.
-- If recovery has found that a slot lost its record, or can't be read while the stored map has it in use, the map that it works out keeps that slot and has no free data block. It holds nothing back in a chunk that it found sound, or whose bad slots it found unused. Those findings, and writing the map, are only tested.
+- Once recovery has found a bad slot that's in use, the map that it works out holds back that slot and all of the chunk's free blocks. It holds nothing back in a chunk that it found sound, or whose bad slots it found unused. Finding those slots, and writing the map, are only tested.
 
 **Repair**
-- Working out a repair writes nothing, and reads no data block. A preview writes nothing but its sync, and a repair whose report has no damaged chunk writes nothing when it's carried out.
-- Before its commit, a repair writes nothing in a chunk but single slots whose new versions don't count yet. A slot whose old version is marked as bad can't be read until then, or once it's rolled back. That each slot is given the right old version is only tested, and so is what a repair saves.
+- Working out a repair writes nothing, and reads no data block. A preview writes nothing but its sync, and nor does a repair that finds no damage.
+- Between its sync and its commit, a repair writes nothing in a chunk but single slots whose new versions don't count yet. A slot whose old version is marked as bad can't be read until then, or once it's rolled back. That each slot is given the right old version is only tested, and so is what a repair saves.
 
 **Shredding**
 - A shred starts no sync beyond the one that any change may begin with. No call but a shred, a sync or a recovery wipes anything.
-- A wipe writes zeros in each block that it's given and in no other, and reads nothing. That it's given all of a shredded file's blocks, and only those, is only tested.
-- A shred itself wipes no block that its chunk's map in memory has in use, or had at the last commit. A sync wipes none that the map has in use, and only after its first commit and before its last. Recovery finds no block to wipe that the map which it rebuilds has in use. That the maps match the files is only tested.
+- A wipe writes zeros in the blocks that it's given and no others, and reads nothing. That it's given just the file's blocks and all of them, so that **the bytes are gone, is only tested.**
+- No block is picked for a wipe while its chunk's free map has it in use. That the maps match the files, so that **other files' bytes are safe, is only tested.**
+- The shred itself wipes no block that the map had in use at the last commit. A sync wipes only after it has committed the removal, and before it frees the blocks.
 
 **Room**
 - A growing file carries on in another chunk only if, at that moment, its own has no unused block, or has no free record while the file's own is full of runs. Blocks freed since the last sync count as unused. Finding the file's last part is only tested.
