@@ -51,3 +51,60 @@ In a copy, I made each of these slips. `stet prove` passed every time, and the t
 - `Chunks.write`, or `Chunks.read`, ignores which block of the chunk it's asked for.
 - `Chunks.commit_keeping_flags` doesn't flush the root block, so a wipe could reach the disk before the removal does.
 - `slots.mark_shredded` also changes the size in the slot's old record.
+
+## 2027-01-09, a second look at the same code
+I looked where the review above didn't: files with many names, many directories on a large volume, and a device that fails with the power on. I found two bugs. Chunks have 16 records and 100 blocks unless it says otherwise.
+
+### Bug 1: a repair empties a file that could be read, when only two of its other names were lost
+It takes two damaged slots and a crash, so it's rare.
+
+**Input.** On 20 chunks:
+1. Create /f and append "one sled". Create /0 to /4, make the directory /d, and link /0 as /x. Chunk 0 is now full.
+2. Link /f as /d/a, remove /x, link /f as /b, link /f as /d/c, and sync.
+3. Append to /0 and crash. Wipe slot 15 of chunk 0, which is the name /b, and mount.
+4. Link /0 as /x, and sync.
+5. Rot slot 2 of chunk 1, which is the name /d/c, and mount. /f still reads "one sled".
+6. Repair.
+
+**The right answer.** /f and /d/a read "one sled", and `cut` and `found` are empty. Only two names were lost, and README.md says that a file which loses a name "keeps its other names". No chunk was wiped, so the limit on a reused chunk doesn't apply. The repair does give this answer if step 4's link, which is of another file, is left out.
+
+**What it did.** /f and /d/a are now an empty file, and the bytes are in /lost+found. It reported `cut: [/d/a to 0 bytes, /f to 0 bytes], found: ["/lost+found/0.1"]`.
+
+### Bug 2: once files fill more than about 4,096 chunks, each directory's first use reads the volume again
+**Input.** Format 1 TiB with the default shape, and make /store0 to /store99. For each n from 0 to 7,299,999, create the empty file `/store{n % 100}/{n}`. Sync, mount, and create one file in each store. There's no damage, crash or setting involved, and the volume is a quarter full.
+
+**The right answer.** About 7 s, as with slightly fewer files. README.md says that after a mount the chunks are searched "once for all directories", and gives no limit on that.
+
+**What it did.** Those first calls took up to a second for each directory, and together they read the volume's records many times over. That's a mount's first use of each directory, so it's just what the shop waits for after a crash. The jump comes between 4,094 chunks in use and 4,105.
+
+| Directories | Files | Chunks in use | One create in each | Blocks read |
+|-:|-:|-:|-:|-:|
+| 100 | 7,000,000 | 4,019 | 6.5 s | 22 million |
+| 100 | 7,300,000 | 4,191 | 78 s | 983 million |
+| 500 | 6,200,000 | 4,021 | 6.3 s | 23 million |
+| 500 | 6,400,000 | 4,151 | 400 s | 5,434 million |
+
+### For the owner to decide
+README.md or NOTES.md allows each of these, and the list above doesn't have them. I ran each one.
+
+**Small damage that does a lot of harm**
+1. **One create can spread damage to every path.** In the shop, rot slot 0 of chunk 6, which is order 39. /logs/day still reads. Create /new and sync, which both succeed. From the next mount until a repair, even listing / and reading /logs/day fail as damaged.
+2. **A rotted slot that holds nothing stops the volume.** In the shop, rot slot 3 of chunk 6, append to /logs/day, and create /orders/40. The create fails, the sync fails with `needs_mount`, and the append is lost. The next mount reports no damage.
+3. **One flipped bit in the dirty flags shuts the whole volume,** as one in the root block does. In the shop, append to an order and rot block 1. The mount fails with `damaged_flags`, so no repair can be run.
+4. **One bad read during recovery can leave half of a change.** In the shop, remove /orders/18, and cut the power in the sync just before its commit. Let slot 2 of chunk 3 read wrongly during that mount alone. The removal was never committed, but order 18 loses its name, and a repair puts it in /lost+found.
+5. **A name can vanish with no warning though its file is whole.** In step 3 of bug 1, /b is dropped, and the mount reports no damage.
+
+**After a repair**
+
+6. **A shred leaves the part of a file that's in /lost+found.** Sync /big with 250 blocks of "card 4111 ", rot slot 0 of chunk 1, and repair. Shredding /big and syncing succeed, and /lost+found/2.0 still has 25,600 of its bytes. The report doesn't say which file a stretch came from.
+7. **An empty directory can become a file.** Make /inbox, sync, rot slot 1 of chunk 0, and repair. It's reported as cut to 0 bytes, and creating /inbox/a fails with `not_a_directory`.
+8. **The report doesn't say that files are gone.** In the shop, wipe chunk 3 and repair. Seven orders are gone, and the report has only `damaged_chunks: [3]`.
+
+**Time**
+
+9. **The first call after a mount can read every record, however little recovery read.** With bug 2's 7,000,000 files, the first create reads 14.5 million blocks, in 1 s.
+10. **Replacing a file is slow on a volume with no free block.** On 40,000 chunks full of 25-block files, removing a random one and writing it again, 2,000 times, takes 9 s, and half as long on half as many chunks. With a thousandth of the blocks free, it takes 0.08 s.
+
+### What I tried and found sound
+- 30,000 runs of 400 random calls against a model, through the installed package, on a device that fails with the power on. A failed write landed in part, a failed read left junk, and a failed flush might still have worked. There were about 670,000 such failures, some during mounts, and 750,000 remounts, with and without a crash. The runs had 226-byte, accented and odd names, extra slashes, shreds, repairs of a sound volume, and `sync_after_chunks` from 0 to 1,000. No synced change was lost, no call was half made, and no damage was reported. No shredded byte outlasted its sync, among the files that had never been cut short or been through a remount.
+- Times at 100,000 and at 400,000, which stayed in proportion: links to one file, directories that are made, renamed and removed, saving by rename, cutting and growing a file, a tree that deep and its repair, and a repair with damage in every other chunk that's in use.
