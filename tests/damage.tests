@@ -105,7 +105,7 @@ test "a volume with a damaged root block isn't taken for an empty disk" with Dev
   expect Volume.mount() fails :damaged_flags
 }
 
-test "damage to any one block never makes a volume look unformatted" (seed: Int) {
+test "only the root block's damage stops a mount, and it never looks unformatted" (seed: Int) {
   set_time_limit(120s)
   var rng = random.new(seed), disk = new_disk()
   with Device = edit disk {
@@ -125,9 +125,7 @@ test "damage to any one block never makes a volume look unformatted" (seed: Int)
 
     with Device = edit damaged {
       Device.write(number, block)
-      _ = Volume.mount() catch failure {
-        expect failure == :damaged_flags and number < watched_disk.front_blocks
-      }
+      _ = Volume.mount() catch failure { expect failure == :damaged_flags and number == 0 }
     }
   }
 }

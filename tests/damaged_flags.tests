@@ -1,9 +1,13 @@
 // A crash on a volume whose dirty flags are rotted or wiped.
 
 import chunkfs { ChunkCount, Recovery, Volume }
-import chunkfs/device { Device, SimulatedDisk }
-import ./damaged_crashes { spoil }
+import crc
+import random { Rng }
+import chunkfs/device { Device, SimulatedDisk, block_size }
+import ./damaged_crashes { random_story, spoil }
+import ./model { picture_of }
 import ./repair_kit { expect_orders, new_disk, open_shop }
+import ./watched_disk { WatchedDisk, read_block }
 
 fn crashed_shop(chunks: ChunkCount) -> SimulatedDisk {
   var disk = new_disk(chunks)
@@ -68,4 +72,52 @@ test "recovery from damaged flags reads no more on a larger disk" {
   })
 
   expect reads[0] == reads[1]
+}
+
+// The last two kinds have a good checksum, but no flag, or one for a chunk that isn't there.
+type Harm = wiped | noise | flipped | no_flag | no_such_chunk
+
+fn harm_flags(edit disk: SimulatedDisk, edit rng: Rng) {
+  var block = read_block(edit disk, 1)
+  harm = Harm.all[rng.below(Harm.all.size)]
+  match harm {
+    :wiped | :no_flag => block.fill(0)
+    :noise => block = rng.bytes(block_size)
+    :flipped => block[rng.below(1 << rng.below(10))] ^= u8(1) << rng.below(8)
+    :no_such_chunk => block[2 + rng.below(502)] = 1
+  }
+
+  if harm is :no_flag | :no_such_chunk { block.store_le32(504, crc.crc32c(0, block[..504])) }
+  with Device = edit disk {
+    Device.write(1, block)
+    Device.flush()
+  }
+}
+
+test "whatever becomes of the flags, a crash leaves a sound volume as it was synced" (seed: Int) {
+  set_time_limit(300s)
+  var rng = random.new(seed), story = random_story(edit rng)
+  for _ in 0..12 {
+    var disk = story.random_crash(edit rng)
+
+    // The power often fails during the recovery too, and the flags may be harmed again.
+    harm_flags(edit disk, edit rng)
+    loop {
+      var watched = WatchedDisk { disk }
+      with Device = edit watched { expect Volume.mount().recovery.damaged_chunks.is_empty() }
+      disk = watched.disk
+      if rng.chance(0.4) { break }
+
+      disk = rng.choice(watched.moments) else break
+      disk.crash(rng.below(1 << 30))
+      if rng.chance(0.5) { harm_flags(edit disk, edit rng) }
+    }
+
+    with Device = edit disk {
+      var volume = Volume.mount()
+      expect volume.recovery.dirty_chunks.is_empty()
+      _ = volume.check_all()
+      expect picture_of(edit volume) == story.plain.picture()
+    }
+  }
 }
