@@ -11,7 +11,7 @@
 5. A crash never loses what I synced, and never leaves a name or a file's size half changed.
 6. My file never shows another file's bytes, and no space is lost, except what recovery holds back in a damaged chunk.
 7. A call that's refused changes nothing.
-8. Damage inside a chunk never stops the volume from mounting.
+8. Damage inside a chunk never stops the volume from mounting. Nor do damaged flags, which never lose what I synced either.
 9. Even in a damaged chunk, what a crash undid never comes back.
 10. A repair loses only what the lost records held. Every other name and byte is still there, at its old path or under /lost+found.
 11. No repaired file shows bytes that weren't its own, or a change that a crash undid. One limit bends this: if a wiped chunk is used again and a new file there then loses a name, a name from before the wipe that leads to the same slot may be given to that file. The same goes for a directory's parts.
@@ -21,6 +21,7 @@
 
 ## Other rules
 - Each chunk's dirty flag is a bit in a table at the front of the disk, and the first block says which blocks of that table have a flag set.
+- A block of flags with a good checksum still counts as damaged if it has no flag, or has one for a chunk that the volume doesn't have. A mount writes a damaged block again, and doesn't count that in `blocks_repaired`.
 - Recovery undoes everything since the last sync.
 - "Room" for a growing file is a free block, and somewhere to list it. A file whose record is full of scattered runs needs a second record, so it leaves a chunk that has free blocks but no free record.
 - Damage that no crash can cause is reported, and only a repair mends a bad record or throws it away. Recovery only rebuilds a dirty chunk's free map. A call that would work with the same damage and no crash works after one too, with README.md's two exceptions.

@@ -55,7 +55,9 @@ volume.sync()  // The order's bytes are now gone from the disk.
 If the power fails before that sync returns, the next mount leaves one of two things. Either the shred is undone and the file is as it was last synced, so shred it again, or the file is gone and wiped. A crash that undoes an append, or a file that was never synced, makes it let go of those blocks too.
 
 ## Damage
-Damage inside a chunk never fails a mount. Only a damaged root block, damaged flags and a failing device do. `volume.recovery.damaged_chunks` lists the chunks where the mount met damage, which it only looks for in the dirty chunks and at their far ends. Recovery undoes the unsynced changes in a damaged chunk as in any other, but it repairs no bad record and throws nothing away because of one. A call that needs a bad record fails with `damaged_chunk`, and `check_all` goes on reporting it until you run a repair.
+Damage inside a chunk or in the dirty flags never fails a mount. Only a damaged root block and a failing device do. `volume.recovery.damaged_chunks` lists the chunks where the mount met damage, which it only looks for in the dirty chunks and at their far ends. Recovery undoes the unsynced changes in a damaged chunk as in any other, but it repairs no bad record and throws nothing away because of one. A call that needs a bad record fails with `damaged_chunk`, and `check_all` goes on reporting it until you run a repair.
+
+A rotted or wiped block of flags that the mount needs counts as flagging every chunk that it covers, which is up to 4,032. Recovery checks them all and lists them in `dirty_chunks`, but in `damaged_chunks` only if they are. Later mounts are as usual.
 
 A call that would work with the same damage and no crash works after a crash too, on what was synced. There are two exceptions:
 - **A slot that can't be read counts as in use** if its chunk's free map says so or is bad itself, or if a record that recovery checks points to it. Otherwise it counts as unused. A bad slot in use could be anyone's name, so each directory that reaches that chunk fails as damaged.
@@ -88,7 +90,8 @@ Bad slots and maps are cleared, and all other space that no record holds is free
 **Where readable records contradict each other, what's contradicted counts as lost.** So a pointer that isn't answered leads to a lost record, as when a wiped chunk was used again, and the new record in that slot is left alone. Two parts that list one block are both lost. So are two equal names in a directory, two names of one directory, and a name that puts a directory inside itself.
 
 ## Limits
-- **A file whose records were all wiped in a dirty chunk may be dropped with no warning,** since it looks like one that was never synced. Sync often, or lower `sync_after_chunks`, so that few chunks are dirty. After a crash, compare the files that matter with a list or a backup that's kept elsewhere.
+- **A damaged root block fails the mount** with `damaged_flags`, so no file can be read and no repair can be run. It's the disk's first block, and there's no copy of it. Keep a backup elsewhere.
+- **A file whose records were all wiped in a dirty chunk may be dropped with no warning,** since it looks like one that was never synced. A chunk whose flag is in a damaged block counts as dirty for this too. Sync often, or lower `sync_after_chunks`, so that few chunks are dirty. After a crash, compare the files that matter with a list or a backup that's kept elsewhere.
 - **A repair may give an old name to a new file.** If a wiped chunk is used again, and a new file there then loses a name, a name from before the wipe that leads to the same slot can look just like one of that file's own. It then shows that file's bytes, and a write or a shred through it reaches them. The same goes for a directory's parts. Repair a wiped chunk before you write more, or else check the paths that led into it against a backup.
 - **A shred goes by the file's own records.** If the power fails in the middle of a wipe, and one of those slots is then damaged too, its blocks may keep their bytes, and the same goes for a chunk with two records that list one block. The mount reports such a chunk, unless the slot was wiped to zeros. If `check_all` reports a chunk, repair it before you shred there, since a forged record could list another file's block.
 - **A volume can run out of records while it has free blocks.** A file takes two records, and more if it's scattered: 5,000 files that grow side by side on four chunks meet `no_space` with a sixth of the blocks free. `check_all` counts both. Remove files or links to free some, `resize` a file to its full size before you fill it, or format with more `records` in the `Shape`.
@@ -138,7 +141,7 @@ Two things that several of these rules rest on are only tested:
 - The flag stays that safe until a commit, wherever a call fails.
 - A commit first flushes all that was written, and then clears every flag. The commit before a wipe, and the commit of a repair, keep the flags instead.
 - Marking or writing one chunk never flags another, even by reviving an old flag.
-- A mount that succeeds has found exactly the flagged chunks.
+- A mount that succeeds has found exactly the flagged chunks, counting every chunk of a damaged block of flags, which it first writes again with those flags set. That damaged flags don't fail the mount is only tested.
 - Chunks don't overlap. That a read or a write stays inside its chunk is checked on every call.
 
 **Recovery**
@@ -180,6 +183,7 @@ Two things that several of these rules rest on are only tested:
 - The package gives the same answers, and makes the same writes in the same order, as the plain version in tests/plain/, which is the untuned code. So each opens the other's disks. A repair isn't tuned, and has no plain version.
 - After a crash at any write, even in recovery, the names, sizes and bytes are as promised above, and every crossing points both ways. The tests lose random sets of the unflushed blocks.
 - With a rotted or wiped slot and a crash at any write, even in recovery, each path answers as it does with no crash, apart from the two exceptions and the limit above. The slot is left as it was, and if it's put back as it was synced, its file reads, however much has been written since. The report names only damaged chunks.
+- With flags that are rotted, wiped or impossible, and a crash at any write, even in recovery, the volume mounts as it was synced and reports no damage.
 - If one read, write or flush fails during a change, the call reports it and the volume stops until it's mounted again.
 - Wiping any one record or block of a map in a clean chunk is either reported or harmless, and a forged one causes no panic or hang.
 - Once a wiped chunk is used again, an old path gives what it did or reports damage. No damage to one block makes a volume look unformatted.

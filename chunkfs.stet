@@ -40,6 +40,7 @@ claim never uses Device.write except [Disk.write]
 
 claim never uses Disk.write except [
   Chunks.format,
+  chunks.read_flags,
   Chunks.write,
   Chunks.mark_dirty,
   Chunks.commit,

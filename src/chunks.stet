@@ -3,11 +3,12 @@
 //
 // A block of the flag table only counts while its bit is set in the root block's summary. So
 // finding the dirty chunks never reads the rest of the table, and one write of the root block both
-// commits a set of changes and clears every flag.
+// commits a set of changes and clears every flag. If a block that counts is damaged, any of its
+// chunks may be dirty, so it's taken to flag them all.
 
 import ../device { Device, block_size }
 import ./disk { Disk }
-import ./flag_table { FlagTable, flag_bit, flag_page }
+import ./flag_table { FlagTable, all_flagged, flag_bit, flag_page, has_a_flag, is_sound }
 import ./layout {
   Chunk, ChunkCount, DataBlockCount, Layout, RecordCount, Shape, front_blocks, summary_at,
 }
@@ -54,12 +55,20 @@ spec fn is_clear(on: Disk, chunk: Chunk) -> Bool {
     or on.durable(flag_block(chunk), flag_bit(chunk)) == false
 }
 
-// The chunk is flagged on a disk that begins with these blocks.
-spec fn is_flagged(blocks: [Block], chunk: Chunk) -> Bool {
+// The chunk counts as flagged on a disk that begins with these blocks.
+spec fn is_flagged(blocks: [Block], chunk: Chunk, chunk_count: ChunkCount) -> Bool {
   blocks.get(0) is some(root)
     and has_bit(root, summary_bit(chunk))
     and blocks.get(flag_block(chunk)) is some(flags)
-    and has_bit(flags, flag_bit(chunk))
+    and counts_as_set(flags, chunk, chunk_count)
+}
+
+spec fn counts_as_set(flags: Block, chunk: Chunk, chunk_count: ChunkCount) -> Bool {
+  if is_sound(flags, flag_page(chunk), chunk_count) {
+    has_bit(flags, flag_bit(chunk))
+  } else {
+    chunk < chunk_count
+  }
 }
 
 // Each read so far gave what `blocks` has there.
@@ -84,15 +93,17 @@ pub fn Chunks.format(shape: Shape) -> Chunks {
   Chunks { layout: fitted, disk: erased }
 }
 
-// Reads the root block and the flags.
+// Reads the root block and the flags, and writes again any block of those flags that's damaged.
 pub fn Chunks.open() -> Chunks {
   claim succeeds or fails :device_failed | :damaged_flags | :not_formatted | :disk_too_small
 
-  // It finds exactly the chunks that are flagged.
-  claim never uses Device.write
+  // It finds exactly the chunks that count as flagged.
+  claim never uses Device.write except [read_flags]
   claim every blocks: List<Block> {
     if succeeds and device_holds(blocks) {
-      every chunk: Chunk { result.dirty.has(chunk) == is_flagged(blocks, chunk) }
+      every chunk: Chunk {
+        result.dirty.has(chunk) == is_flagged(blocks, chunk, result.layout.chunk_count)
+      }
     }
   }
 
@@ -144,14 +155,16 @@ pub fn Chunks.open() -> Chunks {
     invariant every blocks: List<Block> {
       if device_holds(blocks) {
         blocks.get(0) == root and every chunk: Chunk {
-          dirty.has(chunk) == (pages[..done].has(flag_page(chunk)) and is_flagged(blocks, chunk))
+          dirty.has(chunk)
+            == (pages[..done].has(flag_page(chunk))
+              and is_flagged(blocks, chunk, found.chunk_count))
         }
       }
     }
 
     if 1 + page >= front_blocks(found.chunk_count) { fail Problem.damaged_flags }
-    flags = opened.read_block(1 + page)
-    add_flagged(edit dirty, flags, page, found.chunk_count)
+    flags = read_flags(edit opened, page, found.chunk_count)
+    add_flagged(edit dirty, flags, page)
   }
 
   table = FlagTable.of(dirty)
@@ -165,21 +178,63 @@ fn has_flag_table(edit on: Disk) -> Bool {
   flags != sealed.blank and sealed.is_intact(flags)
 }
 
-// Adds the chunks that are flagged in one block of the table.
-fn add_flagged(edit dirty: Set<Chunk>, flags: Block, page: Size, chunk_count: ChunkCount) {
-  claim if succeeds {
-    every chunk: Chunk {
-      is_new = flag_page(chunk) == page and has_bit(flags, flag_bit(chunk))
-      dirty.has(chunk) == (is_new or (old dirty).has(chunk)) and if is_new { chunk < chunk_count }
+// Returns a block of the table that counts. Recovery may write in any chunk of a damaged one, so
+// that's first replaced on the disk by one that flags them all.
+fn read_flags(edit on: Disk, page: Size, chunk_count: ChunkCount) -> Block {
+  proved require on.is_flushed() and page * bits_per_block < chunk_count
+  claim succeeds or fails :device_failed
+  claim Disk.read_block.calls.size == 1
+  claim before Device.read(at, into) { at == 1 + page and into.size == block_size }
+  claim before Disk.write(_, at, blocks) {
+    at == 1 + page and blocks.size == block_size and is_sound(_, _, _) returned false
+  }
+
+  claim if succeeds { on.is_flushed() and has_a_flag(result) }
+  claim every chunk: Chunk {
+    if succeeds and flag_page(chunk) == page {
+      on.durable(flag_block(chunk), flag_bit(chunk)) == has_bit(result, flag_bit(chunk))
+        and if has_bit(result, flag_bit(chunk)) { chunk < chunk_count }
     }
   }
 
-  claim if succeeds and (every chunk in old dirty { flag_page(chunk) != page }) {
+  claim every block: Int {
+    every bit: Int {
+      was = (old on).durable(block, bit)
+      if block != 1 + page and was is not none { on.durable(block, bit) == was }
+    }
+  }
+
+  claim every blocks: List<Block> {
+    if succeeds and device_holds(blocks) {
+      blocks.get(1 + page) is some(stored) and every chunk: Chunk {
+        if flag_page(chunk) == page {
+          has_bit(result, flag_bit(chunk)) == counts_as_set(stored, chunk, chunk_count)
+        }
+      }
+    }
+  }
+
+  stored = on.read_block(1 + page)
+  if is_sound(stored, page, chunk_count) { return stored }
+
+  flags = all_flagged(page, chunk_count)
+  on.write(1 + page, flags)
+  on.flush()
+  flags
+}
+
+// Adds the chunks that are flagged in one block of the table.
+fn add_flagged(edit dirty: Set<Chunk>, flags: Block, page: Size) {
+  claim every chunk: Chunk {
+    is_new = flag_page(chunk) == page and has_bit(flags, flag_bit(chunk))
+    dirty.has(chunk) == (is_new or (old dirty).has(chunk))
+  }
+
+  claim if has_a_flag(flags) and (every chunk in old dirty { flag_page(chunk) != page }) {
     dirty.size > old dirty.size
   }
 
   bits = sealed.set_bits(flags[..payload_size])
-  if bits.is_empty() or not sealed.is_intact(flags) { fail Problem.damaged_flags }
   for done, bit in bits {
     invariant if every chunk in old dirty { flag_page(chunk) != page } {
       dirty.size >= old dirty.size + min(done, 1)
@@ -187,12 +242,10 @@ fn add_flagged(edit dirty: Set<Chunk>, flags: Block, page: Size, chunk_count: Ch
 
     invariant every chunk: Chunk {
       is_new = flag_page(chunk) == page and bits[..done].has(flag_bit(chunk))
-      dirty.has(chunk) == (is_new or (old dirty).has(chunk)) and if is_new { chunk < chunk_count }
+      dirty.has(chunk) == (is_new or (old dirty).has(chunk))
     }
 
-    chunk = page * bits_per_block + bit
-    if chunk >= chunk_count { fail Problem.damaged_flags }
-    dirty.add(chunk)
+    dirty.add(page * bits_per_block + bit)
   }
 }
 

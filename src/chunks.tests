@@ -70,7 +70,29 @@ test "damaged flags are never taken for clean ones" with Device = used_disk() {
   Device.read(number, edit block)
   block[at] = 0
   Device.write(number, block)
-  expect Chunks.open() fails :damaged_flags
+  if number == 0 {
+    expect Chunks.open() fails :damaged_flags
+  } else {
+    expect Chunks.open().dirty.keys() == chunks_between(0, bits_per_block)
+  }
+}
+
+fn chunks_between(first: Chunk, end: Size) -> List<Chunk> {
+  List.filled_by(end - first, index => Chunk(first + index))
+}
+
+test "a damaged block of flags flags its own chunks and no others, and is written again"
+    with Device = SimulatedDisk(tiny.disk_blocks(9000)) {
+  var chunks = Chunks.format(tiny)
+  chunks.mark_dirty([3, 5000, 8999])
+  chunks.commit_keeping_flags()
+  for number in [1, 3] { Device.write(number, each(sealed.blank, sevens)) }
+
+  expected = chunks_between(0, 4032) + [5000] + chunks_between(8064, 9000)
+  expect Chunks.open().dirty.keys() == expected
+  Device.crash_keeping(_ => false)
+  written = Device.blocks_written
+  expect Chunks.open().dirty.keys() == expected and Device.blocks_written == written
 }
 
 type Forgery = no_flag | past_last_chunk | past_table
@@ -81,13 +103,18 @@ test "flags that no sync could have written are damaged"
   chunks.write(0, 0, sevens)
   chunks.commit()
   chunks.mark_dirty([0])
-  match each(Forgery.all) {
+  forgery = each(Forgery.all)
+  match forgery {
     :no_flag => Device.write(1, FlagTable.of(Set()).encode(0, []))
     :past_last_chunk => Device.write(1, FlagTable.of(Set()).encode(0, [9]))
     :past_table => Device.write(0, encode_root(chunks.root(), [layout.max_chunks - 1]))
   }
 
-  expect Chunks.open() fails :damaged_flags
+  if forgery == :past_table {
+    expect Chunks.open() fails :damaged_flags
+  } else {
+    expect Chunks.open().dirty.keys() == chunks_between(0, 9)
+  }
 }
 
 test "a disk holds no volume until the first commit" with Device = SimulatedDisk(100) {

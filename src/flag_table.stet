@@ -1,8 +1,8 @@
 // The blocks of the flag table that count, kept in memory. So marking a chunk takes no longer when
 // many others are dirty.
 
-import ./layout { Chunk }
-import ./sealed { Block, bits_per_block, has_bit }
+import ./layout { Chunk, ChunkCount }
+import ./sealed { Block, bits_per_block, has_bit, payload_size }
 
 pub type FlagTable { pages: Map<Size, Block> = Map() }
 
@@ -10,6 +10,42 @@ pub type FlagTable { pages: Map<Size, Block> = Map() }
 pub fn flag_page(chunk: Chunk) -> Size { chunk / bits_per_block }
 
 pub spec fn flag_bit(chunk: Chunk) -> Int { chunk % bits_per_block }
+
+pub spec fn has_a_flag(flags: Block) -> Bool {
+  any bit in 0..bits_per_block { has_bit(flags, bit) }
+}
+
+// Returns whether a sync could have written a block of the table that counts.
+pub fn is_sound(flags: Block, page: Size, chunk_count: ChunkCount) -> Bool {
+  claim result
+    == (sealed.is_intact(flags) and has_a_flag(flags) and every bit in 0..bits_per_block {
+      if has_bit(flags, bit) { page * bits_per_block + bit < chunk_count }
+    })
+
+  bits = sealed.set_bits(flags[..payload_size])
+  sealed.is_intact(flags)
+    and not bits.is_empty()
+    and bits.all(bit => page * bits_per_block + bit < chunk_count)
+}
+
+// Returns a block of the table with the flag of each chunk that it covers.
+pub fn all_flagged(page: Size, chunk_count: ChunkCount) -> Block {
+  require page * bits_per_block < chunk_count
+  claim sealed.is_intact(result) and has_a_flag(result)
+  claim every bit in 0..bits_per_block {
+    has_bit(result, bit) == (page * bits_per_block + bit < chunk_count)
+  }
+
+  var block = sealed.blank
+  for bit in 0..min(bits_per_block, chunk_count - page * bits_per_block) {
+    invariant every other in 0..bits_per_block { has_bit(block, other) == (other < bit) }
+
+    sealed.set_bit(edit block, bit)
+  }
+
+  sealed.seal(edit block)
+  block
+}
 
 pub spec fn FlagTable.has(self, chunk: Chunk) -> Bool {
   @pages.get(flag_page(chunk)) is some(flags) and has_bit(flags, flag_bit(chunk))

@@ -38,7 +38,7 @@ pub Problem is Shown {
       :too_many_chunks => "the disk is too large for chunks this small"
       :not_formatted => "the disk holds no volume"
       :device_failed => "the device failed or lost power"
-      :damaged_flags => "the root block or the dirty flags are damaged"
+      :damaged_flags => "the root block is damaged"
       :damaged_chunk(chunk) => "chunk {chunk} is damaged"
       :needs_mount => "a change was cut short, so the volume must be mounted again"
       :no_such_chunk => "the volume has no such chunk"

@@ -270,6 +270,12 @@ test "a damaged volume is recovered with the same report and writes" (seed: Int)
     with Device = edit pair.plain_disk { damage_at_random(edit same_rng) }
   }
 
+  if rng.chance(0.3) {
+    flags = if rng.chance(0.5) { rng.bytes(512) } else { List.filled(512, u8(0)) }
+    with Device = edit pair.fast_disk { Device.write(1, flags) }
+    with Device = edit pair.plain_disk { Device.write(1, flags) }
+  }
+
   pair.crash_and_mount(0)
   for path, _ in guide.nodes { pair.look_at("/{path}") }
 }

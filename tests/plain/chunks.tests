@@ -57,14 +57,19 @@ pub fn Chunks.open() -> Chunks {
   Layout { shape, chunk_count } = chunks.layout
   if shape.disk_blocks(chunk_count) > Device.block_count() { fail Problem.disk_too_small }
   for page in sealed.set_bits(root[summary_at..payload_size]) {
+    first = page * bits_per_block
+    if first >= chunk_count { fail Problem.damaged_flags }
     flags = read_block(1 + page)
-    bits = sealed.set_bits(flags[..payload_size])
-    if bits.is_empty() or not sealed.is_intact(flags) { fail Problem.damaged_flags }
-    for bit in bits {
-      chunk = page * bits_per_block + bit
-      if chunk >= chunk_count { fail Problem.damaged_flags }
-      chunks.dirty.add(chunk)
+    var flagged = sealed.set_bits(flags[..payload_size]).map(bit => Chunk(first + bit))
+
+    // A damaged block counts as flagging every chunk that it covers.
+    if flagged.is_empty() or not sealed.is_intact(flags) or flagged.any(at => at >= chunk_count) {
+      flagged = List.filled_by(min(bits_per_block, chunk_count - first), bit => Chunk(first + bit))
+      write_device(1 + page, encode_flags(flagged, page))
+      flush_device()
     }
+
+    chunks.dirty.extend(flagged)
   }
 
   chunks
