@@ -1,6 +1,6 @@
 // Repairs of random damage to random volumes.
 
-import chunkfs { Repair, Shape, Volume }
+import chunkfs { Cut, Repair, Shape, Volume }
 import random { Rng }
 import chunkfs/device { Device, SimulatedDisk }
 import ./damage { forge_at_random }
@@ -60,17 +60,44 @@ pub fn expect_no_lost_space(edit volume: Volume) {
   expect survey.free_blocks == chunk_count * data_blocks
 }
 
+// Returns what a path would be if every entry that was found were in /lost+found.
+fn gathered(path: Str, report: Repair) -> Text {
+  above = report.found.filter(entry => "{path}/".starts_with("{entry}/"))
+  entry = above.max_by(found => found.size) else return path
+  "/lost+found" + path.trim_prefix(entry.cut_last('/').0)
+}
+
+fn gathered_picture(edit volume: Volume, report: Repair) -> Picture {
+  var all = Picture()
+  for path, bytes in picture_of(edit volume) {
+    expect all.put(gathered(path, report), bytes) is none
+  }
+
+  if not report.found.is_empty() { all["/lost+found"] = none }
+  all
+}
+
 // Returns none if the repair was rightly refused.
 fn repair_like_the_model(wreck: Wreck, suspects: [Int]) -> Repair? {
   var volume = Volume.mount()
   expected = wreck.expected()
+  is_short = not expected.found.is_empty() and wreck.spare_records() < expected.found.size + 2
   report = checked_repair(edit volume, suspects) catch :no_space {
-    expect not expected.found.is_empty() and wreck.spare_records() < expected.found.size + 2
+    expect is_short and not wreck.has_a_way_out()
     return none
   }
 
-  expect report.cut == expected.cut and report.found == expected.found
-  expect picture_of(edit volume) == expected.picture
+  // The entries are all in /lost+found, or else it wasn't made.
+  if is_short and not volume.list("/").has("lost+found") {
+    cut = report.cut.map(file => Cut { ..file, path: gathered(file.path, report) })
+    expect cut.sorted_by(file => file.path[..]) == expected.cut and wreck.has_a_way_out()
+    expect report.found.map(path => gathered(path, report)).sorted() == expected.found
+    expect gathered_picture(edit volume, report) == expected.picture
+  } else {
+    expect report.cut == expected.cut and report.found == expected.found
+    expect picture_of(edit volume) == expected.picture
+  }
+
   expect volume.check_all().free_blocks == chunk_count * data_blocks - expected.blocks_used
   expect_no_lost_space(edit volume)
   report
@@ -137,6 +164,48 @@ test "a volume that's nearly out of records is repaired if it has enough" (seed:
   }
 }
 
+// Fills a volume with a tree of many directories, and then frees a few of its records.
+fn crowded_disk(edit rng: Rng) -> SimulatedDisk {
+  var disk = new_disk()
+  with Device = edit disk {
+    var volume = Volume.format(shape), directories: List<Text> = [""], files = List<Text>()
+    for number in 0..120 {
+      path =
+        "{directories[directories.size - 1 - rng.below(1 + rng.below(directories.size))]}/{number}"
+      {
+        match rng.below(6) {
+          0 => {
+            volume.make_directory(path)
+            directories.push(path)
+          }
+          1 => volume.link(rng.choice(files) else continue, path)
+          2 => volume.append(rng.choice(files) else continue, rng.bytes(rng.below(6000)))
+          else => {
+            volume.create(path)
+            files.push(path)
+          }
+        }
+      } catch :no_space {}
+    }
+
+    rng.shuffle(edit files)
+    for path in files.first_items(rng.below(4)) { volume.remove(path) }
+    volume.sync()
+  }
+
+  disk
+}
+
+test "a repair is only refused if there's no way to fit its names" (seed: Int) {
+  set_time_limit(300s)
+  var rng = random.new(seed), sound = crowded_disk(edit rng), wreck = Wreck(sound)
+  for _ in 0..10 {
+    var disk = copy sound
+    wreck.lost = Set.of(spoil_at_random(edit disk, edit rng).keys())
+    with Device = edit disk { _ = repair_like_the_model(wreck, wreck.lost.map(at => at.0)) }
+  }
+}
+
 // Copies a slot from another place, or from the same place on another volume.
 fn misplace(edit disk: SimulatedDisk, edit other: SimulatedDisk, edit rng: Rng) {
   (from, to) =
@@ -189,9 +258,9 @@ test "using a wiped chunk again costs neither the old files nor the new ones a b
       Device.write(slot_block(chunk, 0), List.filled(chunk_blocks * 512, u8(0)))
       strangers = add_strangers(plain)
       var volume = Volume.mount()
-      _ = checked_repair(edit volume) catch :no_space { continue }
+      report = checked_repair(edit volume) catch :no_space { continue }
 
-      var found = picture_of(edit volume)
+      var found = gathered_picture(edit volume, report)
       for path in strangers {
         expect found.swap_remove(path) is some(bytes) and (bytes is none or bytes == path.bytes)
       }

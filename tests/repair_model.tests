@@ -92,8 +92,58 @@ fn Wreck.is_missed(self, target: Place) -> Bool {
   })
 }
 
-pub fn Wreck.expected(self) -> Expected {
-  var survivors = Map<Place, Survivor>(), all = Expected {}
+// Returns whether there's any way to name every entry in the directories that exist, and to give
+// each empty file a record. It tries every order of naming a directory and reaching another chunk.
+pub fn Wreck.has_a_way_out(self) -> Bool {
+  survivors = @survivors()
+  entries = survivors.filter((at, survivor) => survivor.names.is_empty() and at != root).keys()
+  empty_files = survivors.count((at, survivor) => @lost.has(at) and survivor.bytes is not none)
+  var free = List.filled(chunk_count, records), tops = List.filled(chunk_count, List<Place>())
+  for at, entry in @stored {
+    if entry.body != :directory {
+      free[at.0] -= Int(not @lost.has(at))
+    } else if @has_names(at) or (survivors.get(at) is some(kept) and kept.bytes is none) {
+      free[at.0] -= 1
+      tops[at.0].push(@top_of(at, survivors))
+    }
+  }
+
+  // A try has the chunks where the root was given a part, and the directories that were named.
+  var tries: List<(List<Int>, List<Place>)> = [([], [])], seen = Set<(List<Int>, List<Place>)>()
+  while tries.pop() is some((reached, named)) {
+    if seen.has((reached, named)) { continue }
+    seen.add((reached, named))
+    if free.sum() < reached.size + entries.size + empty_files { continue }
+
+    var room = -reached.size
+    for chunk in 0..chunk_count {
+      if reached.has(chunk) or tops[chunk].any(top => top == root or named.has(top)) {
+        room += free[chunk]
+      } else if free[chunk] > 0 {
+        tries.push(((reached + [chunk]).sorted(), named))
+      }
+    }
+
+    if room >= entries.size { return true }
+    for entry in entries {
+      if room > named.size and survivors[entry].bytes is none and not named.has(entry) {
+        tries.push((reached, (named + [entry]).sorted()))
+      }
+    }
+  }
+
+  false
+}
+
+// Returns the root or the entry that a directory's part is under.
+fn Wreck.top_of(self, part: Place, survivors: Map<Place, Survivor>) -> Place {
+  name = survivors[@directory_of(part)].names.first() else return @directory_of(part)
+  :name(home, _) = @stored[name].body else panic("only names are listed")
+  @top_of(home, survivors)
+}
+
+fn Wreck.survivors(self) -> Map<Place, Survivor> {
+  var survivors = Map<Place, Survivor>()
   for at, first in @stored {
     if at != first.head { continue }
     if first.body == :directory {
@@ -103,6 +153,13 @@ pub fn Wreck.expected(self) -> Expected {
     }
   }
 
+  survivors
+}
+
+// This has every entry in /lost+found.
+pub fn Wreck.expected(self) -> Expected {
+  survivors = @survivors()
+  var all = Expected {}
   for at, survivor in survivors {
     paths = @paths(at, survivors)
     size = survivor.bytes?.size else 0
@@ -135,10 +192,7 @@ fn Wreck.save_file(self, head: Place, edit survivors: Map<Place, Survivor>) {
 fn Wreck.save_directory(self, head: Place, edit survivors: Map<Place, Survivor>) {
   var is_known = head == root
   for part in @parts_of(head) {
-    has_names = @stored.any(
-      (at, entry) => not @lost.has(at) and entry.body is :name(home, _) and home == part
-    )
-    if @lost.has(part) and not has_names { continue }
+    if @lost.has(part) and not @has_names(part) { continue }
     if @directory_of(part) == head { is_known = true } else { survivors[part] = Survivor {} }
   }
 
@@ -148,6 +202,10 @@ fn Wreck.save_directory(self, head: Place, edit survivors: Map<Place, Survivor>)
   } else if not names.is_empty() {
     survivors[head] = Survivor { names, bytes: List<u8>(), is_cut: true }
   }
+}
+
+fn Wreck.has_names(self, part: Place) -> Bool {
+  @stored.any((at, entry) => not @lost.has(at) and entry.body is :name(home, _) and home == part)
 }
 
 // A lost part stays in its directory if a part beside it survived.
