@@ -13,7 +13,7 @@
 7. A call that's refused changes nothing.
 8. Damage inside a chunk never stops the volume from mounting. Nor do damaged flags, which never lose what I synced either.
 9. Even in a damaged chunk, what a crash undid never comes back.
-10. A repair loses only what the lost records held. Every other name and byte is still there, at its old path or under /lost+found.
+10. A repair loses only what the lost records held. Every other name and byte is at its old path, or at or under one that the report gives.
 11. No repaired file shows bytes that weren't its own, or a change that a crash undid. One limit bends this: if a wiped chunk is used again and a new file there then loses a name, a name from before the wipe that leads to the same slot may be given to that file. The same goes for a directory's parts.
 12. If the power fails during a repair, all of it happened or none, and repairing again leaves the same files.
 13. Once the sync after a shred has returned, the file's bytes are gone from the disk for good.
@@ -55,6 +55,7 @@
 - A repair counts a pointer that isn't answered against the chunk that it leads into. A chunk whose map is wrong, as when blocks are held back, counts as damaged too.
 - The names that led to one lost file become names of one empty file. A stretch in /lost+found doesn't count as cut, but a file's beginning that's put there can.
 - A directory that lost its first part and its name is named in /lost+found for that part's slot, or for its first surviving part if another record has that slot.
+- If /lost+found can't take every entry, it counts as any other directory, and isn't made. An entry then goes in the chunk where it begins if it can, in the directory there that's nearest the root, with found ones last. If no directory with a path reaches a free record, the root is continued in another chunk.
 - A directory's continuation goes with its last name, in a repair too.
 - A repair takes a forged record as lost if no volume could have it, such as a name that no path could spell. A directory's second part in one chunk goes in /lost+found as a directory.
 - A shred of a file that has another name is `has_other_name`. A shred of any directory, even a full one or the root, is `is_a_directory`.

@@ -76,7 +76,7 @@ Console.print("{volume.repair(volume.recovery.damaged_chunks)}")
 
 You needn't name any chunk. But one that looks unused costs a single read and isn't checked, so if `check_all` still reports a chunk, repair again and name it.
 
-The report has three sorted lists: `damaged_chunks`, each `path` of a file that was `cut` with its new `size`, and the paths that were `found`, which are in /lost+found. A record is lost if its slot can't be read, or is wiped though a record points to it.
+The report has three sorted lists: `damaged_chunks`, each `path` of a file that was `cut` with its new `size`, and the paths that were `found`, which are in /lost+found if there's room for it. A record is lost if its slot can't be read, or is wiped though a record points to it.
 
 | What was lost | What a repair does |
 |-|-|
@@ -87,6 +87,8 @@ The report has three sorted lists: `damaged_chunks`, each `path` of a file that 
 
 Bad slots and maps are cleared, and all other space that no record holds is free again. /lost+found is an ordinary directory, and an entry is named for the chunk and slot where it begins. A "+" is added to either name until it will do.
 
+With too few free records for /lost+found, each entry goes instead in an existing directory where there's room for it, never inside itself. It's named in the same way, as in /orders/3.0, and `found` gives its path. That may be any directory, even one that was found itself, so go through `found` and move each entry to where it belongs.
+
 **Where readable records contradict each other, what's contradicted counts as lost.** So a pointer that isn't answered leads to a lost record, as when a wiped chunk was used again, and the new record in that slot is left alone. Two parts that list one block are both lost. So are two equal names in a directory, two names of one directory, and a name that puts a directory inside itself.
 
 ## Limits
@@ -96,7 +98,8 @@ Bad slots and maps are cleared, and all other space that no record holds is free
 - **A shred goes by the file's own records.** If the power fails in the middle of a wipe, and one of those slots is then damaged too, its blocks may keep their bytes, and the same goes for a chunk with two records that list one block. The mount reports such a chunk, unless the slot was wiped to zeros. If `check_all` reports a chunk, repair it before you shred there, since a forged record could list another file's block.
 - **A volume can run out of records while it has free blocks.** A file takes two records, and more if it's scattered: 5,000 files that grow side by side on four chunks meet `no_space` with a sixth of the blocks free. `check_all` counts both. Remove files or links to free some, `resize` a file to its full size before you fill it, or format with more `records` in the `Shape`.
 - **A write that's too large may visit every chunk before it's refused,** since the volume keeps no count of its free blocks. If a large disk is nearly full, take `free_blocks` from `check_all` at a quiet time, keep your own count from there, and don't try a write that won't fit.
-- **A repair needs free records for its new names,** though no free blocks. Each entry of /lost+found takes one, making that directory takes two, and it takes one more in each further chunk that it reaches. An empty file takes one too, if another record now has the lost one's slot. The slots of lost names count as free. With too few, the repair fails with `no_space` and changes nothing, so remove some files or links that still work, and try again.
+- **A repair needs free records for its new names,** though no free blocks. Each entry takes one, and its directory takes one more in a chunk that it doesn't reach yet. Making /lost+found takes two, but a repair can do without it. A name that leads to a lost record takes one for its empty file. The slots of lost records count as free, so a lost name always makes room for its own entry. If the entries fit nowhere, the repair fails with `no_space` and changes nothing, so remove some files or links that still work, and try again.
+- **A full volume can be left with no way out.** That's when a repair is refused, as it may be if a file loses a part and its later bytes need a name, and the damage also stops you from removing enough. A slot in use that can't be read fails every directory that reaches its chunk, and so every path if the root is one of them. Only a format ends that, so keep some records free.
 
 ## How it works
     disk:   root block | dirty flags | chunk 0 | chunk 1 | …
@@ -188,6 +191,7 @@ Two things that several of these rules rest on are only tested:
 - Wiping any one record or block of a map in a clean chunk is either reported or harmless, and a forged one causes no panic or hang.
 - Once a wiped chunk is used again, an old path gives what it did or reports damage. No damage to one block makes a volume look unformatted.
 - After random slots, maps and chunks are rotted or wiped, with or without a crash, a repair leaves just the paths, bytes and free space that a model of its rules does, and reports them. The paths and bytes are the same if a wiped chunk was used again. It reads no file's bytes, and makes a forged volume pass `check_all`.
+- A repair is refused for lack of records only if a model that tries every way can't fit its names either, and goes without /lost+found only if records are short.
 - After a crash at any write of a repair, all of it is there, or else each path answers as after any other crash in those chunks. Repairing again leaves the same files.
 - Once a shred is committed, none of the file's blocks keeps its bytes, even after a crash at any write of the sync or of recovery. Until then a crash leaves the file as it was synced. No other file's bytes change, and a remove wipes nothing.
 - A call's time is in proportion to the chunks that it reaches. A repair's is only measured.

@@ -1,6 +1,7 @@
 #!/bin/sh
-# Repairs a volume of the largest size, and one with damage in 64,000 chunks. It's a user's program,
-# since no code in the package may write around the dirty flags, as doing damage has to.
+# Repairs a volume of the largest size, one with damage in 64,000 chunks, and a full one with damage
+# in 40,000. It's a user's program, since no code in the package may write around the dirty flags,
+# as doing damage has to.
 set -eu
 
 package=$PWD
@@ -55,9 +56,27 @@ fn lose_every_other_part(chunks: chunkfs.ChunkCount) {
   }
 }
 
+// Each chunk is filled by a directory and its files, and slot 4 has the first file's name.
+fn lose_names_with_no_free_record(chunks: chunkfs.ChunkCount) {
+  shape = Shape { records: 7, data_blocks: 1 }
+  with Device = SimulatedDisk(shape.disk_blocks(chunks)) {
+    var volume = Volume.format(shape)
+    for number in 0..chunks {
+      volume.make_directory("/{number}")
+      for name in ["a", "b"] { volume.create("/{number}/{name}") }
+    }
+
+    free = volume.check_all().free_records
+    for chunk in 0..chunks { rot(shape, chunks, chunk, 4) }
+    found = timed_repair(edit volume).found
+    Console.print("{free} records free, {found.size} found, such as {found[0]}")
+  }
+}
+
 fn main() {
   lose_one_name(chunkfs.max_chunks, 100_000)
   lose_every_other_part(128_000)
+  lose_names_with_no_free_record(40_000)
 }
 END
 
@@ -67,4 +86,5 @@ diff - printed << 'END'
 Repair { damaged_chunks: [0], cut: [], found: ["/lost+found/0.3"] }
 99999 and order 0
 63999 found, 64000 blocks free
+0 records free, 40000 found, such as /0.3
 END

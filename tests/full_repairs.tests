@@ -3,7 +3,9 @@
 import chunkfs { Repair, Volume }
 import chunkfs/device { Device }
 import ./model { picture_of }
-import ./repair_kit { checked_repair, flip, new_disk, shape }
+import ./repair_kit {
+  blocks_of, checked_repair, flip, new_disk, shape, use_every_record, whole_disk,
+}
 
 with Device = new_disk(20)
 
@@ -59,4 +61,57 @@ test "whichever slot of a volume with no free record is rotted, the repair keeps
   var volume = Volume.mount()
   expect checked_repair(edit volume).damaged_chunks == [chunk]
   expect picture_of(edit volume).count((_, bytes) => bytes is not none) == orders.size
+}
+
+test "a directory that lost its name can hold a file that lost its own" {
+  _ = full_volume()
+  for chunk in [0, 3] { flip(chunk, 2) }
+
+  var volume = Volume.mount()
+  expect checked_repair(edit volume).found == ["/0.1", "/0.1/3.0"]
+}
+
+test "a + is added to a name that the directory already has" with Device = new_disk(1) {
+  use_every_record()
+  var volume = Volume.mount()
+  volume.rename("/6", "/0.3")
+  volume.sync()
+  flip(0, 4)
+
+  expect checked_repair(edit volume).found == ["/0.3+"]
+}
+
+test "with no record for an entry, a repair is refused and changes nothing"
+    with Device = new_disk(2) {
+  var volume = Volume.format(shape)
+  volume.create("/big")
+  volume.append("/big", blocks_of("A", 101))
+  for number in 0..27 { volume.link("/big", "/{number}") }
+  expect volume.check_all().free_records == 0
+
+  // The empty file takes the lost head's slot, and the rest of /big needs a name too.
+  flip(0, 1)
+  volume = Volume.mount()
+  before = whole_disk()
+  expect volume.preview_repair() fails :no_space and volume.repair() fails :no_space
+  volume.sync()
+  expect whole_disk() == before
+}
+
+test "the one record that the root can use goes to a directory that brings more room"
+    with Device = new_disk(2) {
+  var volume = Volume.format(shape)
+  volume.create("/f")
+  volume.make_directory("/d")
+  volume.create("/other")
+  for number in 0..23 { volume.link("/other", "/d/{number}") }
+  volume.link("/f", "/d/last")
+  volume.remove("/f")
+  volume.link("/other", "/another")
+  expect volume.check_all().free_records == 0
+  flip(0, 4)   // This is the name /d.
+  flip(1, 15)  // And this is /d/last.
+
+  volume = Volume.mount()
+  expect checked_repair(edit volume).found == ["/0.3", "/0.3/0.1"]
 }

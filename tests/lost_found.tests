@@ -102,17 +102,6 @@ test "a repair is refused if no name that's short enough will do" with Device = 
   expect checked_repair(edit volume).found == ["{longest}/0.3"]
 }
 
-test "with too few records, a repair is refused and changes nothing" with Device = new_disk(1) {
-  use_every_record()
-  flip(0, 4)
-
-  var volume = Volume.mount()
-  before = whole_disk()
-  expect volume.preview_repair() fails :no_space and volume.repair() fails :no_space
-  volume.sync()
-  expect whole_disk() == before
-}
-
 test "three records are enough for one entry, and no block is needed" with Device = new_disk(1) {
   use_every_record()
   var volume = Volume.mount()

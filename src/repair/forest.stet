@@ -114,6 +114,14 @@ pub fn Forest.add(edit self, take added: Chain) -> Node {
   @chains.size - 1
 }
 
+// Continues a directory in a chunk that it doesn't reach yet.
+pub fn Forest.add_part(edit self, directory: Node, chunk: Chunk) -> Address {
+  part = @draft.add(chunk, Record.directory())
+  @chains[directory].parts.push(part)
+  @owners[part] = directory
+  part
+}
+
 // Adds some names, or some parts of a directory, to the chain that they came off.
 fn Forest.rejoin(edit self, piece: Chain, with_head: Node?) -> Node {
   node = if with_head is some(owner) and @chains[owner].has_lost(piece, @draft.scan) {

@@ -19,7 +19,7 @@ pub fn adopt_orphans(edit mended: Forest) -> List<Address> {
   var search = RoomSearch(mended.draft), added = List<Address>()
   for orphan in orphans {
     head = mended.chains[orphan].parts[0]
-    text = first_that_will_do("{head.chunk}.{head.slot}", tried => not folder.entries.has(tried))
+    text = entry_name(head, tried => not folder.entries.has(tried))
     chunk = search.choose(mended.draft, head.chunk, other => folder.records_for_name(other))
     name = folder.add_name(edit mended, chunk, text)
     mended.chains[orphan].names.push(name)
@@ -29,7 +29,13 @@ pub fn adopt_orphans(edit mended: Forest) -> List<Address> {
   added
 }
 
-fn orphans_of(mended: Forest) -> List<Node> {
+// An entry is named for the chunk and slot where it begins.
+pub fn entry_name(head: Address, will_do: fn(Str) -> Bool) -> Text {
+  first_that_will_do("{head.chunk}.{head.slot}", will_do)
+}
+
+// Returns the files and directories that have no name.
+pub fn orphans_of(mended: Forest) -> List<Node> {
   var orphans = List<Node>()
   for node, whole in mended.chains {
     if whole.names.is_empty() and whole.parts.first() is some(head) and head != root {
@@ -97,12 +103,6 @@ fn Folder.cheapest_chunk(self, within: Draft) -> Chunk {
 
 // Adds a name, which the caller has to give to a chain.
 fn Folder.add_name(edit self, edit mended: Forest, chunk: Chunk, text: Str) -> Address {
-  if not @parts.has(chunk) {
-    part = mended.draft.add(chunk, Record.directory())
-    mended.chains[@node].parts.push(part)
-    mended.owners[part] = @node
-    @parts[chunk] = part.slot
-  }
-
+  if not @parts.has(chunk) { @parts[chunk] = mended.add_part(@node, chunk).slot }
   mended.draft.add(chunk, Record.name(@parts[chunk], text))
 }

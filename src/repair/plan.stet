@@ -8,6 +8,7 @@ import ../record { Address, Record }
 import ../slots
 import ../store { read_slot }
 import ./forest { Forest }
+import ./lodging
 import ./lost_found
 import ./names
 import ./scan { Scan }
@@ -20,7 +21,7 @@ pub data Repair {
   damaged_chunks: List<Chunk> = [],
   cut: List<Cut> = [],
 
-  // The paths that were put in /lost+found.
+  // The paths that were given to what had no name left. They're in /lost+found if that fits.
   found: List<Text> = [],
 }
 
@@ -52,7 +53,7 @@ pub fn Plan.new(disk: Chunks, suspects: [Chunk]) -> Plan {
 
   var scanned = Scan(disk, suspects)
   loop {
-    planned = mend(scanned)
+    planned = mend(scanned, :lost_found) catch :no_space { mend(scanned, :any_directory) }
 
     // New records may need a chunk that looks unused. If its map was wiped, it isn't.
     unread = planned.changes.map((at, _) => at.chunk).filter(chunk => not scanned.has_read(chunk))
@@ -93,14 +94,16 @@ fn Plan.old_version(self, disk: Chunks, at: Address) -> Record {
   read_slot(disk, at) catch :damaged_chunk(_) { Record.invalid() }
 }
 
-fn mend(scanned: Scan) -> Plan {
+// Where the files and directories go that have no name left.
+type Shelter = lost_found | any_directory
+
+fn mend(scanned: Scan, shelter: Shelter) -> Plan {
   var mended = Forest(scanned)
   names.drop_contradictions(edit mended)
   if mended.draft.damaged.is_empty() { return Plan {} }
 
   mended.drop_empty_parts()
-  mended.restore_file_heads()
-  adopted = lost_found.adopt_orphans(edit mended)
+  adopted = add_records(edit mended, shelter)
   mended.relink()
 
   report = Repair {
@@ -110,6 +113,23 @@ fn mend(scanned: Scan) -> Plan {
   }
 
   Plan { report, changes: mended.draft.changes, wiped_slots: scanned.wiped_slots }
+}
+
+// Adds the empty files' records and the orphans' names, and returns those names.
+fn add_records(edit mended: Forest, shelter: Shelter) -> List<Address> {
+  match shelter {
+    :lost_found => {
+      mended.restore_file_heads()
+      lost_found.adopt_orphans(edit mended)
+    }
+
+    // An empty file can use any record, so the names choose first.
+    :any_directory => {
+      lodged = lodging.lodge_orphans(edit mended)
+      mended.restore_file_heads()
+      lodged
+    }
+  }
 }
 
 fn cuts(mended: Forest) -> List<Cut> {
