@@ -1,8 +1,14 @@
 // Repairs of files that have lost nothing but names.
 
-import chunkfs { Repair, Volume }
-import chunkfs/device { Device }
+import chunkfs { Repair, Shape, Volume }
+import crc
+import random { Rng }
+import chunkfs/device { Device, SimulatedDisk }
+import ./damaged_crashes { spoil }
+import ./model { picture_of }
 import ./repair_kit { checked_repair, flip, new_disk, shape, wipe }
+import ./repair_model { Place, pointer }
+import ./watched_disk { chunk_count, data_blocks, read_block, records, slot_block }
 
 // The file's names are /f, /d/a, /b and /d/c, in that order. Those in /d are in chunk 1, and the
 // others are in chunk 0 with its head. /b is then dropped, and /x takes its slot.
@@ -32,4 +38,134 @@ test "a file keeps its bytes when two of its other names are lost" with Device =
   for path in ["/f", "/d/a"] { expect volume.read(path) == "one sled".bytes }
   volume.append("/x", "two skis")
   expect volume.read("/0") == "two skis".bytes
+}
+
+// Below, a name such as "b17" is the only one with its text, and is of the file that holds "b".
+const letters = ["a", "b", "c"]
+const directories = ["", "/0", "/1"]
+
+type Name { text: Text, head: Place, neighbors: List<Place> }
+
+// Reads the files' names by hand.
+fn names_on(edit disk: SimulatedDisk) -> Map<Place, Name> {
+  var names = Map<Place, Name>()
+  for chunk in 0..chunk_count {
+    for slot in 0..records {
+      block = read_block(edit disk, slot_block(chunk, slot))
+      if block[8] != 1 or not block[30].is_letter() { continue }
+      names[(chunk, slot)] = Name {
+        text: block[30..][..block[29]].utf8_lossy(),
+        head: pointer(block, 9) else panic("a sound record has a head"),
+        neighbors: [15, 21].filter_map(at => pointer(block, Size(at))),
+      }
+    }
+  }
+
+  names
+}
+
+// Adds and removes names, so that each file's are spread over several chunks.
+fn churn(edit paths: List<Text>, edit rng: Rng, calls: Size) {
+  var volume = Volume.mount()
+  for _ in 0..calls {
+    known = rng.choice(paths) else return
+    path = "{rng.choice(directories) else ""}/{last_name(known)[..1]}{paths.size}"
+    {
+      if rng.chance(0.6) {
+        volume.link(known, path)
+        paths.push(path)
+      } else {
+        volume.remove(known)
+      }
+
+      volume.sync()
+    } catch _ {
+      volume = Volume.mount()
+    }
+  }
+}
+
+// Leaves a chunk dirty, as a crash would just after a write in it.
+fn flag(edit disk: SimulatedDisk, chunk: Int) {
+  var root = read_block(edit disk, 0), flags = List.filled(512, u8(0))
+  root[32] = 1
+  flags.store_le64(0, u64(1) << chunk)
+  for number, block in [root, flags] {
+    var sealed = copy block
+    sealed.store_le32(504, crc.crc32c(0, block[..504]))
+    with Device = edit disk { Device.write(number, sealed) }
+  }
+}
+
+// Wipes a name whose neighbors are all elsewhere while its chunk is dirty, so recovery drops it.
+fn drop_a_name(edit disk: SimulatedDisk, edit rng: Rng) {
+  alone = names_on(edit disk).filter((at, name) => name.neighbors.all(other => other.0 != at.0))
+  near = alone.filter((at, name) => at.0 == name.head.0)
+  (chunk, slot) = rng.choice(near.keys()) else rng.choice(alone.keys()) else return
+  flag(edit disk, chunk)
+  spoil(edit disk, slot_block(chunk, slot), is_wiped: true)
+  with Device = edit disk { _ = Volume.mount() }
+}
+
+// Returns the names that are in their file's own chunk or in `read`, or are joined to such a one.
+fn names_to_keep(names: Map<Place, Name>, read: [Text]) -> List<Text> {
+  var kept = names.filter((at, name) => at.0 == name.head.0 or read.has(name.text)).keys(), done = 0
+  while kept.get(done) is some(at) {
+    for other in names[at].neighbors {
+      if names.get(other) is some(name) and name.neighbors.has(at) { kept.push_unique(other) }
+    }
+
+    done += 1
+  }
+
+  kept.map(at => names[at].text)
+}
+
+fn last_name(path: Str) -> Text { path.cut_last('/').1 else "" }
+
+test "however many names are lost, a file keeps its bytes where they could be read" (seed: Int) {
+  set_time_limit(300s)
+  var rng = random.new(seed), used = watched_disk.new_disk()
+  var paths = letters.map(letter => "/{letter}")
+  with Device = edit used {
+    var volume = Volume.format(Shape { records, data_blocks })
+    for path in paths {
+      volume.create(path)
+      volume.append(path, path[1..])
+    }
+
+    for path in directories[1..] { volume.make_directory(path) }
+    volume.sync()
+    churn(edit paths, edit rng, 100)
+  }
+
+  for _ in 0..rng.below(4) {
+    drop_a_name(edit used, edit rng)
+    with Device = edit used { churn(edit paths, edit rng, 10) }
+  }
+
+  for _ in 0..10 {
+    var disk = copy used, names = names_on(edit disk)
+    for _ in 0..rng.below(6) {
+      (chunk, slot) = rng.choice(names.keys()) else break
+      names.swap_remove((chunk, slot))
+      spoil(edit disk, slot_block(chunk, slot), is_wiped: rng.chance(0.3))
+    }
+
+    with Device = edit disk {
+      var volume = Volume.mount()
+      read = paths.filter(path => (volume.read(path) catch _ { [] }).size > 0).map(last_name)
+      kept = names_to_keep(names, read)
+      report = checked_repair(edit volume)
+      found = picture_of(edit volume)
+
+      // Every name is still there. Any that isn't kept may be empty, but is then reported.
+      for path in paths {
+        text = last_name(path)
+        if not names.any((_, name) => name.text == text) { continue }
+        is_cut = not kept.has(text) and report.cut.any(file => file.path == path)
+        expect found[path] == if is_cut { "".bytes } else { text[..1].bytes }
+      }
+    }
+  }
 }

@@ -51,7 +51,7 @@ pub fn Wreck.new(take sound: SimulatedDisk) -> Wreck {
   Wreck { stored }
 }
 
-fn pointer(block: [u8], at: Size) -> Place? {
+pub fn pointer(block: [u8], at: Size) -> Place? {
   if block.load_le32(at) == 0 {
     none
   } else {
