@@ -91,10 +91,13 @@ With too few free records for /lost+found, each entry goes instead in an existin
 
 **Where readable records contradict each other, what's contradicted counts as lost.** So a pointer that isn't answered leads to a lost record, as when a wiped chunk was used again, and the new record in that slot is left alone. Two parts that list one block are both lost. So are two equal names in a directory, two names of one directory, and a name that puts a directory inside itself.
 
+A file that has lost only names keeps its bytes under each name that could read them, and under each name that's still joined to such a one. Its other names keep them too, with one limit below.
+
 ## Limits
 - **A damaged root block fails the mount** with `damaged_flags`, so no file can be read and no repair can be run. It's the disk's first block, and there's no copy of it. Keep a backup elsewhere.
 - **A file whose records were all wiped in a dirty chunk may be dropped with no warning,** since it looks like one that was never synced. A chunk whose flag is in a damaged block counts as dirty for this too. Sync often, or lower `sync_after_chunks`, so that few chunks are dirty. After a crash, compare the files that matter with a list or a backup that's kept elsewhere.
 - **A repair may give an old name to a new file.** If a wiped chunk is used again, and a new file there then loses a name, a name from before the wipe that leads to the same slot can look just like one of that file's own. It then shows that file's bytes, and a write or a shred through it reaches them. The same goes for a directory's parts. Repair a wiped chunk before you write more, or else check the paths that led into it against a backup.
+- **A repair may empty a name that was cut off from its file.** It goes by one rule. Names that are joined to each other stay with their file if any of them is in the chunk where the file begins. If none is, they become one empty file if they point to a slot in that chunk which now has another record, unless the file's own records point to that slot too. They look just like names from before a wipe, and couldn't be read before the repair. It takes two lost names, one of them dropped by recovery. The report has the emptied names as cut, and the bytes stay under the file's other names, or are found.
 - **A shred goes by the file's own records.** If the power fails in the middle of a wipe, and one of those slots is then damaged too, its blocks may keep their bytes, and the same goes for a chunk with two records that list one block. The mount reports such a chunk, unless the slot was wiped to zeros. If `check_all` reports a chunk, repair it before you shred there, since a forged record could list another file's block.
 - **A volume can run out of records while it has free blocks.** A file takes two records, and more if it's scattered: 5,000 files that grow side by side on four chunks meet `no_space` with a sixth of the blocks free. `check_all` counts both. Remove files or links to free some, `resize` a file to its full size before you fill it, or format with more `records` in the `Shape`.
 - **A write that's too large may visit every chunk before it's refused,** since the volume keeps no count of its free blocks. If a large disk is nearly full, take `free_blocks` from `check_all` at a quiet time, keep your own count from there, and don't try a write that won't fit.
@@ -191,6 +194,7 @@ Two things that several of these rules rest on are only tested:
 - Wiping any one record or block of a map in a clean chunk is either reported or harmless, and a forged one causes no panic or hang.
 - Once a wiped chunk is used again, an old path gives what it did or reports damage. No damage to one block makes a volume look unformatted.
 - After random slots, maps and chunks are rotted or wiped, with or without a crash, a repair leaves just the paths, bytes and free space that a model of its rules does, and reports them. The paths and bytes are the same if a wiped chunk was used again. It reads no file's bytes, and makes a forged volume pass `check_all`.
+- However many of a file's names are lost, and even if their slots are used again, a repair keeps its bytes under each name that could read them, or is joined to one that could.
 - A repair is refused for lack of records only if a model that tries every way can't fit its names either, and goes without /lost+found only if records are short.
 - After a crash at any write of a repair, all of it is there, or else each path answers as after any other crash in those chunks. Repairing again leaves the same files.
 - Once a shred is committed, none of the file's blocks keeps its bytes, even after a crash at any write of the sync or of recovery. Until then a crash leaves the file as it was synced. No other file's bytes change, and a remove wipes nothing.

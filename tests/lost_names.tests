@@ -1,6 +1,6 @@
 // Repairs of files that have lost nothing but names.
 
-import chunkfs { Repair, Shape, Volume }
+import chunkfs { Cut, Repair, Shape, Volume }
 import crc
 import random { Rng }
 import chunkfs/device { Device, SimulatedDisk }
@@ -12,7 +12,7 @@ import ./watched_disk { chunk_count, data_blocks, read_block, records, slot_bloc
 
 // The file's names are /f, /d/a, /b and /d/c, in that order. Those in /d are in chunk 1, and the
 // others are in chunk 0 with its head. /b is then dropped, and /x takes its slot.
-test "a file keeps its bytes when two of its other names are lost" with Device = new_disk(20) {
+fn lose_two_names(has_near_name: Bool) -> Volume {
   var volume = Volume.format(shape)
   volume.create("/f")
   volume.append("/f", "one sled")
@@ -22,22 +22,35 @@ test "a file keeps its bytes when two of its other names are lost" with Device =
   volume.link("/f", "/d/a")
   volume.remove("/x")
   for path in ["/b", "/d/c"] { volume.link("/f", path) }
+  if not has_near_name { volume.remove("/f") }
   volume.sync()
   volume.append("/0", "lost")
-  Device.crash(0)
   wipe(0, 15)
 
   volume = Volume.mount()
   volume.link("/0", "/x")
+  if not has_near_name { volume.link("/0", "/y") }  // Then /x has taken the slot of /f.
   volume.sync()
   flip(1, 2)
-  volume = Volume.mount()
+  Volume.mount()
+}
+
+test "a file keeps its bytes when two of its other names are lost" with Device = new_disk(20) {
+  var volume = lose_two_names(has_near_name: true)
   expect volume.read("/f") == "one sled".bytes
 
   expect checked_repair(edit volume) == Repair { damaged_chunks: [0, 1] }
   for path in ["/f", "/d/a"] { expect volume.read(path) == "one sled".bytes }
   volume.append("/x", "two skis")
   expect volume.read("/0") == "two skis".bytes
+}
+
+test "a far name that looks like one from before a wipe becomes an empty file"
+    with Device = new_disk(20) {
+  var volume = lose_two_names(has_near_name: false)
+  report = checked_repair(edit volume)
+  expect report.cut == [Cut { path: "/d/a", size: 0 }] and report.found == ["/lost+found/0.1"]
+  expect volume.read("/lost+found/0.1") == "one sled".bytes
 }
 
 // Below, a name such as "b17" is the only one with its text, and is of the file that holds "b".

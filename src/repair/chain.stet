@@ -27,6 +27,10 @@ pub fn Chain.has_lost(self, piece: Chain, found: Scan) -> Bool {
   if piece.is_directory != @is_directory { return false }
 
   gap = (if @is_directory { @lost_after } else { @lost_before }) else return false
+
+  // A head's slot is never used again while a name in its own chunk points to it. So such a name is
+  // this file's, as a lookup takes it to be, and so are those that it's joined to.
+  if piece.names.any(name => name.chunk == @head.chunk) { return true }
   not piece.gaps().any(at => at != gap and at.chunk == @head.chunk and found.records.has(at))
 }
 
