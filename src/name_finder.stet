@@ -21,6 +21,14 @@ pub type NameFinder {
   pub readonly searched: List<Rings> = [],
   positions: Positions = Positions(),
 }
+  // A chunk that has been searched stays so, however many others are.
+  claim every method {
+    every chunk: Chunk {
+      if (old self).has_searched(chunk) { @has_searched(chunk) }
+    }
+  }
+
+spec fn NameFinder.has_searched(self, chunk: Chunk) -> Bool { @positions.get(chunk) is not none }
 
 pub fn NameFinder.new(most_slots: Size = default_slots) -> NameFinder { NameFinder { most_slots } }
 
@@ -51,6 +59,10 @@ pub fn NameFinder.note_new_directory(edit self, head: Address) {
 
 // Returns the position of the chunk's rings.
 fn NameFinder.search(edit self, edit store: Store, chunk: Chunk) -> Size {
+  // No chunk is searched twice, unless its search failed.
+  proved require not @has_searched(chunk)
+  claim if succeeds { @has_searched(chunk) }
+
   if @searched.size * store.chunks.layout.shape.records > @most_slots {
     self = NameFinder(@most_slots)
   }
