@@ -18,6 +18,7 @@
 12. If the power fails during a repair, all of it happened or none, and repairing again leaves the same files.
 13. Once the sync after a shred has returned, the file's bytes are gone from the disk for good.
 14. A shred never touches another file's bytes, even one that's given the same blocks next.
+15. Filling a volume, or first using its directories, takes time in proportion to its files.
 
 ## Other rules
 - Each chunk's dirty flag is a bit in a table at the front of the disk, and the first block says which blocks of that table have a flag set.

@@ -116,7 +116,7 @@ A file that has lost only names keeps its bytes under each name that could read 
 - **Repair.** It's worked out in memory from the readable records, in src/repair/. They're written as one commit that leaves their chunks flagged, and recovery then rebuilds the maps. Until that commit, a bad slot's old version is one that can't be read.
 - **Shredding.** Blocks that the file gained since the last sync are wiped at once. The others wait for the sync, since a crash could bring the file back. That commits the removal with the flags still set and the file's slots marked, wipes the blocks, and then commits again to free them. Recovery wipes the blocks of each slot that the latest commit marked.
 - **Free maps.** Formatting visits no chunk, so an unused chunk's map is zeros, and so is a wiped one. A map with any block of zeros is checked against the chunk's records.
-- **Lookups.** The first use of a directory after a mount searches the chunks that it reaches, once for all directories. Its names then stay in memory, at about 110 bytes for each file.
+- **Lookups.** The first use of a directory after a mount searches the chunks that it reaches, once for all directories, however many chunks are in use. What's found stays in memory, at up to 4 bytes for each slot searched, and so do the directory's names, at about 110 bytes for each file.
 
 ## Speed
 bench/peak_day.stet is a shop's peak day on a 16 TiB disk: 100,000 orders, 200 pictures and five power cuts. It takes about 1 s and 475 MiB, of which 410 MiB is the files' bytes on the simulated disk. package.counts is its profile, which makes it 3% faster. After a large change, take that again with `stet build bench/peak_day.stet -o tmp/day --profile --for-package -- tmp/day`.
@@ -179,7 +179,7 @@ Two things that several of these rules rest on are only tested:
 |-|-|-|
 | Packed records | A pointer, name, size or run reads back as it was set, and setting it leaves the other fields alone. A decoded record points only to slots that the disk has | That a valid record is never refused |
 | Hash table | Adding, removing and growing lose no entry and make up none, and a search offers every entry with its key until one is accepted | That a directory's table has exactly its names, and the Map that takes over when they collide |
-| Names and paths | A match by hash is confirmed by comparing the text. The cache of paths is empty whenever a directory is about to lose its name | That a path is noted for the right directory, and the search of a chunk for its names |
+| Names and paths | A match by hash is confirmed by comparing the text. The cache of paths is empty whenever a directory is about to lose its name. The finder of names never searches a chunk again once it has succeeded there | That a path is noted for the right directory, what that search finds, and that one finder is kept until a repair or a mount |
 | Cache of records | Each noted change is listed once, and keeps its old and new records when the cache forgets. A sync drops only those that were undone | That every edit is noted first |
 | Cache of maps | Each chunk finds its own map, and loading one never loses another's changes | That every edit is noted first |
 | Simulated disk | Packing and unpacking a block doesn't change it | That a read finds the block that was written there, that later writes leave it alone, and what a crash keeps |

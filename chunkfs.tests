@@ -1,6 +1,5 @@
 import random
 import ./device { SimulatedDisk, block_size }
-import ./src/name_finder { NameFinder }
 import ./src/record_cache { RecordCache }
 import ./tests/model { Call, Model, apply, picture_of }
 
@@ -56,10 +55,8 @@ fn compare_with_model(seed: Int, shape: Shape, may_run_out_of_records: Bool) {
         volume.tree.store.cache = RecordCache(shape.records, most_pages: 1)
       }
 
-      // And this forgets each chunk that it searched when it searches another.
-      if rng.chance(0.3) {
-        volume.tree.directories = Directories(NameFinder(most_slots: 0))
-      }
+      // And this has to search each chunk again, with the records that the cache has.
+      if rng.chance(0.3) { volume.tree.directories = Directories() }
     }
 
     expect picture_of(edit volume) == plain.picture()

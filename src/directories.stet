@@ -41,15 +41,13 @@ pub type Directory = Size
 pub type Directories {
   listings: List<Listing?> = [],
   positions: Positions = Positions(),
-  finder: NameFinder,
+  finder: NameFinder = NameFinder(),
 
   // Directories by the hashes of their paths, so that most calls needn't walk down from the root.
   by_path: Cells = Cells(),
 }
 
-pub fn Directories.new(take finder: NameFinder = NameFinder()) -> Directories {
-  Directories { finder }
-}
+pub fn Directories.new() -> Directories { Directories {} }
 
 // Indexes a directory, unless that has been done.
 pub inline fn Directories.open(edit self, edit store: Store, head: Address) -> Directory {

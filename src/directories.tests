@@ -53,19 +53,18 @@ test "paths that are chosen to collide empty the cache of paths, and are all sti
   expect tree.info("/{names[0]}/{names[0]}") fails :not_found
 }
 
-test "a chunk that was searched and forgotten is searched again, with its unsynced changes" {
+test "one search of a chunk serves each directory there, whatever has changed since" {
   shape = Shape { records: 16, data_blocks: 4 }
   var tree = empty_tree(shape)
   for number in 0..20 { add_labeled(edit tree, "{number}") }
   tree.store.sync()
 
   tree = Tree(Chunks.open())
-  tree.directories = Directories(NameFinder(most_slots: shape.records))
   tree.remove("/0/0")
   tree.create("/0/new", Record.directory())
   for number in 1..20 { expect tree.list("/{number}") == ["{number}"] }
   expect tree.list("/0") == ["new"] and tree.list("/0/new").is_empty()
-  expect tree.chunks_of("/").size > 2 and tree.directories.finder.searched.size <= 2
+  expect tree.chunks_of("/").size > 2
 }
 
 test "a directory with two parts in one chunk is damaged" {

@@ -10,17 +10,12 @@ import ./problem { Problem }
 import ./record { Address, Slot }
 import ./store { Store }
 
-const default_slots = 1 << 24
-
-// Each slot leads to another, in a ring from a directory's part through its names and back.
+// Each slot leads to another, in a ring from a directory's part through its names and back. The
+// list ends with the last slot that's in such a ring, so a chunk of a few large files takes little
+// memory.
 type Rings = List<Slot>
 
-pub type NameFinder {
-  // Once the searched chunks have more slots than this, they're all forgotten.
-  most_slots: Size,
-  pub readonly searched: List<Rings> = [],
-  positions: Positions = Positions(),
-}
+pub type NameFinder { searched: List<Rings> = [], positions: Positions = Positions() }
   // A chunk that has been searched stays so, however many others are.
   claim every method {
     every chunk: Chunk {
@@ -30,7 +25,7 @@ pub type NameFinder {
 
 spec fn NameFinder.has_searched(self, chunk: Chunk) -> Bool { @positions.get(chunk) is not none }
 
-pub fn NameFinder.new(most_slots: Size = default_slots) -> NameFinder { NameFinder { most_slots } }
+pub fn NameFinder.new() -> NameFinder { NameFinder {} }
 
 // Visits each name of a part. On a damaged volume, it may visit other directories' names too.
 pub inline fn NameFinder.each_candidate(
@@ -41,7 +36,7 @@ pub inline fn NameFinder.each_candidate(
 ) {
   position = @positions.get(part.chunk) else @search(edit store, part.chunk)
   rings = @searched[position]
-  var slot = rings[part.slot]
+  var slot = rings.get(part.slot) else return
   while slot != part.slot {
     visit(edit store, Address { chunk: part.chunk, slot })
     slot = rings[slot]
@@ -54,7 +49,8 @@ pub inline fn NameFinder.prefetch(self, part: Address) {
 
 // A new directory may have the slot of something that was there when its chunk was searched.
 pub fn NameFinder.note_new_directory(edit self, head: Address) {
-  if @positions.get(head.chunk) is some(position) { @searched[position][head.slot] = head.slot }
+  edit rings = @searched[@positions.get(head.chunk) else return]
+  if head.slot < rings.size { rings[head.slot] = head.slot }
 }
 
 // Returns the position of the chunk's rings.
@@ -63,13 +59,10 @@ fn NameFinder.search(edit self, edit store: Store, chunk: Chunk) -> Size {
   proved require not @has_searched(chunk)
   claim if succeeds { @has_searched(chunk) }
 
-  if @searched.size * store.chunks.layout.shape.records > @most_slots {
-    self = NameFinder(@most_slots)
-  }
-
-  var rings = List.filled_by(store.chunks.layout.shape.records, slot => u16(slot))
+  var rings = Rings()
   store.each_record(chunk, (slot, found) => {
     if found.is_name() {
+      while rings.size <= max(slot, found.directory_slot()) { rings.push(u16(rings.size)) }
       rings[slot] = rings[found.directory_slot()]
       rings[found.directory_slot()] = slot
     }
