@@ -1,7 +1,9 @@
 // Filling a volume has to take work in proportion to its files.
 
-import chunkfs { ChunkCount, Volume }
-import chunkfs/device { Device }
+import chunkfs { ChunkCount, Shape, Volume }
+import random { Rng }
+import chunkfs/device { Device, SimulatedDisk }
+import ./model { Call, apply }
 import ./repair_kit { new_disk, shape }
 
 // Returns how many files fit, and how many blocks their creates read.
@@ -26,4 +28,50 @@ test "twice the chunks hold twice the files, for about twice the reads" {
   (many, many_reads) = fill_with_orders(20_000)
   expect few == 74_999 and many == 149_999
   expect 2 * many_reads <= 5 * few_reads
+}
+
+// What's done with each new file.
+type Habit = nothing | append | link | rename
+
+fn calls_for_file(number: Int, directories: Size, habit: Habit, edit rng: Rng) -> List<Call> {
+  (path, other) = ("/{rng.below(directories)}/{number}", "/{rng.below(directories)}/{number}+")
+  match habit {
+    :nothing => [:create(path)]
+    :append => [:create(path), :append(path, rng.bytes(rng.below(1200)))]
+    :link => [:create(path), :link(path, other)]
+    :rename => [:create(path), :rename(path, other)]
+  }
+}
+
+test "however a volume is filled, the calls that succeed read a few blocks for each record" {
+  set_time_limit(300s)
+  small = Shape { records: each(4, 7), data_blocks: 3 }
+  (directories, habit) = (each(1, 2, 300), each(Habit.all))
+
+  // That's more free maps than the volume keeps in memory.
+  chunks = 2000
+  var rng = random.new(1), disk = SimulatedDisk(small.disk_blocks(chunks)), read = 0
+  var volume = with Device = edit disk { Volume.format(small) }
+  with Device = edit disk {
+    for number in 0..directories { volume.make_directory("/{number}") }
+  }
+
+  // One directory may still have room when another has none.
+  var number = 0, refusals = 0
+  while refusals < 100 {
+    number += 1
+    for call in calls_for_file(number, directories, habit, edit rng) {
+      before = disk.blocks_read
+      with Device = edit disk {
+        apply(edit volume, call) catch :no_space {
+          refusals += Int(call is :create(_))
+          break
+        }
+      }
+
+      read += disk.blocks_read - before
+    }
+  }
+
+  expect read <= 8 * chunks * small.records
 }
