@@ -110,7 +110,7 @@ A file that has lost only names keeps its bytes under each name that could read 
     file:   name <-> … <-> name <-> head <-> continuation <-> …
 
 - **Crossings.** A file's names and parts are one chain of records that point both ways, and two neighbors in different chunks make a crossing. Nothing else in a chunk depends on another chunk.
-- **Placement.** A new file goes with its directory, and a new link with its file. New files leave a chunk's last eighth free if they can, for those already there to grow into.
+- **Placement.** A new file goes with its directory, and a new link with its file. New files leave a chunk's last eighth free if they can, for those already there to grow into. A chunk that's found short of room is skipped until it gains some, so filling a volume takes time in proportion to its files. That's only kept in memory, so on a nearly full volume one call after each mount may visit every chunk.
 - **Syncing.** A changed record keeps its old version beside the new one. One write of the root block then commits them all and clears the flags.
 - **Recovery.** The root block says which blocks of flags to read. In each dirty chunk, recovery rolls back the uncommitted records, checks each record against its neighbors, and rebuilds the free map. It reads them all before it writes any, since one may show that another's bad slot is in use.
 - **Repair.** It's worked out in memory from the readable records, in src/repair/. They're written as one commit that leaves their chunks flagged, and recovery then rebuilds the maps. Until that commit, a bad slot's old version is one that can't be read.
@@ -199,6 +199,7 @@ Two things that several of these rules rest on are only tested:
 - After a crash at any write of a repair, all of it is there, or else each path answers as after any other crash in those chunks. Repairing again leaves the same files.
 - Once a shred is committed, none of the file's blocks keeps its bytes, even after a crash at any write of the sync or of recovery. Until then a crash leaves the file as it was synced. No other file's bytes change, and a remove wipes nothing.
 - A call's time is in proportion to the chunks that it reaches. A repair's is only measured.
+- Filling a volume reads a few blocks for each record, in one directory or many, and skipping chunks never changes where anything goes.
 - Placement keeps crossings rare.
 
 Checksums and two-way pointers are checked at run time, as records are read and followed.

@@ -147,6 +147,10 @@ pub fn Cells.remove(edit self, at: Size) {
   @size -= 1
 }
 
+pub fn Cells.keys(self) -> List<Key> {
+  @cells.filter_map(cell => if cell == 0 { none } else { key_of(cell) })
+}
+
 pub fn Cells.values(self) -> List<Value> {
   @cells.filter_map(cell => if cell == 0 { none } else { value_of(cell) })
 }

@@ -9,6 +9,7 @@ import ./placement
 import ./positions { Positions }
 import ./problem { Problem }
 import ./record { Address, Record, Slot }
+import ./shortlists { Shortlists }
 import ./store { Store }
 
 // Where a name's record is, and the head of the file that it names.
@@ -150,8 +151,11 @@ pub fn Directories.place_link(
   vacated: [Address],
 ) -> Chunk {
   listing = @listing(directory)
-  if store.room(head.chunk).covers(listing.room_for_link(head.chunk, vacated)) { return head.chunk }
-  placement.choose(edit store, listing.preferred(), chunk => listing.room_for_link(chunk, vacated))
+  if store.room(head.chunk).covers(listing.room_for_name(head.chunk, 0, vacated)) {
+    return head.chunk
+  }
+
+  listing.place_name(edit store, 0, vacated)
 }
 
 // Adds a name that isn't taken, in the chunk that `place_link` chose.
@@ -186,6 +190,7 @@ pub fn Directories.unlink(
   if name_count == 1 and part != listing.head {
     store.remove(part)
     listing.parts.remove(search.at)
+    store.shortlists.note_reach(listing.head, at.chunk, false)
   } else {
     listing.parts.set_value(search.at, Part { slot, name_count: name_count - 1 }.value())
   }
@@ -259,18 +264,42 @@ fn Listing.records_for_name(self, chunk: Chunk) -> Int {
   if @reaches(chunk) { 1 } else { 2 }
 }
 
-fn Listing.room_for_link(self, chunk: Chunk, vacated: [Address]) -> Room {
-  Room { records: @records_for_name(chunk) - vacated.count(at => at.chunk == chunk) }
+fn Listing.room_for_name(self, chunk: Chunk, extra: Int, vacated: [Address]) -> Room {
+  Room { records: @records_for_name(chunk) + extra - vacated.count(at => at.chunk == chunk) }
 }
 
-fn Listing.preferred(self) -> [Chunk; 2] { [@head.chunk, @latest] }
-
-// Returns a chunk with room for a name and `extra` more records.
-fn Listing.place_name(self, edit store: Store, extra: Int) -> Chunk {
-  placement.choose(edit store, @preferred(), chunk => {
-    Room { records: @records_for_name(chunk) + extra }
-  })
+// Returns a chunk with room for a name and `extra` more records, once the `vacated` names are gone.
+fn Listing.place_name(self, edit store: Store, extra: Int, vacated: [Address] = []) -> Chunk {
+  placement.choose(
+    edit store,
+    [@head.chunk, @latest],
+    chunk => @room_for_name(chunk, extra, vacated),
+    (edit lists, start) => @next_hope(edit lists, start, extra, vacated),
+  )
 }
+
+// Returns the first chunk from `start` on that may have such room.
+fn Listing.next_hope(
+  self,
+  edit lists: Shortlists,
+  start: Size,
+  extra: Int,
+  vacated: [Address],
+) -> Size {
+  var next = lists.next(Room { records: 2 + extra }, start)
+
+  // Most directories then never need lists of their own.
+  if next == start { return next }
+
+  next = min(next, lists.next_in(@head, Room { records: 1 + extra }, start, () => @chunks()))
+  for at in vacated {
+    if at.chunk >= start { next = min(next, at.chunk) }
+  }
+
+  next
+}
+
+fn Listing.chunks(self) -> List<Chunk> { @parts.keys().map(key => Chunk(chunk_of(key))) }
 
 // Returns the chunks for a new file's name and its head. They only differ if no chunk can take
 // both.
@@ -281,7 +310,7 @@ fn Listing.place_new_file(self, edit store: Store) -> (Chunk, Chunk) {
 
 fn Listing.place_apart(self, edit store: Store) -> (Chunk, Chunk) {
   name_chunk = @place_name(edit store, 0)
-  head_chunk = placement.choose(edit store, [], chunk => {
+  head_chunk = placement.choose_anywhere(edit store, Room { records: 1 }, chunk => {
     Room { records: if chunk == name_chunk { @records_for_name(chunk) + 1 } else { 1 } }
   })
 
@@ -294,6 +323,7 @@ fn Listing.add_name(edit self, edit store: Store, chunk: Chunk, name: Name, head
     part_of(value)
   } else {
     @newest_part = store.add_after(@head, chunk, Record.directory())
+    store.shortlists.note_reach(@head, chunk, true)
     Part { slot: @newest_part.slot, name_count: 0 }
   }
 
@@ -312,6 +342,9 @@ fn Listing.add_name(edit self, edit store: Store, chunk: Chunk, name: Name, head
 // Multiplying by an odd number spreads the keys, and no two chunks get the same one.
 inline fn key_of(chunk: Chunk) -> Key { chunk * 0x9e_3779 % (1 << 24) }
 
+// This undoes `key_of`.
+fn chunk_of(key: Key) -> Size { key * 0xb3_82c9 % (1 << 24) }
+
 inline fn Part.value(self) -> Value {
   claim part_of(result) == self
 
@@ -322,7 +355,8 @@ inline fn part_of(value: Value) -> Part {
   Part { slot: u16(value & 0xffff), name_count: (value >> 16) - 1 }
 }
 
-// `search_parts` trusts a key alone.
+// `search_parts` and `chunks` trust a key alone.
 pub proof fn chunks_have_their_own_keys(a: Chunk, b: Chunk) {
   claim a == b or key_of(a) != key_of(b)
+  claim chunk_of(key_of(a)) == a
 }

@@ -131,7 +131,7 @@ fn chunk_to_continue_in(edit store: Store, current: Chunk) -> Chunk {
   }
 
   if store.room(current).covers(room_to_continue) { return current }
-  placement.choose(edit store, [], _ => room_to_continue)
+  placement.choose_anywhere(edit store, room_to_continue, _ => room_to_continue)
 }
 
 // Moves a part's end toward `goal`, until its chunk or its record is full. Returns the new end.

@@ -3,6 +3,7 @@
 import ./free_map { Room }
 import ./layout { Chunk, Shape }
 import ./problem { Problem }
+import ./shortlists { Shortlists }
 import ./store { Store }
 
 // Once a search has a chunk that would do, it looks at this many more in hope of a roomy one.
@@ -16,13 +17,19 @@ pub fn is_roomy(room: Room, shape: Shape) -> Bool {
 
 // Returns a chunk that has what's needed. That's the first preferred one that's roomy, or the next
 // roomy one on the disk, or else the one with the most free blocks of those that it looked at.
-pub fn choose(edit store: Store, preferred: [Chunk], need_in: fn(Chunk) -> Room) -> Chunk {
+// Given a chunk, `next_hope` returns it or a later one, passing over only those that won't do.
+pub fn choose(
+  edit store: Store,
+  preferred: [Chunk],
+  need_in: fn(Chunk) -> Room,
+  next_hope: fn(edit Shortlists, Size) -> Size,
+) -> Chunk {
   claim store.keeps_changed_maps(old store)
 
   shape = store.chunks.layout.shape
   chunk_count = store.chunks.layout.chunk_count
-  var best: Chunk? = none, most_blocks = -1, looks_left = patience
-  for step in 0..preferred.size + chunk_count {
+  var best: Chunk? = none, most_blocks = -1, looks_left = patience, step = 0
+  while step < preferred.size + chunk_count {
     is_preferred = step < preferred.size
     chunk: Chunk = if is_preferred {
       preferred[step]
@@ -42,9 +49,23 @@ pub fn choose(edit store: Store, preferred: [Chunk], need_in: fn(Chunk) -> Room)
 
     if best is not none { looks_left -= 1 }
     if looks_left < 0 { break }
+
+    if best is none and not is_preferred {
+      store.shortlists.note_shortage(chunk, room)
+      step += min(next_hope(edit store.shortlists, chunk + 1), chunk_count) - chunk
+    } else {
+      step += 1
+    }
   }
 
   chosen = best else fail Problem.no_space
   if not preferred.has(chosen) { store.chunks.search_from = chosen }
   chosen
+}
+
+// Chooses a chunk for something that has no place of its own, and needs at least `least` anywhere.
+pub fn choose_anywhere(edit store: Store, least: Room, need_in: fn(Chunk) -> Room) -> Chunk {
+  claim store.keeps_changed_maps(old store)
+
+  choose(edit store, [], need_in, (edit lists, start) => lists.next(least, start))
 }

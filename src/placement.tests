@@ -14,34 +14,37 @@ fn store_with(free_blocks: fn(Int) -> Int) -> Store {
   store
 }
 
-fn one_block(_chunk: Chunk) -> Room { Room { blocks: 1 } }
+fn choose_blocks(edit store: Store, preferred: [Chunk], blocks: Int = 1) -> Chunk {
+  need = Room { blocks }
+  choose(edit store, preferred, _ => need, (edit lists, start) => lists.next(need, start))
+}
 
 test "a preferred chunk is used until only its last eighth is left" {
   var store = store_with(chunk => chunk % 60)
-  expect choose(edit store, [8, 69, 50], one_block) == 69
-  expect choose(edit store, [68], one_block) == 9
+  expect choose_blocks(edit store, [8, 69, 50]) == 69
+  expect choose_blocks(edit store, [68]) == 9
 }
 
 test "the search carries on from where it last found room" {
   var store = store_with(chunk => if chunk < 70 { 0 } else { 63 })
-  expect choose(edit store, [], one_block) == 70
+  expect choose_blocks(edit store, []) == 70
   store.sync()
 
   store = Store(Chunks.open())
   before = Device.blocks_read
-  expect choose(edit store, [], one_block) == 70
+  expect choose_blocks(edit store, []) == 70
   expect Device.blocks_read - before == shape.map_blocks()
 }
 
 test "a crowded disk gives the emptiest chunk nearby, and a tie goes to the preferred one" {
   var store = store_with(chunk => chunk % 5)
-  expect choose(edit store, [1], one_block) == 4
-  expect choose(edit store, [54], one_block) == 54
+  expect choose_blocks(edit store, [1]) == 4
+  expect choose_blocks(edit store, [54]) == 54
 }
 
 test "the last free block is found wherever it is" {
   var store = store_with(chunk => Int(chunk == 49))
   store.chunks.search_from = 50
-  expect choose(edit store, [], one_block) == 49
-  expect choose(edit store, [], _ => Room { blocks: 2 }) fails :no_space
+  expect choose_blocks(edit store, []) == 49
+  expect choose_blocks(edit store, [], 2) fails :no_space
 }

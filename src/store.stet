@@ -10,6 +10,7 @@ import ./problem { Problem }
 import ./record { Address, Record, Run, Slot, are_joined, has_block }
 import ./record_cache { RecordCache }
 import ./sealed
+import ./shortlists { Shortlists }
 import ./slots
 import ./wipe { wipe }
 
@@ -25,6 +26,7 @@ type CachedMap { chunk: Chunk, map: FreeMap, has_blanks: Bool }
 pub unique type Store {
   pub chunks: Chunks,
   pub cache: RecordCache,
+  pub shortlists: Shortlists = Shortlists(),
   maps: List<CachedMap> = [],
   map_positions: Positions = Positions(),
   pub readonly changed: Set<Chunk> = Set(),
@@ -77,7 +79,7 @@ pub fn Store.forget_all(edit self) {
   require @changed.is_empty()
 
   @cache = RecordCache(@chunks.layout.shape.records)
-  (@maps, @map_positions) = ([], Positions())
+  (@maps, @map_positions, @shortlists) = ([], Positions(), Shortlists())
 }
 
 // Returns a record that something refers to, so its chunk is damaged if it isn't there. This
@@ -108,7 +110,9 @@ pub inline fn Store.change_map<R: Plain>(
 ) -> R {
   @note_changed(chunk)
   position = @map_position(chunk)
+  had = @maps[position].map.room
   answer = work(edit @maps[position].map)
+  if not had.covers(@maps[position].map.room) { @shortlists.note_gain(chunk) }
   if @maps[position].map.held_blocks > 0 { @has_held_blocks = true }
   answer
 }
@@ -123,7 +127,9 @@ pub inline fn Store.change_part<R: Plain>(
   @note_changed(at.chunk)
   map_position = @map_position(at.chunk)
   @cache.note_change(at, position)
+  had = @maps[map_position].map.room
   answer = work(edit @cache.record(position), edit @maps[map_position].map)
+  if not had.covers(@maps[map_position].map.room) { @shortlists.note_gain(at.chunk) }
   if @maps[map_position].map.held_blocks > 0 { @has_held_blocks = true }
   answer
 }
@@ -289,7 +295,9 @@ pub fn Store.sync(edit self) {
   for chunk in @changed {
     invariant every cached in @maps { cached.map.held_blocks <= 0 or _rest.has(cached.chunk) }
 
-    if @map_positions.get(chunk) is some(position) { @maps[position].map.note_commit() }
+    position = @map_positions.get(chunk) else continue
+    if @maps[position].map.held_blocks > 0 { @shortlists.note_gain(chunk) }
+    @maps[position].map.note_commit()
   }
 
   @cache.note_commit()

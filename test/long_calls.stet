@@ -72,10 +72,26 @@ fn time_many_calls(edit times: Times, chunks: Size) {
   })
 }
 
+// Each directory is given files in turn, until as many creates have been refused.
+fn fill(directories: Size) {
+  var volume = Volume.format(shape), number = 0, refusals = 0
+  for directory in 0..directories { volume.make_directory("/{directory}") }
+  while refusals < directories {
+    volume.create("/{number % directories}/{number}") catch :no_space { refusals += 1 }
+    number += 1
+  }
+}
+
 fn time_all(chunks: Size) -> Times {
   var times = Times()
   with Device = SimulatedDisk(shape.disk_blocks(chunks)) { time_one_file(edit times, chunks) }
   with Device = SimulatedDisk(shape.disk_blocks(2 * chunks)) { time_many_calls(edit times, chunks) }
+  with Device = SimulatedDisk(shape.disk_blocks(chunks)) {
+    time(edit times, "filling one directory", () => fill(1))
+    time(edit times, "filling two directories", () => fill(2))
+    time(edit times, "filling many directories", () => fill(chunks / 8))
+  }
+
   times
 }
 

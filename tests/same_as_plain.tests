@@ -213,6 +213,45 @@ test "random calls and crashes have the same answers and writes" (seed: Int) {
   pair.check_all()
 }
 
+// Returns a call that's likelier to take space than to free it.
+fn crowding_call(edit rng: Rng, directories: [Text], files: [Text], number: Int) -> Call {
+  fresh = "{rng.choice(directories) else ""}/{number}"
+  file = rng.choice(files) else fresh
+  match rng.below(20) {
+    0 => :make_directory(fresh)
+    1..=7 => :create(fresh)
+    8 | 9 => :link(file, fresh)
+    10..=12 => :rename(file, if rng.chance(0.8) { fresh } else { rng.choice(files) else fresh })
+    13 | 14 => :append(file, rng.bytes(rng.below(2500)))
+    15 => :resize(file, rng.below(600))
+    16 | 17 => :remove(file)
+    18 => :remove(rng.choice(directories[1..]) else file)
+    else => :sync
+  }
+}
+
+// The plain version looks at every chunk, where the package skips those that it knows won't do.
+test "a volume that stays nearly full has the same answers and writes" (seed: Int) {
+  set_time_limit(120s)
+  var rng = random.new(seed), directories: List<Text> = [""], files = List<Text>()
+  shape = Shape { records: 3 + rng.below(6), data_blocks: 1 + rng.below(4) }
+  var pair = Pair(shape, shape.disk_blocks(1 + rng.below(40)))
+  for number in 0..500 {
+    call = crowding_call(edit rng, directories, files, number)
+    if not pair.call(call) { continue }
+
+    if call is :rename(gone, _) | :remove(gone) {
+      files.retain(path => path != gone)
+      directories.retain(path => path != gone)
+    }
+
+    if call is :make_directory(path) { directories.push(path) }
+    if call is :create(path) | :link(_, path) | :rename(_, path) { files.push_unique(path) }
+  }
+
+  pair.check_all()
+}
+
 test "a forged volume reads the same" (seed: Int) {
   set_time_limit(120s)
   shape = Shape { records: watched_disk.records, data_blocks: watched_disk.data_blocks }
