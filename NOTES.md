@@ -1,7 +1,7 @@
 # Notes
 
 ## Open questions
-- **Should a shred check that no other record lists the file's blocks?** It doesn't, just as a write doesn't. Only a record or a map that's wrong with a good checksum can make two files share a block, and a shred of one would then wipe it for both, against rule 14. `check_all` finds that. Checking would read every record of each chunk that the file is in.
+None.
 
 ## Rules that must always hold
 1. A chunk is marked dirty on disk before anything in it changes.
@@ -17,7 +17,7 @@
 11. No repaired file shows bytes that weren't its own, or a change that a crash undid. One limit bends this: if a wiped chunk is used again and a new file there then loses a name, a name from before the wipe that leads to the same slot may be given to that file. The same goes for a directory's parts.
 12. If the power fails during a repair, all of it happened or none, and repairing again leaves the same files.
 13. Once the sync after a shred has returned, the file's bytes are gone from the disk for good.
-14. A shred never touches another file's bytes, even one that's given the same blocks next.
+14. A shred never touches another file's bytes, even one that's given the same blocks next. One limit bends this: a shred doesn't check that no other record lists the file's blocks, just as a write doesn't. So if a record or a map that's wrong with a good checksum has made two files share a block, a shred of one wipes it for both. `check_all` finds that.
 15. Filling a volume, or first using its directories, takes time in proportion to its files.
 
 ## Other rules

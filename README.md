@@ -98,7 +98,7 @@ A file that has lost only names keeps its bytes under each name that could read 
 - **A file whose records were all wiped in a dirty chunk may be dropped with no warning,** since it looks like one that was never synced. A chunk whose flag is in a damaged block counts as dirty for this too. Sync often, or lower `sync_after_chunks`, so that few chunks are dirty. After a crash, compare the files that matter with a list or a backup that's kept elsewhere.
 - **A repair may give an old name to a new file.** If a wiped chunk is used again, and a new file there then loses a name, a name from before the wipe that leads to the same slot can look just like one of that file's own. It then shows that file's bytes, and a write or a shred through it reaches them. The same goes for a directory's parts. Repair a wiped chunk before you write more, or else check the paths that led into it against a backup.
 - **A repair may empty a name that was cut off from its file.** It goes by one rule. Names that are joined to each other stay with their file if any of them is in the chunk where the file begins. If none is, they become one empty file if they point to a slot in that chunk which now has another record, unless the file's own records point to that slot too. They look just like names from before a wipe, and couldn't be read before the repair. It takes two lost names, one of them dropped by recovery. The report has the emptied names as cut, and the bytes stay under the file's other names, or are found.
-- **A shred goes by the file's own records.** If the power fails in the middle of a wipe, and one of those slots is then damaged too, its blocks may keep their bytes, and the same goes for a chunk with two records that list one block. The mount reports such a chunk, unless the slot was wiped to zeros. If `check_all` reports a chunk, repair it before you shred there, since a forged record could list another file's block.
+- **A shred goes by the file's own records.** If the power fails in the middle of a wipe, and one of those slots is then damaged too, its blocks may keep their bytes, and the same goes for a chunk with two records that list one block. The mount reports such a chunk, unless the slot was wiped to zeros. A shred doesn't check that no other record lists its blocks, so if a wrong record or map has made two files share one, it wipes that for both. `check_all` finds that, so if it reports a chunk, repair it before you shred there.
 - **A volume can run out of records while it has free blocks.** A file takes two records, and more if it's scattered: 5,000 files that grow side by side on four chunks meet `no_space` with a sixth of the blocks free. `check_all` counts both. Remove files or links to free some, `resize` a file to its full size before you fill it, or format with more `records` in the `Shape`.
 - **A write that's too large may visit every chunk before it's refused,** since the volume keeps no count of its free blocks. If a large disk is nearly full, take `free_blocks` from `check_all` at a quiet time, keep your own count from there, and don't try a write that won't fit.
 - **A repair needs free records for its new names,** though no free blocks. Each entry takes one, and its directory takes one more in a chunk that it doesn't reach yet. Making /lost+found takes two, but a repair can do without it. A name that leads to a lost record takes one for its empty file. The slots of lost records count as free, so a lost name always makes room for its own entry. If the entries fit nowhere, the repair fails with `no_space` and changes nothing, so remove some files or links that still work, and try again.
