@@ -115,3 +115,18 @@ test "the one record that the root can use goes to a directory that brings more 
   volume = Volume.mount()
   expect checked_repair(edit volume).found == ["/0.3", "/0.3/0.1"]
 }
+
+test "a repair with no free record that loses power is all there or not at all" {
+  _ = full_volume()
+  for chunk in [0, 3] { flip(chunk, 2) }
+
+  var volume = Volume.mount()
+  Device.cut_power_after(each(0..=14))
+  _ = volume.repair() catch :device_failed {}
+  Device.crash(each(0..4))
+
+  volume = Volume.mount()
+  expect volume.list("/") fails :damaged_chunk(0) or volume.info("/0.1/3.0") == :file(0)
+  _ = checked_repair(edit volume)
+  expect volume.list("/0.1") == (orders.filter(name => name != "20") + ["3.0"]).sorted()
+}
