@@ -1,32 +1,24 @@
 // Repairs of records that can be read, but contradict each other.
 
 import chunkfs { Cut, Repair, Volume }
-import crc
 import chunkfs/device { Device }
-import ./repair_kit {
-  block_of, blocks_of, checked_repair, flip, keep_one_sled, new_disk, read_blocks, shape,
-  wipe_chunk,
-}
+import ./kit/format { directory_at, medium, read_blocks, runs_at, seal, text_at }
+import ./repair_kit { blocks_of, checked_repair, flip, keep_one_sled, wipe_chunk }
 
-with Device = new_disk(4)
-
-// Where a slot has a name's directory, its text, and the first block of a file.
-const directory_at = 27
-const text_at = 30
-const run_at = 44
+with Device = medium.new_disk(4)
 
 // Changes a byte of a slot in chunk 0, and mends its checksum to hide that.
 fn forge(slot: Size, at: Size, byte: u8) {
-  var block = read_blocks(block_of(0, slot), 1)
+  var block = read_blocks(medium.block(0, slot), 1)
   block[at] = byte
-  block.store_le32(504, crc.crc32c(0, block[..504]))
-  Device.write(block_of(0, slot), block)
+  seal(edit block)
+  Device.write(medium.block(0, slot), block)
 }
 
 // The name "/far" is in chunk 0, its file begins at 1.0, and that goes on at 2.0. Chunk 1 is then
 // wiped, and /q/new takes slots 1.0 to 1.2.
 fn wipe_and_use_again() -> Volume {
-  var volume = Volume.format(shape)
+  var volume = Volume.format(medium.shape())
   for path in ["/p", "/q"] { volume.make_directory(path) }
   for number in 0..5 { volume.create("/{number}") }
   volume.create("/p/a")
@@ -62,7 +54,7 @@ test "a block that two files list goes to neither" {
   volume.create("/b")
   volume.append("/b", "two skis")
   volume.sync()
-  forge(5, run_at, 16)
+  forge(5, runs_at, 16)
 
   cut = ["/b", "/keep/a"].map(path => Cut { path, size: 0 })
   expect checked_repair(edit volume) == Repair { damaged_chunks: [0], cut }

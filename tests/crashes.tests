@@ -1,10 +1,20 @@
-import chunkfs { Shape, Volume }
+import chunkfs { Volume }
 import random { Rng }
 import chunkfs/device { Device, SimulatedDisk }
+import ./kit/format { commits, is_flagged, neighbors_in, read_block, small, small_chunks }
 import ./model { Call, Model, Picture, apply, picture_of }
-import ./watched_disk { WatchedDisk, chunk_of, commits, front_blocks, is_flagged, new_disk }
+import ./watched_disk { WatchedDisk }
 
-const shape = Shape { records: watched_disk.records, data_blocks: watched_disk.data_blocks }
+// Returns the blocks that the records of a clean chunk point to.
+fn neighbor_blocks(edit disk: SimulatedDisk, chunk: Int) -> List<Size> {
+  var found = List<Size>()
+  for slot in 0..small.records {
+    neighbors = neighbors_in(read_block(edit disk, small.block(chunk, slot)))
+    found.extend(neighbors.map(at => small.block(at.0, at.1)))
+  }
+
+  found
+}
 
 // Mounts a disk, and expects that to read only the flags, the dirty chunks and their far ends.
 // It may report damage only in `damaged`. Returns the moments at which the power could have failed
@@ -13,16 +23,16 @@ pub fn recover_watching_reads(
   edit disk: SimulatedDisk,
   damaged: [Int] = [],
 ) -> List<SimulatedDisk> {
-  chunks = List.filled_by(watched_disk.chunk_count, chunk => chunk)
+  chunks = List.filled_by(small_chunks, chunk => chunk)
   dirty = chunks.filter(chunk => is_flagged(edit disk, chunk))
   var watched = WatchedDisk { disk }
   recovery = with Device = edit watched { Volume.mount().recovery }
   expect recovery.damaged_chunks.all(chunk => damaged.has(chunk))
   disk = watched.disk
 
-  far_ends = dirty.flat_map(chunk => watched_disk.neighbor_blocks(edit disk, chunk))
+  far_ends = dirty.flat_map(chunk => neighbor_blocks(edit disk, chunk))
   for block in watched.blocks_read {
-    expect block < front_blocks or dirty.has(chunk_of(block)) or far_ends.has(block)
+    expect block < small.front_blocks() or dirty.has(small.chunk_of(block)) or far_ends.has(block)
   }
 
   watched.moments
@@ -80,8 +90,8 @@ fn is_accepted(edit volume: Volume, call: Call) -> Bool {
 
 fn crash_after_each_write(seed: Int, calls: Size, next_call: fn(Model, edit Rng) -> Call) {
   var rng = random.new(seed), plain = Model(), history: List<Model> = [Model()]
-  var watched = WatchedDisk { disk: new_disk() }
-  var volume = with Device = edit watched { Volume.format(shape) }
+  var watched = WatchedDisk { disk: small.new_disk(small_chunks) }
+  var volume = with Device = edit watched { Volume.format(small.shape()) }
   volume.sync_after_chunks = 2 + rng.below(8)
   watched.moments.clear()
 
@@ -124,8 +134,8 @@ test "a crash only changes the synced bytes that were overwritten" (seed: Int) {
 }
 
 test "a crash while formatting leaves no volume, or an empty one" (seed: Int) {
-  var watched = WatchedDisk { disk: new_disk() }
-  with Device = edit watched { _ = Volume.format(shape) }
+  var watched = WatchedDisk { disk: small.new_disk(small_chunks) }
+  with Device = edit watched { _ = Volume.format(small.shape()) }
   for edit moment in watched.moments {
     moment.crash(seed)
     with Device = edit moment {
@@ -136,9 +146,9 @@ test "a crash while formatting leaves no volume, or an empty one" (seed: Int) {
 }
 
 test "a mount after a failed flush doesn't trust what that left unflushed" {
-  var rng = random.new(each(0..40)), watched = WatchedDisk { disk: new_disk() }
+  var rng = random.new(each(0..40)), watched = WatchedDisk { disk: small.new_disk(small_chunks) }
   with Device = edit watched {
-    var volume = Volume.format(shape)
+    var volume = Volume.format(small.shape())
     volume.create("/long")
     volume.resize("/long", 4000)  // Its end is in chunk 1.
     volume.sync()

@@ -1,22 +1,24 @@
 // Damage that no crash could cause, such as a rotted block.
 
-import chunkfs { Shape, Volume }
-import crc
+import chunkfs { Volume }
 import random { Rng }
 import chunkfs/device { Device, SimulatedDisk }
+import ./kit/format {
+  chunk_count_at, end_at, next_at, pointer_slot_at, previous_at, read_block, root_block, run_size,
+  runs_at, seal, small, small_chunks, start_at,
+}
 import ./model { Model, apply }
-import ./watched_disk { chunk_blocks, new_disk, read_block, records, slot_block }
 
-const shape = Shape { records, data_blocks: watched_disk.data_blocks }
+with Device = small.new_disk(small_chunks)
 
-test "damage in one clean chunk leaves the others usable" with Device = new_disk() {
-  var volume = Volume.format(shape)
+test "damage in one clean chunk leaves the others usable" {
+  var volume = Volume.format(small.shape())
   volume.create("/near")
   volume.append("/near", "safe")
   volume.create("/long")
   volume.resize("/long", 8000)
   volume.sync()
-  Device.write(slot_block(2, 0), [u8(0xee); 512])
+  Device.write(small.block(2, 0), [u8(0xee); 512])
 
   volume = Volume.mount()
   expect volume.read("/long") fails :damaged_chunk(2)
@@ -30,92 +32,92 @@ fn forge(number: Size, at: Size, byte: u8) {
   var block = [u8(0); 512]
   Device.read(number, edit block)
   block[at] = byte
-  block.store_le32(504, crc.crc32c(0, block[..504]))
+  seal(edit block)
   Device.write(number, block)
 }
 
 // Forges or wipes a record or a free map.
 pub fn forge_at_random(edit rng: Rng) {
   is_map = rng.chance(0.2)
-  number = slot_block(rng.below(3), if is_map { chunk_blocks - 1 } else { rng.below(records) })
+  number =
+    small.block(rng.below(3), if is_map { small.map_place() } else { rng.below(small.records) })
   byte = u8(rng.below(if rng.chance(0.7) { 8 } else { 256 }))
-  forge(number, rng.below(if is_map { 2 } else { 52 }), byte)
+  forge(number, rng.below(if is_map { 2 } else { runs_at + run_size }), byte)
   if rng.chance(0.1) { Device.write(number, [u8(0); 512]) }
 }
 
-test "a file that doesn't start at its first byte is damaged" with Device = new_disk() {
-  var volume = Volume.format(shape)
+test "a file that doesn't start at its first byte is damaged" {
+  var volume = Volume.format(small.shape())
   volume.create("/a")
   volume.sync()
-  forge(slot_block(0, 1), 28, 2)  // The file now starts and ends at byte 512.
-  forge(slot_block(0, 1), 36, 2)
+  forge(small.block(0, 1), start_at + 1, 2)  // The file now starts and ends at byte 512.
+  forge(small.block(0, 1), end_at + 1, 2)
 
   volume = Volume.mount()
   expect volume.resize("/a", 0) fails :damaged_chunk(0)
 }
 
-test "a name that's its own neighbor is damaged" with Device = new_disk() {
-  var volume = Volume.format(shape)
+test "a name that's its own neighbor is damaged" {
+  var volume = Volume.format(small.shape())
   volume.create("/a")
   for number in 0..6 { volume.link("/a", "/{number}") }  // The last is in chunk 1, at slot 1.
   volume.sync()
-  for pointer in [15, 21] {
-    forge(slot_block(1, 1), pointer, 2)
-    forge(slot_block(1, 1), pointer + 4, 1)
+  for pointer in [previous_at, next_at] {
+    forge(small.block(1, 1), pointer, 2)
+    forge(small.block(1, 1), pointer + pointer_slot_at, 1)
   }
 
   volume = Volume.mount()
   expect volume.info("/5") fails :damaged_chunk(1)
 }
 
-test "a wiped free map doesn't get a record overwritten" with Device = new_disk() {
-  _ = Volume.format(shape)
-  Device.write(slot_block(0, chunk_blocks - 1), [u8(0); 512])
+test "a wiped free map doesn't get a record overwritten" {
+  _ = Volume.format(small.shape())
+  Device.write(small.map_block(0), [u8(0); 512])
 
   var volume = Volume.mount()
   expect volume.create("/a") fails :damaged_chunk(0)
 }
 
-test "a wrong free map doesn't get a record overwritten just after that has changed"
-    with Device = new_disk() {
-  var volume = Volume.format(shape)
+test "a wrong free map doesn't get a record overwritten just after that has changed" {
+  var volume = Volume.format(small.shape())
   volume.create("/a")
   volume.sync()
-  forge(slot_block(0, chunk_blocks - 1), 0, 0b101)  // The file's head now looks free.
+  forge(small.map_block(0), 0, 0b101)  // The file's head now looks free.
 
   volume = Volume.mount()
   volume.append("/a", "x")
   expect volume.create("/b") fails :damaged_chunk(0)
 }
 
-test "a rotted free map is reported" with Device = new_disk() {
-  _ = Volume.format(shape)
-  Device.write(slot_block(0, chunk_blocks - 1), [u8(0xee); 512])
+test "a rotted free map is reported" {
+  _ = Volume.format(small.shape())
+  Device.write(small.map_block(0), [u8(0xee); 512])
 
   var volume = Volume.mount()
   expect volume.create("/a") fails :damaged_chunk(0)
 }
 
-test "a volume with a damaged root block isn't taken for an empty disk" with Device = new_disk() {
-  _ = Volume.format(shape)
+test "a volume with a damaged root block isn't taken for an empty disk" {
+  _ = Volume.format(small.shape())
   var root = [u8(0); 512]
-  Device.read(0, edit root)
+  Device.read(root_block, edit root)
   if each(false, true) { root.fill(0) } else { root[2] ^= 1 }
-  Device.write(0, root)
+  Device.write(root_block, root)
   expect Volume.mount() fails :damaged_flags
 }
 
 test "only the root block's damage stops a mount, and it never looks unformatted" (seed: Int) {
   set_time_limit(120s)
-  var rng = random.new(seed), disk = new_disk()
+  var rng = random.new(seed), disk = small.new_disk(small_chunks)
   with Device = edit disk {
-    var volume = Volume.format(shape)
+    var volume = Volume.format(small.shape())
     volume.create("/a")
     volume.resize("/a", rng.below(5000))
     if rng.chance(0.5) { volume.sync() }
   }
 
-  for number in 0..slot_block(2, 0) {
+  for number in 0..small.block(2, 0) {
     var damaged = copy disk, block = read_block(edit disk, number)
     match rng.below(3) {
       0 => block.fill(0)
@@ -125,7 +127,7 @@ test "only the root block's damage stops a mount, and it never looks unformatted
 
     with Device = edit damaged {
       Device.write(number, block)
-      _ = Volume.mount() catch failure { expect failure == :damaged_flags and number == 0 }
+      _ = Volume.mount() catch failure { expect failure == :damaged_flags and number == root_block }
     }
   }
 }
@@ -142,17 +144,17 @@ test "a disk that never held a volume is unformatted, whatever is on it" (seed: 
   }
 }
 
-test "a volume with more chunks than its disk holds isn't mounted" with Device = new_disk() {
-  _ = Volume.format(shape)
-  forge(0, 16, watched_disk.chunk_count + 1)
+test "a volume with more chunks than its disk holds isn't mounted" {
+  _ = Volume.format(small.shape())
+  forge(root_block, chunk_count_at, small_chunks + 1)
   expect Volume.mount() fails :disk_too_small
 }
 
 test "no call panics or hangs on a forged volume" (seed: Int) {
   set_time_limit(120s)
-  var rng = random.new(seed), plain = Model(), disk = new_disk()
+  var rng = random.new(seed), plain = Model(), disk = small.new_disk(small_chunks)
   with Device = edit disk {
-    var volume = Volume.format(shape)
+    var volume = Volume.format(small.shape())
     for _ in 0..80 {
       call = plain.random_call(edit rng, 3000)
       apply(edit volume, call) catch _ { continue }

@@ -1,26 +1,25 @@
 // Random damage together with a crash at a random write. The volume is held to what was synced, and
 // to a twin that has the same damage and no crash.
 
-import chunkfs { Shape, Volume }
+import chunkfs { Volume }
 import random { Rng }
 import chunkfs/device { Device, SimulatedDisk }
 import ./crashes { recover_watching_reads }
 import ./damage { forge_at_random }
-import ./model { Model, apply }
-import ./watched_disk {
-  WatchedDisk, chunk_blocks, chunk_count, chunk_of, commits, is_flagged, new_disk, read_block,
-  records, slot_block,
+import ./kit/format {
+  commits, free_tag, is_flagged, neighbors_in, read_block, slot_commit_at, small, small_chunks,
+  tag_at,
 }
+import ./model { Model, apply }
+import ./watched_disk { WatchedDisk }
 import ./wiped { fill_with_strangers }
-
-const shape = Shape { records, data_blocks: watched_disk.data_blocks }
 
 // A synced disk, its model, and each moment from then until the next commit.
 pub data Story { synced: SimulatedDisk, plain: Model, moments: List<SimulatedDisk> }
 
 pub fn random_story(edit rng: Rng) -> Story {
-  var plain = Model(), watched = WatchedDisk { disk: new_disk() }
-  var volume = with Device = edit watched.disk { Volume.format(shape) }
+  var plain = Model(), watched = WatchedDisk { disk: small.new_disk(small_chunks) }
+  var volume = with Device = edit watched.disk { Volume.format(small.shape()) }
   with Device = edit watched.disk {
     for _ in 0..20 + rng.below(80) {
       call = plain.random_call(edit rng, 3000)
@@ -125,19 +124,19 @@ fn use_up(edit disk: SimulatedDisk, plain: Model) {
 }
 
 fn is_mapped(edit disk: SimulatedDisk, chunk: Int, slot: Int) -> Bool {
-  ((read_block(edit disk, slot_block(chunk, chunk_blocks - 1))[0] >> slot) & 1) == 1
+  ((read_block(edit disk, small.map_block(chunk))[0] >> slot) & 1) == 1
 }
 
 // Returns whether a record is in use, and has no neighbor in its own chunk.
 fn is_alone(edit synced: SimulatedDisk, chunk: Int, slot: Int) -> Bool {
-  block = read_block(edit synced, slot_block(chunk, slot))
-  block[8] != 0 and [15, 21].all(at => block.load_le32(at) != chunk + 1)
+  block = read_block(edit synced, small.block(chunk, slot))
+  block[tag_at] != free_tag and neighbors_in(block).all(at => at.0 != chunk)
 }
 
 // It's usually a dirty one.
 fn random_chunk(edit disk: SimulatedDisk, edit rng: Rng) -> Int {
-  dirty = List.filled_by(chunk_count, chunk => chunk).filter(chunk => is_flagged(edit disk, chunk))
-  if rng.chance(0.2) { rng.below(chunk_count) } else { rng.choice(dirty) else 0 }
+  dirty = List.filled_by(small_chunks, chunk => chunk).filter(chunk => is_flagged(edit disk, chunk))
+  if rng.chance(0.2) { rng.below(small_chunks) } else { rng.choice(dirty) else 0 }
 }
 
 test "a crash costs nothing that a rotted or wiped slot hadn't" (seed: Int) {
@@ -146,8 +145,8 @@ test "a crash costs nothing that a rotted or wiped slot hadn't" (seed: Int) {
   for _ in 0..12 {
     var disk = story.random_crash(edit rng), twin = copy story.synced
     (chunk, slot, is_wiped) =
-      (random_chunk(edit disk, edit rng), rng.below(records), rng.chance(0.4))
-    number = slot_block(chunk, slot)
+      (random_chunk(edit disk, edit rng), rng.below(small.records), rng.chance(0.4))
+    number = small.block(chunk, slot)
     was_used = is_mapped(edit twin, chunk, slot)
     newly_counts = not is_wiped and not was_used and is_mapped(edit disk, chunk, slot)
     may_be_dropped = is_wiped and is_flagged(edit disk, chunk) and is_alone(edit twin, chunk, slot)
@@ -188,8 +187,8 @@ test "with many rotted blocks, a path gives what was synced or reports damage" (
     damaged = List.filled_by(2 + rng.below(5), _ => random_chunk(edit disk, edit rng))
     for chunk in damaged {
       is_map = rng.chance(0.3)
-      place = if is_map { chunk_blocks - 1 } else { rng.below(records) }
-      spoil(edit disk, slot_block(chunk, place), is_map and rng.chance(0.5))
+      place = if is_map { small.map_place() } else { rng.below(small.records) }
+      spoil(edit disk, small.block(chunk, place), is_map and rng.chance(0.5))
     }
 
     recover(edit disk, damaged, edit rng)
@@ -211,8 +210,9 @@ test "a forged volume mounts after a crash, and keeps no unsynced record" (seed:
 
     dirty = with Device = edit disk { Volume.mount().recovery.dirty_chunks }
     for chunk in dirty {
-      for slot in 0..records {
-        expect read_block(edit disk, slot_block(chunk, slot)).load_le64(0) <= synced_commits
+      for slot in 0..small.records {
+        expect read_block(edit disk, small.block(chunk, slot)).load_le64(slot_commit_at)
+          <= synced_commits
       }
     }
   }

@@ -1,16 +1,16 @@
 // A crash on a volume whose dirty flags are rotted or wiped.
 
 import chunkfs { ChunkCount, Recovery, Volume }
-import crc
 import random { Rng }
 import chunkfs/device { Device, SimulatedDisk, block_size }
 import ./damaged_crashes { random_story, spoil }
+import ./kit/format { checksum_at, first_flags_block, medium, read_block, seal }
 import ./model { picture_of }
-import ./repair_kit { expect_orders, new_disk, open_shop }
-import ./watched_disk { WatchedDisk, read_block }
+import ./repair_kit { expect_orders, open_shop }
+import ./watched_disk { WatchedDisk }
 
 fn crashed_shop(chunks: ChunkCount) -> SimulatedDisk {
-  var disk = new_disk(chunks)
+  var disk = medium.new_disk(chunks)
   with Device = edit disk {
     var volume = open_shop()
     volume.append("/orders/1", "x")
@@ -34,12 +34,12 @@ fn first_chunks(count: Size) -> List<Int> { List.filled_by(count, chunk => chunk
 
 test "a rotted or wiped block of flags counts as flagging all of its chunks" {
   var disk = crashed_shop(20)
-  spoil(edit disk, 1, is_wiped: each(false, true))
+  spoil(edit disk, first_flags_block, is_wiped: each(false, true))
   with Device = edit disk { expect recover_shop().dirty_chunks == first_chunks(20) }
 }
 
 test "with rotted flags, a sync that was cut short is undone, even if that's cut short too" {
-  var disk = new_disk(20)
+  var disk = medium.new_disk(20)
   with Device = edit disk {
     var volume = open_shop()
     volume.remove("/orders/18")
@@ -51,7 +51,7 @@ test "with rotted flags, a sync that was cut short is undone, even if that's cut
 
   seed = each(0..4)
   disk.crash(seed)
-  spoil(edit disk, 1, is_wiped: false)
+  spoil(edit disk, first_flags_block, is_wiped: false)
   disk.cut_power_after(each(0..=10))
   with Device = edit disk {
     _ = Volume.mount() catch :device_failed {}
@@ -64,7 +64,7 @@ test "with rotted flags, a sync that was cut short is undone, even if that's cut
 test "recovery from damaged flags reads no more on a larger disk" {
   reads = [10_000, 100_000].map(chunks => {
     var disk = crashed_shop(ChunkCount(chunks))
-    spoil(edit disk, 1, is_wiped: false)
+    spoil(edit disk, first_flags_block, is_wiped: false)
     before = disk.blocks_read
     recovery = with Device = edit disk { Volume.mount().recovery }
     expect recovery.dirty_chunks == first_chunks(4032) and recovery.damaged_chunks.is_empty()
@@ -78,18 +78,18 @@ test "recovery from damaged flags reads no more on a larger disk" {
 type Harm = wiped | noise | flipped | no_flag | no_such_chunk
 
 fn harm_flags(edit disk: SimulatedDisk, edit rng: Rng) {
-  var block = read_block(edit disk, 1)
+  var block = read_block(edit disk, first_flags_block)
   harm = Harm.all[rng.below(Harm.all.size)]
   match harm {
     :wiped | :no_flag => block.fill(0)
     :noise => block = rng.bytes(block_size)
     :flipped => block[rng.below(1 << rng.below(10))] ^= u8(1) << rng.below(8)
-    :no_such_chunk => block[2 + rng.below(502)] = 1
+    :no_such_chunk => block[2 + rng.below(checksum_at - 2)] = 1
   }
 
-  if harm is :no_flag | :no_such_chunk { block.store_le32(504, crc.crc32c(0, block[..504])) }
+  if harm is :no_flag | :no_such_chunk { seal(edit block) }
   with Device = edit disk {
-    Device.write(1, block)
+    Device.write(first_flags_block, block)
     Device.flush()
   }
 }

@@ -1,22 +1,14 @@
 // A crash on a volume that also has damage inside a chunk.
 
-import chunkfs { ChunkCount, Shape, Volume }
+import chunkfs { Shape, Volume }
 import chunkfs/device { Device, SimulatedDisk, block_size }
+import ./kit/format { medium }
 
-const shape = Shape { records: 16, data_blocks: 100 }
-const front_blocks = 2
-
-with Device = new_disk(4)
-
-fn new_disk(chunks: ChunkCount) -> SimulatedDisk { SimulatedDisk(shape.disk_blocks(chunks)) }
-
-fn block_of(chunk: Size, place: Size) -> Size {
-  front_blocks + chunk * shape.chunk_blocks() + place
-}
+with Device = medium.new_disk(4)
 
 // Flips one bit of a slot, in a way that outlasts a crash.
 fn flip(chunk: Size, slot: Size) {
-  number = block_of(chunk, slot)
+  number = medium.block(chunk, slot)
   var block = [u8(0); block_size]
   Device.read(number, edit block)
   block[100] ^= 1
@@ -30,7 +22,7 @@ fn blocks_of(letter: Str, count: Size) -> List<u8> {
 
 // Slots 0 to 4 of chunk 0 are then in use.
 fn keep_one_sled() -> Volume {
-  var volume = Volume.format(shape)
+  var volume = Volume.format(medium.shape())
   volume.make_directory("/keep")
   volume.create("/keep/a")
   volume.append("/keep/a", "one sled")
@@ -58,7 +50,7 @@ test "a rotted unused slot and a crash don't stop a mount" {
 }
 
 test "a rotted far end and a crash don't stop a mount, and its chunk isn't written" {
-  var volume = Volume.format(shape)
+  var volume = Volume.format(medium.shape())
   for path in ["/big", "/log"] { volume.create(path) }
   volume.append("/log", "a")
   volume.append("/big", blocks_of("B", 150))
@@ -102,7 +94,7 @@ test "a sync that's cut short in a damaged chunk is undone for good" {
 
 // Orders 18 to 24 are in chunk 3, which is dirty.
 fn change_an_order() {
-  var volume = Volume.format(shape)
+  var volume = Volume.format(medium.shape())
   for path in ["/orders", "/logs"] { volume.make_directory(path) }
   volume.create("/logs/day")
   for number in 0..40 {
@@ -114,7 +106,7 @@ fn change_an_order() {
   volume.append("/orders/24", "x")
 }
 
-test "a rotted unused slot hides none of its chunk's names" with Device = new_disk(20) {
+test "a rotted unused slot hides none of its chunk's names" with Device = medium.new_disk(20) {
   change_an_order()
   flip(3, 15)
   Device.crash(0)
@@ -128,7 +120,7 @@ test "a rotted unused slot hides none of its chunk's names" with Device = new_di
   volume.create("/orders/new")
 }
 
-test "a rotted name is reported, and isn't dropped" with Device = new_disk(20) {
+test "a rotted name is reported, and isn't dropped" with Device = medium.new_disk(20) {
   change_an_order()
   flip(3, 2)
   Device.crash(0)
@@ -158,7 +150,7 @@ fn fill_log(edit volume: Volume) -> Int {
 
 // /big goes on in slot 0 of chunk 1.
 fn big_and_log() -> Volume {
-  var volume = Volume.format(shape)
+  var volume = Volume.format(medium.shape())
   for path in ["/big", "/log"] { volume.create(path) }
   volume.append("/big", blocks_of("B", 150))
   volume.append("/log", "a")
@@ -191,7 +183,7 @@ test "a rotted record that an unfinished sync had freed is kept for the chunk th
   volume.resize("/big", 0)
   Device.cut_power_after(7)  // It has flagged chunk 0, and written three records and two maps.
   expect volume.sync() fails :device_failed
-  Device.crash_keeping(number => number != block_of(1, 0))
+  Device.crash_keeping(number => number != medium.block(1, 0))
   flip(1, 0)
 
   volume = Volume.mount()
@@ -204,7 +196,7 @@ test "a rotted slot counts as in use if the map is bad too" {
   var volume = big_and_log()
   volume.append("/log", "b")
   flip(1, 0)
-  Device.write(block_of(1, shape.mapped_blocks()), [each(u8(0), 0xee); block_size])
+  Device.write(medium.map_block(1), [each(u8(0), 0xee); block_size])
 
   volume = Volume.mount()
   expect fill_log(edit volume) == 200
@@ -221,8 +213,8 @@ test "a rotted unused slot costs no blocks" {
 }
 
 test "a rotted slot in a chunk that was never synced sends new files elsewhere"
-    with Device = new_disk(3) {
-  var volume = Volume.format(shape)
+    with Device = medium.new_disk(3) {
+  var volume = Volume.format(medium.shape())
   volume.create("/log")
   volume.sync()
   volume.append("/log", blocks_of("L", 101))
@@ -238,7 +230,7 @@ test "a rotted slot in a chunk that was never synced sends new files elsewhere"
 }
 
 test "damaged chunks are reported in order and once each, and only where recovery looks" {
-  var volume = Volume.format(shape)
+  var volume = Volume.format(medium.shape())
   volume.create("/big")
   volume.append("/big", blocks_of("B", 350))
   volume.sync()

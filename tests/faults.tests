@@ -1,11 +1,10 @@
 // A device that fails one call, and then works again without losing power.
 
-import chunkfs { Shape, Volume }
+import chunkfs { Volume }
 import random { Rng }
 import chunkfs/device { Device, DeviceFailure, SimulatedDisk }
-import ./model { Call, Model, Picture, apply, picture_of }
-
-const shape = Shape { records: 8, data_blocks: 6 }
+import ./kit/format { small }
+import ./model { Model, Picture, apply, picture_of }
 
 // The call with the number `failing` fails. If that's a write, it may land all the same.
 type FlakyDisk { disk: SimulatedDisk, failing: Int, write_lands: Bool = false, calls: Int = 0 }
@@ -16,7 +15,7 @@ fn FlakyDisk.count_call(edit self) {
 }
 
 FlakyDisk is Device {
-  fn block_count(self) -> Size { shape.disk_blocks(6) }
+  fn block_count(self) -> Size { small.block(6, 0) }
 
   fn read(edit self, first: Size, edit into: [u8]) {
     into.fill(0xee)
@@ -40,9 +39,9 @@ FlakyDisk is Device {
 
 // Returns a synced disk, and the model of what's on it.
 fn used_disk(edit rng: Rng) -> (SimulatedDisk, Model) {
-  var disk = SimulatedDisk(shape.disk_blocks(6)), plain = Model()
+  var disk = small.new_disk(6), plain = Model()
   with Device = edit disk {
-    var volume = Volume.format(shape)
+    var volume = Volume.format(small.shape())
     for _ in 0..40 {
       call = plain.random_call(edit rng, 2000)
       apply(edit volume, call) catch _ { continue }
@@ -122,8 +121,8 @@ test "a lookup that a failed read cut short can be made again" (seed: Int) {
 }
 
 test "a format fails if its device does" {
-  with Device = FlakyDisk { disk: SimulatedDisk(shape.disk_blocks(6)), failing: each(1..=14) } {
-    expect Volume.format(shape) fails :device_failed
+  with Device = FlakyDisk { disk: small.new_disk(6), failing: each(1..=14) } {
+    expect Volume.format(small.shape()) fails :device_failed
   }
 }
 
@@ -133,7 +132,7 @@ test "a failure in a repair is never taken for damage, and stops the volume" {
   for failing in 1..Size.largest() {
     var flaky = FlakyDisk { disk, failing, write_lands: rng.chance(0.5) }
     var volume = with Device = edit flaky.disk {
-      Device.write(2, [u8(0xee); 512])  // This is the root directory's slot.
+      Device.write(small.block(0, 0), [u8(0xee); 512])  // This is the root directory's slot.
       Volume.mount()
     }
 

@@ -3,13 +3,13 @@
 import chunkfs { ChunkCount, Shape, Volume }
 import random { Rng }
 import chunkfs/device { Device, SimulatedDisk }
+import ./kit/format { medium }
 import ./model { Call, apply }
-import ./repair_kit { new_disk, shape }
 
 // Returns how many files fit, and how many blocks their creates read.
 fn fill_with_orders(chunks: ChunkCount) -> (Int, Int) {
-  var disk = new_disk(chunks), files = 0
-  var volume = with Device = edit disk { Volume.format(shape) }
+  var disk = medium.new_disk(chunks), files = 0
+  var volume = with Device = edit disk { Volume.format(medium.shape()) }
   with Device = edit disk { volume.make_directory("/orders") }
   start = disk.blocks_read
   loop {
@@ -45,13 +45,13 @@ fn calls_for_file(number: Int, directories: Size, habit: Habit, edit rng: Rng) -
 
 test "however a volume is filled, the calls that succeed read a few blocks for each record" {
   set_time_limit(300s)
-  small = Shape { records: each(4, 7), data_blocks: 3 }
+  shape = Shape { records: each(4, 7), data_blocks: 3 }
   (directories, habit) = (each(1, 2, 300), each(Habit.all))
 
   // That's more free maps than the volume keeps in memory.
   chunks = 2000
-  var rng = random.new(1), disk = SimulatedDisk(small.disk_blocks(chunks)), read = 0
-  var volume = with Device = edit disk { Volume.format(small) }
+  var rng = random.new(1), disk = SimulatedDisk(shape.disk_blocks(chunks)), read = 0
+  var volume = with Device = edit disk { Volume.format(shape) }
   with Device = edit disk {
     for number in 0..directories { volume.make_directory("/{number}") }
   }
@@ -73,5 +73,5 @@ test "however a volume is filled, the calls that succeed read a few blocks for e
     }
   }
 
-  expect read <= 8 * chunks * small.records
+  expect read <= 8 * chunks * shape.records
 }

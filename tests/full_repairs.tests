@@ -2,18 +2,17 @@
 
 import chunkfs { Repair, Volume }
 import chunkfs/device { Device }
+import ./kit/format { medium, whole_disk }
 import ./model { picture_of }
-import ./repair_kit {
-  blocks_of, checked_repair, flip, new_disk, shape, use_every_record, whole_disk,
-}
+import ./repair_kit { blocks_of, checked_repair, flip, use_every_record }
 
-with Device = new_disk(20)
+with Device = medium.new_disk(20)
 
 const orders = List.filled_by(149, number => "{number}").sorted()
 
 // Slot 2 has the name /orders in chunk 0, and the name /orders/20 in chunk 3.
 fn full_volume() -> Volume {
-  var volume = Volume.format(shape)
+  var volume = Volume.format(medium.shape())
   volume.make_directory("/orders")
   for number in 0..orders.size { volume.create("/orders/{number}") }
   expect volume.check_all().free_records == 0
@@ -71,7 +70,7 @@ test "a directory that lost its name can hold a file that lost its own" {
   expect checked_repair(edit volume).found == ["/0.1", "/0.1/3.0"]
 }
 
-test "a + is added to a name that the directory already has" with Device = new_disk(1) {
+test "a + is added to a name that the directory already has" with Device = medium.new_disk(1) {
   use_every_record()
   var volume = Volume.mount()
   volume.rename("/6", "/0.3")
@@ -82,8 +81,8 @@ test "a + is added to a name that the directory already has" with Device = new_d
 }
 
 test "with no record for an entry, a repair is refused and changes nothing"
-    with Device = new_disk(2) {
-  var volume = Volume.format(shape)
+    with Device = medium.new_disk(2) {
+  var volume = Volume.format(medium.shape())
   volume.create("/big")
   volume.append("/big", blocks_of("A", 101))
   for number in 0..27 { volume.link("/big", "/{number}") }
@@ -99,8 +98,8 @@ test "with no record for an entry, a repair is refused and changes nothing"
 }
 
 test "the one record that the root can use goes to a directory that brings more room"
-    with Device = new_disk(2) {
-  var volume = Volume.format(shape)
+    with Device = medium.new_disk(2) {
+  var volume = Volume.format(medium.shape())
   volume.create("/f")
   volume.make_directory("/d")
   volume.create("/other")

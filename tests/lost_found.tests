@@ -2,14 +2,15 @@
 
 import chunkfs { Cut, Repair, Volume }
 import chunkfs/device { Device }
+import ./kit/format { medium }
 import ./repair_kit {
-  blocks_of, checked_repair, expect_orders, flip, keep_one_sled, map_place, new_disk, open_shop,
-  shape, use_every_record, whole_disk, wipe,
+  blocks_of, checked_repair, expect_orders, flip, keep_one_sled, open_shop, use_every_record, wipe,
 }
 
-with Device = new_disk(4)
+with Device = medium.new_disk(4)
 
-test "a file that lost its only name is found, and can be put back" with Device = new_disk(20) {
+test "a file that lost its only name is found, and can be put back"
+    with Device = medium.new_disk(20) {
   _ = open_shop()
   flip(3, 2)
 
@@ -21,9 +22,9 @@ test "a file that lost its only name is found, and can be put back" with Device 
   expect_orders(edit volume, "/orders", _ => true)
 }
 
-test "a chunk that was never used costs a repair one block" with Device = new_disk(100_000) {
+test "a chunk that was never used costs a repair one block" with Device = medium.new_disk(100_000) {
   _ = open_shop()
-  flip(3, 2)
+  flip(3, 24 + 2)  // This disk has 24 more blocks of flags.
 
   var volume = Volume.mount()
   before = Device.blocks_read
@@ -32,7 +33,7 @@ test "a chunk that was never used costs a repair one block" with Device = new_di
 }
 
 test "the names of a lost part that no directory points to stay together"
-    with Device = new_disk(20) {
+    with Device = medium.new_disk(20) {
   _ = open_shop()
   for chunk in 2..=4 { flip(chunk, 1) }
 
@@ -44,7 +45,7 @@ test "the names of a lost part that no directory points to stay together"
 }
 
 test "a file is cut at its first lost byte, and the later ones are found" {
-  var volume = Volume.format(shape)
+  var volume = Volume.format(medium.shape())
   volume.create("/big")
   volume.append("/big", blocks_of("A", 100) + blocks_of("B", 100) + blocks_of("C", 50))
   volume.link("/big", "/also")
@@ -88,7 +89,8 @@ test "a + is added to a name until it will do" {
   expect checked_repair(edit volume).found == [path] and volume.read(path) == "one sled".bytes
 }
 
-test "a repair is refused if no name that's short enough will do" with Device = new_disk(40) {
+test "a repair is refused if no name that's short enough will do"
+    with Device = medium.new_disk(40) {
   var volume = keep_one_sled()
   names = List.filled_by(chunkfs.max_name_size - 9, count => "/lost+found" + "+".repeat(count))
   for path in names { volume.create(path) }
@@ -102,7 +104,8 @@ test "a repair is refused if no name that's short enough will do" with Device = 
   expect checked_repair(edit volume).found == ["{longest}/0.3"]
 }
 
-test "three records are enough for one entry, and no block is needed" with Device = new_disk(1) {
+test "three records are enough for one entry, and no block is needed"
+    with Device = medium.new_disk(1) {
   use_every_record()
   var volume = Volume.mount()
   volume.remove("/6")
@@ -114,7 +117,8 @@ test "three records are enough for one entry, and no block is needed" with Devic
   expect volume.check_all().free_records == 0 and volume.check_all().free_blocks == 0
 }
 
-test "a chunk's one free record is used for the name of /lost+found" with Device = new_disk(2) {
+test "a chunk's one free record is used for the name of /lost+found"
+    with Device = medium.new_disk(2) {
   var volume = keep_one_sled()
   for number in 0..26 { volume.link("/keep/a", "/{number}") }
   for path in ["/0", "/25"] { volume.remove(path) }  // That's one in each chunk.
@@ -140,7 +144,7 @@ test "new names don't overwrite a chunk that only looks unused" {
   volume.write("/keep/a", 51_200, "the rest")
   volume.sync()
   for slot in [2, 3] { flip(0, slot) }
-  wipe(1, map_place)
+  wipe(1, medium.map_place())
 
   report = checked_repair(edit volume)
   expect report.damaged_chunks == [0, 1] and report.found == ["/lost+found/0.1", "/lost+found/1.0"]

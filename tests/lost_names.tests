@@ -1,19 +1,20 @@
 // Repairs of files that have lost nothing but names.
 
-import chunkfs { Cut, Repair, Shape, Volume }
-import crc
+import chunkfs { Cut, Repair, Volume }
 import random { Rng }
 import chunkfs/device { Device, SimulatedDisk }
 import ./damaged_crashes { spoil }
+import ./kit/format {
+  Address, head_at, medium, name_tag, neighbors_in, pointer_in, read_block, root_block, seal, small,
+  small_chunks, summary_at, tag_at, text_at, text_in,
+}
 import ./model { picture_of }
-import ./repair_kit { checked_repair, flip, new_disk, shape, wipe }
-import ./repair_model { Place, pointer }
-import ./watched_disk { chunk_count, data_blocks, read_block, records, slot_block }
+import ./repair_kit { checked_repair, flip, wipe }
 
 // The file's names are /f, /d/a, /b and /d/c, in that order. Those in /d are in chunk 1, and the
 // others are in chunk 0 with its head. /b is then dropped, and /x takes its slot.
 fn lose_two_names(has_near_name: Bool) -> Volume {
-  var volume = Volume.format(shape)
+  var volume = Volume.format(medium.shape())
   volume.create("/f")
   volume.append("/f", "one sled")
   for number in 0..=4 { volume.create("/{number}") }
@@ -35,7 +36,8 @@ fn lose_two_names(has_near_name: Bool) -> Volume {
   Volume.mount()
 }
 
-test "a file keeps its bytes when two of its other names are lost" with Device = new_disk(20) {
+test "a file keeps its bytes when two of its other names are lost"
+    with Device = medium.new_disk(20) {
   var volume = lose_two_names(has_near_name: true)
   expect volume.read("/f") == "one sled".bytes
 
@@ -46,7 +48,7 @@ test "a file keeps its bytes when two of its other names are lost" with Device =
 }
 
 test "a far name that looks like one from before a wipe becomes an empty file"
-    with Device = new_disk(20) {
+    with Device = medium.new_disk(20) {
   var volume = lose_two_names(has_near_name: false)
   report = checked_repair(edit volume)
   expect report.cut == [Cut { path: "/d/a", size: 0 }] and report.found == ["/lost+found/0.1"]
@@ -57,19 +59,19 @@ test "a far name that looks like one from before a wipe becomes an empty file"
 const letters = ["a", "b", "c"]
 const directories = ["", "/0", "/1"]
 
-type Name { text: Text, head: Place, neighbors: List<Place> }
+type Name { text: Text, head: Address, neighbors: List<Address> }
 
 // Reads the files' names by hand.
-fn names_on(edit disk: SimulatedDisk) -> Map<Place, Name> {
-  var names = Map<Place, Name>()
-  for chunk in 0..chunk_count {
-    for slot in 0..records {
-      block = read_block(edit disk, slot_block(chunk, slot))
-      if block[8] != 1 or not block[30].is_letter() { continue }
+fn names_on(edit disk: SimulatedDisk) -> Map<Address, Name> {
+  var names = Map<Address, Name>()
+  for chunk in 0..small_chunks {
+    for slot in 0..small.records {
+      block = read_block(edit disk, small.block(chunk, slot))
+      if block[tag_at] != name_tag or not block[text_at].is_letter() { continue }
       names[(chunk, slot)] = Name {
-        text: block[30..][..block[29]].utf8_lossy(),
-        head: pointer(block, 9) else panic("a sound record has a head"),
-        neighbors: [15, 21].filter_map(at => pointer(block, Size(at))),
+        text: text_in(block),
+        head: pointer_in(block, head_at) else panic("a sound record has a head"),
+        neighbors: neighbors_in(block),
       }
     }
   }
@@ -100,12 +102,12 @@ fn churn(edit paths: List<Text>, edit rng: Rng, calls: Size) {
 
 // Leaves a chunk dirty, as a crash would just after a write in it.
 fn flag(edit disk: SimulatedDisk, chunk: Int) {
-  var root = read_block(edit disk, 0), flags = List.filled(512, u8(0))
-  root[32] = 1
+  var root = read_block(edit disk, root_block), flags = List.filled(512, u8(0))
+  root[summary_at] = 1
   flags.store_le64(0, u64(1) << chunk)
   for number, block in [root, flags] {
     var sealed = copy block
-    sealed.store_le32(504, crc.crc32c(0, block[..504]))
+    seal(edit sealed)
     with Device = edit disk { Device.write(number, sealed) }
   }
 }
@@ -116,12 +118,12 @@ fn drop_a_name(edit disk: SimulatedDisk, edit rng: Rng) {
   near = alone.filter((at, name) => at.0 == name.head.0)
   (chunk, slot) = rng.choice(near.keys()) else rng.choice(alone.keys()) else return
   flag(edit disk, chunk)
-  spoil(edit disk, slot_block(chunk, slot), is_wiped: true)
+  spoil(edit disk, small.block(chunk, slot), is_wiped: true)
   with Device = edit disk { _ = Volume.mount() }
 }
 
 // Returns the names that are in their file's own chunk or in `read`, or are joined to such a one.
-fn names_to_keep(names: Map<Place, Name>, read: [Text]) -> List<Text> {
+fn names_to_keep(names: Map<Address, Name>, read: [Text]) -> List<Text> {
   var kept = names.filter((at, name) => at.0 == name.head.0 or read.has(name.text)).keys(), done = 0
   while kept.get(done) is some(at) {
     for other in names[at].neighbors {
@@ -138,10 +140,10 @@ fn last_name(path: Str) -> Text { path.cut_last('/').1 else "" }
 
 test "however many names are lost, a file keeps its bytes where they could be read" (seed: Int) {
   set_time_limit(300s)
-  var rng = random.new(seed), used = watched_disk.new_disk()
+  var rng = random.new(seed), used = small.new_disk(small_chunks)
   var paths = letters.map(letter => "/{letter}")
   with Device = edit used {
-    var volume = Volume.format(Shape { records, data_blocks })
+    var volume = Volume.format(small.shape())
     for path in paths {
       volume.create(path)
       volume.append(path, path[1..])
@@ -162,7 +164,7 @@ test "however many names are lost, a file keeps its bytes where they could be re
     for _ in 0..rng.below(6) {
       (chunk, slot) = rng.choice(names.keys()) else break
       names.swap_remove((chunk, slot))
-      spoil(edit disk, slot_block(chunk, slot), is_wiped: rng.chance(0.3))
+      spoil(edit disk, small.block(chunk, slot), is_wiped: rng.chance(0.3))
     }
 
     with Device = edit disk {

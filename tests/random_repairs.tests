@@ -1,26 +1,21 @@
 // Repairs of random damage to random volumes.
 
-import chunkfs { Cut, Repair, Shape, Volume }
+import chunkfs { Cut, Repair, Volume }
 import random { Rng }
 import chunkfs/device { Device, SimulatedDisk }
 import ./damage { forge_at_random }
 import ./damaged_crashes { random_story, spoil }
+import ./kit/format { read_block, small, small_chunks }
 import ./model { Model, Picture, apply, picture_of }
 import ./repair_kit { checked_repair }
 import ./repair_model { Wreck }
-import ./watched_disk {
-  chunk_blocks, chunk_count, data_blocks, new_disk, read_block, records, slot_block,
-}
 import ./wiped { fill_with_strangers }
-
-const shape = Shape { records, data_blocks }
-const map_place = chunk_blocks - 1
 
 // Returns a synced disk whose files have many names and parts, and its model.
 pub fn tangled_disk(edit rng: Rng) -> (SimulatedDisk, Model) {
-  var disk = new_disk(), plain = Model()
+  var disk = small.new_disk(small_chunks), plain = Model()
   with Device = edit disk {
-    var volume = Volume.format(shape)
+    var volume = Volume.format(small.shape())
     for _ in 0..20 + rng.below(100) {
       var call = plain.random_call(edit rng, 7000)
       if call is :rename(from, to) and rng.chance(0.6) { call = :link(from, to) }
@@ -38,16 +33,16 @@ pub fn tangled_disk(edit rng: Rng) -> (SimulatedDisk, Model) {
 pub fn spoil_at_random(edit disk: SimulatedDisk, edit rng: Rng) -> Map<(Int, Int), Bool> {
   var spoiled = Map<(Int, Int), Bool>()
   for _ in 0..1 + rng.below(1 << rng.below(6)) {
-    place = if rng.chance(0.1) { map_place } else { rng.below(records) }
-    spoiled[(rng.below(1 + rng.below(chunk_count)), place)] = rng.chance(0.4)
+    place = if rng.chance(0.1) { small.map_place() } else { rng.below(small.records) }
+    spoiled[(rng.below(1 + rng.below(small_chunks)), place)] = rng.chance(0.4)
   }
 
   if rng.chance(0.2) {
     chunk = rng.below(5)
-    for place in 0..chunk_blocks { spoiled[(chunk, place)] = true }
+    for place in 0..small.chunk_blocks() { spoiled[(chunk, place)] = true }
   }
 
-  for (chunk, place), is_wiped in spoiled { spoil(edit disk, slot_block(chunk, place), is_wiped) }
+  for (chunk, place), is_wiped in spoiled { spoil(edit disk, small.block(chunk, place), is_wiped) }
   spoiled
 }
 
@@ -56,8 +51,8 @@ pub fn expect_no_lost_space(edit volume: Volume) {
   paths = picture_of(edit volume).keys().sorted()
   for path in reverse paths[1..] { volume.remove(path) }
   survey = volume.check_all()
-  expect survey.free_records == chunk_count * records - 1
-  expect survey.free_blocks == chunk_count * data_blocks
+  expect survey.free_records == small_chunks * small.records - 1
+  expect survey.free_blocks == small_chunks * small.data_blocks
 }
 
 // Returns what a path would be if every entry that was found were in /lost+found.
@@ -98,7 +93,7 @@ fn repair_like_the_model(wreck: Wreck, suspects: [Int]) -> Repair? {
     expect picture_of(edit volume) == expected.picture
   }
 
-  expect volume.check_all().free_blocks == chunk_count * data_blocks - expected.blocks_used
+  expect volume.check_all().free_blocks == small_chunks * small.data_blocks - expected.blocks_used
   expect_no_lost_space(edit volume)
   report
 }
@@ -114,15 +109,15 @@ test "a repair saves and reports exactly what the model does" (seed: Int) {
     wreck.lost = Set.of(spoiled.keys())
 
     // A damaged chunk is only named if it looks unused.
-    all = List.filled_by(chunk_count, chunk => chunk)
+    all = List.filled_by(small_chunks, chunk => chunk)
     hidden = spoiled.map((at, _) => at.0).filter(chunk => {
-      read_block(edit disk, slot_block(chunk, map_place)).all(byte => byte == 0)
+      read_block(edit disk, small.map_block(chunk)).all(byte => byte == 0)
     })
 
     report = (with Device = edit disk { repair_like_the_model(wreck, hidden) }) else continue
     expect report.damaged_chunks == all.filter(chunk => {
       spoiled.any((at, is_wiped) => at.0 == chunk and not is_wiped)
-        or wreck.shows_wipe(chunk, spoiled.get((chunk, map_place)) == true)
+        or wreck.shows_wipe(chunk, spoiled.get((chunk, small.map_place())) == true)
     })
   }
 }
@@ -166,9 +161,9 @@ test "a volume that's nearly out of records is repaired if it has enough" (seed:
 
 // Fills a volume with a tree of many directories, and then frees a few of its records.
 fn crowded_disk(edit rng: Rng) -> SimulatedDisk {
-  var disk = new_disk()
+  var disk = small.new_disk(small_chunks)
   with Device = edit disk {
-    var volume = Volume.format(shape), directories: List<Text> = [""], files = List<Text>()
+    var volume = Volume.format(small.shape()), directories: List<Text> = [""], files = List<Text>()
     for number in 0..120 {
       path =
         "{directories[directories.size - 1 - rng.below(1 + rng.below(directories.size))]}/{number}"
@@ -208,8 +203,10 @@ test "a repair is only refused if there's no way to fit its names" (seed: Int) {
 
 // Copies a slot from another place, or from the same place on another volume.
 fn misplace(edit disk: SimulatedDisk, edit other: SimulatedDisk, edit rng: Rng) {
-  (from, to) =
-    (slot_block(rng.below(3), rng.below(records)), slot_block(rng.below(3), rng.below(records)))
+  (from, to) = (
+    small.block(rng.below(3), rng.below(small.records)),
+    small.block(rng.below(3), rng.below(small.records)),
+  )
   block = if rng.chance(0.5) { read_block(edit disk, from) } else { read_block(edit other, to) }
   with Device = edit disk { Device.write(to, block) }
 }
@@ -253,9 +250,9 @@ test "using a wiped chunk again costs neither the old files nor the new ones a b
   (sound, plain) = tangled_disk(edit rng)
   var wreck = Wreck(sound)
   for chunk in 1..8 {
-    wreck.lost = Set.of(List.filled_by(records, slot => (chunk, slot)))
+    wreck.lost = Set.of(List.filled_by(small.records, slot => (chunk, slot)))
     with Device = copy sound {
-      Device.write(slot_block(chunk, 0), List.filled(chunk_blocks * 512, u8(0)))
+      Device.write(small.block(chunk, 0), List.filled(small.chunk_blocks() * 512, u8(0)))
       strangers = add_strangers(plain)
       var volume = Volume.mount()
       report = checked_repair(edit volume) catch :no_space { continue }

@@ -1,23 +1,22 @@
 // Random calls with many shreds, and a crash at every write. Just before its shred, a file is
 // filled with a byte of its own, which shows wherever a block of it is left.
 
-import chunkfs { Shape, Volume }
+import chunkfs { Volume }
 import random { Rng }
 import chunkfs/device { Device, SimulatedDisk }
+import ./kit/format { commits, read_block, small, small_chunks }
 import ./model { Call, Model, apply, picture_of }
-import ./watched_disk {
-  WatchedDisk, chunk_count, commits, data_blocks, new_disk, read_block, records, slot_block,
-}
+import ./watched_disk { WatchedDisk }
 
 // No other call writes a byte this large.
 const first_secret = 128
 
 fn secrets_on(edit disk: SimulatedDisk) -> Set<u8> {
   var found = Set<u8>()
-  for chunk in 0..chunk_count {
-    for place in records..records + data_blocks {
+  for chunk in 0..small_chunks {
+    for place in small.records..small.records + small.data_blocks {
       found.extend(
-        read_block(edit disk, slot_block(chunk, place)).filter(byte => byte >= first_secret)
+        read_block(edit disk, small.block(chunk, place)).filter(byte => byte >= first_secret)
       )
     }
   }
@@ -67,8 +66,8 @@ test "once a shred is committed, none of the file is left, and every other file 
   seed: Int,
 ) {
   set_time_limit(300s)
-  var rng = random.new(seed), watched = WatchedDisk { disk: new_disk() }
-  volume = with Device = edit watched.disk { Volume.format(Shape { records, data_blocks }) }
+  var rng = random.new(seed), watched = WatchedDisk { disk: small.new_disk(small_chunks) }
+  volume = with Device = edit watched.disk { Volume.format(small.shape()) }
   var trial = Trial { watched, volume }
   trial.volume.sync_after_chunks = 2 + rng.below(12)
   for step in 0..100 {

@@ -2,12 +2,12 @@
 
 import chunkfs { Cut, Repair, Volume }
 import chunkfs/device { Device }
+import ./kit/format { medium }
 import ./repair_kit {
-  checked_repair, expect_orders, flip, map_place, new_disk, open_shop, use_every_record, wipe,
-  wipe_chunk,
+  checked_repair, expect_orders, flip, open_shop, use_every_record, wipe, wipe_chunk,
 }
 
-with Device = new_disk(20)
+with Device = medium.new_disk(20)
 
 test "a repair of a sound volume only syncs" {
   var volume = open_shop()
@@ -31,8 +31,8 @@ test "naming a chunk that the volume doesn't have is refused" {
 test "bad unused slots and bad maps are cleared" {
   _ = open_shop()
   flip(2, 15)
-  flip(3, map_place)
-  for chunk in [0, 4, 5] { wipe(chunk, map_place) }
+  flip(3, medium.map_place())
+  for chunk in [0, 4, 5] { wipe(chunk, medium.map_place()) }
 
   var volume = Volume.mount()
   expect checked_repair(edit volume) == Repair { damaged_chunks: [0, 2, 3, 4, 5] }
@@ -109,7 +109,8 @@ test "a volume that was damaged while it was mounted forgets what it had read" {
   expect volume.check_all().free_blocks == 0
 }
 
-test "a file that lost one name keeps its other, even on a full volume" with Device = new_disk(1) {
+test "a file that lost one name keeps its other, even on a full volume"
+    with Device = medium.new_disk(1) {
   use_every_record()
   flip(0, 15)
 

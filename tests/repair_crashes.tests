@@ -1,15 +1,16 @@
 // A repair that's cut short by a power failure.
 
 import chunkfs { Problem, Repair, Volume }
-import random { Rng }
-import chunkfs/device { Device, SimulatedDisk }
+import random
+import chunkfs/device { Device }
 import ./damage { forge_at_random }
-import ./model { Picture, picture_of }
+import ./kit/format { commits, medium, read_blocks, small }
+import ./model { picture_of }
 import ./random_repairs { spoil_at_random, tangled_disk }
-import ./repair_kit { block_of, checked_repair, flip, keep_one_sled, map_place, read_blocks, wipe }
-import ./watched_disk { WatchedDisk, chunk_blocks, chunk_count, commits, front_blocks, records }
+import ./repair_kit { checked_repair, flip, keep_one_sled, wipe }
+import ./watched_disk { WatchedDisk }
 
-test "a repair that loses power is all there or not at all" with Device = repair_kit.new_disk(4) {
+test "a repair that loses power is all there or not at all" with Device = medium.new_disk(4) {
   var volume = keep_one_sled()
   volume.append("/keep/a", ", two")
   flip(0, 4)
@@ -30,12 +31,12 @@ test "a repair that loses power is all there or not at all" with Device = repair
 }
 
 test "a repair that loses power doesn't hide that a slot was wiped"
-    with Device = repair_kit.new_disk(4) {
-  _ = Volume.format(repair_kit.shape)
-  first_map = read_blocks(block_of(0, map_place), 1)
+    with Device = medium.new_disk(4) {
+  _ = Volume.format(medium.shape())
+  first_map = read_blocks(medium.map_block(0), 1)
   var volume = keep_one_sled()
   wipe(0, 3)
-  Device.write(block_of(0, map_place), first_map)
+  Device.write(medium.map_block(0), first_map)
 
   // It has flagged the chunk, and put an empty file in the wiped slot.
   Device.cut_power_after(5)
@@ -73,9 +74,7 @@ test "a crash leaves all of a repair or none, and another leaves the same files"
   var volume = with Device = edit watched.disk { Volume.mount() }
   _ = with Device = edit watched { volume.repair(suspects) } catch :no_space { return }
 
-  expect watched.blocks_read.all(
-    block => not records <= (block - front_blocks) % chunk_blocks < chunk_blocks - 1
-  )
+  expect not watched.blocks_read.any(block => small.is_data(block))
   repaired = with Device = edit watched.disk { picture_of(edit volume) }
 
   // The first two writes only flag chunks, so that's a crash with nothing repaired.

@@ -1,39 +1,22 @@
 // What the tests of a repair share: a shop's volume, ways to damage it, and a checked repair.
 
-import chunkfs { ChunkCount, Repair, Shape, Volume }
-import chunkfs/device { Device, SimulatedDisk, block_size }
-
-pub const shape = Shape { records: 16, data_blocks: 100 }
-pub const map_place = shape.mapped_blocks()
-
-pub fn new_disk(chunks: ChunkCount) -> SimulatedDisk { SimulatedDisk(shape.disk_blocks(chunks)) }
-
-// The root block and the flags take less than a chunk, and the chunks fill the rest of the disk.
-pub fn block_of(chunk: Size, place: Size) -> Size {
-  Device.block_count() % shape.chunk_blocks() + chunk * shape.chunk_blocks() + place
-}
-
-pub fn read_blocks(first: Size, count: Size) -> List<u8> {
-  var blocks = List.filled(count * block_size, u8(0))
-  Device.read(first, edit blocks)
-  blocks
-}
-
-pub fn whole_disk() -> List<u8> { read_blocks(0, Device.block_count()) }
+import chunkfs { Repair, Volume }
+import chunkfs/device { Device, block_size }
+import ./kit/format { medium, read_blocks }
 
 pub fn flip(chunk: Size, place: Size) {
-  var block = read_blocks(block_of(chunk, place), 1)
+  var block = read_blocks(medium.block(chunk, place), 1)
   block[100] ^= 1
-  Device.write(block_of(chunk, place), block)
+  Device.write(medium.block(chunk, place), block)
   Device.flush()
 }
 
 pub fn wipe(chunk: Size, place: Size, count: Size = 1) {
-  Device.write(block_of(chunk, place), List.filled(count * block_size, u8(0)))
+  Device.write(medium.block(chunk, place), List.filled(count * block_size, u8(0)))
   Device.flush()
 }
 
-pub fn wipe_chunk(chunk: Size) { wipe(chunk, 0, shape.chunk_blocks()) }
+pub fn wipe_chunk(chunk: Size) { wipe(chunk, 0, medium.chunk_blocks()) }
 
 pub fn blocks_of(letter: Str, count: Size) -> List<u8> {
   letter.repeat(count * block_size).into_bytes()
@@ -41,7 +24,7 @@ pub fn blocks_of(letter: Str, count: Size) -> List<u8> {
 
 // Orders 18 to 24 are in chunk 3, where slots 0 to 2 have order 18, a part of /orders and "18".
 pub fn open_shop() -> Volume {
-  var volume = Volume.format(shape)
+  var volume = Volume.format(medium.shape())
   for path in ["/orders", "/logs"] { volume.make_directory(path) }
   volume.create("/logs/day")
   for number in 0..40 {
@@ -55,7 +38,7 @@ pub fn open_shop() -> Volume {
 
 // On one chunk, the names "0" to "6" are then in slots 2, 4 and so on, and "x" is in 15.
 pub fn use_every_record() {
-  var volume = Volume.format(shape)
+  var volume = Volume.format(medium.shape())
   for number in 0..=6 { volume.create("/{number}") }
   volume.link("/0", "/x")
   expect volume.check_all().free_records == 0
@@ -63,7 +46,7 @@ pub fn use_every_record() {
 
 // Slots 1 to 4 of chunk 0 then have /keep, its name, /keep/a and its name.
 pub fn keep_one_sled() -> Volume {
-  var volume = Volume.format(shape)
+  var volume = Volume.format(medium.shape())
   volume.make_directory("/keep")
   volume.create("/keep/a")
   volume.append("/keep/a", "one sled")

@@ -6,10 +6,10 @@ import crc
 import random { Rng }
 import chunkfs/device { Device, SimulatedDisk }
 import ./damage { forge_at_random }
+import ./kit/format { first_flags_block, small, small_chunks }
 import ./model { Call, Model, apply }
 import ./plain/disk as plain_disk
 import ./plain/volume as plain_volume
-import ./watched_disk
 
 // A write has its first block, its size and a checksum.
 type Step = write(Size, Size, u32) | flush
@@ -254,9 +254,9 @@ test "a volume that stays nearly full has the same answers and writes" (seed: In
 
 test "a forged volume reads the same" (seed: Int) {
   set_time_limit(120s)
-  shape = Shape { records: watched_disk.records, data_blocks: watched_disk.data_blocks }
+  shape = small.shape()
   var rng = random.new(seed), guide = Model()
-  var pair = Pair(shape, shape.disk_blocks(watched_disk.chunk_count))
+  var pair = Pair(shape, shape.disk_blocks(small_chunks))
   for _ in 0..60 {
     call = guide.random_call(edit rng, 3000)
     if pair.call(call) { guide.apply(call) }
@@ -276,21 +276,17 @@ test "a forged volume reads the same" (seed: Int) {
 fn damage_at_random(edit rng: Rng) {
   if rng.chance(0.4) { return forge_at_random(edit rng) }
 
-  place = if rng.chance(0.2) {
-    watched_disk.chunk_blocks - 1
-  } else {
-    rng.below(watched_disk.records)
-  }
+  place = if rng.chance(0.2) { small.map_place() } else { rng.below(small.records) }
 
   block = if rng.chance(0.5) { rng.bytes(512) } else { List.filled(512, u8(0)) }
-  Device.write(watched_disk.slot_block(rng.below(5), place), block)
+  Device.write(small.block(rng.below(5), place), block)
 }
 
 test "a damaged volume is recovered with the same report and writes" (seed: Int) {
   set_time_limit(120s)
-  shape = Shape { records: watched_disk.records, data_blocks: watched_disk.data_blocks }
+  shape = small.shape()
   var rng = random.new(seed), guide = Model()
-  var pair = Pair(shape, shape.disk_blocks(watched_disk.chunk_count))
+  var pair = Pair(shape, shape.disk_blocks(small_chunks))
   before_sync = rng.below(60)
   for step in 0..before_sync + 10 {
     call = if step == before_sync { Call.sync } else { guide.random_call(edit rng, 3000) }
@@ -311,8 +307,8 @@ test "a damaged volume is recovered with the same report and writes" (seed: Int)
 
   if rng.chance(0.3) {
     flags = if rng.chance(0.5) { rng.bytes(512) } else { List.filled(512, u8(0)) }
-    with Device = edit pair.fast_disk { Device.write(1, flags) }
-    with Device = edit pair.plain_disk { Device.write(1, flags) }
+    with Device = edit pair.fast_disk { Device.write(first_flags_block, flags) }
+    with Device = edit pair.plain_disk { Device.write(first_flags_block, flags) }
   }
 
   pair.crash_and_mount(0)

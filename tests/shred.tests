@@ -1,24 +1,9 @@
 import chunkfs { Problem, Volume }
 import chunkfs/device { Device, block_size }
-import ./repair_kit {
-  block_of, blocks_of, expect_orders, keep_one_sled, new_disk, open_shop, read_blocks, shape,
-  use_every_record, whole_disk,
-}
+import ./kit/format { blocks_holding, medium, read_blocks, root_block, whole_disk }
+import ./repair_kit { blocks_of, expect_orders, keep_one_sled, open_shop, use_every_record }
 
-pub fn blocks_holding(text: Str) -> Int {
-  whole_disk().chunks(block_size).list().count(block => block.contains(text))
-}
-
-// Counts the data blocks that aren't all zeros.
-pub fn blocks_with_bytes() -> Int {
-  var count = 0
-  for chunk in 0..Device.block_count() / shape.chunk_blocks() {
-    blocks = read_blocks(block_of(chunk, shape.records), shape.data_blocks)
-    count += blocks.chunks(block_size).list().count(block => block.any(byte => byte != 0))
-  }
-
-  count
-}
+with Device = medium.new_disk(4)
 
 pub fn add_file(edit volume: Volume, path: Str, bytes: [u8]) {
   volume.create(path)
@@ -37,11 +22,7 @@ NoDataReads is Device {
   fn block_count(self) -> Size { Device.block_count() }
 
   fn read(self, first: Size, edit into: [u8]) {
-    for number in max(first, block_of(0, 0))..first + into.size / block_size {
-      place = (number - block_of(0, 0)) % shape.chunk_blocks()
-      expect not shape.records <= place < shape.mapped_blocks()
-    }
-
+    for number in first..first + into.size / block_size { expect not medium.is_data(number) }
     Device.read(first, edit into)
   }
 
@@ -52,7 +33,8 @@ NoDataReads is Device {
   fn erase(self) { panic("expected no erase") }
 }
 
-test "a shredded order is gone from the disk, and the others stay" with Device = new_disk(20) {
+test "a shredded order is gone from the disk, and the others stay"
+    with Device = medium.new_disk(20) {
   var volume = open_shop()
   volume.shred("/orders/18")
   volume.sync()
@@ -64,7 +46,7 @@ test "a shredded order is gone from the disk, and the others stay" with Device =
   expect free_space(edit volume) == (229, 1961)
 }
 
-test "every order can be shredded in a row" with Device = new_disk(20) {
+test "every order can be shredded in a row" with Device = medium.new_disk(20) {
   var volume = open_shop()
   for number in 0..40 { volume.shred("/orders/{number}") }
   volume.sync()
@@ -72,7 +54,7 @@ test "every order can be shredded in a row" with Device = new_disk(20) {
   expect free_space(edit volume) == (313, 2000)
 }
 
-test "removing, resizing and renaming over a file wipe nothing" with Device = new_disk(20) {
+test "removing, resizing and renaming over a file wipe nothing" with Device = medium.new_disk(20) {
   var volume = open_shop()
   if each(false, true) { volume.shred("/orders/19") }
   match each(0..3) {
@@ -86,8 +68,8 @@ test "removing, resizing and renaming over a file wipe nothing" with Device = ne
   _ = volume.check_all()
 }
 
-test "a file is wiped in each of its chunks, and none of it is read" with Device = new_disk(4) {
-  var volume = Volume.format(shape)
+test "a file is wiped in each of its chunks, and none of it is read" {
+  var volume = Volume.format(medium.shape())
   add_file(edit volume, "/big", blocks_of("A", 250))
   volume.sync()
   with Device = NoDataReads {} {
@@ -96,24 +78,24 @@ test "a file is wiped in each of its chunks, and none of it is read" with Device
     volume.sync()
   }
 
-  expect blocks_with_bytes() == 0 and volume.check_all().free_blocks == 400
+  expect medium.blocks_with_bytes() == 0 and volume.check_all().free_blocks == 400
 }
 
-test "the rest of a file's last block is wiped too" with Device = new_disk(4) {
-  var volume = Volume.format(shape)
+test "the rest of a file's last block is wiped too" {
+  var volume = Volume.format(medium.shape())
   add_file(edit volume, "/card", "S".repeat(1000))
   volume.sync()
   volume.resize("/card", 520)
   if each(true, false) { volume.sync() }
-  expect blocks_with_bytes() == 2
+  expect medium.blocks_with_bytes() == 2
 
   volume.shred("/card")
   volume.sync()
-  expect blocks_with_bytes() == 0
+  expect medium.blocks_with_bytes() == 0
   _ = volume.check_all()
 }
 
-test "a file with another name, a directory and a bad path are refused" with Device = new_disk(4) {
+test "a file with another name, a directory and a bad path are refused" {
   var volume = keep_one_sled()
   volume.link("/keep/a", "/b")
   volume.sync()
@@ -135,8 +117,8 @@ test "a file with another name, a directory and a bad path are refused" with Dev
   _ = volume.check_all()
 }
 
-test "a file that's given the shredded blocks keeps its bytes" with Device = new_disk(1) {
-  var volume = Volume.format(shape)
+test "a file that's given the shredded blocks keeps its bytes" with Device = medium.new_disk(1) {
+  var volume = Volume.format(medium.shape())
   add_file(edit volume, "/old", blocks_of("A", 100))
   if each(true, false) { volume.sync() }
   volume.shred("/old")
@@ -145,11 +127,11 @@ test "a file that's given the shredded blocks keeps its bytes" with Device = new
 
   volume = Volume.mount()
   expect volume.read("/new") == blocks_of("B", 60)
-  expect blocks_with_bytes() == 60 and volume.check_all().free_blocks == 40
+  expect medium.blocks_with_bytes() == 60 and volume.check_all().free_blocks == 40
 }
 
-test "files that were never synced can be shredded" with Device = new_disk(4) {
-  var volume = Volume.format(shape)
+test "files that were never synced can be shredded" {
+  var volume = Volume.format(medium.shape())
   add_file(edit volume, "/t", "card 4111")
   volume.create("/e")
   for path in ["/t", "/e"] { volume.shred(path) }
@@ -159,7 +141,7 @@ test "files that were never synced can be shredded" with Device = new_disk(4) {
   expect free_space(edit volume) == (63, 400)
 }
 
-test "a shred in a removed file's slot doesn't wipe that file" with Device = new_disk(1) {
+test "a shred in a removed file's slot doesn't wipe that file" with Device = medium.new_disk(1) {
   var volume = keep_one_sled()
   volume.remove("/keep/a")
   add_file(edit volume, "/keep/a", "card 4111")
@@ -168,7 +150,7 @@ test "a shred in a removed file's slot doesn't wipe that file" with Device = new
   expect blocks_holding("card 4111") == 0 and blocks_holding("one sled") == 1
 }
 
-test "a shred works with no free record and no free block" with Device = new_disk(1) {
+test "a shred works with no free record and no free block" with Device = medium.new_disk(1) {
   use_every_record()
   var volume = Volume.mount()
   volume.append("/1", blocks_of("A", 100))
@@ -176,7 +158,7 @@ test "a shred works with no free record and no free block" with Device = new_dis
 
   volume.shred("/1")
   volume.create("/again")
-  expect free_space(edit volume) == (0, 100) and blocks_with_bytes() == 0
+  expect free_space(edit volume) == (0, 100) and medium.blocks_with_bytes() == 0
 }
 
 // Gets rid of each order, and returns those before which the volume synced by itself.
@@ -184,15 +166,16 @@ fn orders_that_synced(get_rid: fn(edit Volume, Str) fails Problem) -> List<Int> 
   var volume = open_shop(), synced = List<Int>()
   volume.sync_after_chunks = 4
   for number in 0..40 {
-    root_block = read_blocks(0, 1)
+    before = read_blocks(root_block, 1)
     get_rid(edit volume, "/orders/{number}")
-    if read_blocks(0, 1) != root_block { synced.push(number) }
+    if read_blocks(root_block, 1) != before { synced.push(number) }
   }
 
   synced
 }
 
-test "a shred syncs only when a remove would, and those syncs wipe" with Device = new_disk(20) {
+test "a shred syncs only when a remove would, and those syncs wipe"
+    with Device = medium.new_disk(20) {
   synced = orders_that_synced((edit volume, path) => volume.remove(path))
   expect synced.size > 1
   expect orders_that_synced((edit volume, path) => volume.shred(path)) == synced

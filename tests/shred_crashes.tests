@@ -1,18 +1,19 @@
 // A crash leaves a shredded file as it was synced, or else gone and wiped.
 
 import chunkfs { Volume }
-import crc
 import random
 import chunkfs/device { Device, SimulatedDisk }
-import ./repair_kit { block_of, blocks_of, flip, keep_one_sled, new_disk, read_blocks, shape }
-import ./shred { add_file, blocks_holding, blocks_with_bytes }
+import ./kit/format {
+  blocks_holding, commits_at, medium, read_blocks, root_block, seal, shred_mark_at,
+}
+import ./repair_kit { blocks_of, flip, keep_one_sled }
+import ./shred { add_file }
 
-// This is where a slot has the mark of a shred.
-const mark_at = 503
+with Device = medium.new_disk(1)
 
 test "a crash in a shred, and in its recovery, leaves the file whole or wiped" (seed: Int) {
   set_time_limit(120s)
-  var rng = random.new(seed), synced = new_disk(2), outcomes = Set<(Bool, Bool)>()
+  var rng = random.new(seed), synced = medium.new_disk(2), outcomes = Set<(Bool, Bool)>()
   with Device = edit synced {
     var volume = keep_one_sled()
     add_file(edit volume, "/card", blocks_of("S", 120))
@@ -35,7 +36,7 @@ test "a crash in a shred, and in its recovery, leaves the file whole or wiped" (
 
     disk.crash(rng.below(1 << 30))
     if has_synced {
-      with Device = edit disk { expect blocks_with_bytes() == 1 }
+      with Device = edit disk { expect medium.blocks_with_bytes() == 1 }
     }
 
     disk.cut_power_after(rng.below(8))
@@ -46,7 +47,7 @@ test "a crash in a shred, and in its recovery, leaves the file whole or wiped" (
       Device.crash_keeping(_ => false)
       is_gone = volume.list("/") == ["keep", "next"]
       expect if is_gone {
-        blocks_with_bytes() == 1
+        medium.blocks_with_bytes() == 1
       } else {
         volume.read("/card") == blocks_of("S", 120)
       }
@@ -65,15 +66,15 @@ test "a crash in a shred, and in its recovery, leaves the file whole or wiped" (
 // Syncs a shred of /keep/a, but loses power just after the commit that removes it.
 fn cut_off_before_wipe() -> SimulatedDisk {
   for steps in 0..Size.largest() {
-    var disk = new_disk(1)
+    var disk = medium.new_disk(1)
     with Device = edit disk {
       var volume = keep_one_sled()
-      commits = read_blocks(0, 1).load_le64(24)
+      commits = read_blocks(root_block, 1).load_le64(commits_at)
       volume.shred("/keep/a")
       Device.cut_power_after(steps)
       expect volume.sync() fails :device_failed
       Device.crash_keeping(_ => true)
-      if read_blocks(0, 1).load_le64(24) == commits { continue }
+      if read_blocks(root_block, 1).load_le64(commits_at) == commits { continue }
       expect blocks_holding("one sled") == 1
     }
 
@@ -84,7 +85,7 @@ fn cut_off_before_wipe() -> SimulatedDisk {
 }
 
 test "a wipe is finished in a chunk that's damaged too" with Device = cut_off_before_wipe() {
-  flip(0, each(1, 4, 9, repair_kit.map_place))
+  flip(0, each(1, 4, 9, medium.map_place()))
   expect Volume.mount().recovery.damaged_chunks == [0]
   expect blocks_holding("one sled") == 0
 }
@@ -96,8 +97,8 @@ test "a wipe whose own slot has rotted is lost, and the damage is reported"
   expect blocks_holding("one sled") == 1
 }
 
-test "a later crash doesn't wipe the blocks again" with Device = new_disk(1) {
-  var volume = Volume.format(shape)
+test "a later crash doesn't wipe the blocks again" {
+  var volume = Volume.format(medium.shape())
   volume.create("/new")
   add_file(edit volume, "/old", blocks_of("A", 100))
   volume.sync()
@@ -114,8 +115,8 @@ test "a later crash doesn't wipe the blocks again" with Device = new_disk(1) {
   expect volume.read("/new") == blocks_of("B", 100)
 }
 
-test "a shred that a crash undid leaves no mark for a later remove" with Device = new_disk(1) {
-  var volume = Volume.format(shape)
+test "a shred that a crash undid leaves no mark for a later remove" {
+  var volume = Volume.format(medium.shape())
   add_file(edit volume, "/a", "one sled")
   add_file(edit volume, "/b", "in between")
   volume.append("/a", blocks_of("A", 1))  // With two runs, it's a long record.
@@ -124,7 +125,7 @@ test "a shred that a crash undid leaves no mark for a later remove" with Device 
   Device.cut_power_after(7)
   expect volume.sync() fails :device_failed
   Device.crash_keeping(_ => true)
-  expect read_blocks(block_of(0, 1), 1)[mark_at] == 1
+  expect read_blocks(medium.block(0, 1), 1)[shred_mark_at] == 1
 
   volume = Volume.mount()
   volume.remove("/a")
@@ -134,30 +135,30 @@ test "a shred that a crash undid leaves no mark for a later remove" with Device 
   expect blocks_holding("one sled") == 1
 }
 
-test "the last byte of a long name isn't taken for a mark" with Device = new_disk(1) {
+test "the last byte of a long name isn't taken for a mark" {
   var volume = keep_one_sled()
   path = "/" + "\u{1}".repeat(chunkfs.max_name_size)
   volume.link("/keep/a", path)
   volume.sync()
   volume.remove(path)
   volume.sync()
-  expect read_blocks(block_of(0, 5), 1)[mark_at] == 1
+  expect read_blocks(medium.block(0, 5), 1)[shred_mark_at] == 1
 
   volume.write("/keep/a", 0, "O")
   volume = Volume.mount()
   expect volume.recovery.dirty_chunks == [0] and volume.read("/keep/a") == "One sled".bytes
 }
 
-test "a forged mark doesn't get a file's bytes wiped" with Device = new_disk(1) {
+test "a forged mark doesn't get a file's bytes wiped" {
   var volume = keep_one_sled()
   volume.append("/keep/a", "!")
   volume.sync()
   volume.write("/keep/a", 0, "O")
 
-  var slot = read_blocks(block_of(0, 3), 1)
-  slot[mark_at] = 1
-  slot.store_le32(504, crc.crc32c(0, slot[..504]))
-  Device.write(block_of(0, 3), slot)
+  var slot = read_blocks(medium.block(0, 3), 1)
+  slot[shred_mark_at] = 1
+  seal(edit slot)
+  Device.write(medium.block(0, 3), slot)
   volume = Volume.mount()
   expect volume.recovery.dirty_chunks == [0] and volume.read("/keep/a") == "One sled!".bytes
 }

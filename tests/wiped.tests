@@ -1,23 +1,23 @@
 // Blocks that have been wiped to zeros, which is also what a block holds until it's first written.
 
-import chunkfs { Problem, Shape, Volume }
+import chunkfs { Problem, Volume }
 import random { Rng }
 import chunkfs/device { Device, SimulatedDisk, block_size }
+import ./kit/format { Geometry, small }
 import ./model { Model, apply, picture_of }
 
 // The map takes three blocks, and only the first has the bits of the records.
-const shape = Shape { records: 16, data_blocks: 9000 }
-const front_blocks = 2
-const map_start = front_blocks + shape.mapped_blocks()
+const large = Geometry { records: 16, data_blocks: 9000 }
+const map_start = large.map_block(0)
 
-with Device = SimulatedDisk(shape.disk_blocks(2))
+with Device = large.new_disk(2)
 
 fn wipe(first: Size, count: Size = 1) {
   Device.write(first, List.filled(count * block_size, u8(0)))
 }
 
 fn format_with_files(blocks_in_full: Size) {
-  var volume = Volume.format(shape)
+  var volume = Volume.format(large.shape())
   for path in ["/full", "/other"] { volume.create(path) }
   volume.append("/full", "f".repeat(blocks_in_full * block_size))
   volume.sync()
@@ -54,7 +54,7 @@ test "a blank block of a map is accepted if the records agree, and is checked on
     volume.sync()
   }
 
-  expect reads[0] - reads[1] == shape.records
+  expect reads[0] - reads[1] == large.records
 }
 
 test "recovery rebuilds a wiped map in a dirty chunk" {
@@ -74,7 +74,7 @@ test "a rotted unused slot doesn't spoil a map that an earlier version left with
   wipe(map_start + 1, 2)
   var volume = Volume.mount()
   volume.append("/other", "lost")
-  Device.write(front_blocks + 15, [u8(0xee); block_size])
+  Device.write(large.block(0, 15), [u8(0xee); block_size])
 
   volume = Volume.mount()
   volume.append("/other", "x")
@@ -82,14 +82,14 @@ test "a rotted unused slot doesn't spoil a map that an earlier version left with
 }
 
 test "a crash doesn't lock up the files in a wiped chunk that's used again" {
-  small = Shape { records: 8, data_blocks: 4 }
-  with Device = SimulatedDisk(small.disk_blocks(2)) {
-    var volume = Volume.format(small)
+  tiny = Geometry { records: 8, data_blocks: 4 }
+  with Device = tiny.new_disk(2) {
+    var volume = Volume.format(tiny.shape())
     for path in ["/a", "/b", "/c"] { volume.create(path) }
     volume.resize("/a", 4 * block_size)
     for path in ["/b", "/c"] { volume.append(path, "x") }  // They go on in slots 0 and 1.
     volume.sync()
-    wipe(front_blocks + small.chunk_blocks(), small.chunk_blocks())
+    wipe(tiny.block(1, 0), tiny.chunk_blocks())
 
     volume = Volume.mount()
     volume.append("/a", "y")
@@ -108,16 +108,16 @@ test "a crash doesn't lock up the files in a wiped chunk that's used again" {
 }
 
 test "a link into a wiped chunk doesn't lead to a file that's made there later" {
-  small = Shape { records: 8, data_blocks: 4 }
-  with Device = SimulatedDisk(small.disk_blocks(3)) {
-    var volume = Volume.format(small)
+  tiny = Geometry { records: 8, data_blocks: 4 }
+  with Device = tiny.new_disk(3) {
+    var volume = Volume.format(tiny.shape())
     for path in ["/p", "/q"] { volume.make_directory(path) }
     for path in ["/f", "/p/a"] { volume.create(path) }
     for number in 0..5 { volume.link("/p/a", "/p/{number}") }
     volume.link("/p/a", "/far")  // The file's chunk is full, so this name is in another.
     volume.sync()
     expect volume.chunks_of("/far") == [1]
-    wipe(front_blocks + small.chunk_blocks(), small.chunk_blocks())
+    wipe(tiny.block(1, 0), tiny.chunk_blocks())
 
     volume = Volume.mount()
     for number in 0..4 {
@@ -147,10 +147,9 @@ fn carry_on(take plain: Model, seed: Int) fails Problem {
 
 test "wiping any one record or free map is either reported or harmless" (seed: Int) {
   set_time_limit(120s)
-  small = Shape { records: 8, data_blocks: 6 }
-  var rng = random.new(seed), plain = Model(), disk = SimulatedDisk(small.disk_blocks(4))
+  var rng = random.new(seed), plain = Model(), disk = small.new_disk(4)
   with Device = edit disk {
-    var volume = Volume.format(small)
+    var volume = Volume.format(small.shape())
     for _ in 0..40 {
       call = plain.random_call(edit rng, 2000)
       apply(edit volume, call) catch _ { continue }
@@ -162,10 +161,10 @@ test "wiping any one record or free map is either reported or harmless" (seed: I
 
   for chunk in 0..4 {
     for block in 0..small.chunk_blocks() {
-      if small.records <= block < small.mapped_blocks() { continue }
+      if small.records <= block < small.map_place() { continue }
       var wiped = copy disk
       with Device = edit wiped {
-        wipe(front_blocks + chunk * small.chunk_blocks() + block)
+        wipe(small.block(chunk, block))
         carry_on(plain, seed) catch :damaged_chunk(_) {}
       }
     }
@@ -189,10 +188,10 @@ pub fn fill_with_strangers(directory: Str, most: Size = Size.largest()) fails Pr
 }
 
 // Returns a synced disk where many names aren't in their files' chunks, and the model of it.
-fn disk_with_far_names(small: Shape, edit rng: Rng) -> (SimulatedDisk, Model) {
-  var disk = SimulatedDisk(small.disk_blocks(8)), plain = Model()
+fn disk_with_far_names(tiny: Geometry, edit rng: Rng) -> (SimulatedDisk, Model) {
+  var disk = tiny.new_disk(8), plain = Model()
   with Device = edit disk {
-    var volume = Volume.format(small)
+    var volume = Volume.format(tiny.shape())
     for step in 0..60 {
       call = if step < 40 {
         plain.random_call(edit rng, 600)
@@ -226,12 +225,12 @@ fn expect_unchanged(edit volume: Volume, plain: Model, path: Str) fails Problem 
 test "a path leads where it did or reports damage, once a wiped chunk is used again" (seed: Int) {
   set_time_limit(120s)
   var rng = random.new(seed)
-  small = Shape { records: 4 + rng.below(5), data_blocks: 8 }
-  (disk, plain) = disk_with_far_names(small, edit rng)
+  tiny = Geometry { records: 4 + rng.below(5), data_blocks: 8 }
+  (disk, plain) = disk_with_far_names(tiny, edit rng)
   for chunk in 1..8 {
     var wiped = copy disk
     with Device = edit wiped {
-      wipe(front_blocks + chunk * small.chunk_blocks(), small.chunk_blocks())
+      wipe(tiny.block(chunk, 0), tiny.chunk_blocks())
       for path, node in plain.nodes {
         if node == :directory {
           fill_with_strangers(path) catch :damaged_chunk(_) | :no_space {}
