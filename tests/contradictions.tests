@@ -2,18 +2,11 @@
 
 import chunkfs { Cut, Repair, Volume }
 import chunkfs/device { Device }
-import ./kit/format { directory_at, medium, read_blocks, runs_at, seal, text_at }
-import ./repair_kit { blocks_of, checked_repair, flip, keep_one_sled, wipe_chunk }
+import ./kit/format { directory_at, medium, runs_at, text_at }
+import ./kit/harm { forge, rot, wipe_chunk }
+import ./repair_kit { blocks_of, checked_repair, keep_one_sled }
 
 with Device = medium.new_disk(4)
-
-// Changes a byte of a slot in chunk 0, and mends its checksum to hide that.
-fn forge(slot: Size, at: Size, byte: u8) {
-  var block = read_blocks(medium.block(0, slot), 1)
-  block[at] = byte
-  seal(edit block)
-  Device.write(medium.block(0, slot), block)
-}
 
 // The name "/far" is in chunk 0, its file begins at 1.0, and that goes on at 2.0. Chunk 1 is then
 // wiped, and /q/new takes slots 1.0 to 1.2.
@@ -26,7 +19,7 @@ fn wipe_and_use_again() -> Volume {
   for number in 0..13 { volume.link("/p/a", "/p/{number}") }
   volume.link("/p/a", "/far")
   volume.sync()
-  wipe_chunk(1)
+  wipe_chunk(medium, 1)
 
   volume = Volume.mount()
   volume.resize("/0", 299 * 512)  // This leaves chunk 1 as the only roomy one.
@@ -40,7 +33,7 @@ fn wipe_and_use_again() -> Volume {
 test "an old name isn't given to the file that took its head's slot" {
   var volume = wipe_and_use_again()
   loses_its_name = each(false, true)
-  if loses_its_name { flip(1, 2) }
+  if loses_its_name { rot(medium.block(1, 2)) }
 
   report = checked_repair(edit volume)
   expect report.damaged_chunks == [1] and report.cut == [Cut { path: "/far", size: 0 }]
@@ -54,7 +47,7 @@ test "a block that two files list goes to neither" {
   volume.create("/b")
   volume.append("/b", "two skis")
   volume.sync()
-  forge(5, runs_at, 16)
+  forge(medium.block(0, 5), runs_at, 16)
 
   cut = ["/b", "/keep/a"].map(path => Cut { path, size: 0 })
   expect checked_repair(edit volume) == Repair { damaged_chunks: [0], cut }
@@ -65,7 +58,7 @@ test "a name that two files have goes to neither" {
   var volume = keep_one_sled()
   volume.create("/keep/b")
   volume.sync()
-  forge(6, text_at, 'a')
+  forge(medium.block(0, 6), text_at, 'a')
 
   expect checked_repair(edit volume).found == ["/lost+found/0.3", "/lost+found/0.5"]
   expect volume.list("/keep").is_empty() and volume.read("/lost+found/0.3") == "one sled".bytes
@@ -73,7 +66,7 @@ test "a name that two files have goes to neither" {
 
 test "a directory whose name is inside itself, or in a file, is found" {
   var volume = keep_one_sled()
-  forge(2, directory_at, each(u8(1), 3))
+  forge(medium.block(0, 2), directory_at, each(u8(1), 3))
 
   expect checked_repair(edit volume) == Repair { damaged_chunks: [0], found: ["/lost+found/0.1"] }
   expect volume.read("/lost+found/0.1/a") == "one sled".bytes
@@ -81,7 +74,7 @@ test "a directory whose name is inside itself, or in a file, is found" {
 
 test "a file whose name no path could spell is found" {
   var volume = keep_one_sled()
-  forge(4, text_at, each(u8(0), '/', '.'))
+  forge(medium.block(0, 4), text_at, each(u8(0), '/', '.'))
 
   expect checked_repair(edit volume) == Repair { damaged_chunks: [0], found: ["/lost+found/0.3"] }
 }

@@ -1,12 +1,13 @@
 // Damage that no crash could cause, such as a rotted block.
 
 import chunkfs { Volume }
-import random { Rng }
+import random
 import chunkfs/device { Device, SimulatedDisk }
 import ./kit/format {
-  chunk_count_at, end_at, next_at, pointer_slot_at, previous_at, read_block, root_block, run_size,
-  runs_at, seal, small, small_chunks, start_at,
+  chunk_count_at, end_at, next_at, pointer_slot_at, previous_at, read_block, root_block, small,
+  small_chunks, start_at,
 }
+import ./kit/harm { forge, forge_at_random, wipe }
 import ./model { Model, apply }
 
 with Device = small.new_disk(small_chunks)
@@ -25,25 +26,6 @@ test "damage in one clean chunk leaves the others usable" {
   expect volume.check_all() fails :damaged_chunk(2)
   volume.append("/near", "!")
   expect volume.read("/near") == "safe!".bytes
-}
-
-// Changes a byte, and mends its block's checksum to hide that.
-fn forge(number: Size, at: Size, byte: u8) {
-  var block = [u8(0); 512]
-  Device.read(number, edit block)
-  block[at] = byte
-  seal(edit block)
-  Device.write(number, block)
-}
-
-// Forges or wipes a record or a free map.
-pub fn forge_at_random(edit rng: Rng) {
-  is_map = rng.chance(0.2)
-  number =
-    small.block(rng.below(3), if is_map { small.map_place() } else { rng.below(small.records) })
-  byte = u8(rng.below(if rng.chance(0.7) { 8 } else { 256 }))
-  forge(number, rng.below(if is_map { 2 } else { runs_at + run_size }), byte)
-  if rng.chance(0.1) { Device.write(number, [u8(0); 512]) }
 }
 
 test "a file that doesn't start at its first byte is damaged" {
@@ -73,7 +55,7 @@ test "a name that's its own neighbor is damaged" {
 
 test "a wiped free map doesn't get a record overwritten" {
   _ = Volume.format(small.shape())
-  Device.write(small.map_block(0), [u8(0); 512])
+  wipe(small.map_block(0))
 
   var volume = Volume.mount()
   expect volume.create("/a") fails :damaged_chunk(0)

@@ -5,11 +5,11 @@ import chunkfs { Volume }
 import random { Rng }
 import chunkfs/device { Device, SimulatedDisk }
 import ./crashes { recover_watching_reads }
-import ./damage { forge_at_random }
 import ./kit/format {
   commits, free_tag, is_flagged, neighbors_in, read_block, slot_commit_at, small, small_chunks,
   tag_at,
 }
+import ./kit/harm { forge_at_random, overwrite, rot_or_wipe }
 import ./model { Model, apply }
 import ./watched_disk { WatchedDisk }
 import ./wiped { fill_with_strangers }
@@ -55,19 +55,6 @@ pub fn Story.random_crash(self, edit rng: Rng) -> SimulatedDisk {
   var disk = copy @moments[@moments.size - 1 - rng.below(1 + rng.below(@moments.size))]
   disk.crash(rng.below(1 << 30))
   disk
-}
-
-fn write_block(edit disk: SimulatedDisk, number: Size, block: [u8]) {
-  with Device = edit disk {
-    Device.write(number, block)
-    Device.flush()
-  }
-}
-
-pub fn spoil(edit disk: SimulatedDisk, number: Size, is_wiped: Bool) {
-  var block = read_block(edit disk, number)
-  if is_wiped { block.fill(0) } else { block[100] ^= 1 }
-  write_block(edit disk, number, block)
 }
 
 // The power often fails during the recovery too.
@@ -150,12 +137,12 @@ test "a crash costs nothing that a rotted or wiped slot hadn't" (seed: Int) {
     was_used = is_mapped(edit twin, chunk, slot)
     newly_counts = not is_wiped and not was_used and is_mapped(edit disk, chunk, slot)
     may_be_dropped = is_wiped and is_flagged(edit disk, chunk) and is_alone(edit twin, chunk, slot)
-    spoil(edit disk, number, is_wiped)
-    spoil(edit twin, number, is_wiped)
+    with Device = edit disk { rot_or_wipe(number, is_wiped) }
+    with Device = edit twin { rot_or_wipe(number, is_wiped) }
 
-    spoiled = read_block(edit disk, number)
+    harmed = read_block(edit disk, number)
     recover(edit disk, [chunk], edit rng)
-    expect read_block(edit disk, number) == spoiled
+    expect read_block(edit disk, number) == harmed
     if was_used or not is_wiped {
       with Device = edit disk {
         var volume = Volume.mount()
@@ -174,7 +161,7 @@ test "a crash costs nothing that a rotted or wiped slot hadn't" (seed: Int) {
     use_up(edit disk, story.plain)
     _ = answers(disk, story.plain)
     if newly_counts or may_be_dropped or (is_wiped and not was_used) { continue }
-    write_block(edit disk, number, read_block(edit story.synced, number))
+    with Device = edit disk { overwrite(number, read_block(edit story.synced, number)) }
     expect answers(disk, story.plain).all(found => found == :right)
   }
 }
@@ -188,7 +175,9 @@ test "with many rotted blocks, a path gives what was synced or reports damage" (
     for chunk in damaged {
       is_map = rng.chance(0.3)
       place = if is_map { small.map_place() } else { rng.below(small.records) }
-      spoil(edit disk, small.block(chunk, place), is_map and rng.chance(0.5))
+      with Device = edit disk {
+        rot_or_wipe(small.block(chunk, place), is_map and rng.chance(0.5))
+      }
     }
 
     recover(edit disk, damaged, edit rng)

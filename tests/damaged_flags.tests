@@ -3,8 +3,9 @@
 import chunkfs { ChunkCount, Recovery, Volume }
 import random { Rng }
 import chunkfs/device { Device, SimulatedDisk, block_size }
-import ./damaged_crashes { random_story, spoil }
+import ./damaged_crashes { random_story }
 import ./kit/format { checksum_at, first_flags_block, medium, read_block, seal }
+import ./kit/harm { overwrite, rot, rot_or_wipe }
 import ./model { picture_of }
 import ./repair_kit { expect_orders, open_shop }
 import ./watched_disk { WatchedDisk }
@@ -34,7 +35,7 @@ fn first_chunks(count: Size) -> List<Int> { List.filled_by(count, chunk => chunk
 
 test "a rotted or wiped block of flags counts as flagging all of its chunks" {
   var disk = crashed_shop(20)
-  spoil(edit disk, first_flags_block, is_wiped: each(false, true))
+  with Device = edit disk { rot_or_wipe(first_flags_block, is_wiped: each(false, true)) }
   with Device = edit disk { expect recover_shop().dirty_chunks == first_chunks(20) }
 }
 
@@ -51,7 +52,7 @@ test "with rotted flags, a sync that was cut short is undone, even if that's cut
 
   seed = each(0..4)
   disk.crash(seed)
-  spoil(edit disk, first_flags_block, is_wiped: false)
+  with Device = edit disk { rot(first_flags_block) }
   disk.cut_power_after(each(0..=10))
   with Device = edit disk {
     _ = Volume.mount() catch :device_failed {}
@@ -64,7 +65,7 @@ test "with rotted flags, a sync that was cut short is undone, even if that's cut
 test "recovery from damaged flags reads no more on a larger disk" {
   reads = [10_000, 100_000].map(chunks => {
     var disk = crashed_shop(ChunkCount(chunks))
-    spoil(edit disk, first_flags_block, is_wiped: false)
+    with Device = edit disk { rot(first_flags_block) }
     before = disk.blocks_read
     recovery = with Device = edit disk { Volume.mount().recovery }
     expect recovery.dirty_chunks == first_chunks(4032) and recovery.damaged_chunks.is_empty()
@@ -88,10 +89,7 @@ fn harm_flags(edit disk: SimulatedDisk, edit rng: Rng) {
   }
 
   if harm is :no_flag | :no_such_chunk { seal(edit block) }
-  with Device = edit disk {
-    Device.write(first_flags_block, block)
-    Device.flush()
-  }
+  with Device = edit disk { overwrite(first_flags_block, block) }
 }
 
 test "whatever becomes of the flags, a crash leaves a sound volume as it was synced" (seed: Int) {

@@ -3,18 +3,9 @@
 import chunkfs { Shape, Volume }
 import chunkfs/device { Device, SimulatedDisk, block_size }
 import ./kit/format { medium }
+import ./kit/harm { rot }
 
 with Device = medium.new_disk(4)
-
-// Flips one bit of a slot, in a way that outlasts a crash.
-fn flip(chunk: Size, slot: Size) {
-  number = medium.block(chunk, slot)
-  var block = [u8(0); block_size]
-  Device.read(number, edit block)
-  block[100] ^= 1
-  Device.write(number, block)
-  Device.flush()
-}
 
 fn blocks_of(letter: Str, count: Size) -> List<u8> {
   letter.repeat(count * block_size).into_bytes()
@@ -33,7 +24,7 @@ fn keep_one_sled() -> Volume {
 
 test "a rotted unused slot and a crash don't stop a mount" {
   _ = keep_one_sled()
-  flip(0, 15)
+  rot(medium.block(0, 15))
   Device.crash(0)
 
   before = Device.blocks_read
@@ -56,7 +47,7 @@ test "a rotted far end and a crash don't stop a mount, and its chunk isn't writt
   volume.append("/big", blocks_of("B", 150))
   volume.sync()
   volume.append("/log", "b")
-  flip(1, 0)
+  rot(medium.block(1, 0))
   Device.crash(0)
 
   written = Device.blocks_written
@@ -73,7 +64,7 @@ fn expect_only_one_sled(edit volume: Volume) {
 
 test "a sync that's cut short in a damaged chunk is undone for good" {
   var volume = keep_one_sled()
-  flip(0, 15)
+  rot(medium.block(0, 15))
   volume.create("/keep/new")
 
   // The sync writes three records and the map, flushes, and only then commits.
@@ -108,7 +99,7 @@ fn change_an_order() {
 
 test "a rotted unused slot hides none of its chunk's names" with Device = medium.new_disk(20) {
   change_an_order()
-  flip(3, 15)
+  rot(medium.block(3, 15))
   Device.crash(0)
 
   var volume = Volume.mount()
@@ -122,7 +113,7 @@ test "a rotted unused slot hides none of its chunk's names" with Device = medium
 
 test "a rotted name is reported, and isn't dropped" with Device = medium.new_disk(20) {
   change_an_order()
-  flip(3, 2)
+  rot(medium.block(3, 2))
   Device.crash(0)
 
   var volume = Volume.mount()
@@ -158,8 +149,8 @@ fn big_and_log() -> Volume {
   volume
 }
 
-fn expect_big_after_flipping_back() {
-  flip(1, 0)
+fn expect_big_once_the_rot_is_undone() {
+  rot(medium.block(1, 0))
   var volume = Volume.mount()
   expect volume.read("/big") == blocks_of("B", 150)
 }
@@ -167,14 +158,14 @@ fn expect_big_after_flipping_back() {
 test "a rotted record's blocks aren't given to another file" {
   var volume = big_and_log()
   volume.append("/log", "b")
-  flip(1, 0)
+  rot(medium.block(1, 0))
   Device.crash(0)
 
   volume = Volume.mount()
   expect volume.recovery.dirty_chunks == [1] and volume.recovery.damaged_chunks == [1]
   expect volume.read("/log") == "a".bytes
   expect fill_log(edit volume) == 200
-  expect_big_after_flipping_back()
+  expect_big_once_the_rot_is_undone()
 }
 
 test "a rotted record that an unfinished sync had freed is kept for the chunk that points to it" {
@@ -184,29 +175,29 @@ test "a rotted record that an unfinished sync had freed is kept for the chunk th
   Device.cut_power_after(7)  // It has flagged chunk 0, and written three records and two maps.
   expect volume.sync() fails :device_failed
   Device.crash_keeping(number => number != medium.block(1, 0))
-  flip(1, 0)
+  rot(medium.block(1, 0))
 
   volume = Volume.mount()
   expect volume.recovery.dirty_chunks == [0, 1] and volume.recovery.damaged_chunks == [1]
   expect fill_log(edit volume) == 200
-  expect_big_after_flipping_back()
+  expect_big_once_the_rot_is_undone()
 }
 
 test "a rotted slot counts as in use if the map is bad too" {
   var volume = big_and_log()
   volume.append("/log", "b")
-  flip(1, 0)
+  rot(medium.block(1, 0))
   Device.write(medium.map_block(1), [each(u8(0), 0xee); block_size])
 
   volume = Volume.mount()
   expect fill_log(edit volume) == 200
-  expect_big_after_flipping_back()
+  expect_big_once_the_rot_is_undone()
 }
 
 test "a rotted unused slot costs no blocks" {
   var volume = big_and_log()
   volume.append("/log", "b")
-  flip(1, 15)
+  rot(medium.block(1, 15))
 
   volume = Volume.mount()
   expect fill_log(edit volume) == 249
@@ -218,7 +209,7 @@ test "a rotted slot in a chunk that was never synced sends new files elsewhere"
   volume.create("/log")
   volume.sync()
   volume.append("/log", blocks_of("L", 101))
-  flip(1, 15)
+  rot(medium.block(1, 15))
 
   volume = Volume.mount()
   expect fill_log(edit volume) == 200
@@ -235,7 +226,9 @@ test "damaged chunks are reported in order and once each, and only where recover
   volume.append("/big", blocks_of("B", 350))
   volume.sync()
   volume.write("/big", 250 * block_size, "x")
-  for (chunk, slot) in [(0, 15), (1, 0), (2, 14), (2, 15), (3, 0)] { flip(chunk, slot) }
+  for (chunk, slot) in [(0, 15), (1, 0), (2, 14), (2, 15), (3, 0)] {
+    rot(medium.block(chunk, slot))
+  }
 
   recovery = Volume.mount().recovery
   expect recovery.dirty_chunks == [2] and recovery.damaged_chunks == [1, 2, 3]
@@ -250,7 +243,7 @@ test "in a full-size chunk, a rotted slot counts as in use only if the map has i
   volume.sync()
   volume.append("/0", "lost")
   slot = each(4084, 4085)
-  flip(0, slot)
+  rot(medium.block(0, slot))
 
   volume = Volume.mount()
   expect volume.recovery.damaged_chunks == [0]

@@ -3,8 +3,9 @@
 import chunkfs { Repair, Volume }
 import chunkfs/device { Device }
 import ./kit/format { medium, whole_disk }
+import ./kit/harm { rot }
 import ./model { picture_of }
-import ./repair_kit { blocks_of, checked_repair, flip, use_every_record }
+import ./repair_kit { blocks_of, checked_repair, use_every_record }
 
 with Device = medium.new_disk(20)
 
@@ -21,7 +22,7 @@ fn full_volume() -> Volume {
 
 test "with no free record, a file that lost its name goes in a directory that has room" {
   _ = full_volume()
-  flip(3, 2)
+  rot(medium.block(3, 2))
 
   var volume = Volume.mount()
   expect checked_repair(edit volume) == Repair { damaged_chunks: [3], found: ["/orders/3.0"] }
@@ -37,7 +38,7 @@ test "with a few free records, it goes in /lost+found" {
   }
 
   volume.sync()
-  flip(3, 2)
+  rot(medium.block(3, 2))
 
   volume = Volume.mount()
   expect checked_repair(edit volume) == Repair { damaged_chunks: [3], found: ["/lost+found/3.0"] }
@@ -45,7 +46,7 @@ test "with a few free records, it goes in /lost+found" {
 
 test "with no free record, a directory that lost its name isn't put inside itself" {
   _ = full_volume()
-  flip(0, 2)
+  rot(medium.block(0, 2))
 
   var volume = Volume.mount()
   expect checked_repair(edit volume) == Repair { damaged_chunks: [0], found: ["/0.1"] }
@@ -55,7 +56,7 @@ test "with no free record, a directory that lost its name isn't put inside itsel
 test "whichever slot of a volume with no free record is rotted, the repair keeps every file" {
   _ = full_volume()
   chunk = each(0..20)
-  flip(chunk, each(0..16))
+  rot(medium.block(chunk, each(0..16)))
 
   var volume = Volume.mount()
   expect checked_repair(edit volume).damaged_chunks == [chunk]
@@ -64,7 +65,7 @@ test "whichever slot of a volume with no free record is rotted, the repair keeps
 
 test "a directory that lost its name can hold a file that lost its own" {
   _ = full_volume()
-  for chunk in [0, 3] { flip(chunk, 2) }
+  for chunk in [0, 3] { rot(medium.block(chunk, 2)) }
 
   var volume = Volume.mount()
   expect checked_repair(edit volume).found == ["/0.1", "/0.1/3.0"]
@@ -75,7 +76,7 @@ test "a + is added to a name that the directory already has" with Device = mediu
   var volume = Volume.mount()
   volume.rename("/6", "/0.3")
   volume.sync()
-  flip(0, 4)
+  rot(medium.block(0, 4))
 
   expect checked_repair(edit volume).found == ["/0.3+"]
 }
@@ -89,7 +90,7 @@ test "with no record for an entry, a repair is refused and changes nothing"
   expect volume.check_all().free_records == 0
 
   // The empty file takes the lost head's slot, and the rest of /big needs a name too.
-  flip(0, 1)
+  rot(medium.block(0, 1))
   volume = Volume.mount()
   before = whole_disk()
   expect volume.preview_repair() fails :no_space and volume.repair() fails :no_space
@@ -108,8 +109,8 @@ test "the one record that the root can use goes to a directory that brings more 
   volume.remove("/f")
   volume.link("/other", "/another")
   expect volume.check_all().free_records == 0
-  flip(0, 4)   // This is the name /d.
-  flip(1, 15)  // And this is /d/last.
+  rot(medium.block(0, 4))   // This is the name /d.
+  rot(medium.block(1, 15))  // And this is /d/last.
 
   volume = Volume.mount()
   expect checked_repair(edit volume).found == ["/0.3", "/0.3/0.1"]
@@ -117,7 +118,7 @@ test "the one record that the root can use goes to a directory that brings more 
 
 test "a repair with no free record that loses power is all there or not at all" {
   _ = full_volume()
-  for chunk in [0, 3] { flip(chunk, 2) }
+  for chunk in [0, 3] { rot(medium.block(chunk, 2)) }
 
   var volume = Volume.mount()
   Device.cut_power_after(each(0..=14))

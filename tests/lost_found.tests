@@ -2,9 +2,10 @@
 
 import chunkfs { Cut, Repair, Volume }
 import chunkfs/device { Device }
-import ./kit/format { medium }
+import ./kit/format { Geometry, medium }
+import ./kit/harm { rot, wipe }
 import ./repair_kit {
-  blocks_of, checked_repair, expect_orders, flip, keep_one_sled, open_shop, use_every_record, wipe,
+  blocks_of, checked_repair, expect_orders, keep_one_sled, open_shop, use_every_record,
 }
 
 with Device = medium.new_disk(4)
@@ -12,7 +13,7 @@ with Device = medium.new_disk(4)
 test "a file that lost its only name is found, and can be put back"
     with Device = medium.new_disk(20) {
   _ = open_shop()
-  flip(3, 2)
+  rot(medium.block(3, 2))
 
   var volume = Volume.mount()
   expect checked_repair(edit volume) == Repair { damaged_chunks: [3], found: ["/lost+found/3.0"] }
@@ -24,7 +25,7 @@ test "a file that lost its only name is found, and can be put back"
 
 test "a chunk that was never used costs a repair one block" with Device = medium.new_disk(100_000) {
   _ = open_shop()
-  flip(3, 24 + 2)  // This disk has 24 more blocks of flags.
+  rot(Geometry { ..medium, flag_blocks: 25 }.block(3, 2))
 
   var volume = Volume.mount()
   before = Device.blocks_read
@@ -35,7 +36,7 @@ test "a chunk that was never used costs a repair one block" with Device = medium
 test "the names of a lost part that no directory points to stay together"
     with Device = medium.new_disk(20) {
   _ = open_shop()
-  for chunk in 2..=4 { flip(chunk, 1) }
+  for chunk in 2..=4 { rot(medium.block(chunk, 1)) }
 
   var volume = Volume.mount()
   expect checked_repair(edit volume)
@@ -50,7 +51,7 @@ test "a file is cut at its first lost byte, and the later ones are found" {
   volume.append("/big", blocks_of("A", 100) + blocks_of("B", 100) + blocks_of("C", 50))
   volume.link("/big", "/also")
   volume.sync()
-  flip(1, 0)
+  rot(medium.block(1, 0))
 
   volume = Volume.mount()
   cut = ["/also", "/big"].map(path => Cut { path, size: 51_200 })
@@ -65,7 +66,7 @@ test "the names on both sides of a lost one are still one file's" {
   var volume = keep_one_sled()
   for path in ["/b", "/c"] { volume.link("/keep/a", path) }
   volume.sync()
-  for slot in [2, 5] { flip(0, slot) }
+  for slot in [2, 5] { rot(medium.block(0, slot)) }
 
   volume = Volume.mount()
   expect checked_repair(edit volume) == Repair { damaged_chunks: [0], found: ["/lost+found/0.1"] }
@@ -83,7 +84,7 @@ test "a + is added to a name until it will do" {
   }
 
   volume.sync()
-  flip(0, 4)
+  rot(medium.block(0, 4))
 
   path = if is_there { "/lost+found++/0.3++" } else { "/lost+found++/0.3" }
   expect checked_repair(edit volume).found == [path] and volume.read(path) == "one sled".bytes
@@ -95,7 +96,7 @@ test "a repair is refused if no name that's short enough will do"
   names = List.filled_by(chunkfs.max_name_size - 9, count => "/lost+found" + "+".repeat(count))
   for path in names { volume.create(path) }
   volume.sync()
-  flip(0, 4)
+  rot(medium.block(0, 4))
 
   expect volume.repair() fails :name_too_long
   longest = names[names.size - 1]
@@ -111,7 +112,7 @@ test "three records are enough for one entry, and no block is needed"
   volume.remove("/6")
   volume.append("/1", blocks_of("A", 100))
   volume.sync()
-  flip(0, 4)
+  rot(medium.block(0, 4))
 
   expect checked_repair(edit volume).found == ["/lost+found/0.3"]
   expect volume.check_all().free_records == 0 and volume.check_all().free_blocks == 0
@@ -123,7 +124,7 @@ test "a chunk's one free record is used for the name of /lost+found"
   for number in 0..26 { volume.link("/keep/a", "/{number}") }
   for path in ["/0", "/25"] { volume.remove(path) }  // That's one in each chunk.
   expect volume.check_all().free_records == 2
-  flip(0, 2)
+  rot(medium.block(0, 2))
 
   expect checked_repair(edit volume).found == ["/lost+found/0.1"]
 }
@@ -132,7 +133,7 @@ test "a chunk that was never used takes the new names if the others are full" {
   var volume = keep_one_sled()
   for number in 0..11 { volume.link("/keep/a", "/{number}") }
   volume.sync()
-  flip(0, 2)
+  rot(medium.block(0, 2))
 
   expect checked_repair(edit volume) == Repair { damaged_chunks: [0], found: ["/lost+found/0.1"] }
   expect volume.chunks_of("/lost+found") == [1]
@@ -143,8 +144,8 @@ test "new names don't overwrite a chunk that only looks unused" {
   for number in 0..11 { volume.link("/keep/a", "/{number}") }
   volume.write("/keep/a", 51_200, "the rest")
   volume.sync()
-  for slot in [2, 3] { flip(0, slot) }
-  wipe(1, medium.map_place())
+  for slot in [2, 3] { rot(medium.block(0, slot)) }
+  wipe(medium.map_block(1))
 
   report = checked_repair(edit volume)
   expect report.damaged_chunks == [0, 1] and report.found == ["/lost+found/0.1", "/lost+found/1.0"]

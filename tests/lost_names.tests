@@ -3,13 +3,13 @@
 import chunkfs { Cut, Repair, Volume }
 import random { Rng }
 import chunkfs/device { Device, SimulatedDisk }
-import ./damaged_crashes { spoil }
 import ./kit/format {
-  Address, head_at, medium, name_tag, neighbors_in, pointer_in, read_block, root_block, seal, small,
-  small_chunks, summary_at, tag_at, text_at, text_in,
+  Address, first_flags_block, head_at, medium, name_tag, neighbors_in, pointer_in, read_block,
+  root_block, small, small_chunks, summary_at, tag_at, text_at, text_in,
 }
+import ./kit/harm { forge, rot, rot_or_wipe, wipe }
 import ./model { picture_of }
-import ./repair_kit { checked_repair, flip, wipe }
+import ./repair_kit { checked_repair }
 
 // The file's names are /f, /d/a, /b and /d/c, in that order. Those in /d are in chunk 1, and the
 // others are in chunk 0 with its head. /b is then dropped, and /x takes its slot.
@@ -26,13 +26,13 @@ fn lose_two_names(has_near_name: Bool) -> Volume {
   if not has_near_name { volume.remove("/f") }
   volume.sync()
   volume.append("/0", "lost")
-  wipe(0, 15)
+  wipe(medium.block(0, 15))
 
   volume = Volume.mount()
   volume.link("/0", "/x")
   if not has_near_name { volume.link("/0", "/y") }  // Then /x has taken the slot of /f.
   volume.sync()
-  flip(1, 2)
+  rot(medium.block(1, 2))
   Volume.mount()
 }
 
@@ -101,15 +101,10 @@ fn churn(edit paths: List<Text>, edit rng: Rng, calls: Size) {
 }
 
 // Leaves a chunk dirty, as a crash would just after a write in it.
-fn flag(edit disk: SimulatedDisk, chunk: Int) {
-  var root = read_block(edit disk, root_block), flags = List.filled(512, u8(0))
-  root[summary_at] = 1
-  flags.store_le64(0, u64(1) << chunk)
-  for number, block in [root, flags] {
-    var sealed = copy block
-    seal(edit sealed)
-    with Device = edit disk { Device.write(number, sealed) }
-  }
+fn flag(chunk: Int) {
+  forge(root_block, summary_at, 1)
+  wipe(first_flags_block)
+  forge(first_flags_block, chunk / 8, u8(1) << (chunk % 8))
 }
 
 // Wipes a name whose neighbors are all elsewhere while its chunk is dirty, so recovery drops it.
@@ -117,9 +112,11 @@ fn drop_a_name(edit disk: SimulatedDisk, edit rng: Rng) {
   alone = names_on(edit disk).filter((at, name) => name.neighbors.all(other => other.0 != at.0))
   near = alone.filter((at, name) => at.0 == name.head.0)
   (chunk, slot) = rng.choice(near.keys()) else rng.choice(alone.keys()) else return
-  flag(edit disk, chunk)
-  spoil(edit disk, small.block(chunk, slot), is_wiped: true)
-  with Device = edit disk { _ = Volume.mount() }
+  with Device = edit disk {
+    flag(chunk)
+    wipe(small.block(chunk, slot))
+    _ = Volume.mount()
+  }
 }
 
 // Returns the names that are in their file's own chunk or in `read`, or are joined to such a one.
@@ -164,7 +161,9 @@ test "however many names are lost, a file keeps its bytes where they could be re
     for _ in 0..rng.below(6) {
       (chunk, slot) = rng.choice(names.keys()) else break
       names.swap_remove((chunk, slot))
-      spoil(edit disk, small.block(chunk, slot), is_wiped: rng.chance(0.3))
+      with Device = edit disk {
+        rot_or_wipe(small.block(chunk, slot), is_wiped: rng.chance(0.3))
+      }
     }
 
     with Device = edit disk {

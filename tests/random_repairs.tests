@@ -3,9 +3,9 @@
 import chunkfs { Cut, Repair, Volume }
 import random { Rng }
 import chunkfs/device { Device, SimulatedDisk }
-import ./damage { forge_at_random }
-import ./damaged_crashes { random_story, spoil }
+import ./damaged_crashes { random_story }
 import ./kit/format { read_block, small, small_chunks }
+import ./kit/harm { forge_at_random, rot_or_wipe_at_random, wipe_chunk }
 import ./model { Model, Picture, apply, picture_of }
 import ./repair_kit { checked_repair }
 import ./repair_model { Wreck }
@@ -27,23 +27,6 @@ pub fn tangled_disk(edit rng: Rng) -> (SimulatedDisk, Model) {
   }
 
   (disk, plain)
-}
-
-// Rots or wipes some slots and maps, and may wipe a whole chunk. Returns which of them were wiped.
-pub fn spoil_at_random(edit disk: SimulatedDisk, edit rng: Rng) -> Map<(Int, Int), Bool> {
-  var spoiled = Map<(Int, Int), Bool>()
-  for _ in 0..1 + rng.below(1 << rng.below(6)) {
-    place = if rng.chance(0.1) { small.map_place() } else { rng.below(small.records) }
-    spoiled[(rng.below(1 + rng.below(small_chunks)), place)] = rng.chance(0.4)
-  }
-
-  if rng.chance(0.2) {
-    chunk = rng.below(5)
-    for place in 0..small.chunk_blocks() { spoiled[(chunk, place)] = true }
-  }
-
-  for (chunk, place), is_wiped in spoiled { spoil(edit disk, small.block(chunk, place), is_wiped) }
-  spoiled
 }
 
 // Removes all that the volume has, which has to free every record and block.
@@ -98,6 +81,11 @@ fn repair_like_the_model(wreck: Wreck, suspects: [Int]) -> Repair? {
   report
 }
 
+fn harm_and_repair(edit wreck: Wreck, edit rng: Rng) {
+  wreck.lost = Set.of(rot_or_wipe_at_random(edit rng).keys())
+  _ = repair_like_the_model(wreck, wreck.lost.map(at => at.0))
+}
+
 test "a repair saves and reports exactly what the model does" (seed: Int) {
   set_time_limit(300s)
   var rng = random.new(seed)
@@ -105,19 +93,19 @@ test "a repair saves and reports exactly what the model does" (seed: Int) {
   var wreck = Wreck(sound)
   for _ in 0..10 {
     var disk = copy sound
-    spoiled = spoil_at_random(edit disk, edit rng)
-    wreck.lost = Set.of(spoiled.keys())
+    harmed = with Device = edit disk { rot_or_wipe_at_random(edit rng) }
+    wreck.lost = Set.of(harmed.keys())
 
     // A damaged chunk is only named if it looks unused.
     all = List.filled_by(small_chunks, chunk => chunk)
-    hidden = spoiled.map((at, _) => at.0).filter(chunk => {
+    hidden = harmed.map((at, _) => at.0).filter(chunk => {
       read_block(edit disk, small.map_block(chunk)).all(byte => byte == 0)
     })
 
     report = (with Device = edit disk { repair_like_the_model(wreck, hidden) }) else continue
     expect report.damaged_chunks == all.filter(chunk => {
-      spoiled.any((at, is_wiped) => at.0 == chunk and not is_wiped)
-        or wreck.shows_wipe(chunk, spoiled.get((chunk, small.map_place())) == true)
+      harmed.any((at, is_wiped) => at.0 == chunk and not is_wiped)
+        or wreck.shows_wipe(chunk, harmed.get((chunk, small.map_place())) == true)
     })
   }
 }
@@ -129,8 +117,7 @@ test "after a crash in a sync, a repair saves just what it would have of the syn
   var rng = random.new(seed), story = random_story(edit rng), wreck = Wreck(story.synced)
   for _ in 0..10 {
     var disk = story.random_crash(edit rng)
-    wreck.lost = Set.of(spoil_at_random(edit disk, edit rng).keys())
-    with Device = edit disk { _ = repair_like_the_model(wreck, wreck.lost.map(at => at.0)) }
+    with Device = edit disk { harm_and_repair(edit wreck, edit rng) }
   }
 }
 
@@ -154,8 +141,7 @@ test "a volume that's nearly out of records is repaired if it has enough" (seed:
   var wreck = Wreck(sound)
   for _ in 0..5 {
     var disk = copy sound
-    wreck.lost = Set.of(spoil_at_random(edit disk, edit rng).keys())
-    with Device = edit disk { _ = repair_like_the_model(wreck, wreck.lost.map(at => at.0)) }
+    with Device = edit disk { harm_and_repair(edit wreck, edit rng) }
   }
 }
 
@@ -196,8 +182,7 @@ test "a repair is only refused if there's no way to fit its names" (seed: Int) {
   var rng = random.new(seed), sound = crowded_disk(edit rng), wreck = Wreck(sound)
   for _ in 0..10 {
     var disk = copy sound
-    wreck.lost = Set.of(spoil_at_random(edit disk, edit rng).keys())
-    with Device = edit disk { _ = repair_like_the_model(wreck, wreck.lost.map(at => at.0)) }
+    with Device = edit disk { harm_and_repair(edit wreck, edit rng) }
   }
 }
 
@@ -252,7 +237,7 @@ test "using a wiped chunk again costs neither the old files nor the new ones a b
   for chunk in 1..8 {
     wreck.lost = Set.of(List.filled_by(small.records, slot => (chunk, slot)))
     with Device = copy sound {
-      Device.write(small.block(chunk, 0), List.filled(small.chunk_blocks() * 512, u8(0)))
+      wipe_chunk(small, chunk)
       strangers = add_strangers(plain)
       var volume = Volume.mount()
       report = checked_repair(edit volume) catch :no_space { continue }

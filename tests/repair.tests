@@ -3,9 +3,8 @@
 import chunkfs { Cut, Repair, Volume }
 import chunkfs/device { Device }
 import ./kit/format { medium }
-import ./repair_kit {
-  checked_repair, expect_orders, flip, open_shop, use_every_record, wipe, wipe_chunk,
-}
+import ./kit/harm { rot, rot_or_wipe, wipe, wipe_chunk }
+import ./repair_kit { checked_repair, expect_orders, open_shop, use_every_record }
 
 with Device = medium.new_disk(20)
 
@@ -30,9 +29,9 @@ test "naming a chunk that the volume doesn't have is refused" {
 
 test "bad unused slots and bad maps are cleared" {
   _ = open_shop()
-  flip(2, 15)
-  flip(3, medium.map_place())
-  for chunk in [0, 4, 5] { wipe(chunk, medium.map_place()) }
+  rot(medium.block(2, 15))
+  rot(medium.map_block(3))
+  for chunk in [0, 4, 5] { wipe(medium.map_block(chunk)) }
 
   var volume = Volume.mount()
   expect checked_repair(edit volume) == Repair { damaged_chunks: [0, 2, 3, 4, 5] }
@@ -42,7 +41,7 @@ test "bad unused slots and bad maps are cleared" {
 
 test "a chunk that looks unused is only mended if it's named" {
   _ = open_shop()
-  flip(19, 0)
+  rot(medium.block(19, 0))
 
   var volume = Volume.mount()
   expect volume.repair() == Repair {} and volume.check_all() fails :damaged_chunk(19)
@@ -52,9 +51,9 @@ test "a chunk that looks unused is only mended if it's named" {
 test "what recovery held back is free again" {
   var volume = open_shop()
   volume.append("/orders/24", "x")
-  flip(3, 2)
+  rot(medium.block(3, 2))
   volume = Volume.mount()
-  flip(3, 2)
+  rot(medium.block(3, 2))
 
   expect volume.repair(volume.recovery.damaged_chunks) == Repair { damaged_chunks: [3] }
   expect volume.check_all().free_blocks == 1960
@@ -63,9 +62,7 @@ test "what recovery held back is free again" {
 test "a lost root and a lost part of a directory cost nothing" {
   _ = open_shop()
   is_wiped = each(false, true)
-  for (chunk, slot) in [(0, 0), (3, 1)] {
-    if is_wiped { wipe(chunk, slot) } else { flip(chunk, slot) }
-  }
+  for (chunk, slot) in [(0, 0), (3, 1)] { rot_or_wipe(medium.block(chunk, slot), is_wiped) }
 
   var volume = Volume.mount()
   expect checked_repair(edit volume) == Repair { damaged_chunks: [0, 3] }
@@ -76,7 +73,7 @@ test "a lost root and a lost part of a directory cost nothing" {
 
 test "a name that leads to a lost record becomes an empty file" {
   _ = open_shop()
-  flip(3, 0)
+  rot(medium.block(3, 0))
 
   var volume = Volume.mount()
   expect checked_repair(edit volume)
@@ -89,8 +86,8 @@ test "a name that leads to a lost record becomes an empty file" {
 
 test "a wiped chunk loses only its own files" {
   _ = open_shop()
-  wipe_chunk(3)
-  flip(19, 0)
+  wipe_chunk(medium, 3)
+  rot(medium.block(19, 0))
 
   var volume = Volume.mount()
   expect volume.repair([20]) fails :no_such_chunk
@@ -101,7 +98,7 @@ test "a wiped chunk loses only its own files" {
 
 test "a volume that was damaged while it was mounted forgets what it had read" {
   var volume = open_shop()
-  wipe_chunk(3)
+  wipe_chunk(medium, 3)
 
   expect checked_repair(edit volume) == Repair { damaged_chunks: [3] }
   expect_orders(edit volume, "/orders", number => not 18 <= number <= 24)
@@ -112,7 +109,7 @@ test "a volume that was damaged while it was mounted forgets what it had read" {
 test "a file that lost one name keeps its other, even on a full volume"
     with Device = medium.new_disk(1) {
   use_every_record()
-  flip(0, 15)
+  rot(medium.block(0, 15))
 
   var volume = Volume.mount()
   expect checked_repair(edit volume) == Repair { damaged_chunks: [0] }

@@ -3,17 +3,17 @@
 import chunkfs { Problem, Repair, Volume }
 import random
 import chunkfs/device { Device }
-import ./damage { forge_at_random }
 import ./kit/format { commits, medium, read_blocks, small }
+import ./kit/harm { forge_at_random, rot, rot_or_wipe_at_random, wipe }
 import ./model { picture_of }
-import ./random_repairs { spoil_at_random, tangled_disk }
-import ./repair_kit { checked_repair, flip, keep_one_sled, wipe }
+import ./random_repairs { tangled_disk }
+import ./repair_kit { checked_repair, keep_one_sled }
 import ./watched_disk { WatchedDisk }
 
 test "a repair that loses power is all there or not at all" with Device = medium.new_disk(4) {
   var volume = keep_one_sled()
   volume.append("/keep/a", ", two")
-  flip(0, 4)
+  rot(medium.block(0, 4))
   Device.crash(0)
 
   volume = Volume.mount()
@@ -35,7 +35,7 @@ test "a repair that loses power doesn't hide that a slot was wiped"
   _ = Volume.format(medium.shape())
   first_map = read_blocks(medium.map_block(0), 1)
   var volume = keep_one_sled()
-  wipe(0, 3)
+  wipe(medium.block(0, 3))
   Device.write(medium.map_block(0), first_map)
 
   // It has flagged the chunk, and put an empty file in the wiped slot.
@@ -65,11 +65,11 @@ test "a crash leaves all of a repair or none, and another leaves the same files"
   var rng = random.new(seed)
   (sound, plain) = tangled_disk(edit rng)
   var watched = WatchedDisk { disk: sound }
-  with Device = edit watched.disk {
+  suspects = with Device = edit watched.disk {
     for _ in 0..rng.below(2) * rng.below(6) { forge_at_random(edit rng) }
+    rot_or_wipe_at_random(edit rng).map((at, _) => at.0) + [0, 1, 2]
   }
 
-  suspects = spoil_at_random(edit watched.disk, edit rng).map((at, _) => at.0) + [0, 1, 2]
   commits_before = commits(edit watched.disk)
   var volume = with Device = edit watched.disk { Volume.mount() }
   _ = with Device = edit watched { volume.repair(suspects) } catch :no_space { return }

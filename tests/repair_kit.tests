@@ -1,22 +1,8 @@
-// What the tests of a repair share: a shop's volume, ways to damage it, and a checked repair.
+// What the tests of a repair share: a shop's volume, and a checked repair.
 
 import chunkfs { Repair, Volume }
 import chunkfs/device { Device, block_size }
-import ./kit/format { medium, read_blocks }
-
-pub fn flip(chunk: Size, place: Size) {
-  var block = read_blocks(medium.block(chunk, place), 1)
-  block[100] ^= 1
-  Device.write(medium.block(chunk, place), block)
-  Device.flush()
-}
-
-pub fn wipe(chunk: Size, place: Size, count: Size = 1) {
-  Device.write(medium.block(chunk, place), List.filled(count * block_size, u8(0)))
-  Device.flush()
-}
-
-pub fn wipe_chunk(chunk: Size) { wipe(chunk, 0, medium.chunk_blocks()) }
+import ./kit/format { medium }
 
 pub fn blocks_of(letter: Str, count: Size) -> List<u8> {
   letter.repeat(count * block_size).into_bytes()

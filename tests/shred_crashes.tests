@@ -3,10 +3,9 @@
 import chunkfs { Volume }
 import random
 import chunkfs/device { Device, SimulatedDisk }
-import ./kit/format {
-  blocks_holding, commits_at, medium, read_blocks, root_block, seal, shred_mark_at,
-}
-import ./repair_kit { blocks_of, flip, keep_one_sled }
+import ./kit/format { blocks_holding, commits_at, medium, read_blocks, root_block, shred_mark_at }
+import ./kit/harm { forge, rot }
+import ./repair_kit { blocks_of, keep_one_sled }
 import ./shred { add_file }
 
 with Device = medium.new_disk(1)
@@ -85,14 +84,14 @@ fn cut_off_before_wipe() -> SimulatedDisk {
 }
 
 test "a wipe is finished in a chunk that's damaged too" with Device = cut_off_before_wipe() {
-  flip(0, each(1, 4, 9, medium.map_place()))
+  rot(medium.block(0, each(1, 4, 9, medium.map_place())))
   expect Volume.mount().recovery.damaged_chunks == [0]
   expect blocks_holding("one sled") == 0
 }
 
 test "a wipe whose own slot has rotted is lost, and the damage is reported"
     with Device = cut_off_before_wipe() {
-  flip(0, 3)
+  rot(medium.block(0, 3))
   expect Volume.mount().recovery.damaged_chunks == [0]
   expect blocks_holding("one sled") == 1
 }
@@ -108,9 +107,9 @@ test "a later crash doesn't wipe the blocks again" {
   volume.write("/new", 0, "B")
 
   // Even with its record unreadable, the new file's bytes are left alone.
-  flip(0, 1)
+  rot(medium.block(0, 1))
   expect Volume.mount().recovery.dirty_chunks == [0]
-  flip(0, 1)
+  rot(medium.block(0, 1))
   volume = Volume.mount()
   expect volume.read("/new") == blocks_of("B", 100)
 }
@@ -155,10 +154,7 @@ test "a forged mark doesn't get a file's bytes wiped" {
   volume.sync()
   volume.write("/keep/a", 0, "O")
 
-  var slot = read_blocks(medium.block(0, 3), 1)
-  slot[shred_mark_at] = 1
-  seal(edit slot)
-  Device.write(medium.block(0, 3), slot)
+  forge(medium.block(0, 3), shred_mark_at, 1)
   volume = Volume.mount()
   expect volume.recovery.dirty_chunks == [0] and volume.read("/keep/a") == "One sled!".bytes
 }

@@ -4,6 +4,7 @@ import chunkfs { Problem, Volume }
 import random { Rng }
 import chunkfs/device { Device, SimulatedDisk, block_size }
 import ./kit/format { Geometry, small }
+import ./kit/harm { wipe, wipe_chunk }
 import ./model { Model, apply, picture_of }
 
 // The map takes three blocks, and only the first has the bits of the records.
@@ -11,10 +12,6 @@ const large = Geometry { records: 16, data_blocks: 9000 }
 const map_start = large.map_block(0)
 
 with Device = large.new_disk(2)
-
-fn wipe(first: Size, count: Size = 1) {
-  Device.write(first, List.filled(count * block_size, u8(0)))
-}
 
 fn format_with_files(blocks_in_full: Size) {
   var volume = Volume.format(large.shape())
@@ -89,7 +86,7 @@ test "a crash doesn't lock up the files in a wiped chunk that's used again" {
     volume.resize("/a", 4 * block_size)
     for path in ["/b", "/c"] { volume.append(path, "x") }  // They go on in slots 0 and 1.
     volume.sync()
-    wipe(tiny.block(1, 0), tiny.chunk_blocks())
+    wipe_chunk(tiny, 1)
 
     volume = Volume.mount()
     volume.append("/a", "y")
@@ -117,7 +114,7 @@ test "a link into a wiped chunk doesn't lead to a file that's made there later" 
     volume.link("/p/a", "/far")  // The file's chunk is full, so this name is in another.
     volume.sync()
     expect volume.chunks_of("/far") == [1]
-    wipe(tiny.block(1, 0), tiny.chunk_blocks())
+    wipe_chunk(tiny, 1)
 
     volume = Volume.mount()
     for number in 0..4 {
@@ -230,7 +227,7 @@ test "a path leads where it did or reports damage, once a wiped chunk is used ag
   for chunk in 1..8 {
     var wiped = copy disk
     with Device = edit wiped {
-      wipe(tiny.block(chunk, 0), tiny.chunk_blocks())
+      wipe_chunk(tiny, chunk)
       for path, node in plain.nodes {
         if node == :directory {
           fill_with_strangers(path) catch :damaged_chunk(_) | :no_space {}
