@@ -2,9 +2,10 @@
 
 import chunkfs { Cut, Repair, Volume }
 import chunkfs/device { Device }
+import ./kit/checked_repair { checked_repair }
 import ./kit/format { directory_at, medium, runs_at, text_at }
 import ./kit/harm { forge, rot, wipe_chunk }
-import ./repair_kit { blocks_of, checked_repair, keep_one_sled }
+import ./kit/samples { blocks_of, keep_one_sled }
 
 with Device = medium.new_disk(4)
 

@@ -6,8 +6,8 @@ import chunkfs/device { Device, SimulatedDisk, block_size }
 import ./damaged_crashes { random_story }
 import ./kit/format { checksum_at, first_flags_block, medium, read_block, seal }
 import ./kit/harm { overwrite, rot, rot_or_wipe }
+import ./kit/samples { expect_orders, open_shop }
 import ./model { picture_of }
-import ./repair_kit { expect_orders, open_shop }
 import ./watched_disk { WatchedDisk }
 
 fn crashed_shop(chunks: ChunkCount) -> SimulatedDisk {

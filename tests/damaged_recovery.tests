@@ -4,31 +4,18 @@ import chunkfs { Shape, Volume }
 import chunkfs/device { Device, SimulatedDisk, block_size }
 import ./kit/format { medium }
 import ./kit/harm { rot }
+import ./kit/samples { blocks_of, keep_one_sled, open_shop }
 
 with Device = medium.new_disk(4)
 
-fn blocks_of(letter: Str, count: Size) -> List<u8> {
-  letter.repeat(count * block_size).into_bytes()
-}
-
-// Slots 0 to 4 of chunk 0 are then in use.
-fn keep_one_sled() -> Volume {
-  var volume = Volume.format(medium.shape())
-  volume.make_directory("/keep")
-  volume.create("/keep/a")
-  volume.append("/keep/a", "one sled")
-  volume.sync()
-  volume.append("/keep/a", ", two")
-  volume
-}
-
 test "a rotted unused slot and a crash don't stop a mount" {
-  _ = keep_one_sled()
+  var volume = keep_one_sled()
+  volume.append("/keep/a", ", two")
   rot(medium.block(0, 15))
   Device.crash(0)
 
   before = Device.blocks_read
-  var volume = Volume.mount()
+  volume = Volume.mount()
   expect Device.blocks_read - before == 19
   expect volume.recovery.dirty_chunks == [0] and volume.recovery.damaged_chunks == [0]
   expect volume.read("/keep/a") == "one sled".bytes
@@ -64,6 +51,7 @@ fn expect_only_one_sled(edit volume: Volume) {
 
 test "a sync that's cut short in a damaged chunk is undone for good" {
   var volume = keep_one_sled()
+  volume.append("/keep/a", ", two")
   rot(medium.block(0, 15))
   volume.create("/keep/new")
 
@@ -83,17 +71,9 @@ test "a sync that's cut short in a damaged chunk is undone for good" {
   expect volume.list("/") == ["keep", "other"]
 }
 
-// Orders 18 to 24 are in chunk 3, which is dirty.
+// This leaves chunk 3 dirty.
 fn change_an_order() {
-  var volume = Volume.format(medium.shape())
-  for path in ["/orders", "/logs"] { volume.make_directory(path) }
-  volume.create("/logs/day")
-  for number in 0..40 {
-    volume.create("/orders/{number}")
-    volume.append("/orders/{number}", "order {number}")
-  }
-
-  volume.sync()
+  var volume = open_shop()
   volume.append("/orders/24", "x")
 }
 

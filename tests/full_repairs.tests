@@ -2,23 +2,15 @@
 
 import chunkfs { Repair, Volume }
 import chunkfs/device { Device }
+import ./kit/checked_repair { checked_repair }
 import ./kit/format { medium, whole_disk }
 import ./kit/harm { rot }
+import ./kit/samples { blocks_of, full_volume, full_volume_orders, use_every_record }
 import ./model { picture_of }
-import ./repair_kit { blocks_of, checked_repair, use_every_record }
 
 with Device = medium.new_disk(20)
 
-const orders = List.filled_by(149, number => "{number}").sorted()
-
-// Slot 2 has the name /orders in chunk 0, and the name /orders/20 in chunk 3.
-fn full_volume() -> Volume {
-  var volume = Volume.format(medium.shape())
-  volume.make_directory("/orders")
-  for number in 0..orders.size { volume.create("/orders/{number}") }
-  expect volume.check_all().free_records == 0
-  volume
-}
+const orders = List.filled_by(full_volume_orders, number => "{number}").sorted()
 
 test "with no free record, a file that lost its name goes in a directory that has room" {
   _ = full_volume()

@@ -2,11 +2,10 @@
 
 import chunkfs { Cut, Repair, Volume }
 import chunkfs/device { Device }
+import ./kit/checked_repair { checked_repair }
 import ./kit/format { Geometry, medium }
 import ./kit/harm { rot, wipe }
-import ./repair_kit {
-  blocks_of, checked_repair, expect_orders, keep_one_sled, open_shop, use_every_record,
-}
+import ./kit/samples { blocks_of, expect_orders, keep_one_sled, open_shop, use_every_record }
 
 with Device = medium.new_disk(4)
 

@@ -3,13 +3,13 @@
 import chunkfs { Cut, Repair, Volume }
 import random { Rng }
 import chunkfs/device { Device, SimulatedDisk }
+import ./kit/checked_repair { checked_repair }
 import ./kit/format {
   Address, first_flags_block, head_at, medium, name_tag, neighbors_in, pointer_in, read_block,
   root_block, small, small_chunks, summary_at, tag_at, text_at, text_in,
 }
 import ./kit/harm { forge, rot, rot_or_wipe, wipe }
 import ./model { picture_of }
-import ./repair_kit { checked_repair }
 
 // The file's names are /f, /d/a, /b and /d/c, in that order. Those in /d are in chunk 1, and the
 // others are in chunk 0 with its head. /b is then dropped, and /x takes its slot.

@@ -4,10 +4,10 @@ import chunkfs { Cut, Repair, Volume }
 import random { Rng }
 import chunkfs/device { Device, SimulatedDisk }
 import ./damaged_crashes { random_story }
+import ./kit/checked_repair { checked_repair }
 import ./kit/format { read_block, small, small_chunks }
 import ./kit/harm { forge_at_random, rot_or_wipe_at_random, wipe_chunk }
 import ./model { Model, Picture, apply, picture_of }
-import ./repair_kit { checked_repair }
 import ./repair_model { Wreck }
 import ./wiped { fill_with_strangers }
 

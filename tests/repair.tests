@@ -2,9 +2,10 @@
 
 import chunkfs { Cut, Repair, Volume }
 import chunkfs/device { Device }
+import ./kit/checked_repair { checked_repair }
 import ./kit/format { medium }
 import ./kit/harm { rot, rot_or_wipe, wipe, wipe_chunk }
-import ./repair_kit { checked_repair, expect_orders, open_shop, use_every_record }
+import ./kit/samples { expect_orders, open_shop, use_every_record }
 
 with Device = medium.new_disk(20)
 

@@ -1,19 +1,11 @@
 import chunkfs { Problem, Volume }
 import chunkfs/device { Device, block_size }
 import ./kit/format { blocks_holding, medium, read_blocks, root_block, whole_disk }
-import ./repair_kit { blocks_of, expect_orders, keep_one_sled, open_shop, use_every_record }
+import ./kit/samples {
+  add_file, blocks_of, expect_orders, free_space, keep_one_sled, open_shop, use_every_record,
+}
 
 with Device = medium.new_disk(4)
-
-pub fn add_file(edit volume: Volume, path: Str, bytes: [u8]) {
-  volume.create(path)
-  volume.append(path, bytes)
-}
-
-fn free_space(edit volume: Volume) -> (Int, Int) {
-  survey = volume.check_all()
-  (survey.free_records, survey.free_blocks)
-}
 
 // Passes calls on to the device around it, but allows no read of a data block.
 type NoDataReads {}

@@ -5,8 +5,7 @@ import random
 import chunkfs/device { Device, SimulatedDisk }
 import ./kit/format { blocks_holding, commits_at, medium, read_blocks, root_block, shred_mark_at }
 import ./kit/harm { forge, rot }
-import ./repair_kit { blocks_of, keep_one_sled }
-import ./shred { add_file }
+import ./kit/samples { add_file, blocks_of, keep_one_sled }
 
 with Device = medium.new_disk(1)
 
