@@ -1,7 +1,7 @@
 import random
 import ./device { SimulatedDisk, block_size }
 import ./src/record_cache { RecordCache }
-import ./tests/model { Call, Model, apply, picture_of }
+import ./tests/kit/model { Call, Model, apply, picture_of }
 
 const chunk_count = 6
 

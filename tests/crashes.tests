@@ -1,42 +1,9 @@
 import chunkfs { Volume }
 import random { Rng }
 import chunkfs/device { Device, SimulatedDisk }
-import ./kit/format { commits, is_flagged, neighbors_in, read_block, small, small_chunks }
-import ./model { Call, Model, Picture, apply, picture_of }
-import ./watched_disk { WatchedDisk }
-
-// Returns the blocks that the records of a clean chunk point to.
-fn neighbor_blocks(edit disk: SimulatedDisk, chunk: Int) -> List<Size> {
-  var found = List<Size>()
-  for slot in 0..small.records {
-    neighbors = neighbors_in(read_block(edit disk, small.block(chunk, slot)))
-    found.extend(neighbors.map(at => small.block(at.0, at.1)))
-  }
-
-  found
-}
-
-// Mounts a disk, and expects that to read only the flags, the dirty chunks and their far ends.
-// It may report damage only in `damaged`. Returns the moments at which the power could have failed
-// again.
-pub fn recover_watching_reads(
-  edit disk: SimulatedDisk,
-  damaged: [Int] = [],
-) -> List<SimulatedDisk> {
-  chunks = List.filled_by(small_chunks, chunk => chunk)
-  dirty = chunks.filter(chunk => is_flagged(edit disk, chunk))
-  var watched = WatchedDisk { disk }
-  recovery = with Device = edit watched { Volume.mount().recovery }
-  expect recovery.damaged_chunks.all(chunk => damaged.has(chunk))
-  disk = watched.disk
-
-  far_ends = dirty.flat_map(chunk => neighbor_blocks(edit disk, chunk))
-  for block in watched.blocks_read {
-    expect block < small.front_blocks() or dirty.has(small.chunk_of(block)) or far_ends.has(block)
-  }
-
-  watched.moments
-}
+import ./kit/format { commits, small, small_chunks }
+import ./kit/model { Call, Model, Picture, apply, picture_of }
+import ./kit/watched_disk { WatchedDisk, recover_watching_reads }
 
 // Crashes a disk, and often its recovery too. Returns what's on it once every chunk has been
 // checked.

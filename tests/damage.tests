@@ -8,7 +8,8 @@ import ./kit/format {
   small_chunks, start_at,
 }
 import ./kit/harm { forge, forge_at_random, wipe }
-import ./model { Model, apply }
+import ./kit/model { apply }
+import ./kit/random_volumes { random_disk }
 
 with Device = small.new_disk(small_chunks)
 
@@ -134,18 +135,8 @@ test "a volume with more chunks than its disk holds isn't mounted" {
 
 test "no call panics or hangs on a forged volume" (seed: Int) {
   set_time_limit(120s)
-  var rng = random.new(seed), plain = Model(), disk = small.new_disk(small_chunks)
-  with Device = edit disk {
-    var volume = Volume.format(small.shape())
-    for _ in 0..80 {
-      call = plain.random_call(edit rng, 3000)
-      apply(edit volume, call) catch _ { continue }
-      plain.apply(call)
-    }
-
-    volume.sync()
-  }
-
+  var rng = random.new(seed)
+  (disk, plain) = random_disk(edit rng, chunks: small_chunks, calls: 80, largest: 3000)
   for _ in 0..30 {
     var forged = copy disk
     with Device = edit forged {

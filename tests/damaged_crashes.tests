@@ -4,58 +4,15 @@
 import chunkfs { Volume }
 import random { Rng }
 import chunkfs/device { Device, SimulatedDisk }
-import ./crashes { recover_watching_reads }
 import ./kit/format {
   commits, free_tag, is_flagged, neighbors_in, read_block, slot_commit_at, small, small_chunks,
   tag_at,
 }
 import ./kit/harm { forge_at_random, overwrite, rot_or_wipe }
-import ./model { Model, apply }
-import ./watched_disk { WatchedDisk }
-import ./wiped { fill_with_strangers }
-
-// A synced disk, its model, and each moment from then until the next commit.
-pub data Story { synced: SimulatedDisk, plain: Model, moments: List<SimulatedDisk> }
-
-pub fn random_story(edit rng: Rng) -> Story {
-  var plain = Model(), watched = WatchedDisk { disk: small.new_disk(small_chunks) }
-  var volume = with Device = edit watched.disk { Volume.format(small.shape()) }
-  with Device = edit watched.disk {
-    for _ in 0..20 + rng.below(80) {
-      call = plain.random_call(edit rng, 3000)
-      apply(edit volume, call) catch _ { continue }
-      plain.apply(call)
-    }
-
-    volume.sync()
-  }
-
-  var synced = copy watched.disk
-  with Device = edit watched {
-    for _ in 0..8 {
-      // A crash may keep what's overwritten in place.
-      call = plain.random_call(edit rng, 3000)
-      if call is :write(_, _, _) | :sync { continue }
-      apply(edit volume, call) catch failure { expect not failure.is_fault() }
-    }
-
-    volume.sync()
-  }
-
-  var moments: List<SimulatedDisk> = [synced]
-  for edit moment in watched.moments {
-    if commits(edit moment) == commits(edit synced) { moments.push(moment) }
-  }
-
-  Story { synced, plain, moments }
-}
-
-// Most of these crashes are late in the sync, when records and maps are being written.
-pub fn Story.random_crash(self, edit rng: Rng) -> SimulatedDisk {
-  var disk = copy @moments[@moments.size - 1 - rng.below(1 + rng.below(@moments.size))]
-  disk.crash(rng.below(1 << 30))
-  disk
-}
+import ./kit/model { Model }
+import ./kit/random_volumes { random_story }
+import ./kit/samples { fill_with_strangers }
+import ./kit/watched_disk { recover_watching_reads }
 
 // The power often fails during the recovery too.
 fn recover(edit disk: SimulatedDisk, damaged: [Int], edit rng: Rng) {

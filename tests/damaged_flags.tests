@@ -3,12 +3,12 @@
 import chunkfs { ChunkCount, Recovery, Volume }
 import random { Rng }
 import chunkfs/device { Device, SimulatedDisk, block_size }
-import ./damaged_crashes { random_story }
 import ./kit/format { checksum_at, first_flags_block, medium, read_block, seal }
 import ./kit/harm { overwrite, rot, rot_or_wipe }
+import ./kit/model { picture_of }
+import ./kit/random_volumes { random_story }
 import ./kit/samples { expect_orders, open_shop }
-import ./model { picture_of }
-import ./watched_disk { WatchedDisk }
+import ./kit/watched_disk { WatchedDisk }
 
 fn crashed_shop(chunks: ChunkCount) -> SimulatedDisk {
   var disk = medium.new_disk(chunks)

@@ -4,7 +4,10 @@ import chunkfs { Volume }
 import random { Rng }
 import chunkfs/device { Device, DeviceFailure, SimulatedDisk }
 import ./kit/format { small }
-import ./model { Model, Picture, apply, picture_of }
+import ./kit/model { Model, Picture, apply, picture_of }
+import ./kit/random_volumes { random_disk }
+
+const chunks = 6
 
 // The call with the number `failing` fails. If that's a write, it may land all the same.
 type FlakyDisk { disk: SimulatedDisk, failing: Int, write_lands: Bool = false, calls: Int = 0 }
@@ -15,7 +18,7 @@ fn FlakyDisk.count_call(edit self) {
 }
 
 FlakyDisk is Device {
-  fn block_count(self) -> Size { small.block(6, 0) }
+  fn block_count(self) -> Size { small.block(chunks, 0) }
 
   fn read(edit self, first: Size, edit into: [u8]) {
     into.fill(0xee)
@@ -37,21 +40,8 @@ FlakyDisk is Device {
   fn erase(edit self) { @count_call() }
 }
 
-// Returns a synced disk, and the model of what's on it.
 fn used_disk(edit rng: Rng) -> (SimulatedDisk, Model) {
-  var disk = small.new_disk(6), plain = Model()
-  with Device = edit disk {
-    var volume = Volume.format(small.shape())
-    for _ in 0..40 {
-      call = plain.random_call(edit rng, 2000)
-      apply(edit volume, call) catch _ { continue }
-      plain.apply(call)
-    }
-
-    volume.sync()
-  }
-
-  (disk, plain)
+  random_disk(edit rng, chunks, calls: 40, largest: 2000)
 }
 
 fn sizes(picture: Picture) -> Map<Text, Int?> {
@@ -121,7 +111,7 @@ test "a lookup that a failed read cut short can be made again" (seed: Int) {
 }
 
 test "a format fails if its device does" {
-  with Device = FlakyDisk { disk: small.new_disk(6), failing: each(1..=14) } {
+  with Device = FlakyDisk { disk: small.new_disk(chunks), failing: each(1..=14) } {
     expect Volume.format(small.shape()) fails :device_failed
   }
 }

@@ -4,7 +4,7 @@ import chunkfs { ChunkCount, Shape, Volume }
 import random { Rng }
 import chunkfs/device { Device, SimulatedDisk }
 import ./kit/format { medium }
-import ./model { Call, apply }
+import ./kit/model { Call, apply }
 
 // Returns how many files fit, and how many blocks their creates read.
 fn fill_with_orders(chunks: ChunkCount) -> (Int, Int) {

@@ -5,8 +5,8 @@ import chunkfs/device { Device }
 import ./kit/checked_repair { checked_repair }
 import ./kit/format { medium, whole_disk }
 import ./kit/harm { rot }
+import ./kit/model { picture_of }
 import ./kit/samples { blocks_of, full_volume, full_volume_orders, use_every_record }
-import ./model { picture_of }
 
 with Device = medium.new_disk(20)
 

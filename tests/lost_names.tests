@@ -9,7 +9,7 @@ import ./kit/format {
   root_block, small, small_chunks, summary_at, tag_at, text_at, text_in,
 }
 import ./kit/harm { forge, rot, rot_or_wipe, wipe }
-import ./model { picture_of }
+import ./kit/model { picture_of }
 
 // The file's names are /f, /d/a, /b and /d/c, in that order. Those in /d are in chunk 1, and the
 // others are in chunk 0 with its head. /b is then dropped, and /x takes its slot.

@@ -3,34 +3,16 @@
 import chunkfs { Cut, Repair, Volume }
 import random { Rng }
 import chunkfs/device { Device, SimulatedDisk }
-import ./damaged_crashes { random_story }
 import ./kit/checked_repair { checked_repair }
 import ./kit/format { read_block, small, small_chunks }
 import ./kit/harm { forge_at_random, rot_or_wipe_at_random, wipe_chunk }
-import ./model { Model, Picture, apply, picture_of }
-import ./repair_model { Wreck }
-import ./wiped { fill_with_strangers }
-
-// Returns a synced disk whose files have many names and parts, and its model.
-pub fn tangled_disk(edit rng: Rng) -> (SimulatedDisk, Model) {
-  var disk = small.new_disk(small_chunks), plain = Model()
-  with Device = edit disk {
-    var volume = Volume.format(small.shape())
-    for _ in 0..20 + rng.below(100) {
-      var call = plain.random_call(edit rng, 7000)
-      if call is :rename(from, to) and rng.chance(0.6) { call = :link(from, to) }
-      apply(edit volume, call) catch _ { continue }
-      plain.apply(call)
-    }
-
-    volume.sync()
-  }
-
-  (disk, plain)
-}
+import ./kit/model { Model, Picture, picture_of }
+import ./kit/random_volumes { random_story, tangled_disk }
+import ./kit/repair_model { Wreck }
+import ./kit/samples { fill_with_strangers }
 
 // Removes all that the volume has, which has to free every record and block.
-pub fn expect_no_lost_space(edit volume: Volume) {
+fn expect_no_lost_space(edit volume: Volume) {
   paths = picture_of(edit volume).keys().sorted()
   for path in reverse paths[1..] { volume.remove(path) }
   survey = volume.check_all()

@@ -5,8 +5,8 @@ import chunkfs { Volume }
 import random { Rng }
 import chunkfs/device { Device, SimulatedDisk }
 import ./kit/format { commits, read_block, small, small_chunks }
-import ./model { Call, Model, apply, picture_of }
-import ./watched_disk { WatchedDisk }
+import ./kit/model { Call, Model, apply, picture_of }
+import ./kit/watched_disk { WatchedDisk }
 
 // No other call writes a byte this large.
 const first_secret = 128

@@ -6,10 +6,10 @@ import chunkfs/device { Device }
 import ./kit/checked_repair { checked_repair }
 import ./kit/format { commits, medium, read_blocks, small }
 import ./kit/harm { forge_at_random, rot, rot_or_wipe_at_random, wipe }
+import ./kit/model { picture_of }
+import ./kit/random_volumes { tangled_disk }
 import ./kit/samples { keep_one_sled }
-import ./model { picture_of }
-import ./random_repairs { tangled_disk }
-import ./watched_disk { WatchedDisk }
+import ./kit/watched_disk { WatchedDisk }
 
 test "a repair that loses power is all there or not at all" with Device = medium.new_disk(4) {
   var volume = keep_one_sled()

@@ -7,7 +7,7 @@ import random { Rng }
 import chunkfs/device { Device, SimulatedDisk }
 import ./kit/format { first_flags_block, small, small_chunks }
 import ./kit/harm { forge_at_random }
-import ./model { Call, Model, apply }
+import ./kit/model { Call, Model, apply }
 import ./plain/disk as plain_disk
 import ./plain/volume as plain_volume
 

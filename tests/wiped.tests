@@ -5,7 +5,9 @@ import random { Rng }
 import chunkfs/device { Device, SimulatedDisk, block_size }
 import ./kit/format { Geometry, small }
 import ./kit/harm { wipe, wipe_chunk }
-import ./model { Model, apply, picture_of }
+import ./kit/model { Model, apply, picture_of }
+import ./kit/random_volumes { disk_after_calls, random_disk }
+import ./kit/samples { fill_with_strangers }
 
 // The map takes three blocks, and only the first has the bits of the records.
 const large = Geometry { records: 16, data_blocks: 9000 }
@@ -144,18 +146,8 @@ fn carry_on(take plain: Model, seed: Int) fails Problem {
 
 test "wiping any one record or free map is either reported or harmless" (seed: Int) {
   set_time_limit(120s)
-  var rng = random.new(seed), plain = Model(), disk = small.new_disk(4)
-  with Device = edit disk {
-    var volume = Volume.format(small.shape())
-    for _ in 0..40 {
-      call = plain.random_call(edit rng, 2000)
-      apply(edit volume, call) catch _ { continue }
-      plain.apply(call)
-    }
-
-    volume.sync()
-  }
-
+  var rng = random.new(seed)
+  (disk, plain) = random_disk(edit rng, chunks: 4, calls: 40, largest: 2000)
   for chunk in 0..4 {
     for block in 0..small.chunk_blocks() {
       if small.records <= block < small.map_place() { continue }
@@ -168,43 +160,14 @@ test "wiping any one record or free map is either reported or harmless" (seed: I
   }
 }
 
-// Adds new files and directories to a directory, until there's no room or it meets damage.
-pub fn fill_with_strangers(directory: Str, most: Size = Size.largest()) fails Problem {
-  var volume = Volume.mount()
-  for number in 0..most {
-    path = "{directory}/stranger {number}"
-    if number % 3 == 0 {
-      volume.make_directory(path)
-    } else {
-      volume.create(path)
-      volume.append(path, path)
-    }
-
-    volume.sync()
-  }
-}
-
 // Returns a synced disk where many names aren't in their files' chunks, and the model of it.
 fn disk_with_far_names(tiny: Geometry, edit rng: Rng) -> (SimulatedDisk, Model) {
-  var disk = tiny.new_disk(8), plain = Model()
-  with Device = edit disk {
-    var volume = Volume.format(tiny.shape())
-    for step in 0..60 {
-      call = if step < 40 {
-        plain.random_call(edit rng, 600)
-      } else {
-        known = rng.choice(plain.nodes.keys()) else ""
-        if step % 2 == 0 { :link(known, "/far {step}") } else { :rename(known, "/far {step}") }
-      }
+  disk_after_calls(tiny, chunks: 8, calls: 60, next_call: (plain, step) => {
+    if step < 40 { return plain.random_call(edit rng, 600) }
 
-      apply(edit volume, call) catch _ { continue }
-      plain.apply(call)
-    }
-
-    volume.sync()
-  }
-
-  (disk, plain)
+    known = rng.choice(plain.nodes.keys()) else ""
+    if step % 2 == 0 { :link(known, "/far {step}") } else { :rename(known, "/far {step}") }
+  })
 }
 
 // Expects a path to lead to a directory, or to a file's bytes, as it does in the model.

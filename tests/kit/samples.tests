@@ -1,6 +1,7 @@
-// Volumes of medium chunks that several tests start from, and ways to fill and to check them.
+// Volumes that several tests start from, and ways to fill and to check them. Their chunks are
+// medium ones.
 
-import chunkfs { Volume }
+import chunkfs { Problem, Volume }
 import chunkfs/device { block_size }
 import ./format { medium }
 
@@ -11,6 +12,22 @@ pub fn blocks_of(letter: Str, count: Size) -> List<u8> {
 pub fn add_file(edit volume: Volume, path: Str, bytes: [u8]) {
   volume.create(path)
   volume.append(path, bytes)
+}
+
+// Adds new files and directories to a directory, until there's no room or it meets damage.
+pub fn fill_with_strangers(directory: Str, most: Size = Size.largest()) fails Problem {
+  var volume = Volume.mount()
+  for number in 0..most {
+    path = "{directory}/stranger {number}"
+    if number % 3 == 0 {
+      volume.make_directory(path)
+    } else {
+      volume.create(path)
+      volume.append(path, path)
+    }
+
+    volume.sync()
+  }
 }
 
 // Returns the free records and blocks, once the whole volume has passed its check.

@@ -3,7 +3,7 @@
 
 import chunkfs { Cut }
 import chunkfs/device { SimulatedDisk }
-import ./kit/format {
+import ./format {
   Address, directory_at, end_at, head_at, next_at, pointer_in, previous_at, read_block,
   run_count_at, run_size, runs_at, small, small_chunks, start_at, tag_at, text_in,
 }
