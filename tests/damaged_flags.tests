@@ -1,8 +1,9 @@
 // A crash on a volume whose dirty flags are rotted or wiped.
 
-import chunkfs { ChunkCount, Recovery, Volume }
+import chunkfs { ChunkCount, Recovery, Repair, Volume }
 import random { Rng }
 import chunkfs/device { Device, SimulatedDisk, block_size }
+import ./kit/checked_repair { checked_repair }
 import ./kit/format { checksum_at, first_flags_block, medium, read_block, seal }
 import ./kit/harm { overwrite, rot, rot_or_wipe }
 import ./kit/model { picture_of }
@@ -37,6 +38,32 @@ test "a rotted or wiped block of flags counts as flagging all of its chunks" {
   var disk = crashed_shop(20)
   with Device = edit disk { rot_or_wipe(first_flags_block, is_wiped: each(false, true)) }
   with Device = edit disk { expect recover_shop().dirty_chunks == first_chunks(20) }
+}
+
+test "a block of flags that rots while no chunk is dirty does no harm"
+    with Device = medium.new_disk(20) {
+  _ = open_shop()
+  rot(first_flags_block)
+
+  before = Device.blocks_read
+  var volume = Volume.mount()
+  expect Device.blocks_read - before == 1 and volume.recovery == Recovery {}
+
+  volume.append("/orders/24", "x")
+  Device.crash(0)
+  expect recover_shop().dirty_chunks == [3]
+}
+
+test "with rotted flags and a rotted name, only the name's chunk is damaged"
+    with Device = crashed_shop(20) {
+  rot(first_flags_block)
+  rot(medium.block(3, 2))
+
+  var volume = Volume.mount()
+  expect volume.recovery.dirty_chunks == first_chunks(20) and volume.recovery.damaged_chunks == [3]
+  expect checked_repair(edit volume) == Repair { damaged_chunks: [3], found: ["/lost+found/3.0"] }
+  expect volume.read("/lost+found/3.0") == "order 18".bytes
+  expect volume.check_all().free_blocks == 1960
 }
 
 test "with rotted flags, a sync that was cut short is undone, even if that's cut short too" {

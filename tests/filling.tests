@@ -5,6 +5,7 @@ import random { Rng }
 import chunkfs/device { Device, SimulatedDisk }
 import ./kit/format { medium }
 import ./kit/model { Call, apply }
+import ./kit/samples { full_volume }
 
 // Returns how many files fit, and how many blocks their creates read.
 fn fill_with_orders(chunks: ChunkCount) -> (Int, Int) {
@@ -28,6 +29,17 @@ test "twice the chunks hold twice the files, for about twice the reads" {
   (many, many_reads) = fill_with_orders(20_000)
   expect few == 74_999 and many == 149_999
   expect 2 * many_reads <= 5 * few_reads
+}
+
+test "a full volume takes a new file as soon as one is removed" with Device = medium.new_disk(20) {
+  var volume = full_volume()
+  expect volume.create("/orders/new") fails :no_space
+
+  volume.remove("/orders/20")
+  volume.create("/orders/new")
+  expect volume.chunks_of("/orders/new") == [3]
+  expect volume.create("/orders/more") fails :no_space
+  _ = volume.check_all()
 }
 
 // What's done with each new file.

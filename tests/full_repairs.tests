@@ -1,10 +1,10 @@
 // Repairs of volumes that have too few records for /lost+found.
 
-import chunkfs { Repair, Volume }
+import chunkfs { Cut, Repair, Volume }
 import chunkfs/device { Device }
 import ./kit/checked_repair { checked_repair }
 import ./kit/format { medium, whole_disk }
-import ./kit/harm { rot }
+import ./kit/harm { rot, wipe_chunk }
 import ./kit/model { picture_of }
 import ./kit/samples { blocks_of, full_volume, full_volume_orders, use_every_record }
 
@@ -121,4 +121,24 @@ test "a repair with no free record that loses power is all there or not at all" 
   expect volume.list("/") fails :damaged_chunk(0) or volume.info("/0.1/3.0") == :file(0)
   _ = checked_repair(edit volume)
   expect volume.list("/0.1") == (orders.filter(name => name != "20") + ["3.0"]).sorted()
+}
+
+test "a volume that was found full uses the records that a repair frees" {
+  var volume = full_volume()
+  expect volume.create("/orders/new") fails :no_space
+  wipe_chunk(medium, 10)
+
+  expect checked_repair(edit volume)
+    == Repair { damaged_chunks: [10], cut: [Cut { path: "/orders/144", size: 0 }] }
+  gone = List.filled_by(7, index => "{69 + index}")
+  expect volume.list("/orders") == orders.filter(name => not gone.has(name))
+  expect volume.check_all().free_records == 15
+
+  for number in 0..7 {
+    volume.create("/orders/new {number}")
+    expect volume.chunks_of("/orders/new {number}") == [10]
+  }
+
+  expect volume.create("/orders/new 7") fails :no_space
+  _ = volume.check_all()
 }

@@ -1,6 +1,8 @@
-import chunkfs { Problem, Volume }
+import chunkfs { Cut, Problem, Recovery, Repair, Volume }
 import chunkfs/device { Device, block_size }
+import ./kit/checked_repair { checked_repair }
 import ./kit/format { blocks_holding, medium, read_blocks, root_block, whole_disk }
+import ./kit/harm { rot }
 import ./kit/samples {
   add_file, blocks_of, expect_orders, free_space, keep_one_sled, open_shop, use_every_record,
 }
@@ -151,6 +153,43 @@ test "a shred works with no free record and no free block" with Device = medium.
   volume.shred("/1")
   volume.create("/again")
   expect free_space(edit volume) == (0, 100) and medium.blocks_with_bytes() == 0
+}
+
+test "a shred of a file that a repair cut leaves its lost blocks, and what was found" {
+  var volume = Volume.format(medium.shape())
+  add_file(edit volume, "/big", blocks_of("A", 100) + blocks_of("B", 100) + blocks_of("C", 50))
+  volume.sync()
+  rot(medium.block(1, 0))
+
+  volume = Volume.mount()
+  report = checked_repair(edit volume)
+  expect report.cut == [Cut { path: "/big", size: 51_200 }] and report.found == ["/lost+found/2.0"]
+
+  volume.shred("/big")
+  volume.sync()
+  expect blocks_holding("AAAA") == 0 and volume.read("/lost+found/2.0") == blocks_of("C", 50)
+
+  volume.shred("/lost+found/2.0")
+  volume.sync()
+  expect blocks_holding("CCCC") == 0 and blocks_holding("BBBB") == 100
+  expect free_space(edit volume) == (61, 400)
+}
+
+test "a shred that isn't synced is undone if a later change meets damage"
+    with Device = medium.new_disk(20) {
+  _ = open_shop()
+  rot(medium.block(6, 3))
+
+  var volume = Volume.mount()
+  volume.shred("/orders/18")
+  expect volume.create("/orders/40") fails :damaged_chunk(6)
+  expect volume.sync() fails :needs_mount
+
+  volume = Volume.mount()
+  expect volume.recovery == Recovery {} and volume.read("/orders/18") == "order 18".bytes
+  expect checked_repair(edit volume) == Repair { damaged_chunks: [6] }
+  volume.create("/orders/40")
+  _ = volume.check_all()
 }
 
 // Gets rid of each order, and returns those before which the volume synced by itself.

@@ -3,9 +3,11 @@
 import chunkfs { Volume }
 import random
 import chunkfs/device { Device, SimulatedDisk }
-import ./kit/format { blocks_holding, commits_at, medium, read_blocks, root_block, shred_mark_at }
+import ./kit/format {
+  blocks_holding, commits, first_flags_block, medium, read_blocks, shred_mark_at,
+}
 import ./kit/harm { forge, rot }
-import ./kit/samples { add_file, blocks_of, keep_one_sled }
+import ./kit/samples { add_file, blocks_of, expect_orders, free_space, keep_one_sled, open_shop }
 
 with Device = medium.new_disk(1)
 
@@ -61,35 +63,55 @@ test "a crash in a shred, and in its recovery, leaves the file whole or wiped" (
   expect outcomes == Set.of([(false, false), (false, true), (true, true)])
 }
 
-// Syncs a shred of /keep/a, but loses power just after the commit that removes it.
-fn cut_off_before_wipe() -> SimulatedDisk {
+// Syncs a shred, but loses power just after the commit that removes the file.
+fn cut_off_before_wipe(take synced: SimulatedDisk, path: Str) -> SimulatedDisk {
   for steps in 0..Size.largest() {
-    var disk = medium.new_disk(1)
+    var disk = copy synced
     with Device = edit disk {
-      var volume = keep_one_sled()
-      commits = read_blocks(root_block, 1).load_le64(commits_at)
-      volume.shred("/keep/a")
+      var volume = Volume.mount()
+      volume.shred(path)
       Device.cut_power_after(steps)
       expect volume.sync() fails :device_failed
-      Device.crash_keeping(_ => true)
-      if read_blocks(root_block, 1).load_le64(commits_at) == commits { continue }
-      expect blocks_holding("one sled") == 1
     }
 
-    return disk
+    disk.crash_keeping(_ => true)
+    if commits(edit disk) > commits(edit synced) { return disk }
   }
 
   panic("a sync commits")
 }
 
-test "a wipe is finished in a chunk that's damaged too" with Device = cut_off_before_wipe() {
+fn sled_before_its_wipe() -> SimulatedDisk {
+  var disk = medium.new_disk(1)
+  with Device = edit disk { _ = keep_one_sled() }
+  disk = cut_off_before_wipe(disk, "/keep/a")
+  with Device = edit disk { expect blocks_holding("one sled") == 1 }
+  disk
+}
+
+test "a wipe is finished though the flags have rotted" {
+  var disk = medium.new_disk(20)
+  with Device = edit disk { _ = open_shop() }
+  with Device = cut_off_before_wipe(disk, "/orders/18") {
+    expect blocks_holding("order 18") == 1
+    rot(first_flags_block)
+
+    var volume = Volume.mount()
+    expect volume.recovery.dirty_chunks == List.filled_by(20, chunk => chunk)
+    expect volume.recovery.damaged_chunks.is_empty() and blocks_holding("order 18") == 0
+    expect_orders(edit volume, "/orders", number => number != 18)
+    expect free_space(edit volume) == (229, 1961)
+  }
+}
+
+test "a wipe is finished in a chunk that's damaged too" with Device = sled_before_its_wipe() {
   rot(medium.block(0, each(1, 4, 9, medium.map_place())))
   expect Volume.mount().recovery.damaged_chunks == [0]
   expect blocks_holding("one sled") == 0
 }
 
 test "a wipe whose own slot has rotted is lost, and the damage is reported"
-    with Device = cut_off_before_wipe() {
+    with Device = sled_before_its_wipe() {
   rot(medium.block(0, 3))
   expect Volume.mount().recovery.damaged_chunks == [0]
   expect blocks_holding("one sled") == 1
