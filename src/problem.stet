@@ -15,6 +15,9 @@ pub type Problem =
   | too_many_chunks
   | not_formatted
   | device_failed
+
+  // The root block is damaged. Despite the name, which callers match on, a damaged block of dirty
+  // flags doesn't cause this, since a mount recovers from that.
   | damaged_flags
   | damaged_chunk(Int)
   | needs_mount

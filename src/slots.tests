@@ -9,7 +9,7 @@ const largest = Layout { shape: Shape { records: 1 << 16 }, chunk_count: layout.
 
 fn longest_name() -> Record { Record.name(65_535, "é".repeat(max_name_size / 2)) }
 
-fn fullest_span() -> Record {
+fn fullest_part() -> Record {
   runs = List.filled_by(max_runs, index => Run { first: 70_000 + 3 * index, count: 2 })
   file_with(1 << 50, (1 << 50) + max_runs * 1024 - 1, runs)
 }
@@ -20,8 +20,8 @@ test "a slot holds the old record until its commit, and then the new one" (
   next: Address?,
   commits: u32,
 ) {
-  before = chained(each(longest_name(), fullest_span(), Record.directory()), head, previous, next)
-  after = chained(each(longest_name(), fullest_span()), head, previous: next, next: previous)
+  before = chained(each(longest_name(), fullest_part(), Record.directory()), head, previous, next)
+  after = chained(each(longest_name(), fullest_part()), head, previous: next, next: previous)
   block = encode(Int(commits) + 1, before, after)
   expect decode(block, commits, largest, 0) == before
   expect decode(block, Int(commits) + 1, largest, 0) == after
