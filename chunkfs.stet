@@ -11,9 +11,10 @@ import ./src/disk { Disk }
 import ./src/free_map { FreeMap }
 import ./src/layout
 import ./src/problem
+import ./src/raw_reads { read_map_blocks, read_record_blocks, read_slot }
 import ./src/record { Record }
 import ./src/repair/plan { Plan }
-import ./src/store { Store, read_map_blocks, read_record_blocks, read_slot }
+import ./src/store { Store }
 import ./src/tree { Tree }
 import ./src/wipe { wipe }
 

@@ -6,10 +6,10 @@ import ./evidence { Evidence, SlotState, when_pointed_at }
 import ./free_map { FreeMap, Room }
 import ./layout { Chunk }
 import ./problem { Problem }
+import ./raw_reads { read_map_blocks, read_record_blocks, read_slot }
 import ./record { Address, Record, Run, Slot, are_joined, has_block, root }
 import ./sealed { Block }
 import ./slots
-import ./store { read_map_blocks, read_record_blocks, read_slot }
 import ./wipe { wipe }
 
 // What a mount did to recover from a crash.

@@ -1,4 +1,5 @@
 import ../device { Device, SimulatedDisk }
+import ./chains
 import ./layout { Shape }
 import ./record { Run, root }
 import ./sample_records { chained, file_with }
@@ -16,12 +17,12 @@ fn one_block_part(edit store: Store, chunk: Chunk, start: Size) -> Record {
 // Makes one file, whose name, head and continuation are in three chunks.
 fn format_with_file() -> Store {
   var store = Store(Chunks.format(tiny))
-  _ = store.add_head(0, Record.directory())
+  _ = chains.add_head(edit store, 0, Record.directory())
   first = one_block_part(edit store, 2, 0)
   second = one_block_part(edit store, 4, 512)
-  _ = store.add_head(2, first)
-  _ = store.add_before(head, 0, Record.name(0, "a"))
-  _ = store.add_after(head, 4, second)
+  _ = chains.add_head(edit store, 2, first)
+  _ = chains.add_before(edit store, head, 0, Record.name(0, "a"))
+  _ = chains.add_after(edit store, head, 4, second)
   store.sync()
   store
 }
@@ -33,7 +34,7 @@ test "a crossing that a crash left half made is undone" {
   with Device = edit disk {
     var store = format_with_file()
     third = one_block_part(edit store, 6, 1024)
-    _ = store.add_after(tail, 6, third)
+    _ = chains.add_after(edit store, tail, 6, third)
     store.chunks.mark_dirty([4, 6])
     Device.cut_power_after(3)  // Both ends and the free map are written, but not flushed.
     expect store.sync() fails :device_failed
@@ -65,10 +66,10 @@ test "records that disagree are reported" with Device = SimulatedDisk(tiny.disk_
     :one_way => store.change(head).set_next(none)
     :dangling => store.change(tail).set_next(Address { chunk: 7, slot: 3 })
     :no_directory => store.change(name) = chained(Record.name(2, "a"), head, next: head)
-    :no_name => store.remove(name)
+    :no_name => chains.remove(edit store, name)
     :shared_block => {
       part = file_with(1024, 1025, [Run { first: 4, count: 1 }])
-      _ = store.add_after(tail, 4, part)
+      _ = chains.add_after(edit store, tail, 4, part)
     }
   }
 

@@ -1,6 +1,7 @@
 // The names in directories. A directory has one part in each chunk that holds any of its names.
 
 import ./cells { Cells, Key, Search, Value }
+import ./chains
 import ./free_map { Room }
 import ./layout { Chunk }
 import ./name_finder { NameFinder }
@@ -135,7 +136,7 @@ pub fn Directories.create(
 
   (name_chunk, head_chunk) = listing.place_new_file(edit store)
   is_directory = first_part.is_directory()
-  head = store.add_head(head_chunk, first_part)
+  head = chains.add_head(edit store, head_chunk, first_part)
   listing.add_name(edit store, name_chunk, name, head)
   if is_directory { @finder.note_new_directory(head) }
 }
@@ -182,13 +183,13 @@ pub fn Directories.unlink(
   edit listing = @listing(directory)
   listing.names.remove(name, at)
   store.cache.count_names(-1)
-  store.remove(at)
+  chains.remove(edit store, at)
 
   search = listing.search_parts(at.chunk)
   Part { slot, name_count } = part_of(search.value else panic("a name's chunk has a part"))
   part = Address { chunk: at.chunk, slot }
   if name_count == 1 and part != listing.head {
-    store.remove(part)
+    chains.remove(edit store, part)
     listing.parts.remove(search.at)
     store.shortlists.note_reach(listing.head, at.chunk, false)
   } else {
@@ -219,7 +220,7 @@ fn Directories.load_listing(edit self, edit store: Store, directory: Address) ->
 fn read_listing(edit store: Store, edit finder: NameFinder, directory: Address) -> Listing {
   if not store.get(directory).is_directory() { fail Problem.not_a_directory }
 
-  newest_part = store.next(directory) else directory
+  newest_part = chains.next(edit store, directory) else directory
   var listing = Listing { head: directory, latest: newest_part.chunk, newest_part }
   var next: Address? = directory
   while next is some(at) {
@@ -229,7 +230,7 @@ fn read_listing(edit store: Store, edit finder: NameFinder, directory: Address) 
     }
 
     listing.read_part(edit store, edit finder, at)
-    next = store.next(at)
+    next = chains.next(edit store, at)
   }
 
   listing
@@ -322,12 +323,12 @@ fn Listing.add_name(edit self, edit store: Store, chunk: Chunk, name: Name, head
   var part = if search.value is some(value) {
     part_of(value)
   } else {
-    @newest_part = store.add_after(@head, chunk, Record.directory())
+    @newest_part = chains.add_after(edit store, @head, chunk, Record.directory())
     store.shortlists.note_reach(@head, chunk, true)
     Part { slot: @newest_part.slot, name_count: 0 }
   }
 
-  @names.add(name, store.add_before(head, chunk, Record.name(part.slot, name.text)))
+  @names.add(name, chains.add_before(edit store, head, chunk, Record.name(part.slot, name.text)))
   store.cache.count_names(1)
   part.name_count += 1
   if search.value is none {

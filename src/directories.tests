@@ -69,6 +69,6 @@ test "one search of a chunk serves each directory there, whatever has changed si
 
 test "a directory with two parts in one chunk is damaged" {
   var tree = empty_tree(Shape {})
-  _ = tree.store.add_after(record.root, 0, Record.directory())
+  _ = chains.add_after(edit tree.store, record.root, 0, Record.directory())
   expect tree.list("/") fails :damaged_chunk(0)
 }

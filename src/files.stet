@@ -2,6 +2,7 @@
 
 import ../device { block_size }
 import ./blocks
+import ./chains
 import ./free_map { FreeMap, Room }
 import ./layout { Chunk }
 import ./placement
@@ -84,7 +85,7 @@ pub fn Files.forget(edit self, head: Address) { @index.swap_remove(head) }
 fn Files.grow(edit self, edit store: Store, head: Address, size: Size, new_size: Size) {
   // A file only carries on in another chunk if, at that moment, its own has no unused block, or
   // else has no slot for the runs that its full record can't list.
-  claim before Store.add_after(now, left, chunk) {
+  claim before chains.add_after(now, left, chunk) {
     chunk == left.chunk
       or (now.loaded_map(left.chunk) is some(map)
         and (map.has_every_block_used()
@@ -118,7 +119,7 @@ fn Files.grow(edit self, edit store: Store, head: Address, size: Size, new_size:
     }
 
     proof if store.loaded_map(last.chunk) is some(map) { free_map.counts_of_zero(map) }
-    at = store.add_after(last, chunk, Record.file(reached, reached))
+    at = chains.add_after(edit store, last, chunk, Record.file(reached, reached))
     @index.get_or_insert(head, []).push(Continuation { at, start: reached })
   }
 }
@@ -161,7 +162,7 @@ fn extend(edit part: Record, edit map: FreeMap, goal: Size) -> Size {
 fn Files.shrink(edit self, edit store: Store, head: Address, new_size: Size) {
   var last = @last_part(edit store, head)
   while last != head and part_at(edit store, last).start() >= new_size {
-    store.remove(last)
+    chains.remove(edit store, last)
     _ = @index[head].pop()
     last = @last_part(edit store, head)
   }
@@ -243,7 +244,7 @@ fn Files.search_parts(edit self, edit store: Store, head: Address, offset: Size)
 
 fn read_continuations(edit store: Store, head: Address) -> List<Continuation> {
   var continuations = List<Continuation>(), last = head
-  while store.next(last) is some(at) {
+  while chains.next(edit store, last) is some(at) {
     continuations.push(Continuation { at, start: part_at(edit store, at).start() })
     last = at
   }

@@ -1,4 +1,5 @@
 import ../device { Device, SimulatedDisk }
+import ./chains
 import ./chunks { Chunks }
 import ./layout { Shape }
 import ./record { Record }
@@ -11,7 +12,7 @@ test "names that are chosen to collide are all found, by a Map"
     if Name(text).key >= 1 << 20 { continue }
 
     expect index.find(edit store, Name(text)) is none
-    at = store.add_head(0, Record.name(0, text))
+    at = chains.add_head(edit store, 0, Record.name(0, text))
     index.add(Name(text), at)
     added[text] = at
   }

@@ -7,7 +7,8 @@ import ./free_map { FreeMap, Room }
 import ./layout { Chunk, Shape }
 import ./positions { Positions }
 import ./problem { Problem }
-import ./record { Address, Record, Run, Slot, are_joined, has_block }
+import ./raw_reads { read_map_blocks, read_slot }
+import ./record { Address, Record, Run, Slot, has_block }
 import ./record_cache { RecordCache }
 import ./sealed
 import ./shortlists { Shortlists }
@@ -162,6 +163,27 @@ pub inline fn Store.each_record(edit self, chunk: Chunk, visit: fn(Slot, Record)
   }
 }
 
+// Returns a free slot, and its position in the cache, where it has been noted as changed.
+pub fn Store.take_slot(edit self, chunk: Chunk) -> (Address, Size) {
+  at = Address { chunk, slot: @change_map(chunk, (edit map) => map.take_slot()) }
+  position = @cache.make_place(at)
+
+  // A damaged free map mustn't cost another file its record.
+  is_free = @cache.records[position].is_free()
+    and (@cache.is_changed(position) or read_slot(@chunks, at).is_free())
+  if not is_free { fail Problem.damaged_chunk(chunk) }
+
+  @cache.note_change(at, position)
+  (at, position)
+}
+
+// Returns a record's position in the cache, which is good until another record is loaded.
+pub inline fn Store.position(edit self, at: Address) -> Size {
+  claim if succeeds { @cache.position_of(@cache.number_of(at)) == result }
+
+  @cache.find(at) else @load_record(at)
+}
+
 // Notes that a file's part has been cut short.
 pub fn Store.note_cut(edit self, at: Address) {
   end = @get(at).end()
@@ -181,58 +203,6 @@ pub fn Store.has_held_bytes(self, at: Address) -> Bool { @cut_parts.has(at) }
 pub fn Store.write_data(edit self, chunk: Chunk, first: Size, blocks: [u8]) {
   @note_changed(chunk)
   @chunks.write(chunk, first, blocks)
-}
-
-// Follows a chain one step. Checking each step means that even a damaged chain can only loop back
-// to where the walk began, and never to a head.
-pub inline fn Store.next(edit self, at: Address) -> Address? {
-  next = try @get(at).next()
-  @verify_join(at, next)
-  next
-}
-
-pub inline fn Store.previous(edit self, at: Address) -> Address? {
-  previous = try @get(at).previous()
-  @verify_join(previous, at)
-  previous
-}
-
-// Starts a chain, in a chunk that has a free slot.
-pub fn Store.add_head(edit self, chunk: Chunk, take added: Record) -> Address {
-  (head, position) = @take_slot(chunk)
-  edit kept = @cache.record(position)
-  kept = added
-  kept.set_chain(head, none, none)
-  head
-}
-
-pub fn Store.add_before(edit self, next: Address, chunk: Chunk, take added: Record) -> Address {
-  head = @get(next).head()
-  previous = @previous(next)
-  @add_joined(chunk, added, head, previous, next)
-}
-
-pub fn Store.add_after(edit self, previous: Address, chunk: Chunk, take added: Record) -> Address {
-  head = @get(previous).head()
-  next = @next(previous)
-  @add_joined(chunk, added, head, previous, next)
-}
-
-// Frees a record and its blocks, and joins its neighbors to each other.
-pub fn Store.remove(edit self, at: Address) {
-  previous = @previous(at)
-  next = @next(at)
-  if previous is some(left) { @change(left).set_next(next) }
-  if next is some(right) { @change(right).set_previous(previous) }
-
-  @change_part(at, (edit removed, edit map) => {
-    map.release_slot(at.slot)
-    if removed.is_file() {
-      for index in 0..removed.run_count() { map.release_run(removed.run(index)) }
-    }
-
-    removed = Record.free()
-  })
 }
 
 // Wipes the blocks of a part that has just been removed. Those that it gained since the last commit
@@ -371,57 +341,6 @@ inline fn Store.note_changed(edit self, chunk: Chunk) {
   @last_changed = chunk
 }
 
-inline fn Store.add_joined(
-  edit self,
-  chunk: Chunk,
-  take added: Record,
-  head: Address,
-  previous: Address?,
-  next: Address?,
-) -> Address {
-  (at, position) = @take_slot(chunk)
-  edit kept = @cache.record(position)
-  kept = added
-  kept.set_chain(head, previous, next)
-  if previous is some(left) { @change(left).set_next(at) }
-  if next is some(right) { @change(right).set_previous(at) }
-  at
-}
-
-// Returns a free slot, and its position in the cache, where it has been noted as changed.
-fn Store.take_slot(edit self, chunk: Chunk) -> (Address, Size) {
-  at = Address { chunk, slot: @change_map(chunk, (edit map) => map.take_slot()) }
-  position = @cache.make_place(at)
-
-  // A damaged free map mustn't cost another file its record.
-  is_free = @cache.records[position].is_free()
-    and (@cache.is_changed(position) or read_slot(@chunks, at).is_free())
-  if not is_free { fail Problem.damaged_chunk(chunk) }
-
-  @cache.note_change(at, position)
-  (at, position)
-}
-
-fn Store.verify_join(edit self, left_at: Address, right_at: Address) {
-  left = @position(left_at)
-  are_neighbors = if @cache.find(right_at) is some(right) {
-    are_joined(left_at, @cache.records[left], right_at, @cache.records[right])
-  } else {
-    // Loading one may make the cache forget the other.
-    kept = copy @cache.records[left]
-    are_joined(left_at, kept, right_at, @get(right_at))
-  }
-
-  if not are_neighbors { fail Problem.damaged_chunk(right_at.chunk) }
-}
-
-// Returns a record's position in the cache, which is good until another record is loaded.
-inline fn Store.position(edit self, at: Address) -> Size {
-  claim if succeeds { @cache.position_of(@cache.number_of(at)) == result }
-
-  @cache.find(at) else @load_record(at)
-}
-
 fn Store.load_record(edit self, at: Address) -> Size {
   // Loading one record never loses another's change.
   claim @cache.keeps_changes(old @cache)
@@ -536,33 +455,4 @@ fn agrees_with_records(disk: Chunks, chunk: Chunk, map: FreeMap) -> Bool {
   }
 
   FreeMap.of_records(shape, records) is some(rebuilt) and rebuilt.has_same_bits(map)
-}
-
-// Reads the committed record in a slot, straight from the disk.
-pub fn read_slot(disk: Chunks, at: Address) -> Record {
-  claim Device.read.calls.size == 1
-  claim before Device.read(_, into) { into.size == block_size }
-
-  var block = sealed.blank
-  disk.read(at.chunk, at.slot, edit block)
-  slots.decode(block, disk.commits, disk.layout, at.chunk)
-}
-
-pub fn read_record_blocks(disk: Chunks, chunk: Chunk) -> List<u8> {
-  claim Device.read.calls.size == 1
-  claim before Device.read(_, into) { into.size == disk.layout.shape.records * block_size }
-
-  var blocks = List.filled(disk.layout.shape.records * block_size, u8(0))
-  disk.read(chunk, 0, edit blocks)
-  blocks
-}
-
-pub fn read_map_blocks(disk: Chunks, chunk: Chunk) -> List<u8> {
-  claim Device.read.calls.size == 1
-  claim before Device.read(_, into) { into.size == disk.layout.shape.map_blocks() * block_size }
-
-  shape = disk.layout.shape
-  var blocks = List.filled(shape.map_blocks() * block_size, u8(0))
-  disk.read(chunk, shape.mapped_blocks(), edit blocks)
-  blocks
 }

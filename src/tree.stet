@@ -1,5 +1,6 @@
 // The tree of files and directories, by path. A call that's refused leaves it as it was.
 
+import ./chains
 import ./chunks { Chunks }
 import ./directories { Directories, Directory, Entry }
 import ./files { Files }
@@ -31,7 +32,9 @@ pub fn Tree.new(take opened: Chunks) -> Tree {
 }
 
 // Makes the root directory, which is the first record on a disk that has just been erased.
-pub fn Tree.make_root(edit self) { _ = @store.add_head(root.chunk, Record.directory()) }
+pub fn Tree.make_root(edit self) {
+  _ = chains.add_head(edit @store, root.chunk, Record.directory())
+}
 
 // Forgets all that it has read, since a repair has changed the disk. It has to be synced.
 pub fn Tree.forget_all(edit self) {
@@ -103,7 +106,9 @@ pub fn Tree.shred(edit self, path: Str) {
   place = @place(path) catch :is_the_root { fail Problem.is_a_directory }
   Entry { name, head } = @entry(place)
   if @is_directory(head) { fail Problem.is_a_directory }
-  if @store.previous(name) is not none or @store.next(name) != head { fail Problem.has_other_name }
+  if chains.previous(edit @store, name) is not none or chains.next(edit @store, name) != head {
+    fail Problem.has_other_name
+  }
 
   parts = @parts(head).map(at => (at, @store.get(at).runs()))
   @remove_at(place)
@@ -162,10 +167,10 @@ fn Tree.remove_at(edit self, place: Place) {
   }
 
   @directories.unlink(edit @store, place.directory, place.name, name)
-  if @store.previous(head) is not none { return }
+  if chains.previous(edit @store, head) is not none { return }
 
   parts = @parts(head)
-  for part in reverse parts { @store.remove(part) }
+  for part in reverse parts { chains.remove(edit @store, part) }
   @directories.forget(@store, head)
   @files.forget(head)
 }
@@ -180,7 +185,7 @@ spec fn leaves_no_stale_path(directories: Directories, name: Address) -> Bool {
 
 fn Tree.parts(edit self, head: Address) -> List<Address> {
   var parts: List<Address> = [head]
-  while @store.next(parts[parts.size - 1]) is some(next) { parts.push(next) }
+  while chains.next(edit @store, parts[parts.size - 1]) is some(next) { parts.push(next) }
   parts
 }
 
@@ -234,7 +239,7 @@ fn Tree.verify_far_name(edit self, entry: Entry) {
   var at = entry.name, passed = List<Address>()
   while at.chunk != entry.head.chunk and not @verified_names.has(at) {
     passed.push(at)
-    at = @store.next(at) else fail Problem.damaged_chunk(at.chunk)
+    at = chains.next(edit @store, at) else fail Problem.damaged_chunk(at.chunk)
     if at == entry.name { fail Problem.damaged_chunk(at.chunk) }
   }
 

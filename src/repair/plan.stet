@@ -4,9 +4,9 @@ import ../../device { Device, block_size }
 import ../checker
 import ../chunks { Chunks }
 import ../layout { Chunk }
+import ../raw_reads { read_slot }
 import ../record { Address, Record }
 import ../slots
-import ../store { read_slot }
 import ./forest { Forest }
 import ./lodging
 import ./lost_found

@@ -6,10 +6,10 @@ import ../chunks { Chunks }
 import ../free_map { FreeMap }
 import ../layout { Chunk, Layout }
 import ../path
+import ../raw_reads { read_map_blocks, read_record_blocks }
 import ../record { Address, Record, Run, Slot, root }
 import ../sealed
 import ../slots
-import ../store { read_map_blocks, read_record_blocks }
 
 pub data Scan {
   layout: Layout,
