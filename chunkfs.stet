@@ -241,7 +241,7 @@ fn Volume.sync_for_repair(edit self, suspects: [Int]) -> List<Chunk> {
 }
 
 fn Volume.change(edit self, work: fn(edit Tree) fails Problem) {
-  if @tree.store.changed.size >= @sync_after_chunks { @sync() }
+  if @tree.store.maps.changed.size >= @sync_after_chunks { @sync() }
   @stop_on_fault(work)
 }
 

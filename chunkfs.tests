@@ -25,7 +25,7 @@ fn apply_watching_growth(edit volume: Volume, call: Call) {
   after = volume.chunks_of(path)
   for index in before.size - 1..after.size - 1 {
     expect volume.tree.store.room(after[index]).blocks == 0
-    expect not volume.tree.store.has_held_blocks
+    expect not volume.tree.store.maps.has_held_blocks
   }
 }
 

@@ -87,7 +87,7 @@ fn Files.grow(edit self, edit store: Store, head: Address, size: Size, new_size:
   // else has no slot for the runs that its full record can't list.
   claim before chains.add_after(now, left, chunk) {
     chunk == left.chunk
-      or (now.loaded_map(left.chunk) is some(map)
+      or (now.maps.loaded(left.chunk) is some(map)
         and (map.has_every_block_used()
           or (map.has_every_slot_used()
             and last extend(part, _, _) returned _
@@ -107,7 +107,7 @@ fn Files.grow(edit self, edit store: Store, head: Address, size: Size, new_size:
     if reached == new_size { return }
 
     // Held blocks count as room, so they're freed before the file leaves its chunk.
-    if not store.room(last.chunk).covers(room_to_continue) and store.has_held_blocks {
+    if not store.room(last.chunk).covers(room_to_continue) and store.maps.has_held_blocks {
       @shrink(edit store, head, size)
       store.sync()
       continue
@@ -118,7 +118,7 @@ fn Files.grow(edit self, edit store: Store, head: Address, size: Size, new_size:
       fail Problem.no_space
     }
 
-    proof if store.loaded_map(last.chunk) is some(map) { free_map.counts_of_zero(map) }
+    proof if store.maps.loaded(last.chunk) is some(map) { free_map.counts_of_zero(map) }
     at = chains.add_after(edit store, last, chunk, Record.file(reached, reached))
     @index.get_or_insert(head, []).push(Continuation { at, start: reached })
   }
@@ -126,9 +126,9 @@ fn Files.grow(edit self, edit store: Store, head: Address, size: Size, new_size:
 
 // A growing file stays in its current chunk while that chunk has room.
 fn chunk_to_continue_in(edit store: Store, current: Chunk) -> Chunk {
-  claim store.keeps_changed_maps(old store)
-  claim if succeeds and result != current and store.changed.has(current) {
-    store.loaded_map(current) is some(map) and (map.room.records <= 0 or map.room.blocks <= 0)
+  claim store.maps.keeps_changes(old store.maps)
+  claim if succeeds and result != current and store.maps.changed.has(current) {
+    store.maps.loaded(current) is some(map) and (map.room.records <= 0 or map.room.blocks <= 0)
   }
 
   if store.room(current).covers(room_to_continue) { return current }

@@ -24,7 +24,7 @@ pub fn choose(
   need_in: fn(Chunk) -> Room,
   next_hope: fn(edit Shortlists, Size) -> Size,
 ) -> Chunk {
-  claim store.keeps_changed_maps(old store)
+  claim store.maps.keeps_changes(old store.maps)
 
   shape = store.chunks.layout.shape
   chunk_count = store.chunks.layout.chunk_count
@@ -65,7 +65,7 @@ pub fn choose(
 
 // Chooses a chunk for something that has no place of its own, and needs at least `least` anywhere.
 pub fn choose_anywhere(edit store: Store, least: Room, need_in: fn(Chunk) -> Room) -> Chunk {
-  claim store.keeps_changed_maps(old store)
+  claim store.maps.keeps_changes(old store.maps)
 
   choose(edit store, [], need_in, (edit lists, start) => lists.next(least, start))
 }

@@ -13,6 +13,9 @@ import ./problem { Problem }
 import ./record { Record, record_size }
 import ./sealed { Block }
 
+// How many slots are read or encoded together.
+pub const slots_per_batch = 16
+
 const new_at = 8
 const old_at = new_at + record_size
 

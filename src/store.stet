@@ -4,71 +4,28 @@
 import ../device { Device, block_size }
 import ./chunks { Chunks }
 import ./free_map { FreeMap, Room }
-import ./layout { Chunk, Shape }
-import ./positions { Positions }
+import ./layout { Chunk }
+import ./map_cache { MapCache }
 import ./problem { Problem }
-import ./raw_reads { read_map_blocks, read_slot }
+import ./raw_reads { read_slot }
 import ./record { Address, Record, Run, Slot, has_block }
 import ./record_cache { RecordCache }
 import ./sealed
 import ./shortlists { Shortlists }
-import ./slots
+import ./slots { slots_per_batch }
 import ./wipe { wipe }
-
-// Past this many, the maps that haven't changed are forgotten.
-const cached_maps = 1 << 10
-
-// How many slots are read or encoded together.
-const slots_per_batch = 16
-
-// `has_blanks` says that some of the map's blocks are all zeros on the disk.
-type CachedMap { chunk: Chunk, map: FreeMap, has_blanks: Bool }
 
 pub unique type Store {
   pub chunks: Chunks,
   pub cache: RecordCache,
+  pub readonly maps: MapCache = MapCache(),
   pub shortlists: Shortlists = Shortlists(),
-  maps: List<CachedMap> = [],
-  map_positions: Positions = Positions(),
-  pub readonly changed: Set<Chunk> = Set(),
-
-  // Most changes are in the same chunk as the one before.
-  last_changed: Chunk? = none,
-
-  // Whether a sync would free any blocks.
-  pub readonly has_held_blocks: Bool = false,
 
   // The parts that end in a block whose later bytes a crash would bring back.
   cut_parts: Set<Address> = Set(),
 
   // The slots whose committed parts have been shredded. The next sync wipes their blocks.
   shredded: Set<Address> = Set(),
-}
-  claim if @last_changed is some(chunk) { @changed.has(chunk) }
-  claim is_indexed(@maps, @map_positions)
-  claim every cached in @maps {
-    cached.map.held_blocks <= 0 or (@has_held_blocks and @changed.has(cached.chunk))
-  }
-
-// Each map is found by its own chunk, and by no other.
-spec fn is_indexed(maps: [CachedMap], positions: Positions) -> Bool {
-  positions.size == maps.size
-    and (every at, cached in maps { positions.get(cached.chunk) == at })
-    and every key: Size {
-      if positions.get(key) is some(at) { at < maps.size and maps[at].chunk == key }
-    }
-}
-
-// A chunk's free map as it is now, if that's in memory.
-pub spec fn Store.loaded_map(self, chunk: Chunk) -> FreeMap? {
-  (try @maps.get(try @map_positions.get(chunk))).map
-}
-
-// No map that has changes has been forgotten or altered.
-pub spec fn Store.keeps_changed_maps(self, before: Store) -> Bool {
-  identical(@changed, before.changed) and every chunk in @changed {
-    before.loaded_map(chunk) is none or identical(@loaded_map(chunk), before.loaded_map(chunk))
-  }
 }
 
 pub fn Store.new(take opened: Chunks) -> Store {
@@ -77,10 +34,10 @@ pub fn Store.new(take opened: Chunks) -> Store {
 
 // Forgets the records and maps that it has read.
 pub fn Store.forget_all(edit self) {
-  require @changed.is_empty()
+  require @maps.changed.is_empty()
 
   @cache = RecordCache(@chunks.layout.shape.records)
-  (@maps, @map_positions, @shortlists) = ([], Positions(), Shortlists())
+  (@maps, @shortlists) = (MapCache(), Shortlists())
 }
 
 // Returns a record that something refers to, so its chunk is damaged if it isn't there. This
@@ -99,7 +56,7 @@ pub inline fn Store.get_name(edit self, at: Address) -> edit Record fails Proble
 
 pub inline fn Store.change(edit self, at: Address) -> edit Record fails Problem {
   position = @position(at)
-  @note_changed(at.chunk)
+  @maps.note_changed(at.chunk)
   @cache.note_change(at, position)
   @cache.record(position)
 }
@@ -109,13 +66,7 @@ pub inline fn Store.change_map<R: Plain>(
   chunk: Chunk,
   work: fn(edit FreeMap) -> R,
 ) -> R {
-  @note_changed(chunk)
-  position = @map_position(chunk)
-  had = @maps[position].map.room
-  answer = work(edit @maps[position].map)
-  if not had.covers(@maps[position].map.room) { @shortlists.note_gain(chunk) }
-  if @maps[position].map.held_blocks > 0 { @has_held_blocks = true }
-  answer
+  @maps.change(@chunks, chunk, edit @shortlists, work)
 }
 
 // Lets a file's part and its chunk's free map be changed together.
@@ -125,26 +76,22 @@ pub inline fn Store.change_part<R: Plain>(
   work: fn(edit Record, edit FreeMap) -> R,
 ) -> R {
   position = @position(at)
-  @note_changed(at.chunk)
-  map_position = @map_position(at.chunk)
-  @cache.note_change(at, position)
-  had = @maps[map_position].map.room
-  answer = work(edit @cache.record(position), edit @maps[map_position].map)
-  if not had.covers(@maps[map_position].map.room) { @shortlists.note_gain(at.chunk) }
-  if @maps[map_position].map.held_blocks > 0 { @has_held_blocks = true }
-  answer
+  @maps.change(@chunks, at.chunk, edit @shortlists, (edit map) => {
+    @cache.note_change(at, position)
+    work(edit @cache.record(position), edit map)
+  })
 }
 
 pub fn Store.room(edit self, chunk: Chunk) -> Room {
-  claim if succeeds { @loaded_map(chunk) is some(map) and result == map.room }
-  claim @keeps_changed_maps(old self)
+  claim if succeeds { @maps.loaded(chunk) is some(map) and result == map.room }
+  claim @maps.keeps_changes(old @maps)
 
-  @map(chunk).room
+  @maps.ask(@chunks, chunk, map => map.room)
 }
 
 // Visits each of a chunk's records, in order.
 pub inline fn Store.each_record(edit self, chunk: Chunk, visit: fn(Slot, Record)) {
-  used = @used_slots(chunk)
+  used = @maps.used_slots(@chunks, chunk)
   records = @chunks.layout.shape.records
   var blocks = [u8(0); slots_per_batch * block_size], first = 0, end = 0
   for slot in used {
@@ -201,7 +148,7 @@ pub fn Store.has_held_bytes(self, at: Address) -> Bool { @cut_parts.has(at) }
 
 // A file's data isn't cached, and goes straight to the disk.
 pub fn Store.write_data(edit self, chunk: Chunk, first: Size, blocks: [u8]) {
-  @note_changed(chunk)
+  @maps.note_changed(chunk)
   @chunks.write(chunk, first, blocks)
 }
 
@@ -212,14 +159,14 @@ pub fn Store.wipe_removed(edit self, at: Address, runs: [Run]) {
   // It writes in no block that a file has, or would get back after a crash.
   claim before wipe(_, chunk, wiped) {
     chunk == at.chunk
-      and if (old self).loaded_map(chunk) is some(map) {
+      and if (old @maps).loaded(chunk) is some(map) {
         every block: Int {
           if has_block(wiped, block) { not map.is_used(block) and not map.was_used(block) }
         }
       }
   }
 
-  unsynced = @map(at.chunk).free_among(runs)
+  unsynced = @maps.ask(@chunks, at.chunk, map => map.free_among(runs))
   wipe(edit @chunks, at.chunk, unsynced)
   if unsynced.sum(run => run.count) < runs.sum(run => run.count) { @shredded.add(at) }
 }
@@ -237,20 +184,14 @@ pub fn Store.sync(edit self) {
   claim if succeeds { Chunks.commit returned _ }
 
   @cache.drop_undone_changes()
-  var written = @cache.changes.map(change => change.at.chunk), map_blocks = List<(Chunk, Size)>()
-  for chunk in @changed {
-    position = @map_positions.get(chunk) else continue
-    for number in @maps[position].blocks_to_write(@chunks.layout.shape) {
-      written.push(chunk)
-      map_blocks.push((chunk, number))
-    }
-  }
-
+  map_blocks = @maps.blocks_to_write(@chunks.layout.shape)
+  var written = @cache.changes.map(change => change.at.chunk)
+  for (chunk, _) in map_blocks { written.push(chunk) }
   written.dedup()
   @chunks.mark_dirty(written)
   @write_changed_records()
   for (chunk, number) in map_blocks {
-    block = @map(chunk).encode_block(number)
+    block = @maps.ask(@chunks, chunk, map => map.encode_block(number))
     @chunks.write(chunk, @chunks.layout.shape.mapped_blocks() + number, block)
   }
 
@@ -261,20 +202,9 @@ pub fn Store.sync(edit self) {
   }
 
   @chunks.commit()
-
-  for chunk in @changed {
-    invariant every cached in @maps { cached.map.held_blocks <= 0 or _rest.has(cached.chunk) }
-
-    position = @map_positions.get(chunk) else continue
-    if @maps[position].map.held_blocks > 0 { @shortlists.note_gain(chunk) }
-    @maps[position].map.note_commit()
-  }
-
+  @maps.note_commit(edit @shortlists)
   @cache.note_commit()
-  @has_held_blocks = false
   @cut_parts.clear()
-  @changed.clear()
-  @last_changed = none
 }
 
 fn Store.wipe_shredded(edit self) {
@@ -289,24 +219,15 @@ fn Store.wipe_unused(edit self, chunk: Chunk, runs: [Run]) {
   // It wipes just those of the blocks that no file has.
   claim before wipe(_, home, wiped) {
     home == chunk
-      and if (old self).loaded_map(chunk) is some(map) {
+      and if (old @maps).loaded(chunk) is some(map) {
         every block: Int {
           has_block(wiped, block) == (has_block(runs, block) and not map.is_used(block))
         }
       }
   }
 
-  unused = @map(chunk).unused_among(runs)
+  unused = @maps.ask(@chunks, chunk, map => map.unused_among(runs))
   wipe(edit @chunks, chunk, unused)
-}
-
-// A map with blanks is written whole when it first changes, so that it needn't be checked again.
-fn CachedMap.blocks_to_write(edit self, shape: Shape) -> List<Size> {
-  changed = @map.changed_blocks()
-  if changed.is_empty() or not @has_blanks { return changed }
-
-  @has_blanks = false
-  List.filled_by(shape.map_blocks(), number => Size(number))
 }
 
 // Each step is done for a batch of slots, since the processor stalls if it reads a whole block just
@@ -334,13 +255,6 @@ fn Store.write_changed_records(edit self) {
   }
 }
 
-inline fn Store.note_changed(edit self, chunk: Chunk) {
-  if @last_changed == chunk { return }
-
-  @changed.add(chunk)
-  @last_changed = chunk
-}
-
 fn Store.load_record(edit self, at: Address) -> Size {
   // Loading one record never loses another's change.
   claim @cache.keeps_changes(old @cache)
@@ -363,96 +277,4 @@ inline fn Store.keep_loaded(edit self, at: Address, position: Size, block: [u8])
   has_been_removed = @cache.is_changed(position)
   if loaded.is_free() or has_been_removed { fail Problem.damaged_chunk(at.chunk) }
   @cache.record(position) = loaded
-}
-
-// Searching a chunk is no reason to keep its map.
-fn Store.used_slots(self, chunk: Chunk) -> List<Slot> {
-  position = @map_positions.get(chunk) else return read_map(@chunks, chunk).map.used_slots()
-  @maps[position].map.used_slots()
-}
-
-inline fn Store.map(edit self, chunk: Chunk) -> edit FreeMap fails Problem {
-  position = @map_position(chunk)
-  @maps[position].map
-}
-
-inline fn Store.map_position(edit self, chunk: Chunk) -> Size {
-  @map_positions.get(chunk) else @load_map(chunk)
-}
-
-fn Store.load_map(edit self, chunk: Chunk) -> Size {
-  proved require @map_positions.get(chunk) is none
-  claim if succeeds { @map_positions.get(chunk) == result }
-  claim @keeps_changed_maps(old self)
-
-  loaded = read_map(@chunks, chunk)
-  if @maps.size > @changed.size + cached_maps { @forget_unchanged_maps() }
-  @maps.push(loaded)
-  @map_positions.add(chunk)
-}
-
-fn Store.forget_unchanged_maps(edit self) {
-  claim @keeps_changed_maps(old self)
-  claim every key: Size {
-    if (old @map_positions).get(key) is none { @map_positions.get(key) is none }
-  }
-
-  @map_positions = Positions()
-  all = @maps.take()
-  spec listed = all
-  for done, cached in take all {
-    invariant is_indexed(@maps, @map_positions)
-    invariant every key: Size {
-      if (old @map_positions).get(key) is some(was)
-          and was < done
-          and @changed.has(listed[was].chunk) {
-        @map_positions.get(key) is some(now) and identical(@maps[now], listed[was])
-      } else {
-        @map_positions.get(key) is none
-      }
-    }
-
-    if not @changed.has(cached.chunk) { continue }
-    _ = @map_positions.add(cached.chunk)
-    @maps.push(cached)
-  }
-}
-
-// A blank block may never have been written, or may have been wiped. Only the records can tell.
-fn read_map(disk: Chunks, chunk: Chunk) -> CachedMap {
-  claim if succeeds { result.chunk == chunk }
-
-  // A map with a block of zeros is only used once the records have borne it out.
-  claim if succeeds {
-    (any read_map_blocks(_, _) returned blocks { not sealed.has_blank(blocks) })
-      or is_rebuilt(result.map)
-  }
-
-  blocks = read_map_blocks(disk, chunk)
-  map = FreeMap.decode(disk.layout.shape, blocks) else fail Problem.damaged_chunk(chunk)
-  has_blanks = sealed.has_blank(blocks)
-  if has_blanks and not agrees_with_records(disk, chunk, map) { fail Problem.damaged_chunk(chunk) }
-  CachedMap { chunk, map, has_blanks }
-}
-
-spec fn is_rebuilt(map: FreeMap) -> Bool {
-  any FreeMap.of_records(_, _) returned found {
-    found is some(rebuilt) and every block: Int { map.is_used(block) == rebuilt.is_used(block) }
-  }
-}
-
-fn agrees_with_records(disk: Chunks, chunk: Chunk, map: FreeMap) -> Bool {
-  claim if succeeds and result { is_rebuilt(map) }
-
-  shape = disk.layout.shape
-  var records = List<Record>(), blocks = [u8(0); slots_per_batch * block_size]
-  for first in 0..shape.records by slots_per_batch {
-    edit batch = blocks[..min(slots_per_batch, shape.records - first) * block_size]
-    disk.read(chunk, first, edit batch)
-    for block in batch.chunks(block_size) {
-      records.push(slots.decode(block, disk.commits, disk.layout, chunk))
-    }
-  }
-
-  FreeMap.of_records(shape, records) is some(rebuilt) and rebuilt.has_same_bits(map)
 }

@@ -1,6 +1,7 @@
 import ../device { Device, SimulatedDisk }
 import ./chains
 import ./layout { Shape }
+import ./map_cache { cached_maps }
 import ./record { root }
 
 const tiny = Shape { records: 4, data_blocks: 4 }
@@ -56,5 +57,5 @@ test "a full cache keeps what has changed" {
   var store = store_with_chain()
   chains.remove(edit store, middle)
   for chunk in 0..2 * cached_maps { _ = store.room(chunk) }
-  expect store.maps.size <= cached_maps + 4 and store.room(5).records == 4
+  expect store.maps.size() <= cached_maps + 4 and store.room(5).records == 4
 }
