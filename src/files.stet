@@ -67,7 +67,8 @@ pub fn Files.resize(edit self, edit store: Store, head: Address, new_size: Size)
   if new_size < size {
     @shrink(edit store, head, new_size)
     last = @last_part(edit store, head)
-    store.note_cut(last)
+    end = store.get(last).end()
+    store.cut_parts.note_cut(store.chunks, last, end)
   }
 
   if new_size > size {
@@ -98,7 +99,7 @@ fn Files.grow(edit self, edit store: Store, head: Address, size: Size, new_size:
 
   // The new bytes would go where synced ones were cut off, so the cut is committed first.
   end_part = @last_part(edit store, head)
-  if store.has_held_bytes(end_part) { store.sync() }
+  if store.cut_parts.has(end_part) { store.sync() }
 
   loop {
     last = @last_part(edit store, head)

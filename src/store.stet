@@ -1,17 +1,19 @@
 // The records and free maps of a mounted volume. They're read as they're needed, changed in memory,
 // and written together by `sync`.
 
-import ../device { Device, block_size }
+import ../device { block_size }
 import ./chunks { Chunks }
+import ./cut_parts { CutParts }
 import ./free_map { FreeMap, Room }
 import ./layout { Chunk }
 import ./map_cache { MapCache }
 import ./problem { Problem }
 import ./raw_reads { read_slot }
-import ./record { Address, Record, Run, Slot, has_block }
+import ./record { Address, Record, Run, Slot }
 import ./record_cache { RecordCache }
 import ./sealed
 import ./shortlists { Shortlists }
+import ./shreds { Shreds }
 import ./slots { slots_per_batch }
 import ./wipe { wipe }
 
@@ -20,12 +22,8 @@ pub unique type Store {
   pub cache: RecordCache,
   pub readonly maps: MapCache = MapCache(),
   pub shortlists: Shortlists = Shortlists(),
-
-  // The parts that end in a block whose later bytes a crash would bring back.
-  cut_parts: Set<Address> = Set(),
-
-  // The slots whose committed parts have been shredded. The next sync wipes their blocks.
-  shredded: Set<Address> = Set(),
+  pub cut_parts: CutParts = CutParts(),
+  shreds: Shreds = Shreds(),
 }
 
 pub fn Store.new(take opened: Chunks) -> Store {
@@ -131,44 +129,15 @@ pub inline fn Store.position(edit self, at: Address) -> Size {
   @cache.find(at) else @load_record(at)
 }
 
-// Notes that a file's part has been cut short.
-pub fn Store.note_cut(edit self, at: Address) {
-  end = @get(at).end()
-  if end % block_size == 0 {
-    @cut_parts.swap_remove(at)
-    return
-  }
-
-  committed = read_slot(@chunks, at)
-  if committed.is_file() and committed.end() > end { @cut_parts.add(at) }
-}
-
-// Returns whether the rest of a part's last block has to be left alone until a sync.
-pub fn Store.has_held_bytes(self, at: Address) -> Bool { @cut_parts.has(at) }
-
 // A file's data isn't cached, and goes straight to the disk.
 pub fn Store.write_data(edit self, chunk: Chunk, first: Size, blocks: [u8]) {
   @maps.note_changed(chunk)
   @chunks.write(chunk, first, blocks)
 }
 
-// Wipes the blocks of a part that has just been removed. Those that it gained since the last commit
-// could go to another file at any time, so they're wiped now. The rest are held, and have to wait
-// until no crash could bring the part back.
+// Has the blocks of a part that has just been removed wiped, by the end of the next sync.
 pub fn Store.wipe_removed(edit self, at: Address, runs: [Run]) {
-  // It writes in no block that a file has, or would get back after a crash.
-  claim before wipe(_, chunk, wiped) {
-    chunk == at.chunk
-      and if (old @maps).loaded(chunk) is some(map) {
-        every block: Int {
-          if has_block(wiped, block) { not map.is_used(block) and not map.was_used(block) }
-        }
-      }
-  }
-
-  unsynced = @maps.ask(@chunks, at.chunk, map => map.free_among(runs))
-  wipe(edit @chunks, at.chunk, unsynced)
-  if unsynced.sum(run => run.count) < runs.sum(run => run.count) { @shredded.add(at) }
+  @shreds.start(edit @chunks, edit @maps, at, runs)
 }
 
 // Commits every change at once. A chunk whose changes were all undone isn't touched.
@@ -183,51 +152,29 @@ pub fn Store.sync(edit self) {
 
   claim if succeeds { Chunks.commit returned _ }
 
+  @write_changes()
+  @shreds.finish(edit @chunks, edit @maps, @cache.changes)
+  @chunks.commit()
+
+  @maps.note_commit(edit @shortlists)
+  @cache.note_commit()
+  @cut_parts.note_commit()
+}
+
+// Flags the chunks whose records or maps differ from the last commit's, and then writes those.
+fn Store.write_changes(edit self) {
   @cache.drop_undone_changes()
   map_blocks = @maps.blocks_to_write(@chunks.layout.shape)
   var written = @cache.changes.map(change => change.at.chunk)
   for (chunk, _) in map_blocks { written.push(chunk) }
   written.dedup()
   @chunks.mark_dirty(written)
+
   @write_changed_records()
   for (chunk, number) in map_blocks {
     block = @maps.ask(@chunks, chunk, map => map.encode_block(number))
     @chunks.write(chunk, @chunks.layout.shape.mapped_blocks() + number, block)
   }
-
-  // The flags stay set during the wipe, so that recovery finishes one that's cut short.
-  if not @shredded.is_empty() {
-    @chunks.commit_keeping_flags()
-    @wipe_shredded()
-  }
-
-  @chunks.commit()
-  @maps.note_commit(edit @shortlists)
-  @cache.note_commit()
-  @cut_parts.clear()
-}
-
-fn Store.wipe_shredded(edit self) {
-  for change in @cache.changes.filter(change => @shredded.has(change.at)) {
-    @wipe_unused(change.at.chunk, change.before.runs())
-  }
-
-  @shredded.clear()
-}
-
-fn Store.wipe_unused(edit self, chunk: Chunk, runs: [Run]) {
-  // It wipes just those of the blocks that no file has.
-  claim before wipe(_, home, wiped) {
-    home == chunk
-      and if (old @maps).loaded(chunk) is some(map) {
-        every block: Int {
-          has_block(wiped, block) == (has_block(runs, block) and not map.is_used(block))
-        }
-      }
-  }
-
-  unused = @maps.ask(@chunks, chunk, map => map.unused_among(runs))
-  wipe(edit @chunks, chunk, unused)
 }
 
 // Each step is done for a batch of slots, since the processor stalls if it reads a whole block just
@@ -242,12 +189,7 @@ fn Store.write_changed_records(edit self) {
       slots.lay_out(@chunks.commits + 1, change.before, after, edit blocks.chunk(index, block_size))
     }
 
-    if not @shredded.is_empty() {
-      for index, change in batch {
-        if @shredded.has(change.at) { slots.mark_shredded(edit blocks.chunk(index, block_size)) }
-      }
-    }
-
+    @shreds.mark(batch, edit blocks)
     for index in 0..batch.size { sealed.seal(edit blocks.chunk(index, block_size)) }
     for index, change in batch {
       @chunks.write(change.at.chunk, change.at.slot, blocks.chunk(index, block_size))
