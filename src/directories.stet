@@ -1,7 +1,8 @@
 // The names in directories. A directory has one part in each chunk that holds any of its names.
 
-import ./cells { Cells, Key, Search, Value }
+import ./cells { Cells }
 import ./chains
+import ./directory_parts { DirectoryParts, Part }
 import ./free_map { Room }
 import ./layout { Chunk }
 import ./name_finder { NameFinder }
@@ -9,22 +10,17 @@ import ./name_index { Name, NameIndex }
 import ./placement
 import ./positions { Positions }
 import ./problem { Problem }
-import ./record { Address, Record, Slot }
+import ./record { Address, Record }
 import ./shortlists { Shortlists }
 import ./store { Store }
 
 // Where a name's record is, and the head of the file that it names.
 pub data Entry { name: Address, head: Address }
 
-type Part { slot: Slot, name_count: Int }
-
 // A directory's index, which is built when the directory is first used.
 type Listing {
-  head: Address,
   names: NameIndex = NameIndex(),
-
-  // Its parts, by their chunks.
-  parts: Cells = Cells(),
+  parts: DirectoryParts,
 
   // The chunk that the newest name went to.
   latest: Chunk,
@@ -96,8 +92,8 @@ pub spec fn Directories.knows_no_path(self) -> Bool { @by_path.size == 0 }
 // Starts to fetch from memory all that a new name in a chunk will change.
 pub inline fn Directories.prefetch(self, store: Store, directory: Directory, chunk: Chunk) {
   listing = @listing(directory)
-  listing.parts.prefetch(key_of(chunk))
-  store.cache.prefetch(listing.head)
+  listing.parts.prefetch(chunk)
+  store.cache.prefetch(listing.parts.head)
   store.cache.prefetch(listing.newest_part)
 }
 
@@ -185,15 +181,15 @@ pub fn Directories.unlink(
   store.cache.count_names(-1)
   chains.remove(edit store, at)
 
-  search = listing.search_parts(at.chunk)
-  Part { slot, name_count } = part_of(search.value else panic("a name's chunk has a part"))
+  lookup = listing.parts.look_up(at.chunk)
+  Part { slot, name_count } = lookup.part() else panic("a name's chunk has a part")
   part = Address { chunk: at.chunk, slot }
-  if name_count == 1 and part != listing.head {
+  if name_count == 1 and part != listing.parts.head {
     chains.remove(edit store, part)
-    listing.parts.remove(search.at)
-    store.shortlists.note_reach(listing.head, at.chunk, false)
+    listing.parts.remove(lookup)
+    store.shortlists.note_reach(listing.parts.head, at.chunk, false)
   } else {
-    listing.parts.set_value(search.at, Part { slot, name_count: name_count - 1 }.value())
+    listing.parts.replace(lookup, Part { slot, name_count: name_count - 1 })
   }
 }
 
@@ -221,7 +217,7 @@ fn read_listing(edit store: Store, edit finder: NameFinder, directory: Address) 
   if not store.get(directory).is_directory() { fail Problem.not_a_directory }
 
   newest_part = chains.next(edit store, directory) else directory
-  var listing = Listing { head: directory, latest: newest_part.chunk, newest_part }
+  var listing = Listing { parts: DirectoryParts(directory), latest: newest_part.chunk, newest_part }
   var next: Address? = directory
   while next is some(at) {
     if store.get(at).next() is some(later) {
@@ -237,7 +233,7 @@ fn read_listing(edit store: Store, edit finder: NameFinder, directory: Address) 
 }
 
 fn Listing.read_part(edit self, edit store: Store, edit finder: NameFinder, at: Address) {
-  if @reaches(at.chunk) { fail Problem.damaged_chunk(at.chunk) }
+  if @parts.reaches(at.chunk) { fail Problem.damaged_chunk(at.chunk) }
 
   var name_count = 0
   finder.each_candidate(edit store, at, (edit same_store, candidate) => {
@@ -251,18 +247,12 @@ fn Listing.read_part(edit self, edit store: Store, edit finder: NameFinder, at: 
   })
 
   store.cache.count_names(name_count)
-  @parts.add(key_of(at.chunk), Part { slot: at.slot, name_count }.value())
+  @parts.add(at.chunk, Part { slot: at.slot, name_count })
 }
-
-inline fn Listing.search_parts(self, chunk: Chunk) -> Search {
-  @parts.search(key_of(chunk), _ => true)
-}
-
-inline fn Listing.reaches(self, chunk: Chunk) -> Bool { @search_parts(chunk).value is not none }
 
 // A name takes a second record in a chunk that its directory doesn't reach yet.
 fn Listing.records_for_name(self, chunk: Chunk) -> Int {
-  if @reaches(chunk) { 1 } else { 2 }
+  if @parts.reaches(chunk) { 1 } else { 2 }
 }
 
 fn Listing.room_for_name(self, chunk: Chunk, extra: Int, vacated: [Address]) -> Room {
@@ -273,7 +263,7 @@ fn Listing.room_for_name(self, chunk: Chunk, extra: Int, vacated: [Address]) -> 
 fn Listing.place_name(self, edit store: Store, extra: Int, vacated: [Address] = []) -> Chunk {
   placement.choose(
     edit store,
-    [@head.chunk, @latest],
+    [@parts.head.chunk, @latest],
     chunk => @room_for_name(chunk, extra, vacated),
     (edit lists, start) => @next_hope(edit lists, start, extra, vacated),
   )
@@ -292,15 +282,14 @@ fn Listing.next_hope(
   // Most directories then never need lists of their own.
   if next == start { return next }
 
-  next = min(next, lists.next_in(@head, Room { records: 1 + extra }, start, () => @chunks()))
+  next =
+    min(next, lists.next_in(@parts.head, Room { records: 1 + extra }, start, () => @parts.chunks()))
   for at in vacated {
     if at.chunk >= start { next = min(next, at.chunk) }
   }
 
   next
 }
-
-fn Listing.chunks(self) -> List<Chunk> { @parts.keys().map(key => Chunk(chunk_of(key))) }
 
 // Returns the chunks for a new file's name and its head. They only differ if no chunk can take
 // both.
@@ -319,45 +308,17 @@ fn Listing.place_apart(self, edit store: Store) -> (Chunk, Chunk) {
 }
 
 fn Listing.add_name(edit self, edit store: Store, chunk: Chunk, name: Name, head: Address) {
-  search = @search_parts(chunk)
-  var part = if search.value is some(value) {
-    part_of(value)
-  } else {
-    @newest_part = chains.add_after(edit store, @head, chunk, Record.directory())
-    store.shortlists.note_reach(@head, chunk, true)
-    Part { slot: @newest_part.slot, name_count: 0 }
-  }
-
+  lookup = @parts.look_up(chunk)
+  var part = lookup.part() else @continue_in(edit store, chunk)
   @names.add(name, chains.add_before(edit store, head, chunk, Record.name(part.slot, name.text)))
   store.cache.count_names(1)
   part.name_count += 1
-  if search.value is none {
-    @parts.add(key_of(chunk), part.value())
-  } else {
-    @parts.set_value(search.at, part.value())
-  }
-
+  if lookup.part() is none { @parts.add(chunk, part) } else { @parts.replace(lookup, part) }
   @latest = chunk
 }
 
-// Multiplying by an odd number spreads the keys, and no two chunks get the same one.
-inline fn key_of(chunk: Chunk) -> Key { chunk * 0x9e_3779 % (1 << 24) }
-
-// This undoes `key_of`.
-fn chunk_of(key: Key) -> Size { key * 0xb3_82c9 % (1 << 24) }
-
-inline fn Part.value(self) -> Value {
-  claim part_of(result) == self
-
-  ((@name_count + 1) << 16) + @slot
-}
-
-inline fn part_of(value: Value) -> Part {
-  Part { slot: u16(value & 0xffff), name_count: (value >> 16) - 1 }
-}
-
-// `search_parts` and `chunks` trust a key alone.
-pub proof fn chunks_have_their_own_keys(a: Chunk, b: Chunk) {
-  claim a == b or key_of(a) != key_of(b)
-  claim chunk_of(key_of(a)) == a
+fn Listing.continue_in(edit self, edit store: Store, chunk: Chunk) -> Part {
+  @newest_part = chains.add_after(edit store, @parts.head, chunk, Record.directory())
+  store.shortlists.note_reach(@parts.head, chunk, true)
+  Part { slot: @newest_part.slot, name_count: 0 }
 }

@@ -1,4 +1,5 @@
 import ../device { Device, SimulatedDisk }
+import ./cells { Key }
 import ./chunks { Chunks }
 import ./layout { Shape }
 import ./tree { Tree }
