@@ -7,12 +7,14 @@ import ./free_map { Room }
 import ./layout { Chunk }
 import ./name_finder { NameFinder }
 import ./name_index { Name, NameIndex }
+import ./need { Need }
 import ./placement
 import ./positions { Positions }
 import ./problem { Problem }
 import ./record { Address, Record }
-import ./shortlists { Shortlists }
 import ./store { Store }
+
+const room_for_head = Room { records: 1 }
 
 // Where a name's record is, and the head of the file that it names.
 pub data Entry { name: Address, head: Address }
@@ -148,11 +150,9 @@ pub fn Directories.place_link(
   vacated: [Address],
 ) -> Chunk {
   listing = @listing(directory)
-  if store.room(head.chunk).covers(listing.room_for_name(head.chunk, 0, vacated)) {
-    return head.chunk
-  }
-
-  listing.place_name(edit store, 0, vacated)
+  need = Need { name_in: listing.parts, vacated }
+  if store.room(head.chunk).covers(need.room_in(head.chunk)) { return head.chunk }
+  listing.place(edit store, need)
 }
 
 // Adds a name that isn't taken, in the chunk that `place_link` chose.
@@ -250,61 +250,24 @@ fn Listing.read_part(edit self, edit store: Store, edit finder: NameFinder, at: 
   @parts.add(at.chunk, Part { slot: at.slot, name_count })
 }
 
-// A name takes a second record in a chunk that its directory doesn't reach yet.
-fn Listing.records_for_name(self, chunk: Chunk) -> Int {
-  if @parts.reaches(chunk) { 1 } else { 2 }
-}
-
-fn Listing.room_for_name(self, chunk: Chunk, extra: Int, vacated: [Address]) -> Room {
-  Room { records: @records_for_name(chunk) + extra - vacated.count(at => at.chunk == chunk) }
-}
-
-// Returns a chunk with room for a name and `extra` more records, once the `vacated` names are gone.
-fn Listing.place_name(self, edit store: Store, extra: Int, vacated: [Address] = []) -> Chunk {
-  placement.choose(
-    edit store,
-    [@parts.head.chunk, @latest],
-    chunk => @room_for_name(chunk, extra, vacated),
-    (edit lists, start) => @next_hope(edit lists, start, extra, vacated),
-  )
-}
-
-// Returns the first chunk from `start` on that may have such room.
-fn Listing.next_hope(
-  self,
-  edit lists: Shortlists,
-  start: Size,
-  extra: Int,
-  vacated: [Address],
-) -> Size {
-  var next = lists.next(Room { records: 2 + extra }, start)
-
-  // Most directories then never need lists of their own.
-  if next == start { return next }
-
-  next =
-    min(next, lists.next_in(@parts.head, Room { records: 1 + extra }, start, () => @parts.chunks()))
-  for at in vacated {
-    if at.chunk >= start { next = min(next, at.chunk) }
-  }
-
-  next
+// Returns a chunk for a new name, and for whatever else is needed with it.
+fn Listing.place(self, edit store: Store, need: Need) -> Chunk {
+  placement.choose(edit store, need, preferred: [@parts.head.chunk, @latest])
 }
 
 // Returns the chunks for a new file's name and its head. They only differ if no chunk can take
 // both.
 fn Listing.place_new_file(self, edit store: Store) -> (Chunk, Chunk) {
-  chunk = @place_name(edit store, 1) catch :no_space { return @place_apart(edit store) }
+  both = Need { room: room_for_head, name_in: @parts }
+  chunk = @place(edit store, both) catch :no_space { return @place_apart(edit store) }
   (chunk, chunk)
 }
 
 fn Listing.place_apart(self, edit store: Store) -> (Chunk, Chunk) {
-  name_chunk = @place_name(edit store, 0)
-  head_chunk = placement.choose_anywhere(edit store, Room { records: 1 }, chunk => {
-    Room { records: if chunk == name_chunk { @records_for_name(chunk) + 1 } else { 1 } }
-  })
-
-  (name_chunk, head_chunk)
+  name = Need { name_in: @parts }
+  name_chunk = @place(edit store, name)
+  head = Need { room: room_for_head, reserved: (name_chunk, name.room_in(name_chunk).records) }
+  (name_chunk, placement.choose(edit store, head))
 }
 
 fn Listing.add_name(edit self, edit store: Store, chunk: Chunk, name: Name, head: Address) {

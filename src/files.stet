@@ -5,6 +5,7 @@ import ./blocks
 import ./chains
 import ./free_map { FreeMap, Room }
 import ./layout { Chunk }
+import ./need { Need }
 import ./placement
 import ./problem { Problem }
 import ./record { Address, Record, Run, blocks_for, max_runs }
@@ -133,7 +134,7 @@ fn chunk_to_continue_in(edit store: Store, current: Chunk) -> Chunk {
   }
 
   if store.room(current).covers(room_to_continue) { return current }
-  placement.choose_anywhere(edit store, room_to_continue, _ => room_to_continue)
+  placement.choose(edit store, Need { room: room_to_continue })
 }
 
 // Moves a part's end toward `goal`, until its chunk or its record is full. Returns the new end.

@@ -15,8 +15,7 @@ fn store_with(free_blocks: fn(Int) -> Int) -> Store {
 }
 
 fn choose_blocks(edit store: Store, preferred: [Chunk], blocks: Int = 1) -> Chunk {
-  need = Room { blocks }
-  choose(edit store, preferred, _ => need, (edit lists, start) => lists.next(need, start))
+  choose(edit store, Need { room: Room { blocks } }, preferred)
 }
 
 test "a preferred chunk is used until only its last eighth is left" {
