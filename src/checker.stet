@@ -1,7 +1,8 @@
 // Checks chunks: the dirty ones after a crash, or all of them on request.
 
 import ../device { Device, block_size }
-import ./chunks { Chunks }
+import ./chunk_slots { ChunkSlots }
+import ./chunks { BlockWrite, Chunks }
 import ./evidence { Evidence, SlotState, when_pointed_at }
 import ./free_map { FreeMap, Room }
 import ./layout { Chunk }
@@ -36,8 +37,6 @@ pub Recovery is Shown {
 
 // What a check of every chunk counted.
 pub data Survey { chunks: Int, crossings: Int = 0, free_records: Int = 0, free_blocks: Int = 0 }
-
-type BlockWrite { number: Size, block: Block }
 
 // The first two give the chunk of a slot that can't be read, or that's pointed to and has no
 // record. The last is a record that doesn't fit its neighbors, or that lists another's block.
@@ -178,34 +177,11 @@ fn inspect(disk: Chunks, chunk: Chunk) -> Findings {
   claim succeeds or fails :device_failed
 
   shape = disk.layout.shape
-  blocks = read_record_blocks(disk, chunk)
-  var records = List<Record>(), rollbacks = List<BlockWrite>(), flaws = List<Flaw>()
-  var states = List.filled(shape.records, SlotState.unused), shredded = List<Run>()
-  for block in blocks.chunks(block_size) {
-    invariant every kept in records {
-      kept.is_free()
-        or any slots.decode(_, _, _, home) returned found { home == chunk and found == kept }
-    }
-
-    slot = records.size
-    committed = slots.decode(block, disk.commits, disk.layout, chunk) catch _ {
-      flaws.push(:unreadable(chunk))
-      states[slot] = :unreadable
-      Record.free()
-    }
-
-    // If the new version stayed, the next commit would make it count.
-    if not slots.is_committed(block, disk.commits) and sealed.is_intact(block) {
-      rollbacks.push(BlockWrite { number: slot, block: slots.roll_back(block, disk.commits) })
-    }
-
-    if slots.shredded_part(block, disk.commits, disk.layout) is some(part) {
-      shredded.append(part.runs())
-    }
-
-    if not committed.is_free() { states[slot] = :filled }
-    records.push(committed)
-  }
+  found = ChunkSlots.read(disk, chunk)
+  records = found.records
+  var flaws: List<Flaw> = found.unreadable.map(_ => Flaw.unreadable(chunk))
+  var states = records.map(kept => if kept.is_free() { SlotState.unused } else { :filled })
+  for slot in found.unreadable { states[slot] = :unreadable }
 
   var far_ends = 0, dirty_targets = List<Address>()
   prove records.size == shape.records
@@ -215,19 +191,16 @@ fn inspect(disk: Chunks, chunk: Chunk) -> Findings {
     if checked.is_free() { continue }
     check_record(disk, records, Address { chunk, slot: u16(slot) }, checked, edit flaws)
     far_ends += Int(leaves(chunk, checked.previous())) + Int(leaves(chunk, checked.next()))
-    for pointer in pointers_of(checked, chunk) {
-      target = pointer else continue
-      if target.chunk == chunk {
-        // Only this chunk's own records show that zeros were a record. Another's may be left over
-        // from before the whole chunk was wiped and used again.
-        edit state = states[target.slot]
-        is_wiped = state is not :filled and blocks.chunk(target.slot, block_size) == sealed.blank
-        state = if is_wiped { :lost } else { when_pointed_at(state) }
-      } else if disk.dirty.has(target.chunk) {
-        dirty_targets.push(target)
-      }
-    }
   }
+
+  found.each_target(target => {
+    if target.chunk == chunk {
+      edit state = states[target.slot]
+      state = if found.is_wiped(target) { :lost } else { when_pointed_at(state) }
+    } else if disk.dirty.has(target.chunk) {
+      dirty_targets.push(target)
+    }
+  })
 
   rebuilt = FreeMap.of_records(shape, records)
   if rebuilt is none { flaws.push(:disagreement) }
@@ -235,18 +208,9 @@ fn inspect(disk: Chunks, chunk: Chunk) -> Findings {
   evidence = Evidence(shape, states, stored, rebuilt, not flaws.has(:disagreement))
   map_repairs = rebuilt.map(map => repairs_for(stored, map, evidence.shows_damage())) else []
   room = rebuilt?.room else Room {}
-  to_wipe = rebuilt.map(map => map.unused_among(shredded)) else []
+  to_wipe = rebuilt.map(map => map.unused_among(found.shredded_runs(disk))) else []
+  rollbacks = found.rollbacks(disk)
   Findings { rollbacks, map_repairs, room, to_wipe, flaws, evidence, far_ends, dirty_targets }
-}
-
-pub fn pointers_of(from: Record, chunk: Chunk) -> [Address?; 4] {
-  directory: Address? = if from.is_name() {
-    Address { chunk, slot: from.directory_slot() }
-  } else {
-    none
-  }
-
-  [from.previous(), from.next(), from.head(), directory]
 }
 
 spec fn points_to(from: Record, chunk: Chunk, slot: Int) -> Bool {

@@ -76,6 +76,9 @@ spec fn device_holds(blocks: [Block]) -> Bool {
   every Device.read(at, into) returned _ { blocks.get(at) is some(block) and block == into }
 }
 
+// A block that's to be written in a chunk. `number` counts from the chunk's start.
+pub data BlockWrite { number: Size, block: Block }
+
 // What the root block holds, apart from its summary.
 type Root { layout: Layout, commits: Size, search_from: Chunk }
 

@@ -1,15 +1,14 @@
 // Reads what's left of a volume: the records of each chunk that's in use, named or pointed into.
 
-import ../../device { block_size }
 import ../checker
+import ../chunk_slots { ChunkSlots, pointers_of }
 import ../chunks { Chunks }
 import ../free_map { FreeMap }
 import ../layout { Chunk, Layout }
 import ../path
-import ../raw_reads { read_map_blocks, read_record_blocks }
+import ../raw_reads { read_map_blocks }
 import ../record { Address, Record, Run, Slot, root }
 import ../sealed
-import ../slots
 
 pub data Scan {
   layout: Layout,
@@ -51,7 +50,7 @@ pub fn Scan.include(edit self, disk: Chunks, take waiting: List<Chunk>) {
     @counts[chunk] = found.count(kept => not kept.is_free())
     for slot, kept in take found {
       if kept.is_free() { continue }
-      for pointer in checker.pointers_of(kept, chunk) {
+      for pointer in pointers_of(kept, chunk) {
         if pointer is some(target) and target.chunk != chunk { waiting.push(target.chunk) }
       }
 
@@ -69,26 +68,16 @@ fn looks_used(disk: Chunks, chunk: Chunk) -> Bool {
 
 // Returns what survives in each of a chunk's slots.
 fn Scan.read_chunk(edit self, disk: Chunks, chunk: Chunk) -> List<Record> {
-  blocks = read_record_blocks(disk, chunk)
-  var found = List<Record>()
-  for block in blocks.chunks(block_size) {
-    at = Address { chunk, slot: u16(found.size) }
-    committed: Record? = slots.decode(block, disk.commits, disk.layout, chunk) catch _ { none }
-    if committed is none or not slots.is_committed(block, disk.commits) { @bad_slots.push(at) }
-    found.push(committed else Record.free())
+  on_disk = ChunkSlots.read(disk, chunk)
+  for slot in (on_disk.unreadable + on_disk.uncommitted(disk)).sorted() {
+    @bad_slots.push(Address { chunk, slot })
   }
 
-  for kept in found {
-    if kept.is_free() { continue }
-    for pointer in checker.pointers_of(kept, chunk) {
-      if pointer is some(at)
-          and at.chunk == chunk
-          and blocks.chunk(at.slot, block_size) == sealed.blank {
-        @wiped_slots.add(at)
-      }
-    }
-  }
+  on_disk.each_target(target => {
+    if on_disk.is_wiped(target) { @wiped_slots.add(target) }
+  })
 
+  var found = take on_disk.records
   for slot in misfits(chunk, found) + sharing_blocks(found) {
     found[slot] = Record.free()
     @bad_slots.push(Address { chunk, slot })
