@@ -3,7 +3,7 @@
 import ../device { Device, block_size }
 import ./chunk_slots { ChunkSlots }
 import ./chunks { BlockWrite, Chunks }
-import ./evidence { Evidence, SlotState, when_pointed_at }
+import ./evidence { Evidence }
 import ./free_map { FreeMap, Room }
 import ./layout { Chunk }
 import ./problem { Problem }
@@ -38,10 +38,6 @@ pub Recovery is Shown {
 // What a check of every chunk counted.
 pub data Survey { chunks: Int, crossings: Int = 0, free_records: Int = 0, free_blocks: Int = 0 }
 
-// The first two give the chunk of a slot that can't be read, or that's pointed to and has no
-// record. The last is a record that doesn't fit its neighbors, or that lists another's block.
-type Flaw = unreadable(Chunk) | missing(Chunk) | disagreement
-
 type Findings {
   rollbacks: List<BlockWrite>,
 
@@ -50,7 +46,6 @@ type Findings {
   room: Room,
   to_wipe: List<Run>,
 
-  flaws: List<Flaw>,
   evidence: Evidence,
   far_ends: Int,
 
@@ -106,16 +101,8 @@ pub fn recover(edit disk: Chunks) -> Recovery {
   var blocks_repaired = 0, damaged = Set<Chunk>()
   for index, chunk in dirty_chunks {
     edit findings = inspected[index]
-    edit evidence = findings.evidence
-    for slot in pointed_at.get(chunk) else [] {
-      evidence.states[slot] = when_pointed_at(evidence.states[slot])
-    }
-
-    if evidence.shows_damage() { damaged.add(chunk) }
-    for flaw in findings.flaws {
-      if flaw is :unreadable(home) | :missing(home) { damaged.add(home) }
-    }
-
+    for slot in pointed_at.get(chunk) else [] { findings.evidence.note_pointer(slot) }
+    damaged.extend(findings.evidence.damaged_chunks())
     repairs = findings.repairs()
     for repair in repairs { disk.write(chunk, repair.number, repair.block) }
     blocks_repaired += repairs.size
@@ -136,10 +123,8 @@ pub fn survey(disk: Chunks) -> Survey {
   var totals = Survey { chunks: disk.layout.chunk_count }, far_ends = 0
   for chunk in 0..disk.layout.chunk_count {
     findings = inspect(disk, chunk)
-    if findings.flaws.first() is some(:unreadable(damaged)) { fail Problem.damaged_chunk(damaged) }
-    is_sound = findings.flaws.is_empty()
-      and findings.rollbacks.is_empty()
-      and findings.map_repairs.is_empty()
+    if findings.evidence.first_blamed is some(damaged) { fail Problem.damaged_chunk(damaged) }
+    is_sound = findings.rollbacks.is_empty() and findings.map_repairs.is_empty()
     if not is_sound { fail Problem.damaged_chunk(chunk) }
 
     far_ends += findings.far_ends
@@ -179,38 +164,35 @@ fn inspect(disk: Chunks, chunk: Chunk) -> Findings {
   shape = disk.layout.shape
   found = ChunkSlots.read(disk, chunk)
   records = found.records
-  var flaws: List<Flaw> = found.unreadable.map(_ => Flaw.unreadable(chunk))
-  var states = records.map(kept => if kept.is_free() { SlotState.unused } else { :filled })
-  for slot in found.unreadable { states[slot] = :unreadable }
-
+  var evidence = Evidence(shape, found)
   var far_ends = 0, dirty_targets = List<Address>()
   prove records.size == shape.records
   for slot, checked in records {
     invariant read_slot.calls.size == far_ends and far_ends <= 2 * slot
 
     if checked.is_free() { continue }
-    check_record(disk, records, Address { chunk, slot: u16(slot) }, checked, edit flaws)
+    check_record(disk, records, Address { chunk, slot: u16(slot) }, checked, edit evidence)
     far_ends += Int(leaves(chunk, checked.previous())) + Int(leaves(chunk, checked.next()))
   }
 
   found.each_target(target => {
-    if target.chunk == chunk {
-      edit state = states[target.slot]
-      state = if found.is_wiped(target) { :lost } else { when_pointed_at(state) }
+    if found.is_wiped(target) {
+      evidence.note_wiped(target.slot)
+    } else if target.chunk == chunk {
+      evidence.note_pointer(target.slot)
     } else if disk.dirty.has(target.chunk) {
       dirty_targets.push(target)
     }
   })
 
   rebuilt = FreeMap.of_records(shape, records)
-  if rebuilt is none { flaws.push(:disagreement) }
   stored = read_map_blocks(disk, chunk)
-  evidence = Evidence(shape, states, stored, rebuilt, not flaws.has(:disagreement))
-  map_repairs = rebuilt.map(map => repairs_for(stored, map, evidence.shows_damage())) else []
+  evidence.note_map(stored, rebuilt)
+  map_repairs = rebuilt.map(map => repairs_for(stored, map, evidence.is_damaged())) else []
   room = rebuilt?.room else Room {}
   to_wipe = rebuilt.map(map => map.unused_among(found.shredded_runs(disk))) else []
   rollbacks = found.rollbacks(disk)
-  Findings { rollbacks, map_repairs, room, to_wipe, flaws, evidence, far_ends, dirty_targets }
+  Findings { rollbacks, map_repairs, room, to_wipe, evidence, far_ends, dirty_targets }
 }
 
 spec fn points_to(from: Record, chunk: Chunk, slot: Int) -> Bool {
@@ -227,7 +209,7 @@ fn check_record(
   records: [Record],
   at: Address,
   checked: Record,
-  edit flaws: List<Flaw>,
+  edit evidence: Evidence,
 ) {
   claim before Chunks.read(_, chunk, slot, into) {
     into.size == block_size and points_to(checked, chunk, slot)
@@ -239,41 +221,41 @@ fn check_record(
   claim succeeds or fails :device_failed
 
   has_directory = not checked.is_name() or records[checked.directory_slot()].is_directory()
-  if not has_directory or not checked.is_attached(at) { flaws.push(:disagreement) }
+  if not has_directory or not checked.is_attached(at) { evidence.note_disagreement() }
 
   if checked.previous() is some(previous)
-      and neighbor(disk, at.chunk, records, previous, edit flaws) is some(left)
+      and neighbor(disk, at.chunk, records, previous, edit evidence) is some(left)
       and not are_joined(previous, left, at, checked) {
-    flaws.push(:disagreement)
+    evidence.note_disagreement()
   }
 
   if checked.next() is some(next)
-      and neighbor(disk, at.chunk, records, next, edit flaws) is some(right)
+      and neighbor(disk, at.chunk, records, next, edit evidence) is some(right)
       and not are_joined(at, checked, next, right) {
-    flaws.push(:disagreement)
+    evidence.note_disagreement()
   }
 }
 
-// Returns the record that another points to, or else notes a flaw. A far end may be in a dirty
+// Returns the record that another points to, or else notes why not. A far end may be in a dirty
 // chunk that hasn't been repaired yet. That's harmless, since only its committed version is read.
 fn neighbor(
   disk: Chunks,
   chunk: Chunk,
   records: [Record],
   at: Address,
-  edit flaws: List<Flaw>,
+  edit evidence: Evidence,
 ) -> Record? {
   found = if at.chunk == chunk {
     records[at.slot]
   } else {
     read_slot(disk, at) catch :damaged_chunk(_) {
-      flaws.push(:unreadable(at.chunk))
+      evidence.note_unreadable_neighbor(at.chunk)
       return none
     }
   }
 
   if not found.is_free() { return found }
-  flaws.push(:missing(at.chunk))
+  evidence.note_missing_neighbor(at.chunk)
   none
 }
 

@@ -1,14 +1,17 @@
-// What recovery knows of a chunk's slots, and the space that it has to hold back because of them.
+// All the damage that a check of one chunk has found. It decides which chunks are reported, and
+// what space recovery has to hold back.
 //
 // The map on the disk may be from a sync that was never committed, so it can show a bad record's
 // slot and blocks as free. It's therefore never a reason to give out a block.
 
 import ../device { block_size }
+import ./chunk_slots { ChunkSlots }
 import ./free_map { FreeMap }
-import ./layout { Shape }
+import ./layout { Chunk, Shape }
+import ./record { Slot }
 import ./sealed { bits_per_block }
 
-pub type SlotState =
+type SlotState =
   | unused
   | filled
   | unreadable
@@ -20,51 +23,97 @@ pub type SlotState =
   | lost
 
 // Recovery keeps one of these for every dirty chunk, so it has nothing about single data blocks.
-pub data Evidence {
+pub type Evidence {
+  chunk: Chunk,
   shape: Shape,
   states: List<SlotState>,
 
   // Whether the stored map has each slot in use, or can't be trusted about it.
   mapped: List<Bool>,
-  is_map_bad: Bool,
+  is_map_bad: Bool = false,
 
   // Whether each record agrees with those of its neighbors that are there, and lists its own
   // blocks.
-  do_records_agree: Bool,
+  do_records_agree: Bool = true,
+
+  // The chunk of each neighbor that can't be read, or that has no record.
+  lost_neighbors: List<Chunk> = [],
+
+  // The chunk that `check_all` reports for the first bad record or join. That's this one, unless a
+  // far end couldn't be read.
+  pub readonly first_blamed: Chunk? = none,
 } where states.size == shape.records and mapped.size == shape.records
 
+// Starts from what each slot holds. Until `note_map`, the map isn't trusted about any of them.
+pub fn Evidence.new(shape: Shape, found: ChunkSlots) -> Evidence {
+  var states = found.records.map(kept => if kept.is_free() { SlotState.unused } else { :filled })
+  for slot in found.unreadable { states[slot] = :unreadable }
+  first_blamed: Chunk? = if found.unreadable.is_empty() { none } else { found.chunk }
+  Evidence {
+    chunk: found.chunk,
+    shape,
+    states,
+    mapped: List.filled(shape.records, true),
+    first_blamed,
+  }
+}
+
+// Notes a record that doesn't fit its neighbors or its directory, or that lists another's block.
+pub fn Evidence.note_disagreement(edit self) {
+  @do_records_agree = false
+  @blame(@chunk)
+}
+
+pub fn Evidence.note_unreadable_neighbor(edit self, home: Chunk) {
+  @lost_neighbors.push(home)
+  @blame(home)
+}
+
+pub fn Evidence.note_missing_neighbor(edit self, home: Chunk) {
+  @lost_neighbors.push(home)
+  @blame(@chunk)
+}
+
+// Notes that a record points to one of the chunk's slots.
+pub inline fn Evidence.note_pointer(edit self, slot: Slot) {
+  @states[slot] = when_pointed_at(@states[slot])
+}
+
+pub fn Evidence.note_wiped(edit self, slot: Slot) { @states[slot] = :lost }
+
 // `stored` is the map that's on the disk, and `rebuilt` is that of the records that can be read.
-pub fn Evidence.new(
-  shape: Shape,
-  take states: List<SlotState>,
-  stored: [u8],
-  rebuilt: FreeMap?,
-  do_records_agree: Bool,
-) -> Evidence {
-  claim every slot, is_mapped in result.mapped {
+// There's none if two of them list one block.
+pub fn Evidence.note_map(edit self, stored: [u8], rebuilt: FreeMap?) {
+  claim every slot, is_mapped in @mapped {
     is_mapped
       or not sealed.has_bit(stored, slot / bits_per_block * block_size * 8 + slot % bits_per_block)
   }
 
+  if rebuilt is none { @note_disagreement() }
+
   // A blank block may have been wiped, and a bad slot can't bear it out.
   is_blank =
-    List.filled_by(shape.map_blocks(), number => stored.chunk(number, block_size) == sealed.blank)
+    List.filled_by(@shape.map_blocks(), number => stored.chunk(number, block_size) == sealed.blank)
   is_map_bad = is_bad(stored, rebuilt)
-  mapped = List.filled_by(shape.records, slot => {
+  @is_map_bad = is_map_bad
+  @mapped = List.filled_by(@shape.records, slot => {
     (number, bit) = (slot / bits_per_block, slot % bits_per_block)
     is_map_bad
       or is_blank[number]
       or ((stored[number * block_size + bit / 8] >> (bit % 8)) & 1) == 1
   })
-
-  Evidence { shape, states, mapped, is_map_bad, do_records_agree }
 }
 
-// What a slot is, once a record has been found to point to it.
-pub table when_pointed_at(state: SlotState) -> SlotState {
-  :unused or :disputed => :disputed
-  :unreadable or :lost => :lost
-  :filled              => :filled
+// Returns the chunks that a mount reports because of this one.
+pub fn Evidence.damaged_chunks(self) -> List<Chunk> {
+  if @is_damaged() { @lost_neighbors + [@chunk] } else { @lost_neighbors }
+}
+
+// Returns whether the chunk itself is damaged.
+pub fn Evidence.is_damaged(self) -> Bool {
+  @is_map_bad
+    or not @do_records_agree
+    or @states.any(state => state is :unreadable | :disputed | :lost)
 }
 
 // If a record is gone or may be wrong, any block may be its file's. This then returns a map with
@@ -95,10 +144,13 @@ pub fn Evidence.held_back_map(self) -> FreeMap? {
   FreeMap.with_no_free_block(@shape, in_use)
 }
 
-pub fn Evidence.shows_damage(self) -> Bool {
-  @is_map_bad
-    or not @do_records_agree
-    or @states.any(state => state is :unreadable | :disputed | :lost)
+fn Evidence.blame(edit self, chunk: Chunk) { @first_blamed = @first_blamed else chunk }
+
+// What a slot is, once a record has been found to point to it.
+table when_pointed_at(state: SlotState) -> SlotState {
+  :unused or :disputed => :disputed
+  :unreadable or :lost => :lost
+  :filled              => :filled
 }
 
 table is_in_use(state: SlotState, is_mapped: Bool) -> Bool {
