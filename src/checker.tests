@@ -1,7 +1,7 @@
-import ../device { Device, SimulatedDisk }
+import ../device { SimulatedDisk, block_size }
 import ./chains
 import ./layout { Shape }
-import ./record { Run, root }
+import ./record { Address, Record, Run }
 import ./sample_records { chained, file_with }
 import ./store { Store }
 

@@ -1,9 +1,9 @@
 // Reads what's left of a volume: the records of each chunk that's in use, named or pointed into.
 
-import ../checker
 import ../chunk_slots { ChunkSlots, pointers_of }
 import ../chunks { Chunks }
 import ../free_map { FreeMap }
+import ../inspection
 import ../layout { Chunk, Layout }
 import ../path
 import ../raw_reads { read_map_blocks }
@@ -85,7 +85,7 @@ fn Scan.read_chunk(edit self, disk: Chunks, chunk: Chunk) -> List<Record> {
 
   stored = read_map_blocks(disk, chunk)
   is_map_right = FreeMap.of_records(disk.layout.shape, found) is some(rebuilt)
-    and checker.repairs_for(stored, rebuilt, is_damaged: false).is_empty()
+    and inspection.repairs_for(stored, rebuilt, is_damaged: false).is_empty()
   if not is_map_right { @bad_maps.push(chunk) }
   found
 }
