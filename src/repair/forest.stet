@@ -2,9 +2,19 @@
 
 import ../layout { Chunk }
 import ../record { Address, Record, root }
-import ./chain { Chain }
 import ./draft { Draft, RoomSearch }
+import ./piece { Piece, pieces }
 import ./scan { Scan }
+
+// A whole file or directory, as the repair will leave it. The first part is its head.
+pub data Chain {
+  names: List<Address> = [],
+  parts: List<Address> = [],
+  is_directory: Bool = false,
+
+  // Whether it's a file that has lost its end, or all of its bytes.
+  is_cut: Bool = false,
+}
 
 // A file or a directory, by its position in `chains`.
 pub type Node = Size
@@ -22,7 +32,7 @@ pub data Forest {
 
 pub fn Forest.new(found: Scan) -> Forest {
   var forest = Forest { draft: Draft(found) }
-  bordering = forest.gather(chain.pieces(found))
+  bordering = forest.gather(pieces(found))
   forest.restore_parts(bordering)
   forest.restore_directory_heads()
   forest.assign_parts()
@@ -83,15 +93,16 @@ pub fn Forest.relink(edit self) {
 }
 
 // Gives each piece to its file or directory. Returns the directories that point to each gap.
-fn Forest.gather(edit self, take pieces: List<Chain>) -> Map<Address, Set<Node>> {
-  var broken = Map<Address, Node>(), bordering = Map<Address, Set<Node>>()
-  pieces.sort_by_int(piece => Int(not piece.has_head()))
-  for piece in take pieces {
+fn Forest.gather(edit self, take all: List<Piece>) -> Map<Address, Set<Node>> {
+  // `broken` has each piece that has both a head and a gap, with its chain.
+  var broken = Map<Address, (Piece, Node)>(), bordering = Map<Address, Set<Node>>()
+  all.sort_by_int(piece => Int(not piece.has_head()))
+  for piece in take all {
     (head, gaps, is_directory) = (piece.head, piece.gaps(), piece.is_directory)
     node = if piece.has_head() {
-      if not gaps.is_empty() { broken[head] = @chains.size }
+      if not gaps.is_empty() { broken[head] = (piece, @chains.size) }
       is_cut = not is_directory and piece.lost_after is not none
-      @add(Chain { ..piece, is_cut })
+      @add(Chain { names: piece.names, parts: piece.parts, is_directory, is_cut })
     } else if is_directory or piece.parts.is_empty() {
       @rejoin(piece, broken.get(head))
     } else {
@@ -123,8 +134,8 @@ pub fn Forest.add_part(edit self, directory: Node, chunk: Chunk) -> Address {
 }
 
 // Adds some names, or some parts of a directory, to the chain that they came off.
-fn Forest.rejoin(edit self, piece: Chain, with_head: Node?) -> Node {
-  node = if with_head is some(owner) and @chains[owner].has_lost(piece, @draft.scan) {
+fn Forest.rejoin(edit self, piece: Piece, with_head: (Piece, Node)?) -> Node {
+  node = if with_head is some((first, owner)) and first.has_lost(piece, @draft.scan) {
     owner
   } else {
     @headless_at(piece.head)
@@ -138,7 +149,7 @@ fn Forest.rejoin(edit self, piece: Chain, with_head: Node?) -> Node {
 }
 
 // Makes a file of its own from parts that come after a lost one.
-fn Forest.add_stretch(edit self, take piece: Chain) -> Node {
+fn Forest.add_stretch(edit self, take piece: Piece) -> Node {
   skipped = @draft.get(piece.parts[0]).start()
   for at in piece.parts {
     part = @draft.get(at)
@@ -147,13 +158,13 @@ fn Forest.add_stretch(edit self, take piece: Chain) -> Node {
     @draft.put(at, moved)
   }
 
-  @add(piece)
+  @add(Chain { names: piece.names, parts: piece.parts })
 }
 
 fn Forest.headless_at(edit self, head: Address) -> Node {
   if @headless.get(head) is some(known) { return known }
 
-  node = @add(Chain { head })
+  node = @add(Chain {})
   @headless[head] = node
   @draft.damaged.add(head.chunk)
   node
@@ -171,9 +182,10 @@ fn Forest.restore_parts(edit self, bordering: Map<Address, Set<Node>>) {
       @headless_at(part)
     }
 
+    is_head = @headless.get(part) == node
     edit directory = @chains[node]
     directory.is_directory = true
-    directory.parts.insert(if part == directory.head { 0 } else { directory.parts.size }, part)
+    directory.parts.insert(if is_head { 0 } else { directory.parts.size }, part)
     @draft.put(part, Record.directory())
     @draft.damaged.add(part.chunk)
   }
@@ -198,7 +210,7 @@ fn Forest.assign_parts(edit self) {
     for part in @chains[node].parts.take() {
       var owner: Node = node
       if reached.has(part.chunk) {
-        owner = @add(Chain { head: part, is_directory: true })
+        owner = @add(Chain { is_directory: true })
         @draft.damaged.add(part.chunk)
       }
 

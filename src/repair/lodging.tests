@@ -1,8 +1,8 @@
 // Which chunk the root continues in, when no directory that has a path reaches a free record.
 
 import ../layout { Layout, Shape }
-import ./chain { Chain }
 import ./draft { Draft }
+import ./forest { Chain }
 import ./scan { Scan }
 
 const records = 8
@@ -21,7 +21,7 @@ fn records_left(orphans: Size, free: [Int], reached: [Chunk]) -> Int {
   var mended = Forest { draft: Draft(found) }
   for slot in 0..=orphans {
     head = Address { chunk: 0, slot: u16(slot) }
-    var whole = Chain { head, parts: [head], is_directory: slot <= 1 }
+    var whole = Chain { parts: [head], is_directory: slot <= 1 }
     if slot == 1 {
       whole.parts.extend(reached.map(chunk => Address { chunk, slot: 0 }))
     }

@@ -3,9 +3,8 @@
 import ../layout { Chunk }
 import ../problem { Problem }
 import ../record { Address, Record, Slot, max_name_size, root }
-import ./chain { Chain }
 import ./draft { Draft, RoomSearch }
-import ./forest { Forest, Node }
+import ./forest { Chain, Forest, Node }
 
 // A directory that names are being added to.
 type Folder { node: Node, parts: Map<Chunk, Slot>, entries: Map<Text, Node> }
@@ -60,7 +59,7 @@ fn find_or_make(edit mended: Forest, near: Chunk) -> Folder {
   var search = RoomSearch(mended.draft)
   chunk = search.choose(mended.draft, near, _ => 2)
   head = mended.draft.add(chunk, Record.directory())
-  node = mended.add(Chain { head, names: [name], parts: [head], is_directory: true })
+  node = mended.add(Chain { names: [name], parts: [head], is_directory: true })
   mended.owners[head] = node
   Folder(mended, node)
 }

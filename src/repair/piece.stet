@@ -1,28 +1,27 @@
-// A file's chain of records, and the pieces that lost records have broken it into.
+// The unbroken pieces that lost records have left of the chains. A sound chain is one piece.
 
 import ../record { Address, are_joined }
 import ./scan { Scan }
 
-pub data Chain {
-  // Where its records say that the head is. A piece may not have it.
+pub data Piece {
+  // Where its records say that the head is, which may be in another piece or lost.
   head: Address,
   names: List<Address> = [],
   parts: List<Address> = [],
   is_directory: Bool = false,
-  is_cut: Bool = false,
 
   // Where its two ends point, if that's to a lost record or to one that doesn't answer.
   lost_before: Address? = none,
   lost_after: Address? = none,
 }
 
-pub fn Chain.has_head(self) -> Bool { @parts.first() == @head }
+pub fn Piece.has_head(self) -> Bool { @parts.first() == @head }
 
-pub fn Chain.gaps(self) -> List<Address> { [@lost_before, @lost_after].filter_map(gap => gap) }
+pub fn Piece.gaps(self) -> List<Address> { [@lost_before, @lost_after].filter_map(gap => gap) }
 
-// Returns whether a piece that names this chain's head came off it. If not, the piece is from an
+// Returns whether a piece that names this one's head came off it. If not, that piece is from an
 // earlier file, whose head was wiped from the same slot.
-pub fn Chain.has_lost(self, piece: Chain, found: Scan) -> Bool {
+pub fn Piece.has_lost(self, piece: Piece, found: Scan) -> Bool {
   // A directory has only one name, so if that survived, it's still joined.
   if piece.is_directory != @is_directory { return false }
 
@@ -35,8 +34,8 @@ pub fn Chain.has_lost(self, piece: Chain, found: Scan) -> Bool {
 }
 
 // Returns the unbroken pieces. Their order doesn't depend on how the chunks came to be read.
-pub fn pieces(found: Scan) -> List<Chain> {
-  var addresses = found.records.keys(), seen = Set<Address>(), all = List<Chain>()
+pub fn pieces(found: Scan) -> List<Piece> {
+  var addresses = found.records.keys(), seen = Set<Address>(), all = List<Piece>()
   addresses.sort_by_int(at => at.chunk * found.layout.shape.records + at.slot)
   for at in addresses {
     if seen.has(at) { continue }
@@ -61,9 +60,9 @@ fn start_of_piece(found: Scan, member: Address) -> Address {
   at
 }
 
-fn piece_from(found: Scan, start: Address) -> Chain {
+fn piece_from(found: Scan, start: Address) -> Piece {
   first = found.records[start]
-  var piece = Chain { head: first.head(), lost_before: first.previous() }, at = start
+  var piece = Piece { head: first.head(), lost_before: first.previous() }, at = start
   loop {
     member = found.records[at]
     if member.is_name() { piece.names.push(at) } else { piece.parts.push(at) }
