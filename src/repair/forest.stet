@@ -104,7 +104,7 @@ fn Forest.gather(edit self, take all: List<Piece>) -> Map<Address, Set<Node>> {
       is_cut = not is_directory and piece.lost_after is not none
       @add(Chain { names: piece.names, parts: piece.parts, is_directory, is_cut })
     } else if is_directory or piece.parts.is_empty() {
-      @rejoin(piece, broken.get(head))
+      @rejoin(piece, broken)
     } else {
       @add_stretch(piece)
     }
@@ -133,9 +133,16 @@ pub fn Forest.add_part(edit self, directory: Node, chunk: Chunk) -> Address {
   part
 }
 
+// Gives a file or a directory a name, in a directory's part.
+pub fn Forest.add_name(edit self, node: Node, part: Address, text: Str) -> Address {
+  name = @draft.add(part.chunk, Record.name(part.slot, text))
+  @chains[node].names.push(name)
+  name
+}
+
 // Adds some names, or some parts of a directory, to the chain that they came off.
-fn Forest.rejoin(edit self, piece: Piece, with_head: (Piece, Node)?) -> Node {
-  node = if with_head is some((first, owner)) and first.has_lost(piece, @draft.scan) {
+fn Forest.rejoin(edit self, piece: Piece, broken: Map<Address, (Piece, Node)>) -> Node {
+  node = if broken.get(piece.head) is some((first, owner)) and first.has_lost(piece, @draft.scan) {
     owner
   } else {
     @headless_at(piece.head)

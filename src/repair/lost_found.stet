@@ -1,89 +1,57 @@
-// Gives a name in /lost+found to each file and directory that has none.
+// Names each orphan in /lost+found, which is made if it isn't there.
 
 import ../layout { Chunk }
-import ../problem { Problem }
-import ../record { Address, Record, Slot, max_name_size, root }
+import ../need
+import ../record { Address, root }
 import ./draft { Draft, RoomSearch }
 import ./forest { Chain, Forest, Node }
+import ./orphans { TakenNames, first_that_will_do, orphans_of }
 
-// A directory that names are being added to.
-type Folder { node: Node, parts: Map<Chunk, Slot>, entries: Map<Text, Node> }
+// A directory that names are being added to, with its part in each chunk that it reaches.
+type Folder { node: Node, parts: Map<Chunk, Address> }
 
 // Returns the new names.
-pub fn adopt_orphans(edit mended: Forest) -> List<Address> {
+pub fn name_orphans(edit mended: Forest) -> List<Address> {
   orphans = orphans_of(mended)
   first = orphans.first() else return []
 
   var folder = find_or_make(edit mended, near: mended.chains[first].parts[0].chunk)
+  taken = TakenNames(mended, directory => directory == folder.node)
   var search = RoomSearch(mended.draft), added = List<Address>()
   for orphan in orphans {
     head = mended.chains[orphan].parts[0]
-    text = entry_name(head, tried => not folder.entries.has(tried))
+    text = taken.text_for_orphan(folder.node, head)
     chunk = search.choose(mended.draft, head.chunk, other => folder.records_for_name(other))
-    name = folder.add_name(edit mended, chunk, text)
-    mended.chains[orphan].names.push(name)
-    added.push(name)
+    added.push(folder.add_name(edit mended, orphan, chunk, text))
   }
 
   added
 }
 
-// An entry is named for the chunk and slot where it begins.
-pub fn entry_name(head: Address, will_do: fn(Str) -> Bool) -> Text {
-  first_that_will_do("{head.chunk}.{head.slot}", will_do)
-}
-
-// Returns the files and directories that have no name.
-pub fn orphans_of(mended: Forest) -> List<Node> {
-  var orphans = List<Node>()
-  for node, whole in mended.chains {
-    if whole.names.is_empty() and whole.parts.first() is some(head) and head != root {
-      orphans.push(node)
-    }
-  }
-
-  orphans
-}
-
 fn find_or_make(edit mended: Forest, near: Chunk) -> Folder {
   var top = Folder(mended, mended.owners[root])
+  taken = TakenNames(mended, directory => directory == top.node)
   text = first_that_will_do("lost+found", tried => {
-    existing = top.entries.get(tried) else return true
+    existing = taken.get(top.node, tried) else return true
     mended.chains[existing].is_directory
   })
 
-  if top.entries.get(text) is some(existing) { return Folder(mended, existing) }
+  if taken.get(top.node, text) is some(existing) { return Folder(mended, existing) }
 
   // Its name is placed first, since that can use a record which no entry could.
-  name = top.add_name(edit mended, top.cheapest_chunk(mended.draft), text)
+  node = mended.add(Chain { is_directory: true })
+  _ = top.add_name(edit mended, node, top.cheapest_chunk(mended.draft), text)
   var search = RoomSearch(mended.draft)
-  chunk = search.choose(mended.draft, near, _ => 2)
-  head = mended.draft.add(chunk, Record.directory())
-  node = mended.add(Chain { names: [name], parts: [head], is_directory: true })
-  mended.owners[head] = node
+  _ = mended.add_part(node, search.choose(mended.draft, near, _ => 2))
   Folder(mended, node)
 }
 
-fn first_that_will_do(take text: Text, will_do: fn(Str) -> Bool) -> Text {
-  while not will_do(text) { text += "+" }
-  if text.size > max_name_size { fail Problem.name_too_long }
-  text
-}
-
 fn Folder.new(mended: Forest, node: Node) -> Folder {
-  var entries = Map<Text, Node>()
-  for named, whole in mended.chains {
-    for name in whole.names {
-      if mended.parent(name) == node { entries[mended.text(name)] = named }
-    }
-  }
-
-  Folder { node, parts: Map.of(mended.chains[node].parts, at => (at.chunk, at.slot)), entries }
+  Folder { node, parts: Map.of(mended.chains[node].parts, at => (at.chunk, at)) }
 }
 
-// A name takes a second record in a chunk that its directory doesn't reach yet.
 fn Folder.records_for_name(self, chunk: Chunk) -> Int {
-  if @parts.has(chunk) { 1 } else { 2 }
+  need.records_for_name(is_reached: @parts.has(chunk))
 }
 
 // Returns the chunk where one more name would leave the most room for a new directory's entries.
@@ -91,17 +59,22 @@ fn Folder.cheapest_chunk(self, within: Draft) -> Chunk {
   roomy =
     within.scan.chunks().filter(chunk => within.free_records(chunk) >= @records_for_name(chunk))
   cheapest = roomy.min_by(chunk => {
-    need = @records_for_name(chunk)
-    entries_displaced = min(need, within.free_records(chunk) - 1)
-    (entries_displaced, need)
+    records = @records_for_name(chunk)
+    entries_displaced = min(records, within.free_records(chunk) - 1)
+    (entries_displaced, records)
   })
 
   var search = RoomSearch(within)
   cheapest else search.choose(within, root.chunk, chunk => @records_for_name(chunk))
 }
 
-// Adds a name, which the caller has to give to a chain.
-fn Folder.add_name(edit self, edit mended: Forest, chunk: Chunk, text: Str) -> Address {
-  if not @parts.has(chunk) { @parts[chunk] = mended.add_part(@node, chunk).slot }
-  mended.draft.add(chunk, Record.name(@parts[chunk], text))
+fn Folder.add_name(
+  edit self,
+  edit mended: Forest,
+  named: Node,
+  chunk: Chunk,
+  text: Str,
+) -> Address {
+  part = @parts.get_or_insert_by(chunk, () => mended.add_part(@node, chunk))
+  mended.add_name(named, part, text)
 }

@@ -7,8 +7,8 @@ import ../layout { Chunk }
 import ../raw_reads { read_slot }
 import ../record { Address, Record }
 import ../slots
+import ./any_directory
 import ./forest { Forest }
-import ./lodging
 import ./lost_found
 import ./names
 import ./scan { Scan }
@@ -53,7 +53,7 @@ pub fn Plan.new(disk: Chunks, suspects: [Chunk]) -> Plan {
 
   var scanned = Scan(disk, suspects)
   loop {
-    planned = mend(scanned, :lost_found) catch :no_space { mend(scanned, :any_directory) }
+    planned = mend(scanned)
 
     // New records may need a chunk that looks unused. If its map was wiped, it isn't.
     unread = planned.changes.map((at, _) => at.chunk).filter(chunk => not scanned.has_read(chunk))
@@ -94,40 +94,47 @@ fn Plan.old_version(self, disk: Chunks, at: Address) -> Record {
   read_slot(disk, at) catch :damaged_chunk(_) { Record.invalid() }
 }
 
-// Where the files and directories go that have no name left.
-type Shelter = lost_found | any_directory
+// Where the orphans are named.
+type Destination = lost_found | any_directory
 
-fn mend(scanned: Scan, shelter: Shelter) -> Plan {
+// /lost+found is where a user looks, but it takes records of its own: to make it, and to continue
+// it in each chunk that has an entry. Whether those fit depends on where each one goes, so only a
+// try can tell. One that fails leaves its draft half made, so the next starts again from the scan.
+fn mend(scanned: Scan) -> Plan {
+  mend_into(scanned, :lost_found) catch :no_space { mend_into(scanned, :any_directory) }
+}
+
+fn mend_into(scanned: Scan, destination: Destination) -> Plan {
   var mended = Forest(scanned)
   names.drop_contradictions(edit mended)
   if mended.draft.damaged.is_empty() { return Plan {} }
 
   mended.drop_empty_parts()
-  adopted = add_records(edit mended, shelter)
+  new_names = add_records(edit mended, destination)
   mended.relink()
 
   report = Repair {
     damaged_chunks: mended.draft.damaged.keys().sorted(),
     cut: cuts(mended),
-    found: adopted.map(name => mended.path(name)).sorted(),
+    found: new_names.map(name => mended.path(name)).sorted(),
   }
 
   Plan { report, changes: mended.draft.changes, wiped_slots: scanned.wiped_slots }
 }
 
 // Adds the empty files' records and the orphans' names, and returns those names.
-fn add_records(edit mended: Forest, shelter: Shelter) -> List<Address> {
-  match shelter {
+fn add_records(edit mended: Forest, destination: Destination) -> List<Address> {
+  match destination {
     :lost_found => {
       mended.restore_file_heads()
-      lost_found.adopt_orphans(edit mended)
+      lost_found.name_orphans(edit mended)
     }
 
     // An empty file can use any record, so the names choose first.
     :any_directory => {
-      lodged = lodging.lodge_orphans(edit mended)
+      new_names = any_directory.name_orphans(edit mended)
       mended.restore_file_heads()
-      lodged
+      new_names
     }
   }
 }

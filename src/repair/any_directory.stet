@@ -5,17 +5,18 @@
 
 import ../layout { Chunk }
 import ../problem { Problem }
-import ../record { Address, Record, root }
+import ../record { Address, root }
 import ./forest { Forest, Node }
-import ./lost_found { entry_name, orphans_of }
+import ./orphans { TakenNames, orphans_of }
 
-type Lodging {
+// Where the next name can go.
+type Openings {
   // The parts of the directories at or under the root and each orphan.
   trees: Map<Node, List<Address>>,
-  taken: Set<(Node, Text)>,
+  taken: TakenNames,
 
-  // A chunk is *open* once a directory that has a path has a part there, which is its host.
-  hosts: Map<Chunk, Address> = Map(),
+  // A chunk is *open* once a directory that has a path has a part there, to put names in.
+  open_parts: Map<Chunk, Address> = Map(),
   open: Deque<Chunk> = Deque(),
 
   // Where the root could be given a part and a name, with the best chunk last.
@@ -23,44 +24,47 @@ type Lodging {
 }
 
 // Returns the new names.
-pub fn lodge_orphans(edit mended: Forest) -> List<Address> {
+pub fn name_orphans(edit mended: Forest) -> List<Address> {
   orphans = orphans_of(mended)
-  var lodging = Lodging(mended, orphans), added = List<Address>(), later = List<Node>()
+  var openings = Openings(mended, orphans), added = List<Address>(), later = List<Node>()
 
   // A directory that opens a chunk with room gives back the record that it takes, so it goes first.
   for orphan in orphans {
-    lodging.make_room(edit mended)
-    if lodging.trees[orphan].any(part => lodging.would_add_room(mended, part)) {
-      added.push(lodging.lodge(edit mended, orphan))
+    openings.make_room(edit mended)
+    if openings.trees[orphan].any(part => openings.would_add_room(mended, part)) {
+      added.push(openings.name_orphan(edit mended, orphan))
     } else {
       later.push(orphan)
     }
   }
 
   for orphan in later {
-    lodging.make_room(edit mended)
-    added.push(lodging.lodge(edit mended, orphan))
+    openings.make_room(edit mended)
+    added.push(openings.name_orphan(edit mended, orphan))
   }
 
   added
 }
 
-fn Lodging.new(mended: Forest, orphans: [Node]) -> Lodging {
-  var taken = Set<(Node, Text)>(), subdirectories = Map<Node, List<Node>>()
+fn Openings.new(mended: Forest, orphans: [Node]) -> Openings {
+  var subdirectories = Map<Node, List<Node>>()
   for node, whole in mended.chains {
+    if not whole.is_directory { continue }
     for name in whole.names {
-      taken.add((mended.parent(name), mended.text(name)))
-      if whole.is_directory {
-        subdirectories.get_or_insert(mended.parent(name), []).push(node)
-      }
+      subdirectories.get_or_insert(mended.parent(name), []).push(node)
     }
   }
 
   top = mended.owners[root]
   trees = Map.of([top] + orphans, node => (node, parts_under(mended, node, subdirectories)))
-  var lodging = Lodging { trees, taken, reserves: reserves(mended) }
-  lodging.open_tree(mended, top)
-  lodging
+  var openings = Openings {
+    trees,
+    taken: TakenNames(mended, _ => true),
+    reserves: reserves(mended),
+  }
+
+  openings.open_tree(mended, top)
+  openings
 }
 
 // The parts of the directories that are nearest the top come first.
@@ -84,30 +88,30 @@ fn reserves(mended: Forest) -> List<Chunk> {
   chunks.sorted_by(chunk => (not with_parts.has(chunk), draft.free_records(chunk), -chunk))
 }
 
-fn Lodging.would_add_room(self, mended: Forest, part: Address) -> Bool {
-  not @hosts.has(part.chunk) and mended.draft.free_records(part.chunk) > 0
+fn Openings.would_add_room(self, mended: Forest, part: Address) -> Bool {
+  not @open_parts.has(part.chunk) and mended.draft.free_records(part.chunk) > 0
 }
 
-fn Lodging.open_tree(edit self, mended: Forest, top: Node) {
+fn Openings.open_tree(edit self, mended: Forest, top: Node) {
   for part in copy @trees[top] { @open_chunk(mended, part) }
 }
 
-fn Lodging.open_chunk(edit self, mended: Forest, part: Address) {
+fn Openings.open_chunk(edit self, mended: Forest, part: Address) {
   if not @would_add_room(mended, part) { return }
 
-  @hosts[part.chunk] = part
+  @open_parts[part.chunk] = part
   @open.push_back(part.chunk)
 }
 
 // Sees to it that the first open chunk has a free record.
-fn Lodging.make_room(edit self, edit mended: Forest) {
+fn Openings.make_room(edit self, edit mended: Forest) {
   while @open.first() is some(chunk) and mended.draft.free_records(chunk) == 0 {
     _ = @open.pop_front()
   }
 
   while @open.is_empty() {
     chunk = @reserves.pop() else fail Problem.no_space
-    if @hosts.has(chunk) { continue }
+    if @open_parts.has(chunk) { continue }
 
     part = mended.add_part(mended.owners[root], chunk)
     @open_chunk(mended, part)
@@ -115,13 +119,11 @@ fn Lodging.make_room(edit self, edit mended: Forest) {
 }
 
 // Names an orphan, in the chunk where it begins if that's open and has room.
-fn Lodging.lodge(edit self, edit mended: Forest, orphan: Node) -> Address {
+fn Openings.name_orphan(edit self, edit mended: Forest, orphan: Node) -> Address {
   head = mended.chains[orphan].parts[0]
-  is_near = @hosts.has(head.chunk) and mended.draft.free_records(head.chunk) > 0
-  host = @hosts[if is_near { head.chunk } else { @open[0] }]
-  text = entry_name(head, tried => not @taken.has((mended.owners[host], Text(tried))))
-  name = mended.draft.add(host.chunk, Record.name(host.slot, text))
-  mended.chains[orphan].names.push(name)
+  is_near = @open_parts.has(head.chunk) and mended.draft.free_records(head.chunk) > 0
+  part = @open_parts[if is_near { head.chunk } else { @open[0] }]
+  name = mended.add_name(orphan, part, @taken.text_for_orphan(mended.owners[part], head))
   @open_tree(mended, orphan)
   name
 }

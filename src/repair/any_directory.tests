@@ -1,13 +1,14 @@
 // Which chunk the root continues in, when no directory that has a path reaches a free record.
 
 import ../layout { Layout, Shape }
+import ../record { Record }
 import ./draft { Draft }
 import ./forest { Chain }
 import ./scan { Scan }
 
 const records = 8
 
-// Lodges some orphans in chunks that have these free records, and returns how many are left. They
+// Names some orphans in chunks that have these free records, and returns how many are left. They
 // all begin in chunk 0, and the first is a directory that goes on in `reached`.
 fn records_left(orphans: Size, free: [Int], reached: [Chunk]) -> Int {
   var found = Scan { layout: Layout { shape: Shape { records }, chunk_count: free.size } }
@@ -33,7 +34,7 @@ fn records_left(orphans: Size, free: [Int], reached: [Chunk]) -> Int {
     _ = mended.add(whole)
   }
 
-  _ = lodge_orphans(edit mended)
+  _ = name_orphans(edit mended)
   found.chunks().sum(chunk => mended.draft.free_records(chunk))
 }
 
