@@ -15,8 +15,15 @@ pub data ChunkSlots {
   // The committed record in each slot. One that can't be read is free here.
   records: List<Record>,
   unreadable: List<Slot>,
+
+  // The slots whose new versions don't count yet.
+  uncommitted: List<Slot>,
+
+  // The parts that the latest commit shredded.
+  shredded: List<Record>,
 }
 
+// Each block is looked at just once, since a chunk's slots are too many for the processor's cache.
 pub fn ChunkSlots.read(disk: Chunks, chunk: Chunk) -> ChunkSlots {
   claim succeeds or fails :device_failed
   claim read_record_blocks.calls.size == 1
@@ -27,20 +34,24 @@ pub fn ChunkSlots.read(disk: Chunks, chunk: Chunk) -> ChunkSlots {
   claim if succeeds { are_decoded(result.records, chunk) }
 
   blocks = read_record_blocks(disk, chunk)
-  var records = List<Record>(), unreadable = List<Slot>()
+  var records = List<Record>(), shredded = List<Record>()
+  var unreadable = List<Slot>(), uncommitted = List<Slot>()
   records.reserve(disk.layout.shape.records)
   for block in blocks.chunks(block_size) {
     invariant are_decoded(records, chunk)
 
+    slot = u16(records.size)
     committed = slots.decode(block, disk.commits, disk.layout, chunk) catch _ {
-      unreadable.push(u16(records.size))
+      unreadable.push(slot)
       Record.free()
     }
 
     records.push(committed)
+    if not slots.is_committed(block, disk.commits) { uncommitted.push(slot) }
+    if slots.shredded_part(block, disk.commits, disk.layout) is some(part) { shredded.push(part) }
   }
 
-  ChunkSlots { chunk, blocks, records, unreadable }
+  ChunkSlots { chunk, blocks, records, unreadable, uncommitted, shredded }
 }
 
 // Each record came from one of the chunk's slots.
@@ -51,58 +62,32 @@ spec fn are_decoded(records: [Record], chunk: Chunk) -> Bool {
   }
 }
 
-// Visits the address in each pointer of each record.
-pub inline fn ChunkSlots.each_target(self, visit: fn(Address)) {
-  for kept in @records {
+// Visits each slot that a chunk's records point to.
+pub inline fn each_target(chunk: Chunk, records: [Record], visit: fn(Address)) {
+  for kept in records {
     if kept.is_free() { continue }
-    for pointer in pointers_of(kept, @chunk) { visit(pointer else continue) }
+
+    if kept.previous() is some(previous) { visit(previous) }
+    if kept.next() is some(next) { visit(next) }
+    visit(kept.head())
+    if kept.is_name() { visit(Address { chunk, slot: kept.directory_slot() }) }
   }
 }
 
-// Returns whether one of those targets is a slot of this chunk that's all zeros, and so has lost
-// its record. Only a chunk's own pointers show that. Another's may be left over from before the
-// whole chunk was wiped and used again.
+// Returns whether a target of this chunk's records is one of its own slots that's all zeros, and so
+// has lost its record. Only a chunk's own pointers show that. Another's may be left over from
+// before the whole chunk was wiped and used again.
 pub inline fn ChunkSlots.is_wiped(self, target: Address) -> Bool {
   target.chunk == @chunk and @records[target.slot].is_free() and @block(target.slot) == sealed.blank
 }
 
-// Returns the slots whose new versions don't count yet.
-pub fn ChunkSlots.uncommitted(self, disk: Chunks) -> List<Slot> {
-  var found = List<Slot>()
-  for slot in 0..@records.size {
-    if not slots.is_committed(@block(slot), disk.commits) { found.push(u16(slot)) }
-  }
-
-  found
-}
-
-// Returns the writes that drop those versions. If one stayed, the next commit would make it count.
+// Returns the writes that drop the uncommitted versions, which the next commit would make count.
 pub fn ChunkSlots.rollbacks(self, disk: Chunks) -> List<BlockWrite> {
-  @uncommitted(disk)
+  @uncommitted
     .filter(slot => sealed.is_intact(@block(slot)))
     .map(slot => BlockWrite { number: slot, block: slots.roll_back(@block(slot), disk.commits) })
 }
 
-// Returns the runs of the parts that the latest commit shredded.
-pub fn ChunkSlots.shredded_runs(self, disk: Chunks) -> List<Run> {
-  var runs = List<Run>()
-  for block in @blocks.chunks(block_size) {
-    if slots.shredded_part(block, disk.commits, disk.layout) is some(part) {
-      runs.append(part.runs())
-    }
-  }
-
-  runs
-}
+pub fn ChunkSlots.shredded_runs(self) -> List<Run> { @shredded.flat_map(part => part.runs()) }
 
 inline fn ChunkSlots.block(self, slot: Size) -> [u8] { @blocks.chunk(slot, block_size) }
-
-pub fn pointers_of(from: Record, chunk: Chunk) -> [Address?; 4] {
-  directory: Address? = if from.is_name() {
-    Address { chunk, slot: from.directory_slot() }
-  } else {
-    none
-  }
-
-  [from.previous(), from.next(), from.head(), directory]
-}

@@ -46,7 +46,11 @@ pub type Evidence {
 
 // Starts from what each slot holds. Until `note_map`, the map isn't trusted about any of them.
 pub fn Evidence.new(shape: Shape, found: ChunkSlots) -> Evidence {
-  var states = found.records.map(kept => if kept.is_free() { SlotState.unused } else { :filled })
+  var states = List.filled(shape.records, SlotState.unused)
+  for slot, kept in found.records {
+    if not kept.is_free() { states[slot] = :filled }
+  }
+
   for slot in found.unreadable { states[slot] = :unreadable }
   first_blamed: Chunk? = if found.unreadable.is_empty() { none } else { found.chunk }
   Evidence {
@@ -90,18 +94,19 @@ pub fn Evidence.note_map(edit self, stored: [u8], rebuilt: FreeMap?) {
   }
 
   if rebuilt is none { @note_disagreement() }
+  @is_map_bad = is_bad(stored, rebuilt)
+  @mapped.fill(true)
+  if @is_map_bad { return }
 
-  // A blank block may have been wiped, and a bad slot can't bear it out.
-  is_blank =
-    List.filled_by(@shape.map_blocks(), number => stored.chunk(number, block_size) == sealed.blank)
-  is_map_bad = is_bad(stored, rebuilt)
-  @is_map_bad = is_map_bad
-  @mapped = List.filled_by(@shape.records, slot => {
-    (number, bit) = (slot / bits_per_block, slot % bits_per_block)
-    is_map_bad
-      or is_blank[number]
-      or ((stored[number * block_size + bit / 8] >> (bit % 8)) & 1) == 1
-  })
+  for number in 0..@mapped.size.ceil_div(bits_per_block) {
+    // A blank block may have been wiped, and a bad slot can't bear it out.
+    if stored.chunk(number, block_size) == sealed.blank { continue }
+
+    first = number * bits_per_block
+    for bit in 0..min(bits_per_block, @mapped.size - first) {
+      @mapped[first + bit] = ((stored[number * block_size + bit / 8] >> (bit % 8)) & 1) == 1
+    }
+  }
 }
 
 // Returns the chunks that a mount reports because of this one.

@@ -1,7 +1,7 @@
 // Checks a chunk against its neighbors, and works out what recovery would write in it.
 
 import ../device { block_size }
-import ./chunk_slots { ChunkSlots }
+import ./chunk_slots { ChunkSlots, each_target }
 import ./chunks { BlockWrite, Chunks }
 import ./evidence { Evidence }
 import ./free_map { FreeMap, Room }
@@ -100,7 +100,7 @@ pub fn inspect(disk: Chunks, chunk: Chunk) -> Findings {
     rollbacks: found.rollbacks(disk),
     map_repairs: rebuilt.map(map => repairs_for(stored, map, evidence.is_damaged())) else [],
     room: rebuilt?.room else Room {},
-    to_wipe: rebuilt.map(map => map.unused_among(found.shredded_runs(disk))) else [],
+    to_wipe: rebuilt.map(map => map.unused_among(found.shredded_runs())) else [],
     evidence,
     far_ends,
     dirty_targets,
@@ -117,7 +117,7 @@ pub fn Findings.repairs(self) -> List<BlockWrite> {
 // other dirty chunks.
 fn follow_pointers(disk: Chunks, found: ChunkSlots, edit evidence: Evidence) -> List<Address> {
   var dirty_targets = List<Address>()
-  found.each_target(target => {
+  each_target(found.chunk, found.records, target => {
     if found.is_wiped(target) {
       evidence.note_wiped(target.slot)
     } else if target.chunk == found.chunk {

@@ -1,6 +1,6 @@
 // Reads what's left of a volume: the records of each chunk that's in use, named or pointed into.
 
-import ../chunk_slots { ChunkSlots, pointers_of }
+import ../chunk_slots { ChunkSlots, each_target }
 import ../chunks { Chunks }
 import ../free_map { FreeMap }
 import ../inspection
@@ -48,13 +48,12 @@ pub fn Scan.include(edit self, disk: Chunks, take waiting: List<Chunk>) {
 
     found = @read_chunk(disk, chunk)
     @counts[chunk] = found.count(kept => not kept.is_free())
-    for slot, kept in take found {
-      if kept.is_free() { continue }
-      for pointer in pointers_of(kept, chunk) {
-        if pointer is some(target) and target.chunk != chunk { waiting.push(target.chunk) }
-      }
+    each_target(chunk, found, target => {
+      if target.chunk != chunk { waiting.push(target.chunk) }
+    })
 
-      @records[Address { chunk, slot: u16(slot) }] = kept
+    for slot, kept in take found {
+      if not kept.is_free() { @records[Address { chunk, slot: u16(slot) }] = kept }
     }
   }
 }
@@ -69,11 +68,11 @@ fn looks_used(disk: Chunks, chunk: Chunk) -> Bool {
 // Returns what survives in each of a chunk's slots.
 fn Scan.read_chunk(edit self, disk: Chunks, chunk: Chunk) -> List<Record> {
   on_disk = ChunkSlots.read(disk, chunk)
-  for slot in (on_disk.unreadable + on_disk.uncommitted(disk)).sorted() {
+  for slot in (on_disk.unreadable + on_disk.uncommitted).sorted() {
     @bad_slots.push(Address { chunk, slot })
   }
 
-  on_disk.each_target(target => {
+  each_target(chunk, on_disk.records, target => {
     if on_disk.is_wiped(target) { @wiped_slots.add(target) }
   })
 
