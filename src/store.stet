@@ -74,8 +74,8 @@ pub inline fn Store.change_part<R: Plain>(
   work: fn(edit Record, edit FreeMap) -> R,
 ) -> R {
   position = @position(at)
+  @cache.note_change(at, position)
   @maps.change(@chunks, at.chunk, edit @shortlists, (edit map) => {
-    @cache.note_change(at, position)
     work(edit @cache.record(position), edit map)
   })
 }

@@ -62,11 +62,17 @@ pub fn Plan.new(disk: Chunks, suspects: [Chunk]) -> Plan {
   }
 }
 
+pub fn Plan.carry_out(self, edit disk: Chunks) {
+  claim if @report.damaged_chunks.is_empty() { Device.write never called }
+  claim never uses Chunks.write except [Plan.commit_and_recover]
+
+  if not @report.damaged_chunks.is_empty() { @commit_and_recover(edit disk) }
+}
+
 // The records are committed first, and then recovery rebuilds the maps, as it would after a crash.
 // A map that was written any sooner could outlast a crash, and hide a slot that's still bad.
-pub fn Plan.carry_out(self, edit disk: Chunks) {
+fn Plan.commit_and_recover(self, edit disk: Chunks) {
   require @changes.all((at, _) => at.slot < disk.layout.shape.records)
-  claim if @report.damaged_chunks.is_empty() { Device.write never called }
 
   // Until that commit, it only writes slots, and their new versions wait for it.
   claim before Chunks.write(_, _, first, bytes) {
@@ -75,8 +81,6 @@ pub fn Plan.carry_out(self, edit disk: Chunks) {
         and bytes.size == block_size
         and not slots.is_committed(bytes, old disk.commits))
   }
-
-  if @report.damaged_chunks.is_empty() { return }
 
   disk.mark_dirty(Set.of(@report.damaged_chunks + @changes.map((at, _) => at.chunk)).keys())
   for at, after in @changes {
