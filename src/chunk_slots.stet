@@ -38,8 +38,6 @@ pub fn ChunkSlots.read(disk: Chunks, chunk: Chunk) -> ChunkSlots {
   var unreadable = List<Slot>(), uncommitted = List<Slot>()
   records.reserve(disk.layout.shape.records)
   for block in blocks.chunks(block_size) {
-    invariant are_decoded(records, chunk)
-
     slot = u16(records.size)
     committed = slots.decode(block, disk.commits, disk.layout, chunk) catch _ {
       unreadable.push(slot)

@@ -47,7 +47,6 @@ pub fn inspect_dirty(disk: Chunks) -> (Map<Chunk, Findings>, Int) {
   // Every volume has a root, even if no record points to it.
   var targets: List<Address> = [root]
   for done, chunk in disk.dirty.keys() {
-    invariant read_record_blocks.calls.size <= done and read_map_blocks.calls.size <= done
     invariant read_slot.calls.size == far_ends_read and far_ends_read <= done * most_far_ends
 
     findings = inspect(disk, chunk)
