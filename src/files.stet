@@ -120,6 +120,9 @@ fn Files.grow(edit self, edit store: Store, head: Address, size: Size, new_size:
       fail Problem.no_space
     }
 
+    // A chunk that the file leaves has no held block, so its counts say that it's full.
+    prove chunk == last.chunk
+      or (store.maps.loaded(last.chunk) is some(map) and map.held_blocks <= 0)
     proof if store.maps.loaded(last.chunk) is some(map) { free_map.counts_of_zero(map) }
     at = chains.add_after(edit store, last, chunk, Record.file(reached, reached))
     @index.get_or_insert(head, []).push(Continuation { at, start: reached })
